@@ -1,12 +1,15 @@
 // Who is calling, and which rows they may reach. A statement takes each table from one of these
 // functions, and the library adds the owner's condition, so a handler can't forget it.
 
+import error
 import json { Json }
 import keys
 import sql { Row }
 import server/auth
-import server/http { Staff }
+import server/http { SignedIn, Staff }
+import server/row_ids
 import server/tables
+import server/verbs
 
 // ## Callers
 
@@ -36,6 +39,21 @@ pub fn sign_in(request: http.SignInRequest, admin_token: keys.Key) -> auth.SignI
   })
 }
 
+// The roles are different jobs and not ranks, so an admin is neither an engineer nor a therapist.
+fn require_role(caller: SignedIn<Text>, role: Role) {
+  if caller.role != Int(role) { fail error.forbidden() }
+}
+
+pub check Engineer {}
+
+pub Engineer is verbs.Caller<Text> {
+  checks = ["engineer"]
+  fn admit(take by: SignedIn<Text>, _given: (), edit _tx: verbs.NoDatabase) -> Engineer {
+    require_role(by, :engineer)
+    Engineer {}
+  }
+}
+
 // ## Tables
 // Each has a line that says whose its rows are.
 
@@ -49,3 +67,15 @@ Accounts is tables.OfMember {
 pub fn accounts_for_staff(staff: Staff<Text>) -> sql.Writable<Accounts, sql.Everyone> {
   Accounts.whole().for_staff(staff)
 }
+
+pub type Stages {}
+Stages is tables.Shared { name = "stage" }
+
+pub Stages is row_ids.Table {
+  Key = Int
+  fn column() -> row_ids.Column { Stages.whole().ids_in("id") }
+}
+
+pub fn stages() -> sql.Rows<Stages> { Stages.rows().read_only() }
+
+pub fn Engineer.stages(self) -> sql.Writable<Stages, sql.Everyone> { Stages.rows() }

@@ -24,5 +24,15 @@ pub Migrations is db.Schema {
         insert into account (name, role) values ('admin', 'admin')
         """,
     ),
+    db.step(
+      "create_stage",
+      """
+        create table stage (
+          id bigserial primary key,
+          name text not null unique,
+          version bigint not null default 1,
+          adjustment jsonb not null)
+        """,
+    ),
   ]
 }

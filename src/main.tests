@@ -1,6 +1,7 @@
 // These tests run the real server beside an empty database, on a simulated network and clock.
 import json
 import keys { FakeKeys }
+import tasks
 import server/db { Schema }
 import server/scenarios { TestClient, anonymous, as_user }
 import server/test_db
@@ -35,5 +36,60 @@ test "only admins hand out tokens, and a new token ends the last one" {
     expect eve.post("/accounts", `{"name":"eve","role":"admin"}`).status() == 403
     expect admin().post("/accounts/2/token", "").status() == 201
     expect ann.post("/accounts/2/token", "").status() == 401
+  })
+}
+
+fn stage_body(name: Str, adjustment: Str) -> Text {
+  "\{\"name\":{json.quote(name)},\"adjustment\":{adjustment}}"
+}
+
+fn threshold_body(name: Str, level: Int) -> Text {
+  stage_body(name, json.object().put("kind", "threshold").put("level", level).finish())
+}
+
+test "engineers maintain the stages, and everyone in the lab reads them" {
+  with_server(() => {
+    (ann, eve) = (hire("ann", "therapist"), hire("eve", "engineer"))
+    expect eve.post("/stages", threshold_body("lean", 30)).int_at("version") == 1
+    expect eve.put("/stages/1", threshold_body("lean", 25)).int_at("version") == 2
+    for other in [ann, admin()] {
+      expect other.post("/stages", threshold_body("mine", 1)).status() == 403
+      expect other.put("/stages/1", threshold_body("lean", 1)).status() == 403
+      expect other.get("/stages/1").int_at("adjustment.level") == 25
+      expect other.get("/stages").int_at("items.size") == 1
+    }
+
+    expect anonymous().get("/stages").status() == 401
+  })
+}
+
+test "a stage has a name of its own, sensible settings and a fixed kind" {
+  with_server(() => {
+    eve = hire("eve", "engineer")
+    expect eve.post("/stages", threshold_body("lean", 30)).status() == 201
+    expect eve.post("/stages", threshold_body("lean", 31)).status() == 409
+    expect eve.post("/stages", threshold_body("For Mr. Smith", 30)).status() == 400
+    expect eve.put("/stages/1", stage_body("lean", `{"kind":"flip"}`)).status() == 409
+    expect eve.put("/stages/9", threshold_body("lean", 30)).status() == 404
+    for bad in [
+      `{"kind":"scale","percent":0}`,
+      `{"kind":"limit","low":2,"high":1}`,
+      `{"kind":"threshold","level":1.5}`,
+      `{"kind":"threshold","level":1000000000001}`,
+      `{"kind":"smooth"}`,
+    ] {
+      expect eve.post("/stages", stage_body("bad", bad)).status() == 400
+    }
+  })
+}
+
+test "edits that are made at once each get a version" {
+  with_server(() => {
+    eve = hire("eve", "engineer")
+    _ = eve.post("/stages", threshold_body("lean", 30))
+    versions =
+      tasks.map_index(3, i => eve.put("/stages/1", threshold_body("lean", i)).int_at("version"))
+    expect versions.sorted() == [2, 3, 4]
+    expect versions[eve.get("/stages/1").int_at("adjustment.level")] == 4
   })
 }
