@@ -1,0 +1,65 @@
+// Builds setups for tests, with a stage of its own for each step.
+import ./adjustments { Adjustment, Combination, Combine, Limit, Scale, Threshold }
+import ./circuits { Range, Sensor }
+import ./designs { Action, Design, Rig, Stage, Step }
+import ./names { Name }
+
+pub data Bench {
+  sensors: List<Sensor> = [],
+  stages: List<Stage> = [],
+  steps: List<Step> = [],
+  actions: List<Action> = [],
+  intended_pairs: List<(Name, Name)> = [],
+}
+
+pub fn Bench.sensor(edit self, name: Name, low: Int, high: Int, rest: Int = 0, device: Int = 100) {
+  @sensors.push(Sensor {
+    name,
+    device: Range { low: -device, high: device },
+    practice: Range { low, high },
+    rest,
+  })
+}
+
+pub fn Bench.step(edit self, name: Name, adjustment: Adjustment, take inputs: List<Name>) {
+  id = @stages.size + 1
+  @stages.push(Stage { id, name, version: 1, adjustment })
+  @steps.push(Step { name, stage: id, inputs })
+}
+
+// Makes the signal an action of the same name.
+pub fn Bench.action(edit self, name: Name) { @actions.push(Action { name, signal: name }) }
+
+// Adds a threshold, and an action that it fires.
+pub fn Bench.button(edit self, name: Name, input: Name, level: Int) {
+  @step(name, threshold(level), [input])
+  @action(name)
+}
+
+pub fn Bench.design(self) -> Design {
+  Design {
+    name: "bench",
+    sensors: @sensors,
+    steps: @steps,
+    actions: @actions,
+    intended_pairs: @intended_pairs,
+  }
+}
+
+pub fn Bench.rig(self) -> Rig { @design().wire(@stages) }
+
+pub fn scale(percent: Int) -> Adjustment { :scale(Scale { percent }) }
+pub fn limit(low: Int, high: Int) -> Adjustment { :limit(Limit { low, high }) }
+pub fn combine(using: Combination) -> Adjustment { :combine(Combine { using }) }
+pub fn threshold(level: Int) -> Adjustment { :threshold(Threshold { level }) }
+
+// A tilt board, on which "right" takes a tilt of 15, and "left" one of -30.
+pub fn tilt_board(low: Int, high: Int) -> Bench {
+  var board = Bench {}
+  board.sensor("tilt", low, high)
+  board.step("doubled", scale(200), ["tilt"])
+  board.button("right", "doubled", 30)
+  board.step("flipped", :flip, ["tilt"])
+  board.button("left", "flipped", 30)
+  board
+}

@@ -1,0 +1,106 @@
+// Sensors, and the stages that they're wired through. Signals are numbered: first the sensors, and
+// then the output of each gate, which reads only earlier signals.
+import json { Json }
+import ./adjustments { Adjustment }
+import ./names { Name }
+import ./spans { Span }
+
+// This is enough for the raw output of a 24-bit load cell.
+pub type Reading = Int where -100_000_000 <= it <= 100_000_000
+
+pub data Range is Json { low: Reading, high: Reading }
+
+pub fn Range.span(self) -> Span { Span(@low, @high) }
+
+// `device` is what the hardware can report, and `practice` is the range of motion.
+pub data Sensor is Json { name: Name, device: Range, practice: Range, rest: Reading }
+  where device.low <= practice.low <= rest <= practice.high <= device.high,
+    "rest must be inside practice, and practice inside device"
+
+// A stage with one input has it as both `first` and `second`.
+pub data Gate { adjustment: Adjustment, first: Size, second: Size }
+
+pub type Circuit { pub readonly sensors: List<Sensor>, pub readonly gates: List<Gate> = [] }
+  claim every at, gate in @gates {
+    gate.first < @sensors.size + at and gate.second < @sensors.size + at
+  }
+
+pub fn Circuit.new(take sensors: List<Sensor>) -> Circuit { Circuit { sensors } }
+
+pub fn Circuit.signal_count(self) -> Size { @sensors.size + @gates.size }
+
+// Returns the signal that the gate puts out.
+pub fn Circuit.add(edit self, gate: Gate) -> Size {
+  require gate.first < @signal_count() and gate.second < @signal_count()
+
+  @gates.push(gate)
+  @signal_count() - 1
+}
+
+// ## What the claims mean
+
+pub spec fn Circuit.value(self, readings: [Int], signal: Int) -> Int {
+  decreases max(signal, 0)
+
+  if signal < @sensors.size { return readings.get(signal) else 0 }
+  gate = @gates.get(signal - @sensors.size) else return 0
+  if gate.first >= signal or gate.second >= signal { return 0 }
+  gate.adjustment.output(@value(readings, gate.first), @value(readings, gate.second))
+}
+
+// An action fires while its signal is above zero.
+pub spec fn Circuit.fires(self, readings: [Int], signal: Int) -> Bool {
+  @value(readings, signal) > 0
+}
+
+pub spec fn Circuit.is_in_practice(self, readings: [Int]) -> Bool {
+  readings.size == @sensors.size
+    and every at, sensor in @sensors { sensor.practice.low <= readings[at] <= sensor.practice.high }
+}
+
+pub spec fn is_inside(readings: [Int], ranges: [Span]) -> Bool {
+  readings.size == ranges.size and every at, range in ranges { range.has(readings[at]) }
+}
+
+// Whether each signal's value for these readings is inside its span.
+pub spec fn Circuit.fits(self, readings: [Int], bounds: [Span]) -> Bool {
+  every signal, span in bounds { span.has(@value(readings, signal)) }
+}
+
+// ## Following signals forward
+
+pub fn Circuit.rest(self) -> List<Int> { @sensors.map(sensor => Int(sensor.rest)) }
+
+pub fn Circuit.practice(self) -> List<Span> { @sensors.map(sensor => sensor.practice.span()) }
+
+pub fn Circuit.device(self) -> List<Span> { @sensors.map(sensor => sensor.device.span()) }
+
+// Returns the value of every signal.
+pub fn Circuit.run(self, readings: [Int]) -> List<Int> {
+  require readings.size == @sensors.size
+  claim result.size == @signal_count()
+  claim every signal, value in result { value == @value(readings, signal) }
+
+  var values = copy readings
+  for gate in @gates {
+    values.push(gate.adjustment.apply(values[gate.first], values[gate.second]))
+  }
+
+  values
+}
+
+// Returns bounds on every signal, for readings inside `ranges`.
+pub fn Circuit.bounds(self, ranges: [Span]) -> List<Span> {
+  require ranges.size == @sensors.size
+  claim result.size == @signal_count()
+  claim every readings: [Int] {
+    if is_inside(readings, ranges) { @fits(readings, result) }
+  }
+
+  var bounds = copy ranges
+  for gate in @gates {
+    bounds.push(spans.forward(gate.adjustment, bounds[gate.first], bounds[gate.second]))
+  }
+
+  bounds
+}

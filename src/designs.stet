@@ -1,0 +1,137 @@
+// A setup as a therapist describes it, and how that is wired into a circuit.
+import json { Json }
+import ./adjustments { Adjustment, Level, Threshold, signal_limit }
+import ./circuits { Circuit, Gate, Sensor }
+import ./names { Name }
+import ./spans
+
+// One use of a shared stage. Each input names a sensor or an earlier step. `level` replaces a
+// threshold's level for this step alone.
+pub data Step { name: Name, stage: Int, inputs: List<Name>, level: Level? = none }
+
+// A game action, which fires while the sensor or step that `signal` names is above zero.
+pub data Action { name: Name, signal: Name }
+
+pub type Sensors = List<Sensor> where 1 <= it.size <= 16
+pub type Steps = List<Step> where it.size <= 128
+pub type Actions = List<Action> where 1 <= it.size <= 24
+
+pub data Design {
+  name: Name,
+  sensors: Sensors,
+  steps: Steps,
+  actions: Actions,
+  intended_pairs: List<(Name, Name)> = [],
+}
+
+pub Design is Json { is_saved = true }
+
+// A shared stage, as it was at one version.
+pub data Stage { id: Int, name: Name, version: Int, adjustment: Adjustment }
+
+pub table Mistake    | sentence: Str {
+  repeated_name      | "is used twice as a name"
+  unknown_signal     | "isn't a sensor or an earlier step"
+  unknown_stage      | "names a stage that doesn't exist"
+  wrong_inputs       | "needs two inputs if it combines, and otherwise one"
+  not_a_threshold    | "has a level, but its stage isn't a threshold"
+  too_large          | "could reach a trillion, which is too large for a signal"
+  unknown_action     | "is in an intended pair, but isn't an action"
+  paired_with_itself | "is paired with itself"
+}
+
+pub data Miswired { name: Name, mistake: Mistake }
+
+pub data WiredAction { name: Name, signal: Size }
+
+// A design with its names and stages looked up.
+pub data Rig {
+  circuit: Circuit,
+  signals: Map<Text, Size>,  // for each sensor and step
+  actions: List<WiredAction>,
+  intended_pairs: List<(Name, Name)>,
+}
+
+pub fn Design.wire(self, stages: [Stage]) -> Rig {
+  var circuit = Circuit(@sensors), signals = Map<Text, Size>()
+  for signal, sensor in @sensors { name_signal(edit signals, sensor.name, signal) }
+
+  // Bounding each signal here is what keeps all later arithmetic from overflowing.
+  var bounds = circuit.device()
+  for step in @steps {
+    gate = step.gate(stages, signals)
+    span = spans.forward(gate.adjustment, bounds[gate.first], bounds[gate.second])
+    if span.low <= -signal_limit or span.high >= signal_limit {
+      fail Miswired { name: step.name, mistake: :too_large }
+    }
+
+    bounds.push(span)
+    name_signal(edit signals, step.name, circuit.add(gate))
+  }
+
+  actions = @wire_actions(signals)
+  @check_pairs()
+  Rig { circuit, signals, actions, intended_pairs: @intended_pairs }
+}
+
+fn name_signal(edit signals: Map<Text, Size>, name: Name, signal: Size) {
+  if signals.has(name) { fail Miswired { name, mistake: :repeated_name } }
+  signals[name] = signal
+}
+
+fn signal_named(signals: Map<Text, Size>, name: Name) -> Size {
+  signals.get(name) else fail Miswired { name, mistake: :unknown_signal }
+}
+
+fn Step.gate(self, stages: [Stage], signals: Map<Text, Size>) -> Gate {
+  stage = stages.first_where(each => each.id == @stage)
+    else fail Miswired { name: @name, mistake: :unknown_stage }
+  var adjustment = stage.adjustment
+  if @level is some(level) {
+    if adjustment is not :threshold(_) { fail Miswired { name: @name, mistake: :not_a_threshold } }
+    adjustment = :threshold(Threshold { level })
+  }
+
+  if @inputs.size != adjustment.input_count() {
+    fail Miswired { name: @name, mistake: :wrong_inputs }
+  }
+
+  Gate {
+    adjustment,
+    first: signal_named(signals, @inputs[0]),
+    second: signal_named(signals, @inputs[@inputs.size - 1]),
+  }
+}
+
+fn Design.wire_actions(self, signals: Map<Text, Size>) -> List<WiredAction> {
+  var wired = List<WiredAction>()
+  for action in @actions {
+    if wired.any(earlier => earlier.name == action.name) {
+      fail Miswired { name: action.name, mistake: :repeated_name }
+    }
+
+    wired.push(WiredAction { name: action.name, signal: signal_named(signals, action.signal) })
+  }
+
+  wired
+}
+
+fn Design.check_pairs(self) {
+  for (first, second) in @intended_pairs {
+    if first == second { fail Miswired { name: first, mistake: :paired_with_itself } }
+    for name in [first, second] {
+      if not @actions.any(action => action.name == name) {
+        fail Miswired { name, mistake: :unknown_action }
+      }
+    }
+  }
+}
+
+// Returns the names of the actions that these readings fire.
+pub fn Rig.fired(self, readings: [Int]) -> List<Name> {
+  claim result.is_empty()
+    == every action in @actions { not @circuit.fires(readings, action.signal) }
+
+  values = @circuit.run(readings)
+  @actions.filter(action => values[action.signal] > 0).map(action => action.name)
+}
