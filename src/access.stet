@@ -54,6 +54,16 @@ pub Engineer is verbs.Caller<Text> {
   }
 }
 
+pub check Therapist { owner: auth.Owner }
+
+pub Therapist is verbs.Caller<Text> {
+  checks = ["therapist"]
+  fn admit(take by: SignedIn<Text>, _given: (), edit _tx: verbs.NoDatabase) -> Therapist {
+    require_role(by, :therapist)
+    Therapist { owner: by.owner() }
+  }
+}
+
 // ## Tables
 // Each has a line that says whose its rows are.
 
@@ -79,3 +89,17 @@ pub Stages is row_ids.Table {
 pub fn stages() -> sql.Rows<Stages> { Stages.rows().read_only() }
 
 pub fn Engineer.stages(self) -> sql.Writable<Stages, sql.Everyone> { Stages.rows() }
+
+pub type Setups {}
+
+Setups is tables.OfMember {
+  name = "setup"
+  member_column = "therapist_id"
+}
+
+pub Setups is row_ids.Table {
+  Key = Int
+  fn column() -> row_ids.Column { Setups.whole().ids_in("id") }
+}
+
+pub fn Therapist.setups(self) -> sql.Writable<Setups> { Setups.writable(@owner) }

@@ -1,7 +1,7 @@
 // Builds setups for tests, with a stage of its own for each step.
 import ./adjustments { Adjustment, Combination, Combine, Limit, Scale, Threshold }
 import ./circuits { Range, Sensor }
-import ./designs { Action, Design, Rig, Stage, Step }
+import ./designs { Action, Assembly, Design, Rig, Stage, Step }
 import ./names { Name }
 
 pub data Bench {
@@ -46,7 +46,9 @@ pub fn Bench.design(self) -> Design {
   }
 }
 
-pub fn Bench.rig(self) -> Rig { @design().wire(@stages) }
+pub fn Bench.assembly(self) -> Assembly { Assembly { design: @design(), stages: @stages } }
+
+pub fn Bench.rig(self) -> Rig { @assembly().wire() }
 
 pub fn scale(percent: Int) -> Adjustment { :scale(Scale { percent }) }
 pub fn limit(low: Int, high: Int) -> Adjustment { :limit(Limit { low, high }) }

@@ -1,5 +1,6 @@
 // The tables. `stet test` checks every statement in the program against them.
 import server/db
+import server/db_rules
 import server/idempotency_sql
 
 pub type Migrations {}
@@ -34,5 +35,17 @@ pub Migrations is db.Schema {
           adjustment jsonb not null)
         """,
     ),
+    db.step(
+      "create_setup",
+      """
+        create table setup (
+          id bigserial primary key,
+          therapist_id bigint not null references account,
+          design jsonb not null);
+        create index setup_by_therapist on setup (therapist_id, id)
+        """,
+    ),
+    // A design names its stages inside its JSON, where a foreign key can't protect them.
+    db_rules.on_delete("stage_is_kept", "stage", "false"),
   ]
 }

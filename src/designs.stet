@@ -29,7 +29,10 @@ pub Design is Json { is_saved = true }
 // A shared stage, as it was at one version.
 pub data Stage { id: Int, name: Name, version: Int, adjustment: Adjustment }
 
-pub table Mistake    | sentence: Str {
+// A design with a copy of each stage that it uses, so that nothing else affects what it does.
+pub data Assembly { design: Design, stages: List<Stage> }
+
+pub table Mistake    | sentence: Literal {
   repeated_name      | "is used twice as a name"
   unknown_signal     | "isn't a sensor or an earlier step"
   unknown_stage      | "names a stage that doesn't exist"
@@ -52,14 +55,14 @@ pub data Rig {
   intended_pairs: List<(Name, Name)>,
 }
 
-pub fn Design.wire(self, stages: [Stage]) -> Rig {
-  var circuit = Circuit(@sensors), signals = Map<Text, Size>()
-  for signal, sensor in @sensors { name_signal(edit signals, sensor.name, signal) }
+pub fn Assembly.wire(self) -> Rig {
+  var circuit = Circuit(@design.sensors), signals = Map<Text, Size>()
+  for signal, sensor in @design.sensors { name_signal(edit signals, sensor.name, signal) }
 
   // Bounding each signal here is what keeps all later arithmetic from overflowing.
   var bounds = circuit.device()
-  for step in @steps {
-    gate = step.gate(stages, signals)
+  for step in @design.steps {
+    gate = step.gate(@stages, signals)
     span = spans.forward(gate.adjustment, bounds[gate.first], bounds[gate.second])
     if span.low <= -signal_limit or span.high >= signal_limit {
       fail Miswired { name: step.name, mistake: :too_large }
@@ -69,9 +72,9 @@ pub fn Design.wire(self, stages: [Stage]) -> Rig {
     name_signal(edit signals, step.name, circuit.add(gate))
   }
 
-  actions = @wire_actions(signals)
-  @check_pairs()
-  Rig { circuit, signals, actions, intended_pairs: @intended_pairs }
+  actions = @design.wire_actions(signals)
+  @design.check_pairs()
+  Rig { circuit, signals, actions, intended_pairs: @design.intended_pairs }
 }
 
 fn name_signal(edit signals: Map<Text, Size>, name: Name, signal: Size) {

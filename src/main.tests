@@ -5,6 +5,7 @@ import tasks
 import server/db { Schema }
 import server/scenarios { TestClient, anonymous, as_user }
 import server/test_db
+import ./bench { Bench, scale, tilt_board }
 
 with scenarios
 
@@ -91,5 +92,70 @@ test "edits that are made at once each get a version" {
       tasks.map_index(3, i => eve.put("/stages/1", threshold_body("lean", i)).int_at("version"))
     expect versions.sorted() == [2, 3, 4]
     expect versions[eve.get("/stages/1").int_at("adjustment.level")] == 4
+  })
+}
+
+// Adds the bench's stages, which get the same ids as on the bench, and its design as setup 1.
+// Returns its therapist and an engineer.
+fn install(board: Bench) -> (TestClient, TestClient) {
+  (ann, eve) = (hire("ann", "therapist"), hire("eve", "engineer"))
+  for stage in board.stages {
+    expect eve.post("/stages", stage_body(stage.name, json.encode(stage.adjustment))).int_at("id")
+      == stage.id
+  }
+
+  expect ann.post("/setups", json.encode(board.design())).int_at("id") == 1
+  (ann, eve)
+}
+
+test "a draft follows readings to actions, through its stages as they are now" {
+  with_server(() => {
+    (ann, eve) = install(tilt_board(-20, 20))
+    expect ann.post("/setups/1/trace", `{"readings":{"tilt":15}}`).body
+      == `{"signals":{"tilt":15,"doubled":30,"right":1,"flipped":-15,"left":0},"fired":["right"]}`
+    expect ann.post("/setups/1/trace", `{"readings":{}}`).json_at("fired") == "[]"
+    expect ann.post("/setups/1/trace", `{"readings":{"tilt":101}}`).text_at("code")
+      == "out_of_range"
+    expect ann.post("/setups/1/trace", `{"readings":{"left":1}}`).text_at("code")
+      == "unknown_sensor"
+
+    _ = eve.put("/stages/2", threshold_body("right", 31))
+    expect ann.post("/setups/1/trace", `{"readings":{"tilt":15}}`).json_at("fired") == "[]"
+  })
+}
+
+test "a draft is its therapist's alone" {
+  with_server(() => {
+    (ann, eve) = install(tilt_board(-20, 20))
+    wider = json.encode(tilt_board(-40, 40).design())
+    bo = hire("bo", "therapist")
+    for (other, status) in [(bo, 404), (eve, 403), (admin(), 403)] {
+      expect other.get("/setups/1").status() == status
+      expect other.put("/setups/1", wider).status() == status
+      expect other.delete("/setups/1").status() == status
+    }
+
+    expect bo.get("/setups").int_at("items.size") == 0
+    expect ann.put("/setups/1", wider).status() == 200
+    expect ann.get("/setups").json_at("items.0.design") == wider
+    expect ann.delete("/setups/1").status() == 204 and ann.get("/setups/1").status() == 404
+  })
+}
+
+test "a draft is refused if it's miswired, rests outside its range or has patient details" {
+  with_server(() => {
+    (ann, _) = install(tilt_board(-20, 20))
+    good = json.encode(tilt_board(-20, 20).design())
+    miswired = good.replace(`["doubled"]`, `["tripled"]`)
+    for reply in [ann.post("/setups", miswired), ann.put("/setups/1", miswired)] {
+      expect reply.status() == 422
+      expect reply.text_at("code") == "unknown_signal" and reply.text_at("field") == "tripled"
+    }
+
+    expect ann.post("/setups", good.replace(`"rest":0`, `"rest":21`)).status() == 400
+    expect ann.post("/setups", good.replace(`"high":20`, `"high":101`)).status() == 400
+    expect ann.post("/setups", good.replace(`"rest":0`, `"rest":0,"patient":"Al"`)).status() == 400
+    expect ann.get("/setups").int_at("items.size") == 1
+    expect ann.get("/setups/1").json_at("design") == good
   })
 }

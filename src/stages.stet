@@ -10,6 +10,7 @@ import server/row_ids { Id }
 import server/verbs { Verbs }
 import ./access { Engineer, Stages }
 import ./adjustments { Adjustment }
+import ./designs { Stage }
 import ./names { Name }
 
 pub fn add_routes(edit router: http.Router<Text>) {
@@ -56,4 +57,15 @@ fn edit_stage(engineer: Engineer, edit tx: Tx, id: Int, new: StageInput) -> Stag
     set name = {new.name}, adjustment = {json.AsText(new.adjustment)}, version = version + 1
     where id = {id} returning *
     """))
+}
+
+// Leaves out any id that isn't a stage's.
+pub fn find_all(edit tx: Tx, ids: [Int]) -> List<Stage> {
+  rows = tx.all<StageRow>("select * from {access.stages()} where id = any({ids}) order by id")
+  rows.map(stage => Stage {
+    id: stage.id.value,
+    name: stage.name,
+    version: stage.version,
+    adjustment: stage.adjustment.value,
+  })
 }

@@ -1,0 +1,105 @@
+// A therapist's drafts. A draft holds only the ids of its stages, so it follows their edits.
+import error
+import json { Json }
+import sql { Row }
+import server/db { Page, Tx }
+import server/http { Created }
+import server/owned
+import server/row
+import server/row_ids { Id }
+import server/verbs { Verbs }
+import ./access { Setups, Therapist }
+import ./designs { Assembly, Design, Miswired, Rig }
+import ./names { Name }
+import ./stages
+
+pub fn add_routes(edit router: http.Router<Text>) {
+  router.read("GET /setups", list_setups)
+  router.query("GET /setups/:id", find_setup)
+  router.change("POST /setups", add_setup)
+  router.change("PUT /setups/:id", edit_setup)
+  router.change("DELETE /setups/:id", delete_setup)
+  router.query("POST /setups/:id/trace", trace_setup)
+}
+
+data Setup is Json, Row { id: Id<Setups>, design: json.AsText<Design> }
+Setup is row_ids.Searchable { skip design }
+
+fn list_setups(therapist: Therapist, paging: owned.Wanted<100>) -> Page<Setup> {
+  db.page<Setup>(therapist.setups(), "id", paging.page())
+}
+
+fn find_setup(therapist: Therapist, edit tx: Tx, id: Int) -> Setup {
+  error.found(tx.find<Setup>(therapist.setups(), id))
+}
+
+fn add_setup(therapist: Therapist, edit tx: Tx, design: Design) -> Created<Setup> {
+  _ = wire(assemble(edit tx, design))
+  Created(
+    row.required(
+      tx.execute_one<Setup>(
+        "insert into {therapist.setups()} (design) values ({json.AsText(design)}) returning *"
+      )
+    )
+  )
+}
+
+fn edit_setup(therapist: Therapist, edit tx: Tx, id: Int, design: Design) -> Setup {
+  _ = wire(assemble(edit tx, design))
+  error.found(
+    tx.execute_one<Setup>(
+      "update {therapist.setups()} set design = {json.AsText(design)} where id = {id} returning *"
+    )
+  )
+}
+
+fn delete_setup(therapist: Therapist, edit tx: Tx, id: Int) {
+  tx.must_change("delete from {therapist.setups()} where id = {id}")
+}
+
+data Movement is Json { readings: Map<Text, Int> }
+data Trace is Json { signals: Map<Text, Int>, fired: List<Name> }
+
+// Follows one movement through the draft. A sensor that it leaves out is at rest.
+fn trace_setup(therapist: Therapist, edit tx: Tx, id: Int, movement: Movement) -> Trace {
+  rig = wire(load(therapist, edit tx, id))
+  var readings = rig.circuit.rest()
+  for name, reading in movement.readings {
+    at = rig.circuit.sensors.find_where(sensor => sensor.name == name)
+      else fail unprocessable(name, "isn't a sensor", "unknown_sensor")
+    device = rig.circuit.sensors[at].device
+    if reading < device.low or reading > device.high {
+      fail unprocessable(name, "reads only {device.low} to {device.high}", "out_of_range")
+    }
+
+    readings[at] = reading
+  }
+
+  values = rig.circuit.run(readings)
+  Trace {
+    signals: Map.of_pairs(rig.signals.map((name, signal) => (name, values[signal]))),
+    fired: rig.fired(readings),
+  }
+}
+
+// Returns a draft, with its stages as they are now.
+pub fn load(therapist: Therapist, edit tx: Tx, id: Int) -> Assembly {
+  setup = find_setup(therapist, edit tx, id)
+  assemble(edit tx, setup.design.value)
+}
+
+fn assemble(edit tx: Tx, design: Design) -> Assembly {
+  Assembly { design, stages: stages.find_all(edit tx, design.steps.map(step => step.stage)) }
+}
+
+pub fn wire(assembly: Assembly) -> Rig {
+  assembly.wire() catch e { fail refusal(e) }
+}
+
+pub fn refusal(miswired: Miswired) -> error.Error {
+  unprocessable(miswired.name, "{miswired.mistake.sentence}", "{miswired.mistake}")
+}
+
+fn unprocessable(name: Str, take reason: error.Sentence, code: error.Sentence) -> error.Error {
+  error.with_field(error.new(422, reason, code), name)
+}
