@@ -53,6 +53,10 @@ pub spec fn Circuit.fires(self, readings: [Int], signal: Int) -> Bool {
   @value(readings, signal) > 0
 }
 
+pub spec fn Circuit.fires_all(self, readings: [Int], goals: [Size]) -> Bool {
+  every goal in goals { @fires(readings, goal) }
+}
+
 pub spec fn Circuit.is_in_practice(self, readings: [Int]) -> Bool {
   readings.size == @sensors.size
     and every at, sensor in @sensors { sensor.practice.low <= readings[at] <= sensor.practice.high }

@@ -1,0 +1,90 @@
+// Works backward from actions to bounds on the signals that fire them. Narrowing never loses a
+// movement that fires them, so if a signal is left with no values, there is no such movement.
+import ./circuits { Circuit, is_inside }
+import ./spans { Span }
+
+// How much more work may be done, counted in visits to a signal. Counting work instead of time
+// gives a setup the same report on every machine.
+pub data Budget { visits: Int }
+
+pub fn Budget.is_spent(self) -> Bool { @visits <= 0 }
+
+// Returns bounds on every signal for the readings in `ranges` that fire all the goals, or none if
+// it finds that there aren't any.
+pub fn work_backward(
+  circuit: Circuit,
+  ranges: [Span],
+  goals: [Size],
+  edit budget: Budget,
+) -> List<Span>? {
+  claim if result is some(bounds) {
+    bounds.size == circuit.signal_count() and is_within(bounds, ranges)
+  }
+
+  claim every readings: [Int] {
+    if is_inside(readings, ranges) and circuit.fires_all(readings, goals) {
+      result is some(bounds) and circuit.fits(readings, bounds)
+    }
+  }
+
+  budget.visits -= circuit.signal_count()
+  var bounds = circuit.bounds(ranges)
+  for goal in goals {
+    if not tighten(edit bounds, goal, bounds[goal].at_least(1)) { return none }
+  }
+
+  if narrow(circuit, edit bounds, edit budget) { bounds } else { none }
+}
+
+// Whether `inner` begins with a span inside each of `outer`'s.
+pub spec fn is_within(inner: [Span], outer: [Span]) -> Bool {
+  inner.size >= outer.size
+    and every at, span in outer { span.low <= inner[at].low and inner[at].high <= span.high }
+}
+
+// Sweeps backward and forward until nothing changes or the budget is spent. Returns false if no
+// readings fit the bounds.
+pub fn narrow(circuit: Circuit, edit bounds: List<Span>, edit budget: Budget) -> Bool {
+  require bounds.size == circuit.signal_count()
+  claim bounds.size == old bounds.size and is_within(bounds, old bounds)
+  claim every readings: [Int] {
+    if circuit.fits(readings, old bounds) { result and circuit.fits(readings, bounds) }
+  }
+
+  loop {
+    budget.visits -= 2 * bounds.size
+    before = copy bounds
+    for at in reverse 0..circuit.gates.size {
+      if not narrow_gate(circuit, at, edit bounds) { return false }
+    }
+
+    for at in 0..circuit.gates.size {
+      if not narrow_gate(circuit, at, edit bounds) { return false }
+    }
+
+    if bounds == before or budget.is_spent() { return true }
+  }
+}
+
+fn narrow_gate(circuit: Circuit, at: Size, edit bounds: List<Span>) -> Bool {
+  require bounds.size == circuit.signal_count() and at < circuit.gates.size
+  claim bounds.size == old bounds.size and is_within(bounds, old bounds)
+  claim every readings: [Int] {
+    if circuit.fits(readings, old bounds) { result and circuit.fits(readings, bounds) }
+  }
+
+  (gate, signal) = (circuit.gates[at], circuit.sensors.size + at)
+  (first, second) = (bounds[gate.first], bounds[gate.second])
+  if not tighten(edit bounds, signal, spans.forward(gate.adjustment, first, second)) {
+    return false
+  }
+
+  inputs = spans.backward(gate.adjustment, bounds[signal], first, second)
+  tighten(edit bounds, gate.first, inputs.0) and tighten(edit bounds, gate.second, inputs.1)
+}
+
+// Returns false if the signal has no values left.
+fn tighten(edit bounds: List<Span>, signal: Size, span: Span) -> Bool {
+  bounds[signal] = bounds[signal].intersect(span)
+  not bounds[signal].is_empty()
+}
