@@ -66,6 +66,11 @@ pub spec fn is_inside(readings: [Int], ranges: [Span]) -> Bool {
   readings.size == ranges.size and every at, range in ranges { range.has(readings[at]) }
 }
 
+// Whether any readings inside `ranges` fire all the goals at once.
+pub spec fn Circuit.can_fire(self, ranges: [Span], goals: [Size]) -> Bool {
+  any readings: [Int] { is_inside(readings, ranges) and @fires_all(readings, goals) }
+}
+
 // Whether each signal's value for these readings is inside its span.
 pub spec fn Circuit.fits(self, readings: [Int], bounds: [Span]) -> Bool {
   every signal, span in bounds { span.has(@value(readings, signal)) }

@@ -21,6 +21,8 @@ pub fn Span.at_most(self, high: Int) -> Span { Span(@low, min(@high, high)) }
 
 pub fn Span.intersect(self, other: Span) -> Span { @at_least(other.low).at_most(other.high) }
 
+pub fn Span.widened(self, margin: Int) -> Span { Span(@low - margin, @high + margin) }
+
 fn Span.flipped(self) -> Span { Span(-@high, -@low) }
 
 fn Span.plus(self, other: Span) -> Span { Span(@low + other.low, @high + other.high) }

@@ -1,0 +1,145 @@
+// Finds whole-number readings that fire some actions together, or shows that there are none.
+//
+// Narrowing alone settles a plain chain. Where sensors are combined, or one is used twice, the
+// search splits a signal's span and narrows each half. Scales and sums can state subset-sum, so no
+// method is always quick, and a search that runs out of budget says that it's undecided.
+import ./circuits { Circuit, is_inside }
+import ./narrowing { Budget }
+import ./spans { Span }
+
+pub type Outcome = found(List<Int>) | impossible | undecided
+
+pub fn find(circuit: Circuit, ranges: [Span], goals: [Size], edit budget: Budget) -> Outcome {
+  claim if result is :found(readings) {
+    is_inside(readings, ranges) and circuit.fires_all(readings, goals)
+  }
+
+  claim if result is :impossible { not circuit.can_fire(ranges, goals) }
+
+  if budget.is_spent() { return :undecided }
+  bounds = narrowing.work_backward(circuit, ranges, goals, edit budget) else return :impossible
+  explore(circuit, ranges, goals, bounds, edit budget)
+}
+
+// Each level of recursion halves a sensor's span or settles a threshold, so it's a few hundred deep
+// at most.
+fn explore(
+  circuit: Circuit,
+  ranges: [Span],
+  goals: [Size],
+  bounds: [Span],
+  edit budget: Budget,
+) -> Outcome {
+  claim if result is :found(readings) {
+    is_inside(readings, ranges) and circuit.fires_all(readings, goals)
+  }
+
+  claim every readings: [Int] {
+    if result is :impossible { not circuit.fits(readings, bounds) }
+  }
+
+  budget.visits -= 2 * bounds.size
+  guess = nearest_to_rest(circuit, bounds)
+  if is_example(circuit, ranges, goals, guess) { return :found(guess) }
+  if budget.is_spent() { return :undecided }
+
+  signal = signal_to_split(circuit, goals, bounds)
+  for half in halves(circuit, signal, bounds[signal]) {
+    var part = copy bounds
+    part[signal] = half
+    if not narrowing.narrow(circuit, edit part, edit budget) { continue }
+    outcome = explore(circuit, ranges, goals, part, edit budget)
+    if outcome is not :impossible { return outcome }
+  }
+
+  :impossible
+}
+
+fn nearest_to_rest(circuit: Circuit, bounds: [Span]) -> List<Int> {
+  List.filled_by(
+    circuit.sensors.size,
+    at => Int(circuit.sensors[at].rest).clamp(bounds[at].low, bounds[at].high),
+  )
+}
+
+fn is_example(circuit: Circuit, ranges: [Span], goals: [Size], readings: [Int]) -> Bool {
+  require readings.size == ranges.size
+  claim result == (is_inside(readings, ranges) and circuit.fires_all(readings, goals))
+
+  for at, range in ranges {
+    if readings[at] < range.low or readings[at] > range.high { return false }
+  }
+
+  values = circuit.run(readings)
+  goals.all(goal => values[goal] > 0)
+}
+
+// A sensor's half that is nearer to rest comes first, so that examples tend to be small movements.
+fn halves(circuit: Circuit, signal: Size, span: Span) -> [Span; 2] {
+  (lower, upper) = (Span(span.low, span.middle()), Span(span.middle() + 1, span.high))
+  if circuit.sensors.get(signal) is some(sensor) and sensor.rest >= upper.low {
+    return [upper, lower]
+  }
+
+  [lower, upper]
+}
+
+// Chooses a threshold that could still go either way, or else the widest sensor. It looks only at
+// signals that can still affect a goal, since splitting any other would double the work for
+// nothing.
+fn signal_to_split(circuit: Circuit, goals: [Size], bounds: [Span]) -> Size {
+  sensor_count = circuit.sensors.size
+  possible = circuit.bounds(bounds[..sensor_count])
+  var matters = List.filled(bounds.size, false)
+  for goal in goals { matters[goal] = possible[goal].low <= 0 }
+
+  for at, gate in reverse circuit.gates {
+    signal = sensor_count + at
+    if not matters[signal] or possible[signal].width() == 0 { continue }
+    if gate.adjustment is :threshold(_) and bounds[signal].width() > 0 { return signal }
+    matters[gate.first] = true
+    matters[gate.second] = true
+  }
+
+  var widest: Size? = none, most = 0
+  for signal in 0..sensor_count {
+    if matters[signal] and bounds[signal].width() > most {
+      widest = signal
+      most = bounds[signal].width()
+    }
+  }
+
+  widest else panic("narrowing is exact once each sensor that matters has one reading")
+}
+
+// Like `find` in `outer`, but returns readings whose furthest sensor is as close to `inner` as the
+// budget lets it find.
+pub fn find_closest(
+  circuit: Circuit,
+  inner: [Span],
+  outer: [Span],
+  goals: [Size],
+  edit budget: Budget,
+) -> Outcome {
+  claim if result is :found(readings) {
+    is_inside(readings, outer) and circuit.fires_all(readings, goals)
+  }
+
+  claim if result is :impossible { not circuit.can_fire(outer, goals) }
+
+  outcome = find(circuit, outer, goals, edit budget)
+  :found(first) = outcome else return outcome
+  var best = first, margins = Span(0, outer.sum(range => range.width()))
+  while not margins.is_empty() {
+    margin = margins.middle()
+    ranges = List.filled_by(outer.size, at => outer[at].intersect(inner[at].widened(margin)))
+    if find(circuit, ranges, goals, edit budget) is :found(closer) {
+      best = closer
+      margins.high = margin - 1
+    } else {
+      margins.low = margin + 1
+    }
+  }
+
+  :found(best)
+}
