@@ -62,6 +62,11 @@ pub spec fn Circuit.is_in_practice(self, readings: [Int]) -> Bool {
     and every at, sensor in @sensors { sensor.practice.low <= readings[at] <= sensor.practice.high }
 }
 
+// Whether any movement inside the practice range fires all the goals at once.
+pub spec fn Circuit.reaches(self, goals: [Size]) -> Bool {
+  any readings: [Int] { @is_in_practice(readings) and @fires_all(readings, goals) }
+}
+
 pub spec fn is_inside(readings: [Int], ranges: [Span]) -> Bool {
   readings.size == ranges.size and every at, range in ranges { range.has(readings[at]) }
 }
@@ -78,7 +83,11 @@ pub spec fn Circuit.fits(self, readings: [Int], bounds: [Span]) -> Bool {
 
 // ## Following signals forward
 
-pub fn Circuit.rest(self) -> List<Int> { @sensors.map(sensor => Int(sensor.rest)) }
+pub fn Circuit.rest(self) -> List<Int> {
+  claim result.size == @sensors.size and every at, sensor in @sensors { result[at] == sensor.rest }
+
+  @sensors.map(sensor => Int(sensor.rest))
+}
 
 pub fn Circuit.practice(self) -> List<Span> { @sensors.map(sensor => sensor.practice.span()) }
 
@@ -96,6 +105,12 @@ pub fn Circuit.run(self, readings: [Int]) -> List<Int> {
   }
 
   values
+}
+
+pub fn Circuit.fires_at_rest(self, signal: Size) -> Bool {
+  claim result == @fires(@rest(), signal)
+
+  @run(@rest())[signal] > 0
 }
 
 // Returns bounds on every signal, for readings inside `ranges`.

@@ -47,12 +47,16 @@ pub data Miswired { name: Name, mistake: Mistake }
 
 pub data WiredAction { name: Name, signal: Size }
 
+pub data Pair { first: WiredAction, second: WiredAction }
+
+pub fn Pair.signals(self) -> [Size; 2] { [@first.signal, @second.signal] }
+
 // A design with its names and stages looked up.
 pub data Rig {
   circuit: Circuit,
   signals: Map<Text, Size>,  // for each sensor and step
   actions: List<WiredAction>,
-  intended_pairs: List<(Name, Name)>,
+  unintended_pairs: List<Pair>,
 }
 
 pub fn Assembly.wire(self) -> Rig {
@@ -74,7 +78,7 @@ pub fn Assembly.wire(self) -> Rig {
 
   actions = @design.wire_actions(signals)
   @design.check_pairs()
-  Rig { circuit, signals, actions, intended_pairs: @design.intended_pairs }
+  Rig { circuit, signals, actions, unintended_pairs: @design.unintended_pairs(actions) }
 }
 
 fn name_signal(edit signals: Map<Text, Size>, name: Name, signal: Size) {
@@ -128,6 +132,22 @@ fn Design.check_pairs(self) {
       }
     }
   }
+}
+
+fn Design.unintended_pairs(self, actions: [WiredAction]) -> List<Pair> {
+  intended = Set.of(@intended_pairs)
+  var pairs = List<Pair>()
+  for at, first in actions {
+    for second in actions[at + 1..] {
+      if intended.has((first.name, second.name)) or intended.has((second.name, first.name)) {
+        continue
+      }
+
+      pairs.push(Pair { first, second })
+    }
+  }
+
+  pairs
 }
 
 // Returns the names of the actions that these readings fire.

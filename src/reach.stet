@@ -1,0 +1,46 @@
+// Decides what a practice range can do: which actions it reaches, and which it fires together.
+import ./circuits { Circuit, is_inside }
+import ./narrowing { Budget }
+import ./search { Outcome }
+import ./spans { Span }
+
+// Looks for the smallest movement from rest that fires all the goals.
+pub fn in_practice(circuit: Circuit, goals: [Size], visits: Int) -> Outcome {
+  claim is_true(result, circuit, goals)
+
+  var budget = Budget { visits }
+  rest = circuit.rest().map(reading => Span(reading, reading))
+  search.find_closest(circuit, rest, circuit.practice(), goals, edit budget)
+}
+
+pub spec fn is_true(outcome: Outcome, circuit: Circuit, goals: [Size]) -> Bool {
+  match outcome {
+    :found(example) => circuit.is_in_practice(example) and circuit.fires_all(example, goals)
+    :impossible => not circuit.reaches(goals)
+    :undecided => true
+  }
+}
+
+// Looks for the readings that fire an action with the least stretch beyond the practice range.
+pub fn nearest(circuit: Circuit, signal: Size, visits: Int) -> List<Int>? {
+  claim if result is some(readings) { circuit.fires(readings, signal) }
+
+  var budget = Budget { visits }
+  outcome =
+    search.find_closest(circuit, circuit.practice(), circuit.device(), [signal], edit budget)
+  if outcome is :found(readings) { readings } else { none }
+}
+
+// Returns the span that each sensor has to be in for an action to fire, or none if it finds that
+// the devices can't fire it.
+pub fn needs(circuit: Circuit, signal: Size, visits: Int) -> List<Span>? {
+  claim every readings: [Int] {
+    if is_inside(readings, circuit.device()) and circuit.fires(readings, signal) {
+      result is some(needed) and is_inside(readings, needed)
+    }
+  }
+
+  var budget = Budget { visits }
+  bounds = try narrowing.work_backward(circuit, circuit.device(), [signal], edit budget)
+  copy bounds[..circuit.sensors.size]
+}
