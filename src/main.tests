@@ -159,3 +159,33 @@ test "a draft is refused if it's miswired, rests outside its range or has patien
     expect ann.get("/setups/1").json_at("design") == good
   })
 }
+
+test "a report gives an example for what's reachable, and the movement needed for what isn't" {
+  with_server(() => {
+    (ann, _) = install(tilt_board(-20, 20))
+    report = ann.get("/setups/1/report")
+    expect report.json_at("actions.0")
+      == `{"name":"right","verdict":"reachable","example":{"tilt":15},`
+        + `"needs":{"tilt":{"low":15,"high":100}},"fires_at_rest":false}`
+    expect report.text_at("actions.1.verdict") == "unreachable"
+    expect report.json_at("actions.1.nearest") == `{"tilt":-30}`
+    expect report.json_at("unintended_pairs") == "[]"
+  })
+}
+
+test "a pair is flagged until the therapist says that it's intended" {
+  with_server(() => {
+    var board = tilt_board(-20, 20)
+    board.sensor("grip", 0, 50, rest: 2)
+    board.button("jump", "grip", 40)
+    (ann, _) = install(board)
+    report = ann.get("/setups/1/report")
+    expect report.json_at("actions.2.needs") == `{"grip":{"low":40,"high":100}}`
+    expect report.json_at("unintended_pairs")
+      == `[{"actions":["right","jump"],"verdict":"reachable","example":{"tilt":15,"grip":40}}]`
+
+    board.intended_pairs.push(("right", "jump"))
+    _ = ann.put("/setups/1", json.encode(board.design()))
+    expect ann.get("/setups/1/report").json_at("unintended_pairs") == "[]"
+  })
+}

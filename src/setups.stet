@@ -11,6 +11,7 @@ import server/verbs { Verbs }
 import ./access { Setups, Therapist }
 import ./designs { Assembly, Design, Miswired, Rig }
 import ./names { Name }
+import ./reports { Report }
 import ./stages
 
 pub fn add_routes(edit router: http.Router<Text>) {
@@ -20,6 +21,7 @@ pub fn add_routes(edit router: http.Router<Text>) {
   router.change("PUT /setups/:id", edit_setup)
   router.change("DELETE /setups/:id", delete_setup)
   router.query("POST /setups/:id/trace", trace_setup)
+  router.read("GET /setups/:id/report", report_on_setup)
 }
 
 data Setup is Json, Row { id: Id<Setups>, design: json.AsText<Design> }
@@ -80,6 +82,12 @@ fn trace_setup(therapist: Therapist, edit tx: Tx, id: Int, movement: Movement) -
     signals: Map.of_pairs(rig.signals.map((name, signal) => (name, values[signal]))),
     fired: rig.fired(readings),
   }
+}
+
+// The search can take seconds, so it runs after the snapshot has given up its connection.
+fn report_on_setup(therapist: Therapist, request: http.Request, id: Int) -> Report {
+  rig = wire(db.snapshot(tx => load(therapist, edit tx, id)))
+  request.compute(() => reports.report_on(rig))
 }
 
 // Returns a draft, with its stages as they are now.
