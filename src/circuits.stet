@@ -20,6 +20,11 @@ pub data Sensor is Json { name: Name, device: Range, practice: Range, rest: Read
 // A stage with one input has it as both `first` and `second`.
 pub data Gate { adjustment: Adjustment, first: Size, second: Size }
 
+fn Gate.repeats(self, other: Gate) -> Bool {
+  is_symmetric = @adjustment is :combine(combine) and combine.using != :difference
+  self == other or (is_symmetric and Gate { ..self, first: @second, second: @first } == other)
+}
+
 pub type Circuit { pub readonly sensors: List<Sensor>, pub readonly gates: List<Gate> = [] }
   claim every at, gate in @gates {
     gate.first < @sensors.size + at and gate.second < @sensors.size + at
@@ -29,9 +34,16 @@ pub fn Circuit.new(take sensors: List<Sensor>) -> Circuit { Circuit { sensors } 
 
 pub fn Circuit.signal_count(self) -> Size { @sensors.size + @gates.size }
 
-// Returns the signal that the gate puts out.
+// Returns the signal that the gate puts out. A gate that repeats an earlier one shares its signal,
+// which lets the search see at once that two copies of a chain agree. Thresholds are kept apart,
+// since each can be given another level.
 pub fn Circuit.add(edit self, gate: Gate) -> Size {
   require gate.first < @signal_count() and gate.second < @signal_count()
+
+  if gate.adjustment is not :threshold(_)
+      and @gates.find_where(earlier => gate.repeats(earlier)) is some(at) {
+    return @sensors.size + at
+  }
 
   @gates.push(gate)
   @signal_count() - 1

@@ -3,7 +3,6 @@ import json { Json }
 import ./adjustments { Adjustment, Level, Threshold, signal_limit }
 import ./circuits { Circuit, Gate, Sensor }
 import ./names { Name }
-import ./spans
 
 // One use of a shared stage. Each input names a sensor or an earlier step. `level` replaces a
 // threshold's level for this step alone.
@@ -63,17 +62,15 @@ pub fn Assembly.wire(self) -> Rig {
   var circuit = Circuit(@design.sensors), signals = Map<Text, Size>()
   for signal, sensor in @design.sensors { name_signal(edit signals, sensor.name, signal) }
 
-  // Bounding each signal here is what keeps all later arithmetic from overflowing.
-  var bounds = circuit.device()
   for step in @design.steps {
-    gate = step.gate(@stages, signals)
-    span = spans.forward(gate.adjustment, bounds[gate.first], bounds[gate.second])
+    signal = circuit.add(step.gate(@stages, signals))
+    name_signal(edit signals, step.name, signal)
+
+    // Bounding each signal before another reads it is what keeps all arithmetic from overflowing.
+    span = circuit.bounds(circuit.device())[signal]
     if span.low <= -signal_limit or span.high >= signal_limit {
       fail Miswired { name: step.name, mistake: :too_large }
     }
-
-    bounds.push(span)
-    name_signal(edit signals, step.name, circuit.add(gate))
   }
 
   actions = @design.wire_actions(signals)

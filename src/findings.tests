@@ -40,6 +40,14 @@ test "on a board with four 16-bit load cells, only the diagonal leans fire toget
   expect found.pairs.count(each => each.outcome is :found(_)) == 4
 }
 
+test "two copies of a chain are seen to carry the same signal" {
+  var board = Bench {}
+  for corner in ["nw", "ne", "sw", "se"] { board.sensor(corner, 0, 30_000, device: 32_767) }
+  board.lean("north", ["nw", "ne"], ["sw", "se"], 1)
+  board.lean("south", ["se", "sw"], ["ne", "nw"], 1)
+  expect examine(board.rig(), visits: 1_000_000).pairs[0].outcome is :impossible
+}
+
 fn expect_agrees(outcome: Outcome, board: Bench, examples: [Movement]) {
   if examples.is_empty() {
     expect outcome is :impossible
