@@ -1,7 +1,7 @@
 // Sensors, and the stages that they're wired through. Signals are numbered: first the sensors, and
 // then the output of each gate, which reads only earlier signals.
 import json { Json }
-import ./adjustments { Adjustment }
+import ./adjustments { Adjustment, Level, Threshold }
 import ./names { Name }
 import ./spans { Span }
 
@@ -47,6 +47,13 @@ pub fn Circuit.add(edit self, gate: Gate) -> Size {
 
   @gates.push(gate)
   @signal_count() - 1
+}
+
+// Returns a copy in which the threshold that puts out `signal` has another level.
+pub fn Circuit.with_level(self, signal: Size, level: Level) -> Circuit {
+  var changed = copy self
+  changed.gates[signal - @sensors.size].adjustment = :threshold(Threshold { level })
+  changed
 }
 
 // ## What the claims mean

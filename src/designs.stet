@@ -147,6 +147,14 @@ fn Design.unintended_pairs(self, actions: [WiredAction]) -> List<Pair> {
   pairs
 }
 
+pub fn Rig.name_of(self, signal: Size) -> Text {
+  for name, each in @signals {
+    if each == signal { return name }
+  }
+
+  panic("every signal is a sensor's or a step's")
+}
+
 // Returns the names of the actions that these readings fire.
 pub fn Rig.fired(self, readings: [Int]) -> List<Name> {
   claim result.is_empty()

@@ -1,4 +1,5 @@
 // Checks every action and every unintended pair of a setup.
+import ./advice { Change, Flaw }
 import ./designs { Pair, Rig, WiredAction }
 import ./reach
 import ./search { Outcome }
@@ -14,27 +15,27 @@ pub data ActionFinding {
   fires_at_rest: Bool,
   needs: List<Span>?,
   nearest: List<Int>?,  // only if it's unreachable
+  suggestion: Change?,
 }
 
-pub data PairFinding { pair: Pair, outcome: Outcome }
+spec fn ActionFinding.is_true(self, rig: Rig) -> Bool {
+  reach.is_true(@outcome, rig.circuit, [@action.signal])
+    and @fires_at_rest == rig.circuit.fires(rig.circuit.rest(), @action.signal)
+}
+
+pub data PairFinding { pair: Pair, outcome: Outcome, suggestion: Change? }
+
+spec fn PairFinding.is_true(self, rig: Rig) -> Bool {
+  reach.is_true(@outcome, rig.circuit, [@pair.first.signal, @pair.second.signal])
+}
 
 pub data Findings { actions: List<ActionFinding>, pairs: List<PairFinding> }
 
 pub fn examine(rig: Rig, visits: Int = visits_per_kind) -> Findings {
-  claim result.actions.size == rig.actions.size
-  claim every at, finding in result.actions {
-    finding.action == rig.actions[at]
-      and reach.is_true(finding.outcome, rig.circuit, [finding.action.signal])
-      and finding.fires_at_rest == rig.circuit.fires(rig.circuit.rest(), finding.action.signal)
-  }
-
-  claim result.pairs.size == rig.unintended_pairs.size
-  claim every at, finding in result.pairs {
-    finding.pair == rig.unintended_pairs[at] and reach.is_true(finding.outcome, rig.circuit, [
-      finding.pair.first.signal,
-      finding.pair.second.signal,
-    ])
-  }
+  claim result.actions.map(finding => finding.action) == rig.actions
+  claim result.pairs.map(finding => finding.pair) == rig.unintended_pairs
+  claim every finding in result.actions { finding.is_true(rig) }
+  claim every finding in result.pairs { finding.is_true(rig) }
 
   // Each question has a share of its own, so that a hard one doesn't leave the rest undecided.
   Findings {
@@ -47,16 +48,33 @@ pub fn examine(rig: Rig, visits: Int = visits_per_kind) -> Findings {
 
 fn examine_action(rig: Rig, action: WiredAction, visits: Int) -> ActionFinding {
   (circuit, signal) = (rig.circuit, action.signal)
-  outcome = reach.in_practice(circuit, [signal], visits)
+  outcome = reach.gentlest(circuit, [signal], visits)
+  fires_at_rest = circuit.fires_at_rest(signal)
+  flaw: Flaw? = if fires_at_rest {
+    :at_rest(signal)
+  } else if outcome is :impossible {
+    :unreachable(signal)
+  } else {
+    none
+  }
+
   ActionFinding {
     action,
     outcome,
-    fires_at_rest: circuit.fires_at_rest(signal),
+    fires_at_rest,
     needs: reach.needs(circuit, signal, visits),
     nearest: if outcome is :impossible { reach.nearest(circuit, signal, visits) } else { none },
+    suggestion: if flaw is some(found) { advice.suggest(rig, found, visits) } else { none },
   }
 }
 
 fn examine_pair(rig: Rig, pair: Pair, visits: Int) -> PairFinding {
-  PairFinding { pair, outcome: reach.in_practice(rig.circuit, pair.signals(), visits) }
+  outcome = reach.gentlest(rig.circuit, pair.signals(), visits)
+  suggestion = if outcome is :found(_) {
+    advice.suggest(rig, :together(pair), visits)
+  } else {
+    none
+  }
+
+  PairFinding { pair, outcome, suggestion }
 }

@@ -189,3 +189,17 @@ test "a pair is flagged until the therapist says that it's intended" {
     expect ann.get("/setups/1/report").json_at("unintended_pairs") == "[]"
   })
 }
+
+test "taking a suggestion makes the action reachable, and leaves the shared stage alone" {
+  with_server(() => {
+    var board = tilt_board(-20, 20)
+    (ann, _) = install(board)
+    expect ann.get("/setups/1/report").json_at("actions.1.suggestion")
+      == `{"step":"left","from":30,"to":20}`
+
+    board.steps[3].level = 20
+    _ = ann.put("/setups/1", json.encode(board.design()))
+    expect ann.get("/setups/1/report").json_at("actions.1.example") == `{"tilt":-20}`
+    expect ann.get("/stages/4").int_at("adjustment.level") == 30
+  })
+}

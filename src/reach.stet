@@ -4,8 +4,15 @@ import ./narrowing { Budget }
 import ./search { Outcome }
 import ./spans { Span }
 
-// Looks for the smallest movement from rest that fires all the goals.
-pub fn in_practice(circuit: Circuit, goals: [Size], visits: Int) -> Outcome {
+// Looks for any movement inside the practice range that fires all the goals.
+pub fn decide(circuit: Circuit, goals: [Size], edit budget: Budget) -> Outcome {
+  claim is_true(result, circuit, goals)
+
+  search.find(circuit, circuit.practice(), goals, edit budget)
+}
+
+// Like `decide`, but looks for the smallest movement from rest.
+pub fn gentlest(circuit: Circuit, goals: [Size], visits: Int) -> Outcome {
   claim is_true(result, circuit, goals)
 
   var budget = Budget { visits }

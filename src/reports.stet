@@ -1,5 +1,6 @@
 // A setup's findings as a therapist reads them, with names in place of positions.
 import json { Json }
+import ./advice { Change }
 import ./designs { Rig }
 import ./findings { ActionFinding, PairFinding }
 import ./names { Name }
@@ -10,6 +11,8 @@ type Readings = Map<Text, Int>
 
 type Verdict = reachable | unreachable | undecided
 
+data Suggestion { step: Text, from: Int, to: Int }
+
 data ActionReport {
   name: Name,
   verdict: Verdict,
@@ -17,9 +20,15 @@ data ActionReport {
   nearest: Readings?,
   needs: Map<Text, Span>?,
   fires_at_rest: Bool,
+  suggestion: Suggestion?,
 }
 
-data PairReport { actions: (Name, Name), verdict: Verdict, example: Readings? }
+data PairReport {
+  actions: (Name, Name),
+  verdict: Verdict,
+  example: Readings?,
+  suggestion: Suggestion?,
+}
 
 pub data Report { actions: List<ActionReport>, unintended_pairs: List<PairReport> }
 pub Report is Json
@@ -42,12 +51,18 @@ fn action_report(rig: Rig, finding: ActionFinding) -> ActionReport {
     nearest: finding.nearest.map(readings => named(rig, readings)),
     needs: finding.needs.map(needs => named_needs(rig, needs)),
     fires_at_rest: finding.fires_at_rest,
+    suggestion: finding.suggestion.map(change => named_change(rig, change)),
   }
 }
 
 fn pair_report(rig: Rig, finding: PairFinding) -> PairReport {
   (verdict, example) = verdict_of(rig, finding.outcome)
-  PairReport { actions: (finding.pair.first.name, finding.pair.second.name), verdict, example }
+  PairReport {
+    actions: (finding.pair.first.name, finding.pair.second.name),
+    verdict,
+    example,
+    suggestion: finding.suggestion.map(change => named_change(rig, change)),
+  }
 }
 
 fn verdict_of(rig: Rig, outcome: Outcome) -> (Verdict, Readings?) {
@@ -62,6 +77,10 @@ fn named(rig: Rig, readings: [Int]) -> Readings {
   var by_name = Map<Text, Int>()
   for at, sensor in rig.circuit.sensors { by_name[sensor.name] = readings[at] }
   by_name
+}
+
+fn named_change(rig: Rig, change: Change) -> Suggestion {
+  Suggestion { step: rig.name_of(change.signal), from: change.from, to: change.to }
 }
 
 // Leaves out the sensors that weren't narrowed.

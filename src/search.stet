@@ -21,8 +21,8 @@ pub fn find(circuit: Circuit, ranges: [Span], goals: [Size], edit budget: Budget
   explore(circuit, ranges, goals, bounds, edit budget)
 }
 
-// Each level of recursion halves a sensor's span or settles a threshold, so it's a few hundred deep
-// at most.
+// allow(may-not-terminate): Each level halves a sensor's span or settles a threshold, so it's a few
+// hundred deep at most.
 fn explore(
   circuit: Circuit,
   ranges: [Span],
