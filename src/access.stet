@@ -103,3 +103,17 @@ pub Setups is row_ids.Table {
 }
 
 pub fn Therapist.setups(self) -> sql.Writable<Setups> { Setups.writable(@owner) }
+
+pub type Publications {}
+Publications is tables.Shared { name = "publication" }
+
+pub Publications is row_ids.Table {
+  Key = Int
+  fn column() -> row_ids.Column { Publications.whole().ids_in("id") }
+}
+
+pub fn publications() -> sql.Rows<Publications> { Publications.rows().read_only() }
+
+pub fn Therapist.publications(self) -> sql.Writable<Publications, sql.Everyone> {
+  Publications.rows()
+}

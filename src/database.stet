@@ -47,5 +47,18 @@ pub Migrations is db.Schema {
     ),
     // A design names its stages inside its JSON, where a foreign key can't protect them.
     db_rules.on_delete("stage_is_kept", "stage", "false"),
+    // `setup_id` has no foreign key, since a publication outlasts its draft unchanged.
+    db.step(
+      "create_publication",
+      """
+        create table publication (
+          id bigserial primary key,
+          setup_id bigint not null,
+          published_at timestamptz not null default now(),
+          assembly jsonb not null)
+        """,
+    ),
+    db_rules.on_update("publication_is_final", "publication", "false"),
+    db_rules.on_delete("publication_is_kept", "publication", "false"),
   ]
 }

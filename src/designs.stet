@@ -30,6 +30,12 @@ pub data Stage { id: Int, name: Name, version: Int, adjustment: Adjustment }
 
 // A design with a copy of each stage that it uses, so that nothing else affects what it does.
 pub data Assembly { design: Design, stages: List<Stage> }
+pub Assembly is Json { is_saved = true }
+
+pub spec fn Assembly.is_quiet_at_rest(self) -> Bool {
+  rig = @wire() catch _ { return false }
+  every action in rig.actions { not rig.circuit.fires(rig.circuit.rest(), action.signal) }
+}
 
 pub table Mistake    | sentence: Literal {
   repeated_name      | "is used twice as a name"

@@ -12,13 +12,18 @@ import server/http
 import ./access { Role }
 import ./accounts
 import ./database
+import ./publications
 import ./setups
 import ./stages
+
+// There's one way to publish, and its callers have to prove that nothing fires at rest.
+claim never uses access.Therapist.publications except [publications.save]
 
 fn add_routes(edit router: http.Router<Text>) {
   accounts.add_routes(edit router)
   stages.add_routes(edit router)
   setups.add_routes(edit router)
+  publications.add_routes(edit router)
   router.health("/healthz", () => true)
 }
 

@@ -1,0 +1,65 @@
+// Published setups, which everyone in the lab may read. Each holds its own copy of its design and
+// its stages, and the database refuses to change or delete one.
+import error
+import json { Json }
+import sql { Row }
+import server/db { Page, Tx }
+import server/http { Created, SignedIn }
+import server/owned
+import server/row
+import server/row_ids { Id }
+import server/verbs { Verbs }
+import ./access { Publications, Therapist }
+import ./designs { Assembly }
+import ./reports { Report }
+import ./setups
+
+pub fn add_routes(edit router: http.Router<Text>) {
+  router.change("POST /setups/:id/publish", publish)
+  router.read("GET /publications", list_publications)
+  router.read("GET /publications/:id", find_publication)
+  router.read("GET /publications/:id/report", report_on_publication)
+}
+
+data Publication is Json, Row {
+  id: Id<Publications>,
+  setup_id: Int,
+  published_at: Moment,
+  assembly: json.AsText<Assembly>,
+}
+
+Publication is row_ids.Searchable { skip assembly }
+
+// What's saved is the copy that was checked, so an engineer's edit can't come between the two.
+fn publish(therapist: Therapist, edit tx: Tx, id: Int) -> Created<Publication> {
+  assembly = setups.load(therapist, edit tx, id)
+  rig = assembly.wire() catch e { fail setups.refusal(e) }
+  if rig.fired(rig.circuit.rest()).first() is some(action) {
+    fail error.with_field(error.conflict("fires at rest", code: "fires_at_rest"), action)
+  }
+
+  Created(save(therapist, edit tx, id, assembly))
+}
+
+fn save(therapist: Therapist, edit tx: Tx, setup_id: Int, assembly: Assembly) -> Publication {
+  proved require assembly.is_quiet_at_rest()
+
+  row.required(tx.execute_one<Publication>("""
+    insert into {therapist.publications()} (setup_id, assembly)
+    values ({setup_id}, {json.AsText(assembly)}) returning *
+    """))
+}
+
+fn list_publications(_: SignedIn<Text>, paging: owned.Wanted<100>) -> Page<Publication> {
+  db.page<Publication>(access.publications(), "id", paging.page())
+}
+
+fn find_publication(_: SignedIn<Text>, id: Int) -> Publication {
+  error.found(db.find<Publication>(access.publications(), id))
+}
+
+fn report_on_publication(caller: SignedIn<Text>, request: http.Request, id: Int) -> Report {
+  publication = find_publication(caller, id)
+  rig = publication.assembly.value.wire() catch _ { panic("it was wired when it was published") }
+  request.compute(() => reports.report_on(rig))
+}
