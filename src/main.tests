@@ -2,7 +2,9 @@
 import json
 import keys { FakeKeys }
 import tasks
+import server/access_test { Customer }
 import server/db { Schema }
+import server/request_search
 import server/scenarios { TestClient, anonymous, as_user, kill, start }
 import server/test_db
 import ./bench { Bench, scale, tilt_board }
@@ -257,9 +259,9 @@ test "an edit that races with publishing can't get a restless setup published" {
   set_time_limit(120s)
   with_server(() => {
     (ann, eve) = install(tilt_board(-20, 20))
-    head_start = each(-2ms, 0ms, 2ms)
+    delays = each([0ms, 0ms], [0ms, 2ms], [2ms, 0ms], [1s, 0ms])
     replies = tasks.map_index(2, i => {
-      _ = tasks.sleep(if i == 0 { 2ms } else { 2ms + head_start })
+      _ = tasks.sleep(delays[i])
       if i == 0 {
         ann.post("/setups/1/publish", "")
       } else {
@@ -285,4 +287,75 @@ test "a retry doesn't publish twice, even if a reply is lost" {
     expect ann.post("/setups/1/publish", "").status() == 201
     expect ann.get("/publications").int_at("items.size") == 1
   })
+}
+
+test "a stage's edit that makes a draft's signal too large is refused wherever the draft is used" {
+  with_server(() => {
+    var board = Bench {}
+    board.sensor("load", 0, 1, device: 100_000_000)
+    board.step("large", scale(10_000), ["load"])
+    board.step("larger", scale(100), ["large"])
+    board.action("larger")
+    (ann, eve) = install(board)
+    _ = eve.put("/stages/2", stage_body("larger", json.encode(scale(10_000))))
+    expect ann.get("/setups/1/report").text_at("code") == "too_large"
+    expect ann.post("/setups/1/trace", `{"readings":{}}`).text_at("code") == "too_large"
+    expect ann.post("/setups/1/publish", "").text_at("code") == "too_large"
+  })
+}
+
+fn buttons_named(name: Str, stage: Int) -> Text {
+  var board = Bench {}
+  for sensor in ["grip", "tilt"] { board.sensor(sensor, 0, 50) }
+  for at in 0..3 {
+    board.button("{name}{at}", "grip", 30)
+    board.steps[at].stage = stage
+    board.steps[at].level = 10
+    if at > 0 { board.intended_pairs.push(("{name}0", "{name}{at}")) }
+  }
+
+  json.encode(board.design())
+}
+
+fn set_up_therapist(name: Str) -> Customer {
+  (therapist, engineer) = (hire(name, "therapist"), hire("engineer", "engineer"))
+  stage_name = "press{engineer.get("/stages").int_at("items.size")}"
+  stage = engineer.post("/stages", threshold_body(stage_name, 30)).int_at("id")
+  _ = engineer.put("/stages/{stage}", threshold_body(stage_name, 20))
+
+  // The therapist's name goes into a draft only after publishing, since publications are shared.
+  for _ in 0..2 {
+    id = therapist.post("/setups", buttons_named("public", stage)).int_at("id")
+    _ = therapist.post("/setups/{id}/publish", "")
+    _ = therapist.put("/setups/{id}", buttons_named(name, stage))
+    _ = therapist.post("/setups/{id}/trace", `{"readings":{"grip":1,"tilt":1}}`)
+  }
+
+  _ = therapist.get("/setups?after={therapist.get("/setups?limit=1").text_at("next")}")
+  Customer {
+    people: [therapist],
+    staff: [engineer],
+    staff_only: ["POST /stages", "PUT /stages/:id"],
+  }
+}
+
+// This finds each route by itself, including any that's added later.
+test "each route keeps therapists' drafts apart" {
+  set_time_limit(5m)
+  access_test.run(with_server, set_up_therapist, [
+    :shared("GET /stages/*"),
+    :shared("/publications/*"),
+    :shared_input("POST /setups", "stage"),  // Any therapist may use any stage.
+    :shared_input("PUT /setups/:id", "stage"),
+    // These are plain numbers, which the test would take for ids when they equal one.
+    :shared_input("PUT /setups/:id", "level"),
+    :shared_input("PUT /setups/:id", "rest"),
+    :shared_input("PUT /setups/:id", "high"),
+    :untested("/accounts/*"),  // Only admins can call these, as the first scene shows.
+  ])
+}
+
+test "no generated request gets a 500" (seed: request_search.Seed) {
+  set_time_limit(5m)
+  request_search.run(with_server, seed, set_up_therapist, requests: 200)
 }
