@@ -5,9 +5,9 @@ import ./reach
 import ./search { Outcome }
 import ./spans { Span }
 
-// For all of a setup's questions of one kind. It takes about a second to spend, and a usual setup
-// spends a tiny part of it.
-const visits_per_kind = 100_000_000
+// The actions share this much work for each kind of question, and so do the pairs. It takes about a
+// second to spend, and a usual setup spends a tiny part of it.
+const visits_per_kind = 50_000_000
 
 pub data ActionFinding {
   action: WiredAction,

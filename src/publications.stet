@@ -18,7 +18,9 @@ pub fn add_routes(edit router: http.Router<Text>) {
   router.change("POST /setups/:id/publish", publish)
   router.read("GET /publications", list_publications)
   router.read("GET /publications/:id", find_publication)
-  router.read("GET /publications/:id/report", report_on_publication)
+  router.with(http.Options { slow: :finish }, slow => {
+    slow.read("GET /publications/:id/report", report_on_publication)
+  })
 }
 
 data Publication is Json, Row {

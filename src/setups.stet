@@ -21,7 +21,9 @@ pub fn add_routes(edit router: http.Router<Text>) {
   router.change("PUT /setups/:id", edit_setup)
   router.change("DELETE /setups/:id", delete_setup)
   router.query("POST /setups/:id/trace", trace_setup)
-  router.read("GET /setups/:id/report", report_on_setup)
+  router.with(http.Options { slow: :finish }, slow => {
+    slow.read("GET /setups/:id/report", report_on_setup)
+  })
 }
 
 data Setup is Json, Row { id: Id<Setups>, design: json.AsText<Design> }
