@@ -11,9 +11,7 @@ pub type Flaw = unreachable(Size) | at_rest(Size) | together(Pair)
 pub data Change { signal: Size, from: Level, to: Level }
 
 pub fn suggest(rig: Rig, flaw: Flaw, visits: Int) -> Change? {
-  claim if result is some(change) {
-    is_improvement(rig, flaw, rig.circuit.with_level(change.signal, change.to))
-  }
+  claim is_sound(result, rig, flaw)
 
   var budget = Budget { visits }
   for change in candidates(rig.circuit, flaw, edit budget) {
@@ -30,7 +28,10 @@ pub fn suggest(rig: Rig, flaw: Flaw, visits: Int) -> Change? {
 
 // An action that becomes reachable can usually be fired along with those on other sensors. So only
 // the mending of a pair has to avoid making another.
-pub spec fn is_improvement(rig: Rig, flaw: Flaw, changed: Circuit) -> Bool {
+pub spec fn is_sound(suggestion: Change?, rig: Rig, flaw: Flaw) -> Bool {
+  change = suggestion else return true
+  if not rig.circuit.is_threshold(change.signal) { return false }
+  changed = rig.circuit.with_level(change.signal, change.to)
   is_mended(changed, flaw)
     and are_actions_kept(rig, changed)
     and (flaw is not :together(_) or has_no_new_pair(rig, changed))

@@ -49,8 +49,23 @@ pub fn Circuit.add(edit self, gate: Gate) -> Size {
   @signal_count() - 1
 }
 
+pub fn Circuit.is_threshold(self, signal: Size) -> Bool {
+  @gates.get(signal - @sensors.size) is some(gate) and gate.adjustment is :threshold(_)
+}
+
 // Returns a copy in which the threshold that puts out `signal` has another level.
 pub fn Circuit.with_level(self, signal: Size, level: Level) -> Circuit {
+  require @is_threshold(signal)
+  claim result.sensors == @sensors and result.gates.size == @gates.size
+  claim every at, gate in @gates {
+    result.gates[at]
+      == if @sensors.size + at == signal {
+        Gate { ..gate, adjustment: :threshold(Threshold { level }) }
+      } else {
+        gate
+      }
+  }
+
   var changed = copy self
   changed.gates[signal - @sensors.size].adjustment = :threshold(Threshold { level })
   changed
@@ -110,7 +125,14 @@ pub fn Circuit.rest(self) -> List<Int> {
 
 pub fn Circuit.practice(self) -> List<Span> { @sensors.map(sensor => sensor.practice.span()) }
 
-pub fn Circuit.device(self) -> List<Span> { @sensors.map(sensor => sensor.device.span()) }
+pub fn Circuit.device(self) -> List<Span> {
+  claim result.size == @sensors.size
+  claim every at, sensor in @sensors {
+    result[at].low == sensor.device.low and result[at].high == sensor.device.high
+  }
+
+  @sensors.map(sensor => sensor.device.span())
+}
 
 // Returns the value of every signal.
 pub fn Circuit.run(self, readings: [Int]) -> List<Int> {

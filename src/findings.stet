@@ -21,6 +21,7 @@ pub data ActionFinding {
 spec fn ActionFinding.is_true(self, rig: Rig) -> Bool {
   reach.is_true(@outcome, rig.circuit, [@action.signal])
     and @fires_at_rest == rig.circuit.fires(rig.circuit.rest(), @action.signal)
+    and reach.are_needed(@needs, rig.circuit, @action.signal)
 }
 
 pub data PairFinding { pair: Pair, outcome: Outcome, suggestion: Change? }
@@ -36,6 +37,15 @@ pub fn examine(rig: Rig, visits: Int = visits_per_kind) -> Findings {
   claim result.pairs.map(finding => finding.pair) == rig.unintended_pairs
   claim every finding in result.actions { finding.is_true(rig) }
   claim every finding in result.pairs { finding.is_true(rig) }
+  claim every finding in result.actions {
+    signal = finding.action.signal
+    flaw: Flaw = if finding.fires_at_rest { :at_rest(signal) } else { :unreachable(signal) }
+    advice.is_sound(finding.suggestion, rig, flaw)
+  }
+
+  claim every finding in result.pairs {
+    advice.is_sound(finding.suggestion, rig, :together(finding.pair))
+  }
 
   // Each question has a share of its own, so that a hard one doesn't leave the rest undecided.
   Findings {

@@ -41,13 +41,17 @@ pub fn nearest(circuit: Circuit, signal: Size, visits: Int) -> List<Int>? {
 // Returns the span that each sensor has to be in for an action to fire, or none if it finds that
 // the devices can't fire it.
 pub fn needs(circuit: Circuit, signal: Size, visits: Int) -> List<Span>? {
-  claim every readings: [Int] {
-    if is_inside(readings, circuit.device()) and circuit.fires(readings, signal) {
-      result is some(needed) and is_inside(readings, needed)
-    }
-  }
+  claim are_needed(result, circuit, signal)
 
   var budget = Budget { visits }
   bounds = try narrowing.work_backward(circuit, circuit.device(), [signal], edit budget)
   copy bounds[..circuit.sensors.size]
+}
+
+pub spec fn are_needed(spans: List<Span>?, circuit: Circuit, signal: Size) -> Bool {
+  every readings: [Int] {
+    if is_inside(readings, circuit.device()) and circuit.fires(readings, signal) {
+      spans is some(needed) and is_inside(readings, needed)
+    }
+  }
 }
