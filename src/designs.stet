@@ -14,13 +14,14 @@ pub data Action { name: Name, signal: Name }
 pub type Sensors = List<Sensor> where 1 <= it.size <= 16
 pub type Steps = List<Step> where it.size <= 128
 pub type Actions = List<Action> where 1 <= it.size <= 24
+pub type IntendedPairs = List<(Name, Name)> where it.size <= 24 * 23
 
 pub data Design {
   name: Name,
   sensors: Sensors,
   steps: Steps,
   actions: Actions,
-  intended_pairs: List<(Name, Name)> = [],
+  intended_pairs: IntendedPairs = [],
 }
 
 pub Design is Json { is_saved = true }

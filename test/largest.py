@@ -7,6 +7,7 @@ import time
 import urllib.error
 import urllib.request
 from concurrent.futures import ThreadPoolExecutor
+from itertools import permutations
 
 ADMIN = "an-admin-token-for-this-script"
 SENSORS, STEPS, ACTIONS, READING = 16, 128, 24, 100_000_000
@@ -92,7 +93,7 @@ def hard(engineer):
     while len(design.steps) < STEPS - 3 * ACTIONS:
         total = design.step([total], kind="scale", percent=100)
     for at in range(ACTIONS):
-        odd = READING + 2 * at + 1
+        odd = READING + 2 * (at // 2) + 1
         ends = [design.step([total], kind="threshold", level=level) for level in [odd, odd + 1]]
         design.action(design.step(ends, kind="combine", using="difference"))
     return design
@@ -124,6 +125,15 @@ def check_ordinary(engineer, therapist):
         copies = pool.map(lambda _: call(engineer, "GET", "/publications/1/report"), range(4))
         assert all(copy == report for copy in copies)
 
+    for _ in range(99):
+        call(therapist, "POST", path + "/publish", status=201)
+    assert len(call(engineer, "GET", "/publications?limit=100")["items"]) == 100
+
+    pairs = list(permutations((action["name"] for action in design.actions), 2))
+    call(therapist, "PUT", path, {**design.body(), "intended_pairs": pairs})
+    assert call(therapist, "GET", path + "/report")["unintended_pairs"] == []
+    call(therapist, "PUT", path, {**design.body(), "intended_pairs": pairs + pairs[:1]}, 400)
+
     design.step(["sensor0"], kind="flip")
     call(therapist, "POST", "/setups", design.body(), 400)
 
@@ -131,6 +141,9 @@ def check_ordinary(engineer, therapist):
 def check_hard(engineer, therapist):
     _, report = report_on(therapist, hard(engineer))
     assert [action["verdict"] for action in report["actions"]] == ["undecided"] * ACTIONS
+
+    # Two actions need each odd number. They can't be cleared, so they have to be mentioned.
+    assert [pair["verdict"] for pair in report["unintended_pairs"]] == ["undecided"] * (ACTIONS // 2)
 
 
 server = subprocess.Popen([os.environ["PROGRAM"]], env={**os.environ, "ADMIN_TOKEN": ADMIN})
