@@ -14,3 +14,13 @@
 5. A setup that fires an action at rest is never published.
 6. A published setup never changes, whatever is done to its stages or its draft.
 7. Only engineers change stages, and only its own therapist sees, changes or publishes a draft.
+
+## Other rules
+- Names of stages, setups and their parts are 1 to 40 of `a-z`, `0-9`, `_` and `-`. A setup has no other text, and an unknown field is refused, so there's nowhere for patient details. Keeping them out of names is up to the therapist.
+- A sensor's rest is inside its practice range, and that is inside its device's range. Sensors are taken to move independently.
+- A stage's name is unique, its kind never changes, and it's never deleted. Each edit adds one to its version, and the last edit wins.
+- A setup is refused with `too_large` if a signal's bounds reach a trillion anywhere on the devices. If a stage's edit does that to a draft, it can't be checked, traced or published until it's mended.
+- Publishing takes the stages as they are at that moment, and records their versions. Publishing again makes another publication, and deleting a draft leaves its publications.
+- A suggestion moves its threshold no further than it has to, so it leaves no margin. Of several thresholds, it picks the one that moves by the smallest share of its input's span.
+- A suggestion for a single action may let that action fire along with others. The next report flags those pairs.
+- An admin manages accounts, and can't edit stages or read drafts.

@@ -1,3 +1,109 @@
 # Adapted Controller Reach
 
-An HTTP service, on Postgres, that checks whether a limited range of motion can still play a game.
+An HTTP service, on Postgres, that checks whether a limited range of motion can still play a game. Engineers maintain shared stages. Therapists wire them from tilt boards and grip sensors to game actions, and give each sensor a practice range. The service works backward from each action to the movement that it needs, flags unreachable actions and unintended pairs, and suggests a threshold to change.
+
+## Running it
+
+It needs an empty database on Postgres 14 or later, and listens on 127.0.0.1:8080 unless you set `HOST` or `PORT`.
+
+    stet build
+    export ADMIN_TOKEN=$(openssl rand -hex 16)
+    DATABASE_URL=postgres://localhost/reach tmp/main &
+
+## A first setup
+
+```sh
+api() { curl -s "127.0.0.1:8080$2" -H "Authorization: Bearer $1" ${3:+--json "$3"}; echo; }
+
+api $ADMIN_TOKEN /accounts '{"name": "Eve", "role": "engineer"}'
+api $ADMIN_TOKEN /accounts '{"name": "Ann", "role": "therapist"}'
+EVE=$(api $ADMIN_TOKEN /accounts/2/token '{}' | cut -d'"' -f4)
+ANN=$(api $ADMIN_TOKEN /accounts/3/token '{}' | cut -d'"' -f4)
+
+api $EVE /stages '{"name": "flip", "adjustment": {"kind": "flip"}}'
+api $EVE /stages '{"name": "lean", "adjustment": {"kind": "threshold", "level": 15}}'
+
+api $ANN /setups '{
+  "name": "kart",
+  "sensors": [
+    {"name": "tilt", "device": {"low": -90, "high": 90}, "practice": {"low": -10, "high": 25}, "rest": 0}
+  ],
+  "steps": [
+    {"name": "lean_right", "stage": 2, "inputs": ["tilt"]},
+    {"name": "flipped", "stage": 1, "inputs": ["tilt"]},
+    {"name": "lean_left", "stage": 2, "inputs": ["flipped"]}
+  ],
+  "actions": [{"name": "right", "signal": "lean_right"}, {"name": "left", "signal": "lean_left"}]
+}'
+api $ANN /setups/1/report
+api $ANN /setups/1/trace '{"readings": {"tilt": 15}}'
+api $ANN /setups/1/publish '{}'
+```
+
+The report says that steering left takes a tilt of -15, and that a threshold of 10 would bring it into range:
+
+```json
+{"actions": [
+  {"name": "right", "verdict": "reachable", "example": {"tilt": 15},
+   "needs": {"tilt": {"low": 15, "high": 90}}, "fires_at_rest": false},
+  {"name": "left", "verdict": "unreachable", "nearest": {"tilt": -15},
+   "needs": {"tilt": {"low": -90, "high": -15}}, "fires_at_rest": false,
+   "suggestion": {"step": "lean_left", "from": 15, "to": 10}}
+ ],
+ "unintended_pairs": []}
+```
+
+To take the suggestion, put the setup again with `"level": 10` in that step. The shared stage stays as it is.
+
+## The API
+
+| Route | Who | What |
+|-|-|-|
+| `POST /accounts`, `POST /accounts/:id/token` | Admins | Add a `therapist`, `engineer` or `admin`, and issue a token, which ends their last one |
+| `POST /stages`, `PUT /stages/:id` | Engineers | Add or edit a stage. Drafts follow the edit, and publications don't |
+| `GET /stages`, `GET /stages/:id` | Anyone signed in | Read the stages |
+| `GET, POST /setups`, `GET, PUT, DELETE /setups/:id` | Therapists | Keep their own drafts |
+| `GET /setups/:id/report` | Its therapist | Check a draft |
+| `POST /setups/:id/trace` | Its therapist | Show every signal and fired action for some readings. Other sensors are at rest |
+| `POST /setups/:id/publish` | Its therapist | Freeze a copy of the draft and its stages, or get 409 `fires_at_rest` |
+| `GET /publications`, `GET /publications/:id`, `GET /publications/:id/report` | Anyone signed in | Read or check a published setup |
+
+A list takes `limit`, and its `next` as `after`. A write, other than issuing a token, can be safely retried with an `Idempotency-Key` header. A malformed body gets 400, and a miswired setup 422, with the name at fault in `field`.
+
+| A stage's `kind` | Settings | Output |
+|-|-|-|
+| `scale` | `percent`, 1 to 10,000 | The input scaled, and rounded toward zero |
+| `flip` | | The input's negative |
+| `limit` | `low`, `high` | The input, held between the two |
+| `combine` | `using`: `sum`, `difference`, `min` or `max` | That of its two inputs. On thresholds, `min` is "and" and `max` is "or" |
+| `threshold` | `level` | 1 from that level up, and otherwise 0 |
+
+A step's inputs are sensors or earlier steps, and an action fires while its signal is above zero. List actions that are meant to fire together in the setup, as in `"intended_pairs": [["left", "jump"]]`. A setup has up to 16 sensors, 128 steps and 24 actions, and readings lie within ±100,000,000.
+
+| In a report | Means |
+|-|-|
+| `verdict` | `reachable` or `unreachable` inside the practice range, or `undecided` if the search ran out of its few seconds of work. That takes tangled sums over very many readings |
+| `example` | The smallest movement from rest that was found to fire it |
+| `nearest` | For an unreachable action, the readings closest to the practice range that were found to fire it |
+| `needs` | Spans that sensors have to be in, though that may not be enough. It's left out if working backward shows that nothing on the devices fires it |
+| `unintended_pairs` | Each unlisted pair that can fire together (`reachable`), or might (`undecided`) |
+| `suggestion` | One threshold's new level, if one was found that mends the flaw safely |
+
+## What's proved, and what isn't
+
+These are proved of a setup once it's wired, for every setup and every reading:
+- An action is found unreachable only if no whole-number readings in the practice range fire it, and a pair is cleared only if none fire both.
+- Every set of readings on the devices that fires an action is inside the `needs` found for it.
+- An action is found to fire at rest exactly when it does. A setup with such an action never reaches the one function that saves a publication.
+
+These are checked on every call, and it's proved that the checks are right and can't be skipped:
+- An example is inside the practice range, and fires its action or both of its pair.
+- A suggestion mends its flaw, leaves every reachable action reachable, and makes nothing new fire at rest. One that parts a pair makes no new unintended pair.
+
+The database refuses to change or delete a publication.
+
+These are only tested: wiring a setup from its names and stages, listing its unintended pairs, writing the findings as a report, and storing and loading; that the search decides, that examples are smallest, and that a suggestion is found when there is one; that a publication's report ignores later edits; and who may do what. The search, and suggestions for single actions, are compared with a model that tries every reading of small random setups. test/largest.py runs the largest setups through the built server.
+
+## The code
+
+Each part of the analysis builds on those before it: `adjustments`, `spans`, `circuits`, `designs`, `narrowing`, `search`, `reach`, `advice`, `findings` and `reports`. The routes are in `accounts`, `stages`, `setups` and `publications`. `access` says who may reach which rows, and `database` has the tables.
