@@ -72,7 +72,7 @@ fn helps(board: Bench, action: Str, step: Str, level: Int) -> Bool {
 test "a suggestion works in the model, and without one no level of a threshold does" (seed: u32) {
   board = model.random_bench(seed, device: 3, most_sensors: 2)
   rig = board.rig()
-  thresholds = board.stages.filter(stage => stage.adjustment is :threshold(_))
+  thresholds = board.steps.filter(step => board.stages[step.stage - 1].adjustment is :threshold(_))
   for action in rig.actions {
     is_restless = restless(board).has(action.name)
     if reached(board).has(action.name) and not is_restless { continue }

@@ -1,4 +1,5 @@
 import ./bench { Bench, combine, scale, tilt_board }
+import ./model
 
 test "readings are followed through chains to actions" {
   rig = tilt_board(-20, 20).rig()
@@ -11,6 +12,17 @@ test "a step's own level replaces its stage's" {
   var board = tilt_board(-20, 20)
   board.steps[3].level = 5
   expect board.rig().fired([-5]) == ["left"]
+}
+
+test "each named signal has the model's value" (seed: u32) {
+  board = model.random_bench(seed, device: 3, most_sensors: 2)
+  rig = board.rig()
+  for movement in model.movements(board, on_device: true) {
+    values = rig.circuit.run(movement.readings)
+    expect Map.of_pairs(rig.signals.map((name, signal) => (name, values[signal])))
+      == model.values(board, movement.readings)
+    expect rig.fired(movement.readings) == movement.fired
+  }
 }
 
 fn refusal(change: fn(edit Bench)) -> Text {

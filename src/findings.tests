@@ -65,33 +65,55 @@ fn effort(board: Bench, readings: [Int]) -> Int {
   most
 }
 
+// How far the furthest sensor is outside its practice range.
+fn stretch(board: Bench, readings: [Int]) -> Int {
+  var most = 0
+  for at, sensor in board.sensors {
+    most = max(most, max(sensor.practice.low - readings[at], readings[at] - sensor.practice.high))
+  }
+
+  most
+}
+
+fn expect_nearest(nearest: List<Int>?, board: Bench, on_device: [Movement]) {
+  expect (nearest is none) == on_device.is_empty()
+  readings = nearest else return
+  expect on_device.any(example => example.readings == readings)
+  expect on_device.all(example => stretch(board, readings) <= stretch(board, example.readings))
+}
+
 test "the findings agree with trying every reading" (seed: u32) {
   board = model.random_bench(seed)
   (found, movements) = (examine(board.rig()), model.movements(board))
   on_device = model.movements(board, on_device: true)
-  at_rest = model.fired(board, board.sensors.map(sensor => Int(sensor.rest)))
-  var pair_count = 0
-  for at, action in board.actions {
-    finding = found.actions[at]
-    examples = movements.filter(movement => movement.fired.has(action.name))
-    expect finding.action.name == action.name
+  expect found.actions.map(each => each.action.name) == board.actions.map(action => action.name)
+  for finding in found.actions {
+    name = finding.action.name
+    examples = movements.filter(movement => movement.fired.has(name))
     expect_agrees(finding.outcome, board, examples)
-    expect finding.fires_at_rest == at_rest.has(action.name)
-    expect (finding.nearest is not none)
-      == (examples.is_empty() and on_device.any(movement => movement.fired.has(action.name)))
-
-    for other in board.actions[at + 1..] {
-      if board.intended_pairs.has((other.name, action.name)) { continue }
-      pair = found.pairs[pair_count]
-      pair_count += 1
-      expect pair.pair.first.name == action.name and pair.pair.second.name == other.name
-      expect_agrees(
-        pair.outcome,
-        board,
-        examples.filter(movement => movement.fired.has(other.name)),
-      )
+    expect finding.fires_at_rest == model.fired_at_rest(board).has(name)
+    if examples.is_empty() {
+      expect_nearest(finding.nearest, board, on_device.filter(movement => movement.fired.has(name)))
+    } else {
+      expect finding.nearest is none
     }
   }
 
-  expect found.pairs.size == pair_count
+  pairs = model.unintended_pairs(board)
+  expect found.pairs.map(each => (each.pair.first.name, each.pair.second.name)) == pairs
+  for at, (first, second) in pairs {
+    examples =
+      movements.filter(movement => movement.fired.has(first) and movement.fired.has(second))
+    expect_agrees(found.pairs[at].outcome, board, examples)
+  }
+}
+
+test "the nearest readings share the stretch between sensors, as far as their devices go" {
+  (device, nearest) = each((100, [30, 50]), (25, [25, 55]))
+  var board = Bench {}
+  board.sensor("weak", 0, 20, device: device)
+  board.sensor("strong", 0, 40)
+  board.step("both", combine(:sum), ["weak", "strong"])
+  board.button("lift", "both", 80)
+  expect examine(board.rig()).actions[0].nearest is some(readings) and readings == nearest
 }

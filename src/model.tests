@@ -1,20 +1,25 @@
 // Small random setups, and a slow model that tries every reading of one. The model works on the
 // design's names, and shares no code with the wiring or the search.
-import random
+import random { Rng }
 import ./adjustments { Adjustment, Combination }
 import ./bench { Bench, combine, limit, scale, threshold }
+import ./designs { Action, Step }
 import ./names { Name }
 
 // Each sensor reads from `-device` to `device`.
 pub fn random_bench(seed: u32, device: Int = 5, most_sensors: Int = 3) -> Bench {
-  var rng = random.new(seed), board = Bench {}, names = List<Name>()
+  var rng = random.new(seed), board = Bench {}
   for at in 0..=rng.below(most_sensors) {
     points = List.filled_by(3, _ => rng.below(2 * device + 1) - device).sorted()
-    names.push("sensor{at}")
     board.sensor("sensor{at}", points[0], points[2], points[1], device)
   }
 
   for at in 0..rng.below(10) {
+    if at > 0 and rng.below(4) == 0 {
+      board.repeat_a_step("step{at}", edit rng)
+      continue
+    }
+
     level = rng.below(2 * device + 1) - device
     adjustment: Adjustment = match rng.below(7) {
       0 => scale(1 + rng.below(300))
@@ -24,45 +29,94 @@ pub fn random_bench(seed: u32, device: Int = 5, most_sensors: Int = 3) -> Bench 
       else => combine(Combination.all[rng.below(4)])
     }
 
-    inputs = List.filled_by(adjustment.input_count(), _ => copy names[rng.below(names.size)])
+    inputs = List.filled_by(adjustment.input_count(), _ => board.any_signal(edit rng))
     board.step("step{at}", adjustment, inputs)
-    names.push("step{at}")
   }
 
   for at in 0..=rng.below(3) {
-    board.button("button{at}", names[rng.below(names.size)], rng.below(2 * device) - device / 2)
+    board.button("button{at}", board.any_signal(edit rng), rng.below(2 * device) - device / 2)
   }
 
-  if rng.below(2) == 0 { board.action(names[names.size - 1]) }
-  if board.actions.size > 2 {
-    board.intended_pairs.push((board.actions[2].name, board.actions[0].name))
-  }
-
-  board
-}
-
-pub fn fired(board: Bench, readings: [Int]) -> List<Name> {
-  var values = Map<Text, Int>()
-  for at, sensor in board.sensors { values[sensor.name] = readings[at] }
-  for step in board.steps {
-    inputs = step.inputs.map(name => values.get(name) else panic("it's wired"))
-    values[step.name] = match board.stages[step.stage - 1].adjustment {
-      :scale(by) => inputs[0].sign() * (inputs[0].abs() * by.percent).floor_div(100)
-      :flip => -inputs[0]
-      :limit(ends) => [Int(ends.low), inputs[0], Int(ends.high)].sorted()[1]
-      :threshold(shared) => if inputs[0] >= (step.level else shared.level) { 1 } else { 0 }
-      :combine(way) => match way.using {
-        :sum => inputs.sum()
-        :difference => inputs[0] - inputs[1]
-        :min => inputs.sorted()[0]
-        :max => inputs.sorted()[1]
-      }
+  signal = board.any_signal(edit rng)
+  if rng.below(2) == 0 { board.actions.push(Action { name: "direct", signal }) }
+  for edit step in board.steps {
+    if board.stages[step.stage - 1].adjustment is :threshold(_) and rng.below(3) == 0 {
+      step.level = rng.below(2 * device + 1) - device
     }
   }
 
-  board.actions
-    .filter(action => values.get(action.signal) is some(value) and value > 0)
-    .map(action => action.name)
+  board.intend_some_pairs(edit rng)
+  board
+}
+
+fn Bench.any_signal(self, edit rng: Rng) -> Name {
+  names = @sensors.map(sensor => sensor.name) + @steps.map(step => step.name)
+  names[rng.below(names.size)]
+}
+
+// Uses an earlier step's stage on the same inputs, in either order, so that the two may be wired to
+// one signal.
+fn Bench.repeat_a_step(edit self, name: Name, edit rng: Rng) {
+  var step = Step { ..@steps[rng.below(@steps.size)], name }
+  rng.shuffle(edit step.inputs)
+  @steps.push(step)
+}
+
+// A pair may be listed in either order, or in both.
+fn Bench.intend_some_pairs(edit self, edit rng: Rng) {
+  for first in @actions {
+    for second in @actions {
+      if first != second and rng.below(6) == 0 { @intended_pairs.push((first.name, second.name)) }
+    }
+  }
+}
+
+// The value of each sensor and step.
+pub fn values(board: Bench, readings: [Int]) -> Map<Text, Int> {
+  var found = Map<Text, Int>()
+  for at, sensor in board.sensors { found[sensor.name] = readings[at] }
+  for step in board.steps {
+    found[step.name] = output(board, step, step.inputs.map(name => found[name]))
+  }
+
+  found
+}
+
+fn output(board: Bench, step: Step, inputs: [Int]) -> Int {
+  match board.stages[step.stage - 1].adjustment {
+    :scale(by) => inputs[0].sign() * (inputs[0].abs() * by.percent).floor_div(100)
+    :flip => -inputs[0]
+    :limit(ends) => [Int(ends.low), inputs[0], Int(ends.high)].sorted()[1]
+    :threshold(shared) => if inputs[0] >= (step.level else shared.level) { 1 } else { 0 }
+    :combine(way) => match way.using {
+      :sum => inputs.sum()
+      :difference => inputs[0] - inputs[1]
+      :min => inputs.sorted()[0]
+      :max => inputs.sorted()[1]
+    }
+  }
+}
+
+pub fn fired(board: Bench, readings: [Int]) -> List<Name> {
+  signals = values(board, readings)
+  board.actions.filter(action => signals[action.signal] > 0).map(action => action.name)
+}
+
+pub fn fired_at_rest(board: Bench) -> List<Name> {
+  fired(board, board.sensors.map(sensor => Int(sensor.rest)))
+}
+
+pub fn unintended_pairs(board: Bench) -> List<(Name, Name)> {
+  var pairs = List<(Name, Name)>()
+  for at, first in board.actions {
+    for second in board.actions[at + 1..] { pairs.push((first.name, second.name)) }
+  }
+
+  for (first, second) in board.intended_pairs {
+    pairs.retain(pair => pair != (first, second) and pair != (second, first))
+  }
+
+  pairs
 }
 
 pub data Movement { readings: List<Int>, fired: List<Name> }
