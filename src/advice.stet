@@ -14,12 +14,18 @@ pub fn suggest(rig: Rig, flaw: Flaw, visits: Int) -> Change? {
   claim is_sound(result, rig, flaw)
 
   var budget = Budget { visits }
-  for change in candidates(rig.circuit, flaw, edit budget) {
-    changed = rig.circuit.with_level(change.signal, change.to)
-    if mends(changed, flaw, edit budget)
-        and keeps_actions(rig, changed, edit budget)
-        and (flaw is not :together(_) or adds_no_pair(rig, changed, edit budget)) {
-      return change
+  var waiting = candidates(rig.circuit, flaw, edit budget)
+  while waiting.find_min_by(each => each.share()) is some(at) {
+    candidate = waiting.remove(at)
+    changed = rig.circuit.with_level(candidate.change.signal, candidate.change.to)
+    if not mends(changed, flaw, edit budget) or not keeps_rest(rig, changed) { continue }
+
+    // An action that's lost at this level may come back at one further on.
+    if lost_action(rig, changed, edit budget) is some(lost) {
+      further = candidate.advanced(rig.circuit, :unreachable(lost), edit budget) else continue
+      waiting.insert(at, further)
+    } else if flaw is not :together(_) or adds_no_pair(rig, changed, edit budget) {
+      return candidate.change
     }
   }
 
@@ -34,6 +40,7 @@ pub spec fn is_sound(suggestion: Change?, rig: Rig, flaw: Flaw) -> Bool {
   changed = rig.circuit.with_level(change.signal, change.to)
   is_mended(changed, flaw)
     and are_actions_kept(rig, changed)
+    and is_rest_kept(rig, changed)
     and (flaw is not :together(_) or has_no_new_pair(rig, changed))
 }
 
@@ -47,10 +54,15 @@ spec fn is_mended(circuit: Circuit, flaw: Flaw) -> Bool {
 
 spec fn are_actions_kept(rig: Rig, changed: Circuit) -> Bool {
   every action in rig.actions {
-    (if rig.circuit.reaches([action.signal]) { changed.reaches([action.signal]) })
-      and (if changed.fires(changed.rest(), action.signal) {
-        rig.circuit.fires(rig.circuit.rest(), action.signal)
-      })
+    if rig.circuit.reaches([action.signal]) { changed.reaches([action.signal]) }
+  }
+}
+
+spec fn is_rest_kept(rig: Rig, changed: Circuit) -> Bool {
+  every action in rig.actions {
+    if changed.fires(changed.rest(), action.signal) {
+      rig.circuit.fires(rig.circuit.rest(), action.signal)
+    }
   }
 }
 
@@ -61,7 +73,7 @@ spec fn has_no_new_pair(rig: Rig, changed: Circuit) -> Bool {
 }
 
 // ## Checking a change
-// Each of these returns false if it can't tell within the budget.
+// Each of these assumes the worst if it can't tell within the budget.
 
 fn mends(changed: Circuit, flaw: Flaw, edit budget: Budget) -> Bool {
   claim if result { is_mended(changed, flaw) }
@@ -73,18 +85,29 @@ fn mends(changed: Circuit, flaw: Flaw, edit budget: Budget) -> Bool {
   }
 }
 
-fn keeps_actions(rig: Rig, changed: Circuit, edit budget: Budget) -> Bool {
-  claim if result { are_actions_kept(rig, changed) }
+fn keeps_rest(rig: Rig, changed: Circuit) -> Bool {
+  claim if result { is_rest_kept(rig, changed) }
 
   for action in rig.actions {
     if changed.fires_at_rest(action.signal) and not rig.circuit.fires_at_rest(action.signal) {
       return false
     }
-
-    if not reach_implies(rig.circuit, changed, [action.signal], edit budget) { return false }
   }
 
   true
+}
+
+// Returns the signal of an action that the change may put out of reach.
+fn lost_action(rig: Rig, changed: Circuit, edit budget: Budget) -> Size? {
+  claim if result is none { are_actions_kept(rig, changed) }
+
+  for action in rig.actions {
+    if not reach_implies(rig.circuit, changed, [action.signal], edit budget) {
+      return action.signal
+    }
+  }
+
+  none
 }
 
 fn adds_no_pair(rig: Rig, changed: Circuit, edit budget: Budget) -> Bool {
@@ -106,12 +129,18 @@ fn reach_implies(one: Circuit, other: Circuit, goals: [Size], edit budget: Budge
 
 // ## Proposing changes
 
-// Returns the least change to each threshold, in each direction, that mends the flaw. Thresholds
-// are in different units, so they're ranked by the share of their input's span that they move by.
-fn candidates(circuit: Circuit, flaw: Flaw, edit budget: Budget) -> List<Change> {
+// A change that may go on as far as `furthest`. The threshold's input has `span` values.
+data Candidate { change: Change, furthest: Level, span: Int }
+
+// Thresholds are in different units, so they're ranked by the share of their input's span that they
+// move by.
+fn Candidate.share(self) -> F64 { F64((@change.to - @change.from).abs()) / F64(@span) }
+
+// Returns the least change to each threshold, in each direction, that could mend the flaw.
+fn candidates(circuit: Circuit, flaw: Flaw, edit budget: Budget) -> List<Candidate> {
   (in_practice, on_device) = (circuit.bounds(circuit.practice()), circuit.bounds(circuit.device()))
   feeds_flaw = upstream(circuit, flaw)
-  var ranked = List<(F64, Change)>()
+  var found = List<Candidate>()
   for at, gate in circuit.gates {
     signal = circuit.sensors.size + at
     :threshold(threshold) = gate.adjustment else continue
@@ -119,31 +148,53 @@ fn candidates(circuit: Circuit, flaw: Flaw, edit budget: Budget) -> List<Change>
 
     // At these levels it's always on, and always off, so there's no point in going further.
     for furthest in [in_practice[gate.first].low, in_practice[gate.first].high + 1] {
-      largest = Change { signal, from: threshold.level, to: furthest }
-      change = least_change(circuit, flaw, largest, edit budget) else continue
-      ranked.push(
-        (F64((change.to - change.from).abs()) / F64(on_device[gate.first].width() + 1), change)
-      )
+      unmoved = Candidate {
+        change: Change { signal, from: threshold.level, to: threshold.level },
+        furthest,
+        span: on_device[gate.first].width() + 1,
+      }
+
+      found.push(unmoved.advanced(circuit, flaw, edit budget) else continue)
     }
   }
 
-  ranked.sorted_by(each => each.0).map(each => each.1)
+  found
 }
 
-fn least_change(circuit: Circuit, flaw: Flaw, largest: Change, edit budget: Budget) -> Change? {
-  if not mends(circuit.with_level(largest.signal, largest.to), flaw, edit budget) { return none }
-
-  var flawed: Int = largest.from, mended: Int = largest.to
-  while (mended - flawed).abs() > 1 {
-    level = flawed + (mended - flawed) / 2
-    if mends(circuit.with_level(largest.signal, level), flaw, edit budget) {
-      mended = level
-    } else {
-      flawed = level
-    }
+// Moves on to the first level that's far enough for the flaw.
+fn Candidate.advanced(self, circuit: Circuit, flaw: Flaw, edit budget: Budget) -> Candidate? {
+  var short: Int = @change.to, enough: Int = @furthest
+  if not @is_far_enough(enough, circuit, flaw, edit budget)
+      or @is_far_enough(short, circuit, flaw, edit budget) {
+    return none
   }
 
-  Change { ..largest, to: mended }
+  while (enough - short).abs() > 1 {
+    level = short + (enough - short) / 2
+    if @is_far_enough(level, circuit, flaw, edit budget) { enough = level } else { short = level }
+  }
+
+  Candidate { ..self, change: Change { ..@change, to: enough } }
+}
+
+// Whether the flaw is mended at this level, or else can't be at any further one.
+fn Candidate.is_far_enough(
+  self,
+  level: Level,
+  circuit: Circuit,
+  flaw: Flaw,
+  edit budget: Budget,
+) -> Bool {
+  changed = circuit.with_level(@change.signal, level)
+  :together(pair) = flaw else return mends(changed, flaw, edit budget)
+
+  // A pair may be parted only in the middle of the range. Lowering a threshold does nothing to an
+  // example that already has it on, and nor does raising it to one that has it off.
+  match reach.decide(changed, pair.signals(), edit budget) {
+    :found(example) => (changed.run(example)[@change.signal] > 0) == (@furthest < @change.from)
+    :impossible => true
+    :undecided => false
+  }
 }
 
 // Marks each signal that the flaw's actions depend on.

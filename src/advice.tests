@@ -1,5 +1,6 @@
 import ./bench { Bench, combine, tilt_board }
 import ./model
+import ./names { Name }
 
 fn advice_on(rig: Rig, flaw: Flaw) -> Text {
   change = suggest(rig, flaw, 1_000_000) else return "nothing"
@@ -48,42 +49,130 @@ test "easing one grip is preferred to needing only one hand" {
   expect advice_on(rig, :unreachable(rig.actions[0].signal)) == "weak_on: 30 to 20"
 }
 
-fn reached(board: Bench) -> Set<Text> {
-  Set.of(model.movements(board).flat_map(movement => movement.fired.map(name => "{name}")))
-}
-
-fn restless(board: Bench) -> Set<Text> {
-  Set.of(model.fired(board, board.sensors.map(sensor => Int(sensor.rest))).map(name => "{name}"))
-}
-
-// Whether a therapist who gives the step this level gets a usable action, and loses nothing.
-fn helps(board: Bench, action: Str, step: Str, level: Int) -> Bool {
-  var changed = copy board
-  for edit each in changed.steps {
-    if each.name == step { each.level = level }
+// Walking ends at 30 or later, and running starts at 40 or sooner, so `firm` has to be between
+// them.
+test "a pair is parted even if only a level in the middle of the range does it" {
+  (firm, advice) = each((60, "firm: 60 to 40"), (0, "firm: 0 to 30"))
+  var board = Bench {}
+  board.sensor("grip", 0, 50)
+  for (name, level) in [("light", 10), ("medium", 30), ("hard", 40), ("firm", firm)] {
+    board.step(name, bench.threshold(level), ["grip"])
   }
 
-  reached(changed).has(action)
-    and not restless(changed).has(action)
-    and reached(changed).has_all(reached(board))
-    and restless(board).has_all(restless(changed))
+  board.step("run", combine(:max), ["firm", "hard"])
+  board.step("too_hard", combine(:min), ["firm", "medium"])
+  board.step("walk", combine(:difference), ["light", "too_hard"])
+  for name in ["run", "walk"] { board.action(name) }
+  rig = board.rig()
+  expect advice_on(rig, :together(rig.unintended_pairs[0])) == advice
 }
 
-test "a suggestion works in the model, and without one no level of a threshold does" (seed: u32) {
-  board = model.random_bench(seed, device: 3, most_sensors: 2)
+// `slip` fires when just one of the two is on, so it's lost if their levels are equal.
+test "a threshold moves past a level that would cost another action" {
+  var board = Bench {}
+  board.sensor("grip", 0, 50)
+  board.button("lift", "grip", 60)
+  board.step("hold", bench.threshold(50), ["grip"])
+  board.step("either", combine(:max), ["lift", "hold"])
+  board.step("both", combine(:min), ["lift", "hold"])
+  board.step("slip", combine(:difference), ["either", "both"])
+  board.action("slip")
   rig = board.rig()
-  thresholds = board.steps.filter(step => board.stages[step.stage - 1].adjustment is :threshold(_))
-  for action in rig.actions {
-    is_restless = restless(board).has(action.name)
-    if reached(board).has(action.name) and not is_restless { continue }
+  expect advice_on(rig, :unreachable(rig.actions[0].signal)) == "lift: 60 to 49"
+}
 
-    flaw: Flaw = if is_restless { :at_rest(action.signal) } else { :unreachable(action.signal) }
-    if suggest(rig, flaw, 1_000_000) is some(change) {
-      expect helps(board, action.name, rig.name_of(change.signal), change.to)
-    } else {
-      for step in thresholds {
-        for level in -9..=9 { expect not helps(board, action.name, step.name, level) }
-      }
+// ## Against the model
+
+// What a setup does, found by trying every reading.
+data Behavior { reached: Set<Name>, restless: Set<Name>, together: Set<(Name, Name)> }
+
+fn behavior(board: Bench) -> Behavior {
+  movements = model.movements(board)
+  together = model.unintended_pairs(board).filter(
+    ((first, second)) => movements.any(each => each.fired.has(first) and each.fired.has(second))
+  )
+  Behavior {
+    reached: Set.of(movements.flat_map(movement => movement.fired)),
+    restless: Set.of(model.fired_at_rest(board)),
+    together: Set.of(together),
+  }
+}
+
+// A level that a therapist could give a step. `span` is how many values its input's bounds hold.
+data Trial { step: Name, from: Int, to: Int, span: Int, after: Behavior }
+
+fn Trial.distance(self) -> Int { (@to - @from).abs() }
+
+// Tries each level of each threshold, and returns those that cost no action and make none fire at
+// rest.
+fn harmless_trials(board: Bench, before: Behavior) -> List<Trial> {
+  var trials = List<Trial>()
+  for at, step in board.steps {
+    :threshold(shared) = board.stages[step.stage - 1].adjustment else continue
+    (low, high) = model.bounds(board)[step.inputs[0]]
+    for to in min(low, -9)..=max(high + 1, 9) {
+      var changed = copy board
+      changed.steps[at].level = to
+      from = step.level else shared.level
+      trials.push(Trial {
+        step: step.name,
+        from,
+        to,
+        span: high - low + 1,
+        after: behavior(changed),
+      })
     }
   }
+
+  trials.filter(
+    each => each.after.reached.has_all(before.reached)
+      and before.restless.has_all(each.after.restless)
+  )
+}
+
+// There's a suggestion just if some level helps, and no level that helps moves by a smaller share.
+fn expect_best(rig: Rig, flaw: Flaw, helpful: [Trial]) {
+  suggestion = suggest(rig, flaw, 1_000_000)
+  expect (suggestion is none) == helpful.is_empty()
+  change = suggestion else return
+  chosen = helpful.first_where(
+    each => each.step == rig.name_of(change.signal) and each.to == change.to
+  ) else panic("the suggestion doesn't help")
+  expect change.from == chosen.from
+  expect helpful.all(other => chosen.distance() * other.span <= other.distance() * chosen.span)
+}
+
+fn expect_best_suggestions(board: Bench) {
+  (rig, before) = (board.rig(), behavior(board))
+  trials = harmless_trials(board, before)
+  for action in rig.actions {
+    helpful = trials.filter(
+      each => each.after.reached.has(action.name) and not each.after.restless.has(action.name)
+    )
+    if before.restless.has(action.name) { expect_best(rig, :at_rest(action.signal), helpful) }
+    if not before.reached.has(action.name) {
+      expect_best(rig, :unreachable(action.signal), helpful)
+    }
+  }
+
+  for pair in rig.unintended_pairs {
+    names = (pair.first.name, pair.second.name)
+    if not before.together.has(names) { continue }
+    helpful = trials.filter(
+      each => not each.after.together.has(names) and before.together.has_all(each.after.together)
+    )
+    expect_best(rig, :together(pair), helpful)
+  }
+}
+
+test "a suggestion is the least change that helps in the model" (seed: u32) {
+  expect_best_suggestions(model.random_bench(seed, device: 3, most_sensors: 2))
+}
+
+test "it's also the least where actions share thresholds" (seed: u32) {
+  expect_best_suggestions(model.random_logic(seed))
+}
+
+test "a random setup whose suggestion was once missed" {
+  expect_best_suggestions(model.random_logic(2313))
 }

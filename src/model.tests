@@ -49,6 +49,28 @@ pub fn random_bench(seed: u32, device: Int = 5, most_sensors: Int = 3) -> Bench 
   board
 }
 
+// Thresholds joined by "and", "or" and "but not". Here one level tends to affect several actions,
+// and in both directions.
+pub fn random_logic(seed: u32) -> Bench {
+  var rng = random.new(seed), board = Bench {}
+  board.sensor("grip", 0, 6, rest: rng.below(2), device: 8)
+  if rng.below(4) == 0 { board.sensor("tilt", -1, 1, device: 2) }
+
+  for at in 0..2 + rng.below(3) {
+    input = board.sensors[rng.below(board.sensors.size)].name
+    board.step("level{at}", threshold(rng.below(9)), [input])
+  }
+
+  for at in 0..2 + rng.below(6) {
+    inputs = List.filled_by(2, _ => copy board.steps[rng.below(board.steps.size)].name)
+    board.step("logic{at}", combine(Combination.all[rng.below(4)]), inputs)
+  }
+
+  for step in copy board.steps.last_items(2 + rng.below(3)) { board.action(step.name) }
+  board.intend_some_pairs(edit rng)
+  board
+}
+
 fn Bench.any_signal(self, edit rng: Rng) -> Name {
   names = @sensors.map(sensor => sensor.name) + @steps.map(step => step.name)
   names[rng.below(names.size)]
@@ -95,6 +117,25 @@ fn output(board: Bench, step: Step, inputs: [Int]) -> Int {
       :max => inputs.sorted()[1]
     }
   }
+}
+
+// Bounds on each sensor and step, anywhere on the devices. A stage's output is at its least and its
+// most where its inputs are at their ends.
+pub fn bounds(board: Bench) -> Map<Text, (Int, Int)> {
+  var found = Map<Text, (Int, Int)>()
+  for sensor in board.sensors { found[sensor.name] = (sensor.device.low, sensor.device.high) }
+  for step in board.steps {
+    (first, second) = (found[step.inputs[0]], found[step.inputs[step.inputs.size - 1]])
+    var outputs = List<Int>()
+    for a in [first.0, first.1] {
+      for b in [second.0, second.1] { outputs.push(output(board, step, [a, b])) }
+    }
+
+    outputs.sort()
+    found[step.name] = (outputs[0], outputs[3])
+  }
+
+  found
 }
 
 pub fn fired(board: Bench, readings: [Int]) -> List<Name> {
