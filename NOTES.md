@@ -21,6 +21,7 @@
 - A stage's name is unique, its kind never changes, and it's never deleted. Each edit adds one to its version, and the last edit wins.
 - A setup is refused with `too_large` if a signal's bounds reach a trillion anywhere on the devices. If a stage's edit does that to a draft, it can't be checked, traced or published until it's mended.
 - Publishing takes the stages as they are at that moment, and records their versions. Publishing again makes another publication, and deleting a draft leaves its publications.
-- A suggestion moves its threshold no further than it has to, so it leaves no margin. Of several thresholds, it picks the one that moves by the smallest share of its input's span.
+- A suggestion moves its threshold no further than it has to, so it leaves no margin. Of several thresholds, it picks the one that moves by the smallest share of its input's bounds on the devices.
+- No level is suggested for a threshold whose switching would make a signal `too_large`.
 - A suggestion for a single action may let that action fire along with others. The next report flags those pairs.
 - An admin manages accounts, and can't edit stages or read drafts.

@@ -4,6 +4,7 @@ import ./circuits { Circuit }
 import ./designs { Pair, Rig }
 import ./narrowing { Budget }
 import ./reach
+import ./spans { Span }
 
 pub type Flaw = unreachable(Size) | at_rest(Size) | together(Pair)
 
@@ -146,6 +147,10 @@ fn candidates(circuit: Circuit, flaw: Flaw, edit budget: Budget) -> List<Candida
     :threshold(threshold) = gate.adjustment else continue
     if not feeds_flaw[signal] { continue }
 
+    // A setup's size was checked with each threshold as it is, which may be stuck on or off.
+    is_stuck = on_device[signal].width() == 0
+    if is_stuck and not has_room_to_move(circuit, signal, on_device[gate.first]) { continue }
+
     // At these levels it's always on, and always off, so there's no point in going further.
     for furthest in [in_practice[gate.first].low, in_practice[gate.first].high + 1] {
       unmoved = Candidate {
@@ -159,6 +164,12 @@ fn candidates(circuit: Circuit, flaw: Flaw, edit budget: Budget) -> List<Candida
   }
 
   found
+}
+
+// Whether the signals stay small enough with the threshold always on, switching, and always off.
+fn has_room_to_move(circuit: Circuit, signal: Size, input: Span) -> Bool {
+  levels = [input.low, input.high, input.high + 1]
+  not levels.any(level => circuit.with_level(signal, level).is_too_large())
 }
 
 // Moves on to the first level that's far enough for the flaw.

@@ -81,6 +81,22 @@ test "a threshold moves past a level that would cost another action" {
   expect advice_on(rig, :unreachable(rig.actions[0].signal)) == "lift: 60 to 49"
 }
 
+// While nothing on the device switches `press`, every signal after it is zero. If it could switch,
+// six of these scales would reach a trillion, and ten would overflow.
+test "no level is suggested that would make a signal too large" {
+  (scales, advice) = each((5, "press: 101 to 50"), (6, "nothing"), (12, "nothing"))
+  var board = Bench {}
+  board.sensor("grip", 0, 50)
+  board.step("press", bench.threshold(101), ["grip"])
+  for at in 0..scales {
+    board.step("louder{at}", bench.scale(10_000), [board.steps[at].name])
+  }
+
+  board.action(board.steps[scales].name)
+  rig = board.rig()
+  expect advice_on(rig, :unreachable(rig.actions[0].signal)) == advice
+}
+
 // ## Against the model
 
 // What a setup does, found by trying every reading.

@@ -1,7 +1,7 @@
 // Sensors, and the stages that they're wired through. Signals are numbered: first the sensors, and
 // then the output of each gate, which reads only earlier signals.
 import json { Json }
-import ./adjustments { Adjustment, Level, Threshold }
+import ./adjustments { Adjustment, Level, Threshold, signal_limit }
 import ./names { Name }
 import ./spans { Span }
 
@@ -168,4 +168,17 @@ pub fn Circuit.bounds(self, ranges: [Span]) -> List<Span> {
   }
 
   bounds
+}
+
+// Whether a signal's bounds reach the limit anywhere on the devices. It stops at the first that
+// does, since later ones could overflow.
+pub fn Circuit.is_too_large(self) -> Bool {
+  var bounds = @device()
+  for gate in @gates {
+    span = spans.forward(gate.adjustment, bounds[gate.first], bounds[gate.second])
+    if span.low <= -signal_limit or span.high >= signal_limit { return true }
+    bounds.push(span)
+  }
+
+  false
 }

@@ -1,6 +1,6 @@
 // A setup as a therapist describes it, and how that is wired into a circuit.
 import json { Json }
-import ./adjustments { Adjustment, Level, Threshold, signal_limit }
+import ./adjustments { Adjustment, Level, Threshold }
 import ./circuits { Circuit, Gate, Sensor }
 import ./names { Name }
 
@@ -74,10 +74,7 @@ pub fn Assembly.wire(self) -> Rig {
     name_signal(edit signals, step.name, signal)
 
     // Bounding each signal before another reads it is what keeps all arithmetic from overflowing.
-    span = circuit.bounds(circuit.device())[signal]
-    if span.low <= -signal_limit or span.high >= signal_limit {
-      fail Miswired { name: step.name, mistake: :too_large }
-    }
+    if circuit.is_too_large() { fail Miswired { name: step.name, mistake: :too_large } }
   }
 
   actions = @design.wire_actions(signals)
