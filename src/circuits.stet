@@ -20,7 +20,7 @@ pub data Sensor is Json { name: Name, device: Range, practice: Range, rest: Read
 // A stage with one input has it as both `first` and `second`.
 pub data Gate { adjustment: Adjustment, first: Size, second: Size }
 
-fn Gate.repeats(self, other: Gate) -> Bool {
+pub fn Gate.repeats(self, other: Gate) -> Bool {
   is_symmetric = @adjustment is :combine(combine) and combine.using != :difference
   self == other or (is_symmetric and Gate { ..self, first: @second, second: @first } == other)
 }
@@ -39,6 +39,14 @@ pub fn Circuit.signal_count(self) -> Size { @sensors.size + @gates.size }
 // since each can be given another level.
 pub fn Circuit.add(edit self, gate: Gate) -> Size {
   require gate.first < @signal_count() and gate.second < @signal_count()
+  claim @has_gate(result, gate)
+  claim @sensors == old @sensors and (old @gates).is_prefix_of(@gates)
+  claim if @is_threshold(result) { result == (old self).signal_count() }
+  claim if result < (old self).signal_count() {
+    @gates == old @gates
+  } else {
+    @gates == old @gates + [gate]
+  }
 
   if gate.adjustment is not :threshold(_)
       and @gates.find_where(earlier => gate.repeats(earlier)) is some(at) {
@@ -80,6 +88,11 @@ pub spec fn Circuit.value(self, readings: [Int], signal: Int) -> Int {
   gate = @gates.get(signal - @sensors.size) else return 0
   if gate.first >= signal or gate.second >= signal { return 0 }
   gate.adjustment.output(@value(readings, gate.first), @value(readings, gate.second))
+}
+
+// Whether `signal` is put out by this gate, or by one that it repeats.
+pub spec fn Circuit.has_gate(self, signal: Int, gate: Gate) -> Bool {
+  @gates.get(signal - @sensors.size) is some(found) and gate.repeats(found)
 }
 
 // An action fires while its signal is above zero.

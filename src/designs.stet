@@ -1,4 +1,6 @@
 // A setup as a therapist describes it, and how that is wired into a circuit.
+part proofs/designs
+
 import json { Json }
 import ./adjustments { Adjustment, Level, Threshold }
 import ./circuits { Circuit, Gate, Sensor }
@@ -33,10 +35,51 @@ pub data Stage { id: Int, name: Name, version: Int, adjustment: Adjustment }
 pub data Assembly { design: Design, stages: List<Stage> }
 pub Assembly is Json { is_saved = true }
 
-pub spec fn Assembly.is_quiet_at_rest(self) -> Bool {
-  rig = @wire() catch _ { return false }
-  every action in rig.actions { not rig.circuit.fires(rig.circuit.rest(), action.signal) }
+// ## What the claims mean
+// These follow the design's own names and stages, and know nothing of how it's wired.
+
+// What a step does, or none if it has no stage, or has a level that its stage can't take.
+pub spec fn Assembly.adjustment_of(self, step: Step) -> Adjustment? {
+  stage = try @stages.first_where(each => each.id == step.stage)
+  level = step.level else return stage.adjustment
+  if stage.adjustment is :threshold(_) { :threshold(Threshold { level }) } else { none }
 }
+
+// The value of a sensor or a step, given a reading for each sensor in order.
+pub spec fn Assembly.value(self, readings: [Int], name: Name) -> Int {
+  @value_after(@design.steps.size, readings, name)
+}
+
+// The same, where only the first `done` steps count.
+pub spec fn Assembly.value_after(self, done: Int, readings: [Int], name: Name) -> Int {
+  decreases max(done, 0)
+
+  step = @design.steps.get(done - 1) else {
+    at = @design.sensors.find_where(sensor => sensor.name == name) else return 0
+    return readings.get(at) else 0
+  }
+
+  if step.name != name { return @value_after(done - 1, readings, name) }
+  adjustment = @adjustment_of(step) else return 0
+  first = step.inputs.first() else return 0
+  second = step.inputs.last() else return 0
+  adjustment.output(
+    @value_after(done - 1, readings, first),
+    @value_after(done - 1, readings, second),
+  )
+}
+
+pub spec fn Assembly.fires(self, readings: [Int], action: Action) -> Bool {
+  @value(readings, action.signal) > 0
+}
+
+pub spec fn Design.rest(self) -> [Int] { @sensors.map(sensor => Int(sensor.rest)) }
+
+pub spec fn Assembly.is_quiet_at_rest(self) -> Bool {
+  every action in @design.actions { not @fires(@design.rest(), action) }
+}
+
+// ## Wiring
 
 pub table Mistake    | sentence: Literal {
   repeated_name      | "is used twice as a name"
@@ -65,21 +108,76 @@ pub data Rig {
   unintended_pairs: List<Pair>,
 }
 
-pub fn Assembly.wire(self) -> Rig {
-  var circuit = Circuit(@design.sensors), signals = Map<Text, Size>()
-  for signal, sensor in @design.sensors { name_signal(edit signals, sensor.name, signal) }
+// Whether each of the rig's signals and actions does what the design says, for all readings.
+pub spec fn Rig.follows(self, assembly: Assembly) -> Bool {
+  @circuit.sensors == assembly.design.sensors
+    and are_actions_wired(@actions, assembly.design.actions, @signals)
+    and every readings: [Int], name: Name {
+      if @signals.get(name) is some(signal) {
+        @circuit.value(readings, signal) == assembly.value(readings, name)
+      }
+    }
+}
 
-  for step in @design.steps {
-    signal = circuit.add(step.gate(@stages, signals))
+spec fn are_actions_wired(
+  wired: [WiredAction],
+  actions: [Action],
+  signals: Map<Text, Size>,
+) -> Bool {
+  wired.size == actions.size and every at, action in actions {
+    wired[at].name == action.name and signals.get(action.signal) == wired[at].signal
+  }
+}
+
+pub fn Assembly.wire(self) -> Rig {
+  claim if succeeds { result.follows(self) }
+
+  (circuit, signals) = @wire_steps()
+  proof layout_gives_values(self, circuit, signals)
+  actions = @design.wire_actions(signals)
+  @design.check_pairs()
+  Rig { circuit, signals, actions, unintended_pairs: @design.unintended_pairs(actions) }
+}
+
+fn Assembly.wire_steps(self) -> (Circuit, Map<Text, Size>) {
+  claim if succeeds { @is_laid_out(@design.steps.size, result.0, result.1) }
+
+  var circuit = Circuit(@design.sensors), signals = @design.name_sensors()
+  for at, step in @design.steps {
+    invariant @is_laid_out(at, circuit, signals)
+
+    spec before = circuit
+    spec named = signals
+    gate = @gate_for(step, signals)
+    signal = circuit.add(gate)
     name_signal(edit signals, step.name, signal)
+    proof layout_grows(self, at, before, named, gate, signal, circuit, signals)
 
     // Bounding each signal before another reads it is what keeps all arithmetic from overflowing.
     if circuit.is_too_large() { fail Miswired { name: step.name, mistake: :too_large } }
   }
 
-  actions = @design.wire_actions(signals)
-  @design.check_pairs()
-  Rig { circuit, signals, actions, unintended_pairs: @design.unintended_pairs(actions) }
+  (circuit, signals)
+}
+
+fn Design.name_sensors(self) -> Map<Text, Size> {
+  claim if succeeds {
+    every at, sensor in @sensors { result.get(sensor.name) == at }
+  }
+
+  claim if succeeds {
+    every name, signal in result { signal < @sensors.size and @sensors[signal].name == name }
+  }
+
+  var signals = Map<Text, Size>()
+  for signal, sensor in @sensors {
+    invariant every at in 0..signal { signals.get(@sensors[at].name) == at }
+    invariant every name, at in signals { at < signal and @sensors[at].name == name }
+
+    name_signal(edit signals, sensor.name, signal)
+  }
+
+  signals
 }
 
 fn name_signal(edit signals: Map<Text, Size>, name: Name, signal: Size) {
@@ -91,27 +189,34 @@ fn signal_named(signals: Map<Text, Size>, name: Name) -> Size {
   signals.get(name) else fail Miswired { name, mistake: :unknown_signal }
 }
 
-fn Step.gate(self, stages: [Stage], signals: Map<Text, Size>) -> Gate {
-  stage = stages.first_where(each => each.id == @stage)
-    else fail Miswired { name: @name, mistake: :unknown_stage }
+fn Assembly.gate_for(self, step: Step, signals: Map<Text, Size>) -> Gate {
+  claim if succeeds { @gate_of(step, signals) == result }
+
+  stage = @stages.first_where(each => each.id == step.stage)
+    else fail Miswired { name: step.name, mistake: :unknown_stage }
   var adjustment = stage.adjustment
-  if @level is some(level) {
-    if adjustment is not :threshold(_) { fail Miswired { name: @name, mistake: :not_a_threshold } }
+  if step.level is some(level) {
+    if adjustment is not :threshold(_) {
+      fail Miswired { name: step.name, mistake: :not_a_threshold }
+    }
+
     adjustment = :threshold(Threshold { level })
   }
 
-  if @inputs.size != adjustment.input_count() {
-    fail Miswired { name: @name, mistake: :wrong_inputs }
+  if step.inputs.size != adjustment.input_count() {
+    fail Miswired { name: step.name, mistake: :wrong_inputs }
   }
 
   Gate {
     adjustment,
-    first: signal_named(signals, @inputs[0]),
-    second: signal_named(signals, @inputs[@inputs.size - 1]),
+    first: signal_named(signals, step.inputs[0]),
+    second: signal_named(signals, step.inputs[step.inputs.size - 1]),
   }
 }
 
 fn Design.wire_actions(self, signals: Map<Text, Size>) -> List<WiredAction> {
+  claim if succeeds { are_actions_wired(result, @actions, signals) }
+
   var wired = List<WiredAction>()
   for action in @actions {
     if wired.any(earlier => earlier.name == action.name) {

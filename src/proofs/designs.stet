@@ -1,0 +1,113 @@
+// Why a rig does what its design says. The wiring keeps a layout, in which each step has a gate of
+// the right kind on the right inputs, and the values follow from that.
+part of designs
+
+// Whether the name is a sensor's, or one of the first `done` steps'.
+spec fn Design.defines(self, done: Int, name: Str) -> Bool {
+  (any sensor in @sensors { sensor.name == name })
+    or any at, step in @steps { at < done and step.name == name }
+}
+
+spec fn Assembly.gate_of(self, step: Step, signals: Map<Text, Size>) -> Gate? {
+  Gate {
+    adjustment: try @adjustment_of(step),
+    first: try signals.get(try step.inputs.first()),
+    second: try signals.get(try step.inputs.last()),
+  }
+}
+
+spec fn Assembly.is_step_laid_out(
+  self,
+  at: Int,
+  circuit: Circuit,
+  signals: Map<Text, Size>,
+) -> Bool {
+  step = @design.steps.get(at) else return false
+  gate = @gate_of(step, signals) else return false
+  signal = signals.get(step.name) else return false
+  circuit.has_gate(signal, gate)
+    and @design.defines(at, step.inputs[0])
+    and @design.defines(at, step.inputs[step.inputs.size - 1])
+}
+
+spec fn Assembly.is_laid_out(self, done: Int, circuit: Circuit, signals: Map<Text, Size>) -> Bool {
+  circuit.sensors == @design.sensors
+    and (every at, sensor in @design.sensors { signals.get(sensor.name) == at })
+    and (every at in 0..done { @is_step_laid_out(at, circuit, signals) })
+    and every name, signal in signals {
+      signal < circuit.sensors.size + circuit.gates.size and @design.defines(done, name)
+    }
+}
+
+proof fn layout_grows(
+  assembly: Assembly,
+  done: Int,
+  before: Circuit,
+  named: Map<Text, Size>,
+  gate: Gate,
+  signal: Size,
+  circuit: Circuit,
+  signals: Map<Text, Size>,
+) {
+  require 0 <= done < assembly.design.steps.size and assembly.is_laid_out(done, before, named)
+
+  spec step = assembly.design.steps[done]
+
+  require assembly.gate_of(step, named) == gate and circuit.has_gate(signal, gate)
+  require circuit.sensors == before.sensors and before.gates.is_prefix_of(circuit.gates)
+  require not named.has(step.name) and signals.get(step.name) == signal
+  require every name: Text { name == step.name or signals.get(name) == named.get(name) }
+
+  claim assembly.is_laid_out(done + 1, circuit, signals)
+
+  prove every at in 0..done { assembly.is_step_laid_out(at, circuit, signals) } by {
+    prove assembly.is_step_laid_out(at, before, named)
+  }
+
+  prove assembly.is_step_laid_out(done, circuit, signals)
+}
+
+proof fn layout_gives_values(assembly: Assembly, circuit: Circuit, signals: Map<Text, Size>) {
+  require assembly.is_laid_out(assembly.design.steps.size, circuit, signals)
+  claim every readings: [Int], name: Name {
+    if signals.get(name) is some(signal) {
+      circuit.value(readings, signal) == assembly.value(readings, name)
+    }
+  } by {
+    if signals.has(name) {
+      layout_gives_value(assembly, circuit, signals, assembly.design.steps.size, readings, name)
+    }
+  }
+}
+
+proof fn layout_gives_value(
+  assembly: Assembly,
+  circuit: Circuit,
+  signals: Map<Text, Size>,
+  done: Int,
+  readings: [Int],
+  name: Name,
+) {
+  require assembly.is_laid_out(assembly.design.steps.size, circuit, signals)
+  require 0 <= done <= assembly.design.steps.size and assembly.design.defines(done, name)
+  decreases done
+  claim signals.get(name) is some(signal)
+    and circuit.value(readings, signal) == assembly.value_after(done, readings, name)
+
+  step = assembly.design.steps.get(done - 1) else return
+  if step.name != name {
+    layout_gives_value(assembly, circuit, signals, done - 1, readings, name)
+    return
+  }
+
+  prove assembly.is_step_laid_out(done - 1, circuit, signals)
+  layout_gives_value(assembly, circuit, signals, done - 1, readings, step.inputs[0])
+  layout_gives_value(
+    assembly,
+    circuit,
+    signals,
+    done - 1,
+    readings,
+    step.inputs[step.inputs.size - 1],
+  )
+}
