@@ -79,6 +79,10 @@ pub spec fn Assembly.is_quiet_at_rest(self) -> Bool {
   every action in @design.actions { not @fires(@design.rest(), action) }
 }
 
+pub spec fn Design.is_unintended(self, one: Name, other: Name) -> Bool {
+  one != other and not @intended_pairs.has((one, other)) and not @intended_pairs.has((other, one))
+}
+
 // ## Wiring
 
 pub table Mistake    | sentence: Literal {
@@ -112,6 +116,7 @@ pub data Rig {
 pub spec fn Rig.follows(self, assembly: Assembly) -> Bool {
   @circuit.sensors == assembly.design.sensors
     and are_actions_wired(@actions, assembly.design.actions, @signals)
+    and are_the_unintended(@unintended_pairs, @actions, assembly.design)
     and every readings: [Int], name: Name {
       if @signals.get(name) is some(signal) {
         @circuit.value(readings, signal) == assembly.value(readings, name)
@@ -126,6 +131,28 @@ spec fn are_actions_wired(
 ) -> Bool {
   wired.size == actions.size and every at, action in actions {
     wired[at].name == action.name and signals.get(action.signal) == wired[at].signal
+  }
+}
+
+// Whether these are exactly the pairs of actions that the design doesn't list, in either order.
+spec fn are_the_unintended(pairs: [Pair], actions: [WiredAction], design: Design) -> Bool {
+  (every pair in pairs {
+    actions.has(pair.first)
+      and actions.has(pair.second)
+      and design.is_unintended(pair.first.name, pair.second.name)
+  })
+    and every at, first in actions {
+      every later, second in actions {
+        if at < later and design.is_unintended(first.name, second.name) {
+          pairs.has(Pair { first, second })
+        }
+      }
+    }
+}
+
+spec fn are_names_distinct(actions: [WiredAction]) -> Bool {
+  every at, action in actions {
+    every earlier in 0..at { actions[earlier].name != action.name }
   }
 }
 
@@ -215,7 +242,9 @@ fn Assembly.gate_for(self, step: Step, signals: Map<Text, Size>) -> Gate {
 }
 
 fn Design.wire_actions(self, signals: Map<Text, Size>) -> List<WiredAction> {
-  claim if succeeds { are_actions_wired(result, @actions, signals) }
+  claim if succeeds {
+    are_actions_wired(result, @actions, signals) and are_names_distinct(result)
+  }
 
   var wired = List<WiredAction>()
   for action in @actions {
@@ -241,6 +270,9 @@ fn Design.check_pairs(self) {
 }
 
 fn Design.unintended_pairs(self, actions: [WiredAction]) -> List<Pair> {
+  proved require are_names_distinct(actions)
+  claim are_the_unintended(result, actions, self)
+
   intended = Set.of(@intended_pairs)
   var pairs = List<Pair>()
   for at, first in actions {
