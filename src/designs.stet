@@ -83,6 +83,48 @@ pub spec fn Design.is_unintended(self, one: Name, other: Name) -> Bool {
   one != other and not @intended_pairs.has((one, other)) and not @intended_pairs.has((other, one))
 }
 
+// Whether the name is a sensor's, or one of the first `done` steps'.
+spec fn Design.defines(self, done: Int, name: Str) -> Bool {
+  (any sensor in @sensors { sensor.name == name })
+    or any at, step in @steps { at < done and step.name == name }
+}
+
+// Whether the design has none of the mistakes below, leaving aside how large its signals get.
+pub spec fn Assembly.is_well_formed(self) -> Bool {
+  @design.are_sensors_well_formed()
+    and (every at, step in @design.steps { @is_step_well_formed(at, step) })
+    and @design.are_actions_well_formed()
+    and @design.are_pairs_well_formed()
+}
+
+spec fn Design.are_sensors_well_formed(self) -> Bool {
+  every at, sensor in @sensors {
+    every earlier in 0..at { @sensors[earlier].name != sensor.name }
+  }
+}
+
+spec fn Assembly.is_step_well_formed(self, at: Int, step: Step) -> Bool {
+  adjustment = @adjustment_of(step) else return false
+  not @design.defines(at, step.name)
+    and step.inputs.size == (if adjustment is :combine(_) { 2 } else { 1 })
+    and every input in step.inputs { @design.defines(at, input) }
+}
+
+spec fn Design.are_actions_well_formed(self) -> Bool {
+  every at, action in @actions {
+    @defines(@steps.size, action.signal)
+      and every earlier in 0..at { @actions[earlier].name != action.name }
+  }
+}
+
+spec fn Design.are_pairs_well_formed(self) -> Bool {
+  every pair in @intended_pairs {
+    pair.0 != pair.1
+      and (any action in @actions { action.name == pair.0 })
+      and any action in @actions { action.name == pair.1 }
+  }
+}
+
 // ## Wiring
 
 pub table Mistake    | sentence: Literal {
@@ -157,10 +199,12 @@ spec fn are_names_distinct(actions: [WiredAction]) -> Bool {
 }
 
 pub fn Assembly.wire(self) -> Rig {
-  claim if succeeds { result.follows(self) }
+  claim if succeeds { @is_well_formed() and result.follows(self) }
+  claim if @is_well_formed() { succeeds or fails Miswired { mistake: :too_large, .. } }
 
   (circuit, signals) = @wire_steps()
   proof layout_gives_values(self, circuit, signals)
+  proof layout_has_the_names(self, @design.steps.size, circuit, signals)
   actions = @design.wire_actions(signals)
   @design.check_pairs()
   Rig { circuit, signals, actions, unintended_pairs: @design.unintended_pairs(actions) }
@@ -168,11 +212,18 @@ pub fn Assembly.wire(self) -> Rig {
 
 fn Assembly.wire_steps(self) -> (Circuit, Map<Text, Size>) {
   claim if succeeds { @is_laid_out(@design.steps.size, result.0, result.1) }
+  spec is_sound = @design.are_sensors_well_formed()
+    and every at, step in @design.steps { @is_step_well_formed(at, step) }
+  claim if succeeds { is_sound }
+  claim if is_sound { succeeds or fails Miswired { mistake: :too_large, .. } }
 
   var circuit = Circuit(@design.sensors), signals = @design.name_sensors()
   for at, step in @design.steps {
     invariant @is_laid_out(at, circuit, signals)
 
+    invariant every earlier in 0..at { @is_step_well_formed(earlier, @design.steps[earlier]) }
+
+    proof layout_has_the_names(self, at, circuit, signals)
     spec before = circuit
     spec named = signals
     gate = @gate_for(step, signals)
@@ -188,6 +239,7 @@ fn Assembly.wire_steps(self) -> (Circuit, Map<Text, Size>) {
 }
 
 fn Design.name_sensors(self) -> Map<Text, Size> {
+  claim succeeds == @are_sensors_well_formed()
   claim if succeeds {
     every at, sensor in @sensors { result.get(sensor.name) == at }
   }
@@ -242,6 +294,8 @@ fn Assembly.gate_for(self, step: Step, signals: Map<Text, Size>) -> Gate {
 }
 
 fn Design.wire_actions(self, signals: Map<Text, Size>) -> List<WiredAction> {
+  proved require every name: Name { signals.has(name) == @defines(@steps.size, name) }
+  claim succeeds == @are_actions_well_formed()
   claim if succeeds {
     are_actions_wired(result, @actions, signals) and are_names_distinct(result)
   }
@@ -259,6 +313,8 @@ fn Design.wire_actions(self, signals: Map<Text, Size>) -> List<WiredAction> {
 }
 
 fn Design.check_pairs(self) {
+  claim succeeds == @are_pairs_well_formed()
+
   for (first, second) in @intended_pairs {
     if first == second { fail Miswired { name: first, mistake: :paired_with_itself } }
     for name in [first, second] {

@@ -2,12 +2,6 @@
 // the right kind on the right inputs, and the values follow from that.
 part of designs
 
-// Whether the name is a sensor's, or one of the first `done` steps'.
-spec fn Design.defines(self, done: Int, name: Str) -> Bool {
-  (any sensor in @sensors { sensor.name == name })
-    or any at, step in @steps { at < done and step.name == name }
-}
-
 spec fn Assembly.gate_of(self, step: Step, signals: Map<Text, Size>) -> Gate? {
   Gate {
     adjustment: try @adjustment_of(step),
@@ -65,6 +59,16 @@ proof fn layout_grows(
   }
 
   prove assembly.is_step_laid_out(done, circuit, signals)
+}
+
+proof fn layout_has_the_names(
+  assembly: Assembly,
+  done: Int,
+  circuit: Circuit,
+  signals: Map<Text, Size>,
+) {
+  require assembly.is_laid_out(done, circuit, signals)
+  claim every name: Name { signals.has(name) == assembly.design.defines(done, name) }
 }
 
 proof fn layout_gives_values(assembly: Assembly, circuit: Circuit, signals: Map<Text, Size>) {
