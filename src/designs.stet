@@ -69,14 +69,14 @@ pub spec fn Assembly.value_after(self, done: Int, readings: [Int], name: Name) -
   )
 }
 
-pub spec fn Assembly.fires(self, readings: [Int], action: Action) -> Bool {
-  @value(readings, action.signal) > 0
+pub spec fn Assembly.fires(self, readings: [Int], name: Name) -> Bool {
+  any action in @design.actions { action.name == name and @value(readings, action.signal) > 0 }
 }
 
 pub spec fn Design.rest(self) -> [Int] { @sensors.map(sensor => Int(sensor.rest)) }
 
 pub spec fn Assembly.is_quiet_at_rest(self) -> Bool {
-  every action in @design.actions { not @fires(@design.rest(), action) }
+  every action in @design.actions { not @fires(@design.rest(), action.name) }
 }
 
 pub spec fn Design.is_unintended(self, one: Name, other: Name) -> Bool {
@@ -158,6 +158,7 @@ pub data Rig {
 pub spec fn Rig.follows(self, assembly: Assembly) -> Bool {
   @circuit.sensors == assembly.design.sensors
     and are_actions_wired(@actions, assembly.design.actions, @signals)
+    and are_names_distinct(@actions)
     and are_the_unintended(@unintended_pairs, @actions, assembly.design)
     and every readings: [Int], name: Name {
       if @signals.get(name) is some(signal) {
@@ -354,8 +355,11 @@ pub fn Rig.name_of(self, signal: Size) -> Text {
 
 // Returns the names of the actions that these readings fire.
 pub fn Rig.fired(self, readings: [Int]) -> List<Name> {
-  claim result.is_empty()
-    == every action in @actions { not @circuit.fires(readings, action.signal) }
+  claim every name: Name {
+    result.has(name) == any action in @actions {
+      action.name == name and @circuit.fires(readings, action.signal)
+    }
+  }
 
   values = @circuit.run(readings)
   @actions.filter(action => values[action.signal] > 0).map(action => action.name)

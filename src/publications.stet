@@ -35,12 +35,18 @@ Publication is row_ids.Searchable { skip assembly }
 // What's saved is the copy that was checked, so an engineer's edit can't come between the two.
 fn publish(therapist: Therapist, edit tx: Tx, id: Int) -> Created<Publication> {
   assembly = setups.load(therapist, edit tx, id)
+  check_quiet(assembly)
+  Created(save(therapist, edit tx, id, assembly))
+}
+
+fn check_quiet(assembly: Assembly) {
+  claim if succeeds { assembly.is_quiet_at_rest() }
+  claim if assembly.wire() returns _ { succeeds == assembly.is_quiet_at_rest() }
+
   rig = assembly.wire() catch e { fail setups.refusal(e) }
   if rig.fired(rig.circuit.rest()).first() is some(action) {
     fail error.with_field(error.conflict("fires at rest", code: "fires_at_rest"), action)
   }
-
-  Created(save(therapist, edit tx, id, assembly))
 }
 
 fn save(therapist: Therapist, edit tx: Tx, setup_id: Int, assembly: Assembly) -> Publication {
