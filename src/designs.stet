@@ -73,6 +73,31 @@ pub spec fn Assembly.fires(self, readings: [Int], name: Name) -> Bool {
   any action in @design.actions { action.name == name and @value(readings, action.signal) > 0 }
 }
 
+pub spec fn Assembly.fires_all(self, readings: [Int], names: [Name]) -> Bool {
+  every name in names { @fires(readings, name) }
+}
+
+pub spec fn Design.is_in_practice(self, readings: [Int]) -> Bool {
+  readings.size == @sensors.size
+    and every at, sensor in @sensors { sensor.practice.low <= readings[at] <= sensor.practice.high }
+}
+
+pub spec fn Design.is_on_devices(self, readings: [Int]) -> Bool {
+  readings.size == @sensors.size
+    and every at, sensor in @sensors { sensor.device.low <= readings[at] <= sensor.device.high }
+}
+
+// Whether any movement inside the practice range fires all of these actions at once.
+pub spec fn Assembly.reaches(self, names: [Name]) -> Bool {
+  any readings: [Int] {
+    @design.is_in_practice(readings) and @fires_all(readings, names)
+  }
+}
+
+pub spec fn Design.has_action(self, name: Name) -> Bool {
+  any action in @actions { action.name == name }
+}
+
 pub spec fn Design.rest(self) -> [Int] { @sensors.map(sensor => Int(sensor.rest)) }
 
 pub spec fn Assembly.is_quiet_at_rest(self) -> Bool {
@@ -80,11 +105,15 @@ pub spec fn Assembly.is_quiet_at_rest(self) -> Bool {
 }
 
 pub spec fn Design.is_unintended(self, one: Name, other: Name) -> Bool {
-  one != other and not @intended_pairs.has((one, other)) and not @intended_pairs.has((other, one))
+  @has_action(one)
+    and @has_action(other)
+    and one != other
+    and not @intended_pairs.has((one, other))
+    and not @intended_pairs.has((other, one))
 }
 
 // Whether the name is a sensor's, or one of the first `done` steps'.
-spec fn Design.defines(self, done: Int, name: Str) -> Bool {
+pub spec fn Design.defines(self, done: Int, name: Str) -> Bool {
   (any sensor in @sensors { sensor.name == name })
     or any at, step in @steps { at < done and step.name == name }
 }
@@ -97,7 +126,7 @@ pub spec fn Assembly.is_well_formed(self) -> Bool {
     and @design.are_pairs_well_formed()
 }
 
-spec fn Design.are_sensors_well_formed(self) -> Bool {
+pub spec fn Design.are_sensors_well_formed(self) -> Bool {
   every at, sensor in @sensors {
     every earlier in 0..at { @sensors[earlier].name != sensor.name }
   }
@@ -119,9 +148,7 @@ spec fn Design.are_actions_well_formed(self) -> Bool {
 
 spec fn Design.are_pairs_well_formed(self) -> Bool {
   every pair in @intended_pairs {
-    pair.0 != pair.1
-      and (any action in @actions { action.name == pair.0 })
-      and any action in @actions { action.name == pair.1 }
+    pair.0 != pair.1 and @has_action(pair.0) and @has_action(pair.1)
   }
 }
 
@@ -328,6 +355,7 @@ fn Design.check_pairs(self) {
 
 fn Design.unintended_pairs(self, actions: [WiredAction]) -> List<Pair> {
   proved require are_names_distinct(actions)
+    and every action in actions { @has_action(action.name) }
   claim are_the_unintended(result, actions, self)
 
   intended = Set.of(@intended_pairs)

@@ -1,5 +1,6 @@
 // Checks every action and every unintended pair of a setup.
 import ./advice { Change, Flaw }
+import ./circuits { is_inside }
 import ./designs { Pair, Rig, WiredAction }
 import ./reach
 import ./search { Outcome }
@@ -18,15 +19,20 @@ pub data ActionFinding {
   suggestion: Change?,
 }
 
-spec fn ActionFinding.is_true(self, rig: Rig) -> Bool {
+pub spec fn ActionFinding.is_true(self, rig: Rig) -> Bool {
   reach.is_true(@outcome, rig.circuit, [@action.signal])
     and @fires_at_rest == rig.circuit.fires(rig.circuit.rest(), @action.signal)
     and reach.are_needed(@needs, rig.circuit, @action.signal)
+    and (if @nearest is some(readings) {
+      @outcome is :impossible
+        and is_inside(readings, rig.circuit.device())
+        and rig.circuit.fires(readings, @action.signal)
+    })
 }
 
 pub data PairFinding { pair: Pair, outcome: Outcome, suggestion: Change? }
 
-spec fn PairFinding.is_true(self, rig: Rig) -> Bool {
+pub spec fn PairFinding.is_true(self, rig: Rig) -> Bool {
   reach.is_true(@outcome, rig.circuit, [@pair.first.signal, @pair.second.signal])
 }
 

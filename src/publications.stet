@@ -67,7 +67,8 @@ fn find_publication(_: SignedIn<Text>, id: Int) -> Publication {
 }
 
 fn report_on_publication(caller: SignedIn<Text>, request: http.Request, id: Int) -> Report {
-  publication = find_publication(caller, id)
-  rig = publication.assembly.value.wire() catch _ { panic("it was wired when it was published") }
-  request.compute(() => reports.report_on(rig))
+  assembly = find_publication(caller, id).assembly.value
+  request.compute(() => reports.report_on(assembly) catch _ {
+    panic("it was wired when it was published")
+  })
 }

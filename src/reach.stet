@@ -30,7 +30,9 @@ pub spec fn is_true(outcome: Outcome, circuit: Circuit, goals: [Size]) -> Bool {
 
 // Looks for the readings that fire an action with the least stretch beyond the practice range.
 pub fn nearest(circuit: Circuit, signal: Size, visits: Int) -> List<Int>? {
-  claim if result is some(readings) { circuit.fires(readings, signal) }
+  claim if result is some(readings) {
+    is_inside(readings, circuit.device()) and circuit.fires(readings, signal)
+  }
 
   var budget = Budget { visits }
   outcome =

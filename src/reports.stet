@@ -1,7 +1,7 @@
 // A setup's findings as a therapist reads them, with names in place of positions.
 import json { Json }
 import ./advice { Change }
-import ./designs { Rig }
+import ./designs { Assembly, Design, Rig }
 import ./findings { ActionFinding, PairFinding }
 import ./names { Name }
 import ./search { Outcome }
@@ -33,30 +33,140 @@ data PairReport {
 pub data Report { actions: List<ActionReport>, unintended_pairs: List<PairReport> }
 pub Report is Json
 
-pub fn report_on(rig: Rig) -> Report {
-  found = findings.examine(rig)
-  flagged = found.pairs.filter(finding => finding.outcome is not :impossible)
-  Report {
-    actions: found.actions.map(finding => action_report(rig, finding)),
-    unintended_pairs: flagged.map(finding => pair_report(rig, finding)),
+// ## What makes a report true
+// All of this is in the terms of the therapist's own design.
+
+pub spec fn Report.is_true_of(self, assembly: Assembly) -> Bool {
+  @actions.map(report => report.name) == assembly.design.actions.map(action => action.name)
+    and (every report in @actions { report.is_true_of(assembly) })
+    and (every report in @unintended_pairs { report.is_true_of(assembly) })
+    and every one: Name, other: Name {
+      if assembly.design.is_unintended(one, other) and assembly.reaches([one, other]) {
+        @lists(one, other)
+      }
+    }
+}
+
+spec fn Report.lists(self, one: Name, other: Name) -> Bool {
+  any report in @unintended_pairs {
+    report.actions == (one, other) or report.actions == (other, one)
   }
 }
 
-fn action_report(rig: Rig, finding: ActionFinding) -> ActionReport {
-  (verdict, example) = verdict_of(rig, finding.outcome)
+spec fn ActionReport.is_true_of(self, assembly: Assembly) -> Bool {
+  is_true_verdict(@verdict, @example, assembly, [@name])
+    and @fires_at_rest == assembly.fires(assembly.design.rest(), @name)
+    and are_needed(@needs, assembly, @name)
+    and (if @nearest is some(by_name) {
+      @verdict is :unreachable
+        and in_order(assembly.design, by_name) is some(readings)
+        and assembly.design.is_on_devices(readings)
+        and assembly.fires(readings, @name)
+    })
+}
+
+spec fn PairReport.is_true_of(self, assembly: Assembly) -> Bool {
+  assembly.design.is_unintended(@actions.0, @actions.1)
+    and @verdict is not :unreachable
+    and is_true_verdict(@verdict, @example, assembly, [@actions.0, @actions.1])
+}
+
+spec fn is_true_verdict(
+  verdict: Verdict,
+  example: Readings?,
+  assembly: Assembly,
+  names: [Name],
+) -> Bool {
+  match verdict {
+    :reachable => example is some(by_name)
+      and in_order(assembly.design, by_name) is some(readings)
+      and assembly.design.is_in_practice(readings)
+      and assembly.fires_all(readings, names)
+    :unreachable => example is none and not assembly.reaches(names)
+    :undecided => example is none
+  }
+}
+
+spec fn are_needed(needs: Map<Text, Span>?, assembly: Assembly, name: Name) -> Bool {
+  every readings: [Int] {
+    if assembly.design.is_on_devices(readings) and assembly.fires(readings, name) {
+      needs is some(by_name) and every at, sensor in assembly.design.sensors {
+        if by_name.get(sensor.name) is some(span) { span.has(readings[at]) }
+      }
+    }
+  }
+}
+
+// The readings in the sensors' order, or none unless they name each sensor and nothing else.
+spec fn in_order(design: Design, by_name: Readings) -> [Int]? {
+  if any sensor in design.sensors { not by_name.has(sensor.name) } { return none }
+  if any name, _ in by_name { not design.defines(0, name) } { return none }
+  design.sensors.map(sensor => by_name.get(sensor.name) else 0)
+}
+
+// ## Writing one
+
+// Fails only if the setup is miswired.
+pub fn report_on(assembly: Assembly) -> Report {
+  claim succeeds == (assembly.wire() succeeds)
+  claim if succeeds { result.is_true_of(assembly) }
+
+  rig = assembly.wire()
+  found = findings.examine(rig)
+  flagged = found.pairs.filter(finding => finding.outcome is not :impossible)
+  report = Report {
+    actions: found.actions.map(finding => action_report(assembly, rig, finding)),
+    unintended_pairs: flagged.map(finding => pair_report(assembly, rig, finding)),
+  }
+
+  prove every pair in rig.unintended_pairs {
+    if assembly.reaches([pair.first.name, pair.second.name]) {
+      report.lists(pair.first.name, pair.second.name)
+    }
+  } by {
+    designs.pair_agrees(rig, assembly, pair)
+  }
+
+  prove every one: Name, other: Name {
+    if assembly.design.is_unintended(one, other) and assembly.reaches([one, other]) {
+      report.lists(one, other)
+    }
+  } by {
+    designs.pair_is_wired(rig, assembly, one, other)
+    prove assembly.reaches([other, one])
+  }
+
+  report
+}
+
+fn action_report(assembly: Assembly, rig: Rig, finding: ActionFinding) -> ActionReport {
+  proved require assembly.design.are_sensors_well_formed() and rig.follows(assembly)
+  proved require rig.actions.has(finding.action) and finding.is_true(rig)
+  claim result.name == finding.action.name and result.is_true_of(assembly)
+
+  proof designs.action_agrees(rig, assembly, finding.action)
+  (verdict, example) = verdict_of(assembly.design, finding.outcome)
   ActionReport {
     name: finding.action.name,
     verdict,
     example,
-    nearest: finding.nearest.map(readings => named(rig, readings)),
-    needs: finding.needs.map(needs => named_needs(rig, needs)),
+    nearest: finding.nearest.map(readings => named(assembly.design, readings)),
+    needs: finding.needs.map(needs => named_needs(assembly.design, needs)),
     fires_at_rest: finding.fires_at_rest,
     suggestion: finding.suggestion.map(change => named_change(rig, change)),
   }
 }
 
-fn pair_report(rig: Rig, finding: PairFinding) -> PairReport {
-  (verdict, example) = verdict_of(rig, finding.outcome)
+fn pair_report(assembly: Assembly, rig: Rig, finding: PairFinding) -> PairReport {
+  proved require assembly.design.are_sensors_well_formed() and rig.follows(assembly)
+  proved require rig.unintended_pairs.has(finding.pair)
+    and finding.is_true(rig)
+    and finding.outcome is not :impossible
+  claim result.actions == (finding.pair.first.name, finding.pair.second.name)
+    and result.is_true_of(assembly)
+
+  proof designs.pair_agrees(rig, assembly, finding.pair)
+  (verdict, example) = verdict_of(assembly.design, finding.outcome)
   PairReport {
     actions: (finding.pair.first.name, finding.pair.second.name),
     verdict,
@@ -65,17 +175,30 @@ fn pair_report(rig: Rig, finding: PairFinding) -> PairReport {
   }
 }
 
-fn verdict_of(rig: Rig, outcome: Outcome) -> (Verdict, Readings?) {
+fn verdict_of(design: Design, outcome: Outcome) -> (Verdict, Readings?) {
   match outcome {
-    :found(readings) => (:reachable, named(rig, readings))
+    :found(readings) => (:reachable, named(design, readings))
     :impossible => (:unreachable, none)
     :undecided => (:undecided, none)
   }
 }
 
-fn named(rig: Rig, readings: [Int]) -> Readings {
+fn named(design: Design, readings: [Int]) -> Readings {
+  claim if design.are_sensors_well_formed() and readings.size == design.sensors.size {
+    in_order(design, result) is some(same) and same == readings
+  }
+
   var by_name = Map<Text, Int>()
-  for at, sensor in rig.circuit.sensors { by_name[sensor.name] = readings[at] }
+  for at, sensor in design.sensors {
+    invariant if design.are_sensors_well_formed() {
+      every done in 0..at { by_name.get(design.sensors[done].name) == readings.get(done) }
+    }
+
+    invariant every name, _ in by_name { design.defines(0, name) }
+
+    by_name[sensor.name] = readings[at]
+  }
+
   by_name
 }
 
@@ -84,9 +207,21 @@ fn named_change(rig: Rig, change: Change) -> Suggestion {
 }
 
 // Leaves out the sensors that weren't narrowed.
-fn named_needs(rig: Rig, needs: [Span]) -> Map<Text, Span> {
+fn named_needs(design: Design, needs: [Span]) -> Map<Text, Span> {
+  claim if design.are_sensors_well_formed() {
+    every at, sensor in design.sensors {
+      if result.get(sensor.name) is some(span) { needs.get(at) == span }
+    }
+  }
+
   var by_name = Map<Text, Span>()
-  for at, sensor in rig.circuit.sensors {
+  for at, sensor in design.sensors {
+    invariant if design.are_sensors_well_formed() {
+      every other, each in design.sensors {
+        if by_name.get(each.name) is some(span) { needs.get(other) == span }
+      }
+    }
+
     if needs[at] != sensor.device.span() { by_name[sensor.name] = needs[at] }
   }
 

@@ -88,8 +88,8 @@ fn trace_setup(therapist: Therapist, edit tx: Tx, id: Int, movement: Movement) -
 
 // The search can take seconds, so it runs after the snapshot has given up its connection.
 fn report_on_setup(therapist: Therapist, request: http.Request, id: Int) -> Report {
-  rig = wire(db.snapshot(tx => load(therapist, edit tx, id)))
-  request.compute(() => reports.report_on(rig))
+  assembly = db.snapshot(tx => load(therapist, edit tx, id))
+  request.compute(() => reports.report_on(assembly) catch e { fail refusal(e) })
 }
 
 // Returns a draft, with its stages as they are now.

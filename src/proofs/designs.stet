@@ -115,3 +115,36 @@ proof fn layout_gives_value(
     step.inputs[step.inputs.size - 1],
   )
 }
+
+// ## From signals to the names of actions
+
+pub proof fn action_agrees(rig: Rig, assembly: Assembly, action: WiredAction) {
+  require rig.follows(assembly) and rig.actions.has(action)
+  claim every readings: [Int] {
+    rig.circuit.fires(readings, action.signal) == assembly.fires(readings, action.name)
+  }
+
+  claim rig.circuit.reaches([action.signal]) == assembly.reaches([action.name])
+}
+
+pub proof fn pair_agrees(rig: Rig, assembly: Assembly, pair: Pair) {
+  require rig.follows(assembly) and rig.unintended_pairs.has(pair)
+  claim assembly.design.is_unintended(pair.first.name, pair.second.name)
+  claim every readings: [Int] {
+    rig.circuit.fires_all(readings, pair.signals())
+      == assembly.fires_all(readings, [pair.first.name, pair.second.name])
+  }
+
+  claim rig.circuit.reaches(pair.signals()) == assembly.reaches([pair.first.name, pair.second.name])
+
+  action_agrees(rig, assembly, pair.first)
+  action_agrees(rig, assembly, pair.second)
+}
+
+pub proof fn pair_is_wired(rig: Rig, assembly: Assembly, one: Name, other: Name) {
+  require rig.follows(assembly) and assembly.design.is_unintended(one, other)
+  claim any pair in rig.unintended_pairs {
+    (pair.first.name == one and pair.second.name == other)
+      or (pair.first.name == other and pair.second.name == one)
+  }
+}
