@@ -17,6 +17,8 @@ pub fn suggest(rig: Rig, flaw: Flaw, visits: Int) -> Change? {
   var budget = Budget { visits }
   var waiting = candidates(rig.circuit, flaw, edit budget)
   while waiting.find_min_by(each => each.share()) is some(at) {
+    invariant every each in waiting { rig.circuit.has_level(each.change.signal, each.change.from) }
+
     candidate = waiting.remove(at)
     changed = rig.circuit.with_level(candidate.change.signal, candidate.change.to)
     if not mends(changed, flaw, edit budget) or not keeps_rest(rig, changed) { continue }
@@ -37,7 +39,7 @@ pub fn suggest(rig: Rig, flaw: Flaw, visits: Int) -> Change? {
 // the mending of a pair has to avoid making another.
 pub spec fn is_sound(suggestion: Change?, rig: Rig, flaw: Flaw) -> Bool {
   change = suggestion else return true
-  if not rig.circuit.is_threshold(change.signal) { return false }
+  if not rig.circuit.has_level(change.signal, change.from) { return false }
   changed = rig.circuit.with_level(change.signal, change.to)
   is_mended(changed, flaw)
     and are_actions_kept(rig, changed)
@@ -139,6 +141,8 @@ fn Candidate.share(self) -> F64 { F64((@change.to - @change.from).abs()) / F64(@
 
 // Returns the least change to each threshold, in each direction, that could mend the flaw.
 fn candidates(circuit: Circuit, flaw: Flaw, edit budget: Budget) -> List<Candidate> {
+  claim every each in result { circuit.has_level(each.change.signal, each.change.from) }
+
   (in_practice, on_device) = (circuit.bounds(circuit.practice()), circuit.bounds(circuit.device()))
   feeds_flaw = upstream(circuit, flaw)
   var found = List<Candidate>()

@@ -95,6 +95,12 @@ pub spec fn Circuit.has_gate(self, signal: Int, gate: Gate) -> Bool {
   @gates.get(signal - @sensors.size) is some(found) and gate.repeats(found)
 }
 
+pub spec fn Circuit.has_level(self, signal: Int, level: Int) -> Bool {
+  @gates.get(signal - @sensors.size) is some(gate)
+    and gate.adjustment is :threshold(threshold)
+    and threshold.level == level
+}
+
 // An action fires while its signal is above zero.
 pub spec fn Circuit.fires(self, readings: [Int], signal: Int) -> Bool {
   @value(readings, signal) > 0

@@ -104,6 +104,21 @@ pub spec fn Assembly.is_quiet_at_rest(self) -> Bool {
   every action in @design.actions { not @fires(@design.rest(), action.name) }
 }
 
+// Whether the named step is a threshold at this level, which is its own or else its stage's.
+pub spec fn Assembly.has_level(self, name: Name, level: Int) -> Bool {
+  any step in @design.steps {
+    step.name == name
+      and @adjustment_of(step) is some(:threshold(threshold))
+      and threshold.level == level
+  }
+}
+
+// The setup as it is once the therapist has given the named step a level of its own.
+pub spec fn Assembly.with_level(self, name: Name, level: Level) -> Assembly {
+  steps = @design.steps.map(step => if step.name == name { Step { ..step, level } } else { step })
+  Assembly { ..self, design: Design { ..@design, steps } }
+}
+
 pub spec fn Design.is_unintended(self, one: Name, other: Name) -> Bool {
   @has_action(one)
     and @has_action(other)
@@ -228,6 +243,10 @@ spec fn are_names_distinct(actions: [WiredAction]) -> Bool {
 
 pub fn Assembly.wire(self) -> Rig {
   claim if succeeds { @is_well_formed() and result.follows(self) }
+  claim if succeeds {
+    @is_laid_out(@design.steps.size, result.circuit, result.signals)
+  }
+
   claim if @is_well_formed() { succeeds or fails Miswired { mistake: :too_large, .. } }
 
   (circuit, signals) = @wire_steps()
@@ -374,6 +393,8 @@ fn Design.unintended_pairs(self, actions: [WiredAction]) -> List<Pair> {
 }
 
 pub fn Rig.name_of(self, signal: Size) -> Text {
+  claim @signals.get(result) == signal
+
   for name, each in @signals {
     if each == signal { return name }
   }

@@ -28,12 +28,20 @@ pub spec fn ActionFinding.is_true(self, rig: Rig) -> Bool {
         and is_inside(readings, rig.circuit.device())
         and rig.circuit.fires(readings, @action.signal)
     })
+    and (@suggestion is none or @fires_at_rest or @outcome is :impossible)
+    and advice.is_sound(
+      @suggestion,
+      rig,
+      if @fires_at_rest { :at_rest(@action.signal) } else { :unreachable(@action.signal) },
+    )
 }
 
 pub data PairFinding { pair: Pair, outcome: Outcome, suggestion: Change? }
 
 pub spec fn PairFinding.is_true(self, rig: Rig) -> Bool {
   reach.is_true(@outcome, rig.circuit, [@pair.first.signal, @pair.second.signal])
+    and (@suggestion is none or @outcome is :found(_))
+    and advice.is_sound(@suggestion, rig, :together(@pair))
 }
 
 pub data Findings { actions: List<ActionFinding>, pairs: List<PairFinding> }
@@ -43,15 +51,6 @@ pub fn examine(rig: Rig, visits: Int = visits_per_kind) -> Findings {
   claim result.pairs.map(finding => finding.pair) == rig.unintended_pairs
   claim every finding in result.actions { finding.is_true(rig) }
   claim every finding in result.pairs { finding.is_true(rig) }
-  claim every finding in result.actions {
-    signal = finding.action.signal
-    flaw: Flaw = if finding.fires_at_rest { :at_rest(signal) } else { :unreachable(signal) }
-    advice.is_sound(finding.suggestion, rig, flaw)
-  }
-
-  claim every finding in result.pairs {
-    advice.is_sound(finding.suggestion, rig, :together(finding.pair))
-  }
 
   // Each question has a share of its own, so that a hard one doesn't leave the rest undecided.
   Findings {

@@ -1,6 +1,9 @@
 // A setup's findings as a therapist reads them, with names in place of positions.
+part proofs/reports
+
 import json { Json }
-import ./advice { Change }
+import ./adjustments { Level }
+import ./advice { Change, Flaw }
 import ./designs { Assembly, Design, Rig }
 import ./findings { ActionFinding, PairFinding }
 import ./names { Name }
@@ -11,7 +14,7 @@ type Readings = Map<Text, Int>
 
 type Verdict = reachable | unreachable | undecided
 
-data Suggestion { step: Text, from: Int, to: Int }
+data Suggestion { step: Name, from: Level, to: Level }
 
 data ActionReport {
   name: Name,
@@ -63,12 +66,18 @@ spec fn ActionReport.is_true_of(self, assembly: Assembly) -> Bool {
         and assembly.design.is_on_devices(readings)
         and assembly.fires(readings, @name)
     })
+    and (if @suggestion is some(suggestion) {
+      (@fires_at_rest or @verdict is :unreachable) and suggestion.mends_action(assembly, @name)
+    })
 }
 
 spec fn PairReport.is_true_of(self, assembly: Assembly) -> Bool {
   assembly.design.is_unintended(@actions.0, @actions.1)
     and @verdict is not :unreachable
     and is_true_verdict(@verdict, @example, assembly, [@actions.0, @actions.1])
+    and (if @suggestion is some(suggestion) {
+      @verdict is :reachable and suggestion.parts_pair(assembly, @actions.0, @actions.1)
+    })
 }
 
 spec fn is_true_verdict(
@@ -94,6 +103,30 @@ spec fn are_needed(needs: Map<Text, Span>?, assembly: Assembly, name: Name) -> B
         if by_name.get(sensor.name) is some(span) { span.has(readings[at]) }
       }
     }
+  }
+}
+
+// Whether the action is reachable and quiet at rest once the suggestion is taken.
+spec fn Suggestion.mends_action(self, assembly: Assembly, name: Name) -> Bool {
+  taken = assembly.with_level(@step, @to)
+  @is_harmless(assembly) and taken.reaches([name]) and not taken.fires(taken.design.rest(), name)
+}
+
+spec fn Suggestion.parts_pair(self, assembly: Assembly, first: Name, second: Name) -> Bool {
+  taken = assembly.with_level(@step, @to)
+  @is_harmless(assembly) and not taken.reaches([first, second]) and every one: Name, other: Name {
+    if assembly.design.is_unintended(one, other) and taken.reaches([one, other]) {
+      assembly.reaches([one, other])
+    }
+  }
+}
+
+// Whether it changes a threshold, and neither costs an action nor makes one fire at rest.
+spec fn Suggestion.is_harmless(self, assembly: Assembly) -> Bool {
+  (taken, rest) = (assembly.with_level(@step, @to), assembly.design.rest())
+  assembly.has_level(@step, @from) and every action in assembly.design.actions {
+    (if assembly.reaches([action.name]) { taken.reaches([action.name]) })
+      and (if taken.fires(rest, action.name) { assembly.fires(rest, action.name) })
   }
 }
 
@@ -140,12 +173,14 @@ pub fn report_on(assembly: Assembly) -> Report {
 }
 
 fn action_report(assembly: Assembly, rig: Rig, finding: ActionFinding) -> ActionReport {
-  proved require assembly.design.are_sensors_well_formed() and rig.follows(assembly)
+  proved require is_wired(assembly, rig)
   proved require rig.actions.has(finding.action) and finding.is_true(rig)
   claim result.name == finding.action.name and result.is_true_of(assembly)
 
   proof designs.action_agrees(rig, assembly, finding.action)
   (verdict, example) = verdict_of(assembly.design, finding.outcome)
+  suggestion = finding.suggestion.map(change => named_change(rig, change))
+  proof action_advice_agrees(assembly, rig, finding, suggestion)
   ActionReport {
     name: finding.action.name,
     verdict,
@@ -153,12 +188,12 @@ fn action_report(assembly: Assembly, rig: Rig, finding: ActionFinding) -> Action
     nearest: finding.nearest.map(readings => named(assembly.design, readings)),
     needs: finding.needs.map(needs => named_needs(assembly.design, needs)),
     fires_at_rest: finding.fires_at_rest,
-    suggestion: finding.suggestion.map(change => named_change(rig, change)),
+    suggestion,
   }
 }
 
 fn pair_report(assembly: Assembly, rig: Rig, finding: PairFinding) -> PairReport {
-  proved require assembly.design.are_sensors_well_formed() and rig.follows(assembly)
+  proved require is_wired(assembly, rig)
   proved require rig.unintended_pairs.has(finding.pair)
     and finding.is_true(rig)
     and finding.outcome is not :impossible
@@ -167,11 +202,13 @@ fn pair_report(assembly: Assembly, rig: Rig, finding: PairFinding) -> PairReport
 
   proof designs.pair_agrees(rig, assembly, finding.pair)
   (verdict, example) = verdict_of(assembly.design, finding.outcome)
+  suggestion = finding.suggestion.map(change => named_change(rig, change))
+  proof pair_advice_agrees(assembly, rig, finding, suggestion)
   PairReport {
     actions: (finding.pair.first.name, finding.pair.second.name),
     verdict,
     example,
-    suggestion: finding.suggestion.map(change => named_change(rig, change)),
+    suggestion,
   }
 }
 

@@ -24,13 +24,28 @@ spec fn Assembly.is_step_laid_out(
     and @design.defines(at, step.inputs[step.inputs.size - 1])
 }
 
-spec fn Assembly.is_laid_out(self, done: Int, circuit: Circuit, signals: Map<Text, Size>) -> Bool {
+pub spec fn Assembly.is_laid_out(
+  self,
+  done: Int,
+  circuit: Circuit,
+  signals: Map<Text, Size>,
+) -> Bool {
   circuit.sensors == @design.sensors
     and (every at, sensor in @design.sensors { signals.get(sensor.name) == at })
     and (every at in 0..done { @is_step_laid_out(at, circuit, signals) })
+    and are_thresholds_apart(circuit, signals)
     and every name, signal in signals {
       signal < circuit.sensors.size + circuit.gates.size and @design.defines(done, name)
     }
+}
+
+// No two steps share a threshold, so a new level for one leaves the others alone.
+spec fn are_thresholds_apart(circuit: Circuit, signals: Map<Text, Size>) -> Bool {
+  every name, signal in signals {
+    every other, same in signals {
+      if same == signal and circuit.is_threshold(signal) { other == name }
+    }
+  }
 }
 
 proof fn layout_grows(
@@ -49,6 +64,7 @@ proof fn layout_grows(
 
   require assembly.gate_of(step, named) == gate and circuit.has_gate(signal, gate)
   require circuit.sensors == before.sensors and before.gates.is_prefix_of(circuit.gates)
+  require if circuit.is_threshold(signal) { signal == before.sensors.size + before.gates.size }
   require not named.has(step.name) and signals.get(step.name) == signal
   require every name: Text { name == step.name or signals.get(name) == named.get(name) }
 
@@ -147,4 +163,45 @@ pub proof fn pair_is_wired(rig: Rig, assembly: Assembly, one: Name, other: Name)
     (pair.first.name == one and pair.second.name == other)
       or (pair.first.name == other and pair.second.name == one)
   }
+}
+
+// Giving a step a level in the design is the same as giving its gate that level in the circuit.
+pub proof fn level_agrees(
+  rig: Rig,
+  assembly: Assembly,
+  name: Name,
+  signal: Size,
+  from: Level,
+  to: Level,
+  changed: Circuit,
+) {
+  require rig.follows(assembly)
+    and assembly.is_laid_out(assembly.design.steps.size, rig.circuit, rig.signals)
+  require rig.signals.get(name) == signal and rig.circuit.has_level(signal, from)
+  require changed == rig.circuit.with_level(signal, to)
+  claim assembly.has_level(name, from)
+  claim Rig { ..rig, circuit: changed }.follows(assembly.with_level(name, to))
+
+  taken = assembly.with_level(name, to)
+  prove every at, step in assembly.design.steps {
+    if step.name == name { assembly.has_level(name, from) }
+  } by {
+    prove assembly.is_step_laid_out(at, rig.circuit, rig.signals)
+  }
+
+  prove every done in 0..=assembly.design.steps.size {
+    every other: Text {
+      taken.design.defines(done, other) == assembly.design.defines(done, other)
+    }
+  }
+
+  prove every at in 0..taken.design.steps.size {
+    taken.is_step_laid_out(at, changed, rig.signals)
+  } by {
+    prove assembly.is_step_laid_out(at, rig.circuit, rig.signals)
+    cases assembly.design.steps[at].name == name
+  }
+
+  prove are_thresholds_apart(changed, rig.signals)
+  layout_gives_values(taken, changed, rig.signals)
 }
