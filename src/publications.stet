@@ -34,6 +34,10 @@ Publication is row_ids.Searchable { skip assembly }
 
 // What's saved is the copy that was checked, so an engineer's edit can't come between the two.
 fn publish(therapist: Therapist, edit tx: Tx, id: Int) -> Created<Publication> {
+  claim before save(_, _, setup_id, saved) {
+    setup_id == id and setups.load(_, _, id) returned saved
+  }
+
   assembly = setups.load(therapist, edit tx, id)
   check_quiet(assembly)
   Created(save(therapist, edit tx, id, assembly))
@@ -67,8 +71,16 @@ fn find_publication(_: SignedIn<Text>, id: Int) -> Publication {
 }
 
 fn report_on_publication(caller: SignedIn<Text>, request: http.Request, id: Int) -> Report {
-  assembly = find_publication(caller, id).assembly.value
+  claim if succeeds {
+    any frozen_copy(_, asked) returned frozen { asked == id and result.is_true_of(frozen) }
+  }
+
+  assembly = frozen_copy(caller, id)
   request.compute(() => reports.report_on(assembly) catch _ {
     panic("it was wired when it was published")
   })
+}
+
+fn frozen_copy(caller: SignedIn<Text>, id: Int) -> Assembly {
+  find_publication(caller, id).assembly.value
 }

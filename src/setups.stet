@@ -88,6 +88,10 @@ fn trace_setup(therapist: Therapist, edit tx: Tx, id: Int, movement: Movement) -
 
 // The search can take seconds, so it runs after the snapshot has given up its connection.
 fn report_on_setup(therapist: Therapist, request: http.Request, id: Int) -> Report {
+  claim if succeeds {
+    any load(_, _, asked) returned draft { asked == id and result.is_true_of(draft) }
+  }
+
   assembly = db.snapshot(tx => load(therapist, edit tx, id))
   request.compute(() => reports.report_on(assembly) catch e { fail refusal(e) })
 }
