@@ -24,4 +24,5 @@
 - A suggestion moves its threshold no further than it has to, so it leaves no margin. Of several thresholds, it picks the one that moves by the smallest share of its input's bounds on the devices.
 - No level is suggested for a threshold whose switching would make a signal `too_large`.
 - A suggestion for a single action may let that action fire along with others. The next report flags those pairs.
+- Drafts are numbered across the whole lab, so a therapist can tell how many others have been made, though nothing else about them.
 - An admin manages accounts, and can't edit stages or read drafts.

@@ -7,6 +7,7 @@ import server/db { Schema }
 import server/request_search
 import server/scenarios { TestClient, anonymous, as_user, kill, start }
 import server/test_db
+import server/two_worlds
 import ./bench { Bench, scale, tilt_board }
 
 with scenarios
@@ -135,12 +136,42 @@ test "a draft is its therapist's alone" {
       expect other.get("/setups/1").status() == status
       expect other.put("/setups/1", wider).status() == status
       expect other.delete("/setups/1").status() == status
+      expect other.get("/setups/1/report").status() == status
+      expect other.post("/setups/1/trace", `{"readings":{}}`).status() == status
+      expect other.post("/setups/1/publish", "").status() == status
     }
 
     expect bo.get("/setups").int_at("items.size") == 0
     expect ann.put("/setups/1", wider).status() == 200
     expect ann.get("/setups").json_at("items.0.design") == wider
     expect ann.delete("/setups/1").status() == 204 and ann.get("/setups/1").status() == 404
+  })
+}
+
+fn one_button(name: Str) -> Bench {
+  var board = Bench {}
+  board.sensor("grip", 0, 1, device: 1)
+  board.button(name, "grip", 1)
+  board
+}
+
+// The draft is there in one world and gone in the other, so a reply that depends on it differs.
+test "nobody else can tell what's in a draft, or whether it's still there" {
+  set_time_limit(5m)
+  two_worlds.run(with_server, worlds => {
+    (ann, eve) = install(one_button("jump"))
+    (bo, own) = (hire("bo", "therapist"), json.encode(one_button("jump").design()))
+    _ = ann.put("/setups/1", json.encode(one_button("secret").design()))
+    _ = worlds.secretly(owner: ann, outsiders: [bo, eve], () => ann.delete("/setups/1"))
+
+    _ = bo.post("/setups", own)
+    for id in [2, 1] {
+      _ = bo.put("/setups/{id}", own)
+      _ = bo.post("/setups/{id}/trace", `{"readings":{"grip":1}}`)
+      _ = bo.post("/setups/{id}/publish", "")
+    }
+
+    _ = eve.put("/stages/1", threshold_body("jump", 0))
   })
 }
 
