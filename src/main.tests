@@ -8,7 +8,9 @@ import server/request_search
 import server/scenarios { TestClient, anonymous, as_user, kill, start }
 import server/test_db
 import server/two_worlds
-import ./bench { Bench, scale, tilt_board }
+import ./bench { Bench, scale, threshold, tilt_board }
+import ./model
+import ./reports
 
 with scenarios
 
@@ -271,6 +273,62 @@ test "a publication outlasts edits to its stages, and its draft" {
   })
 }
 
+type Near = Int where -2 <= it <= 2
+type Edit = stage_level(Near) | own_level(Near?) | rest(Near)
+type Edits = List<Edit> where it.size <= 5
+
+// It tries to publish after each edit. The levels and the rest are close, so that some of the edits
+// make the setup fire at rest, and others mend it.
+test "just the quiet setups are published, and each stays as it was" (edits: Edits) {
+  set_time_limit(120s)
+  with_server(() => {
+    var board = tilt_board(-2, 2), published = List<(Text, Text)>()
+    (ann, eve) = install(board)
+    for change in edits {
+      match change {
+        :stage_level(level) => {
+          board.stages[1].adjustment = threshold(level)
+          board.stages[1].version += 1
+          expect eve.put("/stages/2", threshold_body("right", level)).status() == 200
+        }
+        :own_level(level) => board.steps[1].level = level.map(it => Int(it))
+        :rest(reading) => board.sensors[0].rest = reading
+      }
+
+      expect ann.put("/setups/1", json.encode(board.design())).status() == 200
+      reply = ann.post("/setups/1/publish", "")
+      if model.fired_at_rest(board).is_empty() {
+        expect reply.status() == 201 and reply.json_at("assembly") == json.encode(board.assembly())
+        published.push((reply.body, json.encode(reports.report_on(board.assembly()))))
+      } else {
+        expect reply.status() == 409 and reply.text_at("code") == "fires_at_rest"
+      }
+    }
+
+    expect eve.get("/publications").int_at("items.size") == published.size
+    for at, (body, report) in published {
+      expect eve.get("/publications/{at + 1}").body == body
+      expect eve.get("/publications/{at + 1}/report").body == report
+    }
+  })
+}
+
+test "a random setup is saved, loaded and reported on as it was given" (seed: u32) {
+  set_time_limit(120s)
+  board = model.random_bench(seed)
+  with_server(() => {
+    (ann, _) = install(board)
+    expect ann.get("/setups/1").json_at("design") == json.encode(board.design())
+    expect ann.get("/setups/1/report").body == json.encode(reports.report_on(board.assembly()))
+
+    readings = board.sensors.map(sensor => Int(sensor.practice.high))
+    by_name = Map.of(board.sensors, sensor => ("{sensor.name}", Int(sensor.practice.high)))
+    trace = ann.post("/setups/1/trace", json.object().put("readings", by_name).finish())
+    expect trace.json_at("signals") == json.encode(model.values(board, readings))
+    expect trace.json_at("fired") == json.encode(model.fired(board, readings))
+  })
+}
+
 test "the database refuses to change a publication, or to delete one or a stage" {
   with_server(() => {
     (ann, _) = install(tilt_board(-20, 20))
@@ -279,6 +337,7 @@ test "the database refuses to change a publication, or to delete one or a stage"
       expect db.transaction(tx => tx.execute("update stage set version = 9")) succeeds
       expect db.transaction(tx => tx.execute("update publication set setup_id = 9")) fails _
       expect db.transaction(tx => tx.execute("delete from publication")) fails _
+      expect db.transaction(tx => tx.execute("truncate publication")) fails _
       expect db.transaction(tx => tx.execute("delete from stage")) fails _
     }
 
