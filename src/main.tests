@@ -8,7 +8,8 @@ import server/request_search
 import server/scenarios { TestClient, anonymous, as_user, kill, start }
 import server/test_db
 import server/two_worlds
-import ./bench { Bench, scale, threshold, tilt_board }
+import ./adjustments { Adjustment }
+import ./bench { Bench, combine, limit, scale, threshold, tilt_board }
 import ./model
 import ./reports
 
@@ -394,7 +395,7 @@ test "a stage's edit that makes a draft's signal too large is refused wherever t
   })
 }
 
-fn buttons_named(name: Str, stage: Int) -> Text {
+fn buttons_named(name: Str, stage: Int, adder: Int) -> Text {
   var board = Bench {}
   for sensor in ["grip", "tilt"] { board.sensor(sensor, 0, 50) }
   for at in 0..3 {
@@ -404,20 +405,30 @@ fn buttons_named(name: Str, stage: Int) -> Text {
     if at > 0 { board.intended_pairs.push(("{name}0", "{name}{at}")) }
   }
 
+  board.step("both", combine(:sum), ["grip", "tilt"])
+  board.steps[3].stage = adder
   json.encode(board.design())
+}
+
+// Adds a stage under a name of its own, edits it, and returns its id.
+fn add_and_edit(engineer: TestClient, first: Adjustment, second: Adjustment) -> Int {
+  name = "stage{engineer.get("/stages").int_at("items.size")}"
+  id = engineer.post("/stages", stage_body(name, json.encode(first))).int_at("id")
+  expect engineer.put("/stages/{id}", stage_body(name, json.encode(second))).status() == 200
+  id
 }
 
 fn set_up_therapist(name: Str) -> Customer {
   (therapist, engineer) = (hire(name, "therapist"), hire("engineer", "engineer"))
-  stage_name = "press{engineer.get("/stages").int_at("items.size")}"
-  stage = engineer.post("/stages", threshold_body(stage_name, 30)).int_at("id")
-  _ = engineer.put("/stages/{stage}", threshold_body(stage_name, 20))
+  stage = add_and_edit(engineer, threshold(30), threshold(20))
+  adder = add_and_edit(engineer, combine(:max), combine(:sum))
+  for other in [scale(50), :flip, limit(0, 20)] { _ = add_and_edit(engineer, other, other) }
 
   // The therapist's name goes into a draft only after publishing, since publications are shared.
   for _ in 0..2 {
-    id = therapist.post("/setups", buttons_named("public", stage)).int_at("id")
+    id = therapist.post("/setups", buttons_named("public", stage, adder)).int_at("id")
     _ = therapist.post("/setups/{id}/publish", "")
-    _ = therapist.put("/setups/{id}", buttons_named(name, stage))
+    _ = therapist.put("/setups/{id}", buttons_named(name, stage, adder))
     _ = therapist.post("/setups/{id}/trace", `{"readings":{"grip":1,"tilt":1}}`)
   }
 
