@@ -251,7 +251,6 @@ pub fn Assembly.wire(self) -> Rig {
 
   (circuit, signals) = @wire_steps()
   proof layout_gives_values(self, circuit, signals)
-  proof layout_has_the_names(self, @design.steps.size, circuit, signals)
   actions = @design.wire_actions(signals)
   @design.check_pairs()
   Rig { circuit, signals, actions, unintended_pairs: @design.unintended_pairs(actions) }
@@ -259,10 +258,10 @@ pub fn Assembly.wire(self) -> Rig {
 
 fn Assembly.wire_steps(self) -> (Circuit, Map<Text, Size>) {
   claim if succeeds { @is_laid_out(@design.steps.size, result.0, result.1) }
-  spec is_sound = @design.are_sensors_well_formed()
+  spec has_no_mistake = @design.are_sensors_well_formed()
     and every at, step in @design.steps { @is_step_well_formed(at, step) }
-  claim if succeeds { is_sound }
-  claim if is_sound { succeeds or fails Miswired { mistake: :too_large, .. } }
+  claim if succeeds { has_no_mistake }
+  claim if has_no_mistake { succeeds or fails Miswired { mistake: :too_large, .. } }
 
   var circuit = Circuit(@design.sensors), signals = @design.name_sensors()
   for at, step in @design.steps {

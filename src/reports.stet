@@ -152,6 +152,7 @@ pub fn report_on(assembly: Assembly) -> Report {
     unintended_pairs: flagged.map(finding => pair_report(assembly, rig, finding)),
   }
 
+  // A pair is left out only if it was cleared, and the rig has every unintended pair.
   prove every pair in rig.unintended_pairs {
     if assembly.reaches([pair.first.name, pair.second.name]) {
       report.lists(pair.first.name, pair.second.name)
@@ -253,12 +254,6 @@ fn named_needs(design: Design, needs: [Span]) -> Map<Text, Span> {
 
   var by_name = Map<Text, Span>()
   for at, sensor in design.sensors {
-    invariant if design.are_sensors_well_formed() {
-      every other, each in design.sensors {
-        if by_name.get(each.name) is some(span) { needs.get(other) == span }
-      }
-    }
-
     if needs[at] != sensor.device.span() { by_name[sensor.name] = needs[at] }
   }
 

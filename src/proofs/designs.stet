@@ -70,6 +70,7 @@ proof fn layout_grows(
 
   claim assembly.is_laid_out(done + 1, circuit, signals)
 
+  // Names and gates are only added, so the earlier steps keep theirs.
   prove every at in 0..done { assembly.is_step_laid_out(at, circuit, signals) } by {
     prove assembly.is_step_laid_out(at, before, named)
   }
@@ -152,11 +153,9 @@ pub proof fn pair_agrees(rig: Rig, assembly: Assembly, pair: Pair) {
   }
 
   claim rig.circuit.reaches(pair.signals()) == assembly.reaches([pair.first.name, pair.second.name])
-
-  action_agrees(rig, assembly, pair.first)
-  action_agrees(rig, assembly, pair.second)
 }
 
+// The rig has each unintended pair, in one order or the other.
 pub proof fn pair_is_wired(rig: Rig, assembly: Assembly, one: Name, other: Name) {
   require rig.follows(assembly) and assembly.design.is_unintended(one, other)
   claim any pair in rig.unintended_pairs {
@@ -195,6 +194,7 @@ pub proof fn level_agrees(
     }
   }
 
+  // The named step's gate has the new level, and no other step has that gate.
   prove every at in 0..taken.design.steps.size {
     taken.is_step_laid_out(at, changed, rig.signals)
   } by {
@@ -202,6 +202,5 @@ pub proof fn level_agrees(
     cases assembly.design.steps[at].name == name
   }
 
-  prove are_thresholds_apart(changed, rig.signals)
   layout_gives_values(taken, changed, rig.signals)
 }

@@ -70,7 +70,6 @@ proof fn action_advice_agrees(
     assembly.with_level(suggestion.step, suggestion.to),
     finding.action,
   )
-  prove rig.circuit.is_in_practice(rig.circuit.rest())
   prove if finding.fires_at_rest {
     rig.circuit.fires_all(rig.circuit.rest(), [signal]) and rig.circuit.reaches([signal])
   }
@@ -114,6 +113,5 @@ proof fn pair_advice_agrees(
     }
   } by {
     designs.pair_is_wired(rig, assembly, one, other)
-    prove taken.reaches([other, one])
   }
 }
