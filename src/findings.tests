@@ -82,8 +82,7 @@ fn expect_nearest(nearest: List<Int>?, board: Bench, on_device: [Movement]) {
   expect on_device.all(example => stretch(board, readings) <= stretch(board, example.readings))
 }
 
-test "the findings agree with trying every reading" (seed: u32) {
-  board = model.random_bench(seed)
+fn expect_findings_agree(board: Bench) {
   (found, movements) = (examine(board.rig()), model.movements(board))
   on_device = model.movements(board, on_device: true)
   expect found.actions.map(each => each.action.name) == board.actions.map(action => action.name)
@@ -106,6 +105,22 @@ test "the findings agree with trying every reading" (seed: u32) {
       movements.filter(movement => movement.fired.has(first) and movement.fired.has(second))
     expect_agrees(found.pairs[at].outcome, board, examples)
   }
+}
+
+test "the findings agree with trying every reading" (seed: u32) {
+  expect_findings_agree(model.random_bench(seed))
+}
+
+// With one sensor, the readings closest to the practice range are often also the closest to rest.
+test "they agree where two sensors have to stretch together" (seed: u32) {
+  var board = model.random_bench(seed, most_sensors: 1)
+  board.sensor("other", 0, 3, device: 5)
+  board.step("both", combine(:sum), ["sensor0", "other"])
+  for beyond in 1..=3 {
+    board.button("lift{beyond}", "both", board.sensors[0].practice.high + 3 + beyond)
+  }
+
+  expect_findings_agree(board)
 }
 
 test "the nearest readings share the stretch between sensors, as far as their devices go" {
