@@ -10,7 +10,7 @@
 1. An action is called reachable only with an example: whole-number readings, inside the practice range, that fire it.
 2. An action is never called unreachable if some movement inside the practice range fires it.
 3. No unintended pair goes unmentioned, and each one that's flagged has an example that fires both.
-4. A suggested threshold mends what it's suggested for, and never costs a reachable action or makes one fire at rest.
+4. A suggested threshold mends what it's suggested for, and never costs a reachable action or makes one fire at rest. One that parts a pair makes no new one.
 5. A setup that fires an action at rest is never published.
 6. A published setup never changes, whatever is done to its stages or its draft.
 7. Only engineers change stages, and only its own therapist sees, changes or publishes a draft.
@@ -21,7 +21,7 @@
 - A stage's name is unique, its kind never changes, and it's never deleted. Each edit adds one to its version, and the last edit wins.
 - A setup is refused with `too_large` if a signal's bounds reach a trillion anywhere on the devices. If a stage's edit does that to a draft, it can't be checked, traced or published until it's mended.
 - Publishing takes the stages as they are at that moment, and records their versions. Publishing again makes another publication, and deleting a draft leaves its publications.
-- A suggestion moves its threshold no further than it has to, so it leaves no margin. Of several thresholds, it picks the one that moves by the smallest share of its input's bounds on the devices.
+- A suggestion moves its threshold no further than it has to, to mend the flaw and keep the other actions, so it leaves no margin. Of several thresholds, it picks the one that moves by the smallest share of its input's bounds on the devices.
 - No level is suggested for a threshold whose switching would make a signal `too_large`.
 - A suggestion for a single action may let that action fire along with others. The next report flags those pairs.
 - Drafts are numbered across the whole lab, so a therapist can tell how many others have been made, though nothing else about them.

@@ -91,19 +91,31 @@ A step's inputs are sensors or earlier steps, and an action fires while its sign
 
 ## What's proved, and what isn't
 
-These are proved of a setup once it's wired, for every setup and every reading:
-- An action is found unreachable only if no whole-number readings in the practice range fire it, and a pair is cleared only if none fire both.
-- Every set of readings on the devices that fires an action is inside the `needs` found for it.
-- An action is found to fire at rest exactly when it does. A setup with such an action never reaches the one function that saves a publication.
+The claims speak of a setup as its therapist wrote it: named sensors and steps, their stages, and any levels of their own. `Assembly.value` in src/designs.stet says what those mean, and `Report.is_true_of` in src/reports.stet says what makes a report true.
 
-These are checked on every call, and it's proved that the checks are right and can't be skipped:
-- An example is inside the practice range, and fires its action or both of its pair.
-- A suggestion mends its flaw, leaves every reachable action reachable, and makes nothing new fire at rest. One that parts a pair makes no new unintended pair.
+**Proved,** for every setup and every reading:
+- The wiring gives each sensor and step the value that the design says, even where two steps share a signal. It refuses any setup whose names, stages and inputs don't fit together, and refuses no other, except as `too_large`.
+- A report has each action, in order. It calls one unreachable only if no whole-number readings in the practice range fire it, and says that one fires at rest exactly when it does.
+- A report lists every pair that can fire together in the practice range and isn't listed as intended, in either order. It never lists an intended pair.
+- All readings on the devices that fire an action are inside its `needs`.
+- A setup that fires an action at rest never reaches the one function that saves a publication, and any other that can be wired passes that check. The copy that's checked is the one that's passed on to be saved.
+- The two report routes return such a report, on the draft or publication that they loaded.
 
-The database refuses to change or delete a publication.
+**Checked on every call,** and it's proved that the checks are right and hold of what the report says:
+- An action or a pair is called reachable only with an example, which has a reading for each sensor, is inside the practice range, and fires it.
+- A `nearest` is on the devices, and fires its action.
+- A suggestion names a threshold step and its present level. With the new level in that step, the flaw is mended, every reachable action stays reachable, and nothing new fires at rest. One that parts a pair makes no new unintended pair.
 
-These are only tested: wiring a setup from its names and stages, listing its unintended pairs, writing the findings as a report, and storing and loading; that the search decides, that examples are smallest, and that a suggestion is found when there is one; that a publication's report ignores later edits; and who may do what. The search, and suggestions for single actions, are compared with a model that tries every reading of small random setups. test/largest.py runs the largest setups through the built server.
+**Checked by the database:** a publication can't be changed or deleted, and a stage can't be deleted.
+
+The proofs begin with the setup as it was loaded, and end at the report before it's written as JSON. They cover calls that return, so they don't rule out an overflow or another panic. They would also allow a report that left everything `undecided`, and suggested nothing.
+
+**Only tested:**
+- Against a model that tries every reading and every level of small random setups: that the search decides, that an example is the smallest, that a `nearest` is found and is closest to the practice range, that no pair is listed twice, and that a suggestion is found when there is one, and is the least change.
+- By examples: that `needs` are narrow, which setups are `too_large`, and that no suggestion makes one so.
+- Through the server: the JSON, saving and loading, traces, that a publication and its report ignore later edits, who may do what, and that no reply to another therapist or an engineer depends on what's in a draft.
+- test/largest.py runs the largest setups through the built server.
 
 ## The code
 
-Each part of the analysis builds on those before it: `adjustments`, `spans`, `circuits`, `designs`, `narrowing`, `search`, `reach`, `advice`, `findings` and `reports`. The routes are in `accounts`, `stages`, `setups` and `publications`. `access` says who may reach which rows, and `database` has the tables.
+Each part of the analysis builds on those before it: `adjustments`, `spans`, `circuits`, `designs`, `narrowing`, `search`, `reach`, `advice`, `findings` and `reports`. The routes are in `accounts`, `stages`, `setups` and `publications`. `access` says who may reach which rows, and `database` has the tables. The lemmas are in src/proofs/.
