@@ -132,3 +132,31 @@ test "the nearest readings share the stretch between sensors, as far as their de
   board.button("lift", "both", 80)
   expect examine(board.rig()).actions[0].nearest is some(readings) and readings == nearest
 }
+
+// Walking ends at a grip of 35 and running starts at 30, so raising `run` to 35 parts them.
+fn walk_and_run() -> Bench {
+  var board = Bench {}
+  board.sensor("grip", 0, 50)
+  board.button("run", "grip", 30)
+  board.step("light", bench.threshold(10), ["grip"])
+  board.step("too_hard", bench.threshold(35), ["grip"])
+  board.step("walk", combine(:difference), ["light", "too_hard"])
+  board.action("walk")
+  board
+}
+
+test "a pair gets its suggestion among as many other actions as a setup may have" {
+  var board = walk_and_run()
+  for at in 0..11 {
+    board.sensor("tilt{at}", -40, 40)
+    board.step("flipped{at}", :flip, ["tilt{at}"])
+    for input in ["tilt{at}", "flipped{at}"] {
+      board.step("{input}_1", bench.scale(110), [input])
+      board.step("{input}_2", limit(0, 40), ["{input}_1"])
+      board.step("{input}_3", bench.scale(120), ["{input}_2"])
+      board.button("{input}_on", "{input}_3", 20)
+    }
+  }
+
+  expect examine(board.rig()).pairs[0].suggestion is some(change) and change.to == 35
+}
