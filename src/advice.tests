@@ -192,3 +192,41 @@ test "it's also the least where actions share thresholds" (seed: u32) {
 test "a random setup whose suggestion was once missed" {
   expect_best_suggestions(model.random_logic(2313))
 }
+
+// ## Beside other actions
+
+// Adds two actions, on sensors of their own, that need a sum of even numbers to be odd. The search
+// can't decide either of them, or their pair. Each is meant to fire with any other action.
+fn Bench.add_a_tangle(edit self) {
+  others = @actions.map(action => action.name)
+  for name in ["x", "y"] {
+    @sensor(name, 0, 100_000_000, device: 100_000_000)
+    @step("twice_{name}", bench.scale(200), [name])
+  }
+
+  @step("even", combine(:sum), ["twice_x", "twice_y"])
+  @step("at_odd", bench.threshold(100_000_001), ["even"])
+  @step("past_odd", bench.threshold(100_000_002), ["even"])
+  for name in ["odd", "also_odd"] {
+    @step(name, combine(:difference), ["at_odd", "past_odd"])
+    @action(name)
+    for other in others { @intended_pairs.push((name, other)) }
+  }
+}
+
+test "actions that a threshold doesn't feed have no say in its suggestion" (seed: u32) {
+  var board = model.random_logic(seed)
+  alone = board.rig()
+  board.add_a_tangle()
+  beside = board.rig()
+  for at, action in alone.actions {
+    (one, other) = (action.signal, beside.actions[at].signal)
+    expect advice_on(alone, :unreachable(one)) == advice_on(beside, :unreachable(other))
+    expect advice_on(alone, :at_rest(one)) == advice_on(beside, :at_rest(other))
+  }
+
+  for at, pair in alone.unintended_pairs {
+    expect advice_on(alone, :together(pair))
+      == advice_on(beside, :together(beside.unintended_pairs[at]))
+  }
+}
