@@ -76,7 +76,8 @@ spec fn has_no_new_pair(rig: Rig, changed: Circuit) -> Bool {
 }
 
 // ## Checking a change
-// Each of these assumes the worst if it can't tell within the budget.
+// Each of these assumes the worst if it can't tell within the budget. So none searches for what the
+// change can't affect, or a hard question elsewhere in the setup would rule out every change.
 
 fn mends(changed: Circuit, flaw: Flaw, edit budget: Budget) -> Bool {
   claim if result { is_mended(changed, flaw) }
@@ -102,9 +103,12 @@ fn keeps_rest(rig: Rig, changed: Circuit) -> Bool {
 
 // Returns the signal of an action that the change may put out of reach.
 fn lost_action(rig: Rig, changed: Circuit, edit budget: Budget) -> Size? {
+  proved require changed.sensors == rig.circuit.sensors
   claim if result is none { are_actions_kept(rig, changed) }
 
+  is_untouched = rig.circuit.signals_shared_with(changed)
   for action in rig.actions {
+    if is_untouched[action.signal] { continue }
     if not reach_implies(rig.circuit, changed, [action.signal], edit budget) {
       return action.signal
     }
@@ -114,9 +118,12 @@ fn lost_action(rig: Rig, changed: Circuit, edit budget: Budget) -> Size? {
 }
 
 fn adds_no_pair(rig: Rig, changed: Circuit, edit budget: Budget) -> Bool {
+  proved require changed.sensors == rig.circuit.sensors
   claim if result { has_no_new_pair(rig, changed) }
 
+  is_untouched = rig.circuit.signals_shared_with(changed)
   for pair in rig.unintended_pairs {
+    if is_untouched[pair.first.signal] and is_untouched[pair.second.signal] { continue }
     if not reach_implies(changed, rig.circuit, pair.signals(), edit budget) { return false }
   }
 

@@ -79,6 +79,24 @@ pub fn Circuit.with_level(self, signal: Size, level: Level) -> Circuit {
   changed
 }
 
+// Marks each signal that's worked out in the same way in both circuits.
+pub fn Circuit.signals_shared_with(self, other: Circuit) -> List<Bool> {
+  require other.sensors.size == @sensors.size and other.gates.size == @gates.size
+  claim result.size == @signal_count()
+  claim every signal, is_shared in result {
+    every readings: [Int] {
+      if is_shared { @value(readings, signal) == other.value(readings, signal) }
+    }
+  }
+
+  var marked = List.filled(@sensors.size, true)
+  for at, gate in @gates {
+    marked.push(gate == other.gates[at] and marked[gate.first] and marked[gate.second])
+  }
+
+  marked
+}
+
 // ## What the claims mean
 
 pub spec fn Circuit.value(self, readings: [Int], signal: Int) -> Int {
