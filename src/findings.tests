@@ -48,6 +48,36 @@ test "two copies of a chain are seen to carry the same signal" {
   expect examine(board.rig(), visits: 1_000_000).pairs[0].outcome is :impossible
 }
 
+const most_of_24_bits = 16_777_215
+
+fn Bench.load_cell(edit self, name: Str) {
+  @sensor(name, 0, most_of_24_bits, rest: most_of_24_bits / 2, device: most_of_24_bits)
+}
+
+test "on two 24-bit load cells, leaning left and leaning right can't fire together" {
+  var board = Bench {}
+  for side in ["west", "east"] { board.load_cell(side) }
+  board.step("westward", combine(:difference), ["west", "east"])
+  board.step("eastward", combine(:difference), ["east", "west"])
+  board.button("left", "westward", 5)
+  board.button("right", "eastward", 5)
+  board.sensor("grip", 0, 50)
+  for (name, level) in [("jump", 20), ("throw", 40)] { board.button(name, "grip", level) }
+  expect examine(board.rig()).pairs[0].outcome is :impossible
+}
+
+// The two leans add up to twice the difference between `ne` and `sw`.
+test "on four 24-bit load cells, a diagonal lean gets its suggestion" {
+  var board = Bench {}
+  for corner in ["nw", "ne", "sw", "se"] { board.load_cell(corner) }
+  board.lean("north", ["nw", "ne"], ["sw", "se"], 1_000_000)
+  board.lean("east", ["ne", "se"], ["nw", "sw"], 1_000_000)
+  board.lean("south", ["sw", "se"], ["nw", "ne"], 1_000_000)
+  board.lean("west", ["nw", "sw"], ["ne", "se"], 1_000_000)
+  expect examine(board.rig()).pairs[0].suggestion is some(change)
+    and change.to == 2 * most_of_24_bits - 1_000_000 + 1
+}
+
 fn expect_agrees(outcome: Outcome, board: Bench, examples: [Movement]) {
   if examples.is_empty() {
     expect outcome is :impossible
