@@ -1,5 +1,7 @@
+import random { Rng }
 import ./bench { Bench, combine, scale }
 import ./model
+import ./names { Name }
 
 fn outcome_for(board: Bench, visits: Int = 100_000) -> Outcome {
   rig = board.rig()
@@ -49,4 +51,65 @@ test "the closest example shares the movement between sensors" {
     [rig.actions[0].signal],
     edit budget,
   ) == :found([25, 25])
+}
+
+// ## Leans, whose answers can be worked out by hand
+
+// Adds up the sensors, each times its weight of -1, 0 or 1, in a random order and grouping.
+fn Bench.add_lean(edit self, name: Name, weights: [Int], level: Int, edit rng: Rng) {
+  var terms = List<(Name, Int)>()
+  for at, weight in weights {
+    if weight != 0 { terms.push((@sensors[at].name, weight)) }
+  }
+
+  loop {
+    rng.shuffle(edit terms)
+    (first, sign) = terms.pop() else panic("a lean has a sensor")
+    step: Name = "step{@steps.size}"
+    if terms.pop() is some((second, other_sign)) {
+      @step(step, combine(if sign == other_sign { :sum } else { :difference }), [first, second])
+      terms.push((step, sign))
+    } else if sign < 0 {
+      @step(step, :flip, [first])
+      terms.push((step, 1))
+    } else {
+      return @button(name, first, level)
+    }
+  }
+}
+
+fn Bench.most(self, weights: [Int]) -> Int {
+  var total = 0
+  for at, sensor in @sensors {
+    total += max(weights[at] * sensor.practice.low, weights[at] * sensor.practice.high)
+  }
+
+  total
+}
+
+// Where two leans pull a sensor opposite ways, what one gains the other loses. So they fire
+// together just if each of them, and their sum, can reach its level.
+test "two leans on 24-bit load cells are decided, even at the edge of their reach" (seed: u32) {
+  var rng = random.new(seed), board = Bench {}
+  var one: List<Int> = [1], other: List<Int> = [-1]
+  for _ in 0..=rng.below(5) {
+    one.push(rng.below(3) - 1)
+    other.push(rng.below(3) - 1)
+  }
+
+  for at in 0..one.size {
+    (low, high) = (-rng.below(1 << 23), rng.below(1 << 23))
+    board.sensor("cell{at}", low, high, device: 1 << 23)
+  }
+
+  most_of_both = board.most(List.filled_by(one.size, at => one[at] + other[at]))
+  level = rng.below(board.most(one) + 1)
+  other_level = most_of_both - level + each(0, 1)
+  board.add_lean("one", one, level, edit rng)
+  board.add_lean("other", other, other_level, edit rng)
+  if other_level <= board.most(other) and level + other_level <= most_of_both {
+    expect outcome_for(board) is :found(_)
+  } else {
+    expect outcome_for(board) is :impossible
+  }
 }
