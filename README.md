@@ -118,4 +118,4 @@ The proofs begin with the setup as it was loaded, and end at the report before i
 
 ## The code
 
-Each part of the analysis builds on those before it: `adjustments`, `spans`, `circuits`, `designs`, `narrowing`, `search`, `reach`, `advice`, `findings` and `reports`. The routes are in `accounts`, `stages`, `setups` and `publications`. `access` says who may reach which rows, and `database` has the tables. The lemmas are in src/proofs/.
+Each part of the analysis builds on those before it: `adjustments`, `spans`, `circuits`, `designs`, `narrowing` and `sums`, `search`, `reach`, `advice`, `findings` and `reports`. The routes are in `accounts`, `stages`, `setups` and `publications`. `access` says who may reach which rows, and `database` has the tables. The lemmas are in src/proofs/.

@@ -2,6 +2,7 @@
 // movement that fires them, so if a signal is left with no values, there is no such movement.
 import ./circuits { Circuit, is_inside }
 import ./spans { Span }
+import ./sums
 
 // How much more work may be done, counted in visits to a signal. Counting work instead of time
 // gives a setup the same report on every machine.
@@ -51,6 +52,7 @@ pub fn narrow(circuit: Circuit, edit bounds: List<Span>, edit budget: Budget) ->
     if circuit.fits(readings, old bounds) { result and circuit.fits(readings, bounds) }
   }
 
+  var sweeps = 0
   loop {
     budget.visits -= 2 * bounds.size
     before = copy bounds
@@ -62,7 +64,14 @@ pub fn narrow(circuit: Circuit, edit bounds: List<Span>, edit budget: Budget) ->
       if not narrow_gate(circuit, at, edit bounds) { return false }
     }
 
-    if bounds == before or budget.is_spent() { return true }
+    // Sums that conflict can keep the bounds creeping for millions of sweeps.
+    sweeps += 1
+    is_done = bounds == before or budget.is_spent()
+    if (is_done or sweeps % 4 == 0) and sums.has_conflict(circuit, bounds, edit budget) {
+      return false
+    }
+
+    if is_done { return true }
   }
 }
 
