@@ -190,3 +190,18 @@ test "a pair gets its suggestion among as many other actions as a setup may have
 
   expect examine(board.rig()).pairs[0].suggestion is some(change) and change.to == 35
 }
+
+test "the nearest readings ask no stretch of a hand that needn't make one" {
+  var board = Bench {}
+  for (name, high) in [("lean", 20), ("good_hand", 30), ("weak_hand", 5)] {
+    board.sensor(name, 0, high)
+  }
+
+  board.step("weak_on", bench.threshold(25), ["weak_hand"])
+  board.step("good_on", bench.threshold(10), ["good_hand"])
+  board.step("lean_on", bench.threshold(60), ["lean"])
+  board.step("either", combine(:max), ["weak_on", "good_on"])
+  board.step("throw", combine(:min), ["lean_on", "either"])
+  board.action("throw")
+  expect examine(board.rig()).actions[0].nearest == some([60, 10, 0])
+}
