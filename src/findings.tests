@@ -85,31 +85,32 @@ fn expect_agrees(outcome: Outcome, board: Bench, examples: [Movement]) {
   }
 
   :found(readings) = outcome else panic("an example was missed")
-  expect examples.any(example => example.readings == readings)
-  expect examples.all(example => effort(board, readings) <= effort(board, example.readings))
-}
-
-fn effort(board: Bench, readings: [Int]) -> Int {
-  var most = 0
-  for at, sensor in board.sensors { most = max(most, (readings[at] - sensor.rest).abs()) }
-  most
-}
-
-// How far the furthest sensor is outside its practice range.
-fn stretch(board: Bench, readings: [Int]) -> Int {
-  var most = 0
-  for at, sensor in board.sensors {
-    most = max(most, max(sensor.practice.low - readings[at], readings[at] - sensor.practice.high))
-  }
-
-  most
+  expect_closest(readings, examples, board.sensors.map(sensor => Span(sensor.rest, sensor.rest)))
 }
 
 fn expect_nearest(nearest: List<Int>?, board: Bench, on_device: [Movement]) {
   expect (nearest is none) == on_device.is_empty()
   readings = nearest else return
-  expect on_device.any(example => example.readings == readings)
-  expect on_device.all(example => stretch(board, readings) <= stretch(board, example.readings))
+  expect_closest(readings, on_device, board.sensors.map(sensor => sensor.practice.span()))
+}
+
+// No example keeps its furthest sensor closer to `home`, or spares one sensor at no cost to
+// another.
+fn expect_closest(readings: [Int], examples: [Movement], home: [Span]) {
+  expect examples.any(example => example.readings == readings)
+  chosen = stretches(readings, home)
+  for example in examples {
+    other = stretches(example.readings, home)
+    expect (chosen.max() else 0) <= (other.max() else 0)
+    expect other == chosen or any at, stretch in other { stretch > chosen[at] }
+  }
+}
+
+fn stretches(readings: [Int], home: [Span]) -> List<Int> {
+  List.filled_by(
+    home.size,
+    at => (readings[at] - readings[at].clamp(home[at].low, home[at].high)).abs(),
+  )
 }
 
 fn expect_findings_agree(board: Bench) {
@@ -151,6 +152,10 @@ test "they agree where two sensors have to stretch together" (seed: u32) {
   }
 
   expect_findings_agree(board)
+}
+
+test "they agree where one sensor has to go further than the rest" (seed: u32) {
+  expect_findings_agree(model.random_hands(seed))
 }
 
 test "the nearest readings share the stretch between sensors, as far as their devices go" {

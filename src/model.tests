@@ -71,6 +71,27 @@ pub fn random_logic(seed: u32) -> Bench {
   board
 }
 
+// Each action takes a long lean, which may be out of range, and a choice of what two hands do.
+pub fn random_hands(seed: u32) -> Bench {
+  var rng = random.new(seed), board = Bench {}
+  board.sensor("lean", 0, 6 * rng.below(2), device: 6)
+  for hand in ["left", "right"] { board.sensor(hand, 0, rng.below(5), device: 4) }
+  board.step("lean_on", threshold(6), ["lean"])
+  board.step("both", combine(Combination.all[rng.below(4)]), ["left", "right"])
+
+  var inputs = ["left", "right", "both"]
+  for at in 0..2 {
+    rng.shuffle(edit inputs)
+    for input in inputs[..2] { board.step("{input}{at}", threshold(rng.below(6)), [input]) }
+    choices: List<Name> = ["{inputs[0]}{at}", "{inputs[1]}{at}"]
+    board.step("hands{at}", combine(Combination.all[rng.below(4)]), choices)
+    board.step("throw{at}", combine(:min), ["lean_on", "hands{at}"])
+    board.action("throw{at}")
+  }
+
+  board
+}
+
 fn Bench.any_signal(self, edit rng: Rng) -> Name {
   names = @sensors.map(sensor => sensor.name) + @steps.map(step => step.name)
   names[rng.below(names.size)]
