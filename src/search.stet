@@ -112,8 +112,8 @@ fn signal_to_split(circuit: Circuit, goals: [Size], bounds: [Span]) -> Size {
   widest else panic("narrowing is exact once each sensor that matters has one reading")
 }
 
-// Like `find` in `outer`, but returns readings whose furthest sensor is as close to `inner` as the
-// budget lets it find.
+// Like `find` in `outer`, but returns readings that are as close to `inner` as the budget lets it
+// find. It draws in the furthest sensor first, and then each that needn't be as far out as that.
 pub fn find_closest(
   circuit: Circuit,
   inner: [Span],
@@ -129,17 +129,47 @@ pub fn find_closest(
 
   outcome = find(circuit, outer, goals, edit budget)
   :found(first) = outcome else return outcome
-  var best = first, margins = Span(0, outer.sum(range => range.width()))
-  while not margins.is_empty() {
-    margin = margins.middle()
-    ranges = List.filled_by(outer.size, at => outer[at].intersect(inner[at].widened(margin)))
-    if find(circuit, ranges, goals, edit budget) is :found(closer) {
-      best = closer
-      margins.high = margin - 1
-    } else {
-      margins.low = margin + 1
+  var best = first, allowed = copy outer
+  for group in groups_to_draw_in(outer.size) {
+    var margins = Span(0, stretch(best, inner, group) - 1)
+    while not margins.is_empty() {
+      ranges = drawn_in(allowed, inner, group, margins.middle())
+      if find(circuit, ranges, goals, edit budget) is :found(closer) {
+        best = closer
+        margins.high = stretch(best, inner, group) - 1
+      } else {
+        margins.low = margins.middle() + 1
+      }
     }
+
+    allowed = drawn_in(allowed, inner, group, stretch(best, inner, group))
   }
 
   :found(best)
+}
+
+// All the sensors together, and then each by itself.
+fn groups_to_draw_in(sensor_count: Size) -> List<Span> {
+  var groups: List<Span> = [Span(0, sensor_count - 1)]
+  for at in 0..sensor_count { groups.push(Span(at, at)) }
+  groups
+}
+
+// How far the group's furthest reading is outside `inner`.
+fn stretch(readings: [Int], inner: [Span], group: Span) -> Int {
+  var most = 0
+  for at in group.low..=group.high {
+    most = max(most, max(inner[at].low - readings[at], readings[at] - inner[at].high))
+  }
+
+  most
+}
+
+// Keeps the group's ranges within `margin` of `inner`.
+fn drawn_in(ranges: [Span], inner: [Span], group: Span, margin: Int) -> List<Span> {
+  claim result.size == ranges.size and narrowing.is_within(result, ranges)
+
+  var closer = copy ranges
+  for at in group.low..=group.high { closer[at] = closer[at].intersect(inner[at].widened(margin)) }
+  closer
 }
