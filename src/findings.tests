@@ -66,15 +66,19 @@ test "on two 24-bit load cells, leaning left and leaning right can't fire togeth
   expect examine(board.rig()).pairs[0].outcome is :impossible
 }
 
-// The two leans add up to twice the difference between `ne` and `sw`.
-test "on four 24-bit load cells, a diagonal lean gets its suggestion" {
+// Two neighboring leans add up to twice the difference between two corners.
+fn balance_board(level: Int) -> Bench {
   var board = Bench {}
   for corner in ["nw", "ne", "sw", "se"] { board.load_cell(corner) }
-  board.lean("north", ["nw", "ne"], ["sw", "se"], 1_000_000)
-  board.lean("east", ["ne", "se"], ["nw", "sw"], 1_000_000)
-  board.lean("south", ["sw", "se"], ["nw", "ne"], 1_000_000)
-  board.lean("west", ["nw", "sw"], ["ne", "se"], 1_000_000)
-  expect examine(board.rig()).pairs[0].suggestion is some(change)
+  board.lean("north", ["nw", "ne"], ["sw", "se"], level)
+  board.lean("east", ["ne", "se"], ["nw", "sw"], level)
+  board.lean("south", ["sw", "se"], ["nw", "ne"], level)
+  board.lean("west", ["nw", "sw"], ["ne", "se"], level)
+  board
+}
+
+test "on four 24-bit load cells, a diagonal lean gets its suggestion" {
+  expect examine(balance_board(1_000_000).rig()).pairs[0].suggestion is some(change)
     and change.to == 2 * most_of_24_bits - 1_000_000 + 1
 }
 
@@ -180,20 +184,33 @@ fn walk_and_run() -> Bench {
   board
 }
 
-test "a pair gets its suggestion among as many other actions as a setup may have" {
-  var board = walk_and_run()
-  for at in 0..11 {
-    board.sensor("tilt{at}", -40, 40)
-    board.step("flipped{at}", :flip, ["tilt{at}"])
+// Each has a sensor of its own, and an action for each direction.
+fn Bench.add_tilt_boards(edit self, count: Int) {
+  for at in 0..count {
+    @sensor("tilt{at}", -40, 40)
+    @step("flipped{at}", :flip, ["tilt{at}"])
     for input in ["tilt{at}", "flipped{at}"] {
-      board.step("{input}_1", bench.scale(110), [input])
-      board.step("{input}_2", limit(0, 40), ["{input}_1"])
-      board.step("{input}_3", bench.scale(120), ["{input}_2"])
-      board.button("{input}_on", "{input}_3", 20)
+      @step("{input}_1", bench.scale(110), [input])
+      @step("{input}_2", limit(0, 40), ["{input}_1"])
+      @step("{input}_3", bench.scale(120), ["{input}_2"])
+      @button("{input}_on", "{input}_3", 20)
     }
   }
+}
 
+test "a pair gets its suggestion among as many other actions as a setup may have" {
+  var board = walk_and_run()
+  board.add_tilt_boards(11)
   expect examine(board.rig()).pairs[0].suggestion is some(change) and change.to == 35
+}
+
+test "so does each diagonal lean of a balance board" {
+  set_time_limit(120s)
+  var board = balance_board(1_000_000)
+  board.add_tilt_boards(10)
+  pairs = examine(board.rig()).pairs
+  expect pairs.filter_map(each => each.suggestion).map(change => Int(change.to))
+    == List.filled(4, 2 * most_of_24_bits - 1_000_000 + 1)
 }
 
 test "the nearest readings ask no stretch of a hand that needn't make one" {
