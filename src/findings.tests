@@ -1,4 +1,6 @@
+import random
 import ./bench { Bench, combine, limit, tilt_board }
+import ./designs { Action }
 import ./model { Movement }
 
 test "an unreachable action comes with the movement that it would take" {
@@ -226,4 +228,21 @@ test "the nearest readings ask no stretch of a hand that needn't make one" {
   board.step("throw", combine(:min), ["lean_on", "either"])
   board.action("throw")
   expect examine(board.rig()).actions[0].nearest == some([60, 10, 0])
+}
+
+test "easy questions don't take the work that a harder one needs" (seed: u32) {
+  set_time_limit(120s)
+  var rng = random.new(seed)
+  var board = balance_board(1 + rng.below(4_000_000))
+  for edit cell in board.sensors { cell.practice.high -= rng.below(4_000_000) }
+  board.step("off", limit(0, 0), ["nw"])
+  alone = examine(board.rig())
+
+  while board.actions.size < 24 {
+    board.actions.push(Action { name: "unused{board.actions.size}", signal: "off" })
+  }
+
+  crowded = examine(board.rig())
+  expect alone.actions.all(finding => crowded.actions.has(finding))
+  expect alone.pairs.all(finding => crowded.pairs.has(finding))
 }
