@@ -11,10 +11,9 @@ pub type Flaw = unreachable(Size) | at_rest(Size) | together(Pair)
 // `signal` is the threshold's output.
 pub data Change { signal: Size, from: Level, to: Level }
 
-pub fn suggest(rig: Rig, flaw: Flaw, visits: Int) -> Change? {
+pub fn suggest(rig: Rig, flaw: Flaw, edit budget: Budget) -> Change? {
   claim is_sound(result, rig, flaw)
 
-  var budget = Budget { visits }
   var waiting = candidates(rig.circuit, flaw, edit budget)
   while waiting.find_min_by(each => each.share()) is some(at) {
     invariant every each in waiting { rig.circuit.has_level(each.change.signal, each.change.from) }

@@ -2,8 +2,13 @@ import ./bench { Bench, combine, tilt_board }
 import ./model
 import ./names { Name }
 
+fn suggestion_for(rig: Rig, flaw: Flaw) -> Change? {
+  var budget = Budget { visits: 1_000_000 }
+  suggest(rig, flaw, edit budget)
+}
+
 fn advice_on(rig: Rig, flaw: Flaw) -> Text {
-  change = suggest(rig, flaw, 1_000_000) else return "nothing"
+  change = suggestion_for(rig, flaw) else return "nothing"
   "{rig.name_of(change.signal)}: {change.from} to {change.to}"
 }
 
@@ -148,7 +153,7 @@ fn harmless_trials(board: Bench, before: Behavior) -> List<Trial> {
 
 // There's a suggestion just if some level helps, and no level that helps moves by a smaller share.
 fn expect_best(rig: Rig, flaw: Flaw, helpful: [Trial]) {
-  suggestion = suggest(rig, flaw, 1_000_000)
+  suggestion = suggestion_for(rig, flaw)
   expect (suggestion is none) == helpful.is_empty()
   change = suggestion else return
   chosen = helpful.first_where(

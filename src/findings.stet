@@ -2,12 +2,13 @@
 import ./advice { Change, Flaw }
 import ./circuits { is_inside }
 import ./designs { Pair, Rig, WiredAction }
+import ./narrowing { Budget }
 import ./reach
 import ./search { Outcome }
 import ./spans { Span }
 
-// The actions share this much work for each kind of question, and so do the pairs. It takes about a
-// second to spend, and a usual setup spends a tiny part of it.
+// The actions are sure of this much work between them for each kind of question, and so are the
+// pairs. It takes about half a second to spend, and a usual setup spends a tiny part of it.
 const visits_per_kind = 50_000_000
 
 pub data ActionFinding {
@@ -52,18 +53,26 @@ pub fn examine(rig: Rig, visits: Int = visits_per_kind) -> Findings {
   claim every finding in result.actions { finding.is_true(rig) }
   claim every finding in result.pairs { finding.is_true(rig) }
 
-  // Each question has a share of its own, so that a hard one doesn't leave the rest undecided.
+  var pool = Budget { visits: 6 * visits }
   Findings {
-    actions: rig.actions.map(action => examine_action(rig, action, visits / rig.actions.size)),
+    actions: rig.actions.map(
+      action => examine_action(rig, action, visits / rig.actions.size, edit pool)
+    ),
     pairs: rig.unintended_pairs.map(
-      pair => examine_pair(rig, pair, visits / rig.unintended_pairs.size)
+      pair => examine_pair(rig, pair, visits / rig.unintended_pairs.size, edit pool)
     ),
   }
 }
 
-fn examine_action(rig: Rig, action: WiredAction, visits: Int) -> ActionFinding {
+// Each question has a share of its own, so that a hard one doesn't leave the rest undecided. Most
+// need far less, so it may also draw on what's left of the report's pool.
+fn ask<R>(share: Int, edit pool: Budget, question: fn(edit Budget) -> R) -> R {
+  pool.lend(share + max(pool.visits, 0) / 32, question)
+}
+
+fn examine_action(rig: Rig, action: WiredAction, share: Int, edit pool: Budget) -> ActionFinding {
   (circuit, signal) = (rig.circuit, action.signal)
-  outcome = reach.gentlest(circuit, [signal], visits)
+  outcome = ask(share, edit pool, budget => reach.gentlest(circuit, [signal], edit budget))
   fires_at_rest = circuit.fires_at_rest(signal)
   flaw: Flaw? = if fires_at_rest {
     :at_rest(signal)
@@ -73,20 +82,27 @@ fn examine_action(rig: Rig, action: WiredAction, visits: Int) -> ActionFinding {
     none
   }
 
-  ActionFinding {
-    action,
-    outcome,
-    fires_at_rest,
-    needs: reach.needs(circuit, signal, visits),
-    nearest: if outcome is :impossible { reach.nearest(circuit, signal, visits) } else { none },
-    suggestion: if flaw is some(found) { advice.suggest(rig, found, visits) } else { none },
+  needs = ask(share, edit pool, budget => reach.needs(circuit, signal, edit budget))
+  nearest = if outcome is :impossible {
+    ask(share, edit pool, budget => reach.nearest(circuit, signal, edit budget))
+  } else {
+    none
   }
+
+  suggestion = if flaw is some(found) {
+    ask(share, edit pool, budget => advice.suggest(rig, found, edit budget))
+  } else {
+    none
+  }
+
+  ActionFinding { action, outcome, fires_at_rest, needs, nearest, suggestion }
 }
 
-fn examine_pair(rig: Rig, pair: Pair, visits: Int) -> PairFinding {
-  outcome = reach.gentlest(rig.circuit, pair.signals(), visits)
+fn examine_pair(rig: Rig, pair: Pair, share: Int, edit pool: Budget) -> PairFinding {
+  outcome =
+    ask(share, edit pool, budget => reach.gentlest(rig.circuit, pair.signals(), edit budget))
   suggestion = if outcome is :found(_) {
-    advice.suggest(rig, :together(pair), visits)
+    ask(share, edit pool, budget => advice.suggest(rig, :together(pair), edit budget))
   } else {
     none
   }

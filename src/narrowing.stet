@@ -10,6 +10,14 @@ pub data Budget { visits: Int }
 
 pub fn Budget.is_spent(self) -> Bool { @visits <= 0 }
 
+// Does some work on a budget of its own, and pays for what that used.
+pub fn Budget.lend<R>(edit self, visits: Int, work: fn(edit Budget) -> R) -> R {
+  var loan = Budget { visits }
+  answer = work(edit loan)
+  @visits -= visits - loan.visits
+  answer
+}
+
 // Returns bounds on every signal for the readings in `ranges` that fire all the goals, or none if
 // it finds that there aren't any.
 pub fn work_backward(

@@ -12,10 +12,9 @@ pub fn decide(circuit: Circuit, goals: [Size], edit budget: Budget) -> Outcome {
 }
 
 // Like `decide`, but looks for the smallest movement from rest.
-pub fn gentlest(circuit: Circuit, goals: [Size], visits: Int) -> Outcome {
+pub fn gentlest(circuit: Circuit, goals: [Size], edit budget: Budget) -> Outcome {
   claim is_true(result, circuit, goals)
 
-  var budget = Budget { visits }
   rest = circuit.rest().map(reading => Span(reading, reading))
   search.find_closest(circuit, rest, circuit.practice(), goals, edit budget)
 }
@@ -29,12 +28,11 @@ pub spec fn is_true(outcome: Outcome, circuit: Circuit, goals: [Size]) -> Bool {
 }
 
 // Looks for the readings that fire an action with the least stretch beyond the practice range.
-pub fn nearest(circuit: Circuit, signal: Size, visits: Int) -> List<Int>? {
+pub fn nearest(circuit: Circuit, signal: Size, edit budget: Budget) -> List<Int>? {
   claim if result is some(readings) {
     is_inside(readings, circuit.device()) and circuit.fires(readings, signal)
   }
 
-  var budget = Budget { visits }
   outcome =
     search.find_closest(circuit, circuit.practice(), circuit.device(), [signal], edit budget)
   if outcome is :found(readings) { readings } else { none }
@@ -42,10 +40,9 @@ pub fn nearest(circuit: Circuit, signal: Size, visits: Int) -> List<Int>? {
 
 // Returns the span that each sensor has to be in for an action to fire, or none if it finds that
 // the devices can't fire it.
-pub fn needs(circuit: Circuit, signal: Size, visits: Int) -> List<Span>? {
+pub fn needs(circuit: Circuit, signal: Size, edit budget: Budget) -> List<Span>? {
   claim are_needed(result, circuit, signal)
 
-  var budget = Budget { visits }
   bounds = try narrowing.work_backward(circuit, circuit.device(), [signal], edit budget)
   copy bounds[..circuit.sensors.size]
 }
