@@ -84,6 +84,40 @@ test "on four 24-bit load cells, a diagonal lean gets its suggestion" {
     and change.to == 2 * most_of_24_bits - 1_000_000 + 1
 }
 
+// A board that scales each side before it compares them. At 50 percent, that takes their averages.
+fn scaled_board(percent: Int, level: Int) -> Bench {
+  var board = Bench {}
+  for corner in ["nw", "ne", "sw", "se"] { board.load_cell(corner) }
+  for (side, one, other) in [
+    ("n", "nw", "ne"),
+    ("e", "ne", "se"),
+    ("s", "sw", "se"),
+    ("w", "nw", "sw"),
+  ] {
+    board.step("{side}_sum", combine(:sum), [one, other])
+    board.step(side, bench.scale(percent), ["{side}_sum"])
+  }
+
+  for (name, toward, away) in [("north", "n", "s"), ("east", "e", "w")] {
+    board.step("{name}_lean", combine(:difference), [toward, away])
+    board.button(name, "{name}_lean", level)
+  }
+
+  board
+}
+
+// The search can't tell whether the levels just past the edge part the pair, so it may go a little
+// beyond them.
+fn expect_parted_near_the_edge(percent: Int, level: Int) {
+  edge = 2 * most_of_24_bits * percent / 100 - level
+  expect examine(scaled_board(percent, level).rig()).pairs[0].suggestion is some(change)
+    and edge <= change.to <= edge + level / 50
+}
+
+test "a diagonal lean gets a suggestion where the board's sides are averaged" {
+  expect_parted_near_the_edge(50, 1_000_000)
+}
+
 fn expect_agrees(outcome: Outcome, board: Bench, examples: [Movement]) {
   if examples.is_empty() {
     expect outcome is :impossible
