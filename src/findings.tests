@@ -110,12 +110,21 @@ fn scaled_board(percent: Int, level: Int) -> Bench {
 // beyond them.
 fn expect_parted_near_the_edge(percent: Int, level: Int) {
   edge = 2 * most_of_24_bits * percent / 100 - level
-  expect examine(scaled_board(percent, level).rig()).pairs[0].suggestion is some(change)
+  expect examine(scaled_board(percent, level).rig(), visits: 10_000_000).pairs[0].suggestion
+      is some(change)
     and edge <= change.to <= edge + level / 50
 }
 
 test "a diagonal lean gets a suggestion where the board's sides are averaged" {
   expect_parted_near_the_edge(50, 1_000_000)
+}
+
+type Gain = Int where 25 <= it <= 200
+type Lean = Int where 100_000 <= it <= 2_000_000
+
+test "it gets one however the sides are scaled" (percent: Gain, level: Lean) {
+  set_time_limit(120s)
+  expect_parted_near_the_edge(percent, level)
 }
 
 fn expect_agrees(outcome: Outcome, board: Bench, examples: [Movement]) {
