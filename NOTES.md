@@ -22,7 +22,7 @@
 - A setup is refused with `too_large` if a signal's bounds reach a trillion anywhere on the devices. If a stage's edit does that to a draft, it can't be checked, traced or published until it's mended.
 - Publishing takes the stages as they are at that moment, and records their versions. Publishing again makes another publication, and deleting a draft leaves its publications.
 - An `example` keeps its furthest sensor as near to rest as it can, and then each of the others, in the setup's order. A `nearest` does the same with the practice range. Distance is in raw readings, whatever a sensor's units.
-- A suggestion moves its threshold no further than it has to, to mend the flaw and keep the other actions, so it leaves no margin. Of several thresholds, it picks the one that moves by the smallest share of its input's bounds on the devices.
+- A suggestion moves its threshold no further than it has to, to mend the flaw and keep the other actions, so it leaves no margin. It may go further where the search can't decide the levels just before. Of several thresholds, it picks the one that moves by the smallest share of its input's bounds on the devices.
 - No level is suggested for a threshold whose switching would make a signal `too_large`.
 - A suggestion for a single action may let that action fire along with others. The next report flags those pairs.
 - Drafts are numbered across the whole lab, so a therapist can tell how many others have been made, though nothing else about them.

@@ -182,7 +182,7 @@ fn has_room_to_move(circuit: Circuit, signal: Size, input: Span) -> Bool {
   not levels.any(level => circuit.with_level(signal, level).is_too_large())
 }
 
-// Moves on to the first level that's far enough for the flaw.
+// Moves on to the first level that can be shown to be far enough for the flaw.
 fn Candidate.advanced(self, circuit: Circuit, flaw: Flaw, edit budget: Budget) -> Candidate? {
   var short: Int = @change.to, enough: Int = @furthest
   if not @is_far_enough(enough, circuit, flaw, edit budget)
@@ -192,7 +192,8 @@ fn Candidate.advanced(self, circuit: Circuit, flaw: Flaw, edit budget: Budget) -
 
   while (enough - short).abs() > 1 {
     level = short + (enough - short) / 2
-    if @is_far_enough(level, circuit, flaw, edit budget) { enough = level } else { short = level }
+    is_enough = budget.probe(part => @is_far_enough(level, circuit, flaw, edit part))
+    if is_enough { enough = level } else { short = level }
   }
 
   Candidate { ..self, change: Change { ..@change, to: enough } }

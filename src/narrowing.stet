@@ -18,6 +18,10 @@ pub fn Budget.lend<R>(edit self, visits: Int, work: fn(edit Budget) -> R) -> R {
   answer
 }
 
+// Takes one step of a bisection. The steps nearest to the edge are the hardest, and one that can't
+// be decided mustn't spend what the rest need.
+pub fn Budget.probe<R>(edit self, work: fn(edit Budget) -> R) -> R { @lend(@visits / 16, work) }
+
 // Returns bounds on every signal for the readings in `ranges` that fire all the goals, or none if
 // it finds that there aren't any.
 pub fn work_backward(

@@ -134,7 +134,7 @@ pub fn find_closest(
     var margins = Span(0, stretch(best, inner, group) - 1)
     while not margins.is_empty() {
       ranges = drawn_in(allowed, inner, group, margins.middle())
-      if find(circuit, ranges, goals, edit budget) is :found(closer) {
+      if budget.probe(part => find(circuit, ranges, goals, edit part)) is :found(closer) {
         best = closer
         margins.high = stretch(best, inner, group) - 1
       } else {
