@@ -113,3 +113,29 @@ test "two leans on 24-bit load cells are decided, even at the edge of their reac
     expect outcome_for(board) is :impossible
   }
 }
+
+test "comparing sums doesn't use up the budget of an action that needs dozens of them" {
+  var board = Bench {}
+  for at in 0..16 { board.sensor("cell{at}", 0, 1 << 23, device: 1 << 23) }
+  for at in 0..24 {
+    board.step("sum{at}", combine(:sum), ["cell{at % 16}", "cell{(at + 1 + at / 16) % 16}"])
+    board.button("press{at}", "sum{at}", 1 << 20)
+  }
+
+  expect outcome_for(board, visits: 500_000) is :found(_)
+}
+
+test "a sum may be doubled more often than its weight could be" {
+  var board = Bench {}
+  board.sensor("grip", 0, 50)
+  board.step("held", bench.limit(0, 0), ["grip"])
+  for at in 0..100 {
+    last = copy board.steps[at].name
+    board.step("doubled{at}", combine(:sum), [last, last])
+  }
+
+  board.step("twice", combine(:sum), ["grip", "grip"])
+  board.step("total", combine(:sum), ["doubled99", "twice"])
+  board.button("lift", "total", 10)
+  expect outcome_for(board) is :found(_)
+}

@@ -11,6 +11,9 @@ data Demand { signal: Size, sign: Int }
 // A sum with a larger weight isn't taken apart, so that weights can't double until they overflow.
 const max_weight = 1_000
 
+// Each two demands cost a pass over the circuit, so comparing many would crowd out the search.
+const max_demands = 4
+
 // Returns true only if no readings fit the bounds.
 pub fn has_conflict(circuit: Circuit, bounds: [Span], edit budget: Budget) -> Bool {
   require bounds.size == circuit.signal_count()
@@ -19,7 +22,7 @@ pub fn has_conflict(circuit: Circuit, bounds: [Span], edit budget: Budget) -> Bo
   }
 
   budget.visits -= bounds.size
-  demands = demands_on_sums(circuit, bounds)
+  demands = demands_on_sums(circuit, bounds).first_items(max_demands)
   for at, one in demands {
     for other in demands[at..] {
       budget.visits -= bounds.size
