@@ -82,7 +82,7 @@ A step's inputs are sensors or earlier steps, and an action fires while its sign
 
 | In a report | Means |
 |-|-|
-| `verdict` | `reachable` or `unreachable` inside the practice range, or `undecided` if the search ran out of its few seconds of work. That takes tangled sums over very many readings |
+| `verdict` | `reachable` or `unreachable` inside the practice range, or `undecided` if the search ran out of work. A report has a few seconds of that, for all its questions. It can happen where sensors with very many readings are scaled and then combined, or dozens of sums have to hold at once |
 | `example` | The smallest movement from rest that was found to fire it |
 | `nearest` | For an unreachable action, the readings closest to the practice range that were found to fire it |
 | `needs` | Spans that sensors have to be in, though that may not be enough. It's left out if working backward shows that nothing on the devices fires it |
@@ -111,7 +111,9 @@ The claims speak of a setup as its therapist wrote it: named sensors and steps, 
 The proofs begin with the setup as it was loaded, and end at the report before it's written as JSON. They cover calls that return, so they don't rule out an overflow or another panic. They would also allow a report that left everything `undecided`, and suggested nothing.
 
 **Only tested:**
-- Against a model that tries every reading and every level of small random setups: that the search decides, that an example is the smallest, that a `nearest` is found and is closest to the practice range, that no pair is listed twice, and that a suggestion is found when there is one, and is the least change.
+- Against a model that tries every reading and every level of small random setups: that the search decides, that an example is the smallest, that a `nearest` is found and is closest to the practice range, that neither moves a sensor further than it must, that no pair is listed twice, and that a suggestion is found when there is one, and is the least change.
+- On random 24-bit balance boards, against answers worked out by hand: that two leans are decided, and that a diagonal gets a suggestion at or near the least change.
+- On random setups: that a suggestion isn't lost to many easy actions, or to an undecided one that's meant to fire with the rest.
 - By examples: that `needs` are narrow, which setups are `too_large`, and that no suggestion makes one so.
 - Through the server: the JSON, saving and loading, traces, that a publication and its report ignore later edits, who may do what, and that no reply to another therapist or an engineer depends on what's in a draft.
 - test/largest.py runs the largest setups through the built server.
