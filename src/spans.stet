@@ -24,7 +24,9 @@ pub fn Span.intersect(self, other: Span) -> Span { @at_least(other.low).at_most(
 pub fn Span.widened(self, margin: Int) -> Span { Span(@low - margin, @high + margin) }
 
 pub fn Span.times(self, factor: Int) -> Span {
-  claim every value: Int { if @has(value) { result.has(factor * value) } }
+  claim every value: Int {
+    if @has(value) { result.has(factor * value) }
+  }
 
   if factor < 0 { Span(factor * @high, factor * @low) } else { Span(factor * @low, factor * @high) }
 }

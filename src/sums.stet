@@ -102,7 +102,6 @@ fn most_of_total(circuit: Circuit, bounds: [Span], given: [Int]) -> Int {
 
   var weights = copy given, most = 0
   for signal in reverse 0..given.size {
-    invariant weights.size == given.size
     invariant every readings: [Int] {
       if circuit.fits(readings, bounds) {
         total(circuit, readings, given, given.size)
@@ -131,8 +130,6 @@ fn add_weight(circuit: Circuit, edit weights: List<Int>, signal: Size, extra: In
       total(circuit, readings, weights, count)
         == total(circuit, readings, old weights, count) + extra * circuit.value(readings, signal)
     }
-  } by {
-    total_grows(circuit, readings, old weights, weights, signal, extra, count)
   }
 
   weights[signal] += extra
@@ -144,12 +141,4 @@ proof fn total_of_nothing(circuit: Circuit, weights: [Int], count: Int) {
   claim every readings: [Int] { total(circuit, readings, weights, count) == 0 }
 
   if count > 0 { total_of_nothing(circuit, weights, count - 1) }
-}
-
-proof fn total_grows(circuit: Circuit, readings: [Int], before: [Int], after: [Int], signal: Size, extra: Int, count: Int) {
-  require after.size == before.size and every at, weight in before { after[at] == weight + (if at == signal { extra } else { 0 }) }
-  decreases max(count, 0)
-  claim if count <= before.size { total(circuit, readings, after, count) == total(circuit, readings, before, count) + (if signal < count { extra * circuit.value(readings, signal) } else { 0 }) }
-
-  if count > 0 { total_grows(circuit, readings, before, after, signal, extra, count - 1) }
 }
