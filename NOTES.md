@@ -1,14 +1,8 @@
 # Notes
 
 ## Open questions
-- **What is an unintended pair?** Taken as two actions that one set of readings inside the practice range fires together, unless the therapist has listed them as intended. So actions on separate sensors are flagged too, until they're listed.
-- **Does anything else stop publishing?** The spec names only firing at rest, so a setup with an unreachable or undecided action, or an unintended pair, can be published. If an engineer edits a stage after the therapist has read the report, the edited stage is what's published, with no warning.
-- **Who acts on a suggestion?** Stages are shared, so a change to one would reach other people's setups. A therapist can therefore give a threshold step its own level, in that setup alone.
-- **Is rest a band?** Taken as one reading for each sensor. Tremor and sensor noise aren't modeled, so an action that fires one unit away from rest can be published. A suggestion leaves no margin either: it may put a threshold one unit from rest, or at the very end of the practice range.
 - **Must an intended pair be able to fire together?** Taken as only allowed to. So the report says nothing if it can't, and a suggestion may part it.
-- **Do sensors move independently?** Taken that they do. The cells of a balance board share one person's weight, so an example there may be a movement that nobody can make.
-- **Should a report say why it has no suggestion?** It looks the same whether no level helps or the search ran out of work. An undecided action can also cost the pairs their suggestions.
-- **Is an admin trusted with drafts?** Taken that they are. Their own token can't read one, but they can issue a therapist's token and use that, which signs the therapist out.
+- **Should publishing notice an edit?** If an engineer edits a stage after the therapist has read the report, the edited stage is what's published, with no warning.
 
 ## Rules that must always hold
 1. An action is called reachable only with an example: whole-number readings, inside the practice range, that fire it.
@@ -22,13 +16,19 @@
 ## Other rules
 - Names of stages, setups and their parts are 1 to 40 of `a-z`, `0-9`, `_` and `-`. A setup has no other text, and an unknown field is refused, so there's nowhere for patient details. Keeping them out of names is up to the therapist.
 - A sensor's rest is inside its practice range, and that is inside its device's range.
+- Rest is one reading for each sensor. Tremor and sensor noise aren't modeled, so an action that fires one unit away from rest can be published. A suggestion leaves no margin either: it may put a threshold one unit from rest, or at the very end of the practice range.
+- Sensors are taken to move independently.
+- An unintended pair is two actions that one set of readings inside the practice range fires together, unless the therapist has listed them as intended. So actions on separate sensors are flagged too, until they're listed.
+- A therapist can give a threshold step its own level, in that setup alone, since a change to a shared stage would reach other people's setups.
 - A stage's name is unique, its kind never changes, and it's never deleted. Each edit adds one to its version, and the last edit wins.
 - A setup is refused with `too_large` if a signal's bounds reach a trillion anywhere on the devices. If a stage's edit does that to a draft, it can't be checked, traced or published until it's mended.
+- Of a report's findings, only firing at rest stops publishing. A setup with an unreachable or undecided action, or an unintended pair, can be published.
 - Publishing takes the stages as they are at that moment, and records their versions. Publishing again makes another publication, and deleting a draft leaves its publications.
 - An `example` keeps its furthest sensor as near to rest as it can, and then each of the others, in the setup's order. A `nearest` does the same with the practice range. Distance is in raw readings, whatever a sensor's units.
 - A suggestion moves its threshold no further than it has to, to mend the flaw and keep the other actions, unless the search can't decide the levels just before. Of several thresholds, it picks the one that moves by the smallest share of its input's bounds on the devices.
+- A report gives no reason for a missing suggestion. It looks the same whether no level helps or the search ran out of work. An undecided action can also cost the pairs their suggestions.
 - No level is suggested for a threshold whose switching would make a signal `too_large`.
 - A suggestion for a single action may make new unintended pairs, even between other actions that share its threshold. The next report flags them.
 - Drafts are numbered across the whole lab, so a therapist can tell how many others have been made, though nothing else about them.
-- An admin manages accounts, and their own token can't edit stages or read drafts.
+- An admin manages accounts, and their own token can't edit stages or read drafts. Admins are trusted: they can issue a therapist's token and use that, which signs the therapist out.
 - `ADMIN_TOKEN` works until the setting is changed. A token that's issued for account 1 works beside it, and neither ends the other.

@@ -89,6 +89,8 @@ A step's inputs are sensors or earlier steps, and an action fires while its sign
 | `unintended_pairs` | Each unlisted pair that can fire together (`reachable`), or might (`undecided`) |
 | `suggestion` | One threshold's new level, if one was found that mends the flaw safely |
 
+Sensors are taken to move independently. So on a board whose cells share one person's weight, an example may be a movement that nobody can make.
+
 ## What's proved, and what isn't
 
 The claims speak of a setup as its therapist wrote it: named sensors and steps, their stages, and any levels of their own. `Assembly.value` in src/designs.stet says what those mean, and `Report.is_true_of` in src/reports.stet says what makes a report true.
