@@ -1,7 +1,7 @@
 # Notes
 
 ## Open questions
-- **Must an intended pair be able to fire together?** Taken as only allowed to. So the report says nothing if it can't, and a suggestion may part it.
+- **Must an intended pair be able to fire together?** Taken as only allowed to. So a suggestion may part it.
 - **Should publishing notice an edit?** If an engineer edits a stage after the therapist has read the report, the edited stage is what's published, with no warning.
 
 ## Rules that must always hold
@@ -12,6 +12,7 @@
 5. A setup that fires an action at rest is never published.
 6. A published setup never changes, whatever is done to its stages or its draft.
 7. Only engineers change stages, and only its own therapist sees, changes or publishes a draft.
+8. An intended pair is called reachable only with an example inside the practice range that fires both, and unreachable only if there is none.
 
 ## Other rules
 - Names of stages, setups and their parts are 1 to 40 of `a-z`, `0-9`, `_` and `-`. A setup has no other text, and an unknown field is refused, so there's nowhere for patient details. Keeping them out of names is up to the therapist.
@@ -22,9 +23,10 @@
 - A therapist can give a threshold step its own level, in that setup alone, since a change to a shared stage would reach other people's setups.
 - A stage's name is unique, its kind never changes, and it's never deleted. Each edit adds one to its version, and the last edit wins.
 - A setup is refused with `too_large` if a signal's bounds reach a trillion anywhere on the devices. If a stage's edit does that to a draft, it can't be checked, traced or published until it's mended.
-- Of a report's findings, only firing at rest stops publishing. A setup with an unreachable or undecided action, or an unintended pair, can be published.
+- Of a report's findings, only firing at rest stops publishing. A setup with an unreachable or undecided action, an unintended pair, or an intended pair that can't fire together, can be published.
 - Publishing takes the stages as they are at that moment, and records their versions. Publishing again makes another publication, and deleting a draft leaves its publications.
 - An `example` keeps its furthest sensor as near to rest as it can, and then each of the others, in the setup's order. A `nearest` does the same with the practice range. Distance is in raw readings, whatever a sensor's units.
+- Pairs, and the two names in each, are in the order of the setup's actions. An intended pair never gets a suggestion.
 - A suggestion moves its threshold no further than it has to, to mend the flaw and keep the other actions, unless the search can't decide the levels just before. Of several thresholds, it picks the one that moves by the smallest share of its input's bounds on the devices.
 - A report gives no reason for a missing suggestion. It looks the same whether no level helps or the search ran out of work. An undecided action can also cost the pairs their suggestions.
 - No level is suggested for a threshold whose switching would make a signal `too_large`.

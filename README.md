@@ -50,7 +50,8 @@ The report says that steering left takes a tilt of -15, and that a threshold of 
    "needs": {"tilt": {"low": -90, "high": -15}}, "fires_at_rest": false,
    "suggestion": {"step": "lean_left", "from": 15, "to": 10}}
  ],
- "unintended_pairs": []}
+ "unintended_pairs": [],
+ "intended_pairs": []}
 ```
 
 To take the suggestion, put the setup again with `"level": 10` in that step. The shared stage stays as it is.
@@ -87,6 +88,7 @@ A step's inputs are sensors or earlier steps, and an action fires while its sign
 | `nearest` | For an unreachable action, the readings closest to the practice range that were found to fire it |
 | `needs` | Spans that sensors have to be in, though that may not be enough. It's left out if working backward shows that nothing on the devices fires it |
 | `unintended_pairs` | Each unlisted pair that can fire together (`reachable`), or might (`undecided`) |
+| `intended_pairs` | Each listed pair, once, with its `verdict`, and an `example` if it can fire together |
 | `suggestion` | One threshold's new level, if one was found that mends the flaw safely |
 
 Sensors are taken to move independently. So on a board whose cells share one person's weight, an example may be a movement that nobody can make.
@@ -98,7 +100,8 @@ The claims speak of a setup as its therapist wrote it: named sensors and steps, 
 **Proved,** for every setup and every reading:
 - The wiring gives each sensor and step the value that the design says, even where two steps share a signal. It refuses any setup whose names, stages and inputs don't fit together, and refuses no other, except as `too_large`.
 - A report has each action, in order. It calls one unreachable only if no whole-number readings in the practice range fire it, and says that one fires at rest exactly when it does.
-- A report lists every pair that can fire together in the practice range and isn't listed as intended, in either order. It never lists an intended pair.
+- A report lists every pair that can fire together in the practice range and isn't listed as intended, in either order. It never calls an intended pair unintended.
+- A report's `intended_pairs` has every listed pair and no other. It calls one unreachable only if no readings in the practice range fire both.
 - All readings on the devices that fire an action are inside its `needs`.
 - A setup that fires an action at rest never reaches the one function that saves a publication, and any other that can be wired passes that check. The copy that's checked is the one that's passed on to be saved.
 - The two report routes return such a report, on the draft or publication that they loaded.
@@ -113,7 +116,7 @@ The claims speak of a setup as its therapist wrote it: named sensors and steps, 
 The proofs begin with the setup as it was loaded, and end at the report before it's written as JSON. They cover calls that return, so they don't rule out an overflow or another panic. They would also allow a report that left everything `undecided`, and suggested nothing.
 
 **Only tested:**
-- Against a model that tries every reading and every level of small random setups: that the search decides, that an example is the smallest, that a `nearest` is found and is closest to the practice range, that neither moves a sensor further than it must, that no pair is listed twice, and that a suggestion is found when there is one, and is the least change.
+- Against a model that tries every reading and every level of small random setups: that the search decides, that an example is the smallest, that a `nearest` is found and is closest to the practice range, that neither moves a sensor further than it must, that pairs are listed once and in order, and that a suggestion is found when there is one, and is the least change.
 - On random 24-bit balance boards, against answers worked out by hand: that two leans are decided, and that a diagonal gets a suggestion at or near the least change.
 - On random setups: that a suggestion isn't lost to many easy actions, or to an undecided one that's meant to fire with the rest.
 - By examples: that `needs` are narrow, which setups are `too_large`, and that no suggestion makes one so.

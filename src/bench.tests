@@ -65,3 +65,41 @@ pub fn tilt_board(low: Int, high: Int) -> Bench {
   board.button("left", "flipped", 30)
   board
 }
+
+// A grip on which `creep` fires from 10 to 50, `run` from 40 and `horn` from 45. The horn is meant
+// to sound with either of the others.
+pub fn creep_run_and_horn(high: Int) -> Bench {
+  var board = Bench {}
+  board.grip(high)
+  board.step("on", threshold(10), ["grip"])
+  board.step("flipped", :flip, ["grip"])
+  board.step("under", threshold(-50), ["flipped"])
+  board.step("creep", combine(:min), ["on", "under"])
+  board.action("creep")
+  board.button("run", "grip", 40)
+  board.button("horn", "grip", 45)
+  board.intended_pairs = [("creep", "horn"), ("run", "horn")]
+  board
+}
+
+// A grip that goes to 35, on which `walk` fires from 10 until `jog` does at 40, and `horn` from 35.
+pub fn walk_jog_and_horn() -> Bench {
+  var board = Bench {}
+  board.grip(35)
+  for (name, level) in [("on", 10), ("jog", 40), ("horn", 35)] {
+    board.step(name, threshold(level), ["grip"])
+  }
+
+  board.step("walk", combine(:difference), ["on", "jog"])
+  for name in ["walk", "jog", "horn"] { board.action(name) }
+  board
+}
+
+fn Bench.grip(edit self, high: Int) {
+  @sensors.push(Sensor {
+    name: "grip",
+    device: Range { low: 0, high: 100 },
+    practice: Range { low: 0, high },
+    rest: 0,
+  })
+}

@@ -119,12 +119,12 @@ pub spec fn Assembly.with_level(self, name: Name, level: Level) -> Assembly {
   Assembly { ..self, design: Design { ..@design, steps } }
 }
 
+pub spec fn Design.is_intended(self, one: Name, other: Name) -> Bool {
+  @intended_pairs.has((one, other)) or @intended_pairs.has((other, one))
+}
+
 pub spec fn Design.is_unintended(self, one: Name, other: Name) -> Bool {
-  @has_action(one)
-    and @has_action(other)
-    and one != other
-    and not @intended_pairs.has((one, other))
-    and not @intended_pairs.has((other, one))
+  @has_action(one) and @has_action(other) and one != other and not @is_intended(one, other)
 }
 
 // Whether the name is a sensor's, or one of the first `done` steps'.
@@ -194,6 +194,7 @@ pub data Rig {
   signals: Map<Text, Size>,  // for each sensor and step
   actions: List<WiredAction>,
   unintended_pairs: List<Pair>,
+  intended_pairs: List<Pair>,
 }
 
 // Whether each of the rig's signals and actions does what the design says, for all readings.
@@ -201,7 +202,8 @@ pub spec fn Rig.follows(self, assembly: Assembly) -> Bool {
   @circuit.sensors == assembly.design.sensors
     and are_actions_wired(@actions, assembly.design.actions, @signals)
     and are_names_distinct(@actions)
-    and are_the_unintended(@unintended_pairs, @actions, assembly.design)
+    and are_the_pairs(@unintended_pairs, @actions, assembly.design, intended: false)
+    and are_the_pairs(@intended_pairs, @actions, assembly.design, intended: true)
     and every readings: [Int], name: Name {
       if @signals.get(name) is some(signal) {
         @circuit.value(readings, signal) == assembly.value(readings, name)
@@ -219,16 +221,22 @@ spec fn are_actions_wired(
   }
 }
 
-// Whether these are exactly the pairs of actions that the design doesn't list, in either order.
-spec fn are_the_unintended(pairs: [Pair], actions: [WiredAction], design: Design) -> Bool {
+// Whether these are exactly the pairs of actions that the design intends, or those that it doesn't.
+spec fn are_the_pairs(
+  pairs: [Pair],
+  actions: [WiredAction],
+  design: Design,
+  intended: Bool,
+) -> Bool {
   (every pair in pairs {
     actions.has(pair.first)
       and actions.has(pair.second)
-      and design.is_unintended(pair.first.name, pair.second.name)
+      and pair.first.name != pair.second.name
+      and design.is_intended(pair.first.name, pair.second.name) == intended
   })
     and every at, first in actions {
       every later, second in actions {
-        if at < later and design.is_unintended(first.name, second.name) {
+        if at < later and design.is_intended(first.name, second.name) == intended {
           pairs.has(Pair { first, second })
         }
       }
@@ -253,7 +261,13 @@ pub fn Assembly.wire(self) -> Rig {
   proof layout_gives_values(self, circuit, signals)
   actions = @design.wire_actions(signals)
   @design.check_pairs()
-  Rig { circuit, signals, actions, unintended_pairs: @design.unintended_pairs(actions) }
+  Rig {
+    circuit,
+    signals,
+    actions,
+    unintended_pairs: @design.pairs(actions, intended: false),
+    intended_pairs: @design.pairs(actions, intended: true),
+  }
 }
 
 fn Assembly.wire_steps(self) -> (Circuit, Map<Text, Size>) {
@@ -371,20 +385,17 @@ fn Design.check_pairs(self) {
   }
 }
 
-fn Design.unintended_pairs(self, actions: [WiredAction]) -> List<Pair> {
+// Each pair comes once, in the order of the actions.
+fn Design.pairs(self, actions: [WiredAction], intended: Bool) -> List<Pair> {
   proved require are_names_distinct(actions)
-    and every action in actions { @has_action(action.name) }
-  claim are_the_unintended(result, actions, self)
+  claim are_the_pairs(result, actions, self, intended)
 
-  intended = Set.of(@intended_pairs)
+  listed = Set.of(@intended_pairs)
   var pairs = List<Pair>()
   for at, first in actions {
     for second in actions[at + 1..] {
-      if intended.has((first.name, second.name)) or intended.has((second.name, first.name)) {
-        continue
-      }
-
-      pairs.push(Pair { first, second })
+      is_listed = listed.has((first.name, second.name)) or listed.has((second.name, first.name))
+      if is_listed == intended { pairs.push(Pair { first, second }) }
     }
   }
 

@@ -1,4 +1,4 @@
-// Checks every action and every unintended pair of a setup.
+// Checks every action and every pair of a setup.
 import ./advice { Change, Flaw }
 import ./circuits { is_inside }
 import ./designs { Pair, Rig, WiredAction }
@@ -8,7 +8,8 @@ import ./search { Outcome }
 import ./spans { Span }
 
 // The actions are sure of this much work between them for each kind of question, and so are the
-// pairs. It takes about half a second to spend, and a usual setup spends a tiny part of it.
+// unintended pairs, and the intended. It takes about half a second to spend, and a usual setup
+// spends a tiny part of it.
 const visits_per_kind = 50_000_000
 
 pub data ActionFinding {
@@ -45,13 +46,25 @@ pub spec fn PairFinding.is_true(self, rig: Rig) -> Bool {
     and advice.is_sound(@suggestion, rig, :together(@pair))
 }
 
-pub data Findings { actions: List<ActionFinding>, pairs: List<PairFinding> }
+pub data IntendedFinding { pair: Pair, outcome: Outcome }
+
+pub spec fn IntendedFinding.is_true(self, rig: Rig) -> Bool {
+  reach.is_true(@outcome, rig.circuit, [@pair.first.signal, @pair.second.signal])
+}
+
+pub data Findings {
+  actions: List<ActionFinding>,
+  pairs: List<PairFinding>,
+  intended: List<IntendedFinding>,
+}
 
 pub fn examine(rig: Rig, visits: Int = visits_per_kind) -> Findings {
   claim result.actions.map(finding => finding.action) == rig.actions
   claim result.pairs.map(finding => finding.pair) == rig.unintended_pairs
+  claim result.intended.map(finding => finding.pair) == rig.intended_pairs
   claim every finding in result.actions { finding.is_true(rig) }
   claim every finding in result.pairs { finding.is_true(rig) }
+  claim every finding in result.intended { finding.is_true(rig) }
 
   var pool = Budget { visits: 6 * visits }
   Findings {
@@ -60,6 +73,10 @@ pub fn examine(rig: Rig, visits: Int = visits_per_kind) -> Findings {
     ),
     pairs: rig.unintended_pairs.map(
       pair => examine_pair(rig, pair, visits / rig.unintended_pairs.size, edit pool)
+    ),
+    // These come last, so that they can't take the work that a flaw needs.
+    intended: rig.intended_pairs.map(
+      pair => examine_intended(rig, pair, visits / rig.intended_pairs.size, edit pool)
     ),
   }
 }
@@ -108,4 +125,10 @@ fn examine_pair(rig: Rig, pair: Pair, share: Int, edit pool: Budget) -> PairFind
   }
 
   PairFinding { pair, outcome, suggestion }
+}
+
+fn examine_intended(rig: Rig, pair: Pair, share: Int, edit pool: Budget) -> IntendedFinding {
+  outcome =
+    ask(share, edit pool, budget => reach.gentlest(rig.circuit, pair.signals(), edit budget))
+  IntendedFinding { pair, outcome }
 }

@@ -185,6 +185,14 @@ fn expect_findings_agree(board: Bench) {
       movements.filter(movement => movement.fired.has(first) and movement.fired.has(second))
     expect_agrees(found.pairs[at].outcome, board, examples)
   }
+
+  intended = model.intended_pairs(board)
+  expect found.intended.map(each => (each.pair.first.name, each.pair.second.name)) == intended
+  for at, (first, second) in intended {
+    examples =
+      movements.filter(movement => movement.fired.has(first) and movement.fired.has(second))
+    expect_agrees(found.intended[at].outcome, board, examples)
+  }
 }
 
 test "the findings agree with trying every reading" (seed: u32) {

@@ -9,7 +9,7 @@ import server/scenarios { TestClient, anonymous, as_user, kill, start }
 import server/test_db
 import server/two_worlds
 import ./adjustments { Adjustment }
-import ./bench { Bench, combine, limit, scale, threshold, tilt_board }
+import ./bench { Bench, combine, creep_run_and_horn, limit, scale, threshold, tilt_board }
 import ./model
 import ./reports
 
@@ -223,6 +223,22 @@ test "a pair is flagged until the therapist says that it's intended" {
     board.intended_pairs.push(("right", "jump"))
     _ = ann.put("/setups/1", json.encode(board.design()))
     expect ann.get("/setups/1/report").json_at("unintended_pairs") == "[]"
+  })
+}
+
+test "an intended pair that can't fire together is reported, and doesn't stop publishing" {
+  with_server(() => {
+    var board = creep_run_and_horn(60)
+    board.steps[2].level = -39
+    (ann, _) = install(board)
+    report = ann.get("/setups/1/report")
+    expect report.json_at("unintended_pairs") == "[]"
+    expect report.json_at("intended_pairs")
+      == `[{"actions":["creep","horn"],"verdict":"unreachable"},`
+        + `{"actions":["run","horn"],"verdict":"reachable","example":{"grip":45}}]`
+
+    expect ann.post("/setups/1/publish", "").status() == 201
+    expect ann.get("/publications/1/report").body == report.body
   })
 }
 

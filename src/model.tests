@@ -168,12 +168,22 @@ pub fn fired_at_rest(board: Bench) -> List<Name> {
   fired(board, board.sensors.map(sensor => Int(sensor.rest)))
 }
 
-pub fn unintended_pairs(board: Bench) -> List<(Name, Name)> {
+fn all_pairs(board: Bench) -> List<(Name, Name)> {
   var pairs = List<(Name, Name)>()
   for at, first in board.actions {
     for second in board.actions[at + 1..] { pairs.push((first.name, second.name)) }
   }
 
+  pairs
+}
+
+pub fn intended_pairs(board: Bench) -> List<(Name, Name)> {
+  unintended = unintended_pairs(board)
+  all_pairs(board).filter(pair => not unintended.has(pair))
+}
+
+pub fn unintended_pairs(board: Bench) -> List<(Name, Name)> {
+  var pairs = all_pairs(board)
   for (first, second) in board.intended_pairs {
     pairs.retain(pair => pair != (first, second) and pair != (second, first))
   }

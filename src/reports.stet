@@ -5,7 +5,7 @@ import json { Json }
 import ./adjustments { Level }
 import ./advice { Change, Flaw }
 import ./designs { Assembly, Design, Rig }
-import ./findings { ActionFinding, PairFinding }
+import ./findings { ActionFinding, IntendedFinding, PairFinding }
 import ./names { Name }
 import ./search { Outcome }
 import ./spans { Span }
@@ -33,7 +33,14 @@ data PairReport {
   suggestion: Suggestion?,
 }
 
-pub data Report { actions: List<ActionReport>, unintended_pairs: List<PairReport> }
+data IntendedReport { actions: (Name, Name), verdict: Verdict, example: Readings? }
+
+pub data Report {
+  actions: List<ActionReport>,
+  unintended_pairs: List<PairReport>,
+  intended_pairs: List<IntendedReport>,
+}
+
 pub Report is Json
 
 // ## What makes a report true
@@ -43,6 +50,8 @@ pub spec fn Report.is_true_of(self, assembly: Assembly) -> Bool {
   @actions.map(report => report.name) == assembly.design.actions.map(action => action.name)
     and (every report in @actions { report.is_true_of(assembly) })
     and (every report in @unintended_pairs { report.is_true_of(assembly) })
+    and (every report in @intended_pairs { report.is_true_of(assembly) })
+    and (every pair in assembly.design.intended_pairs { @lists_intended(pair.0, pair.1) })
     and every one: Name, other: Name {
       if assembly.design.is_unintended(one, other) and assembly.reaches([one, other]) {
         @lists(one, other)
@@ -52,6 +61,12 @@ pub spec fn Report.is_true_of(self, assembly: Assembly) -> Bool {
 
 spec fn Report.lists(self, one: Name, other: Name) -> Bool {
   any report in @unintended_pairs {
+    report.actions == (one, other) or report.actions == (other, one)
+  }
+}
+
+spec fn Report.lists_intended(self, one: Name, other: Name) -> Bool {
+  any report in @intended_pairs {
     report.actions == (one, other) or report.actions == (other, one)
   }
 }
@@ -78,6 +93,11 @@ spec fn PairReport.is_true_of(self, assembly: Assembly) -> Bool {
     and (if @suggestion is some(suggestion) {
       @verdict is :reachable and suggestion.parts_pair(assembly, @actions.0, @actions.1)
     })
+}
+
+spec fn IntendedReport.is_true_of(self, assembly: Assembly) -> Bool {
+  assembly.design.is_intended(@actions.0, @actions.1)
+    and is_true_verdict(@verdict, @example, assembly, [@actions.0, @actions.1])
 }
 
 spec fn is_true_verdict(
@@ -150,6 +170,7 @@ pub fn report_on(assembly: Assembly) -> Report {
   report = Report {
     actions: found.actions.map(finding => action_report(assembly, rig, finding)),
     unintended_pairs: flagged.map(finding => pair_report(assembly, rig, finding)),
+    intended_pairs: found.intended.map(finding => intended_report(assembly, rig, finding)),
   }
 
   // A pair is left out only if it was cleared, and the rig has every unintended pair.
@@ -168,6 +189,10 @@ pub fn report_on(assembly: Assembly) -> Report {
   } by {
     designs.pair_is_wired(rig, assembly, one, other)
     prove assembly.reaches([other, one])
+  }
+
+  prove every pair in assembly.design.intended_pairs { report.lists_intended(pair.0, pair.1) } by {
+    designs.intended_pair_is_wired(rig, assembly, pair.0, pair.1)
   }
 
   report
@@ -211,6 +236,17 @@ fn pair_report(assembly: Assembly, rig: Rig, finding: PairFinding) -> PairReport
     example,
     suggestion,
   }
+}
+
+fn intended_report(assembly: Assembly, rig: Rig, finding: IntendedFinding) -> IntendedReport {
+  proved require is_wired(assembly, rig)
+  proved require rig.intended_pairs.has(finding.pair) and finding.is_true(rig)
+  claim result.actions == (finding.pair.first.name, finding.pair.second.name)
+    and result.is_true_of(assembly)
+
+  proof designs.pair_agrees(rig, assembly, finding.pair)
+  (verdict, example) = verdict_of(assembly.design, finding.outcome)
+  IntendedReport { actions: (finding.pair.first.name, finding.pair.second.name), verdict, example }
 }
 
 fn verdict_of(design: Design, outcome: Outcome) -> (Verdict, Readings?) {

@@ -1,4 +1,4 @@
-import ./bench { Bench, combine, threshold }
+import ./bench { Bench, combine, creep_run_and_horn, threshold, walk_jog_and_horn }
 
 test "an unintended pair is reported with its example and a suggestion" {
   var board = Bench {}
@@ -15,4 +15,27 @@ test "an unintended pair is reported with its example and a suggestion" {
 
   board.steps[0].level = 35
   expect report_on(board.assembly()).unintended_pairs.is_empty()
+}
+
+fn reported(board: Bench, field: Str) -> Text {
+  json.parse(json.encode(report_on(board.assembly()))).at(field).json()
+}
+
+test "each intended pair is reported with its example" {
+  expect reported(creep_run_and_horn(60), "intended_pairs")
+    == `[{"actions":["creep","horn"],"verdict":"reachable","example":{"grip":45}},`
+      + `{"actions":["run","horn"],"verdict":"reachable","example":{"grip":45}}]`
+}
+
+test "an intended pair is reported once, in the order of the actions" {
+  var board = walk_jog_and_horn()
+  expect reported(board, "intended_pairs") == "[]"
+
+  board.intended_pairs = [("horn", "walk"), ("walk", "horn")]
+  walking = `{"actions":["walk","horn"],"verdict":"reachable","example":{"grip":35}}`
+  expect reported(board, "intended_pairs") == "[{walking}]"
+
+  board.intended_pairs = [("horn", "jog"), ("horn", "walk"), ("horn", "jog")]
+  jogging = `{"actions":["jog","horn"],"verdict":"unreachable"}`
+  expect reported(board, "intended_pairs") == "[{walking},{jogging}]"
 }

@@ -145,8 +145,11 @@ pub proof fn action_agrees(rig: Rig, assembly: Assembly, action: WiredAction) {
 }
 
 pub proof fn pair_agrees(rig: Rig, assembly: Assembly, pair: Pair) {
-  require rig.follows(assembly) and rig.unintended_pairs.has(pair)
-  claim assembly.design.is_unintended(pair.first.name, pair.second.name)
+  require rig.follows(assembly) and (rig.unintended_pairs.has(pair) or rig.intended_pairs.has(pair))
+  claim if rig.unintended_pairs.has(pair) {
+    assembly.design.is_unintended(pair.first.name, pair.second.name)
+  }
+
   claim every readings: [Int] {
     rig.circuit.fires_all(readings, pair.signals())
       == assembly.fires_all(readings, [pair.first.name, pair.second.name])
@@ -159,6 +162,16 @@ pub proof fn pair_agrees(rig: Rig, assembly: Assembly, pair: Pair) {
 pub proof fn pair_is_wired(rig: Rig, assembly: Assembly, one: Name, other: Name) {
   require rig.follows(assembly) and assembly.design.is_unintended(one, other)
   claim any pair in rig.unintended_pairs {
+    (pair.first.name == one and pair.second.name == other)
+      or (pair.first.name == other and pair.second.name == one)
+  }
+}
+
+// It has each intended pair too.
+pub proof fn intended_pair_is_wired(rig: Rig, assembly: Assembly, one: Name, other: Name) {
+  require rig.follows(assembly) and assembly.is_well_formed()
+  require assembly.design.is_intended(one, other)
+  claim any pair in rig.intended_pairs {
     (pair.first.name == one and pair.second.name == other)
       or (pair.first.name == other and pair.second.name == one)
   }
