@@ -39,3 +39,21 @@ test "an intended pair is reported once, in the order of the actions" {
   jogging = `{"actions":["jog","horn"],"verdict":"unreachable"}`
   expect reported(board, "intended_pairs") == "[{walking},{jogging}]"
 }
+
+// Moving `under` to -39 is as small a change, but then `creep` could never fire with `horn`.
+test "a pair's suggestion doesn't part an intended pair" {
+  flagged = `"actions":["creep","run"],"verdict":"reachable","example":{"grip":40}`
+  suggestion = `"suggestion":{"step":"run","from":40,"to":51}`
+  expect reported(creep_run_and_horn(60), "unintended_pairs") == "[\{{flagged},{suggestion}}]"
+  expect reported(creep_run_and_horn(50), "unintended_pairs") == "[\{{flagged}}]"
+}
+
+test "nor does an action's" {
+  var board = walk_jog_and_horn()
+  jog = report_on(board.assembly()).actions[1]
+  expect jog.verdict is :unreachable
+  expect jog.suggestion == Suggestion { step: "jog", from: 40, to: 35 }
+
+  board.intended_pairs = [("horn", "walk"), ("walk", "horn")]
+  expect report_on(board.assembly()).actions[1].suggestion is none
+}
