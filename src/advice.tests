@@ -1,5 +1,5 @@
 import ./bench { Bench, combine, tilt_board }
-import ./model
+import ./model { Movement }
 import ./names { Name }
 
 fn suggestion_for(rig: Rig, flaw: Flaw) -> Change? {
@@ -105,17 +105,26 @@ test "no level is suggested that would make a signal too large" {
 // ## Against the model
 
 // What a setup does, found by trying every reading.
-data Behavior { reached: Set<Name>, restless: Set<Name>, together: Set<(Name, Name)> }
+data Behavior {
+  reached: Set<Name>,
+  restless: Set<Name>,
+  together: Set<(Name, Name)>,  // of the unintended pairs
+  as_intended: Set<(Name, Name)>,
+}
+
+fn fired_together(pairs: [(Name, Name)], movements: [Movement]) -> Set<(Name, Name)> {
+  Set.of(pairs.filter(
+    ((first, second)) => movements.any(each => each.fired.has(first) and each.fired.has(second))
+  ))
+}
 
 fn behavior(board: Bench) -> Behavior {
   movements = model.movements(board)
-  together = model.unintended_pairs(board).filter(
-    ((first, second)) => movements.any(each => each.fired.has(first) and each.fired.has(second))
-  )
   Behavior {
     reached: Set.of(movements.flat_map(movement => movement.fired)),
     restless: Set.of(model.fired_at_rest(board)),
-    together: Set.of(together),
+    together: fired_together(model.unintended_pairs(board), movements),
+    as_intended: fired_together(board.intended_pairs, movements),
   }
 }
 
@@ -124,8 +133,8 @@ data Trial { step: Name, from: Int, to: Int, span: Int, after: Behavior }
 
 fn Trial.distance(self) -> Int { (@to - @from).abs() }
 
-// Tries each level of each threshold, and returns those that cost no action and make none fire at
-// rest.
+// Tries each level of each threshold, and returns those that cost no action or intended pair,
+// and make nothing fire at rest.
 fn harmless_trials(board: Bench, before: Behavior) -> List<Trial> {
   var trials = List<Trial>()
   for at, step in board.steps {
@@ -147,6 +156,7 @@ fn harmless_trials(board: Bench, before: Behavior) -> List<Trial> {
 
   trials.filter(
     each => each.after.reached.has_all(before.reached)
+      and each.after.as_intended.has_all(before.as_intended)
       and before.restless.has_all(each.after.restless)
   )
 }
@@ -192,6 +202,10 @@ test "a suggestion is the least change that helps in the model" (seed: u32) {
 
 test "it's also the least where actions share thresholds" (seed: u32) {
   expect_best_suggestions(model.random_logic(seed))
+}
+
+test "it's also the least that keeps every intended pair" (seed: u32) {
+  expect_best_suggestions(model.random_bands(seed))
 }
 
 test "a random setup whose suggestion was once missed" {

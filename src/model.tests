@@ -71,6 +71,32 @@ pub fn random_logic(seed: u32) -> Bench {
   board
 }
 
+// Each action fires in a band of readings. The bands share their ends, so a level
+// tends to change which of them overlap, and most pairs are intended.
+pub fn random_bands(seed: u32) -> Bench {
+  var rng = random.new(seed), board = Bench {}
+  board.sensor("grip", 0, 7, device: 9)
+  if rng.below(3) == 0 { board.sensor("tilt", 0, 2, device: 3) }
+
+  for at in 0..4 {
+    sensor = board.sensors[rng.below(board.sensors.size)]
+    board.step("end{at}", threshold(rng.below(sensor.device.high + 1)), [sensor.name])
+  }
+
+  for at in 0..3 + rng.below(2) {
+    var ends: List<Name> = ["end0", "end1", "end2", "end3"]
+    rng.shuffle(edit ends)
+    board.step("up{at}", combine(:difference), [ends[0], ends[1]])
+    board.step("down{at}", combine(:difference), [ends[1], ends[0]])
+    board.step("between{at}", combine(:max), ["up{at}", "down{at}"])
+    signals: List<Name> = [ends[0], "up{at}", "between{at}"]
+    board.actions.push(Action { name: "band{at}", signal: signals[rng.below(3)] })
+  }
+
+  board.intend_some_pairs(edit rng, one_in: 2)
+  board
+}
+
 // Each action takes a long lean, which may be out of range, and a choice of what two hands do.
 pub fn random_hands(seed: u32) -> Bench {
   var rng = random.new(seed), board = Bench {}
@@ -106,10 +132,10 @@ fn Bench.repeat_a_step(edit self, name: Name, edit rng: Rng) {
 }
 
 // A pair may be listed in either order, or in both.
-fn Bench.intend_some_pairs(edit self, edit rng: Rng) {
+fn Bench.intend_some_pairs(edit self, edit rng: Rng, one_in: Int = 6) {
   for first in @actions {
     for second in @actions {
-      if first != second and rng.below(6) == 0 { @intended_pairs.push((first.name, second.name)) }
+      if first != second and rng.below(one_in) == 0 { @intended_pairs.push((first.name, second.name)) }
     }
   }
 }

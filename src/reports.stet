@@ -141,13 +141,17 @@ spec fn Suggestion.parts_pair(self, assembly: Assembly, first: Name, second: Nam
   }
 }
 
-// Whether it changes a threshold, and neither costs an action nor makes one fire at rest.
+// Whether it changes a threshold, costs no action or intended pair, and makes nothing fire at rest.
 spec fn Suggestion.is_harmless(self, assembly: Assembly) -> Bool {
   (taken, rest) = (assembly.with_level(@step, @to), assembly.design.rest())
-  assembly.has_level(@step, @from) and every action in assembly.design.actions {
-    (if assembly.reaches([action.name]) { taken.reaches([action.name]) })
-      and (if taken.fires(rest, action.name) { assembly.fires(rest, action.name) })
-  }
+  assembly.has_level(@step, @from)
+    and (every action in assembly.design.actions {
+      (if assembly.reaches([action.name]) { taken.reaches([action.name]) })
+        and (if taken.fires(rest, action.name) { assembly.fires(rest, action.name) })
+    })
+    and every pair in assembly.design.intended_pairs {
+      if assembly.reaches([pair.0, pair.1]) { taken.reaches([pair.0, pair.1]) }
+    }
 }
 
 // The readings in the sensors' order, or none unless they name each sensor and nothing else.
