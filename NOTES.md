@@ -1,18 +1,18 @@
 # Notes
 
 ## Open questions
-- **Must an intended pair be able to fire together?** Taken as only allowed to. So a suggestion may part it.
 - **Should publishing notice an edit?** If an engineer edits a stage after the therapist has read the report, the edited stage is what's published, with no warning.
 
 ## Rules that must always hold
 1. An action is called reachable only with an example: whole-number readings, inside the practice range, that fire it.
 2. An action is never called unreachable if some movement inside the practice range fires it.
 3. No unintended pair goes unmentioned, and each one that's called reachable has an example that fires both.
-4. A suggested threshold mends what it's suggested for, and never costs a reachable action or makes one fire at rest. One that parts a pair makes no new one.
+4. A suggested threshold mends what it's suggested for, and never costs a reachable action or makes one fire at rest. One that parts an unintended pair makes no new one.
 5. A setup that fires an action at rest is never published.
 6. A published setup never changes, whatever is done to its stages or its draft.
 7. Only engineers change stages, and only its own therapist sees, changes or publishes a draft.
 8. An intended pair is called reachable only with an example inside the practice range that fires both, and unreachable only if there is none.
+9. Taking a suggestion never parts an intended pair that could fire together.
 
 ## Other rules
 - Names of stages, setups and their parts are 1 to 40 of `a-z`, `0-9`, `_` and `-`. A setup has no other text, and an unknown field is refused, so there's nowhere for patient details. Keeping them out of names is up to the therapist.
@@ -27,8 +27,9 @@
 - Publishing takes the stages as they are at that moment, and records their versions. Publishing again makes another publication, and deleting a draft leaves its publications.
 - An `example` keeps its furthest sensor as near to rest as it can, and then each of the others, in the setup's order. A `nearest` does the same with the practice range. Distance is in raw readings, whatever a sensor's units.
 - Pairs, and the two names in each, are in the order of the setup's actions. An intended pair never gets a suggestion.
-- A suggestion moves its threshold no further than it has to, to mend the flaw and keep the other actions, unless the search can't decide the levels just before. Of several thresholds, it picks the one that moves by the smallest share of its input's bounds on the devices.
+- A suggestion moves its threshold no further than it has to, to mend the flaw and keep the other actions and the intended pairs, unless the search can't decide the levels just before. Of several thresholds, it picks the one that moves by the smallest share of its input's bounds on the devices.
 - A report gives no reason for a missing suggestion. It looks the same whether no level helps or the search ran out of work. An undecided action can also cost the pairs their suggestions.
+- An undecided intended pair might fire together, so a threshold that feeds it isn't suggested, unless its two actions share no sensor or the pair is found to fire at the new level.
 - No level is suggested for a threshold whose switching would make a signal `too_large`.
 - A suggestion for a single action may make new unintended pairs, even between other actions that share its threshold. The next report flags them.
 - Drafts are numbered across the whole lab, so a therapist can tell how many others have been made, though nothing else about them.

@@ -89,7 +89,7 @@ A step's inputs are sensors or earlier steps, and an action fires while its sign
 | `needs` | Spans that sensors have to be in, though that may not be enough. It's left out if working backward shows that nothing on the devices fires it |
 | `unintended_pairs` | Each unlisted pair that can fire together (`reachable`), or might (`undecided`) |
 | `intended_pairs` | Each listed pair, once, with its `verdict`, and an `example` if it can fire together |
-| `suggestion` | One threshold's new level, if one was found that mends the flaw safely |
+| `suggestion` | One threshold's new level, if one was found that mends the flaw, costs no action or intended pair, and makes nothing fire at rest |
 
 Sensors are taken to move independently. So on a board whose cells share one person's weight, an example may be a movement that nobody can make.
 
@@ -109,7 +109,7 @@ The claims speak of a setup as its therapist wrote it: named sensors and steps, 
 **Checked on every call,** and it's proved that the checks are right and hold of what the report says:
 - An action or a pair is called reachable only with an example, which has a reading for each sensor, is inside the practice range, and fires it.
 - A `nearest` is on the devices, and fires its action.
-- A suggestion names a threshold step and its present level. With the new level in that step, the flaw is mended, every reachable action stays reachable, and nothing new fires at rest. One that parts a pair makes no new unintended pair.
+- A suggestion names a threshold step and its present level. With the new level in that step, the flaw is mended, every reachable action stays reachable, every intended pair that could fire together still can, and nothing new fires at rest. One that parts an unintended pair makes no new unintended pair.
 
 **Checked by the database:** a publication can't be changed or deleted, and a stage can't be deleted.
 

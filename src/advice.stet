@@ -4,9 +4,18 @@ import ./circuits { Circuit }
 import ./designs { Pair, Rig }
 import ./narrowing { Budget }
 import ./reach
+import ./search { Outcome }
 import ./spans { Span }
 
-pub type Flaw = unreachable(Size) | at_rest(Size) | together(Pair)
+// `parted` is for an intended pair that a change would cost.
+pub type Flaw = unreachable(Size) | at_rest(Size) | together(Pair) | parted(Pair)
+
+fn Flaw.signals(self) -> List<Size> {
+  match self {
+    :unreachable(signal) | :at_rest(signal) => [signal]
+    :together(pair) | :parted(pair) => [pair.first.signal, pair.second.signal]
+  }
+}
 
 // `signal` is the threshold's output.
 pub data Change { signal: Size, from: Level, to: Level }
@@ -22,9 +31,9 @@ pub fn suggest(rig: Rig, flaw: Flaw, edit budget: Budget) -> Change? {
     changed = rig.circuit.with_level(candidate.change.signal, candidate.change.to)
     if not mends(changed, flaw, edit budget) or not keeps_rest(rig, changed) { continue }
 
-    // An action that's lost at this level may come back at one further on.
-    if lost_action(rig, changed, edit budget) is some(lost) {
-      further = candidate.advanced(rig.circuit, :unreachable(lost), edit budget) else continue
+    // What's lost at this level may come back at one further on.
+    if first_loss(rig, changed, edit budget) is some(lost) {
+      further = candidate.advanced(rig.circuit, lost, edit budget) else continue
       waiting.insert(at, further)
     } else if flaw is not :together(_) or adds_no_pair(rig, changed, edit budget) {
       return candidate.change
@@ -42,6 +51,7 @@ pub spec fn is_sound(suggestion: Change?, rig: Rig, flaw: Flaw) -> Bool {
   changed = rig.circuit.with_level(change.signal, change.to)
   is_mended(changed, flaw)
     and are_actions_kept(rig, changed)
+    and are_intended_pairs_kept(rig, changed)
     and is_rest_kept(rig, changed)
     and (flaw is not :together(_) or has_no_new_pair(rig, changed))
 }
@@ -51,12 +61,23 @@ spec fn is_mended(circuit: Circuit, flaw: Flaw) -> Bool {
     :unreachable(signal) => circuit.reaches([signal])
     :at_rest(signal) => not circuit.fires(circuit.rest(), signal)
     :together(pair) => not circuit.reaches(pair.signals())
+    :parted(pair) => circuit.reaches(pair.signals())
   }
 }
 
 spec fn are_actions_kept(rig: Rig, changed: Circuit) -> Bool {
   every action in rig.actions {
     if rig.circuit.reaches([action.signal]) { changed.reaches([action.signal]) }
+  }
+}
+
+spec fn are_intended_pairs_kept(rig: Rig, changed: Circuit) -> Bool {
+  every pair in rig.intended_pairs {
+    if rig.actions.has(pair.first)
+        and rig.actions.has(pair.second)
+        and rig.circuit.reaches(pair.signals()) {
+      changed.reaches(pair.signals())
+    }
   }
 }
 
@@ -85,7 +106,15 @@ fn mends(changed: Circuit, flaw: Flaw, edit budget: Budget) -> Bool {
     :unreachable(signal) => reach.decide(changed, [signal], edit budget) is :found(_)
     :at_rest(signal) => not changed.fires_at_rest(signal)
     :together(pair) => reach.decide(changed, pair.signals(), edit budget) is :impossible
+    :parted(pair) => decide_intended(changed, pair, edit budget) is :found(_)
   }
+}
+
+// A pair that can't be decided has to leave some work for the thresholds that don't feed it.
+fn decide_intended(circuit: Circuit, pair: Pair, edit budget: Budget) -> Outcome {
+  claim reach.is_true(result, circuit, pair.signals())
+
+  budget.lend(budget.visits / 4, part => reach.decide(circuit, pair.signals(), edit part))
 }
 
 fn keeps_rest(rig: Rig, changed: Circuit) -> Bool {
@@ -100,16 +129,29 @@ fn keeps_rest(rig: Rig, changed: Circuit) -> Bool {
   true
 }
 
-// Returns the signal of an action that the change may put out of reach.
-fn lost_action(rig: Rig, changed: Circuit, edit budget: Budget) -> Size? {
+// Returns an action or an intended pair that the change may put out of reach.
+fn first_loss(rig: Rig, changed: Circuit, edit budget: Budget) -> Flaw? {
   proved require changed.sensors == rig.circuit.sensors
-  claim if result is none { are_actions_kept(rig, changed) }
+  claim if result is none {
+    are_actions_kept(rig, changed) and are_intended_pairs_kept(rig, changed)
+  }
 
   is_untouched = rig.circuit.signals_shared_with(changed)
   for action in rig.actions {
     if is_untouched[action.signal] { continue }
     if not reach_implies(rig.circuit, changed, [action.signal], edit budget) {
-      return action.signal
+      return :unreachable(action.signal)
+    }
+  }
+
+  for pair in rig.intended_pairs {
+    if is_untouched[pair.first.signal] and is_untouched[pair.second.signal] { continue }
+
+    // Both actions were kept, so on separate sensors they can still be fired at once.
+    if changed.are_independent(pair.first.signal, pair.second.signal) { continue }
+    if decide_intended(changed, pair, edit budget) is not :found(_)
+        and decide_intended(rig.circuit, pair, edit budget) is not :impossible {
+      return :parted(pair)
     }
   }
 
@@ -150,7 +192,7 @@ fn candidates(circuit: Circuit, flaw: Flaw, edit budget: Budget) -> List<Candida
   claim every each in result { circuit.has_level(each.change.signal, each.change.from) }
 
   (in_practice, on_device) = (circuit.bounds(circuit.practice()), circuit.bounds(circuit.device()))
-  feeds_flaw = upstream(circuit, flaw)
+  feeds_flaw = circuit.upstream(flaw.signals())
   var found = List<Candidate>()
   for at, gate in circuit.gates {
     signal = circuit.sensors.size + at
@@ -217,21 +259,4 @@ fn Candidate.is_far_enough(
     :impossible => true
     :undecided => false
   }
-}
-
-// Marks each signal that the flaw's actions depend on.
-fn upstream(circuit: Circuit, flaw: Flaw) -> List<Bool> {
-  var marked = List.filled(circuit.signal_count(), false)
-  match flaw {
-    :unreachable(signal) | :at_rest(signal) => marked[signal] = true
-    :together(pair) => for signal in pair.signals() { marked[signal] = true }
-  }
-
-  for at, gate in reverse circuit.gates {
-    if not marked[circuit.sensors.size + at] { continue }
-    marked[gate.first] = true
-    marked[gate.second] = true
-  }
-
-  marked
 }

@@ -86,6 +86,29 @@ test "a threshold moves past a level that would cost another action" {
   expect advice_on(rig, :unreachable(rig.actions[0].signal)) == "lift: 60 to 49"
 }
 
+// `slip` also fires at a light grip, so it's only its pair with `hold` that equal levels would
+// cost.
+test "a threshold moves past a level that would part an intended pair" {
+  (is_intended, advice) = each((false, "lift: 60 to 50"), (true, "lift: 60 to 49"))
+  var board = Bench {}
+  board.sensor("grip", 0, 50)
+  board.button("lift", "grip", 60)
+  for (name, level) in [("light", 5), ("medium", 10), ("full", 50)] {
+    board.step(name, bench.threshold(level), ["grip"])
+  }
+
+  board.button("hold", "grip", 20)
+  board.step("either", combine(:max), ["lift", "full"])
+  board.step("both", combine(:min), ["lift", "full"])
+  board.step("just_one", combine(:difference), ["either", "both"])
+  board.step("touch", combine(:difference), ["light", "medium"])
+  board.step("slip", combine(:max), ["just_one", "touch"])
+  board.action("slip")
+  if is_intended { board.intended_pairs.push(("slip", "hold")) }
+  rig = board.rig()
+  expect advice_on(rig, :unreachable(rig.actions[0].signal)) == advice
+}
+
 // While nothing on the device switches `press`, every signal after it is zero. If it could switch,
 // six of these scales would reach a trillion, and ten would overflow.
 test "no level is suggested that would make a signal too large" {
@@ -113,9 +136,11 @@ data Behavior {
 }
 
 fn fired_together(pairs: [(Name, Name)], movements: [Movement]) -> Set<(Name, Name)> {
-  Set.of(pairs.filter(
-    ((first, second)) => movements.any(each => each.fired.has(first) and each.fired.has(second))
-  ))
+  Set.of(
+    pairs.filter(
+      ((first, second)) => movements.any(each => each.fired.has(first) and each.fired.has(second))
+    )
+  )
 }
 
 fn behavior(board: Bench) -> Behavior {
@@ -248,4 +273,34 @@ test "actions that a threshold doesn't feed have no say in its suggestion" (seed
     expect advice_on(alone, :together(pair))
       == advice_on(beside, :together(beside.unintended_pairs[at]))
   }
+}
+
+// Raising `firm` to 35 comes first otherwise, but the search can't tell what that would do to `run`
+// with `odd`, since they share a sensor.
+test "an intended pair that's undecided rules out just the thresholds that feed it" {
+  var board = Bench {}
+  board.sensor("grip", 0, 50)
+  for (name, level) in [("firm", 30), ("light", 10), ("too_hard", 35)] {
+    board.step(name, bench.threshold(level), ["grip"])
+  }
+
+  board.step("walk", combine(:difference), ["light", "too_hard"])
+  board.action("walk")
+  board.add_a_tangle()
+  board.step("run", combine(:min), ["firm", "x"])
+  board.action("run")
+  board.intended_pairs.push(("run", "odd"))
+  rig = board.rig()
+  pair = Pair { first: rig.actions[0], second: rig.actions[3] }
+  expect advice_on(rig, :together(pair)) == "too_hard: 35 to 30"
+}
+
+test "an unreachable action gets its suggestion beside an undecided one on the same sensor" {
+  var board = Bench {}
+  board.add_a_tangle()
+  board.step("gentle", bench.limit(0, 20), ["x"])
+  board.button("lift", "gentle", 30)
+  board.intended_pairs.push(("lift", "odd"))
+  rig = board.rig()
+  expect advice_on(rig, :unreachable(rig.actions[2].signal)) == "lift: 30 to 20"
 }

@@ -1,5 +1,7 @@
 // Sensors, and the stages that they're wired through. Signals are numbered: first the sensors, and
 // then the output of each gate, which reads only earlier signals.
+part proofs/circuits
+
 import json { Json }
 import ./adjustments { Adjustment, Level, Threshold, signal_limit }
 import ./names { Name }
@@ -95,6 +97,35 @@ pub fn Circuit.signals_shared_with(self, other: Circuit) -> List<Bool> {
   }
 
   marked
+}
+
+// Marks the goals, and each signal that they depend on.
+pub fn Circuit.upstream(self, goals: [Size]) -> List<Bool> {
+  claim @has_its_inputs(result) and every goal in goals { goal < result.size and result[goal] }
+
+  var marked = List.filled(@signal_count(), false)
+  for goal in goals { marked[goal] = true }
+
+  for at, gate in reverse @gates {
+    if not marked[@sensors.size + at] { continue }
+    marked[gate.first] = true
+    marked[gate.second] = true
+  }
+
+  marked
+}
+
+// Whether no sensor feeds both signals.
+pub fn Circuit.are_independent(self, one: Size, other: Size) -> Bool {
+  claim if result and @reaches([one]) and @reaches([other]) { @reaches([one, other]) }
+
+  (feeds_one, feeds_other) = (@upstream([one]), @upstream([other]))
+  for at in 0..@sensors.size {
+    if feeds_one[at] and feeds_other[at] { return false }
+  }
+
+  proof separate_movements_join(self, one, other, feeds_one, feeds_other)
+  true
 }
 
 // ## What the claims mean

@@ -161,7 +161,7 @@ spec fn Design.are_actions_well_formed(self) -> Bool {
   }
 }
 
-spec fn Design.are_pairs_well_formed(self) -> Bool {
+pub spec fn Design.are_pairs_well_formed(self) -> Bool {
   every pair in @intended_pairs {
     pair.0 != pair.1 and @has_action(pair.0) and @has_action(pair.1)
   }

@@ -266,6 +266,16 @@ test "so does each diagonal lean of a balance board" {
     == List.filled(4, 2 * most_of_24_bits - 1_000_000 + 1)
 }
 
+test "a diagonal lean's suggestion keeps the diagonal that's intended" {
+  var board = balance_board(1_000_000)
+  board.intended_pairs.push(("east", "north"))
+  rig = board.rig()
+  expect examine(rig).pairs
+      .filter_map(each => each.suggestion)
+      .map(change => rig.name_of(change.signal))
+    == ["west", "south", "south"]
+}
+
 test "the nearest readings ask no stretch of a hand that needn't make one" {
   var board = Bench {}
   for (name, high) in [("lean", 20), ("good_hand", 30), ("weak_hand", 5)] {

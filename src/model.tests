@@ -135,7 +135,9 @@ fn Bench.repeat_a_step(edit self, name: Name, edit rng: Rng) {
 fn Bench.intend_some_pairs(edit self, edit rng: Rng, one_in: Int = 6) {
   for first in @actions {
     for second in @actions {
-      if first != second and rng.below(one_in) == 0 { @intended_pairs.push((first.name, second.name)) }
+      if first != second and rng.below(one_in) == 0 {
+        @intended_pairs.push((first.name, second.name))
+      }
     }
   }
 }

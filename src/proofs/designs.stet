@@ -169,7 +169,7 @@ pub proof fn pair_is_wired(rig: Rig, assembly: Assembly, one: Name, other: Name)
 
 // It has each intended pair too.
 pub proof fn intended_pair_is_wired(rig: Rig, assembly: Assembly, one: Name, other: Name) {
-  require rig.follows(assembly) and assembly.is_well_formed()
+  require rig.follows(assembly) and assembly.design.are_pairs_well_formed()
   require assembly.design.is_intended(one, other)
   claim any pair in rig.intended_pairs {
     (pair.first.name == one and pair.second.name == other)

@@ -4,6 +4,7 @@ part of reports
 
 spec fn is_wired(assembly: Assembly, rig: Rig) -> Bool {
   assembly.design.are_sensors_well_formed()
+    and assembly.design.are_pairs_well_formed()
     and rig.follows(assembly)
     and assembly.is_laid_out(assembly.design.steps.size, rig.circuit, rig.signals)
 }
@@ -38,6 +39,22 @@ proof fn advice_is_harmless(
   } by {
     designs.action_agrees(rig, assembly, rig.actions[at])
     designs.action_agrees(changed, taken, rig.actions[at])
+  }
+
+  prove every pair in rig.intended_pairs {
+    if assembly.reaches([pair.first.name, pair.second.name]) {
+      taken.reaches([pair.first.name, pair.second.name])
+    }
+  } by {
+    designs.pair_agrees(rig, assembly, pair)
+    designs.pair_agrees(changed, taken, pair)
+  }
+
+  prove every pair in assembly.design.intended_pairs {
+    if assembly.reaches([pair.0, pair.1]) { taken.reaches([pair.0, pair.1]) }
+  } by {
+    designs.intended_pair_is_wired(rig, assembly, pair.0, pair.1)
+    prove assembly.reaches([pair.1, pair.0])
   }
 }
 
