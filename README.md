@@ -51,7 +51,8 @@ The report says that steering left takes a tilt of -15, and that a threshold of 
    "suggestion": {"step": "lean_left", "from": 15, "to": 10}}
  ],
  "unintended_pairs": [],
- "intended_pairs": []}
+ "intended_pairs": [],
+ "checked": "…"}
 ```
 
 To take the suggestion, put the setup again with `"level": 10` in that step. The shared stage stays as it is.
@@ -90,6 +91,7 @@ A step's inputs are sensors or earlier steps, and an action fires while its sign
 | `unintended_pairs` | Each unlisted pair that can fire together (`reachable`), or might (`undecided`) |
 | `intended_pairs` | Each listed pair, once, with its `verdict`, and an `example` if it can fire together |
 | `suggestion` | One threshold's new level, if one was found that mends the flaw, costs no action or intended pair, and makes nothing fire at rest |
+| `checked` | A short text that stands for the design and the stage versions that the report was made from. Only a draft's report has one |
 
 Sensors are taken to move independently. So on a board whose cells share one person's weight, an example may be a movement that nobody can make.
 

@@ -1,7 +1,9 @@
 // A setup as a therapist describes it, and how that is wired into a circuit.
 part proofs/designs
 
+import codec
 import json { Json }
+import sha256
 import ./adjustments { Adjustment, Level, Threshold }
 import ./circuits { Circuit, Gate, Sensor }
 import ./names { Name }
@@ -34,6 +36,10 @@ pub data Stage { id: Int, name: Name, version: Int, adjustment: Adjustment }
 // A design with a copy of each stage that it uses, so that nothing else affects what it does.
 pub data Assembly { design: Design, stages: List<Stage> }
 pub Assembly is Json { is_saved = true }
+
+// A short text that stands for the design and its stages. Those have their versions, so a stage's
+// edit changes it even once that's undone.
+pub fn Assembly.fingerprint(self) -> Text { codec.hex(sha256.sha256(json.encode(self))[..16]) }
 
 // ## What the claims mean
 // These follow the design's own names and stages, and know nothing of how it's wired.

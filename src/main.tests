@@ -10,6 +10,7 @@ import server/test_db
 import server/two_worlds
 import ./adjustments { Adjustment }
 import ./bench { Bench, combine, creep_run_and_horn, limit, scale, threshold, tilt_board }
+import ./designs { Stage }
 import ./model
 import ./reports
 
@@ -112,6 +113,16 @@ fn install(board: Bench) -> (TestClient, TestClient) {
 
   expect ann.post("/setups", json.encode(board.design())).int_at("id") == 1
   (ann, eve)
+}
+
+// A draft's report without its `checked`, which is how a publication's report reads.
+fn findings_in(report: Str) -> Text {
+  checked = json.parse(report).at("checked").text()
+  report.replace(",\"checked\":{json.quote(checked)}", "")
+}
+
+fn checked_by(therapist: TestClient) -> Text {
+  therapist.get("/setups/1/report").text_at("checked")
 }
 
 test "a draft follows readings to actions, through its stages as they are now" {
@@ -238,7 +249,7 @@ test "an intended pair that can't fire together is reported, and doesn't stop pu
         + `{"actions":["run","horn"],"verdict":"reachable","example":{"grip":45}}]`
 
     expect ann.post("/setups/1/publish", "").status() == 201
-    expect ann.get("/publications/1/report").body == report.body
+    expect ann.get("/publications/1/report").body == findings_in(report.body)
   })
 }
 
@@ -286,7 +297,33 @@ test "a publication outlasts edits to its stages, and its draft" {
     start([])
 
     expect eve.get("/publications/1").body == published.body
-    expect eve.get("/publications/1/report").body == report.body
+    expect eve.get("/publications/1/report").body == findings_in(report.body)
+  })
+}
+
+// `go` takes a tilt of 15, by stage 1. No step uses stage 2.
+fn go_board(high: Int) -> Bench {
+  var board = Bench {}
+  board.sensor("tilt", 0, high)
+  board.button("go", "tilt", 15)
+  board.stages.push(Stage { id: 2, name: "spare", version: 1, adjustment: threshold(1) })
+  board
+}
+
+test "a report's `checked` changes with the design and its stages, and with nothing else" {
+  with_server(() => {
+    (ann, eve) = install(go_board(25))
+    first = checked_by(ann)
+    expect eve.put("/stages/2", threshold_body("spare", 2)).status() == 200
+    expect ann.put("/setups/1", json.pretty(json.encode(go_board(25).design()))).status() == 200
+    kill()
+    start([])
+    expect checked_by(ann) == first
+
+    expect eve.put("/stages/1", threshold_body("go", 15)).status() == 200
+    second = checked_by(ann)
+    expect ann.put("/setups/1", json.encode(go_board(24).design())).status() == 200
+    expect Set.of([first, second, checked_by(ann)]).size == 3
   })
 }
 
@@ -336,7 +373,8 @@ test "a random setup is saved, loaded and reported on as it was given" (seed: u3
   with_server(() => {
     (ann, _) = install(board)
     expect ann.get("/setups/1").json_at("design") == json.encode(board.design())
-    expect ann.get("/setups/1/report").body == json.encode(reports.report_on(board.assembly()))
+    expect findings_in(ann.get("/setups/1/report").body)
+      == json.encode(reports.report_on(board.assembly()))
 
     readings = board.sensors.map(sensor => Int(sensor.practice.high))
     by_name = Map.of(board.sensors, sensor => ("{sensor.name}", Int(sensor.practice.high)))

@@ -1,5 +1,6 @@
 // A therapist's drafts. A draft holds only the ids of its stages, so it follows their edits.
 import error
+import format { Flat }
 import json { Json }
 import sql { Row }
 import server/db { Page, Tx }
@@ -86,14 +87,22 @@ fn trace_setup(therapist: Therapist, edit tx: Tx, id: Int, movement: Movement) -
   }
 }
 
+// Publishing takes `checked`, to be sure that it saves what was reported on.
+data DraftReport is Json { report: Flat<Report>, checked: Text }
+
 // The search can take seconds, so it runs after the snapshot has given up its connection.
-fn report_on_setup(therapist: Therapist, request: http.Request, id: Int) -> Report {
+fn report_on_setup(therapist: Therapist, request: http.Request, id: Int) -> DraftReport {
   claim if succeeds {
-    any load(_, _, asked) returned draft { asked == id and result.is_true_of(draft) }
+    any load(_, _, asked) returned draft {
+      asked == id
+        and result.report.value.is_true_of(draft)
+        and result.checked == draft.fingerprint()
+    }
   }
 
   assembly = db.snapshot(tx => load(therapist, edit tx, id))
-  request.compute(() => reports.report_on(assembly) catch e { fail refusal(e) })
+  report = request.compute(() => reports.report_on(assembly) catch e { fail refusal(e) })
+  DraftReport { report: Flat(report), checked: assembly.fingerprint() }
 }
 
 // Returns a draft, with its stages as they are now.

@@ -121,6 +121,7 @@ def check_ordinary(engineer, therapist):
         fired = call(therapist, "POST", path + "/trace", {"readings": pair["example"]})["fired"]
         assert set(pair["actions"]) <= set(fired), pair
 
+    del report["checked"]
     with ThreadPoolExecutor() as pool:
         copies = pool.map(lambda _: call(engineer, "GET", "/publications/1/report"), range(4))
         assert all(copy == report for copy in copies)
