@@ -327,6 +327,73 @@ test "a report's `checked` changes with the design and its stages, and with noth
   })
 }
 
+// Publishes setup 1, and returns the status and the code of any refusal.
+fn publish_as(therapist: TestClient, checked: Str) -> Text {
+  reply = therapist.post("/setups/1/publish", json.object().text("checked", checked).finish())
+  if reply.status() == 409 { "409 {reply.text_at("code")}" } else { "{reply.status()}" }
+}
+
+test "a setup that has changed since its report isn't published" {
+  with_server(() => {
+    (ann, eve) = install(go_board(25))
+    first = checked_by(ann)
+    expect eve.put("/stages/2", threshold_body("spare", 2)).status() == 200
+    expect ann.put("/setups/1", json.encode(go_board(25).design())).status() == 200
+    expect publish_as(ann, first) == "201"
+
+    published = ann.get("/publications").body
+    for level in [30, 15] {
+      expect eve.put("/stages/1", threshold_body("go", level)).status() == 200
+      expect publish_as(ann, first) == "409 changed_since_report"
+      expect ann.get("/publications").body == published
+    }
+
+    second = checked_by(ann)
+    expect publish_as(ann, second) == "201"
+    expect ann.put("/setups/1", json.encode(go_board(24).design())).status() == 200
+    expect publish_as(ann, second) == "409 changed_since_report"
+
+    third = checked_by(ann)
+    expect eve.put("/stages/1", threshold_body("go", 0)).status() == 200
+    expect publish_as(ann, third) == "409 changed_since_report"
+    expect publish_as(ann, checked_by(ann)) == "409 fires_at_rest"
+    expect ann.post("/setups/1/publish", "\{}").text_at("code") == "fires_at_rest"
+  })
+}
+
+test "a mistake in the body can't skip that check" {
+  with_server(() => {
+    (ann, _) = install(go_board(25))
+    (bo, checked) = (hire("bo", "therapist"), checked_by(ann))
+    for wrong in ["nonsense", "", checked[1..]] {
+      expect publish_as(ann, wrong) == "409 changed_since_report"
+    }
+
+    for malformed in [
+      `{"checked":5}`,
+      `{"checked":null}`,
+      `{"cheked":"x"}`,
+      "\{\"checked\":\"x\",\"checked\":\"{checked}\"}",
+      `{"checked":"x"`,
+      `"x"`,
+      "[]",
+      "null",
+      " ",
+    ] {
+      expect ann.post("/setups/1/publish", malformed).status() == 400
+    }
+
+    expect ann.post("/setups/1/publish", "checked=x", :form).status() == 400
+    expect publish_as(bo, checked) == "404" and publish_as(bo, "nonsense") == "404"
+    expect ann.get("/publications").int_at("items.size") == 0
+    for body in ["", "\{}"] {
+      for kind in [scenarios.BodyType.json, :form, :text] {
+        expect ann.post("/setups/1/publish", body, kind).status() == 201
+      }
+    }
+  })
+}
+
 type Near = Int where -2 <= it <= 2
 type Edit = stage_level(Near) | own_level(Near?) | rest(Near)
 type Edits = List<Edit> where it.size <= 5
@@ -442,7 +509,9 @@ test "a stage's edit that makes a draft's signal too large is refused wherever t
     board.step("larger", scale(100), ["large"])
     board.action("larger")
     (ann, eve) = install(board)
+    checked = checked_by(ann)
     _ = eve.put("/stages/2", stage_body("larger", json.encode(scale(10_000))))
+    expect publish_as(ann, checked) == "409 changed_since_report"
     expect ann.get("/setups/1/report").text_at("code") == "too_large"
     expect ann.post("/setups/1/trace", `{"readings":{}}`).text_at("code") == "too_large"
     expect ann.post("/setups/1/publish", "").text_at("code") == "too_large"
