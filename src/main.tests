@@ -10,7 +10,7 @@ import server/test_db
 import server/two_worlds
 import ./adjustments { Adjustment }
 import ./bench { Bench, combine, creep_run_and_horn, limit, scale, threshold, tilt_board }
-import ./designs { Stage }
+import ./designs { Assembly, Stage }
 import ./model
 import ./reports
 
@@ -407,11 +407,7 @@ test "just the quiet setups are published, and each stays as it was" (edits: Edi
     (ann, eve) = install(board)
     for change in edits {
       match change {
-        :stage_level(level) => {
-          board.stages[1].adjustment = threshold(level)
-          board.stages[1].version += 1
-          expect eve.put("/stages/2", threshold_body("right", level)).status() == 200
-        }
+        :stage_level(level) => board.set_stage(eve, 2, level)
         :own_level(level) => board.steps[1].level = level.map(it => Int(it))
         :rest(reading) => board.sensors[0].rest = reading
       }
@@ -432,6 +428,92 @@ test "just the quiet setups are published, and each stays as it was" (edits: Edi
       expect eve.get("/publications/{at + 1}/report").body == report
     }
   })
+}
+
+type Revision =
+  | used_stage(Near)
+  | spare_stage(Near)
+  | own_level(Near?)
+  | practice(Near)
+  | same_again
+
+type Revisions = List<Revision> where it.size <= 4
+
+// Gives a threshold stage a level, both on the bench and on the server.
+fn Bench.set_stage(edit self, engineer: TestClient, id: Int, level: Int) {
+  edit stage = @stages[id - 1]
+  stage.adjustment = threshold(level)
+  stage.version += 1
+  expect engineer.put("/stages/{id}", threshold_body(stage.name, level)).status() == 200
+}
+
+fn go_assembly(board: Bench) -> Text {
+  json.encode(Assembly { design: board.design(), stages: [board.stages[0]] })
+}
+
+// After each revision it reads a report, and then tries to publish with every report so far.
+test "a report's `checked` publishes just the setup that it described" (revisions: Revisions) {
+  set_time_limit(120s)
+  with_server(() => {
+    var board = go_board(25), published = 0
+    (ann, eve) = install(board)
+    var described: List<(Text, Text)> = [(checked_by(ann), go_assembly(board))]
+    for revision in revisions {
+      match revision {
+        :used_stage(by) => board.set_stage(eve, 1, 15 + by)
+        :spare_stage(by) => board.set_stage(eve, 2, by)
+        :own_level(by) => board.steps[0].level = by.map(it => 15 + it)
+        :practice(by) => board.sensors[0].practice.high = 25 + by
+        :same_again => {}
+      }
+
+      expect ann.put("/setups/1", json.encode(board.design())).status() == 200
+      described.push_unique((checked_by(ann), go_assembly(board)))
+      for (checked, assembly) in described {
+        if assembly != go_assembly(board) {
+          expect publish_as(ann, checked) == "409 changed_since_report"
+          continue
+        }
+
+        expect publish_as(ann, checked) == "201"
+        published += 1
+        expect ann.get("/publications/{published}").json_at("assembly") == assembly
+      }
+    }
+
+    expect ann.get("/publications").int_at("items.size") == published
+  })
+}
+
+// The edits may land during the report, between it and publishing, during that, or afterward.
+test "edits that race with checking and publishing never get into the publication unreported" {
+  set_time_limit(120s)
+  with_server(() => {
+    (ann, eve) = install(go_board(25))
+    delay = each(0ms, 5ms, 10ms, 15ms, 20ms, 25ms, 1s)
+    _ = simulate(only: [], () => tasks.map_index(3, i => {
+      if i == 0 { return check_and_publish(ann) }
+      _ = tasks.sleep(delay)
+      reply = if i == 1 {
+        eve.put("/stages/1", threshold_body("go", 30))
+      } else {
+        ann.put("/setups/1", json.encode(go_board(14).design()))
+      }
+
+      expect reply.status() == 200
+    }))
+  })
+}
+
+fn check_and_publish(therapist: TestClient) {
+  report = therapist.get("/setups/1/report")
+  answer = publish_as(therapist, report.text_at("checked"))
+  if answer == "201" {
+    expect therapist.get("/publications/1/report").body == findings_in(report.body)
+  } else {
+    expect answer == "409 changed_since_report"
+    expect therapist.get("/publications").int_at("items.size") == 0
+  }
 }
 
 test "a random setup is saved, loaded and reported on as it was given" (seed: u32) {
