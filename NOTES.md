@@ -1,7 +1,7 @@
 # Notes
 
 ## Open questions
-- **Should publishing notice an edit?** If an engineer edits a stage after the therapist has read the report, the edited stage is what's published, with no warning.
+None.
 
 ## Rules that must always hold
 1. An action is called reachable only with an example: whole-number readings, inside the practice range, that fire it.
@@ -13,6 +13,7 @@
 7. Only engineers change stages, and only its own therapist sees, changes or publishes a draft.
 8. An intended pair is called reachable only with an example inside the practice range that fires both, and unreachable only if there is none.
 9. Taking a suggestion never parts an intended pair that could fire together.
+10. A setup published with `checked` has exactly the design and stages that its report described, even if an edit arrives at the same moment.
 
 ## Other rules
 - Names of stages, setups and their parts are 1 to 40 of `a-z`, `0-9`, `_` and `-`. A setup has no other text, and an unknown field is refused, so there's nowhere for patient details. Keeping them out of names is up to the therapist.
@@ -25,6 +26,9 @@
 - A setup is refused with `too_large` if a signal's bounds reach a trillion anywhere on the devices. If a stage's edit does that to a draft, it can't be checked, traced or published until it's mended.
 - Of a report's findings, only firing at rest stops publishing. A setup with an unreachable or undecided action, an unintended pair, or an intended pair that can't fire together, can be published.
 - Publishing takes the stages as they are at that moment, and records their versions. Publishing again makes another publication, and deleting a draft leaves its publications.
+- Any edit of a stage that a draft uses ends its `checked`, even one that was undone or that set the same values. An edit of another stage doesn't, and nor does a restart.
+- `checked` goes by what a design says, not by its history or its draft. So it's good again once the design is put back as it was, and for another draft with the same design and stage versions.
+- Publishing refuses for access first, then for a malformed body, then `changed_since_report`, and then `too_large` or `fires_at_rest`. A `checked` of null is malformed.
 - An `example` keeps its furthest sensor as near to rest as it can, and then each of the others, in the setup's order. A `nearest` does the same with the practice range. Distance is in raw readings, whatever a sensor's units.
 - Pairs, and the two names in each, are in the order of the setup's actions. An intended pair never gets a suggestion.
 - A suggestion moves its threshold no further than it has to, to mend the flaw and keep the other actions and the intended pairs, unless the search can't decide the levels just before. Of several thresholds, it picks the one that moves by the smallest share of its input's bounds on the devices.

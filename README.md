@@ -36,8 +36,9 @@ api $ANN /setups '{
   "actions": [{"name": "right", "signal": "lean_right"}, {"name": "left", "signal": "lean_left"}]
 }'
 api $ANN /setups/1/report
+CHECKED=$(api $ANN /setups/1/report | grep -o '"checked":"[^"]*"')
 api $ANN /setups/1/trace '{"readings": {"tilt": 15}}'
-api $ANN /setups/1/publish '{}'
+api $ANN /setups/1/publish "{$CHECKED}"
 ```
 
 The report says that steering left takes a tilt of -15, and that a threshold of 10 would bring it into range:
@@ -57,6 +58,8 @@ The report says that steering left takes a tilt of -15, and that a threshold of 
 
 To take the suggestion, put the setup again with `"level": 10` in that step. The shared stage stays as it is.
 
+Publish with the report's `checked`, as above, to be sure of publishing what you read. If the design or one of its stages has changed since, you get 409 `changed_since_report`, and nothing is saved. With `{}` or no body, the draft is published as it is now.
+
 ## The API
 
 | Route | Who | What |
@@ -67,7 +70,7 @@ To take the suggestion, put the setup again with `"level": 10` in that step. The
 | `GET, POST /setups`, `GET, PUT, DELETE /setups/:id` | Therapists | Keep their own drafts |
 | `GET /setups/:id/report` | Its therapist | Check a draft |
 | `POST /setups/:id/trace` | Its therapist | Show every signal and fired action for some readings. Other sensors are at rest |
-| `POST /setups/:id/publish` | Its therapist | Freeze a copy of the draft and its stages, or get 409 `fires_at_rest` |
+| `POST /setups/:id/publish` | Its therapist | Freeze a copy of the draft and its stages, or get 409 `changed_since_report` or `fires_at_rest`. The body, `{"checked": "…"}`, is optional |
 | `GET /publications`, `GET /publications/:id`, `GET /publications/:id/report` | Anyone signed in | Read or check a published setup |
 
 A list takes `limit`, and its `next` as `after`. A write, other than issuing a token, can be safely retried with an `Idempotency-Key` header. A malformed body gets 400, and a miswired setup 422, with the name at fault in `field`.
@@ -107,6 +110,7 @@ The claims speak of a setup as its therapist wrote it: named sensors and steps, 
 - All readings on the devices that fire an action are inside its `needs`.
 - A setup that fires an action at rest never reaches the one function that saves a publication, and any other that can be wired passes that check. The copy that's checked is the one that's passed on to be saved.
 - The two report routes return such a report, on the draft or publication that they loaded.
+- A draft's `checked` is the fingerprint of the copy that its report is about. If publishing is given a `checked`, it saves only a copy with that fingerprint. That a change alters the fingerprint is only tested: it's 128 bits of the SHA-256 of the design and its stages.
 
 **Checked on every call,** and it's proved that the checks are right and hold of what the report says:
 - An action or a pair is called reachable only with an example, which has a reading for each sensor, is inside the practice range, and fires it.
@@ -122,7 +126,7 @@ The proofs begin with the setup as it was loaded, and end at the report before i
 - On random 24-bit balance boards, against answers worked out by hand: that two leans are decided, and that a diagonal gets a suggestion at or near the least change.
 - On random setups: that a suggestion isn't lost to many easy actions, or to an undecided one that's meant to fire with the rest.
 - By examples: that `needs` are narrow, which setups are `too_large`, and that no suggestion makes one so.
-- Through the server: the JSON, saving and loading, traces, that a publication and its report ignore later edits, who may do what, and that no reply to another therapist or an engineer depends on what's in a draft.
+- Through the server: the JSON, saving and loading, traces, that a publication and its report ignore later edits, that `checked` is accepted until the setup changes and not after, even where edits race with it, who may do what, and that no reply to another therapist or an engineer depends on what's in a draft.
 - test/largest.py runs the largest setups through the built server.
 
 ## The code

@@ -32,13 +32,38 @@ data Publication is Json, Row {
 
 Publication is row_ids.Searchable { skip assembly }
 
+// `checked` is from the draft's report. A null is refused, so that it can't skip the check.
+data Approval { checked: Text? }
+Approval is Json { null_is_none = false }
+
 // What's saved is the copy that was checked, so an engineer's edit can't come between the two.
-fn publish(therapist: Therapist, edit tx: Tx, id: Int) -> Created<Publication> {
+fn publish(
+  therapist: Therapist,
+  edit tx: Tx,
+  id: Int,
+  body: http.Body,
+  approval: http.Later<Approval>,
+) -> Created<Publication> {
   claim before save(_, _, setup_id, saved) {
     setup_id == id and setups.load(_, _, id) returned saved
   }
 
+  claim before save(_, _, _, saved) {
+    body.bytes.is_empty() or any http.Later<Approval>.read(_) returned given {
+      given.checked is none or given.checked == saved.fingerprint()
+    }
+  }
+
   assembly = setups.load(therapist, edit tx, id)
+  if not body.bytes.is_empty()
+      and approval.read().checked is some(checked)
+      and checked != assembly.fingerprint() {
+    fail error.conflict(
+      "The draft or its stages have changed. Read its report again.",
+      code: "changed_since_report",
+    )
+  }
+
   check_quiet(assembly)
   Created(save(therapist, edit tx, id, assembly))
 }
