@@ -7,7 +7,7 @@ import time
 import urllib.error
 import urllib.request
 from concurrent.futures import ThreadPoolExecutor
-from itertools import permutations
+from itertools import combinations, permutations
 
 ADMIN = "an-admin-token-for-this-script"
 SENSORS, STEPS, ACTIONS, READING = 16, 128, 24, 100_000_000
@@ -103,11 +103,26 @@ def report_on(therapist, design):
     assert len(design.steps) == STEPS
     path = f"/setups/{call(therapist, 'POST', '/setups', design.body(), 201)['id']}"
     assert call(therapist, "PUT", path, design.body())["design"]["steps"] == design.steps
-    assert len(call(therapist, "POST", path + "/publish", status=201)["assembly"]["stages"]) == STEPS
+    return path, check_and_publish(therapist, path, design.name)
+
+
+def check_and_publish(therapist, path, label):
     started = time.monotonic()
     report = call(therapist, "GET", path + "/report")
-    print(f"{design.name}: {time.monotonic() - started:.2f} s")
-    return path, report
+    print(f"{label}: {time.monotonic() - started:.2f} s")
+    publication = call(therapist, "POST", path + "/publish", {"checked": report.pop("checked")}, 201)
+    assert len(publication["assembly"]["stages"]) == STEPS
+    return report
+
+
+def intend_every_pair(therapist, path, design):
+    """Lists each pair in both orders, which is as many as a setup may have."""
+    names = [action["name"] for action in design.actions]
+    call(therapist, "PUT", path, {**design.body(), "intended_pairs": list(permutations(names, 2))})
+    report = check_and_publish(therapist, path, f"{design.name}, all intended")
+    assert report["unintended_pairs"] == []
+    assert [tuple(pair["actions"]) for pair in report["intended_pairs"]] == list(combinations(names, 2))
+    return report
 
 
 def check_ordinary(engineer, therapist):
@@ -121,7 +136,6 @@ def check_ordinary(engineer, therapist):
         fired = call(therapist, "POST", path + "/trace", {"readings": pair["example"]})["fired"]
         assert set(pair["actions"]) <= set(fired), pair
 
-    del report["checked"]
     with ThreadPoolExecutor() as pool:
         copies = pool.map(lambda _: call(engineer, "GET", "/publications/1/report"), range(4))
         assert all(copy == report for copy in copies)
@@ -130,9 +144,14 @@ def check_ordinary(engineer, therapist):
         call(therapist, "POST", path + "/publish", status=201)
     assert len(call(engineer, "GET", "/publications?limit=100")["items"]) == 100
 
+    intended = intend_every_pair(therapist, path, design)
+    assert intended["actions"] == report["actions"]
+    assert [pair for pair in intended["intended_pairs"] if pair["verdict"] != "unreachable"] == [
+        {key: pair[key] for key in ["actions", "verdict", "example"]}
+        for pair in report["unintended_pairs"]
+    ]
+
     pairs = list(permutations((action["name"] for action in design.actions), 2))
-    call(therapist, "PUT", path, {**design.body(), "intended_pairs": pairs})
-    assert call(therapist, "GET", path + "/report")["unintended_pairs"] == []
     call(therapist, "PUT", path, {**design.body(), "intended_pairs": pairs + pairs[:1]}, 400)
 
     design.step(["sensor0"], kind="flip")
@@ -140,11 +159,15 @@ def check_ordinary(engineer, therapist):
 
 
 def check_hard(engineer, therapist):
-    _, report = report_on(therapist, hard(engineer))
+    design = hard(engineer)
+    path, report = report_on(therapist, design)
     assert [action["verdict"] for action in report["actions"]] == ["undecided"] * ACTIONS
 
     # Two actions need each odd number. They can't be cleared, so they have to be mentioned.
     assert [pair["verdict"] for pair in report["unintended_pairs"]] == ["undecided"] * (ACTIONS // 2)
+
+    intended = intend_every_pair(therapist, path, design)["intended_pairs"]
+    assert [pair for pair in intended if pair["verdict"] != "unreachable"] == report["unintended_pairs"]
 
 
 server = subprocess.Popen([os.environ["PROGRAM"]], env={**os.environ, "ADMIN_TOKEN": ADMIN})
