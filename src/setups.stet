@@ -90,19 +90,28 @@ fn trace_setup(therapist: Therapist, edit tx: Tx, id: Int, movement: Movement) -
 // Publishing takes `checked`, to be sure that it saves what was reported on.
 data DraftReport is Json { report: Flat<Report>, checked: Text }
 
+spec fn DraftReport.is_true_of(self, draft: Assembly) -> Bool {
+  @report.value.is_true_of(draft) and @checked == draft.fingerprint()
+}
+
 // The search can take seconds, so it runs after the snapshot has given up its connection.
 fn report_on_setup(therapist: Therapist, request: http.Request, id: Int) -> DraftReport {
   claim if succeeds {
-    any load(_, _, asked) returned draft {
-      asked == id
-        and result.report.value.is_true_of(draft)
-        and result.checked == draft.fingerprint()
-    }
+    any load(_, _, asked) returned draft { asked == id and result.is_true_of(draft) }
   }
 
   assembly = db.snapshot(tx => load(therapist, edit tx, id))
-  report = request.compute(() => reports.report_on(assembly) catch e { fail refusal(e) })
-  DraftReport { report: Flat(report), checked: assembly.fingerprint() }
+  report = request.compute(() => draft_report(assembly))
+  prove report.is_true_of(assembly)
+  prove any load(_, _, asked) returned draft { asked == id and identical(draft, assembly) }
+  report
+}
+
+fn draft_report(draft: Assembly) -> DraftReport {
+  claim if succeeds { result.is_true_of(draft) }
+
+  report = reports.report_on(draft) catch e { fail refusal(e) }
+  DraftReport { report: Flat(report), checked: draft.fingerprint() }
 }
 
 // Returns a draft, with its stages as they are now.
