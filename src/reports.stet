@@ -230,7 +230,6 @@ fn pair_report(assembly: Assembly, rig: Rig, finding: PairFinding) -> PairReport
   claim result.actions == (finding.pair.first.name, finding.pair.second.name)
     and result.is_true_of(assembly)
 
-  proof designs.pair_agrees(rig, assembly, finding.pair)
   (verdict, example) = verdict_of(assembly.design, finding.outcome)
   suggestion = finding.suggestion.map(change => named_change(rig, change))
   proof pair_advice_agrees(assembly, rig, finding, suggestion)

@@ -50,6 +50,8 @@ proof fn separate_movements_join(
       .map(at => if feeds_one[at] { first[at] } else { second[at] })
     only_marked_sensors_matter(circuit, feeds_one, first, joined, one)
     only_marked_sensors_matter(circuit, feeds_other, second, joined, other)
+
+    // Each sensor keeps the reading that its own signal needs, so one movement fires both.
     prove circuit.is_in_practice(joined) and circuit.fires_all(joined, [one, other])
   }
 }

@@ -71,9 +71,7 @@ proof fn layout_grows(
   claim assembly.is_laid_out(done + 1, circuit, signals)
 
   // Names and gates are only added, so the earlier steps keep theirs.
-  prove every at in 0..done { assembly.is_step_laid_out(at, circuit, signals) } by {
-    prove assembly.is_step_laid_out(at, before, named)
-  }
+  prove every at in 0..done { assembly.is_step_laid_out(at, circuit, signals) }
 
   prove assembly.is_step_laid_out(done, circuit, signals)
 }
@@ -195,25 +193,9 @@ pub proof fn level_agrees(
   claim Rig { ..rig, circuit: changed }.follows(assembly.with_level(name, to))
 
   taken = assembly.with_level(name, to)
-  prove every at, step in assembly.design.steps {
-    if step.name == name { assembly.has_level(name, from) }
-  } by {
-    prove assembly.is_step_laid_out(at, rig.circuit, rig.signals)
-  }
-
-  prove every done in 0..=assembly.design.steps.size {
-    every other: Text {
-      taken.design.defines(done, other) == assembly.design.defines(done, other)
-    }
-  }
 
   // The named step's gate has the new level, and no other step has that gate.
-  prove every at in 0..taken.design.steps.size {
-    taken.is_step_laid_out(at, changed, rig.signals)
-  } by {
-    prove assembly.is_step_laid_out(at, rig.circuit, rig.signals)
-    cases assembly.design.steps[at].name == name
-  }
+  prove every at in 0..taken.design.steps.size { taken.is_step_laid_out(at, changed, rig.signals) }
 
   layout_gives_values(taken, changed, rig.signals)
 }

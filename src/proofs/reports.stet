@@ -54,7 +54,6 @@ proof fn advice_is_harmless(
     if assembly.reaches([pair.0, pair.1]) { taken.reaches([pair.0, pair.1]) }
   } by {
     designs.intended_pair_is_wired(rig, assembly, pair.0, pair.1)
-    prove assembly.reaches([pair.1, pair.0])
   }
 }
 
