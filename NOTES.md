@@ -1,39 +1,44 @@
 # Notes
 
 ## Open questions
-None.
+- May a suggestion change *where* an action fires in the shake of rest, if it already fires somewhere in it? "Newly fire" is taken to be about the action, as `fires_at_rest` is, so it may. The setup can't be published either way.
 
 ## Rules that must always hold
 1. An action is called reachable only with an example: whole-number readings, inside the practice range, that fire it.
 2. An action is never called unreachable if some movement inside the practice range fires it.
 3. No unintended pair goes unmentioned, and each one that's called reachable has an example that fires both.
 4. A suggested threshold mends what it's suggested for, and never costs a reachable action or makes one fire at rest. One that parts an unintended pair makes no new one.
-5. A setup that fires an action at rest is never published.
+5. A setup is never published if any readings in the shake of rest fire an action. Publishing is refused for that exactly when the report says that an action fires at rest.
 6. A published setup never changes, whatever is done to its stages or its draft.
 7. Only engineers change stages, and only its own therapist sees, changes or publishes a draft.
 8. An intended pair is called reachable only with an example inside the practice range that fires both, and unreachable only if there is none.
 9. Taking a suggestion never parts an intended pair that could fire together.
 10. A setup published with `checked` has exactly the design and stages that its report described, even if an edit arrives at the same moment.
+11. A hold is called reachable only with an example inside the practice range whose whole shake fires the action, and unreachable only if there is none.
+12. Taking a suggestion never costs an action its hold, or makes one newly fire anywhere in the shake of rest.
 
 ## Other rules
 - Names of stages, setups and their parts are 1 to 40 of `a-z`, `0-9`, `_` and `-`. A setup has no other text, and an unknown field is refused, so there's nowhere for patient details. Keeping them out of names is up to the therapist.
-- A sensor's rest is inside its practice range, and that is inside its device's range.
-- Rest is one reading for each sensor. Tremor and sensor noise aren't modeled, so an action that fires one unit away from rest can be published. A suggestion leaves no margin either: it may put a threshold one unit from rest, or at the very end of the practice range.
+- The shake of a sensor's rest is inside its practice range, and that is inside its device's range. A shake stops at the device's ends, so a sensor that rests at one can have a tremor. A `tremor` of null is malformed.
+- A suggestion leaves no margin beyond the tremor that's given. With none, it may put a threshold one unit from rest, or at the very end of the practice range.
+- If any sensor has a tremor, every action has a `hold`, even one that uses none of those sensors.
+- Pairs take no account of tremor. Two actions that only a shake beyond the practice range fires together aren't flagged, and an intended pair needn't be one that can be held.
 - Sensors are taken to move independently.
 - An unintended pair is two actions that one set of readings inside the practice range fires together, unless the therapist has listed them as intended. So actions on separate sensors are flagged too, until they're listed.
 - A therapist can give a threshold step its own level, in that setup alone, since a change to a shared stage would reach other people's setups.
 - A stage's name is unique, its kind never changes, and it's never deleted. Each edit adds one to its version, and the last edit wins.
 - A setup is refused with `too_large` if a signal's bounds reach a trillion anywhere on the devices. If a stage's edit does that to a draft, it can't be checked, traced or published until it's mended.
-- Of a report's findings, only firing at rest stops publishing. A setup with an unreachable or undecided action, an unintended pair, or an intended pair that can't fire together, can be published.
+- Of a report's findings, only firing at rest stops publishing. That includes an action that the search can't show to be quiet. A setup with an unreachable or undecided action or hold, an unintended pair, or an intended pair that can't fire together, can be published.
 - Publishing takes the stages as they are at that moment, and records their versions. Publishing again makes another publication, and deleting a draft leaves its publications.
 - Any edit of a stage that a draft uses ends its `checked`, even one that was undone or that set the same values. An edit of another stage doesn't, and nor does a restart.
 - `checked` goes by what a design says, not by its history or its draft. So it's good again once the design is put back as it was, and for another draft with the same design and stage versions.
 - Publishing refuses for access first, then for a malformed body, then `changed_since_report`, and then `too_large` or `fires_at_rest`. A `checked` of null is malformed.
-- An `example` keeps its furthest sensor as near to rest as it can, and then each of the others, in the setup's order. A `nearest` does the same with the practice range. Distance is in raw readings, whatever a sensor's units.
+- An `example`, a hold's included, or a `rest_example` keeps its furthest sensor as near to rest as it can, and then each of the others, in the setup's order. A `nearest` does the same with the practice range. Distance is in raw readings, whatever a sensor's units.
 - Pairs, and the two names in each, are in the order of the setup's actions. An intended pair never gets a suggestion.
-- A suggestion moves its threshold no further than it has to, to mend the flaw and keep the other actions and the intended pairs, unless the search can't decide the levels just before. Of several thresholds, it picks the one that moves by the smallest share of its input's bounds on the devices.
+- A suggestion moves its threshold no further than it has to, to mend the flaw and keep the other actions, their holds and the intended pairs, unless the search can't decide the levels just before. Of several thresholds, it picks the one that moves by the smallest share of its input's bounds on the devices.
 - A report gives no reason for a missing suggestion. It looks the same whether no level helps or the search ran out of work. An undecided action can also cost the pairs their suggestions.
 - An undecided intended pair might fire together, so a threshold that feeds it isn't suggested, unless its two actions share no sensor or the pair is found to fire at the new level.
+- An undecided hold gets no suggestion of its own. It might be reachable, so a threshold that feeds it isn't suggested, unless the action is found to be held at the new level. Likewise an action that's undecided at rest has to be found quiet at the new level.
 - No level is suggested for a threshold whose switching would make a signal `too_large`.
 - A suggestion for a single action may make new unintended pairs, even between other actions that share its threshold. The next report flags them.
 - Drafts are numbered across the whole lab, so a therapist can tell how many others have been made, though nothing else about them.
