@@ -103,3 +103,25 @@ fn Bench.grip(edit self, high: Int) {
     rest: 0,
   })
 }
+
+// A grip that rests at 40 and wanders by 8, and has no steps yet.
+pub fn shaky_grip(high: Int = 300) -> Bench {
+  Bench {
+    sensors: [
+      Sensor {
+        name: "grip",
+        device: Range { low: 0, high: 1023 },
+        practice: Range { low: 20, high },
+        rest: 40,
+        tremor: 8,
+      },
+    ],
+  }
+}
+
+// On that grip, `item` fires from `level` up.
+pub fn item_grip(level: Int, high: Int = 300) -> Bench {
+  var board = shaky_grip(high)
+  board.button("item", "grip", level)
+  board
+}

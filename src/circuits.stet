@@ -14,10 +14,19 @@ pub data Range is Json { low: Reading, high: Reading }
 
 pub fn Range.span(self) -> Span { Span(@low, @high) }
 
-// `device` is what the hardware can report, and `practice` is the range of motion.
-pub data Sensor is Json { name: Name, device: Range, practice: Range, rest: Reading }
+pub type Tremor = Int where 0 <= it <= 100_000_000
+
+// `device` is what the hardware can report, and `practice` is the range of motion. A reading may
+// wander by `tremor` either way, as far as the device goes.
+pub data Sensor { name: Name, device: Range, practice: Range, rest: Reading, tremor: Tremor = 0 }
   where device.low <= practice.low <= rest <= practice.high <= device.high,
-    "rest must be inside practice, and practice inside device"
+    "rest must be inside practice, and practice inside device",
+    practice.low <= max(rest - tremor, device.low)
+      and min(rest + tremor, device.high) <= practice.high,
+    "the shake of rest must be inside practice"
+
+// Leaving out a tremor of 0 also keeps the fingerprints of setups from before there was one.
+pub Sensor is Json { omits_defaults = true }
 
 // A stage with one input has it as both `first` and `second`.
 pub data Gate { adjustment: Adjustment, first: Size, second: Size }

@@ -9,7 +9,9 @@ import server/scenarios { TestClient, anonymous, as_user, kill, start }
 import server/test_db
 import server/two_worlds
 import ./adjustments { Adjustment }
-import ./bench { Bench, combine, creep_run_and_horn, limit, scale, threshold, tilt_board }
+import ./bench {
+  Bench, combine, creep_run_and_horn, item_grip, limit, scale, threshold, tilt_board,
+}
 import ./designs { Assembly, Stage }
 import ./model
 import ./reports
@@ -358,6 +360,71 @@ test "a setup that has changed since its report isn't published" {
     expect publish_as(ann, third) == "409 changed_since_report"
     expect publish_as(ann, checked_by(ann)) == "409 fires_at_rest"
     expect ann.post("/setups/1/publish", "\{}").text_at("code") == "fires_at_rest"
+  })
+}
+
+test "a tremor is a whole number that keeps the shake of rest inside the practice range" {
+  with_server(() => {
+    (ann, _) = install(item_grip(49))
+    good = json.encode(item_grip(49).design())
+    for bad in ["-1", "1.5", `"8"`, "21", "null"] {
+      body = good.replace(`"tremor":8`, "\"tremor\":{bad}")
+      expect ann.post("/setups", body).status() == 400
+      expect ann.put("/setups/1", body).status() == 400
+    }
+
+    expect ann.put("/setups/1", good.replace(`"high":300`, `"high":47`)).status() == 400
+    expect ann.put("/setups/1", good.replace(`"tremor":8`, `"tremor":20`)).status() == 200
+    expect ann.get("/setups/1").int_at("design.sensors.0.tremor") == 20
+
+    // A shake stops at the device's ends.
+    whole = good.replace(`"low":20,"high":300`, `"low":0,"high":1023`)
+    for (tremor, status) in [(100_000_000, 200), (100_000_001, 400)] {
+      body = whole.replace(`"tremor":8`, "\"tremor\":{tremor}")
+      expect ann.put("/setups/1", body).status() == status
+    }
+  })
+}
+
+test "another tremor ends a `checked`, and a publication keeps its own" {
+  with_server(() => {
+    var board = item_grip(49)
+    (ann, _) = install(board)
+    checked = checked_by(ann)
+    expect publish_as(ann, checked) == "201"
+
+    board.sensors[0].tremor = 7
+    expect ann.put("/setups/1", json.encode(board.design())).status() == 200
+    expect publish_as(ann, checked) == "409 changed_since_report"
+    expect ann.get("/publications/1").int_at("assembly.design.sensors.0.tremor") == 8
+  })
+}
+
+// The replies are those of the last build that knew nothing of tremor.
+test "the kart of README.md reads as it did before tremor, with or without one of 0" {
+  with_server(() => {
+    (ann, eve) = (hire("ann", "therapist"), hire("eve", "engineer"))
+    _ = eve.post("/stages", stage_body("flip", `{"kind":"flip"}`))
+    _ = eve.post("/stages", threshold_body("lean", 15))
+    kart = `{"name":"kart","sensors":[{"name":"tilt","device":{"low":-90,"high":90},`
+      + `"practice":{"low":-10,"high":25},"rest":0}],`
+      + `"steps":[{"name":"lean_right","stage":2,"inputs":["tilt"]},`
+      + `{"name":"flipped","stage":1,"inputs":["tilt"]},`
+      + `{"name":"lean_left","stage":2,"inputs":["flipped"]}],`
+      + `"actions":[{"name":"right","signal":"lean_right"},{"name":"left","signal":"lean_left"}],`
+      + `"intended_pairs":[]}`
+    report = `{"actions":[{"name":"right","verdict":"reachable","example":{"tilt":15},`
+      + `"needs":{"tilt":{"low":15,"high":90}},"fires_at_rest":false},`
+      + `{"name":"left","verdict":"unreachable","nearest":{"tilt":-15},`
+      + `"needs":{"tilt":{"low":-90,"high":-15}},"fires_at_rest":false,`
+      + `"suggestion":{"step":"lean_left","from":15,"to":10}}],`
+      + `"unintended_pairs":[],"intended_pairs":[],"checked":"c9bbe7f6f4b92e08fc71f4dd46c2e7ce"}`
+    for body in [kart, kart.replace(`"rest":0`, `"rest":0,"tremor":0`)] {
+      id = ann.post("/setups", body).int_at("id")
+      expect ann.get("/setups/{id}").json_at("design") == kart
+      expect ann.get("/setups/{id}/report").body == report
+      expect ann.post("/setups/{id}/publish", "").json_at("assembly.design") == kart
+    }
   })
 }
 
