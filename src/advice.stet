@@ -4,6 +4,7 @@ import ./circuits { Circuit }
 import ./designs { Pair, Rig }
 import ./narrowing { Budget }
 import ./reach
+import ./resting
 import ./search { Outcome }
 import ./spans { Span }
 
@@ -29,7 +30,9 @@ pub fn suggest(rig: Rig, flaw: Flaw, edit budget: Budget) -> Change? {
 
     candidate = waiting.remove(at)
     changed = rig.circuit.with_level(candidate.change.signal, candidate.change.to)
-    if not mends(changed, flaw, edit budget) or not keeps_rest(rig, changed) { continue }
+    if not mends(changed, flaw, edit budget) or not keeps_rest(rig, changed, edit budget) {
+      continue
+    }
 
     // What's lost at this level may come back at one further on.
     if first_loss(rig, changed, edit budget) is some(lost) {
@@ -59,7 +62,7 @@ pub spec fn is_sound(suggestion: Change?, rig: Rig, flaw: Flaw) -> Bool {
 spec fn is_mended(circuit: Circuit, flaw: Flaw) -> Bool {
   match flaw {
     :unreachable(signal) => circuit.reaches([signal])
-    :at_rest(signal) => not circuit.fires(circuit.rest(), signal)
+    :at_rest(signal) => not circuit.fires_at_rest(signal)
     :together(pair) => not circuit.reaches(pair.signals())
     :parted(pair) => circuit.reaches(pair.signals())
   }
@@ -83,9 +86,7 @@ spec fn are_intended_pairs_kept(rig: Rig, changed: Circuit) -> Bool {
 
 spec fn is_rest_kept(rig: Rig, changed: Circuit) -> Bool {
   every action in rig.actions {
-    if changed.fires(changed.rest(), action.signal) {
-      rig.circuit.fires(rig.circuit.rest(), action.signal)
-    }
+    if changed.fires_at_rest(action.signal) { rig.circuit.fires_at_rest(action.signal) }
   }
 }
 
@@ -104,7 +105,7 @@ fn mends(changed: Circuit, flaw: Flaw, edit budget: Budget) -> Bool {
 
   match flaw {
     :unreachable(signal) => reach.decide(changed, [signal], edit budget) is :found(_)
-    :at_rest(signal) => not changed.fires_at_rest(signal)
+    :at_rest(signal) => resting.decide(changed, signal, edit budget) is :impossible
     :together(pair) => reach.decide(changed, pair.signals(), edit budget) is :impossible
     :parted(pair) => decide_intended(changed, pair, edit budget) is :found(_)
   }
@@ -117,11 +118,15 @@ fn decide_intended(circuit: Circuit, pair: Pair, edit budget: Budget) -> Outcome
   budget.lend(budget.visits / 4, part => reach.decide(circuit, pair.signals(), edit part))
 }
 
-fn keeps_rest(rig: Rig, changed: Circuit) -> Bool {
+fn keeps_rest(rig: Rig, changed: Circuit, edit budget: Budget) -> Bool {
+  proved require changed.sensors == rig.circuit.sensors
   claim if result { is_rest_kept(rig, changed) }
 
+  is_untouched = rig.circuit.signals_shared_with(changed)
   for action in rig.actions {
-    if changed.fires_at_rest(action.signal) and not rig.circuit.fires_at_rest(action.signal) {
+    if is_untouched[action.signal] { continue }
+    if resting.decide(changed, action.signal, edit budget) is not :impossible
+        and resting.decide(rig.circuit, action.signal, edit budget) is not :found(_) {
       return false
     }
   }
@@ -250,11 +255,15 @@ fn Candidate.is_far_enough(
   edit budget: Budget,
 ) -> Bool {
   changed = circuit.with_level(@change.signal, level)
-  :together(pair) = flaw else return mends(changed, flaw, edit budget)
+  unwanted = match flaw {
+    :at_rest(signal) => resting.decide(changed, signal, edit budget)
+    :together(pair) => reach.decide(changed, pair.signals(), edit budget)
+    :unreachable(_) | :parted(_) => return mends(changed, flaw, edit budget)
+  }
 
-  // A pair may be parted only in the middle of the range. Lowering a threshold does nothing to an
+  // These may be mended only in the middle of the range. Lowering a threshold does nothing to an
   // example that already has it on, and nor does raising it to one that has it off.
-  match reach.decide(changed, pair.signals(), edit budget) {
+  match unwanted {
     :found(example) => (changed.run(example)[@change.signal] > 0) == (@furthest < @change.from)
     :impossible => true
     :undecided => false

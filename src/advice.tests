@@ -233,6 +233,16 @@ test "it's also the least that keeps every intended pair" (seed: u32) {
   expect_best_suggestions(model.random_bands(seed))
 }
 
+test "it's also the least that allows for tremor" (seed: u32) {
+  board = match each(0..3) {
+    0 => model.random_bench(seed, device: 3, most_sensors: 2)
+    1 => model.random_logic(seed)
+    else => model.random_bands(seed)
+  }
+
+  expect_best_suggestions(model.shaken(board, seed))
+}
+
 test "a random setup whose suggestion was once missed" {
   expect_best_suggestions(model.random_logic(2313))
 }

@@ -12,12 +12,21 @@ pub data Bench {
   intended_pairs: List<(Name, Name)> = [],
 }
 
-pub fn Bench.sensor(edit self, name: Name, low: Int, high: Int, rest: Int = 0, device: Int = 100) {
+pub fn Bench.sensor(
+  edit self,
+  name: Name,
+  low: Int,
+  high: Int,
+  rest: Int = 0,
+  device: Int = 100,
+  tremor: Int = 0,
+) {
   @sensors.push(Sensor {
     name,
     device: Range { low: -device, high: device },
     practice: Range { low, high },
     rest,
+    tremor,
   })
 }
 
@@ -123,5 +132,35 @@ pub fn shaky_grip(high: Int = 300) -> Bench {
 pub fn item_grip(level: Int, high: Int = 300) -> Bench {
   var board = shaky_grip(high)
   board.button("item", "grip", level)
+  board
+}
+
+// Adds an action that fires from `low` up to just under `high`.
+pub fn Bench.band(edit self, name: Name, input: Name, low: Int, high: Int) {
+  @step("{name}_on", threshold(low), [input])
+  @step("{name}_off", threshold(high), [input])
+  @step(name, combine(:difference), ["{name}_on", "{name}_off"])
+  @action(name)
+}
+
+// Adds a sensor whose device and practice range both begin at 0.
+pub fn Bench.cell(edit self, name: Name, high: Int, rest: Int, device: Int, tremor: Int) {
+  @sensors.push(Sensor {
+    name,
+    device: Range { low: 0, high: device },
+    practice: Range { low: 0, high },
+    rest,
+    tremor,
+  })
+}
+
+// Four 24-bit cells that rest in the middle of their practice range. `forward` is (a + b) - (c +
+// d).
+pub fn shaky_board(tremor: Int, high: Int = 400_000) -> Bench {
+  var board = Bench {}
+  for name in ["a", "b", "c", "d"] { board.cell(name, high, high / 2, 16_777_215, tremor) }
+  board.step("front", combine(:sum), ["a", "b"])
+  board.step("back", combine(:sum), ["c", "d"])
+  board.step("forward", combine(:difference), ["front", "back"])
   board
 }

@@ -28,6 +28,20 @@ pub data Sensor { name: Name, device: Range, practice: Range, rest: Reading, tre
 // Leaving out a tremor of 0 also keeps the fingerprints of setups from before there was one.
 pub Sensor is Json { omits_defaults = true }
 
+// The reading in the shake of `center` that's nearest to `target`, which is on the device.
+pub fn Sensor.toward(self, center: Int, target: Int) -> Int {
+  target.clamp(center - @tremor, center + @tremor)
+}
+
+pub fn Sensor.shake(self, center: Int) -> Span {
+  Span(@toward(center, @device.low), @toward(center, @device.high))
+}
+
+// Whether `reading` is in the shake of `center`.
+pub spec fn Sensor.shakes_to(self, center: Int, reading: Int) -> Bool {
+  @device.low <= reading <= @device.high and center - @tremor <= reading <= center + @tremor
+}
+
 // A stage with one input has it as both `first` and `second`.
 pub data Gate { adjustment: Adjustment, first: Size, second: Size }
 
@@ -88,6 +102,15 @@ pub fn Circuit.with_level(self, signal: Size, level: Level) -> Circuit {
   var changed = copy self
   changed.gates[signal - @sensors.size].adjustment = :threshold(Threshold { level })
   changed
+}
+
+pub fn Circuit.has_tremor(self) -> Bool { @sensors.any(sensor => sensor.tremor > 0) }
+
+pub fn Circuit.without_tremor(self) -> Circuit {
+  claim result.gates == @gates and result.sensors.size == @sensors.size
+  claim every at, sensor in @sensors { result.sensors[at] == Sensor { ..sensor, tremor: 0 } }
+
+  Circuit { sensors: @sensors.map(sensor => Sensor { ..sensor, tremor: 0 }), gates: @gates }
 }
 
 // Marks each signal that's worked out in the same way in both circuits.
@@ -178,6 +201,16 @@ pub spec fn Circuit.reaches(self, goals: [Size]) -> Bool {
   any readings: [Int] { @is_in_practice(readings) and @fires_all(readings, goals) }
 }
 
+pub spec fn Circuit.is_in_shake(self, center: [Int], readings: [Int]) -> Bool {
+  center.size == @sensors.size
+    and readings.size == @sensors.size
+    and every at, sensor in @sensors { sensor.shakes_to(center[at], readings[at]) }
+}
+
+pub spec fn Circuit.fires_at_rest(self, signal: Size) -> Bool {
+  any readings: [Int] { @is_in_shake(@rest(), readings) and @fires(readings, signal) }
+}
+
 pub spec fn is_inside(readings: [Int], ranges: [Span]) -> Bool {
   readings.size == ranges.size and every at, range in ranges { range.has(readings[at]) }
 }
@@ -198,6 +231,16 @@ pub fn Circuit.rest(self) -> List<Int> {
   claim result.size == @sensors.size and every at, sensor in @sensors { result[at] == sensor.rest }
 
   @sensors.map(sensor => Int(sensor.rest))
+}
+
+pub fn Circuit.rest_spans(self) -> List<Span> { @rest().map(reading => Span(reading, reading)) }
+
+pub fn Circuit.shake(self, center: [Int]) -> List<Span> {
+  require center.size == @sensors.size
+  claim result.size == @sensors.size
+  claim every at, sensor in @sensors { result[at] == sensor.shake(center[at]) }
+
+  List.filled_by(center.size, at => @sensors[at].shake(center[at]))
 }
 
 pub fn Circuit.practice(self) -> List<Span> { @sensors.map(sensor => sensor.practice.span()) }
@@ -223,12 +266,6 @@ pub fn Circuit.run(self, readings: [Int]) -> List<Int> {
   }
 
   values
-}
-
-pub fn Circuit.fires_at_rest(self, signal: Size) -> Bool {
-  claim result == @fires(@rest(), signal)
-
-  @run(@rest())[signal] > 0
 }
 
 // Returns bounds on every signal, for readings inside `ranges`.

@@ -106,8 +106,25 @@ pub spec fn Design.has_action(self, name: Name) -> Bool {
 
 pub spec fn Design.rest(self) -> [Int] { @sensors.map(sensor => Int(sensor.rest)) }
 
+pub spec fn Design.has_tremor(self) -> Bool {
+  any sensor in @sensors { sensor.tremor > 0 }
+}
+
+// Whether the readings are on the devices, and each is within its sensor's tremor of `center`.
+pub spec fn Design.is_in_shake(self, center: [Int], readings: [Int]) -> Bool {
+  center.size == @sensors.size and @is_on_devices(readings) and every at, sensor in @sensors {
+    center[at] - sensor.tremor <= readings[at] <= center[at] + sensor.tremor
+  }
+}
+
+pub spec fn Assembly.fires_at_rest(self, name: Name) -> Bool {
+  any readings: [Int] {
+    @design.is_in_shake(@design.rest(), readings) and @fires(readings, name)
+  }
+}
+
 pub spec fn Assembly.is_quiet_at_rest(self) -> Bool {
-  every action in @design.actions { not @fires(@design.rest(), action.name) }
+  every action in @design.actions { not @fires_at_rest(action.name) }
 }
 
 // Whether the named step is a threshold at this level, which is its own or else its stage's.

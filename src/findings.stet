@@ -4,6 +4,7 @@ import ./circuits { is_inside }
 import ./designs { Pair, Rig, WiredAction }
 import ./narrowing { Budget }
 import ./reach
+import ./resting
 import ./search { Outcome }
 import ./spans { Span }
 
@@ -15,30 +16,41 @@ const visits_per_kind = 50_000_000
 pub data ActionFinding {
   action: WiredAction,
   outcome: Outcome,
-  fires_at_rest: Bool,
+  fires_at_rest: Bool,              // or might
+  rest_example: List<Int>? = none,  // only if there's a tremor
   needs: List<Span>?,
   nearest: List<Int>?,  // only if it's unreachable
-  suggestion: Change?,
+  suggestion: Change? = none,
 }
 
 pub spec fn ActionFinding.is_true(self, rig: Rig) -> Bool {
   reach.is_true(@outcome, rig.circuit, [@action.signal])
-    and @fires_at_rest == rig.circuit.fires(rig.circuit.rest(), @action.signal)
+    and @fires_at_rest == (resting.check(rig.circuit, @action.signal) is not :impossible)
+    and (if @rest_example is some(readings) {
+      @fires_at_rest
+        and rig.circuit.has_tremor()
+        and resting.is_example(readings, rig.circuit, @action.signal)
+    })
     and reach.are_needed(@needs, rig.circuit, @action.signal)
     and (if @nearest is some(readings) {
       @outcome is :impossible
         and is_inside(readings, rig.circuit.device())
         and rig.circuit.fires(readings, @action.signal)
     })
-    and (@suggestion is none or @fires_at_rest or @outcome is :impossible)
-    and advice.is_sound(
-      @suggestion,
-      rig,
-      if @fires_at_rest { :at_rest(@action.signal) } else { :unreachable(@action.signal) },
-    )
+    and if @flaw() is some(flaw) {
+      advice.is_sound(@suggestion, rig, flaw)
+    } else {
+      @suggestion is none
+    }
 }
 
-pub data PairFinding { pair: Pair, outcome: Outcome, suggestion: Change? }
+// What a suggestion has to mend first.
+pub fn ActionFinding.flaw(self) -> Flaw? {
+  if @fires_at_rest { return :at_rest(@action.signal) }
+  if @outcome is :impossible { :unreachable(@action.signal) } else { none }
+}
+
+pub data PairFinding { pair: Pair, outcome: Outcome, suggestion: Change? = none }
 
 pub spec fn PairFinding.is_true(self, rig: Rig) -> Bool {
   reach.is_true(@outcome, rig.circuit, [@pair.first.signal, @pair.second.signal])
@@ -58,13 +70,37 @@ pub data Findings {
   intended: List<IntendedFinding>,
 }
 
+pub spec fn Findings.are_true(self, rig: Rig) -> Bool {
+  @actions.map(finding => finding.action) == rig.actions
+    and @pairs.map(finding => finding.pair) == rig.unintended_pairs
+    and @intended.map(finding => finding.pair) == rig.intended_pairs
+    and (every finding in @actions { finding.is_true(rig) })
+    and (every finding in @pairs { finding.is_true(rig) })
+    and every finding in @intended { finding.is_true(rig) }
+}
+
 pub fn examine(rig: Rig, visits: Int = visits_per_kind) -> Findings {
-  claim result.actions.map(finding => finding.action) == rig.actions
-  claim result.pairs.map(finding => finding.pair) == rig.unintended_pairs
-  claim result.intended.map(finding => finding.pair) == rig.intended_pairs
-  claim every finding in result.actions { finding.is_true(rig) }
-  claim every finding in result.pairs { finding.is_true(rig) }
-  claim every finding in result.intended { finding.is_true(rig) }
+  claim result.are_true(rig)
+
+  if not rig.circuit.has_tremor() { return examine_still(rig, visits) }
+
+  // What a hard question finds depends on the work that earlier ones left it, and that mustn't
+  // depend on tremor. So this even makes the suggestions that are then replaced.
+  still = examine_still(Rig { ..rig, circuit: rig.circuit.without_tremor() }, visits)
+  var pool = Budget { visits: 6 * visits }
+  Findings {
+    actions: still.actions.map(
+      finding => finding.with_tremor(rig, visits / rig.actions.size, edit pool)
+    ),
+    pairs: still.pairs.map(
+      finding => finding.advised(rig, visits / rig.unintended_pairs.size, edit pool)
+    ),
+    intended: still.intended,
+  }
+}
+
+fn examine_still(rig: Rig, visits: Int) -> Findings {
+  claim if not rig.circuit.has_tremor() { result.are_true(rig) }
 
   var pool = Budget { visits: 6 * visits }
   Findings {
@@ -90,15 +126,7 @@ fn ask<R>(share: Int, edit pool: Budget, question: fn(edit Budget) -> R) -> R {
 fn examine_action(rig: Rig, action: WiredAction, share: Int, edit pool: Budget) -> ActionFinding {
   (circuit, signal) = (rig.circuit, action.signal)
   outcome = ask(share, edit pool, budget => reach.gentlest(circuit, [signal], edit budget))
-  fires_at_rest = circuit.fires_at_rest(signal)
-  flaw: Flaw? = if fires_at_rest {
-    :at_rest(signal)
-  } else if outcome is :impossible {
-    :unreachable(signal)
-  } else {
-    none
-  }
-
+  fires_at_rest = resting.check(circuit, signal) is not :impossible
   needs = ask(share, edit pool, budget => reach.needs(circuit, signal, edit budget))
   nearest = if outcome is :impossible {
     ask(share, edit pool, budget => reach.nearest(circuit, signal, edit budget))
@@ -106,25 +134,49 @@ fn examine_action(rig: Rig, action: WiredAction, share: Int, edit pool: Budget) 
     none
   }
 
-  suggestion = if flaw is some(found) {
-    ask(share, edit pool, budget => advice.suggest(rig, found, edit budget))
+  ActionFinding { action, outcome, fires_at_rest, needs, nearest }.advised(rig, share, edit pool)
+}
+
+fn ActionFinding.with_tremor(self, rig: Rig, share: Int, edit pool: Budget) -> ActionFinding {
+  (circuit, signal) = (rig.circuit, @action.signal)
+  at_rest = resting.check(circuit, signal)
+  rest_example: List<Int>? = if at_rest is :found(example) {
+    ask(share, edit pool, budget => resting.gentlest(circuit, signal, example, edit budget))
   } else {
     none
   }
 
-  ActionFinding { action, outcome, fires_at_rest, needs, nearest, suggestion }
+  ActionFinding { ..self, fires_at_rest: at_rest is not :impossible, rest_example }.advised(
+    rig,
+    share,
+    edit pool,
+  )
+}
+
+fn ActionFinding.advised(self, rig: Rig, share: Int, edit pool: Budget) -> ActionFinding {
+  suggestion = if @flaw() is some(flaw) {
+    ask(share, edit pool, budget => advice.suggest(rig, flaw, edit budget))
+  } else {
+    none
+  }
+
+  ActionFinding { ..self, suggestion }
 }
 
 fn examine_pair(rig: Rig, pair: Pair, share: Int, edit pool: Budget) -> PairFinding {
   outcome =
     ask(share, edit pool, budget => reach.gentlest(rig.circuit, pair.signals(), edit budget))
-  suggestion = if outcome is :found(_) {
-    ask(share, edit pool, budget => advice.suggest(rig, :together(pair), edit budget))
+  PairFinding { pair, outcome }.advised(rig, share, edit pool)
+}
+
+fn PairFinding.advised(self, rig: Rig, share: Int, edit pool: Budget) -> PairFinding {
+  suggestion = if @outcome is :found(_) {
+    ask(share, edit pool, budget => advice.suggest(rig, :together(@pair), edit budget))
   } else {
     none
   }
 
-  PairFinding { pair, outcome, suggestion }
+  PairFinding { ..self, suggestion }
 }
 
 fn examine_intended(rig: Rig, pair: Pair, share: Int, edit pool: Budget) -> IntendedFinding {

@@ -171,6 +171,13 @@ fn expect_findings_agree(board: Bench) {
     examples = movements.filter(movement => movement.fired.has(name))
     expect_agrees(finding.outcome, board, examples)
     expect finding.fires_at_rest == model.fired_at_rest(board).has(name)
+    if finding.fires_at_rest and board.sensors.any(sensor => sensor.tremor > 0) {
+      at_rest = model.shake_of_rest(board).filter(movement => movement.fired.has(name))
+      expect_agrees(:found(finding.rest_example else panic("it has none")), board, at_rest)
+    } else {
+      expect finding.rest_example is none
+    }
+
     if examples.is_empty() {
       expect_nearest(finding.nearest, board, on_device.filter(movement => movement.fired.has(name)))
     } else {
@@ -197,6 +204,24 @@ fn expect_findings_agree(board: Bench) {
 
 test "the findings agree with trying every reading" (seed: u32) {
   expect_findings_agree(model.random_bench(seed))
+}
+
+test "they agree where sensors shake" (seed: u32) {
+  expect_findings_agree(model.shaken(model.random_bench(seed), seed))
+  expect_findings_agree(model.shaken(model.random_logic(seed), seed))
+}
+
+// The budget is so small that it runs out part of the way through.
+test "tremor changes no verdict or example, even where the work runs out" (seed: u32) {
+  shaky = model.shaken(model.random_bands(seed), seed)
+  var still = copy shaky
+  for edit sensor in still.sensors { sensor.tremor = 0 }
+  visits = each(500, 5_000)
+  (one, other) = (examine(shaky.rig(), visits), examine(still.rig(), visits))
+  expect one.actions.map(each => (each.outcome, each.nearest, each.needs))
+    == other.actions.map(each => (each.outcome, each.nearest, each.needs))
+  expect one.pairs.map(each => each.outcome) == other.pairs.map(each => each.outcome)
+  expect one.intended == other.intended
 }
 
 // With one sensor, the readings closest to the practice range are often also the closest to rest.

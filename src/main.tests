@@ -386,6 +386,64 @@ test "a tremor is a whole number that keeps the shake of rest inside the practic
   })
 }
 
+test "a setup that fires an action in the shake of rest can't be published until it's mended" {
+  with_server(() => {
+    var board = item_grip(45)
+    (ann, _) = install(board)
+    expect ann.get("/setups/1/report").json_at("actions.0")
+      == `{"name":"item","verdict":"reachable","example":{"grip":45},`
+        + `"needs":{"grip":{"low":45,"high":1023}},"fires_at_rest":true,"rest_example":{"grip":45},`
+        + `"suggestion":{"step":"item","from":45,"to":49}}`
+    expect publish_as(ann, checked_by(ann)) == "409 fires_at_rest"
+
+    board.steps[0].level = 49
+    _ = ann.put("/setups/1", json.encode(board.design()))
+    report = ann.get("/setups/1/report")
+    expect report.json_at("actions.0")
+      == `{"name":"item","verdict":"reachable","example":{"grip":49},`
+        + `"needs":{"grip":{"low":49,"high":1023}},"fires_at_rest":false}`
+    expect publish_as(ann, checked_by(ann)) == "201"
+    expect ann.get("/publications/1/report").body == findings_in(report.body)
+  })
+}
+
+test "an action that's quiet at rest and at both ends of its shake may still fire inside it" {
+  with_server(() => {
+    var board = bench.shaky_grip()
+    board.band("blip", "grip", 43, 45)
+    (ann, _) = install(board)
+    for grip in [32, 40, 48] {
+      trace = ann.post("/setups/1/trace", "\{\"readings\":\{\"grip\":{grip}}}")
+      expect trace.json_at("fired") == "[]"
+    }
+
+    report = ann.get("/setups/1/report")
+    expect report.json_at("actions.0.fires_at_rest") == "true"
+    expect report.json_at("actions.0.rest_example") == `{"grip":43}`
+    expect publish_as(ann, checked_by(ann)) == "409 fires_at_rest"
+  })
+}
+
+// It needs a sum of even numbers to be odd.
+test "an action that the search can't show to be quiet is taken to fire at rest" {
+  set_time_limit(120s)
+  with_server(() => {
+    var board = Bench {}
+    for name in ["x", "y"] {
+      board.cell(name, 100_000_000, rest: 0, device: 100_000_000, tremor: 100_000_000)
+      board.step("twice_{name}", scale(200), [name])
+    }
+
+    board.step("even", combine(:sum), ["twice_x", "twice_y"])
+    board.band("odd", "even", 100_000_001, 100_000_002)
+    (ann, _) = install(board)
+    report = ann.get("/setups/1/report")
+    expect report.json_at("actions.0.fires_at_rest") == "true"
+    expect not report.contains("rest_example")
+    expect publish_as(ann, report.text_at("checked")) == "409 fires_at_rest"
+  })
+}
+
 test "another tremor ends a `checked`, and a publication keeps its own" {
   with_server(() => {
     var board = item_grip(49)
@@ -462,7 +520,7 @@ test "a mistake in the body can't skip that check" {
 }
 
 type Near = Int where -2 <= it <= 2
-type Edit = stage_level(Near) | own_level(Near?) | rest(Near)
+type Edit = stage_level(Near) | own_level(Near?) | rest(Near) | tremor(Bool)
 type Edits = List<Edit> where it.size <= 5
 
 // It tries to publish after each edit. The levels and the rest are close, so that some of the edits
@@ -470,13 +528,14 @@ type Edits = List<Edit> where it.size <= 5
 test "just the quiet setups are published, and each stays as it was" (edits: Edits) {
   set_time_limit(120s)
   with_server(() => {
-    var board = tilt_board(-2, 2), published = List<(Text, Text)>()
+    var board = tilt_board(-3, 3), published = List<(Text, Text)>()
     (ann, eve) = install(board)
     for change in edits {
       match change {
         :stage_level(level) => board.set_stage(eve, 2, level)
         :own_level(level) => board.steps[1].level = level.map(it => Int(it))
         :rest(reading) => board.sensors[0].rest = reading
+        :tremor(shakes) => board.sensors[0].tremor = if shakes { 1 } else { 0 }
       }
 
       expect ann.put("/setups/1", json.encode(board.design())).status() == 200
@@ -669,7 +728,7 @@ test "a stage's edit that makes a draft's signal too large is refused wherever t
 
 fn buttons_named(name: Str, stage: Int, adder: Int) -> Text {
   var board = Bench {}
-  for sensor in ["grip", "tilt"] { board.sensor(sensor, 0, 50) }
+  for sensor in ["grip", "tilt"] { board.sensor(sensor, 0, 50, rest: 3, tremor: 2) }
   for at in 0..3 {
     board.button("{name}{at}", "grip", 30)
     board.steps[at].stage = stage

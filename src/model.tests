@@ -3,6 +3,7 @@
 import random { Rng }
 import ./adjustments { Adjustment, Combination }
 import ./bench { Bench, combine, limit, scale, threshold }
+import ./circuits { Range }
 import ./designs { Action, Step }
 import ./names { Name }
 
@@ -118,6 +119,19 @@ pub fn random_hands(seed: u32) -> Bench {
   board
 }
 
+// Gives most sensors a tremor of up to `most`, and widens their practice ranges to fit.
+pub fn shaken(take board: Bench, seed: u32, most: Int = 2) -> Bench {
+  var rng = random.new(u64(seed) + 1)
+  for at, edit sensor in board.sensors {
+    tremor = if at == 0 { 1 + rng.below(most) } else { rng.below(most + 1) }
+    sensor.practice.low = min(sensor.practice.low, max(sensor.rest - tremor, sensor.device.low))
+    sensor.practice.high = max(sensor.practice.high, min(sensor.rest + tremor, sensor.device.high))
+    sensor.tremor = tremor
+  }
+
+  board
+}
+
 fn Bench.any_signal(self, edit rng: Rng) -> Name {
   names = @sensors.map(sensor => sensor.name) + @steps.map(step => step.name)
   names[rng.below(names.size)]
@@ -193,7 +207,7 @@ pub fn fired(board: Bench, readings: [Int]) -> List<Name> {
 }
 
 pub fn fired_at_rest(board: Bench) -> List<Name> {
-  fired(board, board.sensors.map(sensor => Int(sensor.rest)))
+  shake_of_rest(board).flat_map(movement => movement.fired)
 }
 
 fn all_pairs(board: Bench) -> List<(Name, Name)> {
@@ -223,9 +237,30 @@ pub data Movement { readings: List<Int>, fired: List<Name> }
 
 // Every movement in the practice range, or in the devices' whole range.
 pub fn movements(board: Bench, on_device: Bool = false) -> List<Movement> {
+  ranges = board.sensors.map(sensor => if on_device { sensor.device } else { sensor.practice })
+  all_readings(ranges).map(readings => Movement { readings, fired: fired(board, readings) })
+}
+
+pub fn shake_of_rest(board: Bench) -> List<Movement> {
+  shake(board, board.sensors.map(sensor => Int(sensor.rest)))
+    .map(readings => Movement { readings, fired: fired(board, readings) })
+}
+
+fn shake(board: Bench, center: [Int]) -> List<List<Int>> {
+  var ranges = List<Range>()
+  for at, sensor in board.sensors {
+    ranges.push(Range {
+      low: max(center[at] - sensor.tremor, sensor.device.low),
+      high: min(center[at] + sensor.tremor, sensor.device.high),
+    })
+  }
+
+  all_readings(ranges)
+}
+
+fn all_readings(ranges: [Range]) -> List<List<Int>> {
   var all: List<List<Int>> = [[]]
-  for sensor in board.sensors {
-    range = if on_device { sensor.device } else { sensor.practice }
+  for range in ranges {
     var longer = List<List<Int>>()
     for readings in all {
       for reading in range.low..=range.high { longer.push(readings + [reading]) }
@@ -234,5 +269,5 @@ pub fn movements(board: Bench, on_device: Bool = false) -> List<Movement> {
     all = longer
   }
 
-  all.map(readings => Movement { readings, fired: fired(board, readings) })
+  all
 }

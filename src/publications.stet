@@ -12,10 +12,12 @@ import server/verbs { Verbs }
 import ./access { Publications, Therapist }
 import ./designs { Assembly }
 import ./reports { Report }
+import ./resting
 import ./setups
 
 pub fn add_routes(edit router: http.Router<Text>) {
-  router.change("POST /setups/:id/publish", publish)
+  // Searching the shake of rest can take about a second, and a change can't use `compute`.
+  router.with(http.Options { cpu: 5s }, slow => slow.change("POST /setups/:id/publish", publish))
   router.read("GET /publications", list_publications)
   router.read("GET /publications/:id", find_publication)
   router.with(http.Options { slow: :finish }, slow => {
@@ -70,11 +72,15 @@ fn publish(
 
 fn check_quiet(assembly: Assembly) {
   claim if succeeds { assembly.is_quiet_at_rest() }
-  claim if assembly.wire() returns _ { succeeds == assembly.is_quiet_at_rest() }
+  claim if assembly.wire() returns _ and not assembly.design.has_tremor() {
+    succeeds == assembly.is_quiet_at_rest()
+  }
+
+  claim if reports.report_on(assembly) returns report { succeeds == report.is_quiet_at_rest() }
 
   rig = assembly.wire() catch e { fail setups.refusal(e) }
-  if rig.fired(rig.circuit.rest()).first() is some(action) {
-    fail error.with_field(error.conflict("fires at rest", code: "fires_at_rest"), action)
+  if resting.first_restless(rig) is some(action) {
+    fail error.with_field(error.conflict("fires at rest", code: "fires_at_rest"), action.name)
   }
 }
 

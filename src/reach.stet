@@ -15,8 +15,7 @@ pub fn decide(circuit: Circuit, goals: [Size], edit budget: Budget) -> Outcome {
 pub fn gentlest(circuit: Circuit, goals: [Size], edit budget: Budget) -> Outcome {
   claim is_true(result, circuit, goals)
 
-  rest = circuit.rest().map(reading => Span(reading, reading))
-  search.find_closest(circuit, rest, circuit.practice(), goals, edit budget)
+  search.find_closest(circuit, circuit.rest_spans(), circuit.practice(), goals, edit budget)
 }
 
 pub spec fn is_true(outcome: Outcome, circuit: Circuit, goals: [Size]) -> Bool {

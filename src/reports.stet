@@ -7,6 +7,7 @@ import ./advice { Change, Flaw }
 import ./designs { Assembly, Design, Rig }
 import ./findings { ActionFinding, IntendedFinding, PairFinding }
 import ./names { Name }
+import ./resting
 import ./search { Outcome }
 import ./spans { Span }
 
@@ -23,6 +24,7 @@ data ActionReport {
   nearest: Readings?,
   needs: Map<Text, Span>?,
   fires_at_rest: Bool,
+  rest_example: Readings?,
   suggestion: Suggestion?,
 }
 
@@ -59,6 +61,10 @@ pub spec fn Report.is_true_of(self, assembly: Assembly) -> Bool {
     }
 }
 
+pub spec fn Report.is_quiet_at_rest(self) -> Bool {
+  every report in @actions { not report.fires_at_rest }
+}
+
 spec fn Report.lists(self, one: Name, other: Name) -> Bool {
   any report in @unintended_pairs {
     report.actions == (one, other) or report.actions == (other, one)
@@ -73,7 +79,7 @@ spec fn Report.lists_intended(self, one: Name, other: Name) -> Bool {
 
 spec fn ActionReport.is_true_of(self, assembly: Assembly) -> Bool {
   is_true_verdict(@verdict, @example, assembly, [@name])
-    and @fires_at_rest == assembly.fires(assembly.design.rest(), @name)
+    and @is_true_at_rest(assembly)
     and are_needed(@needs, assembly, @name)
     and (if @nearest is some(by_name) {
       @verdict is :unreachable
@@ -84,6 +90,20 @@ spec fn ActionReport.is_true_of(self, assembly: Assembly) -> Bool {
     and (if @suggestion is some(suggestion) {
       (@fires_at_rest or @verdict is :unreachable) and suggestion.mends_action(assembly, @name)
     })
+}
+
+// With a tremor, `fires_at_rest` is also true if the search can't tell.
+spec fn ActionReport.is_true_at_rest(self, assembly: Assembly) -> Bool {
+  design = assembly.design
+  (if assembly.fires_at_rest(@name) { @fires_at_rest })
+    and (design.has_tremor() or @fires_at_rest == assembly.fires(design.rest(), @name))
+    and if @rest_example is some(by_name) {
+      @fires_at_rest
+        and design.has_tremor()
+        and in_order(design, by_name) is some(readings)
+        and design.is_in_shake(design.rest(), readings)
+        and assembly.fires(readings, @name)
+    }
 }
 
 spec fn PairReport.is_true_of(self, assembly: Assembly) -> Bool {
@@ -129,7 +149,7 @@ spec fn are_needed(needs: Map<Text, Span>?, assembly: Assembly, name: Name) -> B
 // Whether the action is reachable and quiet at rest once the suggestion is taken.
 spec fn Suggestion.mends_action(self, assembly: Assembly, name: Name) -> Bool {
   taken = assembly.with_level(@step, @to)
-  @is_harmless(assembly) and taken.reaches([name]) and not taken.fires(taken.design.rest(), name)
+  @is_harmless(assembly) and taken.reaches([name]) and not taken.fires_at_rest(name)
 }
 
 spec fn Suggestion.parts_pair(self, assembly: Assembly, first: Name, second: Name) -> Bool {
@@ -143,11 +163,11 @@ spec fn Suggestion.parts_pair(self, assembly: Assembly, first: Name, second: Nam
 
 // Whether it changes a threshold, costs no action or intended pair, and makes nothing fire at rest.
 spec fn Suggestion.is_harmless(self, assembly: Assembly) -> Bool {
-  (taken, rest) = (assembly.with_level(@step, @to), assembly.design.rest())
+  taken = assembly.with_level(@step, @to)
   assembly.has_level(@step, @from)
     and (every action in assembly.design.actions {
       (if assembly.reaches([action.name]) { taken.reaches([action.name]) })
-        and (if taken.fires(rest, action.name) { assembly.fires(rest, action.name) })
+        and (if taken.fires_at_rest(action.name) { assembly.fires_at_rest(action.name) })
     })
     and every pair in assembly.design.intended_pairs {
       if assembly.reaches([pair.0, pair.1]) { taken.reaches([pair.0, pair.1]) }
@@ -167,6 +187,10 @@ spec fn in_order(design: Design, by_name: Readings) -> [Int]? {
 pub fn report_on(assembly: Assembly) -> Report {
   claim succeeds == (assembly.wire() succeeds)
   claim if succeeds { result.is_true_of(assembly) }
+  claim if succeeds {
+    assembly.wire() returns wired
+      and result.is_quiet_at_rest() == (resting.first_restless(wired) is none)
+  }
 
   rig = assembly.wire()
   found = findings.examine(rig)
@@ -206,6 +230,7 @@ fn action_report(assembly: Assembly, rig: Rig, finding: ActionFinding) -> Action
   proved require is_wired(assembly, rig)
   proved require rig.actions.has(finding.action) and finding.is_true(rig)
   claim result.name == finding.action.name and result.is_true_of(assembly)
+  claim result.fires_at_rest == finding.fires_at_rest
 
   proof designs.action_agrees(rig, assembly, finding.action)
   (verdict, example) = verdict_of(assembly.design, finding.outcome)
@@ -218,6 +243,7 @@ fn action_report(assembly: Assembly, rig: Rig, finding: ActionFinding) -> Action
     nearest: finding.nearest.map(readings => named(assembly.design, readings)),
     needs: finding.needs.map(needs => named_needs(assembly.design, needs)),
     fires_at_rest: finding.fires_at_rest,
+    rest_example: finding.rest_example.map(readings => named(assembly.design, readings)),
     suggestion,
   }
 }

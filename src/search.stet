@@ -113,7 +113,7 @@ fn signal_to_split(circuit: Circuit, goals: [Size], bounds: [Span]) -> Size {
 }
 
 // Like `find` in `outer`, but returns readings that are as close to `inner` as the budget lets it
-// find. It draws in the furthest sensor first, and then each that needn't be as far out as that.
+// find.
 pub fn find_closest(
   circuit: Circuit,
   inner: [Span],
@@ -129,12 +129,32 @@ pub fn find_closest(
 
   outcome = find(circuit, outer, goals, edit budget)
   :found(first) = outcome else return outcome
-  var best = first, allowed = copy outer
+  :found(
+    draw_in(
+      first,
+      inner,
+      outer,
+      edit budget,
+      (ranges, part) => find(circuit, ranges, goals, edit part),
+    )
+  )
+}
+
+// Looks in `outer` for readings that are closer to `inner` than `first` is. It draws in the
+// furthest sensor first, and then each that needn't be as far out as that.
+pub fn draw_in(
+  first: [Int],
+  inner: [Span],
+  outer: [Span],
+  edit budget: Budget,
+  look_in: fn([Span], edit Budget) -> Outcome,
+) -> List<Int> {
+  var best = copy first, allowed = copy outer
   for group in groups_to_draw_in(outer.size) {
     var margins = Span(0, stretch(best, inner, group) - 1)
     while not margins.is_empty() {
       ranges = drawn_in(allowed, inner, group, margins.middle())
-      if budget.probe(part => find(circuit, ranges, goals, edit part)) is :found(closer) {
+      if budget.probe(part => look_in(ranges, edit part)) is :found(closer) {
         best = closer
         margins.high = stretch(best, inner, group) - 1
       } else {
@@ -145,7 +165,7 @@ pub fn find_closest(
     allowed = drawn_in(allowed, inner, group, stretch(best, inner, group))
   }
 
-  :found(best)
+  best
 }
 
 // All the sensors together, and then each by itself.

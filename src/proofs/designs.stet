@@ -140,6 +140,7 @@ pub proof fn action_agrees(rig: Rig, assembly: Assembly, action: WiredAction) {
   }
 
   claim rig.circuit.reaches([action.signal]) == assembly.reaches([action.name])
+  claim rig.circuit.fires_at_rest(action.signal) == assembly.fires_at_rest(action.name)
 }
 
 pub proof fn pair_agrees(rig: Rig, assembly: Assembly, pair: Pair) {

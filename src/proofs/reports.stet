@@ -33,9 +33,7 @@ proof fn advice_is_harmless(
   )
   prove every at, action in assembly.design.actions {
     (if assembly.reaches([action.name]) { taken.reaches([action.name]) })
-      and (if taken.fires(assembly.design.rest(), action.name) {
-        assembly.fires(assembly.design.rest(), action.name)
-      })
+      and (if taken.fires_at_rest(action.name) { assembly.fires_at_rest(action.name) })
   } by {
     designs.action_agrees(rig, assembly, rig.actions[at])
     designs.action_agrees(changed, taken, rig.actions[at])
@@ -72,21 +70,16 @@ proof fn action_advice_agrees(
 
   suggestion = named else return
   change = finding.suggestion else return
+  flaw = finding.flaw() else return
   signal = finding.action.signal
-  advice_is_harmless(
-    assembly,
-    rig,
-    if finding.fires_at_rest { :at_rest(signal) } else { :unreachable(signal) },
-    change,
-    suggestion,
-  )
+  advice_is_harmless(assembly, rig, flaw, change, suggestion)
   changed = Rig { ..rig, circuit: rig.circuit.with_level(change.signal, change.to) }
   designs.action_agrees(
     changed,
     assembly.with_level(suggestion.step, suggestion.to),
     finding.action,
   )
-  prove if finding.fires_at_rest {
+  prove if finding.fires_at_rest and not rig.circuit.has_tremor() {
     rig.circuit.fires_all(rig.circuit.rest(), [signal]) and rig.circuit.reaches([signal])
   }
 }
