@@ -30,7 +30,13 @@ pub Sensor is Json { omits_defaults = true }
 
 // The reading in the shake of `center` that's nearest to `target`, which is on the device.
 pub fn Sensor.toward(self, center: Int, target: Int) -> Int {
+  claim result == @nearest(center, target)
+
   target.clamp(center - @tremor, center + @tremor)
+}
+
+pub spec fn Sensor.nearest(self, center: Int, target: Int) -> Int {
+  max(center - @tremor, min(target, center + @tremor))
 }
 
 pub fn Sensor.shake(self, center: Int) -> Span {
@@ -147,6 +153,22 @@ pub fn Circuit.upstream(self, goals: [Size]) -> List<Bool> {
   marked
 }
 
+// Returns a copy with just the gates that feed the goal, and the goal's signal in it.
+pub fn Circuit.cone(self, goal: Size) -> (Circuit, Size) {
+  claim result.0.sensors == @sensors and result.1 < result.0.signal_count()
+  claim every readings: [Int] { result.0.value(readings, result.1) == @value(readings, goal) }
+
+  feeds_goal = @upstream([goal])
+  var cone = Circuit(@sensors), renumbered = List.filled_by(@sensors.size, at => Size(at))
+  for at, gate in @gates {
+    renumbered.push(cone.signal_count())
+    if not feeds_goal[@sensors.size + at] { continue }
+    cone.gates.push(Gate { ..gate, first: renumbered[gate.first], second: renumbered[gate.second] })
+  }
+
+  (cone, renumbered[goal])
+}
+
 // Whether no sensor feeds both signals.
 pub fn Circuit.are_independent(self, one: Size, other: Size) -> Bool {
   claim if result and @reaches([one]) and @reaches([other]) { @reaches([one, other]) }
@@ -209,6 +231,16 @@ pub spec fn Circuit.is_in_shake(self, center: [Int], readings: [Int]) -> Bool {
 
 pub spec fn Circuit.fires_at_rest(self, signal: Size) -> Bool {
   any readings: [Int] { @is_in_shake(@rest(), readings) and @fires(readings, signal) }
+}
+
+pub spec fn Circuit.is_held_at(self, center: [Int], signal: Size) -> Bool {
+  @is_in_practice(center) and every readings: [Int] {
+    if @is_in_shake(center, readings) { @fires(readings, signal) }
+  }
+}
+
+pub spec fn Circuit.holds(self, signal: Size) -> Bool {
+  any center: [Int] { @is_held_at(center, signal) }
 }
 
 pub spec fn is_inside(readings: [Int], ranges: [Span]) -> Bool {

@@ -123,6 +123,17 @@ pub spec fn Assembly.fires_at_rest(self, name: Name) -> Bool {
   }
 }
 
+// Whether `center` is inside the practice range, and all of its shake fires the action.
+pub spec fn Assembly.is_held_at(self, center: [Int], name: Name) -> Bool {
+  @design.is_in_practice(center) and every readings: [Int] {
+    if @design.is_in_shake(center, readings) { @fires(readings, name) }
+  }
+}
+
+pub spec fn Assembly.holds(self, name: Name) -> Bool {
+  any center: [Int] { @is_held_at(center, name) }
+}
+
 pub spec fn Assembly.is_quiet_at_rest(self) -> Bool {
   every action in @design.actions { not @fires_at_rest(action.name) }
 }

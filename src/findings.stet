@@ -2,6 +2,7 @@
 import ./advice { Change, Flaw }
 import ./circuits { is_inside }
 import ./designs { Pair, Rig, WiredAction }
+import ./holds
 import ./narrowing { Budget }
 import ./reach
 import ./resting
@@ -18,6 +19,7 @@ pub data ActionFinding {
   outcome: Outcome,
   fires_at_rest: Bool,              // or might
   rest_example: List<Int>? = none,  // only if there's a tremor
+  hold: Outcome? = none,            // just if there's a tremor
   needs: List<Span>?,
   nearest: List<Int>?,  // only if it's unreachable
   suggestion: Change? = none,
@@ -31,6 +33,8 @@ pub spec fn ActionFinding.is_true(self, rig: Rig) -> Bool {
         and rig.circuit.has_tremor()
         and resting.is_example(readings, rig.circuit, @action.signal)
     })
+    and (@hold is not none) == rig.circuit.has_tremor()
+    and (if @hold is some(hold) { holds.is_true(hold, rig.circuit, @action.signal) })
     and reach.are_needed(@needs, rig.circuit, @action.signal)
     and (if @nearest is some(readings) {
       @outcome is :impossible
@@ -146,7 +150,13 @@ fn ActionFinding.with_tremor(self, rig: Rig, share: Int, edit pool: Budget) -> A
     none
   }
 
-  ActionFinding { ..self, fires_at_rest: at_rest is not :impossible, rest_example }.advised(
+  hold: Outcome = if @outcome is :impossible {
+    :impossible
+  } else {
+    ask(share, edit pool, budget => holds.gentlest(circuit, signal, edit budget))
+  }
+
+  ActionFinding { ..self, fires_at_rest: at_rest is not :impossible, rest_example, hold }.advised(
     rig,
     share,
     edit pool,

@@ -164,7 +164,7 @@ fn stretches(readings: [Int], home: [Span]) -> List<Int> {
 
 fn expect_findings_agree(board: Bench) {
   (found, movements) = (examine(board.rig()), model.movements(board))
-  on_device = model.movements(board, on_device: true)
+  (on_device, centers) = (model.movements(board, on_device: true), model.holds(board))
   expect found.actions.map(each => each.action.name) == board.actions.map(action => action.name)
   for finding in found.actions {
     name = finding.action.name
@@ -176,6 +176,11 @@ fn expect_findings_agree(board: Bench) {
       expect_agrees(:found(finding.rest_example else panic("it has none")), board, at_rest)
     } else {
       expect finding.rest_example is none
+    }
+
+    expect (finding.hold is none) == board.sensors.all(sensor => sensor.tremor == 0)
+    if finding.hold is some(hold) {
+      expect_agrees(hold, board, centers.filter(center => center.fired.has(name)))
     }
 
     if examples.is_empty() {
@@ -209,6 +214,8 @@ test "the findings agree with trying every reading" (seed: u32) {
 test "they agree where sensors shake" (seed: u32) {
   expect_findings_agree(model.shaken(model.random_bench(seed), seed))
   expect_findings_agree(model.shaken(model.random_logic(seed), seed))
+  expect_findings_agree(model.shaken(model.random_bands(seed), seed))
+  expect_findings_agree(model.shaken(model.random_hands(seed), seed, most: 1))
 }
 
 // The budget is so small that it runs out part of the way through.

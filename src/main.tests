@@ -393,6 +393,7 @@ test "a setup that fires an action in the shake of rest can't be published until
     expect ann.get("/setups/1/report").json_at("actions.0")
       == `{"name":"item","verdict":"reachable","example":{"grip":45},`
         + `"needs":{"grip":{"low":45,"high":1023}},"fires_at_rest":true,"rest_example":{"grip":45},`
+        + `"hold":{"verdict":"reachable","example":{"grip":53}},`
         + `"suggestion":{"step":"item","from":45,"to":49}}`
     expect publish_as(ann, checked_by(ann)) == "409 fires_at_rest"
 
@@ -401,7 +402,8 @@ test "a setup that fires an action in the shake of rest can't be published until
     report = ann.get("/setups/1/report")
     expect report.json_at("actions.0")
       == `{"name":"item","verdict":"reachable","example":{"grip":49},`
-        + `"needs":{"grip":{"low":49,"high":1023}},"fires_at_rest":false}`
+        + `"needs":{"grip":{"low":49,"high":1023}},"fires_at_rest":false,`
+        + `"hold":{"verdict":"reachable","example":{"grip":57}}}`
     expect publish_as(ann, checked_by(ann)) == "201"
     expect ann.get("/publications/1/report").body == findings_in(report.body)
   })
@@ -420,6 +422,7 @@ test "an action that's quiet at rest and at both ends of its shake may still fir
     report = ann.get("/setups/1/report")
     expect report.json_at("actions.0.fires_at_rest") == "true"
     expect report.json_at("actions.0.rest_example") == `{"grip":43}`
+    expect report.json_at("actions.0.hold") == `{"verdict":"unreachable"}`
     expect publish_as(ann, checked_by(ann)) == "409 fires_at_rest"
   })
 }

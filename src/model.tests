@@ -246,6 +246,19 @@ pub fn shake_of_rest(board: Bench) -> List<Movement> {
     .map(readings => Movement { readings, fired: fired(board, readings) })
 }
 
+// Every center in the practice range, with the actions that all of its shake fires.
+pub fn holds(board: Bench) -> List<Movement> {
+  on_device = Map.of(movements(board, on_device: true), each => (each.readings, each.fired))
+  var centers = movements(board)
+  for edit center in centers {
+    for readings in shake(board, center.readings) {
+      center.fired.retain(name => on_device[readings].has(name))
+    }
+  }
+
+  centers
+}
+
 fn shake(board: Bench, center: [Int]) -> List<List<Int>> {
   var ranges = List<Range>()
   for at, sensor in board.sensors {

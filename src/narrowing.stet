@@ -105,7 +105,7 @@ fn narrow_gate(circuit: Circuit, at: Size, edit bounds: List<Span>) -> Bool {
 }
 
 // Returns false if the signal has no values left.
-fn tighten(edit bounds: List<Span>, signal: Size, span: Span) -> Bool {
+pub fn tighten(edit bounds: List<Span>, signal: Size, span: Span) -> Bool {
   bounds[signal] = bounds[signal].intersect(span)
   not bounds[signal].is_empty()
 }

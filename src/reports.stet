@@ -17,6 +17,8 @@ type Verdict = reachable | unreachable | undecided
 
 data Suggestion { step: Name, from: Level, to: Level }
 
+data HoldReport { verdict: Verdict, example: Readings? }
+
 data ActionReport {
   name: Name,
   verdict: Verdict,
@@ -25,6 +27,7 @@ data ActionReport {
   needs: Map<Text, Span>?,
   fires_at_rest: Bool,
   rest_example: Readings?,
+  hold: HoldReport?,
   suggestion: Suggestion?,
 }
 
@@ -80,6 +83,8 @@ spec fn Report.lists_intended(self, one: Name, other: Name) -> Bool {
 spec fn ActionReport.is_true_of(self, assembly: Assembly) -> Bool {
   is_true_verdict(@verdict, @example, assembly, [@name])
     and @is_true_at_rest(assembly)
+    and (@hold is not none) == assembly.design.has_tremor()
+    and (if @hold is some(hold) { hold.is_true_of(assembly, @name) })
     and are_needed(@needs, assembly, @name)
     and (if @nearest is some(by_name) {
       @verdict is :unreachable
@@ -104,6 +109,16 @@ spec fn ActionReport.is_true_at_rest(self, assembly: Assembly) -> Bool {
         and design.is_in_shake(design.rest(), readings)
         and assembly.fires(readings, @name)
     }
+}
+
+spec fn HoldReport.is_true_of(self, assembly: Assembly, name: Name) -> Bool {
+  match @verdict {
+    :reachable => @example is some(by_name)
+      and in_order(assembly.design, by_name) is some(center)
+      and assembly.is_held_at(center, name)
+    :unreachable => @example is none and not assembly.holds(name)
+    :undecided => @example is none
+  }
 }
 
 spec fn PairReport.is_true_of(self, assembly: Assembly) -> Bool {
@@ -244,8 +259,14 @@ fn action_report(assembly: Assembly, rig: Rig, finding: ActionFinding) -> Action
     needs: finding.needs.map(needs => named_needs(assembly.design, needs)),
     fires_at_rest: finding.fires_at_rest,
     rest_example: finding.rest_example.map(readings => named(assembly.design, readings)),
+    hold: finding.hold.map(outcome => hold_report(assembly.design, outcome)),
     suggestion,
   }
+}
+
+fn hold_report(design: Design, outcome: Outcome) -> HoldReport {
+  (verdict, example) = verdict_of(design, outcome)
+  HoldReport { verdict, example }
 }
 
 fn pair_report(assembly: Assembly, rig: Rig, finding: PairFinding) -> PairReport {

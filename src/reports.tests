@@ -57,3 +57,30 @@ test "nor does an action's" {
   board.intended_pairs = [("horn", "walk"), ("walk", "horn")]
   expect report_on(board.assembly()).actions[1].suggestion is none
 }
+
+// ## With tremor
+
+fn first_action(board: Bench, field: Str) -> Text {
+  json.parse(reported(board, "actions")).root().item(0).at(field).json()
+}
+
+test "sensors shake independently, and no further than their devices" {
+  var board = Bench {}
+  board.cell("left", 30, rest: 0, device: 100, tremor: 2)
+  board.cell("right", 30, rest: 0, device: 100, tremor: 10)
+  board.step("both", combine(:sum), ["left", "right"])
+  board.button("lift", "both", 12)
+  expect first_action(board, "example") == `{"left":6,"right":6}`
+  expect first_action(board, "rest_example") == `{"left":2,"right":10}`
+  expect first_action(board, "hold") == `{"verdict":"reachable","example":{"left":12,"right":12}}`
+  expect first_action(board, "suggestion") == `{"step":"lift","from":12,"to":13}`
+}
+
+test "a lean on 24-bit cells allows for the tremor of all four" {
+  var board = bench.shaky_board(tremor: 1_500)
+  board.button("lean", "forward", 5_000)
+  expect first_action(board, "rest_example") == `{"a":201250,"b":201250,"c":198750,"d":198750}`
+  expect first_action(board, "hold")
+    == `{"verdict":"reachable","example":{"a":202750,"b":202750,"c":197250,"d":197250}}`
+  expect first_action(board, "suggestion") == `{"step":"lean","from":5000,"to":6001}`
+}

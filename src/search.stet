@@ -44,6 +44,7 @@ fn explore(
   if budget.is_spent() { return :undecided }
 
   signal = signal_to_split(circuit, goals, bounds)
+    else panic("narrowing is exact once each sensor that matters has one reading")
   for half in halves(circuit, signal, bounds[signal]) {
     var part = copy bounds
     part[signal] = half
@@ -55,7 +56,7 @@ fn explore(
   :impossible
 }
 
-fn nearest_to_rest(circuit: Circuit, bounds: [Span]) -> List<Int> {
+pub fn nearest_to_rest(circuit: Circuit, bounds: [Span]) -> List<Int> {
   List.filled_by(
     circuit.sensors.size,
     at => Int(circuit.sensors[at].rest).clamp(bounds[at].low, bounds[at].high),
@@ -75,7 +76,7 @@ fn is_example(circuit: Circuit, ranges: [Span], goals: [Size], readings: [Int]) 
 }
 
 // A sensor's half that is nearer to rest comes first, so that examples tend to be small movements.
-fn halves(circuit: Circuit, signal: Size, span: Span) -> [Span; 2] {
+pub fn halves(circuit: Circuit, signal: Size, span: Span) -> [Span; 2] {
   (lower, upper) = (Span(span.low, span.middle()), Span(span.middle() + 1, span.high))
   if circuit.sensors.get(signal) is some(sensor) and sensor.rest >= upper.low {
     return [upper, lower]
@@ -87,7 +88,7 @@ fn halves(circuit: Circuit, signal: Size, span: Span) -> [Span; 2] {
 // Chooses a threshold that could still go either way, or else the widest sensor. It looks only at
 // signals that can still affect a goal, since splitting any other would double the work for
 // nothing.
-fn signal_to_split(circuit: Circuit, goals: [Size], bounds: [Span]) -> Size {
+pub fn signal_to_split(circuit: Circuit, goals: [Size], bounds: [Span]) -> Size? {
   sensor_count = circuit.sensors.size
   possible = circuit.bounds(bounds[..sensor_count])
   var matters = List.filled(bounds.size, false)
@@ -109,7 +110,7 @@ fn signal_to_split(circuit: Circuit, goals: [Size], bounds: [Span]) -> Size {
     }
   }
 
-  widest else panic("narrowing is exact once each sensor that matters has one reading")
+  widest
 }
 
 // Like `find` in `outer`, but returns readings that are as close to `inner` as the budget lets it

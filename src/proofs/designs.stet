@@ -141,6 +141,11 @@ pub proof fn action_agrees(rig: Rig, assembly: Assembly, action: WiredAction) {
 
   claim rig.circuit.reaches([action.signal]) == assembly.reaches([action.name])
   claim rig.circuit.fires_at_rest(action.signal) == assembly.fires_at_rest(action.name)
+  claim every center: [Int] {
+    rig.circuit.is_held_at(center, action.signal) == assembly.is_held_at(center, action.name)
+  }
+
+  claim rig.circuit.holds(action.signal) == assembly.holds(action.name)
 }
 
 pub proof fn pair_agrees(rig: Rig, assembly: Assembly, pair: Pair) {

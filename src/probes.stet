@@ -1,0 +1,125 @@
+// Narrows down where an action could be held, by following a few readings of each shake.
+//
+// A probe has a target, and stands for the readings in a center's shake that are nearest to it. If
+// the target is at the devices' ends, that's a corner of every shake. An action can only be held
+// where each probe fires it, whatever their targets are.
+import ./circuits { Circuit, Sensor, is_inside }
+import ./narrowing { Budget, is_within, tighten }
+import ./spans { Span }
+
+// `bounds` has a span for each signal, at the probe's readings.
+pub data Probe { target: List<Int>, bounds: List<Span> }
+
+pub data Region { centers: List<Span>, probes: List<Probe> = [] }
+
+pub spec fn Probe.readings(self, circuit: Circuit, center: [Int]) -> [Int] {
+  range_list(0, circuit.sensors.size)
+    .map(at => circuit.sensors[at].nearest(center.get(at) else 0, @target.get(at) else 0))
+}
+
+pub spec fn Probe.fits(self, circuit: Circuit, center: [Int]) -> Bool {
+  circuit.fits(@readings(circuit, center), @bounds)
+}
+
+pub spec fn Region.has(self, circuit: Circuit, center: [Int]) -> Bool {
+  is_inside(center, @centers) and every probe in @probes { probe.fits(circuit, center) }
+}
+
+// Adds a probe that has to fire the goal. Returns false if it can't.
+pub fn Region.add_probe(
+  edit self,
+  circuit: Circuit,
+  goal: Size,
+  take target: List<Int>,
+  edit budget: Budget,
+) -> Bool {
+  require target.size == circuit.sensors.size and every at, sensor in circuit.sensors {
+    sensor.tremor == 0 or sensor.device.low <= target[at] <= sensor.device.high
+  }
+
+  claim @centers == old @centers
+  claim every center: [Int] {
+    if (old self).has(circuit, center) and circuit.is_held_at(center, goal) {
+      result and @has(circuit, center)
+    }
+  }
+
+  ranges = List.filled_by(target.size, at => swept(circuit.sensors[at], @centers[at], target[at]))
+  bounds = narrowing.work_backward(circuit, ranges, [goal], edit budget) else return false
+  @probes.push(Probe { target, bounds })
+  true
+}
+
+// Probes that conflict can keep each other's bounds creeping, and splitting the region is quicker.
+const max_rounds = 3
+
+// Returns false if no center is left. Otherwise, each that's left has every probe's readings inside
+// that probe's bounds.
+pub fn Region.narrow(edit self, circuit: Circuit, edit budget: Budget) -> Bool {
+  claim @centers.size == old @centers.size and is_within(@centers, old @centers)
+  claim every center: [Int] {
+    if (old self).has(circuit, center) { result and @has(circuit, center) }
+  }
+
+  for _ in 0..max_rounds {
+    before = copy @centers
+    for edit probe in @probes {
+      if not probe.narrow(circuit, edit @centers, edit budget) { return false }
+    }
+
+    if @centers == before { break }
+  }
+
+  true
+}
+
+fn Probe.narrow(
+  edit self,
+  circuit: Circuit,
+  edit centers: List<Span>,
+  edit budget: Budget,
+) -> Bool {
+  require centers.size == circuit.sensors.size and @target.size == centers.size
+  claim centers.size == old centers.size and is_within(centers, old centers)
+  claim every center: [Int] {
+    if is_inside(center, old centers) and (old self).fits(circuit, center) {
+      result and is_inside(center, centers) and @fits(circuit, center)
+    }
+  }
+
+  for at, sensor in circuit.sensors {
+    if not tighten(edit @bounds, at, swept(sensor, centers[at], @target[at])) { return false }
+  }
+
+  if not narrowing.narrow(circuit, edit @bounds, edit budget) { return false }
+  for at, sensor in circuit.sensors {
+    if not tighten(edit centers, at, centers_for(sensor, @bounds[at], @target[at])) { return false }
+  }
+
+  true
+}
+
+// The readings that a probe takes as its center moves through a span.
+fn swept(sensor: Sensor, centers: Span, target: Int) -> Span {
+  claim every center: Int {
+    if centers.has(center) { result.has(sensor.nearest(center, target)) }
+  }
+
+  Span(sensor.toward(centers.low, target), sensor.toward(centers.high, target))
+}
+
+// The centers at which a probe takes one of these readings.
+fn centers_for(sensor: Sensor, readings: Span, target: Int) -> Span {
+  claim every center: Int {
+    result.has(center) == readings.has(sensor.nearest(center, target))
+  }
+
+  Span(
+    if readings.low > target { readings.low + sensor.tremor } else { readings.low - sensor.tremor },
+    if readings.high < target {
+      readings.high - sensor.tremor
+    } else {
+      readings.high + sensor.tremor
+    },
+  )
+}
