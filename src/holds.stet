@@ -152,7 +152,13 @@ fn halves(
 
   at = search.signal_to_split(circuit, [goal], missing.bounds)
     else panic("a probe that misses has a sensor left to narrow")
-  parts = search.halves(circuit, at, region.centers[at])
+  span = region.centers[at]
+  parts = if region.bend(circuit, at) is some(bend) {
+    search.parts(circuit, at, span, bend)
+  } else {
+    search.halves(circuit, at, span)
+  }
+
   one.centers[at] = parts[0]
   other.centers[at] = parts[1]
   [one, other]
@@ -198,9 +204,21 @@ fn pulls_on(circuit: Circuit, goal: Size, readings: [Int]) -> List<F64> {
         shortfall = F64(threshold.level - values[gate.first]) - 0.5
         if (pull > 0.0) == (shortfall > 0.0) { pulls[gate.first] += pull / shortfall.abs() }
       }
-      :combine(combine) => {
-        pulls[gate.first] += pull
-        pulls[gate.second] += if combine.using == :difference { -pull } else { pull }
+      :combine(combine) => match combine.using {
+        :sum | :difference => {
+          pulls[gate.first] += pull
+          pulls[gate.second] += if combine.using == :sum { pull } else { -pull }
+        }
+        :min | :max => {
+          // Where one input is enough to stop the goal, blaming two would aim at neither's corner.
+          needs_both = (combine.using == :min) == (pull > 0.0)
+          var share = 1.0
+          for input in [gate.first, gate.second] {
+            lag = (values[input] - values[circuit.sensors.size + at]).abs()
+            pulls[input] += pull * share / F64(1 + lag)
+            if needs_both and lag == 0 { share = 0.001 }
+          }
+        }
       }
     }
   }

@@ -4,6 +4,7 @@
 // the target is at the devices' ends, that's a corner of every shake. An action can only be held
 // where each probe fires it, whatever their targets are.
 import ./circuits { Circuit, Sensor, is_inside }
+import ./gaps
 import ./narrowing { Budget, is_within, tighten }
 import ./spans { Span }
 
@@ -50,6 +51,19 @@ pub fn Region.add_probe(
   true
 }
 
+// Returns a center for this sensor at which some probe reaches its target, and stops following it.
+// Gaps are loose in a region that has one inside it.
+pub fn Region.bend(self, circuit: Circuit, at: Size) -> Int? {
+  (span, tremor) = (@centers[at], circuit.sensors[at].tremor)
+  for probe in @probes {
+    for bend in [probe.target[at] - tremor, probe.target[at] + tremor] {
+      if tremor > 0 and span.low < bend < span.high { return bend }
+    }
+  }
+
+  none
+}
+
 // Probes that conflict can keep each other's bounds creeping, and splitting the region is quicker.
 const max_rounds = 3
 
@@ -63,6 +77,12 @@ pub fn Region.narrow(edit self, circuit: Circuit, edit budget: Budget) -> Bool {
 
   for _ in 0..max_rounds {
     before = copy @centers
+    for later in 0..@probes.size {
+      for earlier in 0..later {
+        if not @tie(circuit, earlier, later, edit budget) { return false }
+      }
+    }
+
     for edit probe in @probes {
       if not probe.narrow(circuit, edit @centers, edit budget) { return false }
     }
@@ -71,6 +91,35 @@ pub fn Region.narrow(edit self, circuit: Circuit, edit budget: Budget) -> Bool {
   }
 
   true
+}
+
+fn Region.tie(
+  edit self,
+  circuit: Circuit,
+  earlier: Size,
+  later: Size,
+  edit budget: Budget,
+) -> Bool {
+  require earlier < later < @probes.size
+  claim @centers == old @centers and @probes.size == old @probes.size
+  claim every center: [Int] {
+    if (old self).has(circuit, center) { result and @has(circuit, center) }
+  }
+
+  at_sensors = List.filled_by(
+    circuit.sensors.size,
+    at => gap(
+      circuit.sensors[at],
+      @centers[at],
+      @probes[earlier].target[at],
+      @probes[later].target[at],
+    ),
+  )
+  @probes.edit_two(
+    earlier,
+    later,
+    (one, other) => gaps.tie(circuit, at_sensors, edit one.bounds, edit other.bounds, edit budget),
+  )
 }
 
 fn Probe.narrow(
@@ -122,4 +171,27 @@ fn centers_for(sensor: Sensor, readings: Span, target: Int) -> Span {
       readings.high + sensor.tremor
     },
   )
+}
+
+// Bounds the change from a probe with one target to a probe with another.
+fn gap(sensor: Sensor, centers: Span, from: Int, to: Int) -> Span {
+  claim every center: Int {
+    if centers.has(center) {
+      result.has(sensor.nearest(center, to) - sensor.nearest(center, from))
+    }
+  }
+
+  (lower, upper) = (min(from, to), max(from, to))
+
+  // The gap grows until the shake has left the lower target behind, and never grows after that.
+  widest = min(max(lower + sensor.tremor, centers.low), centers.high)
+  rise = Span(
+    min(rise_at(sensor, centers.low, lower, upper), rise_at(sensor, centers.high, lower, upper)),
+    rise_at(sensor, widest, lower, upper),
+  )
+  if from <= to { rise } else { rise.flipped() }
+}
+
+fn rise_at(sensor: Sensor, center: Int, lower: Int, upper: Int) -> Int {
+  sensor.toward(center, upper) - sensor.toward(center, lower)
 }

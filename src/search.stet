@@ -77,7 +77,12 @@ fn is_example(circuit: Circuit, ranges: [Span], goals: [Size], readings: [Int]) 
 
 // A sensor's half that is nearer to rest comes first, so that examples tend to be small movements.
 pub fn halves(circuit: Circuit, signal: Size, span: Span) -> [Span; 2] {
-  (lower, upper) = (Span(span.low, span.middle()), Span(span.middle() + 1, span.high))
+  parts(circuit, signal, span, span.middle())
+}
+
+// The lower part ends at `cut`.
+pub fn parts(circuit: Circuit, signal: Size, span: Span, cut: Int) -> [Span; 2] {
+  (lower, upper) = (Span(span.low, cut), Span(cut + 1, span.high))
   if circuit.sensors.get(signal) is some(sensor) and sensor.rest >= upper.low {
     return [upper, lower]
   }

@@ -21,6 +21,8 @@ pub fn Span.at_most(self, high: Int) -> Span { Span(@low, min(@high, high)) }
 
 pub fn Span.intersect(self, other: Span) -> Span { @at_least(other.low).at_most(other.high) }
 
+pub fn Span.hull(self, other: Span) -> Span { Span(min(@low, other.low), max(@high, other.high)) }
+
 pub fn Span.widened(self, margin: Int) -> Span { Span(@low - margin, @high + margin) }
 
 pub fn Span.times(self, factor: Int) -> Span {
@@ -31,11 +33,11 @@ pub fn Span.times(self, factor: Int) -> Span {
   if factor < 0 { Span(factor * @high, factor * @low) } else { Span(factor * @low, factor * @high) }
 }
 
-fn Span.flipped(self) -> Span { Span(-@high, -@low) }
+pub fn Span.flipped(self) -> Span { Span(-@high, -@low) }
 
-fn Span.plus(self, other: Span) -> Span { Span(@low + other.low, @high + other.high) }
+pub fn Span.plus(self, other: Span) -> Span { Span(@low + other.low, @high + other.high) }
 
-fn Span.minus(self, other: Span) -> Span { @plus(other.flipped()) }
+pub fn Span.minus(self, other: Span) -> Span { @plus(other.flipped()) }
 
 // Returns a span that has every output that these inputs can give.
 pub fn forward(adjustment: Adjustment, first: Span, second: Span) -> Span {

@@ -1,0 +1,102 @@
+import random { Rng }
+import ./bench { Bench, combine, scale, shaky_board, threshold }
+
+// This is less than a report is sure to give an action.
+fn hold_of(board: Bench) -> Outcome {
+  rig = board.rig()
+  var budget = Budget { visits: 10_000_000 }
+  gentlest(rig.circuit, rig.actions[rig.actions.size - 1].signal, edit budget)
+}
+
+// How far its furthest sensor is from rest, or none if it's shown that it can't be held.
+fn stretch_of(board: Bench) -> Int? {
+  match hold_of(board) {
+    :found(center) =>
+      List.filled_by(center.size, at => (center[at] - board.sensors[at].rest).abs()).max()
+    :impossible => none
+    :undecided => panic("it's undecided")
+  }
+}
+
+// As likely to be small as large.
+fn any_size(edit rng: Rng, bits: Int) -> Int { 1 + rng.below(1 << (1 + rng.below(bits))) }
+
+test "a band on a grip is held just if it's wider than the shake" (seed: u32) {
+  var rng = random.new(seed), board = Bench {}
+  (tremor, level) = (any_size(edit rng, 24), 1 + rng.below(50_000_000))
+  (extra, stretch) = each((0, none), (1, some(level + tremor)))
+  board.cell("grip", 90_000_000, rest: 0, device: 100_000_000, tremor)
+  board.band("walk", "grip", level, level + 2 * tremor + extra)
+  expect stretch_of(board) == stretch
+}
+
+// No shake reaches the end of a device, so `forward` always wanders by four tremors each way. Each
+// cell can move at least 6 million from rest.
+fn roomy_board(tremor: Int) -> Bench {
+  var board = shaky_board(tremor, high: 16_777_215)
+  for edit cell in board.sensors {
+    cell.practice.low += tremor
+    cell.practice.high -= tremor
+  }
+
+  board
+}
+
+test "so is a band on a lean, however it's wired" (seed: u32) {
+  var rng = random.new(seed)
+  (tremor, level) = (any_size(edit rng, 21), any_size(edit rng, 23))
+  (extra, stretch) = each((0, none), (1, some(level.ceil_div(4) + tremor)))
+  end = level + 8 * tremor + extra
+  var board = roomy_board(tremor)
+  board.band("band", "forward", level, end)
+  expect stretch_of(board) == stretch
+
+  board.step("backward", combine(:difference), ["back", "front"])
+  board.step("under", threshold(1 - end), ["backward"])
+  board.step("between", combine(:min), ["band_on", "under"])
+  board.action("between")
+  expect stretch_of(board) == stretch
+}
+
+test "a band on a lean is decided where the board's sides are averaged" (seed: u32) {
+  var rng = random.new(seed)
+  (tremor, level, extra) = (any_size(edit rng, 21), any_size(edit rng, 22), each(0, 1))
+  var board = roomy_board(tremor)
+  for side in ["front", "back"] { board.step("mean_{side}", scale(50), [side]) }
+  board.step("lean", combine(:difference), ["mean_front", "mean_back"])
+  board.band("band", "lean", level, level + 4 * tremor + extra)
+  expect (stretch_of(board) is none) == (extra == 0)
+}
+
+test "a band that's too narrow elsewhere can be held where the devices cut the shake short" {
+  (end, hold) = each((3_001, Outcome.found([0, 0, 0, 0])), (3_000, :impossible))
+  var board = shaky_board(tremor: 1_500)
+  board.band("level", "forward", -3_000, end)
+  expect hold_of(board) == hold
+}
+
+test "a band on a lean is decided near the devices' ends too" (seed: u32) {
+  var rng = random.new(seed)
+  (tremor, level) = (any_size(edit rng, 22), any_size(edit rng, 24))
+  var board = shaky_board(tremor, high: each(max(400_000, 2 * tremor), 16_777_215))
+  board.band("band", "forward", level, level + 4 * tremor + rng.below(4 * tremor + 2))
+  expect hold_of(board) is not :undecided
+}
+
+fn Bench.add_rightward(edit self) {
+  @step("right", combine(:sum), ["b", "d"])
+  @step("left", combine(:sum), ["a", "c"])
+  @step("rightward", combine(:difference), ["right", "left"])
+}
+
+// Two neighboring leans add up to twice the difference between two corners.
+test "a diagonal lean is held as near to rest as it can be" (seed: u32) {
+  var rng = random.new(seed)
+  (tremor, level) = (any_size(edit rng, 20), any_size(edit rng, 22))
+  var board = roomy_board(tremor)
+  board.add_rightward()
+  for lean in ["forward", "rightward"] { board.button("{lean}_on", lean, level) }
+  board.step("diagonal", combine(:min), ["forward_on", "rightward_on"])
+  board.action("diagonal")
+  expect stretch_of(board) == some(level.ceil_div(2) + 2 * tremor)
+}
