@@ -100,3 +100,44 @@ test "a diagonal lean is held as near to rest as it can be" (seed: u32) {
   board.action("diagonal")
   expect stretch_of(board) == some(level.ceil_div(2) + 2 * tremor)
 }
+
+// With a level of 1, only an exact balance misses.
+test "a lean either way is held clear of the dead zone, however thin that is" (seed: u32) {
+  var rng = random.new(seed)
+  (tremor, level) = (any_size(edit rng, 21), each(1, any_size(edit rng, 22)))
+  var board = roomy_board(tremor)
+  board.step("backward", combine(:difference), ["back", "front"])
+  for lean in ["forward", "backward"] { board.step("{lean}_on", threshold(level), [lean]) }
+  board.step("either", combine(:max), ["forward_on", "backward_on"])
+  board.action("either")
+  expect stretch_of(board) == some(level.ceil_div(4) + tremor)
+
+  board.step("size", combine(:max), ["forward", "backward"])
+  board.button("far_enough", "size", level)
+  expect stretch_of(board) == some(level.ceil_div(4) + tremor)
+}
+
+// Each band is too narrow by itself, and both ends of a shake can be in one band or the other.
+test "two bands on a lean can be held only if there's no gap between them" (seed: u32) {
+  var rng = random.new(seed)
+  (tremor, level, gap) =
+    (any_size(edit rng, 20), any_size(edit rng, 22), each(0, 1, 1 + rng.below(1000)))
+  middle = level + 6 * tremor
+  var board = roomy_board(tremor)
+  board.band("low", "forward", level, middle)
+  board.band("high", "forward", middle + gap, middle + gap + 6 * tremor)
+  board.step("either", combine(:max), ["low", "high"])
+  board.action("either")
+  expect stretch_of(board) == if gap == 0 { some(level.ceil_div(4) + tremor) } else { none }
+}
+
+test "a lean along either of two axes is decided" (seed: u32) {
+  var rng = random.new(seed)
+  (tremor, level) = (any_size(edit rng, 21), any_size(edit rng, 22))
+  var board = roomy_board(tremor)
+  board.add_rightward()
+  for lean in ["forward", "rightward"] { board.step("{lean}_on", threshold(level), [lean]) }
+  board.step("either", combine(:max), ["forward_on", "rightward_on"])
+  board.action("either")
+  expect stretch_of(board) is some(stretch) and stretch <= level.ceil_div(4) + tremor
+}

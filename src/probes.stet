@@ -19,7 +19,8 @@ pub spec fn Probe.readings(self, circuit: Circuit, center: [Int]) -> [Int] {
 }
 
 pub spec fn Probe.fits(self, circuit: Circuit, center: [Int]) -> Bool {
-  circuit.fits(@readings(circuit, center), @bounds)
+  readings = @readings(circuit, center)
+  circuit.is_in_shake(center, readings) and circuit.fits(readings, @bounds)
 }
 
 pub spec fn Region.has(self, circuit: Circuit, center: [Int]) -> Bool {

@@ -44,8 +44,7 @@ fn explore(
   if budget.is_spent() { return :undecided }
 
   signal = signal_to_split(circuit, goals, bounds)
-    else panic("narrowing is exact once each sensor that matters has one reading")
-  for half in halves(circuit, signal, bounds[signal]) {
+  for half in parts(circuit, signal, bounds[signal], bounds[signal].middle()) {
     var part = copy bounds
     part[signal] = half
     if not narrowing.narrow(circuit, edit part, edit budget) { continue }
@@ -56,7 +55,7 @@ fn explore(
   :impossible
 }
 
-pub fn nearest_to_rest(circuit: Circuit, bounds: [Span]) -> List<Int> {
+fn nearest_to_rest(circuit: Circuit, bounds: [Span]) -> List<Int> {
   List.filled_by(
     circuit.sensors.size,
     at => Int(circuit.sensors[at].rest).clamp(bounds[at].low, bounds[at].high),
@@ -75,12 +74,8 @@ fn is_example(circuit: Circuit, ranges: [Span], goals: [Size], readings: [Int]) 
   goals.all(goal => values[goal] > 0)
 }
 
-// A sensor's half that is nearer to rest comes first, so that examples tend to be small movements.
-pub fn halves(circuit: Circuit, signal: Size, span: Span) -> [Span; 2] {
-  parts(circuit, signal, span, span.middle())
-}
-
-// The lower part ends at `cut`.
+// The lower part ends at `cut`. A sensor's part that is nearer to rest comes first, so that
+// examples tend to be small movements.
 pub fn parts(circuit: Circuit, signal: Size, span: Span, cut: Int) -> [Span; 2] {
   (lower, upper) = (Span(span.low, cut), Span(cut + 1, span.high))
   if circuit.sensors.get(signal) is some(sensor) and sensor.rest >= upper.low {
@@ -93,7 +88,7 @@ pub fn parts(circuit: Circuit, signal: Size, span: Span, cut: Int) -> [Span; 2] 
 // Chooses a threshold that could still go either way, or else the widest sensor. It looks only at
 // signals that can still affect a goal, since splitting any other would double the work for
 // nothing.
-pub fn signal_to_split(circuit: Circuit, goals: [Size], bounds: [Span]) -> Size? {
+fn signal_to_split(circuit: Circuit, goals: [Size], bounds: [Span]) -> Size {
   sensor_count = circuit.sensors.size
   possible = circuit.bounds(bounds[..sensor_count])
   var matters = List.filled(bounds.size, false)
@@ -115,7 +110,7 @@ pub fn signal_to_split(circuit: Circuit, goals: [Size], bounds: [Span]) -> Size?
     }
   }
 
-  widest
+  widest else panic("narrowing is exact once each sensor that matters has one reading")
 }
 
 // Like `find` in `outer`, but returns readings that are as close to `inner` as the budget lets it
