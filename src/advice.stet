@@ -2,6 +2,7 @@
 import ./adjustments { Level }
 import ./circuits { Circuit }
 import ./designs { Pair, Rig }
+import ./holds
 import ./narrowing { Budget }
 import ./reach
 import ./resting
@@ -9,12 +10,21 @@ import ./search { Outcome }
 import ./spans { Span }
 
 // `parted` is for an intended pair that a change would cost.
-pub type Flaw = unreachable(Size) | at_rest(Size) | together(Pair) | parted(Pair)
+pub type Flaw = unreachable(Size) | at_rest(Size) | unheld(Size) | together(Pair) | parted(Pair)
 
 fn Flaw.signals(self) -> List<Size> {
   match self {
-    :unreachable(signal) | :at_rest(signal) => [signal]
+    :unreachable(signal) | :at_rest(signal) | :unheld(signal) => [signal]
     :together(pair) | :parted(pair) => [pair.first.signal, pair.second.signal]
+  }
+}
+
+// With a tremor, an action isn't mended until it can be held, whatever its flaw was.
+fn Flaw.signal_to_hold(self, circuit: Circuit) -> Size? {
+  match self {
+    :unheld(signal) => signal
+    :unreachable(signal) | :at_rest(signal) if circuit.has_tremor() => signal
+    :unreachable(_) | :at_rest(_) | :together(_) | :parted(_) => none
   }
 }
 
@@ -30,13 +40,14 @@ pub fn suggest(rig: Rig, flaw: Flaw, edit budget: Budget) -> Change? {
 
     candidate = waiting.remove(at)
     changed = rig.circuit.with_level(candidate.change.signal, candidate.change.to)
-    if not mends(changed, flaw, edit budget) or not keeps_rest(rig, changed, edit budget) {
-      continue
-    }
+    if flaw is not :unheld(_) and not mends(changed, flaw, edit budget) { continue }
+    if not keeps_rest(rig, changed, edit budget) { continue }
 
-    // What's lost at this level may come back at one further on.
-    if first_loss(rig, changed, edit budget) is some(lost) {
-      further = candidate.advanced(rig.circuit, lost, edit budget) else continue
+    // What's missing at this level may come at one further on.
+    missing =
+      first_loss(rig, changed, edit budget) else first_missing_hold(rig, changed, flaw, edit budget)
+    if missing is some(next) {
+      further = candidate.advanced(rig.circuit, next, edit budget) else continue
       waiting.insert(at, further)
     } else if flaw is not :together(_) or adds_no_pair(rig, changed, edit budget) {
       return candidate.change
@@ -53,6 +64,7 @@ pub spec fn is_sound(suggestion: Change?, rig: Rig, flaw: Flaw) -> Bool {
   if not rig.circuit.has_level(change.signal, change.from) { return false }
   changed = rig.circuit.with_level(change.signal, change.to)
   is_mended(changed, flaw)
+    and are_holds_met(rig, changed, flaw)
     and are_actions_kept(rig, changed)
     and are_intended_pairs_kept(rig, changed)
     and is_rest_kept(rig, changed)
@@ -63,9 +75,20 @@ spec fn is_mended(circuit: Circuit, flaw: Flaw) -> Bool {
   match flaw {
     :unreachable(signal) => circuit.reaches([signal])
     :at_rest(signal) => not circuit.fires_at_rest(signal)
+    :unheld(signal) => circuit.holds(signal)
     :together(pair) => not circuit.reaches(pair.signals())
     :parted(pair) => circuit.reaches(pair.signals())
   }
+}
+
+// Without a tremor, to hold an action is just to reach it.
+spec fn are_holds_met(rig: Rig, changed: Circuit, flaw: Flaw) -> Bool {
+  (if flaw.signal_to_hold(rig.circuit) is some(signal) { changed.holds(signal) })
+    and every action in rig.actions {
+      if rig.circuit.has_tremor() and rig.circuit.holds(action.signal) {
+        changed.holds(action.signal)
+      }
+    }
 }
 
 spec fn are_actions_kept(rig: Rig, changed: Circuit) -> Bool {
@@ -106,6 +129,7 @@ fn mends(changed: Circuit, flaw: Flaw, edit budget: Budget) -> Bool {
   match flaw {
     :unreachable(signal) => reach.decide(changed, [signal], edit budget) is :found(_)
     :at_rest(signal) => resting.decide(changed, signal, edit budget) is :impossible
+    :unheld(signal) => decide_hold(changed, signal, edit budget) is :found(_)
     :together(pair) => reach.decide(changed, pair.signals(), edit budget) is :impossible
     :parted(pair) => decide_intended(changed, pair, edit budget) is :found(_)
   }
@@ -116,6 +140,13 @@ fn decide_intended(circuit: Circuit, pair: Pair, edit budget: Budget) -> Outcome
   claim reach.is_true(result, circuit, pair.signals())
 
   budget.lend(budget.visits / 4, part => reach.decide(circuit, pair.signals(), edit part))
+}
+
+// So does a hold.
+fn decide_hold(circuit: Circuit, signal: Size, edit budget: Budget) -> Outcome {
+  claim holds.is_true(result, circuit, signal)
+
+  budget.lend(budget.visits / 2, part => holds.decide(circuit, signal, edit part))
 }
 
 fn keeps_rest(rig: Rig, changed: Circuit, edit budget: Budget) -> Bool {
@@ -163,6 +194,29 @@ fn first_loss(rig: Rig, changed: Circuit, edit budget: Budget) -> Flaw? {
   none
 }
 
+// Returns an action that has to be held once the change is made, and may not be.
+fn first_missing_hold(rig: Rig, changed: Circuit, flaw: Flaw, edit budget: Budget) -> Flaw? {
+  proved require changed.sensors == rig.circuit.sensors
+  claim if result is none { are_holds_met(rig, changed, flaw) }
+
+  if flaw.signal_to_hold(rig.circuit) is some(signal)
+      and decide_hold(changed, signal, edit budget) is not :found(_) {
+    return :unheld(signal)
+  }
+
+  if not rig.circuit.has_tremor() { return none }
+  is_untouched = rig.circuit.signals_shared_with(changed)
+  for action in rig.actions {
+    if is_untouched[action.signal] { continue }
+    if decide_hold(changed, action.signal, edit budget) is not :found(_)
+        and decide_hold(rig.circuit, action.signal, edit budget) is not :impossible {
+      return :unheld(action.signal)
+    }
+  }
+
+  none
+}
+
 fn adds_no_pair(rig: Rig, changed: Circuit, edit budget: Budget) -> Bool {
   proved require changed.sensors == rig.circuit.sensors
   claim if result { has_no_new_pair(rig, changed) }
@@ -196,7 +250,8 @@ fn Candidate.share(self) -> F64 { F64((@change.to - @change.from).abs()) / F64(@
 fn candidates(circuit: Circuit, flaw: Flaw, edit budget: Budget) -> List<Candidate> {
   claim every each in result { circuit.has_level(each.change.signal, each.change.from) }
 
-  (in_practice, on_device) = (circuit.bounds(circuit.practice()), circuit.bounds(circuit.device()))
+  (in_use, on_device) =
+    (circuit.bounds(circuit.shaken_practice()), circuit.bounds(circuit.device()))
   feeds_flaw = circuit.upstream(flaw.signals())
   var found = List<Candidate>()
   for at, gate in circuit.gates {
@@ -209,7 +264,7 @@ fn candidates(circuit: Circuit, flaw: Flaw, edit budget: Budget) -> List<Candida
     if is_stuck and not has_room_to_move(circuit, signal, on_device[gate.first]) { continue }
 
     // At these levels it's always on, and always off, so there's no point in going further.
-    for furthest in [in_practice[gate.first].low, in_practice[gate.first].high + 1] {
+    for furthest in [in_use[gate.first].low, in_use[gate.first].high + 1] {
       unmoved = Candidate {
         change: Change { signal, from: threshold.level, to: threshold.level },
         furthest,
@@ -246,7 +301,8 @@ fn Candidate.advanced(self, circuit: Circuit, flaw: Flaw, edit budget: Budget) -
   Candidate { ..self, change: Change { ..@change, to: enough } }
 }
 
-// Whether the flaw is mended at this level, or else can't be at any further one.
+// Whether the flaw is mended at this level or on the way to it, or else can't be at any further
+// one.
 fn Candidate.is_far_enough(
   self,
   level: Level,
@@ -259,6 +315,8 @@ fn Candidate.is_far_enough(
     :at_rest(signal) => resting.decide(changed, signal, edit budget)
     :together(pair) => reach.decide(changed, pair.signals(), edit budget)
     :unreachable(_) | :parted(_) => return mends(changed, flaw, edit budget)
+    :unheld(signal) => return mends(changed, flaw, edit budget)
+      or @passes_a_hold(level, circuit, signal, edit budget)
   }
 
   // These may be mended only in the middle of the range. Lowering a threshold does nothing to an
@@ -268,4 +326,20 @@ fn Candidate.is_far_enough(
     :impossible => true
     :undecided => false
   }
+}
+
+// If a threshold both helps and hinders an action, a hold can come and go as its level moves.
+fn Candidate.passes_a_hold(
+  self,
+  level: Level,
+  circuit: Circuit,
+  signal: Size,
+  edit budget: Budget,
+) -> Bool {
+  levels = Span(min(@change.to, level), max(@change.to, level))
+  levels.width() > 1
+    and budget.lend(
+      budget.visits / 2,
+      part => holds.is_held_at_some_level(circuit, signal, @change.signal, levels, edit part),
+    )
 }

@@ -2,8 +2,13 @@ import ./bench { Bench, combine, tilt_board }
 import ./model { Movement }
 import ./names { Name }
 
+// Holds take more work. A report starts each suggestion with more than either of these.
+fn budget_for(rig: Rig) -> Budget {
+  Budget { visits: if rig.circuit.has_tremor() { 10_000_000 } else { 1_000_000 } }
+}
+
 fn suggestion_for(rig: Rig, flaw: Flaw) -> Change? {
-  var budget = Budget { visits: 1_000_000 }
+  var budget = budget_for(rig)
   suggest(rig, flaw, edit budget)
 }
 
@@ -109,6 +114,41 @@ test "a threshold moves past a level that would part an intended pair" {
   expect advice_on(rig, :unreachable(rig.actions[0].signal)) == advice
 }
 
+// `slip` fires from 100 to 109 under `knee`, and from 110 to 117 over it. It takes both to hold it.
+test "a threshold stops at the first level that gives a hold, though later ones don't" {
+  var board = bench.shaky_grip()
+  for (name, level) in [("knee", 290), ("light", 100), ("medium", 110), ("firm", 118)] {
+    board.step(name, bench.threshold(level), ["grip"])
+  }
+
+  board.step("under_knee", combine(:difference), ["light", "knee"])
+  board.step("lower", combine(:difference), ["light", "medium"])
+  board.step("upper", combine(:difference), ["medium", "firm"])
+  board.step("early", combine(:min), ["lower", "under_knee"])
+  board.step("late", combine(:min), ["upper", "knee"])
+  board.step("slip", combine(:max), ["early", "late"])
+  board.action("slip")
+  rig = board.rig()
+  var budget = budget_for(rig)
+  levels = candidates(rig.circuit, :unheld(rig.actions[0].signal), edit budget)
+    .filter(each => rig.name_of(each.change.signal) == "knee")
+    .map(each => Int(each.change.to))
+  expect levels == [110]
+}
+
+type BoardTremor = Int where 1 <= it <= 400_000
+
+// No shake reaches the end of a device, so the lean wanders by four tremors each way.
+test "a band on a 24-bit lean is widened just enough to hold" (tremor: BoardTremor) {
+  var board = bench.shaky_board(tremor, high: 16_000_000)
+  for edit cell in board.sensors { cell.practice.low = tremor }
+  (level, end) = (4 * tremor + 1, 6 * tremor)
+  board.band("band", "forward", level, end)
+  rig = board.rig()
+  expect advice_on(rig, :unheld(rig.actions[0].signal))
+    == "band_off: {end} to {level + 8 * tremor + 1}"
+}
+
 // While nothing on the device switches `press`, every signal after it is zero. If it could switch,
 // six of these scales would reach a trillion, and ten would overflow.
 test "no level is suggested that would make a signal too large" {
@@ -130,6 +170,7 @@ test "no level is suggested that would make a signal too large" {
 // What a setup does, found by trying every reading.
 data Behavior {
   reached: Set<Name>,
+  held: Set<Name>,
   restless: Set<Name>,
   together: Set<(Name, Name)>,  // of the unintended pairs
   as_intended: Set<(Name, Name)>,
@@ -147,6 +188,7 @@ fn behavior(board: Bench) -> Behavior {
   movements = model.movements(board)
   Behavior {
     reached: Set.of(movements.flat_map(movement => movement.fired)),
+    held: Set.of(model.holds(board).flat_map(center => center.fired)),
     restless: Set.of(model.fired_at_rest(board)),
     together: fired_together(model.unintended_pairs(board), movements),
     as_intended: fired_together(board.intended_pairs, movements),
@@ -158,7 +200,7 @@ data Trial { step: Name, from: Int, to: Int, span: Int, after: Behavior }
 
 fn Trial.distance(self) -> Int { (@to - @from).abs() }
 
-// Tries each level of each threshold, and returns those that cost no action or intended pair,
+// Tries each level of each threshold, and returns those that cost no action, hold or intended pair,
 // and make nothing fire at rest.
 fn harmless_trials(board: Bench, before: Behavior) -> List<Trial> {
   var trials = List<Trial>()
@@ -181,6 +223,7 @@ fn harmless_trials(board: Bench, before: Behavior) -> List<Trial> {
 
   trials.filter(
     each => each.after.reached.has_all(before.reached)
+      and each.after.held.has_all(before.held)
       and each.after.as_intended.has_all(before.as_intended)
       and before.restless.has_all(each.after.restless)
   )
@@ -203,11 +246,15 @@ fn expect_best_suggestions(board: Bench) {
   trials = harmless_trials(board, before)
   for action in rig.actions {
     helpful = trials.filter(
-      each => each.after.reached.has(action.name) and not each.after.restless.has(action.name)
+      each => each.after.reached.has(action.name)
+        and each.after.held.has(action.name)
+        and not each.after.restless.has(action.name)
     )
     if before.restless.has(action.name) { expect_best(rig, :at_rest(action.signal), helpful) }
     if not before.reached.has(action.name) {
       expect_best(rig, :unreachable(action.signal), helpful)
+    } else if not before.held.has(action.name) and not before.restless.has(action.name) {
+      expect_best(rig, :unheld(action.signal), helpful)
     }
   }
 

@@ -3,7 +3,7 @@
 part proofs/circuits
 
 import json { Json }
-import ./adjustments { Adjustment, Level, Threshold, signal_limit }
+import ./adjustments { Adjustment, Combine, Level, Threshold, signal_limit }
 import ./names { Name }
 import ./spans { Span }
 
@@ -117,6 +117,35 @@ pub fn Circuit.without_tremor(self) -> Circuit {
   claim every at, sensor in @sensors { result.sensors[at] == Sensor { ..sensor, tremor: 0 } }
 
   Circuit { sensors: @sensors.map(sensor => Sensor { ..sensor, tremor: 0 }), gates: @gates }
+}
+
+// Returns a copy with one more sensor, whose reading is the level of the threshold that puts out
+// `signal`, and the signal that `goal` has in it. The new sensor has no tremor and no real ranges.
+pub fn Circuit.with_dial(self, signal: Size, goal: Size) -> (Circuit, Size) {
+  require @is_threshold(signal)
+
+  (dial, nothing) = (@sensors.size, Range { low: 0, high: 0 })
+  var dialed =
+    Circuit(@sensors + [Sensor { name: "dial", device: nothing, practice: nothing, rest: 0 }])
+  var renumbered = List.filled_by(@sensors.size, at => Size(at))
+  for at, gate in @gates {
+    var moved = Gate { ..gate, first: renumbered[gate.first], second: renumbered[gate.second] }
+    if @sensors.size + at == signal {
+      margin = dialed.signal_count()
+      dialed.gates.push(Gate {
+        ..moved,
+        adjustment: :combine(Combine { using: :difference }),
+        second: dial,
+      })
+
+      moved = Gate { adjustment: :threshold(Threshold { level: 0 }), first: margin, second: margin }
+    }
+
+    renumbered.push(dialed.signal_count())
+    dialed.gates.push(moved)
+  }
+
+  (dialed, renumbered[goal])
 }
 
 // Marks each signal that's worked out in the same way in both circuits.
@@ -276,6 +305,11 @@ pub fn Circuit.shake(self, center: [Int]) -> List<Span> {
 }
 
 pub fn Circuit.practice(self) -> List<Span> { @sensors.map(sensor => sensor.practice.span()) }
+
+// The practice range, and as far beyond it as a shake goes.
+pub fn Circuit.shaken_practice(self) -> List<Span> {
+  @sensors.map(sensor => sensor.shake(sensor.practice.low).hull(sensor.shake(sensor.practice.high)))
+}
 
 pub fn Circuit.device(self) -> List<Span> {
   claim result.size == @sensors.size

@@ -51,7 +51,8 @@ pub spec fn ActionFinding.is_true(self, rig: Rig) -> Bool {
 // What a suggestion has to mend first.
 pub fn ActionFinding.flaw(self) -> Flaw? {
   if @fires_at_rest { return :at_rest(@action.signal) }
-  if @outcome is :impossible { :unreachable(@action.signal) } else { none }
+  if @outcome is :impossible { return :unreachable(@action.signal) }
+  if @hold is some(:impossible) { :unheld(@action.signal) } else { none }
 }
 
 pub data PairFinding { pair: Pair, outcome: Outcome, suggestion: Change? = none }

@@ -36,6 +36,18 @@ pub fn gentlest(circuit: Circuit, signal: Size, edit budget: Budget) -> Outcome 
   )
 }
 
+// Whether it finds a hold at any of these levels of a threshold.
+pub fn is_held_at_some_level(
+  circuit: Circuit,
+  signal: Size,
+  threshold: Size,
+  levels: Span,
+  edit budget: Budget,
+) -> Bool {
+  (dialed, goal) = circuit.with_dial(threshold, signal)
+  find(dialed, circuit.practice() + [levels], goal, edit budget) is :found(_)
+}
+
 pub spec fn is_true(outcome: Outcome, circuit: Circuit, signal: Size) -> Bool {
   match outcome {
     :found(center) => circuit.is_held_at(center, signal)

@@ -409,6 +409,17 @@ test "a setup that fires an action in the shake of rest can't be published until
   })
 }
 
+test "an action that can't be held gets a suggestion, and doesn't stop publishing" {
+  with_server(() => {
+    (ann, _) = install(item_grip(295))
+    report = ann.get("/setups/1/report")
+    expect report.text_at("actions.0.verdict") == "reachable"
+    expect report.json_at("actions.0.hold") == `{"verdict":"unreachable"}`
+    expect report.json_at("actions.0.suggestion") == `{"step":"item","from":295,"to":292}`
+    expect publish_as(ann, checked_by(ann)) == "201"
+  })
+}
+
 test "an action that's quiet at rest and at both ends of its shake may still fire inside it" {
   with_server(() => {
     var board = bench.shaky_grip()
@@ -423,6 +434,7 @@ test "an action that's quiet at rest and at both ends of its shake may still fir
     expect report.json_at("actions.0.fires_at_rest") == "true"
     expect report.json_at("actions.0.rest_example") == `{"grip":43}`
     expect report.json_at("actions.0.hold") == `{"verdict":"unreachable"}`
+    expect not report.contains("suggestion")
     expect publish_as(ann, checked_by(ann)) == "409 fires_at_rest"
   })
 }

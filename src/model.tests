@@ -248,8 +248,9 @@ pub fn shake_of_rest(board: Bench) -> List<Movement> {
 
 // Every center in the practice range, with the actions that all of its shake fires.
 pub fn holds(board: Bench) -> List<Movement> {
-  on_device = Map.of(movements(board, on_device: true), each => (each.readings, each.fired))
   var centers = movements(board)
+  if board.sensors.all(sensor => sensor.tremor == 0) { return centers }
+  on_device = Map.of(movements(board, on_device: true), each => (each.readings, each.fired))
   for edit center in centers {
     for readings in shake(board, center.readings) {
       center.fired.retain(name => on_device[readings].has(name))

@@ -93,7 +93,10 @@ spec fn ActionReport.is_true_of(self, assembly: Assembly) -> Bool {
         and assembly.fires(readings, @name)
     })
     and (if @suggestion is some(suggestion) {
-      (@fires_at_rest or @verdict is :unreachable) and suggestion.mends_action(assembly, @name)
+      (@fires_at_rest
+          or @verdict is :unreachable
+          or (@hold is some(hold) and hold.verdict is :unreachable))
+        and suggestion.mends_action(assembly, @name)
     })
 }
 
@@ -161,10 +164,14 @@ spec fn are_needed(needs: Map<Text, Span>?, assembly: Assembly, name: Name) -> B
   }
 }
 
-// Whether the action is reachable and quiet at rest once the suggestion is taken.
+// Whether the action is reachable, quiet at rest and able to be held once the suggestion is taken.
+// Without a tremor, to hold an action is just to reach it.
 spec fn Suggestion.mends_action(self, assembly: Assembly, name: Name) -> Bool {
   taken = assembly.with_level(@step, @to)
-  @is_harmless(assembly) and taken.reaches([name]) and not taken.fires_at_rest(name)
+  @is_harmless(assembly)
+    and taken.reaches([name])
+    and not taken.fires_at_rest(name)
+    and (if assembly.design.has_tremor() { taken.holds(name) })
 }
 
 spec fn Suggestion.parts_pair(self, assembly: Assembly, first: Name, second: Name) -> Bool {
@@ -176,12 +183,16 @@ spec fn Suggestion.parts_pair(self, assembly: Assembly, first: Name, second: Nam
   }
 }
 
-// Whether it changes a threshold, costs no action or intended pair, and makes nothing fire at rest.
+// Whether it changes a threshold, costs no action, hold or intended pair, and makes nothing fire at
+// rest.
 spec fn Suggestion.is_harmless(self, assembly: Assembly) -> Bool {
   taken = assembly.with_level(@step, @to)
   assembly.has_level(@step, @from)
     and (every action in assembly.design.actions {
       (if assembly.reaches([action.name]) { taken.reaches([action.name]) })
+        and (if assembly.design.has_tremor() and assembly.holds(action.name) {
+          taken.holds(action.name)
+        })
         and (if taken.fires_at_rest(action.name) { assembly.fires_at_rest(action.name) })
     })
     and every pair in assembly.design.intended_pairs {

@@ -84,3 +84,45 @@ test "a lean on 24-bit cells allows for the tremor of all four" {
     == `{"verdict":"reachable","example":{"a":202750,"b":202750,"c":197250,"d":197250}}`
   expect first_action(board, "suggestion") == `{"step":"lean","from":5000,"to":6001}`
 }
+
+test "an unreachable action is brought to where it can be held, if it's quiet at rest there" {
+  (high, to) = each((300, some(292)), (57, some(49)), (56, none))
+  board = bench.item_grip(400, high)
+  expect first_action(board, "verdict") == `"unreachable"`
+  expect first_action(board, "hold") == `{"verdict":"unreachable"}`
+  expect report_on(board.assembly()).actions[0].suggestion
+    == to.map(level => Suggestion { step: "item", from: 400, to: level })
+}
+
+// Moving `run` to 117 is as small a change.
+test "one action isn't given a hold at the cost of another's" {
+  var board = bench.shaky_grip(high: 120)
+  for (name, level) in [("run", 110), ("on", 100)] { board.step(name, threshold(level), ["grip"]) }
+  board.step("walk", combine(:difference), ["on", "run"])
+  for name in ["walk", "run"] { board.action(name) }
+  expect held_at(board) == [none, some(118)]
+  expect first_action(board, "example") == `{"grip":100}`
+  expect first_action(board, "hold") == `{"verdict":"unreachable"}`
+  expect first_action(board, "suggestion") == `{"step":"on","from":100,"to":93}`
+}
+
+fn held_at(board: Bench) -> List<Int?> {
+  report_on(board.assembly()).actions
+    .map(action => action.hold?.example.map(readings => readings["grip"]))
+}
+
+test "nor is a pair parted at the cost of one" {
+  var board = bench.shaky_grip(high: 120)
+  board.step("on", threshold(60), ["grip"])
+  board.step("flipped", :flip, ["grip"])
+  board.step("under", threshold(-115), ["flipped"])
+  board.step("creep", combine(:min), ["on", "under"])
+  board.action("creep")
+  board.button("run", "grip", 70)
+  expect held_at(board) == [some(68), some(78)]
+  expect reported(board, "unintended_pairs")
+    == `[{"actions":["creep","run"],"verdict":"reachable","example":{"grip":70}}]`
+
+  board.sensors[0].tremor = 0
+  expect report_on(board.assembly()).unintended_pairs[0].suggestion is not none
+}

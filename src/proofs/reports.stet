@@ -33,6 +33,9 @@ proof fn advice_is_harmless(
   )
   prove every at, action in assembly.design.actions {
     (if assembly.reaches([action.name]) { taken.reaches([action.name]) })
+      and (if assembly.design.has_tremor() and assembly.holds(action.name) {
+        taken.holds(action.name)
+      })
       and (if taken.fires_at_rest(action.name) { assembly.fires_at_rest(action.name) })
   } by {
     designs.action_agrees(rig, assembly, rig.actions[at])
