@@ -34,9 +34,16 @@ pub data Change { signal: Size, from: Level, to: Level }
 pub fn suggest(rig: Rig, flaw: Flaw, edit budget: Budget) -> Change? {
   claim is_sound(result, rig, flaw)
 
-  var waiting = candidates(rig.circuit, flaw, edit budget)
+  choose(rig, flaw, candidates(rig.circuit, flaw, edit budget), edit budget)
+}
+
+// Returns the least change that's sound, from among these candidates and the levels beyond them.
+pub fn choose(rig: Rig, flaw: Flaw, take waiting: List<Candidate>, edit budget: Budget) -> Change? {
+  claim if are_of(old waiting, rig.circuit) { is_sound(result, rig, flaw) }
+
+  spec were_of = are_of(waiting, rig.circuit)
   while waiting.find_min_by(each => each.share()) is some(at) {
-    invariant every each in waiting { rig.circuit.has_level(each.change.signal, each.change.from) }
+    invariant if were_of { are_of(waiting, rig.circuit) }
 
     candidate = waiting.remove(at)
     changed = rig.circuit.with_level(candidate.change.signal, candidate.change.to)
@@ -240,15 +247,20 @@ fn reach_implies(one: Circuit, other: Circuit, goals: [Size], edit budget: Budge
 // ## Proposing changes
 
 // A change that may go on as far as `furthest`. The threshold's input has `span` values.
-data Candidate { change: Change, furthest: Level, span: Int }
+pub type Candidate { change: Change, furthest: Level, span: Int }
+
+// Whether each begins from the level that its threshold has.
+pub spec fn are_of(candidates: [Candidate], circuit: Circuit) -> Bool {
+  every each in candidates { circuit.has_level(each.change.signal, each.change.from) }
+}
 
 // Thresholds are in different units, so they're ranked by the share of their input's span that they
 // move by.
 fn Candidate.share(self) -> F64 { F64((@change.to - @change.from).abs()) / F64(@span) }
 
 // Returns the least change to each threshold, in each direction, that could mend the flaw.
-fn candidates(circuit: Circuit, flaw: Flaw, edit budget: Budget) -> List<Candidate> {
-  claim every each in result { circuit.has_level(each.change.signal, each.change.from) }
+pub fn candidates(circuit: Circuit, flaw: Flaw, edit budget: Budget) -> List<Candidate> {
+  claim are_of(result, circuit)
 
   (in_use, on_device) =
     (circuit.bounds(circuit.shaken_practice()), circuit.bounds(circuit.device()))
@@ -276,6 +288,20 @@ fn candidates(circuit: Circuit, flaw: Flaw, edit budget: Budget) -> List<Candida
   }
 
   found
+}
+
+// Lets candidates that were found with no tremor go on as far as a shake does.
+pub fn extended(candidates: [Candidate], circuit: Circuit) -> List<Candidate> {
+  claim if are_of(candidates, circuit) { are_of(result, circuit) }
+
+  in_use = circuit.bounds(circuit.shaken_practice())
+  candidates.map(each => {
+    input = in_use[circuit.gates[each.change.signal - circuit.sensors.size].first]
+    Candidate {
+      ..each,
+      furthest: if each.furthest < each.change.from { input.low } else { input.high + 1 },
+    }
+  })
 }
 
 // Whether the signals stay small enough with the threshold always on, switching, and always off.

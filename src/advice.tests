@@ -2,7 +2,7 @@ import ./bench { Bench, combine, tilt_board }
 import ./model { Movement }
 import ./names { Name }
 
-// Holds take more work. A report starts each suggestion with more than either of these.
+// Holds take more work. A report on so few actions gives each suggestion more than this.
 fn budget_for(rig: Rig) -> Budget {
   Budget { visits: if rig.circuit.has_tremor() { 10_000_000 } else { 1_000_000 } }
 }

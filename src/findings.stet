@@ -1,5 +1,5 @@
 // Checks every action and every pair of a setup.
-import ./advice { Change, Flaw }
+import ./advice { Candidate, Change, Flaw }
 import ./circuits { is_inside }
 import ./designs { Pair, Rig, WiredAction }
 import ./holds
@@ -55,11 +55,17 @@ pub fn ActionFinding.flaw(self) -> Flaw? {
   if @hold is some(:impossible) { :unheld(@action.signal) } else { none }
 }
 
-pub data PairFinding { pair: Pair, outcome: Outcome, suggestion: Change? = none }
+pub data PairFinding {
+  pair: Pair,
+  outcome: Outcome,
+  candidates: List<Candidate> = [],  // These are costly to find, and don't depend on tremor.
+  suggestion: Change? = none,
+}
 
 pub spec fn PairFinding.is_true(self, rig: Rig) -> Bool {
   reach.is_true(@outcome, rig.circuit, [@pair.first.signal, @pair.second.signal])
     and (@suggestion is none or @outcome is :found(_))
+    and advice.are_of(@candidates, rig.circuit)
     and advice.is_sound(@suggestion, rig, :together(@pair))
 }
 
@@ -92,13 +98,13 @@ pub fn examine(rig: Rig, visits: Int = visits_per_kind) -> Findings {
   // What a hard question finds depends on the work that earlier ones left it, and that mustn't
   // depend on tremor. So this even makes the suggestions that are then replaced.
   still = examine_still(Rig { ..rig, circuit: rig.circuit.without_tremor() }, visits)
-  var pool = Budget { visits: 6 * visits }
+  var pool = Budget { visits: 2 * visits }
   Findings {
     actions: still.actions.map(
       finding => finding.with_tremor(rig, visits / rig.actions.size, edit pool)
     ),
     pairs: still.pairs.map(
-      finding => finding.advised(rig, visits / rig.unintended_pairs.size, edit pool)
+      finding => finding.with_tremor(rig, visits / rig.unintended_pairs.size, edit pool)
     ),
     intended: still.intended,
   }
@@ -157,11 +163,8 @@ fn ActionFinding.with_tremor(self, rig: Rig, share: Int, edit pool: Budget) -> A
     ask(share, edit pool, budget => holds.gentlest(circuit, signal, edit budget))
   }
 
-  ActionFinding { ..self, fires_at_rest: at_rest is not :impossible, rest_example, hold }.advised(
-    rig,
-    share,
-    edit pool,
-  )
+  fires_at_rest = at_rest is not :impossible
+  ActionFinding { ..self, fires_at_rest, rest_example, hold }.advised(rig, share, edit pool)
 }
 
 fn ActionFinding.advised(self, rig: Rig, share: Int, edit pool: Budget) -> ActionFinding {
@@ -177,16 +180,19 @@ fn ActionFinding.advised(self, rig: Rig, share: Int, edit pool: Budget) -> Actio
 fn examine_pair(rig: Rig, pair: Pair, share: Int, edit pool: Budget) -> PairFinding {
   outcome =
     ask(share, edit pool, budget => reach.gentlest(rig.circuit, pair.signals(), edit budget))
-  PairFinding { pair, outcome }.advised(rig, share, edit pool)
+  if outcome is not :found(_) { return PairFinding { pair, outcome } }
+  ask(share, edit pool, budget => {
+    candidates = advice.candidates(rig.circuit, :together(pair), edit budget)
+    suggestion = advice.choose(rig, :together(pair), candidates, edit budget)
+    PairFinding { pair, outcome, candidates, suggestion }
+  })
 }
 
-fn PairFinding.advised(self, rig: Rig, share: Int, edit pool: Budget) -> PairFinding {
-  suggestion = if @outcome is :found(_) {
-    ask(share, edit pool, budget => advice.suggest(rig, :together(@pair), edit budget))
-  } else {
-    none
-  }
-
+fn PairFinding.with_tremor(self, rig: Rig, share: Int, edit pool: Budget) -> PairFinding {
+  if @outcome is not :found(_) { return self }
+  candidates = advice.extended(@candidates, rig.circuit)
+  suggestion =
+    ask(share, edit pool, budget => advice.choose(rig, :together(@pair), candidates, edit budget))
   PairFinding { ..self, suggestion }
 }
 

@@ -218,6 +218,15 @@ test "they agree where sensors shake" (seed: u32) {
   expect_findings_agree(model.shaken(model.random_hands(seed), seed, most: 1))
 }
 
+test "a pair's suggestion with tremor is the one that a search of its own would find" (seed: u32) {
+  rig = model.shaken(each(model.random_logic(seed), model.random_bands(seed)), seed).rig()
+  for finding in examine(rig).pairs {
+    if finding.outcome is not :found(_) { continue }
+    var budget = Budget { visits: 10_000_000 }
+    expect finding.suggestion == advice.suggest(rig, :together(finding.pair), edit budget)
+  }
+}
+
 // The budget is so small that it runs out part of the way through.
 test "tremor changes no verdict or example, even where the work runs out" (seed: u32) {
   shaky = model.shaken(model.random_bands(seed), seed)

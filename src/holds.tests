@@ -1,7 +1,7 @@
 import random { Rng }
 import ./bench { Bench, combine, scale, shaky_board, threshold }
 
-// This is less than a report is sure to give an action.
+// A report on so few actions gives each more than this.
 fn hold_of(board: Bench) -> Outcome {
   rig = board.rig()
   var budget = Budget { visits: 10_000_000 }

@@ -32,13 +32,9 @@ pub fn Region.add_probe(
   edit self,
   circuit: Circuit,
   goal: Size,
-  take target: List<Int>,
+  aim: [Int],
   edit budget: Budget,
 ) -> Bool {
-  require target.size == circuit.sensors.size and every at, sensor in circuit.sensors {
-    sensor.tremor == 0 or sensor.device.low <= target[at] <= sensor.device.high
-  }
-
   claim @centers == old @centers
   claim every center: [Int] {
     if (old self).has(circuit, center) and circuit.is_held_at(center, goal) {
@@ -46,6 +42,11 @@ pub fn Region.add_probe(
     }
   }
 
+  // A target that's off its device would take the probe out of the shake.
+  target = List.filled_by(
+    circuit.sensors.size,
+    at => aim[at].clamp(circuit.sensors[at].device.low, circuit.sensors[at].device.high),
+  )
   ranges = List.filled_by(target.size, at => swept(circuit.sensors[at], @centers[at], target[at]))
   bounds = narrowing.work_backward(circuit, ranges, [goal], edit budget) else return false
   @probes.push(Probe { target, bounds })

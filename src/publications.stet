@@ -16,7 +16,7 @@ import ./resting
 import ./setups
 
 pub fn add_routes(edit router: http.Router<Text>) {
-  // Searching the shake of rest can take about a second, and a change can't use `compute`.
+  // Searching the shake of rest can take half a second, and a change can't use `compute`.
   router.with(http.Options { cpu: 5s }, slow => slow.change("POST /setups/:id/publish", publish))
   router.read("GET /publications", list_publications)
   router.read("GET /publications/:id", find_publication)

@@ -6,7 +6,7 @@ import ./search { Outcome }
 
 // No caller may search harder than `check` does, or a suggestion could be found quiet at a level
 // that the next report and publishing can't clear.
-const most_visits = 4_000_000
+const most_visits = 2_000_000
 
 // Reports and publishing both go by this. It has a budget of its own, so they can't disagree.
 pub fn check(circuit: Circuit, signal: Size) -> Outcome {

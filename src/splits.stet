@@ -1,5 +1,5 @@
 // Chooses how to split a region of centers that narrowing can't settle.
-import ./circuits { Circuit }
+import ./circuits { Circuit, is_inside }
 import ./narrowing { Budget }
 import ./probes { Probe, Region }
 import ./search
@@ -14,7 +14,9 @@ pub fn halves(
   edit budget: Budget,
 ) -> List<Region> {
   claim every half in result {
-    half.centers.size == region.centers.size and narrowing.is_within(half.centers, region.centers)
+    every center: [Int] {
+      if is_inside(center, half.centers) { is_inside(center, region.centers) }
+    }
   }
 
   claim every center: [Int] {

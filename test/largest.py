@@ -1,5 +1,5 @@
 #!/usr/bin/env python3
-"""Runs the built server on setups of the largest size: an ordinary one, and one made to be hard."""
+"""Runs the built server on setups of the largest size: ordinary ones, and some made to be hard."""
 import json
 import os
 import subprocess
@@ -62,6 +62,11 @@ class Design:
         self.steps.append({"name": name, "stage": stage["id"], "inputs": inputs})
         return name
 
+    def shake(self, tremor):
+        for sensor in self.sensors:
+            sensor["practice"]["low"] = -tremor
+            sensor["tremor"] = tremor
+
     def action(self, signal):
         self.actions.append({"name": f"action{len(self.actions)}", "signal": signal})
 
@@ -99,6 +104,44 @@ def hard(engineer):
     return design
 
 
+def boards(engineer, tremor):
+    """Four 24-bit boards. Each has six bands on its leans, and every other one is too narrow to hold."""
+    design = Design(engineer, f"boards{tremor}_")
+    for sensor in design.sensors:
+        sensor["device"] = {"low": 0, "high": 2**24 - 1}
+        sensor.update(practice={"low": tremor, "high": 2**24 - 1 - tremor}, rest=2**23, tremor=tremor)
+    for board in range(4):
+        a, b, c, d = (f"sensor{4 * board + at}" for at in range(4))
+        for sides in [([a, b], [c, d]), ([b, d], [a, c])]:
+            sums = [design.step(side, kind="combine", using="sum") for side in sides]
+            lean = design.step(sums, kind="combine", using="difference")
+            for _ in range(4):
+                lean = design.step([lean], kind="flip")
+            for band in range(3):
+                low = 4 * tremor + 1 + band * 9 * tremor
+                levels = [low, low + 8 * tremor + len(design.actions) % 2]
+                ends = [design.step([lean], kind="threshold", level=level) for level in levels]
+                design.action(design.step(ends, kind="combine", using="difference"))
+    return design
+
+
+def barely_quiet(engineer):
+    """Each action needs an even sum to be odd, and the shake of rest takes a long search."""
+    design = Design(engineer, "quiet")
+    design.shake(20)
+    terms = [design.step([f"sensor{at}"], kind="scale", percent=200) for at in range(3)]
+    total = terms[0]
+    for term in terms[1:]:
+        total = design.step([total, term], kind="combine", using="sum")
+    while len(design.steps) < STEPS - 3 * ACTIONS:
+        total = design.step([total], kind="scale", percent=100)
+    for at in range(ACTIONS):
+        odd = 2 * (at % 2) - 1
+        ends = [design.step([total], kind="threshold", level=level) for level in [odd, odd + 1]]
+        design.action(design.step(ends, kind="combine", using="difference"))
+    return design
+
+
 def report_on(therapist, design):
     assert len(design.steps) == STEPS
     path = f"/setups/{call(therapist, 'POST', '/setups', design.body(), 201)['id']}"
@@ -110,8 +153,13 @@ def check_and_publish(therapist, path, label):
     started = time.monotonic()
     report = call(therapist, "GET", path + "/report")
     print(f"{label}: {time.monotonic() - started:.2f} s")
-    publication = call(therapist, "POST", path + "/publish", {"checked": report.pop("checked")}, 201)
-    assert len(publication["assembly"]["stages"]) == STEPS
+    started, approval = time.monotonic(), {"checked": report.pop("checked")}
+    if any(action["fires_at_rest"] for action in report["actions"]):
+        assert call(therapist, "POST", path + "/publish", approval, 409)["code"] == "fires_at_rest"
+    else:
+        publication = call(therapist, "POST", path + "/publish", approval, 201)
+        assert len(publication["assembly"]["stages"]) == STEPS
+    print(f"  publishing: {time.monotonic() - started:.2f} s")
     return report
 
 
@@ -125,10 +173,25 @@ def intend_every_pair(therapist, path, design):
     return report
 
 
+def add_tremor(therapist, path, design, tremor):
+    """Returns the report with a tremor, once it's seen to have the verdicts of the one without."""
+    design.shake(tremor)
+    still = [{**sensor, "tremor": 0} for sensor in design.sensors]
+    call(therapist, "PUT", path, {**design.body(), "sensors": still})
+    before = call(therapist, "GET", path + "/report")
+    call(therapist, "PUT", path, design.body())
+    report = check_and_publish(therapist, path, f"{design.name}, tremor {tremor}")
+    for part in ["actions", "unintended_pairs"]:
+        for key in ["verdict", "example", "nearest", "needs"]:
+            assert [each.get(key) for each in report[part]] == [each.get(key) for each in before[part]]
+    return report
+
+
 def check_ordinary(engineer, therapist):
     design = ordinary(engineer)
     path, report = report_on(therapist, design)
     assert [action["verdict"] for action in report["actions"]] == ["reachable", "unreachable"] * 12
+    assert not any(action["fires_at_rest"] for action in report["actions"])
     for action in report["actions"][1::2]:
         assert action["suggestion"]["to"] == READING, action
     assert len(report["unintended_pairs"]) == 12 * 11 // 2
@@ -154,6 +217,11 @@ def check_ordinary(engineer, therapist):
     pairs = list(permutations((action["name"] for action in design.actions), 2))
     call(therapist, "PUT", path, {**design.body(), "intended_pairs": pairs + pairs[:1]}, 400)
 
+    actions = add_tremor(therapist, path, design, 1_000_000)["actions"]
+    assert [action["hold"]["verdict"] for action in actions] == ["reachable", "unreachable"] * 12
+    assert not any(action["fires_at_rest"] for action in actions)
+    assert [action["suggestion"]["to"] for action in actions[1::2]] == [READING - 2_000_000] * 12
+
     design.step(["sensor0"], kind="flip")
     call(therapist, "POST", "/setups", design.body(), 400)
 
@@ -162,12 +230,31 @@ def check_hard(engineer, therapist):
     design = hard(engineer)
     path, report = report_on(therapist, design)
     assert [action["verdict"] for action in report["actions"]] == ["undecided"] * ACTIONS
+    assert not any(action["fires_at_rest"] for action in report["actions"])
 
     # Two actions need each odd number. They can't be cleared, so they have to be mentioned.
     assert [pair["verdict"] for pair in report["unintended_pairs"]] == ["undecided"] * (ACTIONS // 2)
 
     intended = intend_every_pair(therapist, path, design)["intended_pairs"]
     assert [pair for pair in intended if pair["verdict"] != "unreachable"] == report["unintended_pairs"]
+
+    for action in add_tremor(therapist, path, design, READING // 2)["actions"]:
+        assert action["fires_at_rest"] and "rest_example" not in action, action
+        assert action["hold"]["verdict"] != "reachable", action
+
+
+def check_boards(engineer, therapist, tremor):
+    actions = report_on(therapist, boards(engineer, tremor))[1]["actions"]
+    assert not any(action["fires_at_rest"] for action in actions)
+    assert [action["hold"]["verdict"] for action in actions] == ["unreachable", "reachable"] * 12
+    assert [abs(action["suggestion"]["to"] - action["suggestion"]["from"]) for action in actions[::2]] == [1] * 12
+
+
+def check_barely_quiet(engineer, therapist):
+    path, report = report_on(therapist, barely_quiet(engineer))
+    assert not any(action["fires_at_rest"] for action in report["actions"])
+    with ThreadPoolExecutor() as pool:
+        list(pool.map(lambda _: call(therapist, "POST", path + "/publish", status=201), range(4)))
 
 
 server = subprocess.Popen([os.environ["PROGRAM"]], env={**os.environ, "ADMIN_TOKEN": ADMIN})
@@ -176,6 +263,9 @@ try:
     staff = hire("engineer"), hire("therapist")
     check_ordinary(*staff)
     check_hard(*staff)
+    check_boards(*staff, 1_500)
+    check_boards(*staff, 500_000)
+    check_barely_quiet(*staff)
 finally:
     server.terminate()
     server.wait()
