@@ -160,7 +160,7 @@ fn ActionFinding.with_tremor(self, rig: Rig, share: Int, edit pool: Budget) -> A
   hold: Outcome = if @outcome is :impossible {
     :impossible
   } else {
-    ask(share, edit pool, budget => holds.gentlest(circuit, signal, edit budget))
+    ask(share, edit pool, budget => reach.gentlest_hold(circuit, signal, edit budget))
   }
 
   fires_at_rest = at_rest is not :impossible

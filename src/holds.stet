@@ -19,23 +19,6 @@ pub fn decide(circuit: Circuit, signal: Size, edit budget: Budget) -> Outcome {
   find(circuit, circuit.practice(), signal, edit budget)
 }
 
-// Like `decide`, but looks for the smallest movement from rest.
-pub fn gentlest(circuit: Circuit, signal: Size, edit budget: Budget) -> Outcome {
-  claim is_true(result, circuit, signal)
-
-  outcome = decide(circuit, signal, edit budget)
-  :found(first) = outcome else return outcome
-  :found(
-    search.draw_in(
-      first,
-      circuit.rest_spans(),
-      circuit.practice(),
-      edit budget,
-      (ranges, part) => find(circuit, ranges, signal, edit part),
-    )
-  )
-}
-
 // Whether it finds a hold at any of these levels of a threshold.
 pub fn is_held_at_some_level(
   circuit: Circuit,

@@ -1,11 +1,12 @@
 import random { Rng }
 import ./bench { Bench, combine, scale, shaky_board, threshold }
+import ./reach
 
 // A report on so few actions gives each more than this.
 fn hold_of(board: Bench) -> Outcome {
   rig = board.rig()
   var budget = Budget { visits: 10_000_000 }
-  gentlest(rig.circuit, rig.actions[rig.actions.size - 1].signal, edit budget)
+  reach.gentlest_hold(rig.circuit, rig.actions[rig.actions.size - 1].signal, edit budget)
 }
 
 // How far its furthest sensor is from rest, or none if it's shown that it can't be held.

@@ -1,5 +1,7 @@
 // Decides what a practice range can do: which actions it reaches, and which it fires together.
 import ./circuits { Circuit, is_inside }
+import ./closest
+import ./holds
 import ./narrowing { Budget }
 import ./search { Outcome }
 import ./spans { Span }
@@ -15,7 +17,14 @@ pub fn decide(circuit: Circuit, goals: [Size], edit budget: Budget) -> Outcome {
 pub fn gentlest(circuit: Circuit, goals: [Size], edit budget: Budget) -> Outcome {
   claim is_true(result, circuit, goals)
 
-  search.find_closest(circuit, circuit.rest_spans(), circuit.practice(), goals, edit budget)
+  closest.find(circuit, circuit.rest_spans(), circuit.practice(), :fire(goals), edit budget)
+}
+
+// Looks for the smallest movement from rest at which an action can be held.
+pub fn gentlest_hold(circuit: Circuit, signal: Size, edit budget: Budget) -> Outcome {
+  claim holds.is_true(result, circuit, signal)
+
+  closest.find(circuit, circuit.rest_spans(), circuit.practice(), :hold(signal), edit budget)
 }
 
 pub spec fn is_true(outcome: Outcome, circuit: Circuit, goals: [Size]) -> Bool {
@@ -33,7 +42,7 @@ pub fn nearest(circuit: Circuit, signal: Size, edit budget: Budget) -> List<Int>
   }
 
   outcome =
-    search.find_closest(circuit, circuit.practice(), circuit.device(), [signal], edit budget)
+    closest.find(circuit, circuit.practice(), circuit.device(), :fire([signal]), edit budget)
   if outcome is :found(readings) { readings } else { none }
 }
 

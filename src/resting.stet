@@ -1,5 +1,6 @@
 // Decides whether an action fires anywhere in the shake of rest.
-import ./circuits { Circuit, is_inside }
+import ./circuits { Circuit }
+import ./closest
 import ./designs { Rig, WiredAction }
 import ./narrowing { Budget }
 import ./search { Outcome }
@@ -58,11 +59,7 @@ pub spec fn is_example(readings: [Int], circuit: Circuit, signal: Size) -> Bool 
 pub fn gentlest(circuit: Circuit, signal: Size, example: [Int], edit budget: Budget) -> List<Int> {
   claim if is_example(example, circuit, signal) { is_example(result, circuit, signal) }
 
-  search.draw_in(
-    example,
-    circuit.rest_spans(),
-    circuit.shake(circuit.rest()),
-    edit budget,
-    (ranges, part) => search.find(circuit, ranges, [signal], edit part),
-  )
+  shake = circuit.shake(circuit.rest())
+  outcome = closest.find(circuit, circuit.rest_spans(), shake, :fire([signal]), edit budget)
+  if outcome is :found(closer) { closer } else { example }
 }

@@ -1,5 +1,6 @@
 import random { Rng }
 import ./bench { Bench, combine, scale }
+import ./closest
 import ./model
 import ./names { Name }
 
@@ -44,11 +45,11 @@ test "the closest example shares the movement between sensors" {
   rig = even_sum(100, most: 100).rig()
   var budget = Budget { visits: 100_000 }
   rest = [Span(0, 0), Span(0, 0)]
-  expect find_closest(
+  expect closest.find(
     rig.circuit,
     rest,
     rig.circuit.practice(),
-    [rig.actions[0].signal],
+    :fire([rig.actions[0].signal]),
     edit budget,
   ) == :found([25, 25])
 }
