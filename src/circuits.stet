@@ -113,8 +113,7 @@ pub fn Circuit.with_level(self, signal: Size, level: Level) -> Circuit {
 pub fn Circuit.has_tremor(self) -> Bool { @sensors.any(sensor => sensor.tremor > 0) }
 
 pub fn Circuit.without_tremor(self) -> Circuit {
-  claim result.gates == @gates and result.sensors.size == @sensors.size
-  claim every at, sensor in @sensors { result.sensors[at] == Sensor { ..sensor, tremor: 0 } }
+  claim result.is_stilled(self)
 
   Circuit { sensors: @sensors.map(sensor => Sensor { ..sensor, tremor: 0 }), gates: @gates }
 }
@@ -129,6 +128,9 @@ pub fn Circuit.with_dial(self, signal: Size, goal: Size) -> (Circuit, Size) {
     Circuit(@sensors + [Sensor { name: "dial", device: nothing, practice: nothing, rest: 0 }])
   var renumbered = List.filled_by(@sensors.size, at => Size(at))
   for at, gate in @gates {
+    invariant dial < dialed.signal_count()
+      and every copied in renumbered { copied < dialed.signal_count() }
+
     var moved = Gate { ..gate, first: renumbered[gate.first], second: renumbered[gate.second] }
     if @sensors.size + at == signal {
       margin = dialed.signal_count()
@@ -190,9 +192,22 @@ pub fn Circuit.cone(self, goal: Size) -> (Circuit, Size) {
   feeds_goal = @upstream([goal])
   var cone = Circuit(@sensors), renumbered = List.filled_by(@sensors.size, at => Size(at))
   for at, gate in @gates {
+    invariant cone.sensors == @sensors and renumbered.size == @sensors.size + at
+    invariant every signal, copied in renumbered {
+      if feeds_goal[signal] { copied < cone.signal_count() }
+    }
+
+    invariant every signal, copied in renumbered {
+      every readings: [Int] {
+        if feeds_goal[signal] { cone.value(readings, copied) == @value(readings, signal) }
+      }
+    }
+
     renumbered.push(cone.signal_count())
     if not feeds_goal[@sensors.size + at] { continue }
+    spec before = cone
     cone.gates.push(Gate { ..gate, first: renumbered[gate.first], second: renumbered[gate.second] })
+    proof later_gates_change_nothing(before, cone)
   }
 
   (cone, renumbered[goal])
@@ -270,6 +285,17 @@ pub spec fn Circuit.is_held_at(self, center: [Int], signal: Size) -> Bool {
 
 pub spec fn Circuit.holds(self, signal: Size) -> Bool {
   any center: [Int] { @is_held_at(center, signal) }
+}
+
+// Whether this is `shaky` with no tremor, as far as any question of reach can tell.
+pub spec fn Circuit.is_stilled(self, shaky: Circuit) -> Bool {
+  @gates == shaky.gates
+    and @sensors.size == shaky.sensors.size
+    and every at, sensor in shaky.sensors {
+      @sensors[at].device == sensor.device
+        and @sensors[at].practice == sensor.practice
+        and @sensors[at].tremor == 0
+    }
 }
 
 pub spec fn is_inside(readings: [Int], ranges: [Span]) -> Bool {

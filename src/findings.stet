@@ -1,6 +1,6 @@
 // Checks every action and every pair of a setup.
 import ./advice { Candidate, Change, Flaw }
-import ./circuits { is_inside }
+import ./circuits { Circuit, is_inside }
 import ./designs { Pair, Rig, WiredAction }
 import ./holds
 import ./narrowing { Budget }
@@ -26,8 +26,10 @@ pub data ActionFinding {
 }
 
 pub spec fn ActionFinding.is_true(self, rig: Rig) -> Bool {
-  reach.is_true(@outcome, rig.circuit, [@action.signal])
-    and @fires_at_rest == (resting.check(rig.circuit, @action.signal) is not :impossible)
+  @is_reach_true(rig.circuit)
+    and (if rig.circuit.fires_at_rest(@action.signal) { @fires_at_rest })
+    and (rig.circuit.has_tremor()
+      or @fires_at_rest == rig.circuit.fires(rig.circuit.rest(), @action.signal))
     and (if @rest_example is some(readings) {
       @fires_at_rest
         and rig.circuit.has_tremor()
@@ -35,16 +37,21 @@ pub spec fn ActionFinding.is_true(self, rig: Rig) -> Bool {
     })
     and (@hold is not none) == rig.circuit.has_tremor()
     and (if @hold is some(hold) { holds.is_true(hold, rig.circuit, @action.signal) })
-    and reach.are_needed(@needs, rig.circuit, @action.signal)
-    and (if @nearest is some(readings) {
-      @outcome is :impossible
-        and is_inside(readings, rig.circuit.device())
-        and rig.circuit.fires(readings, @action.signal)
-    })
     and if @flaw() is some(flaw) {
       advice.is_sound(@suggestion, rig, flaw)
     } else {
       @suggestion is none
+    }
+}
+
+// This part doesn't depend on tremor.
+spec fn ActionFinding.is_reach_true(self, circuit: Circuit) -> Bool {
+  reach.is_true(@outcome, circuit, [@action.signal])
+    and reach.are_needed(@needs, circuit, @action.signal)
+    and if @nearest is some(readings) {
+      @outcome is :impossible
+        and is_inside(readings, circuit.device())
+        and circuit.fires(readings, @action.signal)
     }
 }
 
@@ -63,10 +70,13 @@ pub data PairFinding {
 }
 
 pub spec fn PairFinding.is_true(self, rig: Rig) -> Bool {
-  reach.is_true(@outcome, rig.circuit, [@pair.first.signal, @pair.second.signal])
+  @is_reach_true(rig.circuit) and advice.is_sound(@suggestion, rig, :together(@pair))
+}
+
+spec fn PairFinding.is_reach_true(self, circuit: Circuit) -> Bool {
+  reach.is_true(@outcome, circuit, [@pair.first.signal, @pair.second.signal])
     and (@suggestion is none or @outcome is :found(_))
-    and advice.are_of(@candidates, rig.circuit)
-    and advice.is_sound(@suggestion, rig, :together(@pair))
+    and advice.are_of(@candidates, circuit)
 }
 
 pub data IntendedFinding { pair: Pair, outcome: Outcome }
@@ -81,23 +91,28 @@ pub data Findings {
   intended: List<IntendedFinding>,
 }
 
-pub spec fn Findings.are_true(self, rig: Rig) -> Bool {
-  @actions.map(finding => finding.action) == rig.actions
-    and @pairs.map(finding => finding.pair) == rig.unintended_pairs
-    and @intended.map(finding => finding.pair) == rig.intended_pairs
-    and (every finding in @actions { finding.is_true(rig) })
-    and (every finding in @pairs { finding.is_true(rig) })
-    and every finding in @intended { finding.is_true(rig) }
-}
-
 pub fn examine(rig: Rig, visits: Int = visits_per_kind) -> Findings {
-  claim result.are_true(rig)
+  claim result.actions.map(finding => finding.action) == rig.actions
+  claim result.pairs.map(finding => finding.pair) == rig.unintended_pairs
+  claim result.intended.map(finding => finding.pair) == rig.intended_pairs
+  claim every finding in result.actions { finding.is_true(rig) }
+  claim every finding in result.pairs { finding.is_true(rig) }
+  claim every finding in result.intended { finding.is_true(rig) }
+  claim every finding in result.actions {
+    finding.fires_at_rest == resting.may_fire(rig.circuit, finding.action.signal)
+  }
 
   if not rig.circuit.has_tremor() { return examine_still(rig, visits) }
 
   // What a hard question finds depends on the work that earlier ones left it, and that mustn't
   // depend on tremor. So this even makes the suggestions that are then replaced.
-  still = examine_still(Rig { ..rig, circuit: rig.circuit.without_tremor() }, visits)
+  still_rig = Rig { ..rig, circuit: rig.circuit.without_tremor() }
+  still = examine_still(still_rig, visits)
+  proof circuits.tremor_changes_no_reach(rig.circuit, still_rig.circuit)
+  prove not still_rig.circuit.has_tremor()
+  prove every finding in still.actions { finding.is_reach_true(rig.circuit) }
+  prove every finding in still.pairs { finding.is_reach_true(rig.circuit) }
+  prove every finding in still.intended { finding.is_true(rig) }
   var pool = Budget { visits: 2 * visits }
   Findings {
     actions: still.actions.map(
@@ -111,7 +126,15 @@ pub fn examine(rig: Rig, visits: Int = visits_per_kind) -> Findings {
 }
 
 fn examine_still(rig: Rig, visits: Int) -> Findings {
-  claim if not rig.circuit.has_tremor() { result.are_true(rig) }
+  claim result.actions.map(finding => finding.action) == rig.actions
+  claim result.pairs.map(finding => finding.pair) == rig.unintended_pairs
+  claim result.intended.map(finding => finding.pair) == rig.intended_pairs
+  claim every finding in result.actions { rig.circuit.has_tremor() or finding.is_true(rig) }
+  claim every finding in result.pairs { finding.is_true(rig) }
+  claim every finding in result.intended { finding.is_true(rig) }
+  claim every finding in result.actions {
+    finding.fires_at_rest == resting.may_fire(rig.circuit, finding.action.signal)
+  }
 
   var pool = Budget { visits: 6 * visits }
   Findings {
@@ -135,9 +158,13 @@ fn ask<R>(share: Int, edit pool: Budget, question: fn(edit Budget) -> R) -> R {
 }
 
 fn examine_action(rig: Rig, action: WiredAction, share: Int, edit pool: Budget) -> ActionFinding {
+  claim result.action == action
+    and result.fires_at_rest == resting.may_fire(rig.circuit, action.signal)
+  claim if not rig.circuit.has_tremor() { result.is_true(rig) }
+
   (circuit, signal) = (rig.circuit, action.signal)
   outcome = ask(share, edit pool, budget => reach.gentlest(circuit, [signal], edit budget))
-  fires_at_rest = resting.check(circuit, signal) is not :impossible
+  fires_at_rest = resting.may_fire(circuit, signal)
   needs = ask(share, edit pool, budget => reach.needs(circuit, signal, edit budget))
   nearest = if outcome is :impossible {
     ask(share, edit pool, budget => reach.nearest(circuit, signal, edit budget))
@@ -149,6 +176,10 @@ fn examine_action(rig: Rig, action: WiredAction, share: Int, edit pool: Budget) 
 }
 
 fn ActionFinding.with_tremor(self, rig: Rig, share: Int, edit pool: Budget) -> ActionFinding {
+  claim result.action == @action
+    and result.fires_at_rest == resting.may_fire(rig.circuit, @action.signal)
+  claim if rig.circuit.has_tremor() and @is_reach_true(rig.circuit) { result.is_true(rig) }
+
   (circuit, signal) = (rig.circuit, @action.signal)
   at_rest = resting.check(circuit, signal)
   rest_example: List<Int>? = if at_rest is :found(example) {
@@ -157,6 +188,7 @@ fn ActionFinding.with_tremor(self, rig: Rig, share: Int, edit pool: Budget) -> A
     none
   }
 
+  proof circuits.held_is_reached(circuit, signal)
   hold: Outcome = if @outcome is :impossible {
     :impossible
   } else {
@@ -178,6 +210,8 @@ fn ActionFinding.advised(self, rig: Rig, share: Int, edit pool: Budget) -> Actio
 }
 
 fn examine_pair(rig: Rig, pair: Pair, share: Int, edit pool: Budget) -> PairFinding {
+  claim result.pair == pair and result.is_true(rig)
+
   outcome =
     ask(share, edit pool, budget => reach.gentlest(rig.circuit, pair.signals(), edit budget))
   if outcome is not :found(_) { return PairFinding { pair, outcome } }
@@ -189,6 +223,9 @@ fn examine_pair(rig: Rig, pair: Pair, share: Int, edit pool: Budget) -> PairFind
 }
 
 fn PairFinding.with_tremor(self, rig: Rig, share: Int, edit pool: Budget) -> PairFinding {
+  claim result.pair == @pair
+  claim if @is_reach_true(rig.circuit) { result.is_true(rig) }
+
   if @outcome is not :found(_) { return self }
   candidates = advice.extended(@candidates, rig.circuit)
   suggestion =

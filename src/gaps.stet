@@ -34,6 +34,15 @@ pub fn tie(
   budget.visits -= 2 * one.size
   var gaps = copy at_sensors
   for at, gate in circuit.gates {
+    invariant gaps.size == circuit.sensors.size + at
+    invariant every from: [Int], to: [Int] {
+      if circuit.fits(from, one)
+          and circuit.fits(to, other)
+          and are_apart(circuit, from, to, at_sensors) {
+        are_apart(circuit, from, to, gaps)
+      }
+    }
+
     signal = circuit.sensors.size + at
     input = one[gate.first].hull(other[gate.first])
     gap = forward(gate.adjustment, gaps[gate.first], gaps[gate.second], input)
@@ -42,6 +51,15 @@ pub fn tie(
   }
 
   for signal, gap in gaps {
+    invariant one.size == gaps.size and other.size == gaps.size
+    invariant every from: [Int], to: [Int] {
+      if circuit.fits(from, old one)
+          and circuit.fits(to, old other)
+          and are_apart(circuit, from, to, gaps) {
+        circuit.fits(from, one) and circuit.fits(to, other)
+      }
+    }
+
     if not tighten(edit other, signal, one[signal].plus(gap)) { return false }
     if not tighten(edit one, signal, other[signal].minus(gap)) { return false }
   }

@@ -57,7 +57,16 @@ pub fn find(circuit: Circuit, ranges: [Span], signal: Size, edit budget: Budget)
   edges = walls.edges(cone)
   budget.visits -= 2 * circuit.signal_count() + edges.size
   var region = Region { centers: ranges }, hint = circuit.rest()
+  prove every center: [Int] {
+    cone.is_held_at(center, goal) == circuit.is_held_at(center, signal)
+  }
+
   loop {
+    invariant region.centers.size == ranges.size and narrowing.is_within(region.centers, ranges)
+    invariant every center: [Int] {
+      if is_inside(center, ranges) and cone.is_held_at(center, goal) { region.has(cone, center) }
+    }
+
     proposed = explore(cone, goal, edges, region, hint, edit budget)
     :found(center) = proposed else return proposed
     found = find_miss(cone, goal, center, edit budget)
@@ -135,8 +144,15 @@ fn explore(
   ) else return :found(guess)
   if budget.is_spent() { return :undecided }
 
-  for half in take splits.halves(circuit, region, missing, edit budget) {
-    var part = half
+  halves = splits.halves(circuit, region, missing, edit budget)
+  for at, half in halves {
+    invariant every center: [Int] {
+      every done in 0..at {
+        if halves[done].has(circuit, center) { not circuit.is_held_at(center, goal) }
+      }
+    }
+
+    var part = copy half
     if not part.narrow(circuit, edit budget) { continue }
     outcome = explore(circuit, goal, edges, part, circuit.rest(), edit budget)
     if outcome is not :impossible { return outcome }

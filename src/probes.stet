@@ -13,13 +13,18 @@ pub data Probe { target: List<Int>, bounds: List<Span> }
 
 pub data Region { centers: List<Span>, probes: List<Probe> = [] }
 
-pub spec fn Probe.readings(self, circuit: Circuit, center: [Int]) -> [Int] {
+pub spec fn readings_at(circuit: Circuit, center: [Int], target: [Int]) -> [Int] {
+  claim result.size == circuit.sensors.size
+  claim every at, sensor in circuit.sensors {
+    result[at] == sensor.nearest(center.get(at) else 0, target.get(at) else 0)
+  }
+
   range_list(0, circuit.sensors.size)
-    .map(at => circuit.sensors[at].nearest(center.get(at) else 0, @target.get(at) else 0))
+    .map(at => circuit.sensors[at].nearest(center.get(at) else 0, target.get(at) else 0))
 }
 
 pub spec fn Probe.fits(self, circuit: Circuit, center: [Int]) -> Bool {
-  readings = @readings(circuit, center)
+  readings = readings_at(circuit, center, @target)
   circuit.is_in_shake(center, readings) and circuit.fits(readings, @bounds)
 }
 
@@ -48,6 +53,14 @@ pub fn Region.add_probe(
     at => aim[at].clamp(circuit.sensors[at].device.low, circuit.sensors[at].device.high),
   )
   ranges = List.filled_by(target.size, at => swept(circuit.sensors[at], @centers[at], target[at]))
+  prove every center: [Int] {
+    if @has(circuit, center) and circuit.is_held_at(center, goal) {
+      circuit.is_in_shake(center, readings_at(circuit, center, target))
+        and is_inside(readings_at(circuit, center, target), ranges)
+        and circuit.fires_all(readings_at(circuit, center, target), [goal])
+    }
+  }
+
   bounds = narrowing.work_backward(circuit, ranges, [goal], edit budget) else return false
   @probes.push(Probe { target, bounds })
   true
@@ -108,20 +121,47 @@ fn Region.tie(
     if (old self).has(circuit, center) { result and @has(circuit, center) }
   }
 
-  at_sensors = List.filled_by(
-    circuit.sensors.size,
-    at => gap(
-      circuit.sensors[at],
-      @centers[at],
-      @probes[earlier].target[at],
-      @probes[later].target[at],
-    ),
-  )
   @probes.edit_two(
     earlier,
     later,
-    (one, other) => gaps.tie(circuit, at_sensors, edit one.bounds, edit other.bounds, edit budget),
+    (one, other) => one.tie(circuit, @centers, edit other, edit budget),
   )
+}
+
+fn Probe.tie(
+  edit self,
+  circuit: Circuit,
+  centers: [Span],
+  edit other: Probe,
+  edit budget: Budget,
+) -> Bool {
+  require centers.size == circuit.sensors.size
+    and @target.size == centers.size
+    and other.target.size == centers.size
+  claim every center: [Int] {
+    if is_inside(center, centers)
+        and (old self).fits(circuit, center)
+        and (old other).fits(circuit, center) {
+      result and @fits(circuit, center) and other.fits(circuit, center)
+    }
+  }
+
+  at_sensors = List.filled_by(
+    centers.size,
+    at => gap(circuit.sensors[at], centers[at], @target[at], other.target[at]),
+  )
+  prove every center: [Int] {
+    if is_inside(center, centers) {
+      gaps.are_apart(
+        circuit,
+        readings_at(circuit, center, @target),
+        readings_at(circuit, center, other.target),
+        at_sensors,
+      )
+    }
+  }
+
+  gaps.tie(circuit, at_sensors, edit @bounds, edit other.bounds, edit budget)
 }
 
 fn Probe.narrow(

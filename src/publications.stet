@@ -79,8 +79,10 @@ fn check_quiet(assembly: Assembly) {
   claim if reports.report_on(assembly) returns report { succeeds == report.is_quiet_at_rest() }
 
   rig = assembly.wire() catch e { fail setups.refusal(e) }
-  if resting.first_restless(rig) is some(action) {
-    fail error.with_field(error.conflict("fires at rest", code: "fires_at_rest"), action.name)
+  for action in rig.actions {
+    if resting.may_fire(rig.circuit, action.signal) {
+      fail error.with_field(error.conflict("fires at rest", code: "fires_at_rest"), action.name)
+    }
   }
 }
 

@@ -4,6 +4,7 @@ part proofs/reports
 import json { Json }
 import ./adjustments { Level }
 import ./advice { Change, Flaw }
+import ./circuits
 import ./designs { Assembly, Design, Rig }
 import ./findings { ActionFinding, IntendedFinding, PairFinding }
 import ./names { Name }
@@ -215,7 +216,10 @@ pub fn report_on(assembly: Assembly) -> Report {
   claim if succeeds { result.is_true_of(assembly) }
   claim if succeeds {
     assembly.wire() returns wired
-      and result.is_quiet_at_rest() == (resting.first_restless(wired) is none)
+      and result.actions.size == wired.actions.size
+      and every at, action in wired.actions {
+        result.actions[at].fires_at_rest == resting.may_fire(wired.circuit, action.signal)
+      }
   }
 
   rig = assembly.wire()

@@ -1,7 +1,6 @@
 // Decides whether an action fires anywhere in the shake of rest.
 import ./circuits { Circuit }
 import ./closest
-import ./designs { Rig, WiredAction }
 import ./narrowing { Budget }
 import ./search { Outcome }
 
@@ -17,16 +16,13 @@ pub fn check(circuit: Circuit, signal: Size) -> Outcome {
   decide(circuit, signal, edit budget)
 }
 
-// Returns the first action that fires at rest, or might.
-pub fn first_restless(rig: Rig) -> WiredAction? {
-  claim (result is none)
-    == every action in rig.actions { check(rig.circuit, action.signal) is :impossible }
+// Whether it fires at rest, or the search can't tell.
+pub fn may_fire(circuit: Circuit, signal: Size) -> Bool {
+  claim if circuit.fires_at_rest(signal) { result }
+  claim circuit.has_tremor() or result == circuit.fires(circuit.rest(), signal)
+  claim circuit.has_tremor() or result == circuit.fires_at_rest(signal)
 
-  for action in rig.actions {
-    if check(rig.circuit, action.signal) is not :impossible { return action }
-  }
-
-  none
+  check(circuit, signal) is not :impossible
 }
 
 pub fn decide(circuit: Circuit, signal: Size, edit budget: Budget) -> Outcome {

@@ -77,7 +77,7 @@ fn is_example(circuit: Circuit, ranges: [Span], goals: [Size], readings: [Int]) 
 // The lower part ends at `cut`. A sensor's part that is nearer to rest comes first, so that
 // examples tend to be small movements.
 pub fn parts(circuit: Circuit, signal: Size, span: Span, cut: Int) -> [Span; 2] {
-  (lower, upper) = (Span(span.low, cut), Span(cut + 1, span.high))
+  (lower, upper) = (span.at_most(cut), span.at_least(cut + 1))
   if circuit.sensors.get(signal) is some(sensor) and sensor.rest >= upper.low {
     return [upper, lower]
   }

@@ -12,7 +12,7 @@ pub fn halves(
   region: Region,
   missing: Probe,
   edit budget: Budget,
-) -> List<Region> {
+) -> [Region; 2] {
   claim every half in result {
     every center: [Int] {
       if is_inside(center, half.centers) { is_inside(center, region.centers) }
@@ -21,7 +21,7 @@ pub fn halves(
 
   claim every center: [Int] {
     if region.has(circuit, center) {
-      any half in result { half.has(circuit, center) }
+      result[0].has(circuit, center) or result[1].has(circuit, center)
     }
   }
 
@@ -35,13 +35,8 @@ pub fn halves(
   }
 
   is_open = open_signals(circuit, missing.bounds)
-  widths = List.filled_by(circuit.sensors.size, at => if is_open[at] {
-    missing.bounds[at].width()
-  } else {
-    0
-  })
-
-  at = widths.find_max_by(width => width) else panic("a setup has a sensor")
+  ranks = List.filled_by(circuit.sensors.size, at => (is_open[at], missing.bounds[at].width()))
+  at = ranks.find_max_by(rank => rank) else panic("a setup has a sensor")
   span = region.centers[at]
   parts = search.parts(circuit, at, span, region.bend(circuit, at) else span.middle())
   one.centers[at] = parts[0]

@@ -4,6 +4,8 @@
 // If a signal is under some level at one place in a shake and not at another, then somewhere
 // between them it gets there by one unit of one sensor. A hold needs both ends of that step to
 // fire.
+part proofs/walls
+
 import ./circuits { Circuit, is_inside }
 import ./gaps
 import ./narrowing { Budget, tighten }
@@ -54,7 +56,25 @@ pub fn is_between(
   budget.visits -= 1
   if not (one[edge.signal].high < edge.level <= other[edge.signal].low) { return false }
   ranges = List.filled_by(circuit.sensors.size, at => one[at].hull(other[at]))
-  not may_cross(circuit, goal, edge, ranges, edit budget)
+  if may_cross(circuit, goal, edge, ranges, edit budget) { return false }
+
+  prove every center: [Int], from: [Int], to: [Int] {
+    if circuit.is_in_shake(center, from)
+        and circuit.fits(from, one)
+        and circuit.is_in_shake(center, to)
+        and circuit.fits(to, other) {
+      not circuit.is_held_at(center, goal)
+    }
+  } by {
+    if circuit.is_held_at(center, goal) {
+      prove is_inside(from, ranges)
+      prove is_inside(to, ranges)
+      prove is_uncrossed(circuit, edge, center, ranges)
+      stays_under(circuit, edge, center, ranges, from, to, 0)
+    }
+  }
+
+  true
 }
 
 // Whether some step inside `ranges` might cross the edge, and fire the goal at both its ends.
@@ -66,20 +86,27 @@ fn may_cross(
   edit budget: Budget,
 ) -> Bool {
   claim every from: [Int], to: [Int], at: Int {
-    if is_inside(from, ranges)
-        and is_inside(to, ranges)
-        and is_step(from, to, at)
-        and circuit.value(from, edge.signal) < edge.level <= circuit.value(to, edge.signal)
-        and circuit.fires(from, goal)
-        and circuit.fires(to, goal) {
-      result
-    }
+    if is_crossing(circuit, goal, edge, ranges, from, to) and is_step(from, to, at) { result }
   }
 
   firing = narrowing.work_backward(circuit, ranges, [goal], edit budget) else return false
   for at in 0..ranges.size {
+    invariant every from: [Int], to: [Int], done: Int {
+      if done < at and is_crossing(circuit, goal, edge, ranges, from, to) {
+        not is_step(from, to, done)
+      }
+    }
+
     var under = copy firing, over = copy firing, step = List.filled(ranges.size, Span(0, 0))
     step[at] = Span(-1, 1)
+    prove every from: [Int], to: [Int] {
+      if is_crossing(circuit, goal, edge, ranges, from, to) and is_step(from, to, at) {
+        gaps.are_apart(circuit, from, to, step)
+          and circuit.fits(from, firing)
+          and circuit.fits(to, firing)
+      }
+    }
+
     if tighten(edit under, edge.signal, firing[edge.signal].at_most(edge.level - 1))
         and tighten(edit over, edge.signal, firing[edge.signal].at_least(edge.level))
         and gaps.tie(circuit, step, edit under, edit over, edit budget)
@@ -90,6 +117,21 @@ fn may_cross(
   }
 
   false
+}
+
+spec fn is_crossing(
+  circuit: Circuit,
+  goal: Size,
+  edge: Edge,
+  ranges: [Span],
+  from: [Int],
+  to: [Int],
+) -> Bool {
+  is_inside(from, ranges)
+    and circuit.fires_all(from, [goal])
+    and is_inside(to, ranges)
+    and circuit.fires_all(to, [goal])
+    and circuit.value(from, edge.signal) < edge.level <= circuit.value(to, edge.signal)
 }
 
 // Whether just this sensor moves, and by one unit at most.

@@ -1,4 +1,5 @@
-// Why two signals that share no sensor can be fired at once, if each can be fired alone.
+// Why two signals that share no sensor can be fired at once, if each can be fired alone, and what
+// stays the same in a copy of a circuit.
 part of circuits
 
 // Whether each marked gate's inputs are marked too.
@@ -53,5 +54,56 @@ proof fn separate_movements_join(
 
     // Each sensor keeps the reading that its own signal needs, so one movement fires both.
     prove circuit.is_in_practice(joined) and circuit.fires_all(joined, [one, other])
+  }
+}
+
+// ## Copies of a circuit
+
+proof fn later_gates_change_nothing(circuit: Circuit, longer: Circuit) {
+  require circuit.sensors.size == longer.sensors.size and circuit.gates.is_prefix_of(longer.gates)
+  claim every readings: [Int], signal: Int {
+    if signal < circuit.signal_count() or circuit.gates == longer.gates {
+      longer.value(readings, signal) == circuit.value(readings, signal)
+    }
+  } by {
+    keeps_value(circuit, longer, readings, signal)
+  }
+}
+
+proof fn keeps_value(circuit: Circuit, longer: Circuit, readings: [Int], signal: Int) {
+  require circuit.sensors.size == longer.sensors.size and circuit.gates.is_prefix_of(longer.gates)
+  decreases max(signal, 0)
+  claim if signal < circuit.signal_count() or circuit.gates == longer.gates {
+    longer.value(readings, signal) == circuit.value(readings, signal)
+  }
+
+  gate = circuit.gates.get(signal - circuit.sensors.size) else return
+  keeps_value(circuit, longer, readings, gate.first)
+  keeps_value(circuit, longer, readings, gate.second)
+}
+
+pub proof fn tremor_changes_no_reach(shaky: Circuit, still: Circuit) {
+  require still.is_stilled(shaky)
+  claim every readings: [Int], signal: Int {
+    still.value(readings, signal) == shaky.value(readings, signal)
+  }
+
+  claim every readings: [Int] {
+    still.is_in_practice(readings) == shaky.is_in_practice(readings)
+  }
+
+  claim every goals: [Size] { still.reaches(goals) == shaky.reaches(goals) }
+  claim still.device() == shaky.device()
+
+  later_gates_change_nothing(shaky, still)
+}
+
+// A center is in its own shake.
+pub proof fn held_is_reached(circuit: Circuit, signal: Size) {
+  claim every center: [Int] {
+    if circuit.is_held_at(center, signal) { circuit.reaches([signal]) }
+  } by {
+    prove circuit.is_in_shake(center, center)
+    prove circuit.fires_all(center, [signal])
   }
 }

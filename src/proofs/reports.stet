@@ -85,6 +85,11 @@ proof fn action_advice_agrees(
   prove if finding.fires_at_rest and not rig.circuit.has_tremor() {
     rig.circuit.fires_all(rig.circuit.rest(), [signal]) and rig.circuit.reaches([signal])
   }
+
+  circuits.held_is_reached(changed.circuit, signal)
+  prove changed.circuit.reaches([signal])
+  prove not changed.circuit.fires_at_rest(signal)
+  prove assembly.design.has_tremor() == rig.circuit.has_tremor()
 }
 
 proof fn pair_advice_agrees(
