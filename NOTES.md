@@ -21,6 +21,7 @@
 - Names of stages, setups and their parts are 1 to 40 of `a-z`, `0-9`, `_` and `-`. A setup has no other text, and an unknown field is refused, so there's nowhere for patient details. Keeping them out of names is up to the therapist.
 - The shake of a sensor's rest is inside its practice range, and that is inside its device's range. A shake stops at the device's ends, so a sensor that rests at one can have a tremor. A `tremor` of null is malformed.
 - A suggestion leaves no margin beyond the tremor that's given. With none, it may put a threshold one unit from rest, or at the very end of the practice range.
+- Each action's search at rest has a fixed amount of work, whatever else the setup has.
 - If any sensor has a tremor, every action has a `hold`, even one that uses none of those sensors.
 - Pairs take no account of tremor. Two actions that only a shake beyond the practice range fires together aren't flagged, and an intended pair needn't be one that can be held.
 - Sensors are taken to move independently.

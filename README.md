@@ -60,6 +60,34 @@ To take the suggestion, put the setup again with `"level": 10` in that step. The
 
 Publish with the report's `checked`, as above, to be sure of publishing what you read. If the design or one of its stages has changed since, you get 409 `changed_since_report`, and nothing is saved. With `{}` or no body, the draft is published as it is now.
 
+## Tremor
+
+No hand is still, so a sensor may have a `tremor`, from 0 to 100,000,000. The *shake* of some readings is all those on the devices in which each sensor is within its own tremor of them. This grip rests at 40 and wanders by 8, so the shake of rest is 32 to 48, and that has to be inside the practice range.
+
+```sh
+api $ANN /setups '{
+  "name": "pickup",
+  "sensors": [
+    {"name": "grip", "device": {"low": 0, "high": 1023}, "practice": {"low": 20, "high": 300}, "rest": 40, "tremor": 8}
+  ],
+  "steps": [{"name": "item", "stage": 2, "inputs": ["grip"], "level": 45}],
+  "actions": [{"name": "item", "signal": "item"}]
+}'
+api $ANN /setups/2/report
+```
+
+```json
+{"name": "item", "verdict": "reachable", "example": {"grip": 45},
+ "needs": {"grip": {"low": 45, "high": 1023}},
+ "fires_at_rest": true, "rest_example": {"grip": 45},
+ "hold": {"verdict": "reachable", "example": {"grip": 53}},
+ "suggestion": {"step": "item", "from": 45, "to": 49}}
+```
+
+A resting hand wanders past 45, so this can't be published, and 49 is the first level that it never gets to. To *hold* an action is to stay where all of the shake fires it, which here takes a grip of 53. That place is inside the practice range, though its shake may go beyond. With a level of 295, the action would be reachable but would flicker even at 300. That doesn't stop publishing, and the suggestion would be 292.
+
+Tremor changes no action's own `verdict`, `example`, `nearest` or `needs`, no pair's verdict or example, and no trace. If no sensor has one, a report has no `hold` or `rest_example`.
+
 ## The API
 
 | Route | Who | What |
@@ -91,9 +119,12 @@ A step's inputs are sensors or earlier steps, and an action fires while its sign
 | `example` | The smallest movement from rest that was found to fire it |
 | `nearest` | For an unreachable action, the readings closest to the practice range that were found to fire it |
 | `needs` | Spans that sensors have to be in, though that may not be enough. It's left out if working backward shows that nothing on the devices fires it |
+| `fires_at_rest` | Some readings in the shake of rest fire it, or the search couldn't rule that out. Publishing is refused just if an action has this |
+| `rest_example` | With a tremor, the nearest such readings to rest that were found. It's left out if the search couldn't tell |
+| `hold` | With a tremor, a `verdict` on whether the action can be held, and if so an `example` of where: the smallest movement from rest that was found. It may not be the very smallest where any of several leans will do, and the tremor is large beside their levels |
 | `unintended_pairs` | Each unlisted pair that can fire together (`reachable`), or might (`undecided`) |
 | `intended_pairs` | Each listed pair, once, with its `verdict`, and an `example` if it can fire together |
-| `suggestion` | One threshold's new level, if one was found that mends the flaw, costs no action or intended pair, and makes nothing fire at rest |
+| `suggestion` | One threshold's new level, if one was found that mends the flaw, costs no action, hold or intended pair, and makes nothing newly fire at rest. An action gets one if it fires at rest, is unreachable or can't be held, and is then quiet at rest and can be held |
 | `checked` | A short text that stands for the design and the stage versions that the report was made from. Only a draft's report has one |
 
 Sensors are taken to move independently. So on a board whose cells share one person's weight, an example may be a movement that nobody can make.
@@ -104,31 +135,36 @@ The claims speak of a setup as its therapist wrote it: named sensors and steps, 
 
 **Proved,** for every setup and every reading:
 - The wiring gives each sensor and step the value that the design says, even where two steps share a signal. It refuses any setup whose names, stages and inputs don't fit together, and refuses no other, except as `too_large`.
-- A report has each action, in order. It calls one unreachable only if no whole-number readings in the practice range fire it, and says that one fires at rest exactly when it does.
+- A report has each action, in order. It calls one unreachable only if no whole-number readings in the practice range fire it.
+- A report says that an action fires at rest if any readings in the shake of rest fire it. With no tremor, it says so only then.
+- Each action has a `hold` just if some sensor has a tremor. A hold is called unreachable only if there are no readings in the practice range whose whole shake fires the action.
 - A report lists every pair that can fire together in the practice range and isn't listed as intended, in either order. It never calls an intended pair unintended.
 - A report's `intended_pairs` has every listed pair and no other. It calls one unreachable only if no readings in the practice range fire both.
 - All readings on the devices that fire an action are inside its `needs`.
-- A setup that fires an action at rest never reaches the one function that saves a publication, and any other that can be wired passes that check. The copy that's checked is the one that's passed on to be saved.
+- A setup that fires an action anywhere in the shake of rest never reaches the one function that saves a publication. One that can be wired passes that check exactly when its report says that no action fires at rest. The copy that's checked is the one that's passed on to be saved.
 - The two report routes return such a report, on the draft or publication that they loaded.
 - A draft's `checked` is the fingerprint of the copy that its report is about. If publishing is given a `checked`, it saves only a copy with that fingerprint. That a change alters the fingerprint is only tested: it's 128 bits of the SHA-256 of the design and its stages.
 
 **Checked on every call,** and it's proved that the checks are right and hold of what the report says:
 - An action or a pair is called reachable only with an example, which has a reading for each sensor, is inside the practice range, and fires it.
 - A `nearest` is on the devices, and fires its action.
-- A suggestion names a threshold step and its present level. With the new level in that step, the flaw is mended, every reachable action stays reachable, every intended pair that could fire together still can, and nothing new fires at rest. One that parts an unintended pair makes no new unintended pair.
+- A `rest_example` is in the shake of rest, and fires its action.
+- A hold is called reachable only with an example that's inside the practice range, and whose whole shake fires the action.
+- A suggestion names a threshold step and its present level. With the new level in that step, the flaw is mended, every reachable action stays reachable, every intended pair that could fire together still can, and no action that was quiet in the shake of rest fires there. An action's suggestion leaves it reachable and quiet at rest. With a tremor, that action can be held too, and so can every action that could be before. One that parts an unintended pair makes no new unintended pair.
 
 **Checked by the database:** a publication can't be changed or deleted, and a stage can't be deleted.
 
-The proofs begin with the setup as it was loaded, and end at the report before it's written as JSON. They cover calls that return, so they don't rule out an overflow or another panic. They would also allow a report that left everything `undecided`, and suggested nothing.
+The proofs begin with the setup as it was loaded, and end at the report before it's written as JSON. They cover calls that return, so they don't rule out an overflow or another panic. They would also allow a report that left everything `undecided`, and suggested nothing. With a tremor, they'd allow one that took every action to fire at rest.
 
 **Only tested:**
-- Against a model that tries every reading and every level of small random setups: that the search decides, that an example is the smallest, that a `nearest` is found and is closest to the practice range, that neither moves a sensor further than it must, that pairs are listed once and in order, and that a suggestion is found when there is one, and is the least change.
-- On random 24-bit balance boards, against answers worked out by hand: that two leans are decided, and that a diagonal gets a suggestion at or near the least change.
+- Against a model that tries every reading and every level of small random setups: that the search decides, that an example is the smallest, that a `nearest` is found and is closest to the practice range, that neither moves a sensor further than it must, that pairs are listed once and in order, and that a suggestion is found when there is one, and is the least change. With tremor, also that rest and holds are decided, and that their examples are the smallest.
+- On random setups, with little work to spend, and on the largest: that tremor changes no verdict or example of an action or a pair.
+- On random 24-bit balance boards, against answers worked out by hand: that two leans are decided, and that a diagonal gets a suggestion at or near the least change. With tremors of any size up to millions, that a hold is decided for a band on a grip, one or two bands on a lean, a diagonal and a lean either way.
 - On random setups: that a suggestion isn't lost to many easy actions, or to an undecided one that's meant to fire with the rest.
 - By examples: that `needs` are narrow, which setups are `too_large`, and that no suggestion makes one so.
 - Through the server: the JSON, saving and loading, traces, that a publication and its report ignore later edits, that `checked` is accepted until the setup changes and not after, even where edits race with it, who may do what, and that no reply to another therapist or an engineer depends on what's in a draft.
-- test/largest.py runs the largest setups through the built server.
+- test/largest.py runs the largest setups through the built server, with and without tremor.
 
 ## The code
 
-Each part of the analysis builds on those before it: `adjustments`, `spans`, `circuits`, `designs`, `narrowing` and `sums`, `search`, `reach`, `advice`, `findings` and `reports`. The routes are in `accounts`, `stages`, `setups` and `publications`. `access` says who may reach which rows, and `database` has the tables. The lemmas are in src/proofs/.
+Each part of the analysis builds on those before it: `adjustments`, `spans`, `circuits`, `designs`, `narrowing` and `sums`, `search`, `holds`, `closest`, `reach` and `resting`, `advice`, `findings` and `reports`. `holds` is helped by `probes`, `gaps`, `walls`, `splits` and `targets`. The routes are in `accounts`, `stages`, `setups` and `publications`. `access` says who may reach which rows, and `database` has the tables. The lemmas are in src/proofs/.
