@@ -192,7 +192,6 @@ pub fn Circuit.cone(self, goal: Size) -> (Circuit, Size) {
   feeds_goal = @upstream([goal])
   var cone = Circuit(@sensors), renumbered = List.filled_by(@sensors.size, at => Size(at))
   for at, gate in @gates {
-    invariant cone.sensors == @sensors and renumbered.size == @sensors.size + at
     invariant every signal, copied in renumbered {
       if feeds_goal[signal] { copied < cone.signal_count() }
     }

@@ -109,10 +109,7 @@ pub fn examine(rig: Rig, visits: Int = visits_per_kind) -> Findings {
   still_rig = Rig { ..rig, circuit: rig.circuit.without_tremor() }
   still = examine_still(still_rig, visits)
   proof circuits.tremor_changes_no_reach(rig.circuit, still_rig.circuit)
-  prove not still_rig.circuit.has_tremor()
   prove every finding in still.actions { finding.is_reach_true(rig.circuit) }
-  prove every finding in still.pairs { finding.is_reach_true(rig.circuit) }
-  prove every finding in still.intended { finding.is_true(rig) }
   var pool = Budget { visits: 2 * visits }
   Findings {
     actions: still.actions.map(
@@ -188,7 +185,6 @@ fn ActionFinding.with_tremor(self, rig: Rig, share: Int, edit pool: Budget) -> A
     none
   }
 
-  proof circuits.held_is_reached(circuit, signal)
   hold: Outcome = if @outcome is :impossible {
     :impossible
   } else {

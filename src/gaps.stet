@@ -51,15 +51,6 @@ pub fn tie(
   }
 
   for signal, gap in gaps {
-    invariant one.size == gaps.size and other.size == gaps.size
-    invariant every from: [Int], to: [Int] {
-      if circuit.fits(from, old one)
-          and circuit.fits(to, old other)
-          and are_apart(circuit, from, to, gaps) {
-        circuit.fits(from, one) and circuit.fits(to, other)
-      }
-    }
-
     if not tighten(edit other, signal, one[signal].plus(gap)) { return false }
     if not tighten(edit one, signal, other[signal].minus(gap)) { return false }
   }

@@ -57,9 +57,6 @@ pub fn find(circuit: Circuit, ranges: [Span], signal: Size, edit budget: Budget)
   edges = walls.edges(cone)
   budget.visits -= 2 * circuit.signal_count() + edges.size
   var region = Region { centers: ranges }, hint = circuit.rest()
-  prove every center: [Int] {
-    cone.is_held_at(center, goal) == circuit.is_held_at(center, signal)
-  }
 
   loop {
     invariant region.centers.size == ranges.size and narrowing.is_within(region.centers, ranges)

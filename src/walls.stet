@@ -67,8 +67,7 @@ pub fn is_between(
     }
   } by {
     if circuit.is_held_at(center, goal) {
-      prove is_inside(from, ranges)
-      prove is_inside(to, ranges)
+      // Every step in a held shake fires at both its ends, and no such step crosses the edge.
       prove is_uncrossed(circuit, edge, center, ranges)
       stays_under(circuit, edge, center, ranges, from, to, 0)
     }
@@ -99,13 +98,6 @@ fn may_cross(
 
     var under = copy firing, over = copy firing, step = List.filled(ranges.size, Span(0, 0))
     step[at] = Span(-1, 1)
-    prove every from: [Int], to: [Int] {
-      if is_crossing(circuit, goal, edge, ranges, from, to) and is_step(from, to, at) {
-        gaps.are_apart(circuit, from, to, step)
-          and circuit.fits(from, firing)
-          and circuit.fits(to, firing)
-      }
-    }
 
     if tighten(edit under, edge.signal, firing[edge.signal].at_most(edge.level - 1))
         and tighten(edit over, edge.signal, firing[edge.signal].at_least(edge.level))

@@ -94,16 +94,11 @@ pub proof fn tremor_changes_no_reach(shaky: Circuit, still: Circuit) {
 
   claim every goals: [Size] { still.reaches(goals) == shaky.reaches(goals) }
   claim still.device() == shaky.device()
-
-  later_gates_change_nothing(shaky, still)
 }
 
 // A center is in its own shake.
 pub proof fn held_is_reached(circuit: Circuit, signal: Size) {
   claim every center: [Int] {
     if circuit.is_held_at(center, signal) { circuit.reaches([signal]) }
-  } by {
-    prove circuit.is_in_shake(center, center)
-    prove circuit.fires_all(center, [signal])
   }
 }

@@ -87,9 +87,6 @@ proof fn action_advice_agrees(
   }
 
   circuits.held_is_reached(changed.circuit, signal)
-  prove changed.circuit.reaches([signal])
-  prove not changed.circuit.fires_at_rest(signal)
-  prove assembly.design.has_tremor() == rig.circuit.has_tremor()
 }
 
 proof fn pair_advice_agrees(

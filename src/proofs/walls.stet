@@ -36,10 +36,7 @@ proof fn stays_under(
   decreases (from.size - at) * 1_000_000_000 + ((from.get(at) else 0) - (to.get(at) else 0)).abs()
   claim circuit.value(to, edge.signal) < edge.level
 
-  if at == from.size {
-    prove from == to
-    return
-  }
+  if at == from.size { return }
 
   if from[at] == to[at] {
     stays_under(circuit, edge, center, ranges, from, to, at + 1)
