@@ -348,3 +348,13 @@ test "easy questions don't take the work that a harder one needs" (seed: u32) {
   expect alone.actions.all(finding => crowded.actions.has(finding))
   expect alone.pairs.all(finding => crowded.pairs.has(finding))
 }
+
+test "a tremor doesn't cost a crowded setup the suggestions for its diagonal leans" {
+  set_time_limit(120s)
+  var board = balance_board(1_000_000)
+  board.add_tilt_boards(10)
+  for edit sensor in board.sensors { sensor.tremor = 3 }
+  pairs = examine(board.rig()).pairs
+  expect pairs.filter_map(each => each.suggestion).map(change => Int(change.to))
+    == List.filled(4, 2 * most_of_24_bits - 1_000_000 + 1)
+}
