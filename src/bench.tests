@@ -164,3 +164,26 @@ pub fn shaky_board(tremor: Int, high: Int = 400_000) -> Bench {
   board.step("forward", combine(:difference), ["front", "back"])
   board
 }
+
+// `left` takes a roll that's out of reach, and `item` fires at rest.
+pub fn roll_and_grip() -> Bench {
+  var board = shaky_grip()
+  board.sensor("roll", -10, 25, device: 90, tremor: 3)
+  board.button("right", "roll", 15)
+  board.step("flipped", :flip, ["roll"])
+  board.button("left", "flipped", 15)
+  board.button("item", "grip", 30)
+  board
+}
+
+// `lift` and `pull` are both out of reach, and need different levels of the step `lift`.
+pub fn lift_and_pull() -> Bench {
+  var board = Bench {}
+  for name in ["left", "right"] { board.cell(name, 30, rest: 0, device: 100, tremor: 0) }
+  board.step("both", combine(:sum), ["left", "right"])
+  board.button("lift", "both", 100)
+  board.step("firm", threshold(11), ["right"])
+  board.step("pull", combine(:difference), ["lift", "firm"])
+  board.action("pull")
+  board
+}

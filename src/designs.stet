@@ -41,6 +41,12 @@ pub Assembly is Json { is_saved = true }
 // edit changes it even once that's undone.
 pub fn Assembly.fingerprint(self) -> Text { codec.hex(sha256.sha256(json.encode(self))[..16]) }
 
+// Gives the named step a level of its own.
+pub fn Assembly.set_level(edit self, name: Name, level: Level) {
+  steps = @design.steps.map(step => if step.name == name { Step { ..step, level } } else { step })
+  @design.steps = steps
+}
+
 // ## What the claims mean
 // These follow the design's own names and stages, and know nothing of how it's wired.
 

@@ -16,11 +16,11 @@ type Readings = Map<Text, Int>
 
 type Verdict = reachable | unreachable | undecided
 
-data Suggestion { step: Name, from: Level, to: Level }
+pub data Suggestion { step: Name, from: Level, to: Level }
 
 data HoldReport { verdict: Verdict, example: Readings? }
 
-data ActionReport {
+pub data ActionReport {
   name: Name,
   verdict: Verdict,
   example: Readings?,
