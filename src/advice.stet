@@ -64,6 +64,17 @@ pub fn choose(rig: Rig, flaw: Flaw, take waiting: List<Candidate>, edit budget: 
   none
 }
 
+// Checks an action's suggestion again, on a rig in which other thresholds have since moved. Its
+// flaw may be another one by now, so it looks for each.
+pub fn still_mends(rig: Rig, change: Change, signal: Size, edit budget: Budget) -> Bool {
+  changed = rig.circuit.with_level(change.signal, change.to)
+  mends(changed, :unreachable(signal), edit budget)
+    and mends(changed, :at_rest(signal), edit budget)
+    and keeps_rest(rig, changed, edit budget)
+    and first_loss(rig, changed, edit budget) is none
+    and first_missing_hold(rig, changed, :unreachable(signal), edit budget) is none
+}
+
 // An action that becomes reachable can usually be fired along with those on other sensors. So only
 // the mending of a pair has to avoid making another.
 pub spec fn is_sound(suggestion: Change?, rig: Rig, flaw: Flaw) -> Bool {

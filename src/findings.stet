@@ -154,6 +154,12 @@ fn ask<R>(share: Int, edit pool: Budget, question: fn(edit Budget) -> R) -> R {
   pool.lend(share + max(pool.visits, 0) / 32, question)
 }
 
+// The most that a report may spend on one action's suggestion.
+pub fn suggestion_budget(rig: Rig) -> Budget {
+  var pool = Budget { visits: 6 * visits_per_kind }
+  ask(visits_per_kind / rig.actions.size, edit pool, budget => copy budget)
+}
+
 fn examine_action(rig: Rig, action: WiredAction, share: Int, edit pool: Budget) -> ActionFinding {
   claim result.action == action
     and result.fires_at_rest == resting.may_fire(rig.circuit, action.signal)

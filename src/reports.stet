@@ -360,3 +360,15 @@ fn named_needs(design: Design, needs: [Span]) -> Map<Text, Span> {
 
   by_name
 }
+
+// ## Checking a suggestion again
+
+// Whether an action's suggestion is as good for this assembly, in which other levels have changed,
+// as it was for the one that was reported on. It's false if the search can't tell.
+pub fn Suggestion.still_mends(self, assembly: Assembly, name: Name) -> Bool {
+  rig = assembly.wire() catch _ { panic("only levels that can be wired are taken") }
+  action = rig.actions.first_where(each => each.name == name) else panic("it was reported on")
+  change = Change { signal: rig.signals[@step], from: @from, to: @to }
+  var budget = findings.suggestion_budget(rig)
+  advice.still_mends(rig, change, action.signal, edit budget)
+}
