@@ -13,7 +13,7 @@ import ./access { Publications, Therapist }
 import ./designs { Assembly }
 import ./reports { Report }
 import ./resting
-import ./setups
+import ./setups { Approval }
 
 pub fn add_routes(edit router: http.Router<Text>) {
   // Searching the shake of rest can take half a second, and a change can't use `compute`.
@@ -34,10 +34,6 @@ data Publication is Json, Row {
 
 Publication is row_ids.Searchable { skip assembly }
 
-// `checked` is from the draft's report. A null is refused, so that it can't skip the check.
-data Approval { checked: Text? }
-Approval is Json { null_is_none = false }
-
 // What's saved is the copy that was checked, so an engineer's edit can't come between the two.
 fn publish(
   therapist: Therapist,
@@ -57,15 +53,7 @@ fn publish(
   }
 
   assembly = setups.load(therapist, edit tx, id)
-  if not body.bytes.is_empty()
-      and approval.read().checked is some(checked)
-      and checked != assembly.fingerprint() {
-    fail error.conflict(
-      "The draft or its stages have changed. Read its report again.",
-      code: "changed_since_report",
-    )
-  }
-
+  Approval.sent(body, approval).confirm(assembly)
   check_quiet(assembly)
   Created(save(therapist, edit tx, id, assembly))
 }

@@ -114,6 +114,24 @@ fn draft_report(draft: Assembly) -> DraftReport {
   DraftReport { report: Flat(report), checked: draft.fingerprint() }
 }
 
+// `checked` is from the draft's report. A null is refused, so that it can't skip the check.
+pub data Approval { checked: Text? }
+pub Approval is Json { null_is_none = false }
+
+// The body is optional.
+pub fn Approval.sent(body: http.Body, approval: http.Later<Approval>) -> Approval {
+  if body.bytes.is_empty() { Approval { checked: none } } else { approval.read() }
+}
+
+pub fn Approval.confirm(self, draft: Assembly) {
+  if @checked is some(checked) and checked != draft.fingerprint() {
+    fail error.conflict(
+      "The draft or its stages have changed. Read its report again.",
+      code: "changed_since_report",
+    )
+  }
+}
+
 // Returns a draft, with its stages as they are now.
 pub fn load(therapist: Therapist, edit tx: Tx, id: Int) -> Assembly {
   setup = find_setup(therapist, edit tx, id)
