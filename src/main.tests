@@ -155,6 +155,7 @@ test "a draft is its therapist's alone" {
       expect other.get("/setups/1/report").status() == status
       expect other.post("/setups/1/trace", `{"readings":{}}`).status() == status
       expect other.post("/setups/1/publish", "").status() == status
+      expect other.post("/setups/1/take", "").status() == status
     }
 
     expect bo.get("/setups").int_at("items.size") == 0
@@ -185,6 +186,7 @@ test "nobody else can tell what's in a draft, or whether it's still there" {
       _ = bo.put("/setups/{id}", own)
       _ = bo.post("/setups/{id}/trace", `{"readings":{"grip":1}}`)
       _ = bo.post("/setups/{id}/publish", "")
+      _ = bo.post("/setups/{id}/take", "")
     }
 
     _ = eve.put("/stages/1", threshold_body("jump", 0))
@@ -329,9 +331,11 @@ test "a report's `checked` changes with the design and its stages, and with noth
   })
 }
 
+fn approval(checked: Str) -> Text { json.object().text("checked", checked).finish() }
+
 // Publishes setup 1, and returns the status and the code of any refusal.
 fn publish_as(therapist: TestClient, checked: Str) -> Text {
-  reply = therapist.post("/setups/1/publish", json.object().text("checked", checked).finish())
+  reply = therapist.post("/setups/1/publish", approval(checked))
   if reply.status() == 409 { "409 {reply.text_at("code")}" } else { "{reply.status()}" }
 }
 
@@ -473,19 +477,26 @@ test "another tremor ends a `checked`, and a publication keeps its own" {
   })
 }
 
+const kart: Text = `{"name":"kart","sensors":[{"name":"tilt","device":{"low":-90,"high":90},`
+  + `"practice":{"low":-10,"high":25},"rest":0}],`
+  + `"steps":[{"name":"lean_right","stage":2,"inputs":["tilt"]},`
+  + `{"name":"flipped","stage":1,"inputs":["tilt"]},`
+  + `{"name":"lean_left","stage":2,"inputs":["flipped"]}],`
+  + `"actions":[{"name":"right","signal":"lean_right"},{"name":"left","signal":"lean_left"}],`
+  + `"intended_pairs":[]}`
+
+// Returns a therapist.
+fn install_kart_stages() -> TestClient {
+  (ann, eve) = (hire("ann", "therapist"), hire("eve", "engineer"))
+  _ = eve.post("/stages", stage_body("flip", `{"kind":"flip"}`))
+  _ = eve.post("/stages", threshold_body("lean", 15))
+  ann
+}
+
 // The replies are those of the last build that knew nothing of tremor.
 test "the kart of README.md reads as it did before tremor, with or without one of 0" {
   with_server(() => {
-    (ann, eve) = (hire("ann", "therapist"), hire("eve", "engineer"))
-    _ = eve.post("/stages", stage_body("flip", `{"kind":"flip"}`))
-    _ = eve.post("/stages", threshold_body("lean", 15))
-    kart = `{"name":"kart","sensors":[{"name":"tilt","device":{"low":-90,"high":90},`
-      + `"practice":{"low":-10,"high":25},"rest":0}],`
-      + `"steps":[{"name":"lean_right","stage":2,"inputs":["tilt"]},`
-      + `{"name":"flipped","stage":1,"inputs":["tilt"]},`
-      + `{"name":"lean_left","stage":2,"inputs":["flipped"]}],`
-      + `"actions":[{"name":"right","signal":"lean_right"},{"name":"left","signal":"lean_left"}],`
-      + `"intended_pairs":[]}`
+    ann = install_kart_stages()
     report = `{"actions":[{"name":"right","verdict":"reachable","example":{"tilt":15},`
       + `"needs":{"tilt":{"low":15,"high":90}},"fires_at_rest":false},`
       + `{"name":"left","verdict":"unreachable","nearest":{"tilt":-15},`
@@ -738,8 +749,97 @@ test "a stage's edit that makes a draft's signal too large is refused wherever t
     expect ann.get("/setups/1/report").text_at("code") == "too_large"
     expect ann.post("/setups/1/trace", `{"readings":{}}`).text_at("code") == "too_large"
     expect ann.post("/setups/1/publish", "").text_at("code") == "too_large"
+    expect ann.post("/setups/1/take", `{"note":"x"}`).status() == 400
+    expect ann.post("/setups/1/take", approval(checked)).text_at("code") == "changed_since_report"
+    refusal = ann.post("/setups/1/take", "")
+    expect refusal.status() == 422 and refusal.text_at("code") == "too_large"
   })
 }
+
+// ## Taking suggestions
+
+const nothing_taken: Str = `{"taken":[],"left":[]}`
+
+test "taking the kart's suggestion changes one level, in that draft alone" {
+  with_server(() => {
+    ann = install_kart_stages()
+    for _ in 0..2 { _ = ann.post("/setups", kart) }
+    (published, lean) = (ann.post("/setups/1/publish", ""), ann.get("/stages/2"))
+    reply = ann.post("/setups/1/take", "")
+    expect reply.status() == 200
+    expect reply.body
+      == `{"taken":[{"action":"left","step":"lean_left","from":15,"to":10}],"left":[]}`
+    expect ann.get("/setups/1").json_at("design")
+      == kart.replace(`["flipped"]`, `["flipped"],"level":10`)
+    expect ann.get("/setups/2").json_at("design") == kart
+    expect ann.get("/stages/2").body == lean.body
+    expect ann.get("/publications/1").body == published.body
+    expect ann.get("/publications").int_at("items.size") == 1
+
+    checked = checked_by(ann)
+    expect ann.post("/setups/1/take", approval(checked)).body == nothing_taken
+    expect publish_as(ann, checked) == "201"
+  })
+}
+
+const roll_and_grip_taken: Text = `{"taken":[{"action":"left","step":"left","from":15,"to":7},`
+  + `{"action":"item","step":"item","from":30,"to":49}],"left":[]}`
+
+test "a setup that fires at rest can be published once its suggestions are taken" {
+  with_server(() => {
+    (ann, _) = install(bench.roll_and_grip())
+    checked = checked_by(ann)
+    expect publish_as(ann, checked) == "409 fires_at_rest"
+    expect ann.post("/setups/1/take", each("", "\{}", approval(checked))).body
+      == roll_and_grip_taken
+    expect not ann.get("/setups/1/report").json_at("actions").contains("suggestion")
+    expect publish_as(ann, checked_by(ann)) == "201"
+  })
+}
+
+test "a repeated take gets the first reply, and a new one takes the new suggestions" {
+  with_server(() => {
+    (ann, _) = install(bench.lift_and_pull())
+    (keyed, body) = (ann.with_header("idempotency-key", "k"), each("", approval(checked_by(ann))))
+    for _ in 0..2 {
+      expect keyed.post("/setups/1/take", body).body
+        == `{"taken":[{"action":"lift","step":"lift","from":100,"to":60}],`
+          + `"left":[{"action":"pull","step":"lift","from":100,"to":40}]}`
+      expect ann.get("/setups/1").int_at("design.steps.1.level") == 60
+    }
+
+    expect ann.post("/setups/1/take", "").body
+      == `{"taken":[{"action":"pull","step":"lift","from":60,"to":40}],"left":[]}`
+
+    _ = ann.delete("/setups/1")
+    expect keyed.post("/setups/1/take", body).text_at("code") == "already_done"
+  })
+}
+
+test "a take that's refused changes nothing, and leaves its key free" {
+  with_server(() => {
+    (ann, eve) = install(bench.roll_and_grip())
+    (bo, keyed) = (hire("bo", "therapist"), ann.with_header("idempotency-key", "k"))
+    (draft, stale) = (ann.get("/setups/1"), approval(checked_by(ann)))
+    expect eve.put("/stages/1", threshold_body("right", 16)).status() == 200
+
+    refusal = keyed.post("/setups/1/take", stale)
+    expect refusal.status() == 409 and refusal.text_at("code") == "changed_since_report"
+    malformed = [`{"checked":null}`, `{"note":"x"}`, `{"checked":"x","note":"x"}`, " "]
+    for body in malformed { expect keyed.post("/setups/1/take", body).status() == 400 }
+
+    for (other, status) in [(bo, 404), (eve, 403), (admin(), 403), (anonymous(), 401)] {
+      for body in ["", stale, malformed[0]] {
+        expect other.post("/setups/1/take", body).status() == status
+      }
+    }
+
+    expect ann.get("/setups/1").body == draft.body
+    expect keyed.post("/setups/1/take", "").body == roll_and_grip_taken
+  })
+}
+
+// ## Every route
 
 fn buttons_named(name: Str, stage: Int, adder: Int) -> Text {
   var board = Bench {}
@@ -776,6 +876,8 @@ fn set_up_therapist(name: Str) -> Customer {
     _ = therapist.post("/setups/{id}/publish", "")
     _ = therapist.put("/setups/{id}", buttons_named(name, stage, adder))
     _ = therapist.post("/setups/{id}/trace", `{"readings":{"grip":1,"tilt":1}}`)
+    checked = therapist.get("/setups/{id}/report").text_at("checked")
+    _ = therapist.post("/setups/{id}/take", approval(checked))
   }
 
   _ = therapist.get("/setups?after={therapist.get("/setups?limit=1").text_at("next")}")

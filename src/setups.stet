@@ -14,6 +14,7 @@ import ./designs { Assembly, Design, Miswired, Rig }
 import ./names { Name }
 import ./reports { Report }
 import ./stages
+import ./taking { Move, Taking }
 
 pub fn add_routes(edit router: http.Router<Text>) {
   router.read("GET /setups", list_setups)
@@ -24,6 +25,11 @@ pub fn add_routes(edit router: http.Router<Text>) {
   router.query("POST /setups/:id/trace", trace_setup)
   router.with(http.Options { slow: :finish }, slow => {
     slow.read("GET /setups/:id/report", report_on_setup)
+  })
+
+  // This limit is for `save_taking`, in the rare case that it has to search.
+  router.with(http.Options { cpu: 20s }, slow => {
+    slow.change_after("POST /setups/:id/take", plan_taking, save_taking)
   })
 }
 
@@ -51,6 +57,10 @@ fn add_setup(therapist: Therapist, edit tx: Tx, design: Design) -> Created<Setup
 
 fn edit_setup(therapist: Therapist, edit tx: Tx, id: Int, design: Design) -> Setup {
   _ = wire(assemble(edit tx, design))
+  save_design(therapist, edit tx, id, design)
+}
+
+fn save_design(therapist: Therapist, edit tx: Tx, id: Int, design: Design) -> Setup {
   error.found(
     tx.execute_one<Setup>(
       "update {therapist.setups()} set design = {json.AsText(design)} where id = {id} returning *"
@@ -130,6 +140,61 @@ pub fn Approval.confirm(self, draft: Assembly) {
       code: "changed_since_report",
     )
   }
+}
+
+// What to save, if the draft is still as it was read.
+data Plan { id: Int, approval: Approval, draft: Assembly, taking: Taking }
+
+// The id isn't shown. It keeps a repeat from showing the draft's names once that's deleted.
+data Taken { id: Id<Setups>?, taken: List<Move>, left: List<Move> }
+Taken is Json { skip id }
+
+Taken is row_ids.Searchable {
+  skip taken
+  skip left
+}
+
+// As for a report, the search runs outside any transaction. It starts again if the draft is edited
+// meanwhile.
+fn plan_taking(
+  therapist: Therapist,
+  take _key: http.CallKey,
+  request: http.Request,
+  id: Int,
+  body: http.Body,
+  later: http.Later<Approval>,
+) -> Plan {
+  var draft = db.snapshot(tx => load(therapist, edit tx, id))
+  approval = Approval.sent(body, later)
+  loop {
+    approval.confirm(draft)
+    plan = Plan { id, approval, draft, taking: request.compute(() => take_from(draft)) }
+    draft = db.snapshot(tx => load(therapist, edit tx, id))
+    if draft == plan.draft { return plan }
+  }
+}
+
+fn save_taking(therapist: Therapist, edit tx: Tx, plan: Plan) -> Taken {
+  draft = load(therapist, edit tx, plan.id)
+  plan.approval.confirm(draft)
+  taking = if draft == plan.draft {
+    plan.taking
+  } else {
+    // An edit came just after the plan. A change can't use `compute`, or by default be idle for 3
+    // s.
+    _ = tx.one<Text>("select set_config('idle_in_transaction_session_timeout', '20s', true)")
+    take_from(draft)
+  }
+
+  if not taking.taken.is_empty() {
+    _ = save_design(therapist, edit tx, plan.id, taking.draft.design)
+  }
+
+  Taken { id: Id(plan.id), taken: taking.taken, left: taking.left }
+}
+
+fn take_from(draft: Assembly) -> Taking {
+  taking.take_suggestions(draft) catch e { fail refusal(e) }
 }
 
 // Returns a draft, with its stages as they are now.
