@@ -839,6 +839,96 @@ test "a take that's refused changes nothing, and leaves its key free" {
   })
 }
 
+fn go_taken(from: Int, to: Int) -> Text {
+  move =
+    json.object().put("action", "go").put("step", "go").put("from", from).put("to", to).finish()
+  "\{\"taken\":[{move}],\"left\":[]}"
+}
+
+// Makes two calls at nearly the same time. The second may land at any point of the first.
+fn race(first: fn() -> Text, second: fn() -> Text) -> List<Text> {
+  delays = each([5ms, 0ms], [0ms, 0ms], [0ms, 2ms], [0ms, 5ms], [0ms, 10ms], [0ms, 15ms], [0ms, 1s])
+  simulate(only: [], () => tasks.map_index(2, i => {
+    _ = tasks.sleep(delays[i])
+    if i == 0 { first() } else { second() }
+  }))
+}
+
+// Returns the body, or the code of a 409.
+fn take_with(therapist: TestClient, body: Str) -> Text {
+  reply = therapist.post("/setups/1/take", body)
+  if reply.status() == 409 { reply.text_at("code") } else { reply.body }
+}
+
+test "an edit that races with a take is never lost" {
+  set_time_limit(120s)
+  with_server(() => {
+    (ann, _) = install(go_board(10))
+    body = each("", approval(checked_by(ann)))
+    var edited = go_board(12)
+    replies = race(
+      () => take_with(ann, body),
+      () => "{ann.put("/setups/1", json.encode(edited.design())).status()}",
+    )
+
+    expect replies[1] == "200"
+    if replies[0] != go_taken(15, 10) {  // The edit came first.
+      expect replies[0] == if body == "" { go_taken(15, 12) } else { "changed_since_report" }
+      if body == "" { edited.steps[0].level = 12 }
+    }
+
+    expect ann.get("/setups/1").json_at("design") == json.encode(edited.design())
+  })
+}
+
+test "a take that races with a stage's edit goes by one version of it" {
+  set_time_limit(120s)
+  with_server(() => {
+    var board = go_board(10)
+    (ann, eve) = install(board)
+    body = each("", approval(checked_by(ann)))
+    replies = race(
+      () => take_with(ann, body),
+      () => "{eve.put("/stages/1", threshold_body("go", 8)).status()}",
+    )
+
+    expect replies[1] == "200"
+    if replies[0] == go_taken(15, 10) {
+      board.steps[0].level = 10
+    } else {
+      expect replies[0] == if body == "" { nothing_taken } else { "changed_since_report" }
+    }
+
+    expect ann.get("/setups/1").json_at("design") == json.encode(board.design())
+  })
+}
+
+test "two takes at once go one after the other, unless they have the same key" {
+  set_time_limit(120s)
+  with_server(() => {
+    (ann, _) = install(go_board(10))
+    (client, body, second) = each(
+      (ann, "", "{nothing_taken}"),
+      (ann, approval(checked_by(ann)), "changed_since_report"),
+      (ann.with_header("idempotency-key", "k"), "", go_taken(15, 10)),
+    )
+
+    replies = race(() => take_with(client, body), () => take_with(client, body))
+    expect Set.of(replies) == Set.of([go_taken(15, 10), second])
+    expect ann.get("/setups/1").int_at("design.steps.0.level") == 10
+  })
+}
+
+test "a retry doesn't take twice, even if a reply is lost" {
+  set_time_limit(120s)
+  with_server(() => {
+    ann = install(bench.lift_and_pull()).0.with_header("idempotency-key", "k")
+    _ = simulate(only: [:lost_reply], () => ann.post("/setups/1/take", ""))
+    expect ann.post("/setups/1/take", "").int_at("taken.0.to") == 60
+    expect ann.get("/setups/1").int_at("design.steps.1.level") == 60
+  })
+}
+
 // ## Every route
 
 fn buttons_named(name: Str, stage: Int, adder: Int) -> Text {
