@@ -142,6 +142,28 @@ def barely_quiet(engineer):
     return design
 
 
+def tangled(engineer):
+    """The last action is hard to decide, but only once the first has moved along with another."""
+    design = Design(engineer, "tangled")
+    buttons = [design.step([f"sensor{at % 8}"], kind="threshold", level=READING) for at in range(ACTIONS - 1)]
+    others = buttons[1]
+    for button in buttons[2:]:
+        others = design.step([others, button], kind="combine", using="max")
+    terms = [design.step([f"sensor{at}"], kind="scale", percent=200) for at in range(8, SENSORS)]
+    total = terms[0]
+    for term in terms[1:]:
+        total = design.step([total, term], kind="combine", using="sum")
+    while len(design.steps) < STEPS - 5:
+        total = design.step([total], kind="scale", percent=100)
+    ends = [design.step([total], kind="threshold", level=READING + by) for by in [1, 2]]
+    last = design.step(ends, kind="combine", using="difference")
+    for needed in [buttons[0], others]:
+        last = design.step([last, needed], kind="combine", using="min")
+    for signal in buttons + [last]:
+        design.action(signal)
+    return design
+
+
 def report_on(therapist, design):
     assert len(design.steps) == STEPS
     path = f"/setups/{call(therapist, 'POST', '/setups', design.body(), 201)['id']}"
@@ -161,6 +183,29 @@ def check_and_publish(therapist, path, label):
         assert len(publication["assembly"]["stages"]) == STEPS
     print(f"  publishing: {time.monotonic() - started:.2f} s")
     return report
+
+
+def take(therapist, path, actions, count=ACTIONS):
+    """Expects the first `count` of the actions' suggestions to be taken, and any others left."""
+    design = call(therapist, "GET", path)["design"]
+    started = time.monotonic()
+    reply = call(therapist, "POST", path + "/take")
+    print(f"  taking: {time.monotonic() - started:.2f} s")
+    moves = [{"action": each["name"], **each["suggestion"]} for each in actions if "suggestion" in each]
+    assert reply == {"taken": moves[:count], "left": moves[count:]}, reply
+    for move in moves[:count]:
+        next(step for step in design["steps"] if step["name"] == move["step"])["level"] = move["to"]
+    assert call(therapist, "GET", path)["design"] == design
+
+
+def take_during_edit(therapist, path, design):
+    """The edit lands while a search of several seconds is running."""
+    with ThreadPoolExecutor() as pool:
+        taking = pool.submit(call, therapist, "POST", path + "/take")
+        time.sleep(0.3)
+        call(therapist, "PUT", path, {**design.body(), "name": "edited"})
+        taking.result()
+    assert call(therapist, "GET", path)["design"]["name"] == "edited"
 
 
 def intend_every_pair(therapist, path, design):
@@ -209,6 +254,7 @@ def check_ordinary(engineer, therapist):
 
     intended = intend_every_pair(therapist, path, design)
     assert intended["actions"] == report["actions"]
+    take(therapist, path, intended["actions"])
     assert [pair for pair in intended["intended_pairs"] if pair["verdict"] != "unreachable"] == [
         {key: pair[key] for key in ["actions", "verdict", "example"]}
         for pair in report["unintended_pairs"]
@@ -221,6 +267,7 @@ def check_ordinary(engineer, therapist):
     assert [action["hold"]["verdict"] for action in actions] == ["reachable", "unreachable"] * 12
     assert not any(action["fires_at_rest"] for action in actions)
     assert [action["suggestion"]["to"] for action in actions[1::2]] == [READING - 2_000_000] * 12
+    take(therapist, path, actions)
 
     design.step(["sensor0"], kind="flip")
     call(therapist, "POST", "/setups", design.body(), 400)
@@ -238,16 +285,24 @@ def check_hard(engineer, therapist):
     intended = intend_every_pair(therapist, path, design)["intended_pairs"]
     assert [pair for pair in intended if pair["verdict"] != "unreachable"] == report["unintended_pairs"]
 
-    for action in add_tremor(therapist, path, design, READING // 2)["actions"]:
+    actions = add_tremor(therapist, path, design, READING // 2)["actions"]
+    for action in actions:
         assert action["fires_at_rest"] and "rest_example" not in action, action
         assert action["hold"]["verdict"] != "reachable", action
 
+    take(therapist, path, actions)
+    take_during_edit(therapist, path, design)
+
 
 def check_boards(engineer, therapist, tremor):
-    actions = report_on(therapist, boards(engineer, tremor))[1]["actions"]
+    path, report = report_on(therapist, boards(engineer, tremor))
+    actions = report["actions"]
     assert not any(action["fires_at_rest"] for action in actions)
     assert [action["hold"]["verdict"] for action in actions] == ["unreachable", "reachable"] * 12
     assert [abs(action["suggestion"]["to"] - action["suggestion"]["from"]) for action in actions[::2]] == [1] * 12
+    take(therapist, path, actions)
+    mended = call(therapist, "GET", path + "/report")["actions"]
+    assert [action["hold"]["verdict"] for action in mended] == ["reachable"] * ACTIONS
 
 
 def check_barely_quiet(engineer, therapist):
@@ -255,6 +310,14 @@ def check_barely_quiet(engineer, therapist):
     assert not any(action["fires_at_rest"] for action in report["actions"])
     with ThreadPoolExecutor() as pool:
         list(pool.map(lambda _: call(therapist, "POST", path + "/publish", status=201), range(4)))
+
+
+def check_tangled(engineer, therapist):
+    path, report = report_on(therapist, tangled(engineer))
+    assert ["suggestion" in action for action in report["actions"]] == [True] * (ACTIONS - 1) + [False]
+
+    # Each later one is searched for as long as it may be, and can't be shown to be safe.
+    take(therapist, path, report["actions"], count=1)
 
 
 server = subprocess.Popen([os.environ["PROGRAM"]], env={**os.environ, "ADMIN_TOKEN": ADMIN})
@@ -266,6 +329,7 @@ try:
     check_boards(*staff, 1_500)
     check_boards(*staff, 500_000)
     check_barely_quiet(*staff)
+    check_tangled(*staff)
 finally:
     server.terminate()
     server.wait()
