@@ -67,6 +67,11 @@ pub fn choose(rig: Rig, flaw: Flaw, take waiting: List<Candidate>, edit budget: 
 // Checks an action's suggestion again, on a rig in which other thresholds have since moved. Its
 // flaw may be another one by now, so it looks for each.
 pub fn still_mends(rig: Rig, change: Change, signal: Size, edit budget: Budget) -> Bool {
+  require rig.circuit.is_threshold(change.signal)
+  claim if result and rig.circuit.has_level(change.signal, change.from) {
+    is_sound(change, rig, :unreachable(signal)) and is_sound(change, rig, :at_rest(signal))
+  }
+
   changed = rig.circuit.with_level(change.signal, change.to)
   mends(changed, :unreachable(signal), edit budget)
     and mends(changed, :at_rest(signal), edit budget)

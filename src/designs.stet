@@ -43,6 +43,8 @@ pub fn Assembly.fingerprint(self) -> Text { codec.hex(sha256.sha256(json.encode(
 
 // Gives the named step a level of its own.
 pub fn Assembly.set_level(edit self, name: Name, level: Level) {
+  claim self == (old self).with_level(name, level)
+
   steps = @design.steps.map(step => if step.name == name { Step { ..step, level } } else { step })
   @design.steps = steps
 }

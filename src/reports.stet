@@ -167,7 +167,7 @@ spec fn are_needed(needs: Map<Text, Span>?, assembly: Assembly, name: Name) -> B
 
 // Whether the action is reachable, quiet at rest and able to be held once the suggestion is taken.
 // Without a tremor, to hold an action is just to reach it.
-spec fn Suggestion.mends_action(self, assembly: Assembly, name: Name) -> Bool {
+pub spec fn Suggestion.mends_action(self, assembly: Assembly, name: Name) -> Bool {
   taken = assembly.with_level(@step, @to)
   @is_harmless(assembly)
     and taken.reaches([name])
@@ -366,9 +366,13 @@ fn named_needs(design: Design, needs: [Span]) -> Map<Text, Span> {
 // Whether an action's suggestion is as good for this assembly, in which other levels have changed,
 // as it was for the one that was reported on. It's false if the search can't tell.
 pub fn Suggestion.still_mends(self, assembly: Assembly, name: Name) -> Bool {
+  claim if result and assembly.has_level(@step, @from) { @mends_action(assembly, name) }
+
   rig = assembly.wire() catch _ { panic("only levels that can be wired are taken") }
   action = rig.actions.first_where(each => each.name == name) else panic("it was reported on")
   change = Change { signal: rig.signals[@step], from: @from, to: @to }
   var budget = findings.suggestion_budget(rig)
-  advice.still_mends(rig, change, action.signal, edit budget)
+  if not advice.still_mends(rig, change, action.signal, edit budget) { return false }
+  proof second_check_agrees(assembly, rig, action, change, self)
+  true
 }

@@ -143,7 +143,8 @@ pub fn Approval.confirm(self, draft: Assembly) {
 }
 
 // What to save, if the draft is still as it was read.
-data Plan { id: Int, approval: Approval, draft: Assembly, taking: Taking }
+type Plan { id: Int, approval: Approval, draft: Assembly, taking: Taking }
+  claim if taking.take_suggestions(@draft) returns made { made == @taking }
 
 // The id isn't shown. It keeps a repeat from showing the draft's names once that's deleted.
 data Taken { id: Id<Setups>?, taken: List<Move>, left: List<Move> }
@@ -164,6 +165,11 @@ fn plan_taking(
   body: http.Body,
   later: http.Later<Approval>,
 ) -> Plan {
+  claim if succeeds { result.id == id }
+  claim if succeeds {
+    body.bytes.is_empty() or http.Later<Approval>.read(_) returned result.approval
+  }
+
   var draft = db.snapshot(tx => load(therapist, edit tx, id))
   approval = Approval.sent(body, later)
   loop {
@@ -175,9 +181,27 @@ fn plan_taking(
 }
 
 fn save_taking(therapist: Therapist, edit tx: Tx, plan: Plan) -> Taken {
+  claim before save_design(_, _, id, saved) {
+    id == plan.id and any load(_, _, asked) returned draft {
+      asked == id and if taking.take_suggestions(draft) returns made { saved == made.draft.design }
+    }
+  }
+
+  claim if succeeds {
+    any load(_, _, asked) returned draft {
+      asked == plan.id
+        and (plan.approval.checked is none or plan.approval.checked == draft.fingerprint())
+        and if taking.take_suggestions(draft) returns made {
+          result.taken == made.taken
+            and result.left == made.left
+            and (made.taken.is_empty() or save_design(_, _, plan.id, made.draft.design) returned _)
+        }
+    }
+  }
+
   draft = load(therapist, edit tx, plan.id)
   plan.approval.confirm(draft)
-  taking = if draft == plan.draft {
+  outcome = if draft == plan.draft {
     plan.taking
   } else {
     // An edit came just after the plan. A change can't use `compute`, or by default be idle for 3
@@ -186,11 +210,11 @@ fn save_taking(therapist: Therapist, edit tx: Tx, plan: Plan) -> Taken {
     take_from(draft)
   }
 
-  if not taking.taken.is_empty() {
-    _ = save_design(therapist, edit tx, plan.id, taking.draft.design)
+  if not outcome.taken.is_empty() {
+    _ = save_design(therapist, edit tx, plan.id, outcome.draft.design)
   }
 
-  Taken { id: Id(plan.id), taken: taking.taken, left: taking.left }
+  Taken { id: Id(plan.id), taken: outcome.taken, left: outcome.left }
 }
 
 fn take_from(draft: Assembly) -> Taking {

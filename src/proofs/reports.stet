@@ -89,6 +89,30 @@ proof fn action_advice_agrees(
   circuits.held_is_reached(changed.circuit, signal)
 }
 
+proof fn second_check_agrees(
+  assembly: Assembly,
+  rig: Rig,
+  action: designs.WiredAction,
+  change: Change,
+  suggestion: Suggestion,
+) {
+  require is_wired(assembly, rig) and rig.actions.has(action) and suggestion.names(rig, change)
+  require if rig.circuit.has_level(change.signal, change.from) {
+    advice.is_sound(change, rig, :unreachable(action.signal))
+      and advice.is_sound(change, rig, :at_rest(action.signal))
+  }
+
+  claim if assembly.has_level(suggestion.step, suggestion.from) {
+    suggestion.mends_action(assembly, action.name)
+  }
+
+  if not assembly.has_level(suggestion.step, suggestion.from) { return }
+  prove rig.circuit.has_level(change.signal, change.from)
+  advice_is_harmless(assembly, rig, :unreachable(action.signal), change, suggestion)
+  changed = Rig { ..rig, circuit: rig.circuit.with_level(change.signal, change.to) }
+  designs.action_agrees(changed, assembly.with_level(suggestion.step, suggestion.to), action)
+}
+
 proof fn pair_advice_agrees(
   assembly: Assembly,
   rig: Rig,
