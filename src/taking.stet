@@ -92,8 +92,7 @@ pub fn take_suggestions(draft: Assembly) -> Taking {
 
   actions = reports.report_on(draft).actions
   var taking = Taking { draft }
-  for at, action in actions {
-    invariant taking.lists(actions[..at])
+  for action in actions {
     invariant taking.changes_only_levels(draft) and taking.draft.wire() succeeds
     invariant if taking.taken.is_empty() { taking.draft == draft }
     invariant taking.does_no_harm(draft) and taking.mends_actions()

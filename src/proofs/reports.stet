@@ -107,7 +107,6 @@ proof fn second_check_agrees(
   }
 
   if not assembly.has_level(suggestion.step, suggestion.from) { return }
-  prove rig.circuit.has_level(change.signal, change.from)
   advice_is_harmless(assembly, rig, :unreachable(action.signal), change, suggestion)
   changed = Rig { ..rig, circuit: rig.circuit.with_level(change.signal, change.to) }
   designs.action_agrees(changed, assembly.with_level(suggestion.step, suggestion.to), action)

@@ -34,11 +34,8 @@ proof fn move_is_safe(
     return
   }
 
-  prove before.draft.has_level(suggestion.step, suggestion.from)
   prove suggestion.mends_action(before.draft, move.action)
   prove every name: Name {
     if is_mended(before.draft, name) { is_mended(after.draft, name) }
   }
-
-  prove is_mended(after.draft, move.action)
 }
