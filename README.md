@@ -36,12 +36,14 @@ api $ANN /setups '{
   "actions": [{"name": "right", "signal": "lean_right"}, {"name": "left", "signal": "lean_left"}]
 }'
 api $ANN /setups/1/report
-CHECKED=$(api $ANN /setups/1/report | grep -o '"checked":"[^"]*"')
 api $ANN /setups/1/trace '{"readings": {"tilt": 15}}'
-api $ANN /setups/1/publish "{$CHECKED}"
+
+checked() { api $ANN /setups/1/report | grep -o '"checked":"[^"]*"'; }
+api $ANN /setups/1/take "{$(checked)}"
+api $ANN /setups/1/publish "{$(checked)}"
 ```
 
-The report says that steering left takes a tilt of -15, and that a threshold of 10 would bring it into range:
+The first report says that steering left takes a tilt of -15, and that a threshold of 10 would bring it into range:
 
 ```json
 {"actions": [
@@ -56,9 +58,15 @@ The report says that steering left takes a tilt of -15, and that a threshold of 
  "checked": "…"}
 ```
 
-To take the suggestion, put the setup again with `"level": 10` in that step. The shared stage stays as it is.
+`take` gives that step `"level": 10`, in this draft. The shared stage stays as it is, and nothing is published.
 
-Publish with the report's `checked`, as above, to be sure of publishing what you read. If the design or one of its stages has changed since, you get 409 `changed_since_report`, and nothing is saved. With `{}` or no body, the draft is published as it is now.
+```json
+{"taken": [{"action": "left", "step": "lean_left", "from": 15, "to": 10}], "left": []}
+```
+
+It goes through the actions' suggestions in the report's order, and moves each step once at most. A suggestion goes in `left` if its step has been moved to another level, or if it can't be shown to be safe and to mend its action beside those already taken. Read the next report for those. A pair's suggestion is yours to weigh, and to take by putting the setup again with that `level`.
+
+Send the report's `checked`, as above, to be sure of taking or publishing what you read. If the design or one of its stages has changed since, you get 409 `changed_since_report`, and nothing is saved. Taking a level is such a change, so read the report again before you publish. With `{}` or no body, both go by the draft as it is now.
 
 ## Tremor
 
@@ -98,6 +106,7 @@ Tremor changes no action's own `verdict`, `example`, `nearest` or `needs`, no pa
 | `GET, POST /setups`, `GET, PUT, DELETE /setups/:id` | Therapists | Keep their own drafts |
 | `GET /setups/:id/report` | Its therapist | Check a draft |
 | `POST /setups/:id/trace` | Its therapist | Show every signal and fired action for some readings. Other sensors are at rest |
+| `POST /setups/:id/take` | Its therapist | Take the report's suggestions for actions, or get 409 `changed_since_report`. The body is as for publishing |
 | `POST /setups/:id/publish` | Its therapist | Freeze a copy of the draft and its stages, or get 409 `changed_since_report` or `fires_at_rest`. The body, `{"checked": "…"}`, is optional |
 | `GET /publications`, `GET /publications/:id`, `GET /publications/:id/report` | Anyone signed in | Read or check a published setup |
 
@@ -144,6 +153,8 @@ The claims speak of a setup as its therapist wrote it: named sensors and steps, 
 - A setup that fires an action anywhere in the shake of rest never reaches the one function that saves a publication. One that can be wired passes that check exactly when its report says that no action fires at rest. The copy that's checked is the one that's passed on to be saved.
 - The two report routes return such a report, on the draft or publication that they loaded.
 - A draft's `checked` is the fingerprint of the copy that its report is about. If publishing is given a `checked`, it saves only a copy with that fingerprint. That a change alters the fingerprint is only tested: it's 128 bits of the SHA-256 of the design and its stages.
+- `take` lists each of the report's suggestions for actions in `taken` or `left`, and no other. It gives the steps in `taken` those levels, and changes nothing else in the design.
+- What `take` saves and replies is made from the draft that it loaded in the transaction that saves. If it's given a `checked`, it succeeds only if that draft has that fingerprint.
 
 **Checked on every call,** and it's proved that the checks are right and hold of what the report says:
 - An action or a pair is called reachable only with an example, which has a reading for each sensor, is inside the practice range, and fires it.
@@ -151,20 +162,22 @@ The claims speak of a setup as its therapist wrote it: named sensors and steps, 
 - A `rest_example` is in the shake of rest, and fires its action.
 - A hold is called reachable only with an example that's inside the practice range, and whose whole shake fires the action.
 - A suggestion names a threshold step and its present level. With the new level in that step, the flaw is mended, every reachable action stays reachable, every intended pair that could fire together still can, and no action that was quiet in the shake of rest fires there. An action's suggestion leaves it reachable and quiet at rest. With a tremor, that action can be held too, and so can every action that could be before. One that parts an unintended pair makes no new unintended pair.
+- The levels that a `take` gives, all together, cost no reachable action, hold or intended pair, make no action newly fire at rest, and leave a draft that isn't `too_large`. The first action in `taken` for each step ends up reachable, quiet at rest and, with a tremor, able to be held.
 
 **Checked by the database:** a publication can't be changed or deleted, and a stage can't be deleted.
 
-The proofs begin with the setup as it was loaded, and end at the report before it's written as JSON. They cover calls that return, so they don't rule out an overflow or another panic. They would also allow a report that left everything `undecided`, and suggested nothing. With a tremor, they'd allow one that took every action to fire at rest.
+The proofs begin with the setup as it was loaded, and end at the report before it's written as JSON. They cover calls that return, so they don't rule out an overflow or another panic. They would also allow a report that left everything `undecided`, and suggested nothing, or a `take` that left every suggestion. With a tremor, they'd allow one that took every action to fire at rest.
 
 **Only tested:**
 - Against a model that tries every reading and every level of small random setups: that the search decides, that an example is the smallest, that a `nearest` is found and is closest to the practice range, that neither moves a sensor further than it must, that pairs are listed once and in order, and that a suggestion is found when there is one, and is the least change. With tremor, also that rest and holds are decided, and that their examples are the smallest.
+- Against that model: that `take` keeps the report's order, and leaves only the suggestions that it has to.
 - On random setups, with little work to spend, and on the largest: that tremor changes no verdict or example of an action or a pair.
 - On random 24-bit balance boards, against answers worked out by hand: that two leans are decided, and that a diagonal gets a suggestion at or near the least change. With tremors of any size up to millions, that a hold is decided for a band on a grip, one or two bands on a lean, a diagonal and a lean either way.
 - On random setups: that a suggestion isn't lost to many easy actions, or to an undecided one that's meant to fire with the rest.
 - By examples: that `needs` are narrow, which setups are `too_large`, and that no suggestion makes one so.
-- Through the server: the JSON, saving and loading, traces, that a publication and its report ignore later edits, that `checked` is accepted until the setup changes and not after, even where edits race with it, who may do what, and that no reply to another therapist or an engineer depends on what's in a draft.
+- Through the server: the JSON, saving and loading, traces, that a publication and its report ignore later edits, that `checked` is accepted until the setup changes and not after, even where edits race with it, that a `take` changes no other draft, loses no edit and can be retried, who may do what, and that no reply to another therapist or an engineer depends on what's in a draft.
 - test/largest.py runs the largest setups through the built server, with and without tremor.
 
 ## The code
 
-Each part of the analysis builds on those before it: `adjustments`, `spans`, `circuits`, `designs`, `narrowing` and `sums`, `search`, `holds`, `closest`, `reach` and `resting`, `advice`, `findings` and `reports`. `holds` is helped by `probes`, `gaps`, `walls`, `splits` and `targets`. The routes are in `accounts`, `stages`, `setups` and `publications`. `access` says who may reach which rows, and `database` has the tables. The lemmas are in src/proofs/.
+Each part of the analysis builds on those before it: `adjustments`, `spans`, `circuits`, `designs`, `narrowing` and `sums`, `search`, `holds`, `closest`, `reach` and `resting`, `advice`, `findings`, `reports` and `taking`. `holds` is helped by `probes`, `gaps`, `walls`, `splits` and `targets`. The routes are in `accounts`, `stages`, `setups` and `publications`. `access` says who may reach which rows, and `database` has the tables. The lemmas are in src/proofs/.
