@@ -48,6 +48,7 @@
 - `take` judges each suggestion on the draft as the earlier ones have left it, so none undoes what an earlier one mended. It leaves one that the search can't show to be safe there, or that would make a signal `too_large`. It takes one whose action an earlier one has already mended.
 - `take` moves a step once at most. A later suggestion of the same level counts as taken, whether or not its own action is mended. A suggestion that's left moves nothing, so a later one for its step may still be taken.
 - If a draft or its stages are edited during a `take` with no `checked`, it takes the edited draft's suggestions.
+- A repeat of a `take` gets 409 `already_done` once its draft has been deleted.
 - Drafts are numbered across the whole lab, so a therapist can tell how many others have been made, though nothing else about them.
 - An admin manages accounts, and their own token can't edit stages or read drafts. Admins are trusted: they can issue a therapist's token and use that, which signs the therapist out.
 - `ADMIN_TOKEN` works until the setting is changed. A token that's issued for account 1 works beside it, and neither ends the other.

@@ -204,8 +204,8 @@ fn save_taking(therapist: Therapist, edit tx: Tx, plan: Plan) -> Taken {
   outcome = if draft == plan.draft {
     plan.taking
   } else {
-    // An edit came just after the plan. A change can't use `compute`, or by default be idle for 3
-    // s.
+    // An edit came just after the plan, so search again. A change can't use `compute`, and the
+    // database would end this one if a long search left it idle for three seconds.
     _ = tx.one<Text>("select set_config('idle_in_transaction_session_timeout', '20s', true)")
     take_from(draft)
   }
