@@ -64,7 +64,7 @@ The first report says that steering left takes a tilt of -15, and that a thresho
 {"taken": [{"action": "left", "step": "lean_left", "from": 15, "to": 10}], "left": []}
 ```
 
-It goes through the actions' suggestions in the report's order, and moves each step once at most. A suggestion goes in `left` if its step has been moved to another level, or if it can't be shown to be safe and to mend its action beside those already taken. Read the next report for those. A pair's suggestion is yours to weigh, and to take by putting the setup again with that `level`.
+It goes through the actions' suggestions in the report's order, and moves each step once at most. If a suggestion's step has already been moved, it counts as taken when the level is the same, even if its own action isn't mended, and otherwise goes in `left`. Any other goes in `left` if it can't be shown to be safe and to mend its action beside those already taken. Read the next report even if `left` is empty, since the new levels may also let two actions fire together. A pair's suggestion is yours to weigh, and to take by putting the setup again with that `level`.
 
 Send the report's `checked`, as above, to be sure of taking or publishing what you read. If the design or one of its stages has changed since, you get 409 `changed_since_report`, and nothing is saved. Taking a level is such a change, so read the report again before you publish. With `{}` or no body, both go by the draft as it is now.
 
@@ -124,7 +124,7 @@ A step's inputs are sensors or earlier steps, and an action fires while its sign
 
 | In a report | Means |
 |-|-|
-| `verdict` | `reachable` or `unreachable` inside the practice range, or `undecided` if the search ran out of work. A report has a few seconds of that, for all its questions. It can happen where sensors with very many readings are scaled and then combined, or dozens of sums have to hold at once |
+| `verdict` | `reachable` or `unreachable` inside the practice range, or `undecided` if the search ran out of work. A report has a few seconds of that, for all its questions. It can happen where sensors with very many readings are scaled and then combined, where one is subtracted from a `max` that it feeds, or where dozens of sums have to hold at once |
 | `example` | The smallest movement from rest that was found to fire it |
 | `nearest` | For an unreachable action, the readings closest to the practice range that were found to fire it |
 | `needs` | Spans that sensors have to be in, though that may not be enough. It's left out if working backward shows that nothing on the devices fires it |
@@ -142,6 +142,8 @@ Sensors are taken to move independently. So on a board whose cells share one per
 
 The claims speak of a setup as its therapist wrote it: named sensors and steps, their stages, and any levels of their own. `Assembly.value` in src/designs.stet says what those mean, and `Report.is_true_of` in src/reports.stet says what makes a report true.
 
+They show that an answer is true, and not that you get one. An overflow or another panic isn't ruled out, and REVIEWS.md has a small setup with tremor whose report and `take` get 500.
+
 **Proved,** for every setup and every reading:
 - The wiring gives each sensor and step the value that the design says, even where two steps share a signal. It refuses any setup whose names, stages and inputs don't fit together, and refuses no other, except as `too_large`.
 - A report has each action, in order. It calls one unreachable only if no whole-number readings in the practice range fire it.
@@ -150,11 +152,12 @@ The claims speak of a setup as its therapist wrote it: named sensors and steps, 
 - A report lists every pair that can fire together in the practice range and isn't listed as intended, in either order. It never calls an intended pair unintended.
 - A report's `intended_pairs` has every listed pair and no other. It calls one unreachable only if no readings in the practice range fire both.
 - All readings on the devices that fire an action are inside its `needs`.
-- A setup that fires an action anywhere in the shake of rest never reaches the one function that saves a publication. One that can be wired passes that check exactly when its report says that no action fires at rest. The copy that's checked is the one that's passed on to be saved.
-- The two report routes return such a report, on the draft or publication that they loaded.
+- A setup that fires an action anywhere in the shake of rest is never published. Publishing's check for that refuses a setup exactly when its report says that an action fires at rest. The copy that's checked is the one that's passed on to be saved.
+- Each of the two report routes reports on the draft or publication that it loaded.
 - A draft's `checked` is the fingerprint of the copy that its report is about. If publishing is given a `checked`, it saves only a copy with that fingerprint. That a change alters the fingerprint is only tested: it's 128 bits of the SHA-256 of the design and its stages.
 - `take` lists each of the report's suggestions for actions in `taken` or `left`, and no other. It gives the steps in `taken` those levels, and changes nothing else in the design.
-- What `take` saves and replies is made from the draft that it loaded in the transaction that saves. If it's given a `checked`, it succeeds only if that draft has that fingerprint.
+- What `take` saves and replies is made from the draft as it is in the transaction that saves. That it refuses a draft that's already `too_large` is only tested.
+- If `take` is given a `checked`, it succeeds only if the draft has that fingerprint.
 
 **Checked on every call,** and it's proved that the checks are right and hold of what the report says:
 - An action or a pair is called reachable only with an example, which has a reading for each sensor, is inside the practice range, and fires it.
@@ -162,15 +165,16 @@ The claims speak of a setup as its therapist wrote it: named sensors and steps, 
 - A `rest_example` is in the shake of rest, and fires its action.
 - A hold is called reachable only with an example that's inside the practice range, and whose whole shake fires the action.
 - A suggestion names a threshold step and its present level. With the new level in that step, the flaw is mended, every reachable action stays reachable, every intended pair that could fire together still can, and no action that was quiet in the shake of rest fires there. An action's suggestion leaves it reachable and quiet at rest. With a tremor, that action can be held too, and so can every action that could be before. One that parts an unintended pair makes no new unintended pair.
-- The levels that a `take` gives, all together, cost no reachable action, hold or intended pair, make no action newly fire at rest, and leave a draft that isn't `too_large`. The first action in `taken` for each step ends up reachable, quiet at rest and, with a tremor, able to be held.
+- The levels that a `take` gives, all together, cost no reachable action, hold or intended pair, make no action newly fire at rest, and leave a draft that isn't `too_large`. They may make new unintended pairs.
+- The first action in `taken` for each step ends up reachable, quiet at rest and, with a tremor, able to be held. A later one for the same step may not.
 
 **Checked by the database:** a publication can't be changed or deleted, and a stage can't be deleted.
 
-The proofs begin with the setup as it was loaded, and end at the report before it's written as JSON. They cover calls that return, so they don't rule out an overflow or another panic. They would also allow a report that left everything `undecided`, and suggested nothing, or a `take` that left every suggestion. With a tremor, they'd allow one that took every action to fire at rest.
+The proofs begin with the setup as it was loaded, and end at the report before it's written as JSON. They would allow a report that left everything `undecided`, and suggested nothing, or a `take` that left every suggestion. With a tremor, they'd allow one that took every action to fire at rest.
 
 **Only tested:**
 - Against a model that tries every reading and every level of small random setups: that the search decides, that an example is the smallest, that a `nearest` is found and is closest to the practice range, that neither moves a sensor further than it must, that pairs are listed once and in order, and that a suggestion is found when there is one, and is the least change. With tremor, also that rest and holds are decided, and that their examples are the smallest.
-- Against that model: that `take` keeps the report's order, and leaves only the suggestions that it has to.
+- Against that model: that `take` lists each suggestion once and in the report's order, and leaves only the suggestions that it has to.
 - On random setups, with little work to spend, and on the largest: that tremor changes no verdict or example of an action or a pair.
 - On random 24-bit balance boards, against answers worked out by hand: that two leans are decided, and that a diagonal gets a suggestion at or near the least change. With tremors of any size up to millions, that a hold is decided for a band on a grip, one or two bands on a lean, a diagonal and a lean either way.
 - On random setups: that a suggestion isn't lost to many easy actions, or to an undecided one that's meant to fire with the rest.
