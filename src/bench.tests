@@ -187,3 +187,19 @@ pub fn lift_and_pull() -> Bench {
   board.action("pull")
   board
 }
+
+// Two 24-bit cells that rest at 0, and have no steps yet.
+fn two_cells(tremor: Int, high: Int = 8_000_000) -> Bench {
+  var board = Bench {}
+  for name in ["a", "b"] { board.cell(name, high, rest: 0, device: 16_777_215, tremor) }
+  board
+}
+
+// `go` fires when `b` is pressed harder than `a`, by `level` or more.
+pub fn harder(level: Int = 17, tremor: Int = 8) -> Bench {
+  var board = two_cells(tremor)
+  board.step("top", combine(:max), ["a", "b"])
+  board.step("excess", combine(:difference), ["top", "a"])
+  board.button("go", "excess", level)
+  board
+}

@@ -463,6 +463,19 @@ test "an action that the search can't show to be quiet is taken to fire at rest"
   })
 }
 
+test "a setup whose hold is hard to find gets its report, its take and its publication's report" {
+  set_time_limit(120s)
+  with_server(() => {
+    var board = bench.harder()
+    board.band("slightly", "excess", 17, 1_000)
+    (ann, _) = install(board)
+    expect ann.get("/setups/1/report").status() == 200
+    expect ann.post("/setups/1/take", "").status() == 200
+    expect ann.post("/setups/1/publish", "").status() == 201
+    expect ann.get("/publications/1/report").status() == 200
+  })
+}
+
 test "another tremor ends a `checked`, and a publication keeps its own" {
   with_server(() => {
     var board = item_grip(49)
