@@ -1,4 +1,5 @@
 import random { Rng }
+import tasks
 import ./bench { Bench, combine, scale, shaky_board, threshold }
 import ./reach
 
@@ -141,4 +142,70 @@ test "a lean along either of two axes is decided" (seed: u32) {
   board.step("either", combine(:max), ["forward_on", "rightward_on"])
   board.action("either")
   expect stretch_of(board) is some(stretch) and stretch <= level.ceil_div(4) + tremor
+}
+
+// ## However hard it is
+
+// Up to 16 cells of 24 bits.
+fn many_cells(tremor: Int, edit rng: Rng) -> Bench {
+  var board = Bench {}
+  for at in 0..2 + rng.below(15) { board.cell("cell{at}", 8_000_000, 0, 16_777_215, tremor) }
+  board
+}
+
+// Searches with the memory that a request has, and returns the work that it took.
+fn work_on_hold(board: Bench, visits: Int) -> Int {
+  rig = board.rig()
+  tasks.isolated(limits: tasks.Limits { memory: 256 << 20 }, () => {
+    var budget = Budget { visits }
+    _ = decide(rig.circuit, rig.signals["go"], edit budget)
+    visits - budget.visits
+  })
+}
+
+// Where a cell is compared with a step that it feeds, bounds close in by a few readings at a time.
+// No report gives one question as much work as this.
+test "the search for a hold fits in a request, however little each split gains" (seed: u32) {
+  set_time_limit(120s)
+  var rng = random.new(seed)
+  tremor = any_size(edit rng, 6)
+  var board = many_cells(tremor, edit rng)
+  if rng.below(2) == 0 {
+    board.step("top", combine(:max), ["cell0", "cell1"])
+    board.step("excess", combine(:difference), ["top", "cell0"])
+  } else {
+    board.step("bottom", combine(:min), ["cell0", "cell1"])
+    board.step("excess", combine(:difference), ["cell0", "bottom"])
+  }
+
+  level = any_size(edit rng, 14)
+  board.band("go", "excess", level, level + 4 * tremor + any_size(edit rng, 20))
+  _ = work_on_hold(board, visits: 60_000_000)
+}
+
+// Each rung has an edge at each maximum, and so there are up to a thousand walls to look for.
+test "it stops soon after its work runs out, however many edges there are" (seed: u32) {
+  var rng = random.new(seed)
+  tremor = 50 + any_size(edit rng, 18)
+  var board = many_cells(tremor, edit rng)
+  cell = board.sensors[rng.below(board.sensors.size)].name
+  board.band("narrow", cell, 2 * tremor, 2 * tremor + 1)
+  board.band("wide", cell, 5 * tremor, 7 * tremor + 1)
+  board.step("band", combine(:max), ["narrow", "wide"])
+  board.step("top0", combine(:max), [cell, cell])
+  depth = rng.below(40)
+  for at in 0..depth {
+    board.step("top{at + 1}", combine(:max), ["top{at}", "top{at}"])
+  }
+
+  board.step("count0", threshold(0), [cell])
+  rungs = rng.below(40)
+  for at in 0..rungs {
+    board.step("rung{at}", threshold(6 * tremor + at), ["top{depth}"])
+    board.step("count{at + 1}", combine(:sum), ["count{at}", "rung{at}"])
+  }
+
+  board.step("go", combine(:min), ["band", "count{rungs}"])
+  visits = any_size(edit rng, 18) + 20_000
+  expect work_on_hold(board, visits) < visits + 100_000
 }
