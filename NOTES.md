@@ -18,6 +18,7 @@
 12. Taking a suggestion never costs an action its hold, or makes one newly fire anywhere in the shake of rest.
 13. `take` changes only the levels in `taken`, and only in that draft. Each is a level that the draft's report suggests for an action.
 14. With `checked`, `take` takes only that very report's suggestions. An edit that arrives at the same moment as a `take` is never lost.
+15. However hard a saved setup is to check, that never makes its report, its `take` or its publication's report get 500.
 
 ## Other rules
 - Names of stages, setups and their parts are 1 to 40 of `a-z`, `0-9`, `_` and `-`. A setup has no other text, and an unknown field is refused, so there's nowhere for patient details. Keeping them out of names is up to the therapist.

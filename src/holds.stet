@@ -109,53 +109,65 @@ fn away_from(miss: [Int], center: [Int], ranges: [Span]) -> List<Int> {
   further
 }
 
+// A split may gain only a few readings, so millions of regions could be left for later. They may
+// have this many spans between them, which keeps them well inside a request's memory.
+const most_waiting_spans = 4_000_000
+
 // Looks for a center at which every probe fires the goal, and tries the one nearest to `hint`
 // first.
-// allow(may-not-terminate): Each level spends some of the budget.
 fn explore(
   circuit: Circuit,
   goal: Size,
   edges: [Edge],
-  region: Region,
+  whole: Region,
   hint: [Int],
   edit budget: Budget,
 ) -> Outcome {
-  claim if result is :found(center) { is_inside(center, region.centers) }
+  claim if result is :found(center) { is_inside(center, whole.centers) }
   claim every center: [Int] {
-    if result is :impossible and region.has(circuit, center) {
-      not circuit.is_held_at(center, goal)
-    }
+    if result is :impossible and whole.has(circuit, center) { not circuit.is_held_at(center, goal) }
   }
 
-  if region.centers.any(span => span.is_empty())
-      or crosses_a_wall(circuit, goal, edges, region, edit budget) {
-    return :impossible
-  }
-
-  guess = List.filled_by(
-    region.centers.size,
-    at => hint[at].clamp(region.centers[at].low, region.centers[at].high),
-  )
-  missing = region.probes.first_where(
-    probe => targets.misses(circuit, goal, guess, probe.target, edit budget)
-  ) else return :found(guess)
-  if budget.is_spent() { return :undecided }
-
-  halves = splits.halves(circuit, region, missing, edit budget)
-  for at, half in halves {
-    invariant every center: [Int] {
-      every done in 0..at {
-        if halves[done].has(circuit, center) { not circuit.is_held_at(center, goal) }
+  rest = circuit.rest()
+  var waiting: List<Region> = [whole], has_split = false
+  while not waiting.is_empty() {
+    invariant every region in waiting {
+      every center: [Int] {
+        if is_inside(center, region.centers) { is_inside(center, whole.centers) }
       }
     }
 
-    var part = copy half
-    if not part.narrow(circuit, edit budget) { continue }
-    outcome = explore(circuit, goal, edges, part, circuit.rest(), edit budget)
-    if outcome is not :impossible { return outcome }
+    invariant every center: [Int] {
+      if whole.has(circuit, center) and circuit.is_held_at(center, goal) {
+        any region in waiting { region.has(circuit, center) }
+      }
+    }
+
+    var region = waiting.remove(waiting.size - 1)
+    if has_split and not region.narrow(circuit, edit budget) { continue }
+    if region.centers.any(span => span.is_empty())
+        or crosses_a_wall(circuit, goal, edges, region, edit budget) {
+      continue
+    }
+
+    guess = nearest_inside(region.centers, if has_split { rest[..] } else { hint })
+    missing = region.probes.first_where(
+      probe => targets.misses(circuit, goal, guess, probe.target, edit budget)
+    ) else return :found(guess)
+    spans_each = (1 + region.probes.size) * circuit.signal_count()
+    if budget.is_spent() or waiting.size * spans_each > most_waiting_spans { return :undecided }
+
+    (sooner, later) = splits.halves(circuit, region, missing, edit budget)
+    waiting.push(later)
+    waiting.push(sooner)
+    has_split = true
   }
 
   :impossible
+}
+
+fn nearest_inside(ranges: [Span], readings: [Int]) -> List<Int> {
+  List.filled_by(ranges.size, at => readings[at].clamp(ranges[at].low, ranges[at].high))
 }
 
 fn crosses_a_wall(
@@ -172,6 +184,7 @@ fn crosses_a_wall(
   for one in region.probes {
     for other in region.probes {
       for edge in edges {
+        if budget.is_spent() { return false }
         if walls.is_between(circuit, goal, edge, one.bounds, other.bounds, edit budget) {
           return true
         }

@@ -12,16 +12,16 @@ pub fn halves(
   region: Region,
   missing: Probe,
   edit budget: Budget,
-) -> [Region; 2] {
-  claim every half in result {
-    every center: [Int] {
-      if is_inside(center, half.centers) { is_inside(center, region.centers) }
+) -> (Region, Region) {
+  claim every center: [Int] {
+    if is_inside(center, result.0.centers) or is_inside(center, result.1.centers) {
+      is_inside(center, region.centers)
     }
   }
 
   claim every center: [Int] {
     if region.has(circuit, center) {
-      result[0].has(circuit, center) or result[1].has(circuit, center)
+      result.0.has(circuit, center) or result.1.has(circuit, center)
     }
   }
 
@@ -31,7 +31,7 @@ pub fn halves(
     (signal, parts) = open_choice(circuit, probe.bounds) else continue
     one.probes[at].bounds[signal] = parts[0]
     other.probes[at].bounds[signal] = parts[1]
-    return [one, other]
+    return (one, other)
   }
 
   is_open = open_signals(circuit, missing.bounds)
@@ -41,7 +41,7 @@ pub fn halves(
   parts = search.parts(circuit, at, span, region.bend(circuit, at) else span.middle())
   one.centers[at] = parts[0]
   other.centers[at] = parts[1]
-  [one, other]
+  (one, other)
 }
 
 // Marks the signals that matter to a gate whose bounds don't yet follow from its inputs'.

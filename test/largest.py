@@ -164,6 +164,22 @@ def tangled(engineer):
     return design
 
 
+def creeping(engineer):
+    """Each action is a band on how far one sensor is past another, where a split gains only a few readings."""
+    design = Design(engineer, "creeping")
+    for sensor in design.sensors:
+        sensor.update(device={"low": 0, "high": READING}, tremor=8)
+    for at in range(ACTIONS):
+        pair = [f"sensor{at % SENSORS}", f"sensor{(at + 1 + at // SENSORS) % SENSORS}"]
+        top = design.step(pair, kind="combine", using="max")
+        excess = design.step([top, pair[0]], kind="combine", using="difference")
+        if at >= 16:
+            excess = design.step([excess], kind="scale", percent=100)
+        ends = [design.step([excess], kind="threshold", level=level) for level in [17, 1000]]
+        design.action(design.step(ends, kind="combine", using="difference"))
+    return design
+
+
 def report_on(therapist, design):
     assert len(design.steps) == STEPS
     path = f"/setups/{call(therapist, 'POST', '/setups', design.body(), 201)['id']}"
@@ -320,6 +336,17 @@ def check_tangled(engineer, therapist):
     take(therapist, path, report["actions"], count=1)
 
 
+def check_creeping(engineer, therapist):
+    design = creeping(engineer)
+    path, report = report_on(therapist, design)
+    assert not any(action["fires_at_rest"] for action in report["actions"])
+    take(therapist, path, report["actions"])
+
+    # By itself, an action has all of the work, and so its search goes deepest.
+    call(therapist, "PUT", path, {**design.body(), "actions": design.actions[:1]})
+    take(therapist, path, check_and_publish(therapist, path, "creeping, alone")["actions"])
+
+
 server = subprocess.Popen([os.environ["PROGRAM"]], env={**os.environ, "ADMIN_TOKEN": ADMIN})
 try:
     wait_for_server()
@@ -330,6 +357,7 @@ try:
     check_boards(*staff, 500_000)
     check_barely_quiet(*staff)
     check_tangled(*staff)
+    check_creeping(*staff)
 finally:
     server.terminate()
     server.wait()
