@@ -203,3 +203,32 @@ pub fn harder(level: Int = 17, tremor: Int = 8) -> Bench {
   board.button("go", "excess", level)
   board
 }
+
+// Adds a signal that's 0 until its input passes `zone`, either way.
+pub fn Bench.dead_zone(edit self, name: Name, input: Name, zone: Int) {
+  @step("{name}_slack", limit(-zone, zone), [input])
+  @step(name, combine(:difference), [input, "{name}_slack"])
+}
+
+// `go` fires when either axis of a 16-bit stick passes 3,000.
+pub fn stick(tremor: Int = 150, range: Int = 12_000) -> Bench {
+  var board = Bench {}
+  for name in ["x", "y"] {
+    board.sensor(name, -range, range, device: 32_768, tremor: tremor)
+    board.dead_zone("past_{name}", name, 3_000)
+  }
+
+  for edit axis in board.sensors { axis.device.high = 32_767 }
+  board.step("either", combine(:max), ["past_x", "past_y"])
+  board.button("go", "either", 1)
+  board
+}
+
+// `right` fires when `a` is more than `zone` above `b`.
+pub fn lean(zone: Int, high: Int) -> Bench {
+  var board = two_cells(tremor: 8, high: high)
+  board.step("lean", combine(:difference), ["a", "b"])
+  board.dead_zone("beyond", "lean", zone)
+  board.button("right", "beyond", 1)
+  board
+}

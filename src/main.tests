@@ -476,6 +476,61 @@ test "a setup whose hold is hard to find gets its report, its take and its publi
   })
 }
 
+// Expects the first action to be quiet at rest and held at these readings, and publishes it.
+fn expect_sound(therapist: TestClient, held_at: Str) {
+  report = therapist.get("/setups/1/report")
+  expect report.json_at("actions.0.fires_at_rest") == "false"
+  expect report.json_at("actions.0.hold.example") == held_at
+  expect not report.json_at("actions.0").contains("suggestion")
+  expect therapist.post("/setups/1/take", "").body == nothing_taken
+  expect publish_as(therapist, report.text_at("checked")) == "201"
+  expect therapist.get("/publications/1/report").body == findings_in(report.body)
+}
+
+fn first_example(therapist: TestClient) -> Text {
+  therapist.get("/setups/1/report").json_at("actions.0.example")
+}
+
+test "pressing one cell harder than another is reachable, and can be held" {
+  with_server(() => {
+    (ann, _) = install(bench.harder())
+    expect first_example(ann) == `{"a":0,"b":17}`
+    expect_sound(ann, held_at: `{"a":0,"b":33}`)
+  })
+}
+
+test "a level that tremor presses past is raised just clear of it" {
+  with_server(() => {
+    (ann, _) = install(bench.harder(level: 5))
+    report = ann.get("/setups/1/report")
+    expect report.json_at("actions.0.fires_at_rest") == "true"
+    expect report.json_at("actions.0.rest_example") == `{"a":0,"b":5}`
+    expect publish_as(ann, report.text_at("checked")) == "409 fires_at_rest"
+    expect ann.post("/setups/1/take", "").body == go_taken(5, 9)
+    expect_sound(ann, held_at: `{"a":0,"b":25}`)
+  })
+}
+
+test "a stick whose tremor stays in its dead zone is published" {
+  (tremor, held_at) = each((150, `{"x":0,"y":3151}`), (3_000, `{"x":0,"y":6001}`))
+  with_server(() => {
+    (ann, _) = install(bench.stick(tremor))
+    expect_sound(ann, held_at)
+    expect first_example(ann) == `{"x":0,"y":3001}`
+  })
+}
+
+test "a stick whose tremor passes its dead zone isn't" {
+  with_server(() => {
+    (ann, _) = install(bench.stick(tremor: 3_001))
+    report = ann.get("/setups/1/report")
+    expect report.json_at("actions.0.fires_at_rest") == "true"
+    expect report.json_at("actions.0.rest_example") == `{"x":0,"y":3001}`
+    expect report.json_at("actions.0.suggestion") == `{"step":"go","from":1,"to":2}`
+    expect publish_as(ann, report.text_at("checked")) == "409 fires_at_rest"
+  })
+}
+
 test "another tremor ends a `checked`, and a publication keeps its own" {
   with_server(() => {
     var board = item_grip(49)

@@ -126,3 +126,27 @@ test "nor is a pair parted at the cost of one" {
   board.sensors[0].tremor = 0
   expect report_on(board.assembly()).unintended_pairs[0].suggestion is not none
 }
+
+// ## Ordinary controllers
+
+test "a stick and a harder press are reachable with no tremor" {
+  expect first_action(bench.stick(tremor: 0), "example") == `{"x":0,"y":3001}`
+  expect first_action(bench.harder(level: 1, tremor: 0), "example") == `{"a":0,"b":1}`
+}
+
+test "a stick that can't leave its dead zone is unreachable" {
+  board = bench.stick(range: 2_500)
+  expect first_action(board, "verdict") == `"unreachable"`
+  expect first_action(board, "nearest") == `{"x":0,"y":3001}`
+  expect first_action(board, "hold") == `{"verdict":"unreachable"}`
+  expect first_action(board, "fires_at_rest") == "false"
+  expect report_on(board.assembly()).actions[0].suggestion is none
+}
+
+test "a lean is held just past its dead zone" {
+  (zone, high) = each((100_000, 8_000_000), (100_000, 200_000), (50_000, 8_000_000))
+  board = bench.lean(zone, high)
+  expect first_action(board, "example") == "\{\"a\":{zone + 1},\"b\":0}"
+  expect first_action(board, "hold")
+    == "\{\"verdict\":\"reachable\",\"example\":\{\"a\":{zone + 17},\"b\":0}}"
+}
