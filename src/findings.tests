@@ -358,3 +358,70 @@ test "a tremor doesn't cost a crowded setup the suggestions for its diagonal lea
   expect pairs.filter_map(each => each.suggestion).map(change => Int(change.to))
     == List.filled(4, 2 * most_of_24_bits - 1_000_000 + 1)
 }
+
+// ## Ordinary controllers
+// These have too many readings to try. But on two sensors' ranges, each controller's signal is at
+// its least and its most at one of the four corners.
+
+fn corners(ranges: [Span]) -> List<List<Int>> {
+  [a, b] = ranges else panic("a controller has two sensors")
+  [[a.low, b.low], [a.low, b.high], [a.high, b.low], [a.high, b.high]]
+}
+
+fn fires(board: Bench, readings: [Int]) -> Bool { model.fired(board, readings).has("go") }
+
+fn shake_of(board: Bench, center: [Int]) -> List<Span> {
+  List.filled_by(2, at => {
+    sensor = board.sensors[at]
+    Span(center[at], center[at]).widened(sensor.tremor).intersect(sensor.device.span())
+  })
+}
+
+// There's an answer just if some readings in `outer` will do. None that will has its furthest
+// sensor closer to `home`, or else its first, or else its second.
+fn expect_exact(outcome: Outcome, home: [Span], outer: [Span], will_do: fn([Int]) -> Bool) {
+  :found(readings) = outcome else {
+    expect outcome is :impossible and not corners(outer).any(corner => will_do(corner))
+    return
+  }
+
+  expect will_do(readings) and stretches(readings, outer) == [0, 0]
+  [a, b] = stretches(readings, home) else panic("a controller has two sensors")
+  for margins in [[max(a, b) - 1, max(a, b) - 1], [a - 1, max(a, b)], [a, b - 1]] {
+    if margins.has(-1) { continue }
+    closer = List.filled_by(2, at => outer[at].intersect(home[at].widened(margins[at])))
+    expect not corners(closer).any(corner => will_do(corner))
+  }
+}
+
+// It gets the work that an action is sure of in the most crowded setup.
+fn expect_exact_findings(board: Bench) {
+  rig = board.rig()
+  go = examine(rig, visits: visits_per_kind / 24 * rig.circuit.signal_count() / 144).actions[0]
+  (rest, practice) = (rig.circuit.rest_spans(), rig.circuit.practice())
+  expect_exact(go.outcome, rest, practice, readings => fires(board, readings))
+  if go.outcome is :impossible {
+    nearest: Outcome = if go.nearest is some(readings) { :found(readings) } else { :impossible }
+    expect_exact(nearest, practice, rig.circuit.device(), readings => fires(board, readings))
+  }
+
+  shake = shake_of(board, rig.circuit.rest())
+  expect go.fires_at_rest == corners(shake).any(corner => fires(board, corner))
+  expect (go.hold is none) == board.sensors.all(sensor => sensor.tremor == 0)
+  hold = go.hold else return
+  at_rest: Outcome = if go.rest_example is some(readings) { :found(readings) } else { :impossible }
+  expect_exact(at_rest, rest, shake, readings => fires(board, readings))
+  expect_exact(hold, rest, practice, center => {
+    corners(shake_of(board, center)).all(corner => fires(board, corner))
+  })
+}
+
+test "an ordinary controller is decided, with the smallest examples" (seed: u32) {
+  expect_exact_findings(model.random_controller(seed, bits: each(10, 16, 24)))
+}
+
+test "a small one's corners agree with trying every reading" (seed: u32) {
+  board = model.random_controller(seed, bits: 3)
+  expect_exact_findings(board)
+  expect_findings_agree(board)
+}

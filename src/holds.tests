@@ -1,6 +1,7 @@
 import random { Rng }
 import tasks
 import ./bench { Bench, combine, scale, shaky_board, threshold }
+import ./model { any_size }
 import ./reach
 
 // A report on so few actions gives each more than this.
@@ -19,9 +20,6 @@ fn stretch_of(board: Bench) -> Int? {
     :undecided => panic("it's undecided")
   }
 }
-
-// As likely to be small as large.
-fn any_size(edit rng: Rng, bits: Int) -> Int { 1 + rng.below(1 << (1 + rng.below(bits))) }
 
 test "a band on a grip is held just if it's wider than the shake" (seed: u32) {
   var rng = random.new(seed), board = Bench {}

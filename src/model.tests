@@ -3,7 +3,7 @@
 import random { Rng }
 import ./adjustments { Adjustment, Combination }
 import ./bench { Bench, combine, limit, scale, threshold }
-import ./circuits { Range }
+import ./circuits { Range, Sensor }
 import ./designs { Action, Step }
 import ./names { Name }
 
@@ -117,6 +117,63 @@ pub fn random_hands(seed: u32) -> Bench {
   }
 
   board
+}
+
+// As likely to be small as large.
+pub fn any_size(edit rng: Rng, bits: Int) -> Int { 1 + rng.below(1 << (1 + rng.below(bits))) }
+
+// One of the controllers that README.md says are always decided, on two sensors of up to `bits`
+// bits. Its action is `go`, and each combination has its inputs in either order.
+pub fn random_controller(seed: u32, bits: Int) -> Bench {
+  var rng = random.new(seed), board = Bench {}
+  for name in ["a", "b"] { board.sensors.push(random_sensor(name, bits, edit rng)) }
+  (one, other) = if rng.below(2) == 0 { ("a", "b") } else { ("b", "a") }
+  extreme: Combination = if rng.below(2) == 0 { :min } else { :max }
+  match rng.below(4) {
+    0 => board.random_dead_zone("input", one, bits, edit rng)
+    1 => {
+      board.mix("lean", :difference, [one, other], edit rng)
+      board.random_dead_zone("input", "lean", bits, edit rng)
+    }
+    2 => {
+      for name in [one, other] { board.random_dead_zone("past_{name}", name, bits, edit rng) }
+      board.mix("input", extreme, ["past_a", "past_b"], edit rng)
+    }
+    else => {
+      board.mix("extreme", extreme, [one, other], edit rng)
+      board.mix("input", :difference, ["extreme", one], edit rng)
+    }
+  }
+
+  size = any_size(edit rng, bits)
+  board.button("go", "input", [0, 1, size, size, -size][rng.below(5)])
+  board
+}
+
+// It may be signed, rest anywhere and have any tremor, or none.
+fn random_sensor(name: Name, bits: Int, edit rng: Rng) -> Sensor {
+  half = 1 << (bits - 1)
+  low = -half * rng.below(2)
+  device = Range { low, high: low + 2 * half - 1 }
+  rest = [0, any_size(edit rng, bits - 1) - 1, low + rng.below(2 * half)][rng.below(3)]
+  tremor = if rng.below(3) == 0 { 0 } else { any_size(edit rng, bits) }
+  practice = Range {
+    low: max(rest - tremor - rng.below(half), device.low),
+    high: min(rest + tremor + rng.below(half), device.high),
+  }
+
+  Sensor { name, device, practice, rest, tremor }
+}
+
+fn Bench.random_dead_zone(edit self, name: Name, input: Name, bits: Int, edit rng: Rng) {
+  zone = [any_size(edit rng, bits) - 1, rng.below(1 << (bits - 2))][rng.below(2)]
+  @step("{name}_slack", limit(-zone, zone), [input])
+  @mix(name, :difference, [input, "{name}_slack"], edit rng)
+}
+
+fn Bench.mix(edit self, name: Name, using: Combination, take inputs: List<Name>, edit rng: Rng) {
+  rng.shuffle(edit inputs)
+  @step(name, combine(using), inputs)
 }
 
 // Gives most sensors a tremor of up to `most`, and widens their practice ranges to fit.
