@@ -5,18 +5,18 @@ import ./narrowing { Budget }
 import ./search { Outcome }
 import ./spans { Span }
 
-pub type Aim = fire([Size]) | hold(Size)
+pub type Aim = fire([Size]) | fire_by_splitting([Size]) | hold(Size)
 
 pub spec fn Aim.is_met(self, circuit: Circuit, readings: [Int]) -> Bool {
   match self {
-    :fire(goals) => circuit.fires_all(readings, goals)
+    :fire(goals) | :fire_by_splitting(goals) => circuit.fires_all(readings, goals)
     :hold(signal) => if circuit.is_in_practice(readings) { circuit.is_held_at(readings, signal) }
   }
 }
 
 pub spec fn Aim.is_beyond(self, circuit: Circuit, ranges: [Span]) -> Bool {
   match self {
-    :fire(goals) => not circuit.can_fire(ranges, goals)
+    :fire(goals) | :fire_by_splitting(goals) => not circuit.can_fire(ranges, goals)
     :hold(signal) => every center: [Int] {
       if is_inside(center, ranges) { not circuit.is_held_at(center, signal) }
     }
@@ -29,6 +29,7 @@ fn Aim.find(self, circuit: Circuit, ranges: [Span], edit budget: Budget) -> Outc
 
   match self {
     :fire(goals) => search.find(circuit, ranges, goals, edit budget)
+    :fire_by_splitting(goals) => search.by_splitting(circuit, ranges, goals, edit budget)
     :hold(signal) => holds.find(circuit, ranges, signal, edit budget)
   }
 }

@@ -332,6 +332,18 @@ test "the nearest readings ask no stretch of a hand that needn't make one" {
   expect examine(board.rig()).actions[0].nearest == some([60, 10, 0])
 }
 
+// Corners would give [60, 5, 5], which stretches no less.
+test "splitting chooses among the nearest readings that tie" {
+  var board = Bench {}
+  for (name, high) in [("lean", 20), ("left", 30), ("right", 30)] { board.sensor(name, 0, high) }
+  board.step("lean_on", bench.threshold(60), ["lean"])
+  board.step("both", combine(:sum), ["left", "right"])
+  board.step("both_on", bench.threshold(10), ["both"])
+  board.step("throw", combine(:min), ["lean_on", "both_on"])
+  board.action("throw")
+  expect examine(board.rig()).actions[0].nearest == some([60, 0, 10])
+}
+
 test "easy questions don't take the work that a harder one needs" (seed: u32) {
   set_time_limit(120s)
   var rng = random.new(seed)

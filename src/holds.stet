@@ -2,7 +2,8 @@
 //
 // There are far too many shakes to try, and too many readings in each. So one search proposes a
 // center at which a few probes fire the action, and another looks through that center's shake for a
-// miss: readings that don't fire it. Each miss is made into another probe.
+// miss: readings that don't fire it. Each miss is made into another probe. A one-way action needs
+// neither search.
 import ./adjustments { Threshold }
 import ./circuits { Circuit, Gate, is_inside }
 import ./narrowing { Budget }
@@ -11,6 +12,7 @@ import ./search { Outcome }
 import ./spans { Span }
 import ./splits
 import ./targets
+import ./trends
 import ./walls { Edge }
 
 pub fn decide(circuit: Circuit, signal: Size, edit budget: Budget) -> Outcome {
@@ -52,7 +54,13 @@ pub fn find(circuit: Circuit, ranges: [Span], signal: Size, edit budget: Budget)
     }
   }
 
+  claim if result is :undecided {
+    (old budget).is_spent() or trends.of(circuit, [signal]) is none
+  }
+
   if budget.is_spent() { return :undecided }
+  if by_corners(circuit, ranges, signal, edit budget) is some(outcome) { return outcome }
+
   (cone, goal) = circuit.cone(signal)
   edges = walls.edges(cone)
   budget.visits -= 2 * circuit.signal_count() + edges.size
@@ -78,6 +86,52 @@ pub fn find(circuit: Circuit, ranges: [Span], signal: Size, edit budget: Budget)
 
     hint = away_from(miss, center, ranges)
   }
+}
+
+// Returns none unless the action is one-way. If such an action can be held anywhere, then the worst
+// corner of the best center's shake fires it.
+fn by_corners(circuit: Circuit, ranges: [Span], signal: Size, edit budget: Budget) -> Outcome? {
+  claim (result is none) == (trends.of(circuit, [signal]) is none)
+    and result is not some(:undecided)
+  claim if result is some(:found(center)) {
+    is_inside(center, ranges)
+      and if circuit.is_in_practice(center) { circuit.is_held_at(center, signal) }
+  }
+
+  claim every center: [Int] {
+    if result is some(:impossible) and is_inside(center, ranges) {
+      not circuit.is_held_at(center, signal)
+    }
+  }
+
+  helpful = try trends.of(circuit, [signal])
+  budget.visits -= circuit.signal_count()
+  best = trends.corner(circuit, helpful, ranges)
+  worst = trends.corner(circuit, helpful.map(trend => trend.opposite()), circuit.device())
+  spec weakest = probes.readings_at(circuit, best, worst)
+  if targets.misses(circuit, signal, best, worst, edit budget) {
+    prove every center: [Int] {
+      if is_inside(center, ranges) and circuit.is_in_practice(center) {
+        not circuit.is_held_at(center, signal)
+      }
+    } by {
+      spec miss = probes.readings_at(circuit, center, worst)
+      prove circuit.is_in_shake(center, miss)
+      prove trends.favor(circuit, helpful, helpful.size, miss, weakest)
+      prove not circuit.fires_all(miss, [signal])
+    }
+
+    return :impossible
+  }
+
+  prove every readings: [Int] {
+    if circuit.is_in_shake(best, readings) { circuit.fires(readings, signal) }
+  } by {
+    prove trends.favor(circuit, helpful, helpful.size, weakest, readings)
+    prove circuit.fires_all(readings, [signal])
+  }
+
+  :found(best)
 }
 
 fn find_miss(circuit: Circuit, goal: Size, center: [Int], edit budget: Budget) -> Outcome {

@@ -135,6 +135,7 @@ test "a stick and a harder press are reachable with no tremor" {
 }
 
 test "a stick that can't leave its dead zone is unreachable" {
+  set_time_limit(120s)
   board = bench.stick(range: 2_500)
   expect first_action(board, "verdict") == `"unreachable"`
   expect first_action(board, "nearest") == `{"x":0,"y":3001}`

@@ -1,15 +1,37 @@
 // Finds whole-number readings that fire some actions together, or shows that there are none.
 //
-// Narrowing alone settles a plain chain. Where sensors are combined, or one is used twice, the
-// search splits a signal's span and narrows each half. Scales and sums can state subset-sum, so no
-// method is always quick, and a search that runs out of budget says that it's undecided.
+// One corner of the ranges settles a one-way action. For any other, the search splits a signal's
+// span and narrows each half. Scales and sums can state subset-sum, so no method is always quick,
+// and a search that runs out of budget says that it's undecided.
 import ./circuits { Circuit, is_inside }
 import ./narrowing { Budget }
 import ./spans { Span }
+import ./trends
 
 pub type Outcome = found(List<Int>) | impossible | undecided
 
 pub fn find(circuit: Circuit, ranges: [Span], goals: [Size], edit budget: Budget) -> Outcome {
+  claim if result is :found(readings) {
+    is_inside(readings, ranges) and circuit.fires_all(readings, goals)
+  }
+
+  claim if result is :impossible { not circuit.can_fire(ranges, goals) }
+  claim if result is :undecided { (old budget).is_spent() or trends.of(circuit, goals) is none }
+
+  if budget.is_spent() { return :undecided }
+  helpful = trends.of(circuit, goals) else return by_splitting(circuit, ranges, goals, edit budget)
+  budget.visits -= 2 * circuit.signal_count()
+  best = trends.corner(circuit, helpful, ranges)
+  if is_example(circuit, ranges, goals, best) { :found(best) } else { :impossible }
+}
+
+// Unlike a corner, its example tends to be near to rest.
+pub fn by_splitting(
+  circuit: Circuit,
+  ranges: [Span],
+  goals: [Size],
+  edit budget: Budget,
+) -> Outcome {
   claim if result is :found(readings) {
     is_inside(readings, ranges) and circuit.fires_all(readings, goals)
   }

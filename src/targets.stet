@@ -39,8 +39,12 @@ pub fn misses(
   target: [Int],
   edit budget: Budget,
 ) -> Bool {
+  require center.size == circuit.sensors.size and target.size == center.size
+  claim result != circuit.fires(probes.readings_at(circuit, center, target), goal)
+
   budget.visits -= circuit.signal_count()
   readings = List.filled_by(center.size, at => circuit.sensors[at].toward(center[at], target[at]))
+  prove readings == probes.readings_at(circuit, center, target)
   circuit.run(readings)[goal] <= 0
 }
 
