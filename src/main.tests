@@ -531,6 +531,41 @@ test "a stick whose tremor passes its dead zone isn't" {
   })
 }
 
+// `past` is how far a shaky 24-bit tilt is past its dead zone.
+fn shaky_tilt() -> Bench {
+  var board = Bench {}
+  board.sensor("tilt", -4_000_000, 4_000_000, device: 8_388_608, tremor: 100_000)
+  board.sensors[0].device.high = 8_388_607
+  board.dead_zone("past", "tilt", 200_000)
+  board
+}
+
+fn Bench.add_grip_buttons(edit self) {
+  @cell("grip", 300, rest: 0, device: 1023, tremor: 0)
+  for level in [50, 100, 150, 200] { @button("press{level}", "grip", level) }
+}
+
+test "buttons on another sensor don't make a tilt fire at rest" {
+  with_server(() => {
+    var board = shaky_tilt()
+    board.button("right", "past", 1)
+    board.add_grip_buttons()
+    (ann, _) = install(board)
+    expect_sound(ann, held_at: `{"tilt":300001,"grip":0}`)
+  })
+}
+
+test "nor a band on that tilt, which takes a long search to clear" {
+  set_time_limit(120s)
+  with_server(() => {
+    var board = shaky_tilt()
+    board.band("right", "past", 1, 1_000_000)
+    if each(false, true) { board.add_grip_buttons() }
+    (ann, _) = install(board)
+    expect ann.post("/setups/1/publish", "").status() == 201
+  })
+}
+
 test "another tremor ends a `checked`, and a publication keeps its own" {
   with_server(() => {
     var board = item_grip(49)
