@@ -1,7 +1,7 @@
 // Suggests one threshold to change, to mend a flaw without spoiling the rest of the setup.
 import ./adjustments { Level }
 import ./circuits { Circuit }
-import ./designs { Pair, Rig }
+import ./designs { Pair, Rig, WiredAction }
 import ./holds
 import ./narrowing { Budget }
 import ./reach
@@ -10,11 +10,17 @@ import ./search { Outcome }
 import ./spans { Span }
 
 // `parted` is for an intended pair that a change would cost.
-pub type Flaw = unreachable(Size) | at_rest(Size) | unheld(Size) | together(Pair) | parted(Pair)
+pub type Flaw =
+  | unreachable(Size)
+  | at_rest(WiredAction)
+  | unheld(Size)
+  | together(Pair)
+  | parted(Pair)
 
 fn Flaw.signals(self) -> List<Size> {
   match self {
-    :unreachable(signal) | :at_rest(signal) | :unheld(signal) => [signal]
+    :unreachable(signal) | :unheld(signal) => [signal]
+    :at_rest(action) => [action.signal]
     :together(pair) | :parted(pair) => [pair.first.signal, pair.second.signal]
   }
 }
@@ -23,7 +29,8 @@ fn Flaw.signals(self) -> List<Size> {
 fn Flaw.signal_to_hold(self, circuit: Circuit) -> Size? {
   match self {
     :unheld(signal) => signal
-    :unreachable(signal) | :at_rest(signal) if circuit.has_tremor() => signal
+    :unreachable(signal) if circuit.has_tremor() => signal
+    :at_rest(action) if circuit.has_tremor() => action.signal
     :unreachable(_) | :at_rest(_) | :together(_) | :parted(_) => none
   }
 }
@@ -66,18 +73,18 @@ pub fn choose(rig: Rig, flaw: Flaw, take waiting: List<Candidate>, edit budget: 
 
 // Checks an action's suggestion again, on a rig in which other thresholds have since moved. Its
 // flaw may be another one by now, so it looks for each.
-pub fn still_mends(rig: Rig, change: Change, signal: Size, edit budget: Budget) -> Bool {
+pub fn still_mends(rig: Rig, change: Change, action: WiredAction, edit budget: Budget) -> Bool {
   require rig.circuit.is_threshold(change.signal)
   claim if result and rig.circuit.has_level(change.signal, change.from) {
-    is_sound(change, rig, :unreachable(signal)) and is_sound(change, rig, :at_rest(signal))
+    is_sound(change, rig, :unreachable(action.signal)) and is_sound(change, rig, :at_rest(action))
   }
 
   changed = rig.circuit.with_level(change.signal, change.to)
-  mends(changed, :unreachable(signal), edit budget)
-    and mends(changed, :at_rest(signal), edit budget)
+  mends(changed, :unreachable(action.signal), edit budget)
+    and mends(changed, :at_rest(action), edit budget)
     and keeps_rest(rig, changed, edit budget)
     and first_loss(rig, changed, edit budget) is none
-    and first_missing_hold(rig, changed, :unreachable(signal), edit budget) is none
+    and first_missing_hold(rig, changed, :unreachable(action.signal), edit budget) is none
 }
 
 // An action that becomes reachable can usually be fired along with those on other sensors. So only
@@ -97,7 +104,7 @@ pub spec fn is_sound(suggestion: Change?, rig: Rig, flaw: Flaw) -> Bool {
 spec fn is_mended(circuit: Circuit, flaw: Flaw) -> Bool {
   match flaw {
     :unreachable(signal) => circuit.reaches([signal])
-    :at_rest(signal) => not circuit.fires_at_rest(signal)
+    :at_rest(action) => not circuit.fires_at_rest(action.signal)
     :unheld(signal) => circuit.holds(signal)
     :together(pair) => not circuit.reaches(pair.signals())
     :parted(pair) => circuit.reaches(pair.signals())
@@ -151,7 +158,7 @@ fn mends(changed: Circuit, flaw: Flaw, edit budget: Budget) -> Bool {
 
   match flaw {
     :unreachable(signal) => reach.decide(changed, [signal], edit budget) is :found(_)
-    :at_rest(signal) => resting.decide(changed, signal, edit budget) is :impossible
+    :at_rest(action) => resting.decide(changed, action, edit budget) is :impossible
     :unheld(signal) => decide_hold(changed, signal, edit budget) is :found(_)
     :together(pair) => reach.decide(changed, pair.signals(), edit budget) is :impossible
     :parted(pair) => decide_intended(changed, pair, edit budget) is :found(_)
@@ -179,8 +186,8 @@ fn keeps_rest(rig: Rig, changed: Circuit, edit budget: Budget) -> Bool {
   is_untouched = rig.circuit.signals_shared_with(changed)
   for action in rig.actions {
     if is_untouched[action.signal] { continue }
-    if resting.decide(changed, action.signal, edit budget) is not :impossible
-        and resting.decide(rig.circuit, action.signal, edit budget) is not :found(_) {
+    if resting.decide(changed, action, edit budget) is not :impossible
+        and resting.decide(rig.circuit, action, edit budget) is not :found(_) {
       return false
     }
   }
@@ -354,7 +361,7 @@ fn Candidate.is_far_enough(
 ) -> Bool {
   changed = circuit.with_level(@change.signal, level)
   unwanted = match flaw {
-    :at_rest(signal) => resting.decide(changed, signal, edit budget)
+    :at_rest(action) => resting.decide(changed, action, edit budget)
     :together(pair) => reach.decide(changed, pair.signals(), edit budget)
     :unreachable(_) | :parted(_) => return mends(changed, flaw, edit budget)
     :unheld(signal) => return mends(changed, flaw, edit budget)

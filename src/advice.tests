@@ -33,7 +33,7 @@ test "a threshold is raised clear of rest, unless that puts it out of reach" {
   var board = tilt_board(-20, 20)
   board.sensors[0].rest = rest
   rig = board.rig()
-  expect advice_on(rig, :at_rest(rig.actions[0].signal)) == advice
+  expect advice_on(rig, :at_rest(rig.actions[0])) == advice
 }
 
 test "overlapping bands are parted" {
@@ -250,7 +250,7 @@ fn expect_best_suggestions(board: Bench) {
         and each.after.held.has(action.name)
         and not each.after.restless.has(action.name)
     )
-    if before.restless.has(action.name) { expect_best(rig, :at_rest(action.signal), helpful) }
+    if before.restless.has(action.name) { expect_best(rig, :at_rest(action), helpful) }
     if not before.reached.has(action.name) {
       expect_best(rig, :unreachable(action.signal), helpful)
     } else if not before.held.has(action.name) and not before.restless.has(action.name) {
@@ -323,7 +323,7 @@ test "actions that a threshold doesn't feed have no say in its suggestion" (seed
   for at, action in alone.actions {
     (one, other) = (action.signal, beside.actions[at].signal)
     expect advice_on(alone, :unreachable(one)) == advice_on(beside, :unreachable(other))
-    expect advice_on(alone, :at_rest(one)) == advice_on(beside, :at_rest(other))
+    expect advice_on(alone, :at_rest(action)) == advice_on(beside, :at_rest(beside.actions[at]))
   }
 
   for at, pair in alone.unintended_pairs {

@@ -212,6 +212,76 @@ pub fn Circuit.cone(self, goal: Size) -> (Circuit, Size) {
   (cone, renumbered[goal])
 }
 
+// One signal's part of a circuit. `sources` says where each of its sensors is in the whole.
+pub data Excerpt { circuit: Circuit, goal: Size, sources: List<Size> }
+
+// Whether `own` has the readings of its sensors, out of those for the whole circuit.
+pub spec fn Excerpt.picks(self, own: [Int], readings: [Int]) -> Bool {
+  are_picked(own, readings, @sources)
+}
+
+spec fn are_picked(own: [Int], readings: [Int], sources: [Size]) -> Bool {
+  every at, source in sources { own.get(at) == readings.get(source) }
+}
+
+// Unlike a cone, this leaves out the sensors that don't feed the goal, and has its gates in the
+// given order. That has to list each gate that feeds the goal, after its inputs.
+pub fn Circuit.excerpt(self, goal: Size, order: [Size]) -> Excerpt {
+  claim result.circuit.sensors.size == result.sources.size
+  claim every at, source in result.sources {
+    @sensors.get(source) == result.circuit.sensors[at]
+      and every earlier in 0..at { result.sources[earlier] < source }
+  }
+
+  claim every own: [Int], readings: [Int] {
+    if result.picks(own, readings) {
+      result.circuit.value(own, result.goal) == @value(readings, goal)
+    }
+  }
+
+  feeds_goal = @upstream([goal])
+  var sources = List<Size>(), renumbered: List<Size?> = List.filled(@signal_count(), none)
+  for at in 0..@sensors.size {
+    invariant every place, source in sources {
+      source < at and every earlier in 0..place { sources[earlier] < source }
+    }
+
+    invariant every signal, each in renumbered {
+      if each is some(copied) { sources.get(copied) == signal }
+    }
+
+    if not feeds_goal[at] { continue }
+    renumbered[at] = sources.size
+    sources.push(at)
+  }
+
+  var part = Circuit(sources.map(at => @sensors[at]))
+  for signal in order {
+    invariant every each in renumbered {
+      if each is some(copied) { copied < part.signal_count() }
+    }
+
+    invariant every original, each in renumbered {
+      every own: [Int], readings: [Int] {
+        if each is some(copied) and are_picked(own, readings, sources) {
+          part.value(own, copied) == @value(readings, original)
+        }
+      }
+    }
+
+    if renumbered[signal] is not none { continue }
+    gate = @gates[signal - @sensors.size]
+    (some(first), some(second)) =
+      (renumbered[gate.first], renumbered[gate.second]) else panic("a gate comes after its inputs")
+    renumbered[signal] = part.signal_count()
+    spec before = part
+    part.gates.push(Gate { ..gate, first, second })
+    proof later_gates_change_nothing(before, part)
+  }
+
+  Excerpt { circuit: part, goal: renumbered[goal] else panic("the goal is listed"), sources }
+}
+
 // Whether no sensor feeds both signals.
 pub fn Circuit.are_independent(self, one: Size, other: Size) -> Bool {
   claim if result and @reaches([one]) and @reaches([other]) { @reaches([one, other]) }

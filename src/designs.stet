@@ -224,7 +224,9 @@ pub table Mistake    | sentence: Literal {
 
 pub data Miswired { name: Name, mistake: Mistake }
 
-pub data WiredAction { name: Name, signal: Size }
+// `steps` has the signal of each step that feeds it, in the design's order. That isn't always the
+// circuit's order, since a step shares the signal of any earlier one that it repeats.
+pub data WiredAction { name: Name, signal: Size, steps: List<Size> }
 
 pub data Pair { first: WiredAction, second: WiredAction }
 
@@ -408,10 +410,25 @@ fn Design.wire_actions(self, signals: Map<Text, Size>) -> List<WiredAction> {
       fail Miswired { name: action.name, mistake: :repeated_name }
     }
 
-    wired.push(WiredAction { name: action.name, signal: signal_named(signals, action.signal) })
+    wired.push(WiredAction {
+      name: action.name,
+      signal: signal_named(signals, action.signal),
+      steps: @steps_feeding(action.signal).map(step => signals[step.name]),
+    })
   }
 
   wired
+}
+
+// This includes the named step itself.
+fn Design.steps_feeding(self, name: Name) -> List<Step> {
+  var needed = Set<Name>()
+  needed.add(name)
+  for _, step in reverse @steps {
+    if needed.has(step.name) { needed.extend(step.inputs) }
+  }
+
+  @steps.filter(step => needed.has(step.name))
 }
 
 fn Design.check_pairs(self) {

@@ -57,7 +57,7 @@ spec fn ActionFinding.is_reach_true(self, circuit: Circuit) -> Bool {
 
 // What a suggestion has to mend first.
 pub fn ActionFinding.flaw(self) -> Flaw? {
-  if @fires_at_rest { return :at_rest(@action.signal) }
+  if @fires_at_rest { return :at_rest(@action) }
   if @outcome is :impossible { return :unreachable(@action.signal) }
   if @hold is some(:impossible) { :unheld(@action.signal) } else { none }
 }
@@ -99,7 +99,7 @@ pub fn examine(rig: Rig, visits: Int = visits_per_kind) -> Findings {
   claim every finding in result.pairs { finding.is_true(rig) }
   claim every finding in result.intended { finding.is_true(rig) }
   claim every finding in result.actions {
-    finding.fires_at_rest == resting.may_fire(rig.circuit, finding.action.signal)
+    finding.fires_at_rest == resting.may_fire(rig.circuit, finding.action)
   }
 
   if not rig.circuit.has_tremor() { return examine_still(rig, visits) }
@@ -130,7 +130,7 @@ fn examine_still(rig: Rig, visits: Int) -> Findings {
   claim every finding in result.pairs { finding.is_true(rig) }
   claim every finding in result.intended { finding.is_true(rig) }
   claim every finding in result.actions {
-    finding.fires_at_rest == resting.may_fire(rig.circuit, finding.action.signal)
+    finding.fires_at_rest == resting.may_fire(rig.circuit, finding.action)
   }
 
   var pool = Budget { visits: 6 * visits }
@@ -161,13 +161,12 @@ pub fn suggestion_budget(rig: Rig) -> Budget {
 }
 
 fn examine_action(rig: Rig, action: WiredAction, share: Int, edit pool: Budget) -> ActionFinding {
-  claim result.action == action
-    and result.fires_at_rest == resting.may_fire(rig.circuit, action.signal)
+  claim result.action == action and result.fires_at_rest == resting.may_fire(rig.circuit, action)
   claim if not rig.circuit.has_tremor() { result.is_true(rig) }
 
   (circuit, signal) = (rig.circuit, action.signal)
   outcome = ask(share, edit pool, budget => reach.gentlest(circuit, [signal], edit budget))
-  fires_at_rest = resting.may_fire(circuit, signal)
+  fires_at_rest = resting.may_fire(circuit, action)
   needs = ask(share, edit pool, budget => reach.needs(circuit, signal, edit budget))
   nearest = if outcome is :impossible {
     ask(share, edit pool, budget => reach.nearest(circuit, signal, edit budget))
@@ -179,12 +178,11 @@ fn examine_action(rig: Rig, action: WiredAction, share: Int, edit pool: Budget) 
 }
 
 fn ActionFinding.with_tremor(self, rig: Rig, share: Int, edit pool: Budget) -> ActionFinding {
-  claim result.action == @action
-    and result.fires_at_rest == resting.may_fire(rig.circuit, @action.signal)
+  claim result.action == @action and result.fires_at_rest == resting.may_fire(rig.circuit, @action)
   claim if rig.circuit.has_tremor() and @is_reach_true(rig.circuit) { result.is_true(rig) }
 
   (circuit, signal) = (rig.circuit, @action.signal)
-  at_rest = resting.check(circuit, signal)
+  at_rest = resting.check(circuit, @action)
   rest_example: List<Int>? = if at_rest is :found(example) {
     ask(share, edit pool, budget => resting.gentlest(circuit, signal, example, edit budget))
   } else {

@@ -68,7 +68,7 @@ fn check_quiet(assembly: Assembly) {
 
   rig = assembly.wire() catch e { fail setups.refusal(e) }
   for action in rig.actions {
-    if resting.may_fire(rig.circuit, action.signal) {
+    if resting.may_fire(rig.circuit, action) {
       fail error.with_field(error.conflict("fires at rest", code: "fires_at_rest"), action.name)
     }
   }

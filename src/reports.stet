@@ -218,7 +218,7 @@ pub fn report_on(assembly: Assembly) -> Report {
     assembly.wire() returns wired
       and result.actions.size == wired.actions.size
       and every at, action in wired.actions {
-        result.actions[at].fires_at_rest == resting.may_fire(wired.circuit, action.signal)
+        result.actions[at].fires_at_rest == resting.may_fire(wired.circuit, action)
       }
   }
 
@@ -372,7 +372,7 @@ pub fn Suggestion.still_mends(self, assembly: Assembly, name: Name) -> Bool {
   action = rig.actions.first_where(each => each.name == name) else panic("it was reported on")
   change = Change { signal: rig.signals[@step], from: @from, to: @to }
   var budget = findings.suggestion_budget(rig)
-  if not advice.still_mends(rig, change, action.signal, edit budget) { return false }
+  if not advice.still_mends(rig, change, action, edit budget) { return false }
   proof second_check_agrees(assembly, rig, action, change, self)
   true
 }

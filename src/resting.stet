@@ -1,6 +1,7 @@
 // Decides whether an action fires anywhere in the shake of rest.
 import ./circuits { Circuit }
 import ./closest
+import ./designs { WiredAction }
 import ./narrowing { Budget }
 import ./search { Outcome }
 
@@ -9,34 +10,61 @@ import ./search { Outcome }
 const most_visits = 2_000_000
 
 // Reports and publishing both go by this. It has a budget of its own, so they can't disagree.
-pub fn check(circuit: Circuit, signal: Size) -> Outcome {
-  claim is_true(result, circuit, signal)
+pub fn check(circuit: Circuit, action: WiredAction) -> Outcome {
+  claim is_true(result, circuit, action.signal)
 
   var budget = Budget { visits: most_visits }
-  decide(circuit, signal, edit budget)
+  decide(circuit, action, edit budget)
 }
 
 // Whether it fires at rest, or the search can't tell.
-pub fn may_fire(circuit: Circuit, signal: Size) -> Bool {
-  claim if circuit.fires_at_rest(signal) { result }
-  claim circuit.has_tremor() or result == circuit.fires(circuit.rest(), signal)
-  claim circuit.has_tremor() or result == circuit.fires_at_rest(signal)
+pub fn may_fire(circuit: Circuit, action: WiredAction) -> Bool {
+  claim if circuit.fires_at_rest(action.signal) { result }
+  claim circuit.has_tremor() or result == circuit.fires(circuit.rest(), action.signal)
+  claim circuit.has_tremor() or result == circuit.fires_at_rest(action.signal)
 
-  check(circuit, signal) is not :impossible
+  check(circuit, action) is not :impossible
 }
 
-pub fn decide(circuit: Circuit, signal: Size, edit budget: Budget) -> Outcome {
-  claim is_true(result, circuit, signal)
+// The search sees only what feeds the action, so nothing else can affect how far it gets.
+pub fn decide(circuit: Circuit, action: WiredAction, edit budget: Budget) -> Outcome {
+  claim is_true(result, circuit, action.signal)
 
   rest = circuit.rest()
   if not circuit.has_tremor() {
-    return if circuit.run(rest)[signal] > 0 { :found(rest) } else { :impossible }
+    return if circuit.run(rest)[action.signal] > 0 { :found(rest) } else { :impossible }
   }
 
-  budget.lend(
+  alone = circuit.excerpt(action.signal, action.steps)
+  shake = alone.circuit.shake(alone.circuit.rest())
+  outcome = budget.lend(
     min(budget.visits, most_visits),
-    part => search.find(circuit, circuit.shake(rest), [signal], edit part),
+    part => search.find(alone.circuit, shake, [alone.goal], edit part),
   )
+
+  budget.visits -= 2 * circuit.signal_count()  // for making the excerpt
+  :found(own) = outcome else {
+    prove every readings: [Int] {
+      if outcome is :impossible and circuit.is_in_shake(rest, readings) {
+        not circuit.fires(readings, action.signal)
+      }
+    } by {
+      spec picked = alone.sources.map(source => readings.get(source) else 0)
+      prove alone.picks(picked, readings) and circuits.is_inside(picked, shake)
+      prove not alone.circuit.fires_all(picked, [alone.goal])
+    }
+
+    return outcome
+  }
+
+  example = List.filled_by(rest.size, at => if alone.sources.find(at) is some(place) {
+    own[place]
+  } else {
+    rest[at]
+  })
+
+  prove alone.picks(own, example)
+  :found(example)
 }
 
 pub spec fn is_true(outcome: Outcome, circuit: Circuit, signal: Size) -> Bool {

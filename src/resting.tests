@@ -31,7 +31,7 @@ fn work_to_clear(board: Bench, at: Size) -> Int? {
   var least: Int? = none, untried = spans.Span(1, most_visits)
   while not untried.is_empty() {
     var budget = Budget { visits: untried.middle() }
-    if decide(rig.circuit, rig.actions[at].signal, edit budget) is :impossible {
+    if decide(rig.circuit, rig.actions[at], edit budget) is :impossible {
       least = untried.middle()
       untried.high = untried.middle() - 1
     } else {

@@ -99,7 +99,7 @@ proof fn second_check_agrees(
   require is_wired(assembly, rig) and rig.actions.has(action) and suggestion.names(rig, change)
   require if rig.circuit.has_level(change.signal, change.from) {
     advice.is_sound(change, rig, :unreachable(action.signal))
-      and advice.is_sound(change, rig, :at_rest(action.signal))
+      and advice.is_sound(change, rig, :at_rest(action))
   }
 
   claim if assembly.has_level(suggestion.step, suggestion.from) {
