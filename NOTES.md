@@ -1,7 +1,7 @@
 # Notes
 
 ## Open questions
-- Should `take` take suggestions that are each safe alone, but not together? Its ticket leaves one only if its step has already been moved. But a report checks each suggestion with the other thresholds as they were, so two together can break rules 4, 9 and 12. Those rules are kept, and the later suggestion goes in `left`. So does one that would do no harm, but no longer mends its action.
+None.
 
 ## Rules that must always hold
 1. An action is called reachable only with an example: whole-number readings, inside the practice range, that fire it.
@@ -19,13 +19,14 @@
 13. `take` changes only the levels in `taken`, and only in that draft. Each is a level that the draft's report suggests for an action.
 14. With `checked`, `take` takes only that very report's suggestions. An edit that arrives at the same moment as a `take` is never lost.
 15. However hard a saved setup is to check, that never makes its report, its `take` or its publication's report get 500.
+16. An action's `fires_at_rest` never depends on sensors, steps or actions that don't feed it.
 
 ## Other rules
 - Names of stages, setups and their parts are 1 to 40 of `a-z`, `0-9`, `_` and `-`. A setup has no other text, and an unknown field is refused, so there's nowhere for patient details. Keeping them out of names is up to the therapist.
 - The shake of a sensor's rest is inside its practice range, and that is inside its device's range. A shake stops at the device's ends, so a sensor that rests at one can have a tremor. A `tremor` of null is malformed.
 - A suggestion leaves no margin beyond the tremor that's given. With none, it may put a threshold one unit from rest, or at the very end of the practice range.
 - "Newly fire" is about the action, as `fires_at_rest` is. So a suggestion may change where an action fires in the shake of rest, if it already fires somewhere in it.
-- Each action's search at rest has a fixed amount of work, whatever else the setup has.
+- Apart from `fires_at_rest`, a report's questions share its work. So the rest of a setup can affect whether a hard action is decided, how small its example is, and how narrow its `needs` are.
 - If any sensor has a tremor, every action has a `hold`, even one that uses none of those sensors.
 - Pairs take no account of tremor. Two actions that only a shake beyond the practice range fires together aren't flagged, and an intended pair needn't be one that can be held.
 - Sensors are taken to move independently.
@@ -46,7 +47,7 @@
 - An undecided hold gets no suggestion of its own. It might be reachable, so a threshold that feeds it isn't suggested, unless the action is found to be held at the new level. Likewise an action that's undecided at rest has to be found quiet at the new level.
 - No level is suggested for a threshold whose switching would make a signal `too_large`.
 - A suggestion for a single action may make new unintended pairs, even between other actions that share its threshold. The next report flags them.
-- `take` judges each suggestion on the draft as the earlier ones have left it, so none undoes what an earlier one mended. It leaves one that the search can't show to be safe there, or that would make a signal `too_large`. It takes one whose action an earlier one has already mended.
+- `take` judges each suggestion on the draft as the earlier ones have left it, so none undoes what an earlier one mended. It leaves one that the search can't show to be safe there, even if it was safe alone, one that would do no harm but no longer mends its action, and one that would make a signal `too_large`. It takes one whose action an earlier one has already mended.
 - `take` moves a step once at most. A later suggestion of the same level counts as taken, whether or not its own action is mended. A suggestion that's left moves nothing, so a later one for its step may still be taken.
 - If a draft or its stages are edited during a `take` with no `checked`, it takes the edited draft's suggestions.
 - A repeat of a `take` gets 409 `already_done` once its draft has been deleted.

@@ -124,13 +124,13 @@ A step's inputs are sensors or earlier steps, and an action fires while its sign
 
 | In a report | Means |
 |-|-|
-| `verdict` | `reachable` or `unreachable` inside the practice range, or `undecided` if the search ran out of work. A report has a few seconds of that, for all its questions. It can happen where sensors with very many readings are scaled and then combined, where one is subtracted from a `max` that it feeds, or where dozens of sums have to hold at once |
+| `verdict` | `reachable` or `unreachable` inside the practice range, or `undecided` if the search [ran out of work](#whats-always-decided) |
 | `example` | The smallest movement from rest that was found to fire it |
 | `nearest` | For an unreachable action, the readings closest to the practice range that were found to fire it |
 | `needs` | Spans that sensors have to be in, though that may not be enough. It's left out if working backward shows that nothing on the devices fires it |
 | `fires_at_rest` | Some readings in the shake of rest fire it, or the search couldn't rule that out. Publishing is refused just if an action has this |
 | `rest_example` | With a tremor, the nearest such readings to rest that were found. It's left out if the search couldn't tell |
-| `hold` | With a tremor, a `verdict` on whether the action can be held, and if so an `example` of where: the smallest movement from rest that was found. It may not be the very smallest where any of several leans will do, and the tremor is large beside their levels |
+| `hold` | With a tremor, a `verdict` on whether the action can be held, and if so an `example` of where: the smallest movement from rest that was found |
 | `unintended_pairs` | Each unlisted pair that can fire together (`reachable`), or might (`undecided`) |
 | `intended_pairs` | Each listed pair, once, with its `verdict`, and an `example` if it can fire together |
 | `suggestion` | One threshold's new level, if one was found that mends the flaw, costs no action, hold or intended pair, and makes nothing newly fire at rest. An action gets one if it fires at rest, is unreachable or can't be held, and is then quiet at rest and can be held |
@@ -138,11 +138,25 @@ A step's inputs are sensors or earlier steps, and an action fires while its sign
 
 Sensors are taken to move independently. So on a board whose cells share one person's weight, an example may be a movement that nobody can make.
 
+## What's always decided
+
+A *dead zone* is two steps: a signal's `limit`, and the signal's `difference` from that. Take an action that's a threshold on any of these:
+- a dead zone on one sensor, or on the difference of two
+- the `max` or `min` of two sensors' dead zones
+- the difference between a sensor and its `max` or `min` with another
+
+Whatever its ranges and tremors, and whatever else the setup has, the action, its hold and firing at rest are decided, and their examples are the smallest. That goes for any *one-way* action: one in which no signal is wired both to help and to hinder, other than within a dead zone or that last difference.
+
+Other actions take a search. They include a band, a lean or a stick that fires in either direction, and two leans that pull one sensor opposite ways. So does a pair whose actions pull a signal opposite ways, even if each is one-way. A report has a few seconds of work for all its searches. That can run out where sensors with thousands of readings go through a dead zone or that last difference, or are scaled and then combined, where dozens of sums have to hold at once, or where any of several leans will do and the tremor is large. Then:
+- An action, a hold or a pair may be `undecided`.
+- A quiet action may be taken to fire at rest. It has no `rest_example`, and its setup can't be published.
+- An example may be far larger than it has to be, or a suggestion may be missing or too large, and the report doesn't say so.
+
 ## What's proved, and what isn't
 
 The claims speak of a setup as its therapist wrote it: named sensors and steps, their stages, and any levels of their own. `Assembly.value` in src/designs.stet says what those mean, and `Report.is_true_of` in src/reports.stet says what makes a report true.
 
-They show that an answer is true, and not that you get one. An overflow or another panic isn't ruled out, and REVIEWS.md has a small setup with tremor whose report and `take` get 500.
+They show that an answer is true, and not that you get one. An overflow or another panic isn't ruled out, and that a hard setup fits in a request is only tested.
 
 **Proved,** for every setup and every reading:
 - The wiring gives each sensor and step the value that the design says, even where two steps share a signal. It refuses any setup whose names, stages and inputs don't fit together, and refuses no other, except as `too_large`.
@@ -175,6 +189,9 @@ The proofs begin with the setup as it was loaded, and end at the report before i
 **Only tested:**
 - Against a model that tries every reading and every level of small random setups: that the search decides, that an example is the smallest, that a `nearest` is found and is closest to the practice range, that neither moves a sensor further than it must, that pairs are listed once and in order, and that a suggestion is found when there is one, and is the least change. With tremor, also that rest and holds are decided, and that their examples are the smallest.
 - Against that model: that `take` lists each suggestion once and in the report's order, and leaves only the suggestions that it has to.
+- On random controllers of the three kinds above, of up to 24 bits, with an action's share of a crowded report's work: that the action, its hold and rest are decided, and that each example is the smallest.
+- On random hard holds: that the search keeps within a request's memory, and stops when its work runs out.
+- On random setups: that sensors, steps and actions that don't feed an action change nothing about its search at rest.
 - On random setups, with little work to spend, and on the largest: that tremor changes no verdict or example of an action or a pair.
 - On random 24-bit balance boards, against answers worked out by hand: that two leans are decided, and that a diagonal gets a suggestion at or near the least change. With tremors of any size up to millions, that a hold is decided for a band on a grip, one or two bands on a lean, a diagonal and a lean either way.
 - On random setups: that a suggestion isn't lost to many easy actions, or to an undecided one that's meant to fire with the rest.
@@ -184,4 +201,4 @@ The proofs begin with the setup as it was loaded, and end at the report before i
 
 ## The code
 
-Each part of the analysis builds on those before it: `adjustments`, `spans`, `circuits`, `designs`, `narrowing` and `sums`, `search`, `holds`, `closest`, `reach` and `resting`, `advice`, `findings`, `reports` and `taking`. `holds` is helped by `probes`, `gaps`, `walls`, `splits` and `targets`. The routes are in `accounts`, `stages`, `setups` and `publications`. `access` says who may reach which rows, and `database` has the tables. The lemmas are in src/proofs/.
+Each part of the analysis builds on those before it: `adjustments`, `spans`, `circuits`, `designs`, `narrowing` and `sums`, `trends`, `search`, `holds`, `closest`, `reach` and `resting`, `advice`, `findings`, `reports` and `taking`. `holds` is helped by `probes`, `gaps`, `walls`, `splits` and `targets`. The routes are in `accounts`, `stages`, `setups` and `publications`. `access` says who may reach which rows, and `database` has the tables. The lemmas are in src/proofs/.
