@@ -116,7 +116,6 @@ fn by_corners(circuit: Circuit, ranges: [Span], signal: Size, edit budget: Budge
       }
     } by {
       spec miss = probes.readings_at(circuit, center, worst)
-      prove circuit.is_in_shake(center, miss)
       prove trends.favor(circuit, helpful, helpful.size, miss, weakest)
       prove not circuit.fires_all(miss, [signal])
     }

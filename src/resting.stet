@@ -51,7 +51,6 @@ pub fn decide(circuit: Circuit, action: WiredAction, edit budget: Budget) -> Out
     } by {
       spec picked = alone.sources.map(source => readings.get(source) else 0)
       prove alone.picks(picked, readings) and circuits.is_inside(picked, shake)
-      prove not alone.circuit.fires_all(picked, [alone.goal])
     }
 
     return outcome

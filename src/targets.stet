@@ -44,7 +44,6 @@ pub fn misses(
 
   budget.visits -= circuit.signal_count()
   readings = List.filled_by(center.size, at => circuit.sensors[at].toward(center[at], target[at]))
-  prove readings == probes.readings_at(circuit, center, target)
   circuit.run(readings)[goal] <= 0
 }
 

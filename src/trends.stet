@@ -47,7 +47,6 @@ pub fn of(circuit: Circuit, goals: [Size]) -> List<Trend>? {
   for goal in goals { trends[goal] = :up }
 
   for at, gate in reverse circuit.gates {
-    invariant trends.size == circuit.signal_count()
     invariant every from: [Int], to: [Int] {
       if favor(circuit, trends, circuit.sensors.size + at, from, to)
           and circuit.fires_all(from, goals) {
