@@ -96,9 +96,9 @@ fn narrow_gate(circuit: Circuit, at: Size, edit bounds: List<Span>) -> Bool {
 
   (gate, signal) = (circuit.gates[at], circuit.sensors.size + at)
   (first, second) = (bounds[gate.first], bounds[gate.second])
-  if not tighten(edit bounds, signal, spans.forward(gate.adjustment, first, second)) {
-    return false
-  }
+  ensured = spans.forward(gate.adjustment, first, second)
+  if not tighten(edit bounds, signal, ensured) { return false }
+  if bounds[signal] == ensured { return true }  // Any inputs will do.
 
   inputs = spans.backward(gate.adjustment, bounds[signal], first, second)
   tighten(edit bounds, gate.first, inputs.0) and tighten(edit bounds, gate.second, inputs.1)
