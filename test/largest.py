@@ -180,6 +180,34 @@ def creeping(engineer):
     return design
 
 
+def controllers(engineer):
+    """Sticks, leans and harder presses. Returns each action's example and hold too, leaving out zeros."""
+    design, expected = Design(engineer, "controllers"), []
+    tremor, zone = 100_000, 3_000_000
+    for sensor in design.sensors:
+        sensor.update(practice=sensor["device"], tremor=tremor)
+
+    def past(signal):
+        slack = design.step([signal], kind="limit", low=-zone, high=zone)
+        return design.step([signal, slack], kind="combine", using="difference")
+
+    def add(signal, level, example, hold):
+        design.action(design.step([signal], kind="threshold", level=level))
+        expected.append([example, hold])
+
+    for at in range(0, SENSORS, 2):
+        a, b, half = f"sensor{at}", f"sensor{at + 1}", zone // 2
+        either = design.step([past(a), past(b)], kind="combine", using="max")
+        add(either, 1, {b: zone + 1}, {b: zone + 1 + tremor})
+        lean = past(design.step([a, b], kind="combine", using="difference"))
+        add(lean, 1, {a: half, b: -half - 1}, {a: half + tremor, b: -half - 1 - tremor})
+        excess = design.step([design.step([a, b], kind="combine", using="max"), a], kind="combine", using="difference")
+        for _ in range(3):
+            excess = design.step([excess], kind="scale", percent=100)
+        add(excess, zone, {a: -half, b: half}, {a: -half - tremor, b: half + tremor})
+    return design, expected
+
+
 def report_on(therapist, design):
     assert len(design.steps) == STEPS
     path = f"/setups/{call(therapist, 'POST', '/setups', design.body(), 201)['id']}"
@@ -347,6 +375,16 @@ def check_creeping(engineer, therapist):
     take(therapist, path, check_and_publish(therapist, path, "creeping, alone")["actions"])
 
 
+def check_controllers(engineer, therapist):
+    design, expected = controllers(engineer)
+    path, report = report_on(therapist, design)
+    for action, examples in zip(report["actions"], expected, strict=True):
+        found = [action["example"], action["hold"]["example"]]
+        assert [{name: at for name, at in each.items() if at} for each in found] == examples, action
+        assert not action["fires_at_rest"], action
+    take(therapist, path, report["actions"])
+
+
 server = subprocess.Popen([os.environ["PROGRAM"]], env={**os.environ, "ADMIN_TOKEN": ADMIN})
 try:
     wait_for_server()
@@ -358,6 +396,7 @@ try:
     check_barely_quiet(*staff)
     check_tangled(*staff)
     check_creeping(*staff)
+    check_controllers(*staff)
 finally:
     server.terminate()
     server.wait()
