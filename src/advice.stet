@@ -1,9 +1,9 @@
 // Suggests one threshold to change, to mend a flaw without spoiling the rest of the setup.
 import ./adjustments { Level }
+import ./budgets { Budget }
 import ./circuits { Circuit }
 import ./designs { Pair, Rig, WiredAction }
 import ./holds
-import ./narrowing { Budget }
 import ./reach
 import ./resting
 import ./search { Outcome }

@@ -1,7 +1,8 @@
 // Repeats a search in smaller and smaller ranges, to find the least movement that will do.
+import ./budgets { Budget }
 import ./circuits { Circuit, is_inside }
 import ./holds
-import ./narrowing { Budget }
+import ./narrowing
 import ./search { Outcome }
 import ./spans { Span }
 

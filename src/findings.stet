@@ -1,9 +1,9 @@
 // Checks every action and every pair of a setup.
 import ./advice { Candidate, Change, Flaw }
+import ./budgets { Budget }
 import ./circuits { Circuit, is_inside }
 import ./designs { Pair, Rig, WiredAction }
 import ./holds
-import ./narrowing { Budget }
 import ./reach
 import ./resting
 import ./search { Outcome }

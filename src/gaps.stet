@@ -1,8 +1,9 @@
 // Follows how far apart two sets of readings leave each signal. Bounds on each set alone can't show
 // that a shake is too wide for a band, wherever its center is.
 import ./adjustments { Adjustment, Percent }
+import ./budgets { Budget }
 import ./circuits { Circuit }
-import ./narrowing { Budget, tighten }
+import ./narrowing { tighten }
 import ./spans { Span }
 
 // Whether going from `from` to `to` changes each of the first signals by an amount in its gap.

@@ -5,8 +5,9 @@
 // miss: readings that don't fire it. Each miss is made into another probe. A one-way action needs
 // neither search.
 import ./adjustments { Threshold }
+import ./budgets { Budget }
 import ./circuits { Circuit, Gate, is_inside }
-import ./narrowing { Budget }
+import ./narrowing
 import ./probes { Region }
 import ./search { Outcome }
 import ./spans { Span }

@@ -1,26 +1,9 @@
 // Works backward from actions to bounds on the signals that fire them. Narrowing never loses a
 // movement that fires them, so if a signal is left with no values, there is no such movement.
+import ./budgets { Budget }
 import ./circuits { Circuit, is_inside }
 import ./spans { Span }
 import ./sums
-
-// How much more work may be done, counted in visits to a signal. Counting work instead of time
-// gives a setup the same report on every machine.
-pub data Budget { visits: Int }
-
-pub fn Budget.is_spent(self) -> Bool { @visits <= 0 }
-
-// Does some work on a budget of its own, and pays for what that used.
-pub fn Budget.lend<R>(edit self, visits: Int, work: fn(edit Budget) -> R) -> R {
-  var loan = Budget { visits }
-  answer = work(edit loan)
-  @visits -= visits - loan.visits
-  answer
-}
-
-// Takes one step of a bisection. The steps nearest to the edge are the hardest, and one that can't
-// be decided mustn't spend what the rest need.
-pub fn Budget.probe<R>(edit self, work: fn(edit Budget) -> R) -> R { @lend(@visits / 16, work) }
 
 // Returns bounds on every signal for the readings in `ranges` that fire all the goals, or none if
 // it finds that there aren't any.

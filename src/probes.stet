@@ -3,9 +3,10 @@
 // A probe has a target, and stands for the readings in a center's shake that are nearest to it. If
 // the target is at the devices' ends, that's a corner of every shake. An action can only be held
 // where each probe fires it, whatever their targets are.
+import ./budgets { Budget }
 import ./circuits { Circuit, Sensor, is_inside }
 import ./gaps
-import ./narrowing { Budget, is_within, tighten }
+import ./narrowing { is_within, tighten }
 import ./spans { Span }
 
 // `bounds` has a span for each signal, at the probe's readings.

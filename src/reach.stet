@@ -1,8 +1,9 @@
 // Decides what a practice range can do: which actions it reaches, and which it fires together.
+import ./budgets { Budget }
 import ./circuits { Circuit, is_inside }
 import ./closest
 import ./holds
-import ./narrowing { Budget }
+import ./narrowing
 import ./search { Outcome }
 import ./spans { Span }
 import ./trends

@@ -1,8 +1,8 @@
 // Decides whether an action fires anywhere in the shake of rest.
+import ./budgets { Budget }
 import ./circuits { Circuit }
 import ./closest
 import ./designs { WiredAction }
-import ./narrowing { Budget }
 import ./search { Outcome }
 
 // No caller may search harder than `check` does, or a suggestion could be found quiet at a level

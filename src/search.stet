@@ -3,8 +3,9 @@
 // One corner of the ranges settles a one-way action. For any other, the search splits a signal's
 // span and narrows each half. Scales and sums can state subset-sum, so no method is always quick,
 // and a search that runs out of budget says that it's undecided.
+import ./budgets { Budget }
 import ./circuits { Circuit, is_inside }
-import ./narrowing { Budget }
+import ./narrowing
 import ./spans { Span }
 import ./trends
 

@@ -1,6 +1,6 @@
 // Chooses how to split a region of centers that narrowing can't settle.
+import ./budgets { Budget }
 import ./circuits { Circuit, is_inside }
-import ./narrowing { Budget }
 import ./probes { Probe, Region }
 import ./search
 import ./spans { Span }

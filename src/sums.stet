@@ -1,8 +1,8 @@
 // Finds demands on two sums that can't both be met, by adding the sums and cancelling their terms.
 // Narrowing looks at one gate at a time, so it can't see that `a - b` and `b - a` add up to zero.
 import ./adjustments { Adjustment }
+import ./budgets { Budget }
 import ./circuits { Circuit }
-import ./narrowing { Budget }
 import ./spans { Span }
 
 // A bound that a signal has to keep: its low one if `sign` is 1, and its high one if it's -1.

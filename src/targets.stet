@@ -1,7 +1,7 @@
 // Chooses a probe's target, once a center's shake has been found to miss. Any target would be
 // sound, and a good one rules out many other centers too.
+import ./budgets { Budget }
 import ./circuits { Circuit }
-import ./narrowing { Budget }
 import ./probes { Region }
 
 // Two opposite corners settle most actions, so they come first. After them, the target is the miss

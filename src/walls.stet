@@ -6,9 +6,10 @@
 // fire.
 part proofs/walls
 
+import ./budgets { Budget }
 import ./circuits { Circuit, is_inside }
 import ./gaps
-import ./narrowing { Budget, tighten }
+import ./narrowing { tighten }
 import ./spans { Span }
 
 // Something may stop firing as the signal passes this level.
