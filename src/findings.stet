@@ -1,18 +1,13 @@
 // Checks every action and every pair of a setup.
 import ./advice { Candidate, Change, Flaw }
-import ./budgets { Budget }
 import ./circuits { Circuit, is_inside }
 import ./designs { Pair, Rig, WiredAction }
 import ./holds
 import ./reach
 import ./resting
 import ./search { Outcome }
+import ./shares { Pool, visits_per_kind }
 import ./spans { Span }
-
-// The actions are sure of this much work between them for each kind of question, and so are the
-// unintended pairs, and the intended. It takes about half a second to spend, and a usual setup
-// spends a tiny part of it.
-const visits_per_kind = 50_000_000
 
 pub data ActionFinding {
   action: WiredAction,
@@ -110,14 +105,10 @@ pub fn examine(rig: Rig, visits: Int = visits_per_kind) -> Findings {
   still = examine_still(still_rig, visits)
   proof circuits.tremor_changes_no_reach(rig.circuit, still_rig.circuit)
   prove every finding in still.actions { finding.is_reach_true(rig.circuit) }
-  var pool = Budget { visits: 2 * visits }
+  var pool = Pool.for_second_pass(visits)
   Findings {
-    actions: still.actions.map(
-      finding => finding.with_tremor(rig, visits / rig.actions.size, edit pool)
-    ),
-    pairs: still.pairs.map(
-      finding => finding.with_tremor(rig, visits / rig.unintended_pairs.size, edit pool)
-    ),
+    actions: still.actions.map(finding => finding.with_tremor(rig, edit pool)),
+    pairs: still.pairs.map(finding => finding.with_tremor(rig, edit pool)),
     intended: still.intended,
   }
 }
@@ -133,58 +124,40 @@ fn examine_still(rig: Rig, visits: Int) -> Findings {
     finding.fires_at_rest == resting.may_fire(rig.circuit, finding.action)
   }
 
-  var pool = Budget { visits: 6 * visits }
+  var pool = Pool.for_first_pass(visits)
   Findings {
-    actions: rig.actions.map(
-      action => examine_action(rig, action, visits / rig.actions.size, edit pool)
-    ),
-    pairs: rig.unintended_pairs.map(
-      pair => examine_pair(rig, pair, visits / rig.unintended_pairs.size, edit pool)
-    ),
+    actions: rig.actions.map(action => examine_action(rig, action, edit pool)),
+    pairs: rig.unintended_pairs.map(pair => examine_pair(rig, pair, edit pool)),
     // These come last, so that they can't take the work that a flaw needs.
-    intended: rig.intended_pairs.map(
-      pair => examine_intended(rig, pair, visits / rig.intended_pairs.size, edit pool)
-    ),
+    intended: rig.intended_pairs.map(pair => examine_intended(rig, pair, edit pool)),
   }
 }
 
-// Each question has a share of its own, so that a hard one doesn't leave the rest undecided. Most
-// need far less, so it may also draw on what's left of the report's pool.
-fn ask<R>(share: Int, edit pool: Budget, question: fn(edit Budget) -> R) -> R {
-  pool.lend(share + max(pool.visits, 0) / 32, question)
-}
-
-// The most that a report may spend on one action's suggestion.
-pub fn suggestion_budget(rig: Rig) -> Budget {
-  var pool = Budget { visits: 6 * visits_per_kind }
-  ask(visits_per_kind / rig.actions.size, edit pool, budget => copy budget)
-}
-
-fn examine_action(rig: Rig, action: WiredAction, share: Int, edit pool: Budget) -> ActionFinding {
+fn examine_action(rig: Rig, action: WiredAction, edit pool: Pool) -> ActionFinding {
   claim result.action == action and result.fires_at_rest == resting.may_fire(rig.circuit, action)
   claim if not rig.circuit.has_tremor() { result.is_true(rig) }
 
   (circuit, signal) = (rig.circuit, action.signal)
-  outcome = ask(share, edit pool, budget => reach.gentlest(circuit, [signal], edit budget))
+  outcome = pool.ask(rig.actions.size, budget => reach.gentlest(circuit, [signal], edit budget))
   fires_at_rest = resting.may_fire(circuit, action)
-  needs = ask(share, edit pool, budget => reach.needs(circuit, signal, edit budget))
+  needs = pool.ask(rig.actions.size, budget => reach.needs(circuit, signal, edit budget))
   nearest = if outcome is :impossible {
-    ask(share, edit pool, budget => reach.nearest(circuit, signal, edit budget))
+    pool.ask(rig.actions.size, budget => reach.nearest(circuit, signal, edit budget))
   } else {
     none
   }
 
-  ActionFinding { action, outcome, fires_at_rest, needs, nearest }.advised(rig, share, edit pool)
+  ActionFinding { action, outcome, fires_at_rest, needs, nearest }.advised(rig, edit pool)
 }
 
-fn ActionFinding.with_tremor(self, rig: Rig, share: Int, edit pool: Budget) -> ActionFinding {
+fn ActionFinding.with_tremor(self, rig: Rig, edit pool: Pool) -> ActionFinding {
   claim result.action == @action and result.fires_at_rest == resting.may_fire(rig.circuit, @action)
   claim if rig.circuit.has_tremor() and @is_reach_true(rig.circuit) { result.is_true(rig) }
 
   (circuit, signal) = (rig.circuit, @action.signal)
   at_rest = resting.check(circuit, @action)
   rest_example: List<Int>? = if at_rest is :found(example) {
-    ask(share, edit pool, budget => resting.gentlest(circuit, signal, example, edit budget))
+    pool.ask(rig.actions.size, budget => resting.gentlest(circuit, signal, example, edit budget))
   } else {
     none
   }
@@ -192,16 +165,16 @@ fn ActionFinding.with_tremor(self, rig: Rig, share: Int, edit pool: Budget) -> A
   hold: Outcome = if @outcome is :impossible {
     :impossible
   } else {
-    ask(share, edit pool, budget => reach.gentlest_hold(circuit, signal, edit budget))
+    pool.ask(rig.actions.size, budget => reach.gentlest_hold(circuit, signal, edit budget))
   }
 
   fires_at_rest = at_rest is not :impossible
-  ActionFinding { ..self, fires_at_rest, rest_example, hold }.advised(rig, share, edit pool)
+  ActionFinding { ..self, fires_at_rest, rest_example, hold }.advised(rig, edit pool)
 }
 
-fn ActionFinding.advised(self, rig: Rig, share: Int, edit pool: Budget) -> ActionFinding {
+fn ActionFinding.advised(self, rig: Rig, edit pool: Pool) -> ActionFinding {
   suggestion = if @flaw() is some(flaw) {
-    ask(share, edit pool, budget => advice.suggest(rig, flaw, edit budget))
+    pool.ask(rig.actions.size, budget => advice.suggest(rig, flaw, edit budget))
   } else {
     none
   }
@@ -209,32 +182,38 @@ fn ActionFinding.advised(self, rig: Rig, share: Int, edit pool: Budget) -> Actio
   ActionFinding { ..self, suggestion }
 }
 
-fn examine_pair(rig: Rig, pair: Pair, share: Int, edit pool: Budget) -> PairFinding {
+fn examine_pair(rig: Rig, pair: Pair, edit pool: Pool) -> PairFinding {
   claim result.pair == pair and result.is_true(rig)
 
-  outcome =
-    ask(share, edit pool, budget => reach.gentlest(rig.circuit, pair.signals(), edit budget))
+  outcome = pool.ask(
+    rig.unintended_pairs.size,
+    budget => reach.gentlest(rig.circuit, pair.signals(), edit budget),
+  )
   if outcome is not :found(_) { return PairFinding { pair, outcome } }
-  ask(share, edit pool, budget => {
+  pool.ask(rig.unintended_pairs.size, budget => {
     candidates = advice.candidates(rig.circuit, :together(pair), edit budget)
     suggestion = advice.choose(rig, :together(pair), candidates, edit budget)
     PairFinding { pair, outcome, candidates, suggestion }
   })
 }
 
-fn PairFinding.with_tremor(self, rig: Rig, share: Int, edit pool: Budget) -> PairFinding {
+fn PairFinding.with_tremor(self, rig: Rig, edit pool: Pool) -> PairFinding {
   claim result.pair == @pair
   claim if @is_reach_true(rig.circuit) { result.is_true(rig) }
 
   if @outcome is not :found(_) { return self }
   candidates = advice.extended(@candidates, rig.circuit)
-  suggestion =
-    ask(share, edit pool, budget => advice.choose(rig, :together(@pair), candidates, edit budget))
+  suggestion = pool.ask(
+    rig.unintended_pairs.size,
+    budget => advice.choose(rig, :together(@pair), candidates, edit budget),
+  )
   PairFinding { ..self, suggestion }
 }
 
-fn examine_intended(rig: Rig, pair: Pair, share: Int, edit pool: Budget) -> IntendedFinding {
-  outcome =
-    ask(share, edit pool, budget => reach.gentlest(rig.circuit, pair.signals(), edit budget))
+fn examine_intended(rig: Rig, pair: Pair, edit pool: Pool) -> IntendedFinding {
+  outcome = pool.ask(
+    rig.intended_pairs.size,
+    budget => reach.gentlest(rig.circuit, pair.signals(), edit budget),
+  )
   IntendedFinding { pair, outcome }
 }

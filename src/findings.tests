@@ -1,5 +1,6 @@
 import random
 import ./bench { Bench, combine, limit, tilt_board }
+import ./budgets { Budget }
 import ./designs { Action }
 import ./model { Movement }
 

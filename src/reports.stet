@@ -10,6 +10,7 @@ import ./findings { ActionFinding, IntendedFinding, PairFinding }
 import ./names { Name }
 import ./resting
 import ./search { Outcome }
+import ./shares
 import ./spans { Span }
 
 type Readings = Map<Text, Int>
@@ -371,7 +372,7 @@ pub fn Suggestion.still_mends(self, assembly: Assembly, name: Name) -> Bool {
   rig = assembly.wire() catch _ { panic("only levels that can be wired are taken") }
   action = rig.actions.first_where(each => each.name == name) else panic("it was reported on")
   change = Change { signal: rig.signals[@step], from: @from, to: @to }
-  var budget = findings.suggestion_budget(rig)
+  var budget = shares.largest(among: rig.actions.size)
   if not advice.still_mends(rig, change, action, edit budget) { return false }
   proof second_check_agrees(assembly, rig, action, change, self)
   true
