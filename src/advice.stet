@@ -281,6 +281,8 @@ pub spec fn are_of(candidates: [Candidate], circuit: Circuit) -> Bool {
 // move by.
 fn Candidate.share(self) -> F64 { F64((@change.to - @change.from).abs()) / F64(@span) }
 
+fn Candidate.is_lowering(self) -> Bool { @furthest < @change.from }
+
 // Returns the least change to each threshold, in each direction, that could mend the flaw.
 pub fn candidates(circuit: Circuit, flaw: Flaw, edit budget: Budget) -> List<Candidate> {
   claim are_of(result, circuit)
@@ -298,8 +300,8 @@ pub fn candidates(circuit: Circuit, flaw: Flaw, edit budget: Budget) -> List<Can
     is_stuck = on_device[signal].width() == 0
     if is_stuck and not has_room_to_move(circuit, signal, on_device[gate.first]) { continue }
 
-    // At these levels it's always on, and always off, so there's no point in going further.
-    for furthest in [in_use[gate.first].low, in_use[gate.first].high + 1] {
+    levels = levels_to_try(in_use[gate.first])
+    for furthest in [levels.low, levels.high] {
       unmoved = Candidate {
         change: Change { signal, from: threshold.level, to: threshold.level },
         furthest,
@@ -319,13 +321,15 @@ pub fn extended(candidates: [Candidate], circuit: Circuit) -> List<Candidate> {
 
   in_use = circuit.bounds(circuit.shaken_practice())
   candidates.map(each => {
-    input = in_use[circuit.gates[each.change.signal - circuit.sensors.size].first]
-    Candidate {
-      ..each,
-      furthest: if each.furthest < each.change.from { input.low } else { input.high + 1 },
-    }
+    gate = circuit.gates[each.change.signal - circuit.sensors.size]
+    levels = levels_to_try(in_use[gate.first])
+    Candidate { ..each, furthest: if each.is_lowering() { levels.low } else { levels.high } }
   })
 }
+
+// At the lowest a threshold on this input is always on, and at the highest it's always off, so
+// there's no point in going further.
+fn levels_to_try(input: Span) -> Span { Span(input.low, input.high + 1) }
 
 // Whether the signals stay small enough with the threshold always on, switching, and always off.
 fn has_room_to_move(circuit: Circuit, signal: Size, input: Span) -> Bool {
@@ -371,7 +375,7 @@ fn Candidate.is_far_enough(
   // These may be mended only in the middle of the range. Lowering a threshold does nothing to an
   // example that already has it on, and nor does raising it to one that has it off.
   match unwanted {
-    :found(example) => (changed.run(example)[@change.signal] > 0) == (@furthest < @change.from)
+    :found(example) => (changed.run(example)[@change.signal] > 0) == @is_lowering()
     :impossible => true
     :undecided => false
   }

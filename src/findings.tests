@@ -6,9 +6,9 @@ import ./model { Movement }
 
 test "an unreachable action comes with the movement that it would take" {
   [right, left] = examine(tilt_board(-20, 20).rig()).actions else panic("it has two")
-  expect right.outcome == :found([15]) and right.needs == some([Span(15, 100)])
-  expect left.outcome is :impossible and left.needs == some([Span(-100, -30)])
-  expect left.nearest == some([-30])
+  expect right.reach.outcome == :found([15]) and right.reach.needs == some([Span(15, 100)])
+  expect left.reach.outcome is :impossible and left.reach.needs == some([Span(-100, -30)])
+  expect left.reach.nearest == some([-30])
 }
 
 test "a limit can put an action beyond any movement" {
@@ -16,7 +16,9 @@ test "a limit can put an action beyond any movement" {
   board.step("capped", limit(0, 10), ["tilt"])
   board.button("jump", "capped", 11)
   jump = examine(board.rig()).actions[2]
-  expect jump.outcome is :impossible and jump.needs is none and jump.nearest is none
+  expect jump.reach.outcome is :impossible
+    and jump.reach.needs is none
+    and jump.reach.nearest is none
 }
 
 fn Bench.lean(edit self, name: Str, toward: [Str], away: [Str], level: Int) {
@@ -37,7 +39,7 @@ test "on a board with four 16-bit load cells, only the diagonal leans fire toget
   board.lean("east", ["ne", "se"], ["nw", "sw"], 5_000)
   board.lean("west", ["nw", "sw"], ["ne", "se"], 5_000)
   found = examine(board.rig())
-  expect found.actions[0].outcome == :found([16_250, 16_250, 13_750, 13_750])
+  expect found.actions[0].reach.outcome == :found([16_250, 16_250, 13_750, 13_750])
   expect found.pairs.map(each => each.outcome is :impossible)
     == [true, false, false, false, false, true]
   expect found.pairs.count(each => each.outcome is :found(_)) == 4
@@ -170,7 +172,7 @@ fn expect_findings_agree(board: Bench) {
   for finding in found.actions {
     name = finding.action.name
     examples = movements.filter(movement => movement.fired.has(name))
-    expect_agrees(finding.outcome, board, examples)
+    expect_agrees(finding.reach.outcome, board, examples)
     expect finding.fires_at_rest == model.fired_at_rest(board).has(name)
     if finding.fires_at_rest and board.sensors.any(sensor => sensor.tremor > 0) {
       at_rest = model.shake_of_rest(board).filter(movement => movement.fired.has(name))
@@ -185,9 +187,13 @@ fn expect_findings_agree(board: Bench) {
     }
 
     if examples.is_empty() {
-      expect_nearest(finding.nearest, board, on_device.filter(movement => movement.fired.has(name)))
+      expect_nearest(
+        finding.reach.nearest,
+        board,
+        on_device.filter(movement => movement.fired.has(name)),
+      )
     } else {
-      expect finding.nearest is none
+      expect finding.reach.nearest is none
     }
   }
 
@@ -235,8 +241,7 @@ test "tremor changes no verdict or example, even where the work runs out" (seed:
   for edit sensor in still.sensors { sensor.tremor = 0 }
   visits = each(500, 5_000)
   (one, other) = (examine(shaky.rig(), visits), examine(still.rig(), visits))
-  expect one.actions.map(each => (each.outcome, each.nearest, each.needs))
-    == other.actions.map(each => (each.outcome, each.nearest, each.needs))
+  expect one.actions.map(each => each.reach) == other.actions.map(each => each.reach)
   expect one.pairs.map(each => each.outcome) == other.pairs.map(each => each.outcome)
   expect one.intended == other.intended
 }
@@ -264,7 +269,7 @@ test "the nearest readings share the stretch between sensors, as far as their de
   board.sensor("strong", 0, 40)
   board.step("both", combine(:sum), ["weak", "strong"])
   board.button("lift", "both", 80)
-  expect examine(board.rig()).actions[0].nearest is some(readings) and readings == nearest
+  expect examine(board.rig()).actions[0].reach.nearest is some(readings) and readings == nearest
 }
 
 // Walking ends at a grip of 35 and running starts at 30, so raising `run` to 35 parts them.
@@ -330,7 +335,7 @@ test "the nearest readings ask no stretch of a hand that needn't make one" {
   board.step("either", combine(:max), ["weak_on", "good_on"])
   board.step("throw", combine(:min), ["lean_on", "either"])
   board.action("throw")
-  expect examine(board.rig()).actions[0].nearest == some([60, 10, 0])
+  expect examine(board.rig()).actions[0].reach.nearest == some([60, 10, 0])
 }
 
 // Corners would give [60, 5, 5], which stretches no less.
@@ -342,7 +347,7 @@ test "splitting chooses among the nearest readings that tie" {
   board.step("both_on", bench.threshold(10), ["both"])
   board.step("throw", combine(:min), ["lean_on", "both_on"])
   board.action("throw")
-  expect examine(board.rig()).actions[0].nearest == some([60, 0, 10])
+  expect examine(board.rig()).actions[0].reach.nearest == some([60, 0, 10])
 }
 
 test "easy questions don't take the work that a harder one needs" (seed: u32) {
@@ -351,15 +356,18 @@ test "easy questions don't take the work that a harder one needs" (seed: u32) {
   var board = balance_board(1 + rng.below(4_000_000))
   for edit cell in board.sensors { cell.practice.high -= rng.below(4_000_000) }
   board.step("off", limit(0, 0), ["nw"])
-  alone = examine(board.rig())
+  alone = first_pass(board.rig(), visits_per_kind)
 
   while board.actions.size < 24 {
     board.actions.push(Action { name: "unused{board.actions.size}", signal: "off" })
   }
 
-  crowded = examine(board.rig())
-  expect alone.actions.all(finding => crowded.actions.has(finding))
-  expect alone.pairs.all(finding => crowded.pairs.has(finding))
+  crowded = first_pass(board.rig(), visits_per_kind)
+  expect alone.findings.actions.all(finding => crowded.findings.actions.has(finding))
+  for at, finding in alone.findings.pairs {
+    expect crowded.findings.pairs.find(finding) is some(same)
+      and crowded.candidates[same] == alone.candidates[at]
+  }
 }
 
 test "a tremor doesn't cost a crowded setup the suggestions for its diagonal leans" {
@@ -412,9 +420,14 @@ fn expect_exact_findings(board: Bench) {
   rig = board.rig()
   go = examine(rig, visits: visits_per_kind / 24 * rig.circuit.signal_count() / 144).actions[0]
   (rest, practice) = (rig.circuit.rest_spans(), rig.circuit.practice())
-  expect_exact(go.outcome, rest, practice, readings => fires(board, readings))
-  if go.outcome is :impossible {
-    nearest: Outcome = if go.nearest is some(readings) { :found(readings) } else { :impossible }
+  expect_exact(go.reach.outcome, rest, practice, readings => fires(board, readings))
+  if go.reach.outcome is :impossible {
+    nearest: Outcome = if go.reach.nearest is some(readings) {
+      :found(readings)
+    } else {
+      :impossible
+    }
+
     expect_exact(nearest, practice, rig.circuit.device(), readings => fires(board, readings))
   }
 

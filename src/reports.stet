@@ -264,15 +264,15 @@ fn action_report(assembly: Assembly, rig: Rig, finding: ActionFinding) -> Action
   claim result.fires_at_rest == finding.fires_at_rest
 
   proof designs.action_agrees(rig, assembly, finding.action)
-  (verdict, example) = verdict_of(assembly.design, finding.outcome)
+  (verdict, example) = verdict_of(assembly.design, finding.reach.outcome)
   suggestion = finding.suggestion.map(change => named_change(rig, change))
   proof action_advice_agrees(assembly, rig, finding, suggestion)
   ActionReport {
     name: finding.action.name,
     verdict,
     example,
-    nearest: finding.nearest.map(readings => named(assembly.design, readings)),
-    needs: finding.needs.map(needs => named_needs(assembly.design, needs)),
+    nearest: finding.reach.nearest.map(readings => named(assembly.design, readings)),
+    needs: finding.reach.needs.map(needs => named_needs(assembly.design, needs)),
     fires_at_rest: finding.fires_at_rest,
     rest_example: finding.rest_example.map(readings => named(assembly.design, readings)),
     hold: finding.hold.map(outcome => hold_report(assembly.design, outcome)),
