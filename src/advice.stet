@@ -11,27 +11,25 @@ import ./spans { Span }
 
 // `parted` is for an intended pair that a change would cost.
 pub type Flaw =
-  | unreachable(Size)
+  | unreachable(WiredAction)
   | at_rest(WiredAction)
-  | unheld(Size)
+  | unheld(WiredAction)
   | together(Pair)
   | parted(Pair)
 
 fn Flaw.signals(self) -> List<Size> {
   match self {
-    :unreachable(signal) | :unheld(signal) => [signal]
-    :at_rest(action) => [action.signal]
+    :unreachable(action) | :at_rest(action) | :unheld(action) => [action.signal]
     :together(pair) | :parted(pair) => [pair.first.signal, pair.second.signal]
   }
 }
 
 // With a tremor, an action isn't mended until it can be held, whatever its flaw was.
-fn Flaw.signal_to_hold(self, circuit: Circuit) -> Size? {
+fn Flaw.action_to_hold(self, circuit: Circuit) -> read WiredAction? {
   match self {
-    :unheld(signal) => signal
-    :unreachable(signal) if circuit.has_tremor() => signal
-    :at_rest(action) if circuit.has_tremor() => action.signal
-    :unreachable(_) | :at_rest(_) | :together(_) | :parted(_) => none
+    :unheld(action) => action
+    :unreachable(action) | :at_rest(action) => if circuit.has_tremor() { action } else { none }
+    :together(_) | :parted(_) => none
   }
 }
 
@@ -54,17 +52,13 @@ pub fn choose(rig: Rig, flaw: Flaw, take waiting: List<Candidate>, edit budget: 
 
     candidate = waiting.remove(at)
     changed = rig.circuit.with_level(candidate.change.signal, candidate.change.to)
-    if flaw is not :unheld(_) and not mends(changed, flaw, edit budget) { continue }
-    if not keeps_rest(rig, changed, edit budget) { continue }
-
-    // What's missing at this level may come at one further on.
-    missing =
-      first_loss(rig, changed, edit budget) else first_missing_hold(rig, changed, flaw, edit budget)
-    if missing is some(next) {
-      further = candidate.advanced(rig.circuit, next, edit budget) else continue
-      waiting.insert(at, further)
-    } else if flaw is not :together(_) or adds_no_pair(rig, changed, edit budget) {
-      return candidate.change
+    match judge(rig, changed, flaw, edit budget) {
+      :sound => return candidate.change
+      :unsound => {}
+      :short_of(next) => {
+        further = candidate.advanced(rig.circuit, next, edit budget) else continue
+        waiting.insert(at, further)
+      }
     }
   }
 
@@ -72,27 +66,29 @@ pub fn choose(rig: Rig, flaw: Flaw, take waiting: List<Candidate>, edit budget: 
 }
 
 // Checks an action's suggestion again, on a rig in which other thresholds have since moved. Its
-// flaw may be another one by now, so it looks for each.
+// flaw may be another one by now, so it has to end up both reachable and quiet at rest.
 pub fn still_mends(rig: Rig, change: Change, action: WiredAction, edit budget: Budget) -> Bool {
   require rig.circuit.is_threshold(change.signal)
   claim if result and rig.circuit.has_level(change.signal, change.from) {
-    is_sound(change, rig, :unreachable(action.signal)) and is_sound(change, rig, :at_rest(action))
+    is_sound(change, rig, :unreachable(action)) and is_sound(change, rig, :at_rest(action))
   }
 
   changed = rig.circuit.with_level(change.signal, change.to)
-  mends(changed, :unreachable(action.signal), edit budget)
-    and mends(changed, :at_rest(action), edit budget)
-    and keeps_rest(rig, changed, edit budget)
-    and first_loss(rig, changed, edit budget) is none
-    and first_missing_hold(rig, changed, :unreachable(action.signal), edit budget) is none
+  mends(changed, :unreachable(action), edit budget)
+    and judge(rig, changed, :at_rest(action), edit budget) is :sound
+}
+
+// ## What makes a suggestion sound
+
+pub spec fn is_sound(suggestion: Change?, rig: Rig, flaw: Flaw) -> Bool {
+  change = suggestion else return true
+  rig.circuit.has_level(change.signal, change.from)
+    and is_improved(rig, rig.circuit.with_level(change.signal, change.to), flaw)
 }
 
 // An action that becomes reachable can usually be fired along with those on other sensors. So only
 // the mending of a pair has to avoid making another.
-pub spec fn is_sound(suggestion: Change?, rig: Rig, flaw: Flaw) -> Bool {
-  change = suggestion else return true
-  if not rig.circuit.has_level(change.signal, change.from) { return false }
-  changed = rig.circuit.with_level(change.signal, change.to)
+spec fn is_improved(rig: Rig, changed: Circuit, flaw: Flaw) -> Bool {
   is_mended(changed, flaw)
     and are_holds_met(rig, changed, flaw)
     and are_actions_kept(rig, changed)
@@ -103,9 +99,9 @@ pub spec fn is_sound(suggestion: Change?, rig: Rig, flaw: Flaw) -> Bool {
 
 spec fn is_mended(circuit: Circuit, flaw: Flaw) -> Bool {
   match flaw {
-    :unreachable(signal) => circuit.reaches([signal])
+    :unreachable(action) => circuit.reaches([action.signal])
     :at_rest(action) => not circuit.fires_at_rest(action.signal)
-    :unheld(signal) => circuit.holds(signal)
+    :unheld(action) => circuit.holds(action.signal)
     :together(pair) => not circuit.reaches(pair.signals())
     :parted(pair) => circuit.reaches(pair.signals())
   }
@@ -113,7 +109,7 @@ spec fn is_mended(circuit: Circuit, flaw: Flaw) -> Bool {
 
 // Without a tremor, to hold an action is just to reach it.
 spec fn are_holds_met(rig: Rig, changed: Circuit, flaw: Flaw) -> Bool {
-  (if flaw.signal_to_hold(rig.circuit) is some(signal) { changed.holds(signal) })
+  (if flaw.action_to_hold(rig.circuit) is some(action) { changed.holds(action.signal) })
     and every action in rig.actions {
       if rig.circuit.has_tremor() and rig.circuit.holds(action.signal) {
         changed.holds(action.signal)
@@ -153,13 +149,31 @@ spec fn has_no_new_pair(rig: Rig, changed: Circuit) -> Bool {
 // Each of these assumes the worst if it can't tell within the budget. So none searches for what the
 // change can't affect, or a hard question elsewhere in the setup would rule out every change.
 
+// `short_of` has what's missing at this level, which may come at one further on.
+type Judgment = sound | unsound | short_of(Flaw)
+
+fn judge(rig: Rig, changed: Circuit, flaw: Flaw, edit budget: Budget) -> Judgment {
+  proved require changed.sensors == rig.circuit.sensors
+  claim if result is :sound { is_improved(rig, changed, flaw) }
+
+  // A hold is looked for along with the others, below.
+  if flaw is not :unheld(_) and not mends(changed, flaw, edit budget) { return :unsound }
+
+  trial = Trial(rig, changed)
+  if not trial.keeps_rest(edit budget) { return :unsound }
+  if trial.first_loss(edit budget) is some(lost) { return :short_of(lost) }
+  if trial.first_missing_hold(flaw, edit budget) is some(lost) { return :short_of(lost) }
+  if flaw is :together(_) and not trial.adds_no_pair(edit budget) { return :unsound }
+  :sound
+}
+
 fn mends(changed: Circuit, flaw: Flaw, edit budget: Budget) -> Bool {
   claim if result { is_mended(changed, flaw) }
 
   match flaw {
-    :unreachable(signal) => reach.decide(changed, [signal], edit budget) is :found(_)
+    :unreachable(action) => reach.decide(changed, [action.signal], edit budget) is :found(_)
     :at_rest(action) => resting.decide(changed, action, edit budget) is :impossible
-    :unheld(signal) => decide_hold(changed, signal, edit budget) is :found(_)
+    :unheld(action) => decide_hold(changed, action.signal, edit budget) is :found(_)
     :together(pair) => reach.decide(changed, pair.signals(), edit budget) is :impossible
     :parted(pair) => decide_intended(changed, pair, edit budget) is :found(_)
   }
@@ -179,15 +193,33 @@ fn decide_hold(circuit: Circuit, signal: Size, edit budget: Budget) -> Outcome {
   budget.lend(budget.visits / 2, part => holds.decide(circuit, signal, edit part))
 }
 
-fn keeps_rest(rig: Rig, changed: Circuit, edit budget: Budget) -> Bool {
-  proved require changed.sensors == rig.circuit.sensors
-  claim if result { is_rest_kept(rig, changed) }
+// A rig beside its circuit with a change made. `is_untouched` marks the signals that the change
+// can't affect.
+type Trial { rig: read Rig, changed: read Circuit, is_untouched: List<Bool> }
+  claim @changed.sensors == @rig.circuit.sensors
+  claim every signal, is_same in @is_untouched {
+    every readings: [Int] {
+      if is_same {
+        @rig.circuit.value(readings, signal) == @changed.value(readings, signal)
+      }
+    }
+  }
 
-  is_untouched = rig.circuit.signals_shared_with(changed)
-  for action in rig.actions {
-    if is_untouched[action.signal] { continue }
-    if resting.decide(changed, action, edit budget) is not :impossible
-        and resting.decide(rig.circuit, action, edit budget) is not :found(_) {
+fn Trial.new(rig: Rig, changed: Circuit) -> Trial {
+  proved require changed.sensors == rig.circuit.sensors
+
+  Trial { rig, changed, is_untouched: rig.circuit.signals_shared_with(changed) }
+}
+
+fn Trial.spares(self, signals: [Size]) -> Bool { signals.all(signal => @is_untouched[signal]) }
+
+fn Trial.keeps_rest(self, edit budget: Budget) -> Bool {
+  claim if result { is_rest_kept(@rig, @changed) }
+
+  for action in @rig.actions {
+    if @spares([action.signal]) { continue }
+    if resting.decide(@changed, action, edit budget) is not :impossible
+        and resting.decide(@rig.circuit, action, edit budget) is not :found(_) {
       return false
     }
   }
@@ -196,27 +228,25 @@ fn keeps_rest(rig: Rig, changed: Circuit, edit budget: Budget) -> Bool {
 }
 
 // Returns an action or an intended pair that the change may put out of reach.
-fn first_loss(rig: Rig, changed: Circuit, edit budget: Budget) -> Flaw? {
-  proved require changed.sensors == rig.circuit.sensors
+fn Trial.first_loss(self, edit budget: Budget) -> Flaw? {
   claim if result is none {
-    are_actions_kept(rig, changed) and are_intended_pairs_kept(rig, changed)
+    are_actions_kept(@rig, @changed) and are_intended_pairs_kept(@rig, @changed)
   }
 
-  is_untouched = rig.circuit.signals_shared_with(changed)
-  for action in rig.actions {
-    if is_untouched[action.signal] { continue }
-    if not reach_implies(rig.circuit, changed, [action.signal], edit budget) {
-      return :unreachable(action.signal)
+  for action in @rig.actions {
+    if @spares([action.signal]) { continue }
+    if not reach_implies(@rig.circuit, @changed, [action.signal], edit budget) {
+      return :unreachable(action)
     }
   }
 
-  for pair in rig.intended_pairs {
-    if is_untouched[pair.first.signal] and is_untouched[pair.second.signal] { continue }
+  for pair in @rig.intended_pairs {
+    if @spares(pair.signals()) { continue }
 
     // Both actions were kept, so on separate sensors they can still be fired at once.
-    if changed.are_independent(pair.first.signal, pair.second.signal) { continue }
-    if decide_intended(changed, pair, edit budget) is not :found(_)
-        and decide_intended(rig.circuit, pair, edit budget) is not :impossible {
+    if @changed.are_independent(pair.first.signal, pair.second.signal) { continue }
+    if decide_intended(@changed, pair, edit budget) is not :found(_)
+        and decide_intended(@rig.circuit, pair, edit budget) is not :impossible {
       return :parted(pair)
     }
   }
@@ -225,36 +255,32 @@ fn first_loss(rig: Rig, changed: Circuit, edit budget: Budget) -> Flaw? {
 }
 
 // Returns an action that has to be held once the change is made, and may not be.
-fn first_missing_hold(rig: Rig, changed: Circuit, flaw: Flaw, edit budget: Budget) -> Flaw? {
-  proved require changed.sensors == rig.circuit.sensors
-  claim if result is none { are_holds_met(rig, changed, flaw) }
+fn Trial.first_missing_hold(self, flaw: Flaw, edit budget: Budget) -> Flaw? {
+  claim if result is none { are_holds_met(@rig, @changed, flaw) }
 
-  if flaw.signal_to_hold(rig.circuit) is some(signal)
-      and decide_hold(changed, signal, edit budget) is not :found(_) {
-    return :unheld(signal)
+  if flaw.action_to_hold(@rig.circuit) is some(action)
+      and decide_hold(@changed, action.signal, edit budget) is not :found(_) {
+    return :unheld(action)
   }
 
-  if not rig.circuit.has_tremor() { return none }
-  is_untouched = rig.circuit.signals_shared_with(changed)
-  for action in rig.actions {
-    if is_untouched[action.signal] { continue }
-    if decide_hold(changed, action.signal, edit budget) is not :found(_)
-        and decide_hold(rig.circuit, action.signal, edit budget) is not :impossible {
-      return :unheld(action.signal)
+  if not @rig.circuit.has_tremor() { return none }
+  for action in @rig.actions {
+    if @spares([action.signal]) { continue }
+    if decide_hold(@changed, action.signal, edit budget) is not :found(_)
+        and decide_hold(@rig.circuit, action.signal, edit budget) is not :impossible {
+      return :unheld(action)
     }
   }
 
   none
 }
 
-fn adds_no_pair(rig: Rig, changed: Circuit, edit budget: Budget) -> Bool {
-  proved require changed.sensors == rig.circuit.sensors
-  claim if result { has_no_new_pair(rig, changed) }
+fn Trial.adds_no_pair(self, edit budget: Budget) -> Bool {
+  claim if result { has_no_new_pair(@rig, @changed) }
 
-  is_untouched = rig.circuit.signals_shared_with(changed)
-  for pair in rig.unintended_pairs {
-    if is_untouched[pair.first.signal] and is_untouched[pair.second.signal] { continue }
-    if not reach_implies(changed, rig.circuit, pair.signals(), edit budget) { return false }
+  for pair in @rig.unintended_pairs {
+    if @spares(pair.signals()) { continue }
+    if not reach_implies(@changed, @rig.circuit, pair.signals(), edit budget) { return false }
   }
 
   true
@@ -368,8 +394,8 @@ fn Candidate.is_far_enough(
     :at_rest(action) => resting.decide(changed, action, edit budget)
     :together(pair) => reach.decide(changed, pair.signals(), edit budget)
     :unreachable(_) | :parted(_) => return mends(changed, flaw, edit budget)
-    :unheld(signal) => return mends(changed, flaw, edit budget)
-      or @passes_a_hold(level, circuit, signal, edit budget)
+    :unheld(action) => return mends(changed, flaw, edit budget)
+      or @passes_a_hold(level, circuit, action.signal, edit budget)
   }
 
   // These may be mended only in the middle of the range. Lowering a threshold does nothing to an

@@ -19,13 +19,13 @@ fn advice_on(rig: Rig, flaw: Flaw) -> Text {
 
 test "a threshold is lowered just far enough to reach" {
   rig = tilt_board(-20, 10).rig()
-  expect advice_on(rig, :unreachable(rig.actions[0].signal)) == "right: 30 to 20"
-  expect advice_on(rig, :unreachable(rig.actions[1].signal)) == "left: 30 to 20"
+  expect advice_on(rig, :unreachable(rig.actions[0])) == "right: 30 to 20"
+  expect advice_on(rig, :unreachable(rig.actions[1])) == "left: 30 to 20"
 }
 
 test "a threshold isn't lowered so far that it fires at rest" {
   rig = tilt_board(0, 20).rig()
-  expect advice_on(rig, :unreachable(rig.actions[1].signal)) == "nothing"
+  expect advice_on(rig, :unreachable(rig.actions[1])) == "nothing"
 }
 
 test "a threshold is raised clear of rest, unless that puts it out of reach" {
@@ -56,7 +56,7 @@ test "easing one grip is preferred to needing only one hand" {
   board.step("hands", combine(:sum), ["weak_on", "strong_on"])
   board.button("lift", "hands", 2)
   rig = board.rig()
-  expect advice_on(rig, :unreachable(rig.actions[0].signal)) == "weak_on: 30 to 20"
+  expect advice_on(rig, :unreachable(rig.actions[0])) == "weak_on: 30 to 20"
 }
 
 // Walking ends at 30 or later, and running starts at 40 or sooner, so `firm` has to be between
@@ -88,7 +88,7 @@ test "a threshold moves past a level that would cost another action" {
   board.step("slip", combine(:difference), ["either", "both"])
   board.action("slip")
   rig = board.rig()
-  expect advice_on(rig, :unreachable(rig.actions[0].signal)) == "lift: 60 to 49"
+  expect advice_on(rig, :unreachable(rig.actions[0])) == "lift: 60 to 49"
 }
 
 // `slip` also fires at a light grip, so it's only its pair with `hold` that equal levels would
@@ -111,7 +111,7 @@ test "a threshold moves past a level that would part an intended pair" {
   board.action("slip")
   if is_intended { board.intended_pairs.push(("slip", "hold")) }
   rig = board.rig()
-  expect advice_on(rig, :unreachable(rig.actions[0].signal)) == advice
+  expect advice_on(rig, :unreachable(rig.actions[0])) == advice
 }
 
 // `slip` fires from 100 to 109 under `knee`, and from 110 to 117 over it. It takes both to hold it.
@@ -130,7 +130,7 @@ test "a threshold stops at the first level that gives a hold, though later ones 
   board.action("slip")
   rig = board.rig()
   var budget = budget_for(rig)
-  levels = candidates(rig.circuit, :unheld(rig.actions[0].signal), edit budget)
+  levels = candidates(rig.circuit, :unheld(rig.actions[0]), edit budget)
     .filter(each => rig.name_of(each.change.signal) == "knee")
     .map(each => Int(each.change.to))
   expect levels == [110]
@@ -145,8 +145,7 @@ test "a band on a 24-bit lean is widened just enough to hold" (tremor: BoardTrem
   (level, end) = (4 * tremor + 1, 6 * tremor)
   board.band("band", "forward", level, end)
   rig = board.rig()
-  expect advice_on(rig, :unheld(rig.actions[0].signal))
-    == "band_off: {end} to {level + 8 * tremor + 1}"
+  expect advice_on(rig, :unheld(rig.actions[0])) == "band_off: {end} to {level + 8 * tremor + 1}"
 }
 
 // While nothing on the device switches `press`, every signal after it is zero. If it could switch,
@@ -162,7 +161,7 @@ test "no level is suggested that would make a signal too large" {
 
   board.action(board.steps[scales].name)
   rig = board.rig()
-  expect advice_on(rig, :unreachable(rig.actions[0].signal)) == advice
+  expect advice_on(rig, :unreachable(rig.actions[0])) == advice
 }
 
 // ## Against the model
@@ -196,14 +195,14 @@ fn behavior(board: Bench) -> Behavior {
 }
 
 // A level that a therapist could give a step. `span` is how many values its input's bounds hold.
-data Trial { step: Name, from: Int, to: Int, span: Int, after: Behavior }
+data Attempt { step: Name, from: Int, to: Int, span: Int, after: Behavior }
 
-fn Trial.distance(self) -> Int { (@to - @from).abs() }
+fn Attempt.distance(self) -> Int { (@to - @from).abs() }
 
 // Tries each level of each threshold, and returns those that cost no action, hold or intended pair,
 // and make nothing fire at rest.
-fn harmless_trials(board: Bench, before: Behavior) -> List<Trial> {
-  var trials = List<Trial>()
+fn harmless_attempts(board: Bench, before: Behavior) -> List<Attempt> {
+  var attempts = List<Attempt>()
   for at, step in board.steps {
     :threshold(shared) = board.stages[step.stage - 1].adjustment else continue
     (low, high) = model.bounds(board)[step.inputs[0]]
@@ -211,7 +210,7 @@ fn harmless_trials(board: Bench, before: Behavior) -> List<Trial> {
       var changed = copy board
       changed.steps[at].level = to
       from = step.level else shared.level
-      trials.push(Trial {
+      attempts.push(Attempt {
         step: step.name,
         from,
         to,
@@ -221,7 +220,7 @@ fn harmless_trials(board: Bench, before: Behavior) -> List<Trial> {
     }
   }
 
-  trials.filter(
+  attempts.filter(
     each => each.after.reached.has_all(before.reached)
       and each.after.held.has_all(before.held)
       and each.after.as_intended.has_all(before.as_intended)
@@ -230,7 +229,7 @@ fn harmless_trials(board: Bench, before: Behavior) -> List<Trial> {
 }
 
 // There's a suggestion just if some level helps, and no level that helps moves by a smaller share.
-fn expect_best(rig: Rig, flaw: Flaw, helpful: [Trial]) {
+fn expect_best(rig: Rig, flaw: Flaw, helpful: [Attempt]) {
   suggestion = suggestion_for(rig, flaw)
   expect (suggestion is none) == helpful.is_empty()
   change = suggestion else return
@@ -243,25 +242,25 @@ fn expect_best(rig: Rig, flaw: Flaw, helpful: [Trial]) {
 
 fn expect_best_suggestions(board: Bench) {
   (rig, before) = (board.rig(), behavior(board))
-  trials = harmless_trials(board, before)
+  attempts = harmless_attempts(board, before)
   for action in rig.actions {
-    helpful = trials.filter(
+    helpful = attempts.filter(
       each => each.after.reached.has(action.name)
         and each.after.held.has(action.name)
         and not each.after.restless.has(action.name)
     )
     if before.restless.has(action.name) { expect_best(rig, :at_rest(action), helpful) }
     if not before.reached.has(action.name) {
-      expect_best(rig, :unreachable(action.signal), helpful)
+      expect_best(rig, :unreachable(action), helpful)
     } else if not before.held.has(action.name) and not before.restless.has(action.name) {
-      expect_best(rig, :unheld(action.signal), helpful)
+      expect_best(rig, :unheld(action), helpful)
     }
   }
 
   for pair in rig.unintended_pairs {
     names = (pair.first.name, pair.second.name)
     if not before.together.has(names) { continue }
-    helpful = trials.filter(
+    helpful = attempts.filter(
       each => not each.after.together.has(names) and before.together.has_all(each.after.together)
     )
     expect_best(rig, :together(pair), helpful)
@@ -321,9 +320,9 @@ test "actions that a threshold doesn't feed have no say in its suggestion" (seed
   board.add_a_tangle()
   beside = board.rig()
   for at, action in alone.actions {
-    (one, other) = (action.signal, beside.actions[at].signal)
-    expect advice_on(alone, :unreachable(one)) == advice_on(beside, :unreachable(other))
-    expect advice_on(alone, :at_rest(action)) == advice_on(beside, :at_rest(beside.actions[at]))
+    other = beside.actions[at]
+    expect advice_on(alone, :unreachable(action)) == advice_on(beside, :unreachable(other))
+    expect advice_on(alone, :at_rest(action)) == advice_on(beside, :at_rest(other))
   }
 
   for at, pair in alone.unintended_pairs {
@@ -359,5 +358,5 @@ test "an unreachable action gets its suggestion beside an undecided one on the s
   board.button("lift", "gentle", 30)
   board.intended_pairs.push(("lift", "odd"))
   rig = board.rig()
-  expect advice_on(rig, :unreachable(rig.actions[2].signal)) == "lift: 30 to 20"
+  expect advice_on(rig, :unreachable(rig.actions[2])) == "lift: 30 to 20"
 }

@@ -32,8 +32,8 @@ pub data ActionFinding {
 // What a suggestion has to mend first.
 pub fn ActionFinding.flaw(self) -> Flaw? {
   if @fires_at_rest { return :at_rest(@action) }
-  if @reach.outcome is :impossible { return :unreachable(@action.signal) }
-  if @hold is some(:impossible) { :unheld(@action.signal) } else { none }
+  if @reach.outcome is :impossible { return :unreachable(@action) }
+  if @hold is some(:impossible) { :unheld(@action) } else { none }
 }
 
 pub data PairFinding { pair: Pair, outcome: Outcome, suggestion: Change? = none }

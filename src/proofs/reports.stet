@@ -98,7 +98,7 @@ proof fn second_check_agrees(
 ) {
   require is_wired(assembly, rig) and rig.actions.has(action) and suggestion.names(rig, change)
   require if rig.circuit.has_level(change.signal, change.from) {
-    advice.is_sound(change, rig, :unreachable(action.signal))
+    advice.is_sound(change, rig, :unreachable(action))
       and advice.is_sound(change, rig, :at_rest(action))
   }
 
@@ -107,7 +107,7 @@ proof fn second_check_agrees(
   }
 
   if not assembly.has_level(suggestion.step, suggestion.from) { return }
-  advice_is_harmless(assembly, rig, :unreachable(action.signal), change, suggestion)
+  advice_is_harmless(assembly, rig, :unreachable(action), change, suggestion)
   changed = Rig { ..rig, circuit: rig.circuit.with_level(change.signal, change.to) }
   designs.action_agrees(changed, assembly.with_level(suggestion.step, suggestion.to), action)
 }
