@@ -10,7 +10,6 @@ import ./findings { ActionFinding, IntendedFinding, PairFinding }
 import ./names { Name }
 import ./resting
 import ./search { Outcome }
-import ./shares
 import ./spans { Span }
 
 type Readings = Map<Text, Int>
@@ -360,20 +359,4 @@ fn named_needs(design: Design, needs: [Span]) -> Map<Text, Span> {
   }
 
   by_name
-}
-
-// ## Checking a suggestion again
-
-// Whether an action's suggestion is as good for this assembly, in which other levels have changed,
-// as it was for the one that was reported on. It's false if the search can't tell.
-pub fn Suggestion.still_mends(self, assembly: Assembly, name: Name) -> Bool {
-  claim if result and assembly.has_level(@step, @from) { @mends_action(assembly, name) }
-
-  rig = assembly.wire() catch _ { panic("only levels that can be wired are taken") }
-  action = rig.actions.first_where(each => each.name == name) else panic("it was reported on")
-  change = Change { signal: rig.signals[@step], from: @from, to: @to }
-  var budget = shares.largest(among: rig.actions.size)
-  if not advice.still_mends(rig, change, action, edit budget) { return false }
-  proof second_check_agrees(assembly, rig, action, change, self)
-  true
 }

@@ -2,9 +2,11 @@
 part proofs/taking
 
 import ./adjustments { Level }
-import ./designs { Assembly, Design, Step }
+import ./advice { Change }
+import ./designs { Assembly, Design, Rig, Step, WiredAction }
 import ./names { Name }
 import ./reports { ActionReport, Suggestion }
+import ./shares
 
 // An action's suggestion.
 pub data Move { action: Name, step: Name, from: Level, to: Level }
@@ -131,5 +133,21 @@ fn Taking.can_take(self, suggestion: Suggestion, action: Name) -> Bool {
   var changed = copy @draft
   changed.set_level(suggestion.step, suggestion.to)
   _ = changed.wire() catch _ { return false }  // A signal would be too large.
-  @taken.is_empty() or suggestion.still_mends(@draft, action)
+  @taken.is_empty() or still_mends(suggestion, @draft, action)
+}
+
+// Whether an action's suggestion is as good for this draft, in which other levels have changed, as
+// it was for the one that was reported on. It's false if the search can't tell.
+fn still_mends(suggestion: Suggestion, draft: Assembly, name: Name) -> Bool {
+  claim if result and draft.has_level(suggestion.step, suggestion.from) {
+    suggestion.mends_action(draft, name)
+  }
+
+  rig = draft.wire() catch _ { panic("only levels that can be wired are taken") }
+  action = rig.actions.first_where(each => each.name == name) else panic("it was reported on")
+  change = Change { signal: rig.signals[suggestion.step], from: suggestion.from, to: suggestion.to }
+  var budget = shares.largest(among: rig.actions.size)
+  if not advice.still_mends(rig, change, action, edit budget) { return false }
+  proof second_check_agrees(draft, rig, action, change, suggestion)
+  true
 }

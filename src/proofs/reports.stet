@@ -2,18 +2,18 @@
 // level.
 part of reports
 
-spec fn is_wired(assembly: Assembly, rig: Rig) -> Bool {
+pub spec fn is_wired(assembly: Assembly, rig: Rig) -> Bool {
   assembly.design.are_sensors_well_formed()
     and assembly.design.are_pairs_well_formed()
     and rig.follows(assembly)
     and assembly.is_laid_out(assembly.design.steps.size, rig.circuit, rig.signals)
 }
 
-spec fn Suggestion.names(self, rig: Rig, change: Change) -> Bool {
+pub spec fn Suggestion.names(self, rig: Rig, change: Change) -> Bool {
   rig.signals.get(@step) == change.signal and @from == change.from and @to == change.to
 }
 
-proof fn advice_is_harmless(
+pub proof fn advice_is_harmless(
   assembly: Assembly,
   rig: Rig,
   flaw: Flaw,
@@ -87,29 +87,6 @@ proof fn action_advice_agrees(
   }
 
   circuits.held_is_reached(changed.circuit, signal)
-}
-
-proof fn second_check_agrees(
-  assembly: Assembly,
-  rig: Rig,
-  action: designs.WiredAction,
-  change: Change,
-  suggestion: Suggestion,
-) {
-  require is_wired(assembly, rig) and rig.actions.has(action) and suggestion.names(rig, change)
-  require if rig.circuit.has_level(change.signal, change.from) {
-    advice.is_sound(change, rig, :unreachable(action))
-      and advice.is_sound(change, rig, :at_rest(action))
-  }
-
-  claim if assembly.has_level(suggestion.step, suggestion.from) {
-    suggestion.mends_action(assembly, action.name)
-  }
-
-  if not assembly.has_level(suggestion.step, suggestion.from) { return }
-  advice_is_harmless(assembly, rig, :unreachable(action), change, suggestion)
-  changed = Rig { ..rig, circuit: rig.circuit.with_level(change.signal, change.to) }
-  designs.action_agrees(changed, assembly.with_level(suggestion.step, suggestion.to), action)
 }
 
 proof fn pair_advice_agrees(

@@ -39,3 +39,28 @@ proof fn move_is_safe(
     if is_mended(before.draft, name) { is_mended(after.draft, name) }
   }
 }
+
+proof fn second_check_agrees(
+  assembly: Assembly,
+  rig: Rig,
+  action: WiredAction,
+  change: Change,
+  suggestion: Suggestion,
+) {
+  require reports.is_wired(assembly, rig)
+    and rig.actions.has(action)
+    and suggestion.names(rig, change)
+  require if rig.circuit.has_level(change.signal, change.from) {
+    advice.is_sound(change, rig, :unreachable(action))
+      and advice.is_sound(change, rig, :at_rest(action))
+  }
+
+  claim if assembly.has_level(suggestion.step, suggestion.from) {
+    suggestion.mends_action(assembly, action.name)
+  }
+
+  if not assembly.has_level(suggestion.step, suggestion.from) { return }
+  reports.advice_is_harmless(assembly, rig, :unreachable(action), change, suggestion)
+  changed = Rig { ..rig, circuit: rig.circuit.with_level(change.signal, change.to) }
+  designs.action_agrees(changed, assembly.with_level(suggestion.step, suggestion.to), action)
+}
