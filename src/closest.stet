@@ -1,63 +1,45 @@
 // Repeats a search in smaller and smaller ranges, to find the least movement that will do.
 import ./budgets { Budget }
 import ./circuits { Circuit, is_inside }
-import ./holds
 import ./narrowing
 import ./search { Outcome }
 import ./spans { Span }
 
-pub type Aim = fire([Size]) | fire_by_splitting([Size]) | hold(Size)
-
-pub spec fn Aim.is_met(self, circuit: Circuit, readings: [Int]) -> Bool {
-  match self {
-    :fire(goals) | :fire_by_splitting(goals) => circuit.fires_all(readings, goals)
-    :hold(signal) => if circuit.is_in_practice(readings) { circuit.is_held_at(readings, signal) }
-  }
-}
-
-pub spec fn Aim.is_beyond(self, circuit: Circuit, ranges: [Span]) -> Bool {
-  match self {
-    :fire(goals) | :fire_by_splitting(goals) => not circuit.can_fire(ranges, goals)
-    :hold(signal) => every center: [Int] {
-      if is_inside(center, ranges) { not circuit.is_held_at(center, signal) }
-    }
-  }
-}
-
-fn Aim.find(self, circuit: Circuit, ranges: [Span], edit budget: Budget) -> Outcome {
-  claim if result is :found(readings) { is_inside(readings, ranges) and @is_met(circuit, readings) }
-  claim if result is :impossible { @is_beyond(circuit, ranges) }
-
-  match self {
-    :fire(goals) => search.find(circuit, ranges, goals, edit budget)
-    :fire_by_splitting(goals) => search.by_splitting(circuit, ranges, goals, edit budget)
-    :hold(signal) => holds.find(circuit, ranges, signal, edit budget)
-  }
-}
-
-// Returns readings in `outer` that are as close to `inner` as the budget lets it find. It draws in
-// the furthest sensor first, and then each that needn't be as far out as that.
-pub fn find(
+// Looks for the readings in `outer` that fire all the goals and are closest to `inner`.
+pub fn firing(
   circuit: Circuit,
   inner: [Span],
   outer: [Span],
-  aim: Aim,
+  goals: [Size],
   edit budget: Budget,
 ) -> Outcome {
   claim if result is :found(readings) {
-    is_inside(readings, outer) and aim.is_met(circuit, readings)
+    is_inside(readings, outer) and circuit.fires_all(readings, goals)
   }
 
-  claim if result is :impossible { aim.is_beyond(circuit, outer) }
+  claim if result is :impossible { not circuit.can_fire(outer, goals) }
 
-  outcome = aim.find(circuit, outer, edit budget)
+  find(inner, outer, edit budget, (ranges, part) => search.find(circuit, ranges, goals, edit part))
+}
+
+// Returns what `look` finds in `outer`, as close to `inner` as the budget lets it get. It draws in
+// the furthest sensor first, and then each that needn't be as far out as that.
+pub fn find(
+  inner: [Span],
+  outer: [Span],
+  edit budget: Budget,
+  look: fn([Span], edit Budget) -> Outcome,
+) -> Outcome {
+  outcome = look(outer, edit budget)
   :found(first) = outcome else return outcome
   var best = first, allowed = copy outer
   for group in groups_to_draw_in(outer.size) {
+    invariant allowed.size == outer.size and narrowing.is_within(allowed, outer)
+
     var margins = Span(0, stretch(best, inner, group) - 1)
     while not margins.is_empty() {
       ranges = drawn_in(allowed, inner, group, margins.middle())
-      if budget.probe(part => aim.find(circuit, ranges, edit part)) is :found(closer) {
+      if budget.probe(part => look(ranges, edit part)) is :found(closer) {
         best = closer
         margins.high = stretch(best, inner, group) - 1
       } else {

@@ -12,6 +12,7 @@ import ./resting
 import ./search { Outcome }
 import ./shares { Pool, visits_per_kind }
 import ./spans { Span }
+import ./stretching
 
 // What it takes to fire an action. None of this depends on tremor.
 pub data Reach {
@@ -173,7 +174,7 @@ fn examine_action(rig: Rig, action: WiredAction, edit pool: Pool) -> ActionFindi
   outcome = pool.ask(among, budget => reach.gentlest(circuit, [signal], edit budget))
   needs = pool.ask(among, budget => reach.needs(circuit, signal, edit budget))
   nearest = if outcome is :impossible {
-    pool.ask(among, budget => reach.nearest(circuit, signal, edit budget))
+    pool.ask(among, budget => stretching.nearest(circuit, signal, edit budget))
   } else {
     none
   }

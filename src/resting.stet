@@ -83,6 +83,6 @@ pub fn gentlest(circuit: Circuit, signal: Size, example: [Int], edit budget: Bud
   claim if is_example(example, circuit, signal) { is_example(result, circuit, signal) }
 
   shake = circuit.shake(circuit.rest())
-  outcome = closest.find(circuit, circuit.rest_spans(), shake, :fire([signal]), edit budget)
+  outcome = closest.firing(circuit, circuit.rest_spans(), shake, [signal], edit budget)
   if outcome is :found(closer) { closer } else { example }
 }

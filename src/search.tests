@@ -45,13 +45,9 @@ test "the closest example shares the movement between sensors" {
   rig = even_sum(100, most: 100).rig()
   var budget = Budget { visits: 100_000 }
   rest = [Span(0, 0), Span(0, 0)]
-  expect closest.find(
-    rig.circuit,
-    rest,
-    rig.circuit.practice(),
-    :fire([rig.actions[0].signal]),
-    edit budget,
-  ) == :found([25, 25])
+  goals = [rig.actions[0].signal]
+  expect closest.firing(rig.circuit, rest, rig.circuit.practice(), goals, edit budget)
+    == :found([25, 25])
 }
 
 // ## Leans, whose answers can be worked out by hand
