@@ -107,10 +107,10 @@ fn by_corners(circuit: Circuit, ranges: [Span], signal: Size, edit budget: Budge
 
   helpful = try trends.of(circuit, [signal])
   budget.visits -= circuit.signal_count()
-  best = trends.corner(circuit, helpful, ranges)
-  worst = trends.corner(circuit, helpful.map(trend => trend.opposite()), circuit.device())
+  best = trends.best_corner(circuit, helpful, ranges)
+  worst = trends.best_corner(circuit, helpful.map(trend => trend.opposite()), circuit.device())
   spec weakest = probes.readings_at(circuit, best, worst)
-  if targets.misses(circuit, signal, best, worst, edit budget) {
+  if probes.misses(circuit, signal, best, worst, edit budget) {
     prove every center: [Int] {
       if is_inside(center, ranges) and circuit.is_in_practice(center) {
         not circuit.is_held_at(center, signal)
@@ -204,9 +204,9 @@ fn explore(
       continue
     }
 
-    guess = nearest_inside(region.centers, if has_split { rest[..] } else { hint })
+    guess = spans.nearest_inside(region.centers, if has_split { rest[..] } else { hint })
     missing = region.probes.first_where(
-      probe => targets.misses(circuit, goal, guess, probe.target, edit budget)
+      probe => probes.misses(circuit, goal, guess, probe.target, edit budget)
     ) else return :found(guess)
     spans_each = (1 + region.probes.size) * circuit.signal_count()
     if budget.is_spent() or waiting.size * spans_each > most_waiting_spans { return :undecided }
@@ -218,10 +218,6 @@ fn explore(
   }
 
   :impossible
-}
-
-fn nearest_inside(ranges: [Span], readings: [Int]) -> List<Int> {
-  List.filled_by(ranges.size, at => readings[at].clamp(ranges[at].low, ranges[at].high))
 }
 
 fn crosses_a_wall(

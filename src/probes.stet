@@ -33,6 +33,22 @@ pub spec fn Region.has(self, circuit: Circuit, center: [Int]) -> Bool {
   is_inside(center, @centers) and every probe in @probes { probe.fits(circuit, center) }
 }
 
+// Whether a probe with this target fails to fire the goal at this center.
+pub fn misses(
+  circuit: Circuit,
+  goal: Size,
+  center: [Int],
+  target: [Int],
+  edit budget: Budget,
+) -> Bool {
+  require center.size == circuit.sensors.size and target.size == center.size
+  claim result != circuit.fires(readings_at(circuit, center, target), goal)
+
+  budget.visits -= circuit.signal_count()
+  readings = List.filled_by(center.size, at => circuit.sensors[at].toward(center[at], target[at]))
+  circuit.run(readings)[goal] <= 0
+}
+
 // Adds a probe that has to fire the goal. Returns false if it can't.
 pub fn Region.add_probe(
   edit self,

@@ -22,7 +22,7 @@ pub fn find(circuit: Circuit, ranges: [Span], goals: [Size], edit budget: Budget
   if budget.is_spent() { return :undecided }
   helpful = trends.of(circuit, goals) else return by_splitting(circuit, ranges, goals, edit budget)
   budget.visits -= 2 * circuit.signal_count()
-  best = trends.corner(circuit, helpful, ranges)
+  best = trends.best_corner(circuit, helpful, ranges)
   if is_example(circuit, ranges, goals, best) { :found(best) } else { :impossible }
 }
 
@@ -41,7 +41,7 @@ pub fn by_splitting(
 
   if budget.is_spent() { return :undecided }
   bounds = narrowing.work_backward(circuit, ranges, goals, edit budget) else return :impossible
-  explore(circuit, ranges, goals, bounds, edit budget)
+  explore(circuit, ranges, goals, circuit.rest(), bounds, edit budget)
 }
 
 // allow(may-not-terminate): Each level halves a sensor's span or settles a threshold, so it's a few
@@ -50,6 +50,7 @@ fn explore(
   circuit: Circuit,
   ranges: [Span],
   goals: [Size],
+  rest: [Int],
   bounds: [Span],
   edit budget: Budget,
 ) -> Outcome {
@@ -62,7 +63,7 @@ fn explore(
   }
 
   budget.visits -= 2 * bounds.size
-  guess = nearest_to_rest(circuit, bounds)
+  guess = spans.nearest_inside(bounds[..rest.size], rest)
   if is_example(circuit, ranges, goals, guess) { return :found(guess) }
   if budget.is_spent() { return :undecided }
 
@@ -71,18 +72,11 @@ fn explore(
     var part = copy bounds
     part[signal] = half
     if not narrowing.narrow(circuit, edit part, edit budget) { continue }
-    outcome = explore(circuit, ranges, goals, part, edit budget)
+    outcome = explore(circuit, ranges, goals, rest, part, edit budget)
     if outcome is not :impossible { return outcome }
   }
 
   :impossible
-}
-
-fn nearest_to_rest(circuit: Circuit, bounds: [Span]) -> List<Int> {
-  List.filled_by(
-    circuit.sensors.size,
-    at => Int(circuit.sensors[at].rest).clamp(bounds[at].low, bounds[at].high),
-  )
 }
 
 fn is_example(circuit: Circuit, ranges: [Span], goals: [Size], readings: [Int]) -> Bool {

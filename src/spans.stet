@@ -39,6 +39,11 @@ pub fn Span.plus(self, other: Span) -> Span { Span(@low + other.low, @high + oth
 
 pub fn Span.minus(self, other: Span) -> Span { @plus(other.flipped()) }
 
+// Moves each value as little as it takes to be inside the span at its position.
+pub fn nearest_inside(spans: [Span], values: [Int]) -> List<Int> {
+  List.filled_by(spans.size, at => values[at].clamp(spans[at].low, spans[at].high))
+}
+
 // Returns a span that has every output that these inputs can give.
 pub fn forward(adjustment: Adjustment, first: Span, second: Span) -> Span {
   claim every a: Int, b: Int {

@@ -1,5 +1,7 @@
 import ./adjustments { Combine, Limit, Scale, Threshold }
 
+expect nearest_inside([Span(0, 5), Span(0, 5), Span(0, 5)], [-1, 3, 9]) == [0, 3, 5]
+
 // The claims say that no value is lost. These show that the spans are narrow too.
 const wide = Span(-100, 100)
 

@@ -17,38 +17,22 @@ pub fn choose(
 ) -> List<Int> {
   budget.visits -= 2 * circuit.signal_count()
   pulls = pulls_on(circuit, goal, miss)
-  worst = corner(circuit, pulls.map(pull => -pull))
-  for each in [worst, corner(circuit, pulls)] {
+  worst = pulled_to_ends(circuit, pulls.map(pull => -pull))
+  for each in [worst, pulled_to_ends(circuit, pulls)] {
     if not region.probes.any(probe => probe.target == each) { return each }
   }
 
   var target = copy miss
   for at, end in worst {
     target[at] = end
-    if not misses(circuit, goal, center, target, edit budget) { target[at] = miss[at] }
+    if not probes.misses(circuit, goal, center, target, edit budget) { target[at] = miss[at] }
   }
 
   target
 }
 
-// Whether a probe with this target fails to fire the goal at this center.
-pub fn misses(
-  circuit: Circuit,
-  goal: Size,
-  center: [Int],
-  target: [Int],
-  edit budget: Budget,
-) -> Bool {
-  require center.size == circuit.sensors.size and target.size == center.size
-  claim result != circuit.fires(probes.readings_at(circuit, center, target), goal)
-
-  budget.visits -= circuit.signal_count()
-  readings = List.filled_by(center.size, at => circuit.sensors[at].toward(center[at], target[at]))
-  circuit.run(readings)[goal] <= 0
-}
-
-// Takes each sensor as far as it's pulled, and leaves any other at rest.
-fn corner(circuit: Circuit, pulls: [F64]) -> List<Int> {
+// Takes each sensor to the end of its device that it's pulled toward, and leaves any other at rest.
+fn pulled_to_ends(circuit: Circuit, pulls: [F64]) -> List<Int> {
   var readings = circuit.rest()
   for at, sensor in circuit.sensors {
     if pulls[at] > 0.0 { readings[at] = sensor.device.high }

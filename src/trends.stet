@@ -121,7 +121,7 @@ fn rival_in(circuit: Circuit, signal: Size, input: Size) -> Size? {
 }
 
 // Takes each sensor to the end of its range that helps, and leaves an unused one nearest to rest.
-pub fn corner(circuit: Circuit, trends: [Trend], ranges: [Span]) -> List<Int> {
+pub fn best_corner(circuit: Circuit, trends: [Trend], ranges: [Span]) -> List<Int> {
   require trends.size == circuit.sensors.size and ranges.size == trends.size
   require not ranges.any(range => range.is_empty())
   claim is_inside(result, ranges)
