@@ -1,8 +1,8 @@
 // Builds setups for tests, with a stage of its own for each step.
 import ./adjustments { Adjustment, Combination, Combine, Limit, Scale, Threshold }
-import ./circuits { Range, Sensor }
 import ./designs { Action, Assembly, Design, Rig, Stage, Step }
 import ./names { Name }
+import ./sensors { Range, Sensor }
 
 pub data Bench {
   sensors: List<Sensor> = [],

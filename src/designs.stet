@@ -5,8 +5,9 @@ import codec
 import json { Json }
 import sha256
 import ./adjustments { Adjustment, Level, Threshold }
-import ./circuits { Circuit, Gate, Sensor }
+import ./circuits { Circuit, Gate }
 import ./names { Name }
+import ./sensors { Sensor }
 
 // One use of a shared stage. Each input names a sensor or an earlier step. `level` replaces a
 // threshold's level for this step alone.

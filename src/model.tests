@@ -3,9 +3,9 @@
 import random { Rng }
 import ./adjustments { Adjustment, Combination }
 import ./bench { Bench, combine, limit, scale, threshold }
-import ./circuits { Range, Sensor }
 import ./designs { Action, Step }
 import ./names { Name }
+import ./sensors { Range, Sensor }
 
 // Each sensor reads from `-device` to `device`.
 pub fn random_bench(seed: u32, device: Int = 5, most_sensors: Int = 3) -> Bench {

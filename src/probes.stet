@@ -4,9 +4,10 @@
 // the target is at the devices' ends, that's a corner of every shake. An action can only be held
 // where each probe fires it, whatever their targets are.
 import ./budgets { Budget }
-import ./circuits { Circuit, Sensor, is_inside }
+import ./circuits { Circuit, is_inside }
 import ./gaps
 import ./narrowing { is_within, tighten }
+import ./sensors { Sensor }
 import ./spans { Span }
 
 // `bounds` has a span for each signal, at the probe's readings.
