@@ -42,7 +42,14 @@ pub fn Circuit.add(edit self, gate: Gate) -> Size {
     return @sensors.size + at
   }
 
-  @gates.push(gate)
+  @append(gate.adjustment, gate.first, gate.second)
+}
+
+// Like `add`, but never shares a signal.
+fn Circuit.append(edit self, adjustment: Adjustment, first: Size, second: Size) -> Size {
+  require first < @signal_count() and second < @signal_count()
+
+  @gates.push(Gate { adjustment, first, second })
   @signal_count() - 1
 }
 

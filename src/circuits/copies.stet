@@ -25,37 +25,15 @@ pub fn Circuit.without_tremor(self) -> Circuit {
   Circuit { sensors: @sensors.map(sensor => Sensor { ..sensor, tremor: 0 }), gates: @gates }
 }
 
-// Returns a copy with one more sensor, whose reading is the level of the threshold that puts out
-// `signal`, and the signal that `goal` has in it. The new sensor has no tremor and no real ranges.
-pub fn Circuit.with_dial(self, signal: Size, goal: Size) -> (Circuit, Size) {
-  require @is_threshold(signal)
-
-  (dial, nothing) = (@sensors.size, Range { low: 0, high: 0 })
-  var dialed =
-    Circuit(@sensors + [Sensor { name: "dial", device: nothing, practice: nothing, rest: 0 }])
-  var renumbered = List.filled_by(@sensors.size, at => Size(at))
-  for at, gate in @gates {
-    invariant dial < dialed.signal_count()
-      and every copied in renumbered { copied < dialed.signal_count() }
-
-    var moved = Gate { ..gate, first: renumbered[gate.first], second: renumbered[gate.second] }
-    if @sensors.size + at == signal {
-      margin = dialed.signal_count()
-      dialed.gates.push(Gate {
-        ..moved,
-        adjustment: :combine(Combine { using: :difference }),
-        second: dial,
-      })
-
-      moved = Gate { adjustment: :threshold(Threshold { level: 0 }), first: margin, second: margin }
-    }
-
-    renumbered.push(dialed.signal_count())
-    dialed.gates.push(moved)
-  }
-
-  (dialed, renumbered[goal])
-}
+// ## Copies that renumber signals
+// A cone and an excerpt both have just the gates that feed a goal.
+//
+// The search for a hold uses a cone. It keeps every sensor in its place, so that a center means the
+// same in the cone as in the whole, and is given the same ranges.
+//
+// The search at rest uses an excerpt, because nothing else in a setup may affect how far it gets.
+// Spare sensors would cost it work, and a spare step that repeats one of the goal's can change the
+// order of its gates. So an excerpt drops those sensors, and is told what order to use.
 
 // Returns a copy with just the gates that feed the goal, and the goal's signal in it.
 pub fn Circuit.cone(self, goal: Size) -> (Circuit, Size) {
@@ -63,26 +41,10 @@ pub fn Circuit.cone(self, goal: Size) -> (Circuit, Size) {
   claim every readings: [Int] { result.0.value(readings, result.1) == @value(readings, goal) }
 
   feeds_goal = @upstream([goal])
-  var cone = Circuit(@sensors), renumbered = List.filled_by(@sensors.size, at => Size(at))
-  for at, gate in @gates {
-    invariant every signal, copied in renumbered {
-      if feeds_goal[signal] { copied < cone.signal_count() }
-    }
-
-    invariant every signal, copied in renumbered {
-      every readings: [Int] {
-        if feeds_goal[signal] { cone.value(readings, copied) == @value(readings, signal) }
-      }
-    }
-
-    renumbered.push(cone.signal_count())
-    if not feeds_goal[@sensors.size + at] { continue }
-    spec before = cone
-    cone.gates.push(Gate { ..gate, first: renumbered[gate.first], second: renumbered[gate.second] })
-    proof later_gates_change_nothing(before, cone)
-  }
-
-  (cone, renumbered[goal])
+  var copier = Copier(self, signals_in(0, @sensors.size))
+  copier.copy_gates(self, signals_in(0, @signal_count()).filter(signal => feeds_goal[signal]))
+  copied = copier.place_of(goal)
+  (copier.circuit, copied)
 }
 
 // One signal's part of a circuit. `sources` says where each of its sensors is in the whole.
@@ -97,8 +59,7 @@ spec fn are_picked(own: [Int], readings: [Int], sources: [Size]) -> Bool {
   every at, source in sources { own.get(at) == readings.get(source) }
 }
 
-// Unlike a cone, this leaves out the sensors that don't feed the goal, and has its gates in the
-// given order. That has to list each gate that feeds the goal, after its inputs.
+// `order` has to list each gate that feeds the goal, after its inputs.
 pub fn Circuit.excerpt(self, goal: Size, order: [Size]) -> Excerpt {
   claim result.circuit.sensors.size == result.sources.size
   claim every at, source in result.sources {
@@ -113,44 +74,95 @@ pub fn Circuit.excerpt(self, goal: Size, order: [Size]) -> Excerpt {
   }
 
   feeds_goal = @upstream([goal])
-  var sources = List<Size>(), renumbered: List<Size?> = List.filled(@signal_count(), none)
+  var sources = List<Size>()
   for at in 0..@sensors.size {
     invariant every place, source in sources {
       source < at and every earlier in 0..place { sources[earlier] < source }
     }
 
-    invariant every signal, each in renumbered {
-      if each is some(copied) { sources.get(copied) == signal }
-    }
-
-    if not feeds_goal[at] { continue }
-    renumbered[at] = sources.size
-    sources.push(at)
+    if feeds_goal[at] { sources.push(at) }
   }
 
-  var part = Circuit(sources.map(at => @sensors[at]))
-  for signal in order {
-    invariant every each in renumbered {
-      if each is some(copied) { copied < part.signal_count() }
-    }
+  var copier = Copier(self, sources)
+  copier.copy_gates(self, order)
+  copied = copier.place_of(goal)
+  Excerpt { circuit: copier.circuit, goal: copied, sources }
+}
 
-    invariant every original, each in renumbered {
-      every own: [Int], readings: [Int] {
-        if each is some(copied) and are_picked(own, readings, sources) {
-          part.value(own, copied) == @value(readings, original)
+// Returns a copy with one more sensor, whose reading is the level of the threshold that puts out
+// `signal`, and the signal that `goal` has in it. The new sensor has no tremor and no real ranges.
+pub fn Circuit.with_dial(self, signal: Size, goal: Size) -> (Circuit, Size) {
+  require @is_threshold(signal)
+
+  (dial, nothing) = (@sensors.size, Range { low: 0, high: 0 })
+  var copier = Copier(self, signals_in(0, @sensors.size))
+  copier.circuit.sensors.push(Sensor { name: "dial", device: nothing, practice: nothing, rest: 0 })
+  copier.copy_gates(self, signals_in(0, signal))
+
+  input = copier.place_of(@gates[signal - @sensors.size].first)
+  margin = copier.circuit.append(:combine(Combine { using: :difference }), input, dial)
+  copier.places[signal] = copier.circuit.append(:threshold(Threshold { level: 0 }), margin, margin)
+
+  copier.copy_gates(self, signals_in(signal, @signal_count()))
+  copied = copier.place_of(goal)
+  (copier.circuit, copied)
+}
+
+fn signals_in(first: Size, end: Size) -> List<Size> {
+  List.filled_by(end - first, at => Size(first + at))
+}
+
+// A copy that's being made. `places` has each of the original's signals that's in it so far.
+type Copier { circuit: Circuit, places: List<Size?> }
+
+// Whether each signal that has been copied has its value in `whole`.
+spec fn Copier.is_faithful(self, whole: Circuit, sources: [Size]) -> Bool {
+  every signal, place in @places {
+    if place is some(copied) {
+      copied < @circuit.signal_count() and every own: [Int], readings: [Int] {
+        if are_picked(own, readings, sources) {
+          @circuit.value(own, copied) == whole.value(readings, signal)
         }
       }
     }
+  }
+}
 
-    if renumbered[signal] is not none { continue }
-    gate = @gates[signal - @sensors.size]
-    (some(first), some(second)) =
-      (renumbered[gate.first], renumbered[gate.second]) else panic("a gate comes after its inputs")
-    renumbered[signal] = part.signal_count()
-    spec before = part
-    part.gates.push(Gate { ..gate, first, second })
-    proof later_gates_change_nothing(before, part)
+// Begins with the sensors at these positions.
+fn Copier.new(whole: Circuit, sources: [Size]) -> Copier {
+  claim result.circuit.gates.is_empty() and result.is_faithful(whole, sources)
+  claim result.circuit.sensors == sources.map(at => whole.sensors[at])
+
+  sensors = sources.map(at => whole.sensors[at])
+  var places: List<Size?> = List.filled(whole.signal_count(), none)
+  for place, source in sources {
+    invariant every signal, each in places {
+      if each is some(copied) { sources.get(copied) == signal }
+    }
+
+    places[source] = place
   }
 
-  Excerpt { circuit: part, goal: renumbered[goal] else panic("the goal is listed"), sources }
+  Copier { circuit: Circuit(sensors), places }
+}
+
+// Copies the gates that put out these signals, in this order. It skips any that it has already.
+fn Copier.copy_gates(edit self, whole: Circuit, signals: [Size]) {
+  claim @circuit.sensors == old @circuit.sensors
+  claim every sources: [Size] {
+    if (old self).is_faithful(whole, sources) { @is_faithful(whole, sources) }
+  }
+
+  for signal in signals {
+    if @places[signal] is not none { continue }
+    gate = whole.gates[signal - whole.sensors.size]
+    (first, second) = (@place_of(gate.first), @place_of(gate.second))
+    spec before = @circuit
+    @places[signal] = @circuit.append(gate.adjustment, first, second)
+    proof later_gates_change_nothing(before, @circuit)
+  }
+}
+
+fn Copier.place_of(self, signal: Size) -> Size {
+  @places[signal] else panic("a signal is copied before it's used")
 }
