@@ -1,4 +1,4 @@
-import ./bench { Bench, combine, tilt_board }
+import ./bench { Bench, combine, either_way, tilt_board }
 import ./model { Movement }
 import ./names { Name }
 
@@ -30,9 +30,7 @@ test "a threshold isn't lowered so far that it fires at rest" {
 
 test "a threshold is raised clear of rest, unless that puts it out of reach" {
   (rest, advice) = each((16, "right: 30 to 33"), (20, "nothing"))
-  var board = tilt_board(-20, 20)
-  board.sensors[0].rest = rest
-  rig = board.rig()
+  rig = tilt_board(-20, 20, rest).rig()
   expect advice_on(rig, :at_rest(rig.actions[0])) == advice
 }
 
@@ -140,8 +138,7 @@ type BoardTremor = Int where 1 <= it <= 400_000
 
 // No shake reaches the end of a device, so the lean wanders by four tremors each way.
 test "a band on a 24-bit lean is widened just enough to hold" (tremor: BoardTremor) {
-  var board = bench.shaky_board(tremor, high: 16_000_000)
-  for edit cell in board.sensors { cell.practice.low = tremor }
+  var board = bench.shaky_board(tremor, low: tremor, high: 16_000_000)
   (level, end) = (4 * tremor + 1, 6 * tremor)
   board.band("band", "forward", level, end)
   rig = board.rig()
@@ -300,7 +297,7 @@ test "a random setup whose suggestion was once missed" {
 fn Bench.add_a_tangle(edit self) {
   others = @actions.map(action => action.name)
   for name in ["x", "y"] {
-    @sensor(name, 0, 100_000_000, device: 100_000_000)
+    @sensor(name, 0, 100_000_000, device: either_way(100_000_000))
     @step("twice_{name}", bench.scale(200), [name])
   }
 

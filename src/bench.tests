@@ -12,22 +12,27 @@ pub data Bench {
   intended_pairs: List<(Name, Name)> = [],
 }
 
+// These are ranges for a device.
+pub fn up_to(most: Int) -> Range { Range { low: 0, high: most } }
+pub fn either_way(most: Int) -> Range { Range { low: -most, high: most } }
+
+pub fn signed(bits: Int) -> Range {
+  Range { low: -(1 << (bits - 1)), high: (1 << (bits - 1)) - 1 }
+}
+
+pub const most_of_24_bits = 16_777_215
+
+// Its practice range is from `low` to `high`.
 pub fn Bench.sensor(
   edit self,
   name: Name,
   low: Int,
   high: Int,
   rest: Int = 0,
-  device: Int = 100,
+  device: Range = either_way(100),
   tremor: Int = 0,
 ) {
-  @sensors.push(Sensor {
-    name,
-    device: Range { low: -device, high: device },
-    practice: Range { low, high },
-    rest,
-    tremor,
-  })
+  @sensors.push(Sensor { name, device, practice: Range { low, high }, rest, tremor })
 }
 
 pub fn Bench.step(edit self, name: Name, adjustment: Adjustment, take inputs: List<Name>) {
@@ -65,9 +70,9 @@ pub fn combine(using: Combination) -> Adjustment { :combine(Combine { using }) }
 pub fn threshold(level: Int) -> Adjustment { :threshold(Threshold { level }) }
 
 // A tilt board, on which "right" takes a tilt of 15, and "left" one of -30.
-pub fn tilt_board(low: Int, high: Int) -> Bench {
+pub fn tilt_board(low: Int, high: Int, rest: Int = 0) -> Bench {
   var board = Bench {}
-  board.sensor("tilt", low, high)
+  board.sensor("tilt", low, high, rest)
   board.step("doubled", scale(200), ["tilt"])
   board.button("right", "doubled", 30)
   board.step("flipped", :flip, ["tilt"])
@@ -78,8 +83,7 @@ pub fn tilt_board(low: Int, high: Int) -> Bench {
 // A grip on which `creep` fires from 10 to 50, `run` from 40 and `horn` from 45. The horn is meant
 // to sound with either of the others.
 pub fn creep_run_and_horn(high: Int) -> Bench {
-  var board = Bench {}
-  board.grip(high)
+  var board = plain_grip(high)
   board.step("on", threshold(10), ["grip"])
   board.step("flipped", :flip, ["grip"])
   board.step("under", threshold(-50), ["flipped"])
@@ -93,8 +97,7 @@ pub fn creep_run_and_horn(high: Int) -> Bench {
 
 // A grip that goes to 35, on which `walk` fires from 10 until `jog` does at 40, and `horn` from 35.
 pub fn walk_jog_and_horn() -> Bench {
-  var board = Bench {}
-  board.grip(35)
+  var board = plain_grip(35)
   for (name, level) in [("on", 10), ("jog", 40), ("horn", 35)] {
     board.step(name, threshold(level), ["grip"])
   }
@@ -104,28 +107,18 @@ pub fn walk_jog_and_horn() -> Bench {
   board
 }
 
-fn Bench.grip(edit self, high: Int) {
-  @sensors.push(Sensor {
-    name: "grip",
-    device: Range { low: 0, high: 100 },
-    practice: Range { low: 0, high },
-    rest: 0,
-  })
+// A grip that rests at 0, and has no steps yet.
+pub fn plain_grip(high: Int, tremor: Int = 0) -> Bench {
+  var board = Bench {}
+  board.sensor("grip", 0, high, device: up_to(100), tremor: tremor)
+  board
 }
 
 // A grip that rests at 40 and wanders by 8, and has no steps yet.
 pub fn shaky_grip(high: Int = 300) -> Bench {
-  Bench {
-    sensors: [
-      Sensor {
-        name: "grip",
-        device: Range { low: 0, high: 1023 },
-        practice: Range { low: 20, high },
-        rest: 40,
-        tremor: 8,
-      },
-    ],
-  }
+  var board = Bench {}
+  board.sensor("grip", 20, high, rest: 40, device: up_to(1023), tremor: 8)
+  board
 }
 
 // On that grip, `item` fires from `level` up.
@@ -143,22 +136,14 @@ pub fn Bench.band(edit self, name: Name, input: Name, low: Int, high: Int) {
   @action(name)
 }
 
-// Adds a sensor whose device and practice range both begin at 0.
-pub fn Bench.cell(edit self, name: Name, high: Int, rest: Int, device: Int, tremor: Int) {
-  @sensors.push(Sensor {
-    name,
-    device: Range { low: 0, high: device },
-    practice: Range { low: 0, high },
-    rest,
-    tremor,
-  })
-}
-
 // Four 24-bit cells that rest in the middle of their practice range. `forward` is (a + b) - (c +
 // d).
-pub fn shaky_board(tremor: Int, high: Int = 400_000) -> Bench {
+pub fn shaky_board(tremor: Int, low: Int = 0, high: Int = 400_000) -> Bench {
   var board = Bench {}
-  for name in ["a", "b", "c", "d"] { board.cell(name, high, high / 2, 16_777_215, tremor) }
+  for name in ["a", "b", "c", "d"] {
+    board.sensor(name, low, high, (low + high) / 2, up_to(most_of_24_bits), tremor)
+  }
+
   board.step("front", combine(:sum), ["a", "b"])
   board.step("back", combine(:sum), ["c", "d"])
   board.step("forward", combine(:difference), ["front", "back"])
@@ -168,7 +153,7 @@ pub fn shaky_board(tremor: Int, high: Int = 400_000) -> Bench {
 // `left` takes a roll that's out of reach, and `item` fires at rest.
 pub fn roll_and_grip() -> Bench {
   var board = shaky_grip()
-  board.sensor("roll", -10, 25, device: 90, tremor: 3)
+  board.sensor("roll", -10, 25, device: either_way(90), tremor: 3)
   board.button("right", "roll", 15)
   board.step("flipped", :flip, ["roll"])
   board.button("left", "flipped", 15)
@@ -179,7 +164,7 @@ pub fn roll_and_grip() -> Bench {
 // `lift` and `pull` are both out of reach, and need different levels of the step `lift`.
 pub fn lift_and_pull() -> Bench {
   var board = Bench {}
-  for name in ["left", "right"] { board.cell(name, 30, rest: 0, device: 100, tremor: 0) }
+  for name in ["left", "right"] { board.sensor(name, 0, 30, device: up_to(100)) }
   board.step("both", combine(:sum), ["left", "right"])
   board.button("lift", "both", 100)
   board.step("firm", threshold(11), ["right"])
@@ -191,7 +176,10 @@ pub fn lift_and_pull() -> Bench {
 // Two 24-bit cells that rest at 0, and have no steps yet.
 fn two_cells(tremor: Int, high: Int = 8_000_000) -> Bench {
   var board = Bench {}
-  for name in ["a", "b"] { board.cell(name, high, rest: 0, device: 16_777_215, tremor) }
+  for name in ["a", "b"] {
+    board.sensor(name, 0, high, device: up_to(most_of_24_bits), tremor: tremor)
+  }
+
   board
 }
 
@@ -214,11 +202,10 @@ pub fn Bench.dead_zone(edit self, name: Name, input: Name, zone: Int) {
 pub fn stick(tremor: Int = 150, range: Int = 12_000) -> Bench {
   var board = Bench {}
   for name in ["x", "y"] {
-    board.sensor(name, -range, range, device: 32_768, tremor: tremor)
+    board.sensor(name, -range, range, device: signed(bits: 16), tremor: tremor)
     board.dead_zone("past_{name}", name, 3_000)
   }
 
-  for edit axis in board.sensors { axis.device.high = 32_767 }
   board.step("either", combine(:max), ["past_x", "past_y"])
   board.button("go", "either", 1)
   board

@@ -1,4 +1,4 @@
-import ./bench { Bench, combine, scale, tilt_board }
+import ./bench { Bench, combine, either_way, scale, tilt_board }
 import ./model
 
 test "readings are followed through chains to actions" {
@@ -49,7 +49,7 @@ test "a miswired design is refused, with the name that's at fault" {
 
 test "a signal can't grow to a trillion anywhere in the device's range" {
   var board = Bench {}
-  board.sensor("load", 0, 1, device: 100_000_000)
+  board.sensor("load", 0, 1, device: either_way(100_000_000))
   board.step("large", scale(10_000), ["load"])
   board.action("large")
   expect board.rig().circuit.run([100_000_000])[1] == 10_000_000_000

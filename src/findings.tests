@@ -1,5 +1,5 @@
 import random
-import ./bench { Bench, combine, limit, tilt_board }
+import ./bench { Bench, combine, either_way, limit, most_of_24_bits, tilt_board }
 import ./budgets { Budget }
 import ./designs { Action }
 import ./model { Movement }
@@ -31,7 +31,7 @@ fn Bench.lean(edit self, name: Str, toward: [Str], away: [Str], level: Int) {
 test "on a board with four 16-bit load cells, only the diagonal leans fire together" {
   var board = Bench {}
   for corner in ["nw", "ne", "sw", "se"] {
-    board.sensor(corner, 0, 30_000, rest: 15_000, device: 32_767)
+    board.sensor(corner, 0, 30_000, rest: 15_000, device: either_way(32_767))
   }
 
   board.lean("north", ["nw", "ne"], ["sw", "se"], 5_000)
@@ -47,21 +47,23 @@ test "on a board with four 16-bit load cells, only the diagonal leans fire toget
 
 test "two copies of a chain are seen to carry the same signal" {
   var board = Bench {}
-  for corner in ["nw", "ne", "sw", "se"] { board.sensor(corner, 0, 30_000, device: 32_767) }
+  for corner in ["nw", "ne", "sw", "se"] {
+    board.sensor(corner, 0, 30_000, device: either_way(32_767))
+  }
+
   board.lean("north", ["nw", "ne"], ["sw", "se"], 1)
   board.lean("south", ["se", "sw"], ["ne", "nw"], 1)
   expect examine(board.rig(), visits: 1_000_000).pairs[0].outcome is :impossible
 }
 
-const most_of_24_bits = 16_777_215
-
-fn Bench.load_cell(edit self, name: Str) {
-  @sensor(name, 0, most_of_24_bits, rest: most_of_24_bits / 2, device: most_of_24_bits)
-}
+const load_cell = either_way(most_of_24_bits)
 
 test "on two 24-bit load cells, leaning left and leaning right can't fire together" {
   var board = Bench {}
-  for side in ["west", "east"] { board.load_cell(side) }
+  for side in ["west", "east"] {
+    board.sensor(side, 0, most_of_24_bits, rest: most_of_24_bits / 2, device: load_cell)
+  }
+
   board.step("westward", combine(:difference), ["west", "east"])
   board.step("eastward", combine(:difference), ["east", "west"])
   board.button("left", "westward", 5)
@@ -74,7 +76,10 @@ test "on two 24-bit load cells, leaning left and leaning right can't fire togeth
 // Two neighboring leans add up to twice the difference between two corners.
 fn balance_board(level: Int) -> Bench {
   var board = Bench {}
-  for corner in ["nw", "ne", "sw", "se"] { board.load_cell(corner) }
+  for corner in ["nw", "ne", "sw", "se"] {
+    board.sensor(corner, 0, most_of_24_bits, rest: most_of_24_bits / 2, device: load_cell)
+  }
+
   board.lean("north", ["nw", "ne"], ["sw", "se"], level)
   board.lean("east", ["ne", "se"], ["nw", "sw"], level)
   board.lean("south", ["sw", "se"], ["nw", "ne"], level)
@@ -90,7 +95,10 @@ test "on four 24-bit load cells, a diagonal lean gets its suggestion" {
 // A board that scales each side before it compares them. At 50 percent, that takes their averages.
 fn scaled_board(percent: Int, level: Int) -> Bench {
   var board = Bench {}
-  for corner in ["nw", "ne", "sw", "se"] { board.load_cell(corner) }
+  for corner in ["nw", "ne", "sw", "se"] {
+    board.sensor(corner, 0, most_of_24_bits, rest: most_of_24_bits / 2, device: load_cell)
+  }
+
   for (side, one, other) in [
     ("n", "nw", "ne"),
     ("e", "ne", "se"),
@@ -249,7 +257,7 @@ test "tremor changes no verdict or example, even where the work runs out" (seed:
 // With one sensor, the readings closest to the practice range are often also the closest to rest.
 test "they agree where two sensors have to stretch together" (seed: u32) {
   var board = model.random_bench(seed, most_sensors: 1)
-  board.sensor("other", 0, 3, device: 5)
+  board.sensor("other", 0, 3, device: either_way(5))
   board.step("both", combine(:sum), ["sensor0", "other"])
   for beyond in 1..=3 {
     board.button("lift{beyond}", "both", board.sensors[0].practice.high + 3 + beyond)
@@ -265,7 +273,7 @@ test "they agree where one sensor has to go further than the rest" (seed: u32) {
 test "the nearest readings share the stretch between sensors, as far as their devices go" {
   (device, nearest) = each((100, [30, 50]), (25, [25, 55]))
   var board = Bench {}
-  board.sensor("weak", 0, 20, device: device)
+  board.sensor("weak", 0, 20, device: either_way(device))
   board.sensor("strong", 0, 40)
   board.step("both", combine(:sum), ["weak", "strong"])
   board.button("lift", "both", 80)

@@ -1,6 +1,6 @@
 import random { Rng }
 import tasks
-import ./bench { Bench, combine, scale, shaky_board, threshold }
+import ./bench { Bench, combine, most_of_24_bits, scale, shaky_board, threshold, up_to }
 import ./model { any_size }
 import ./reach
 
@@ -25,7 +25,7 @@ test "a band on a grip is held just if it's wider than the shake" (seed: u32) {
   var rng = random.new(seed), board = Bench {}
   (tremor, level) = (any_size(edit rng, 24), 1 + rng.below(50_000_000))
   (extra, stretch) = each((0, none), (1, some(level + tremor)))
-  board.cell("grip", 90_000_000, rest: 0, device: 100_000_000, tremor)
+  board.sensor("grip", 0, 90_000_000, device: up_to(100_000_000), tremor: tremor)
   board.band("walk", "grip", level, level + 2 * tremor + extra)
   expect stretch_of(board) == stretch
 }
@@ -33,13 +33,7 @@ test "a band on a grip is held just if it's wider than the shake" (seed: u32) {
 // No shake reaches the end of a device, so `forward` always wanders by four tremors each way. Each
 // cell can move at least 6 million from rest.
 fn roomy_board(tremor: Int) -> Bench {
-  var board = shaky_board(tremor, high: 16_777_215)
-  for edit cell in board.sensors {
-    cell.practice.low += tremor
-    cell.practice.high -= tremor
-  }
-
-  board
+  shaky_board(tremor, low: tremor, high: most_of_24_bits - tremor)
 }
 
 test "so is a band on a lean, however it's wired" (seed: u32) {
@@ -147,7 +141,10 @@ test "a lean along either of two axes is decided" (seed: u32) {
 // Up to 16 cells of 24 bits.
 fn many_cells(tremor: Int, edit rng: Rng) -> Bench {
   var board = Bench {}
-  for at in 0..2 + rng.below(15) { board.cell("cell{at}", 8_000_000, 0, 16_777_215, tremor) }
+  for at in 0..2 + rng.below(15) {
+    board.sensor("cell{at}", 0, 8_000_000, device: up_to(most_of_24_bits), tremor: tremor)
+  }
+
   board
 }
 

@@ -10,7 +10,8 @@ import server/test_db
 import server/two_worlds
 import ./adjustments { Adjustment }
 import ./bench {
-  Bench, combine, creep_run_and_horn, item_grip, limit, scale, threshold, tilt_board,
+  Bench, combine, creep_run_and_horn, either_way, item_grip, limit, scale, signed, threshold,
+  tilt_board, up_to,
 }
 import ./designs { Assembly, Stage }
 import ./model
@@ -167,7 +168,7 @@ test "a draft is its therapist's alone" {
 
 fn one_button(name: Str) -> Bench {
   var board = Bench {}
-  board.sensor("grip", 0, 1, device: 1)
+  board.sensor("grip", 0, 1, device: either_way(1))
   board.button(name, "grip", 1)
   board
 }
@@ -273,8 +274,7 @@ test "taking a suggestion makes the action reachable, and leaves the shared stag
 
 test "a setup that fires an action at rest can't be published until it's mended" {
   with_server(() => {
-    var board = tilt_board(-20, 20)
-    board.sensors[0].rest = 15
+    var board = tilt_board(-20, 20, rest: 15)
     (ann, _) = install(board)
     refusal = ann.post("/setups/1/publish", "")
     expect refusal.status() == 409
@@ -449,7 +449,7 @@ test "an action that the search can't show to be quiet is taken to fire at rest"
   with_server(() => {
     var board = Bench {}
     for name in ["x", "y"] {
-      board.cell(name, 100_000_000, rest: 0, device: 100_000_000, tremor: 100_000_000)
+      board.sensor(name, 0, 100_000_000, device: up_to(100_000_000), tremor: 100_000_000)
       board.step("twice_{name}", scale(200), [name])
     }
 
@@ -534,14 +534,13 @@ test "a stick whose tremor passes its dead zone isn't" {
 // `past` is how far a shaky 24-bit tilt is past its dead zone.
 fn shaky_tilt() -> Bench {
   var board = Bench {}
-  board.sensor("tilt", -4_000_000, 4_000_000, device: 8_388_608, tremor: 100_000)
-  board.sensors[0].device.high = 8_388_607
+  board.sensor("tilt", -4_000_000, 4_000_000, device: signed(bits: 24), tremor: 100_000)
   board.dead_zone("past", "tilt", 200_000)
   board
 }
 
 fn Bench.add_grip_buttons(edit self) {
-  @cell("grip", 300, rest: 0, device: 1023, tremor: 0)
+  @sensor("grip", 0, 300, device: up_to(1023))
   for level in [50, 100, 150, 200] { @button("press{level}", "grip", level) }
 }
 
@@ -841,7 +840,7 @@ test "a retry doesn't publish twice, even if a reply is lost" {
 test "a stage's edit that makes a draft's signal too large is refused wherever the draft is used" {
   with_server(() => {
     var board = Bench {}
-    board.sensor("load", 0, 1, device: 100_000_000)
+    board.sensor("load", 0, 1, device: either_way(100_000_000))
     board.step("large", scale(10_000), ["load"])
     board.step("larger", scale(100), ["large"])
     board.action("larger")

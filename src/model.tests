@@ -2,7 +2,7 @@
 // design's names, and shares no code with the wiring or the search.
 import random { Rng }
 import ./adjustments { Adjustment, Combination }
-import ./bench { Bench, combine, limit, scale, threshold }
+import ./bench { Bench, combine, either_way, limit, scale, threshold }
 import ./designs { Action, Step }
 import ./names { Name }
 import ./sensors { Range, Sensor }
@@ -12,7 +12,7 @@ pub fn random_bench(seed: u32, device: Int = 5, most_sensors: Int = 3) -> Bench 
   var rng = random.new(seed), board = Bench {}
   for at in 0..=rng.below(most_sensors) {
     points = List.filled_by(3, _ => rng.below(2 * device + 1) - device).sorted()
-    board.sensor("sensor{at}", points[0], points[2], points[1], device)
+    board.sensor("sensor{at}", points[0], points[2], points[1], either_way(device))
   }
 
   for at in 0..rng.below(10) {
@@ -54,8 +54,8 @@ pub fn random_bench(seed: u32, device: Int = 5, most_sensors: Int = 3) -> Bench 
 // and in both directions.
 pub fn random_logic(seed: u32) -> Bench {
   var rng = random.new(seed), board = Bench {}
-  board.sensor("grip", 0, 6, rest: rng.below(2), device: 8)
-  if rng.below(4) == 0 { board.sensor("tilt", -1, 1, device: 2) }
+  board.sensor("grip", 0, 6, rest: rng.below(2), device: either_way(8))
+  if rng.below(4) == 0 { board.sensor("tilt", -1, 1, device: either_way(2)) }
 
   for at in 0..2 + rng.below(3) {
     input = board.sensors[rng.below(board.sensors.size)].name
@@ -76,8 +76,8 @@ pub fn random_logic(seed: u32) -> Bench {
 // tends to change which of them overlap, and most pairs are intended.
 pub fn random_bands(seed: u32) -> Bench {
   var rng = random.new(seed), board = Bench {}
-  board.sensor("grip", 0, 7, device: 9)
-  if rng.below(3) == 0 { board.sensor("tilt", 0, 2, device: 3) }
+  board.sensor("grip", 0, 7, device: either_way(9))
+  if rng.below(3) == 0 { board.sensor("tilt", 0, 2, device: either_way(3)) }
 
   for at in 0..4 {
     sensor = board.sensors[rng.below(board.sensors.size)]
@@ -101,8 +101,8 @@ pub fn random_bands(seed: u32) -> Bench {
 // Each action takes a long lean, which may be out of range, and a choice of what two hands do.
 pub fn random_hands(seed: u32) -> Bench {
   var rng = random.new(seed), board = Bench {}
-  board.sensor("lean", 0, 6 * rng.below(2), device: 6)
-  for hand in ["left", "right"] { board.sensor(hand, 0, rng.below(5), device: 4) }
+  board.sensor("lean", 0, 6 * rng.below(2), device: either_way(6))
+  for hand in ["left", "right"] { board.sensor(hand, 0, rng.below(5), device: either_way(4)) }
   board.step("lean_on", threshold(6), ["lean"])
   board.step("both", combine(Combination.all[rng.below(4)]), ["left", "right"])
 

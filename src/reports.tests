@@ -1,4 +1,4 @@
-import ./bench { Bench, combine, creep_run_and_horn, threshold, walk_jog_and_horn }
+import ./bench { Bench, combine, creep_run_and_horn, threshold, up_to, walk_jog_and_horn }
 
 test "an unintended pair is reported with its example and a suggestion" {
   var board = Bench {}
@@ -66,8 +66,8 @@ fn first_action(board: Bench, field: Str) -> Text {
 
 test "sensors shake independently, and no further than their devices" {
   var board = Bench {}
-  board.cell("left", 30, rest: 0, device: 100, tremor: 2)
-  board.cell("right", 30, rest: 0, device: 100, tremor: 10)
+  board.sensor("left", 0, 30, device: up_to(100), tremor: 2)
+  board.sensor("right", 0, 30, device: up_to(100), tremor: 10)
   board.step("both", combine(:sum), ["left", "right"])
   board.button("lift", "both", 12)
   expect first_action(board, "example") == `{"left":6,"right":6}`

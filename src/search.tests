@@ -1,5 +1,5 @@
 import random { Rng }
-import ./bench { Bench, combine, scale }
+import ./bench { Bench, combine, either_way, scale }
 import ./closest
 import ./model
 import ./names { Name }
@@ -23,7 +23,7 @@ test "the search agrees with trying every reading" (seed: u32) {
 // Its two actions both fire only if 2x + 2y is exactly `total`.
 fn even_sum(total: Int, most: Int) -> Bench {
   var board = Bench {}
-  for name in ["x", "y"] { board.sensor(name, 0, most, device: most) }
+  for name in ["x", "y"] { board.sensor(name, 0, most, device: either_way(most)) }
   for name in ["x", "y"] { board.step("twice_{name}", scale(200), [name]) }
   board.step("total", combine(:sum), ["twice_x", "twice_y"])
   board.step("flipped", :flip, ["total"])
@@ -96,7 +96,7 @@ test "two leans on 24-bit load cells are decided, even at the edge of their reac
 
   for at in 0..one.size {
     (low, high) = (-rng.below(1 << 23), rng.below(1 << 23))
-    board.sensor("cell{at}", low, high, device: 1 << 23)
+    board.sensor("cell{at}", low, high, device: either_way(1 << 23))
   }
 
   most_of_both = board.most(List.filled_by(one.size, at => one[at] + other[at]))
@@ -113,7 +113,10 @@ test "two leans on 24-bit load cells are decided, even at the edge of their reac
 
 test "comparing sums doesn't use up the budget of an action that needs dozens of them" {
   var board = Bench {}
-  for at in 0..16 { board.sensor("cell{at}", 0, 1 << 23, device: 1 << 23) }
+  for at in 0..16 {
+    board.sensor("cell{at}", 0, 1 << 23, device: either_way(1 << 23))
+  }
+
   for at in 0..24 {
     board.step("sum{at}", combine(:sum), ["cell{at % 16}", "cell{(at + 1 + at / 16) % 16}"])
     board.button("press{at}", "sum{at}", 1 << 20)

@@ -1,6 +1,6 @@
 import json
 import random
-import ./bench { Bench, combine, item_grip, scale, threshold }
+import ./bench { Bench, combine, item_grip, plain_grip, scale, threshold }
 import ./designs { Action }
 import ./model
 
@@ -40,8 +40,7 @@ test "a step is moved once at most" {
 }
 
 test "a pair's suggestion is ignored" {
-  var board = Bench {}
-  board.cell("grip", 60, rest: 0, device: 100, tremor: 0)
+  var board = plain_grip(60)
   for (name, level) in [("on", 20), ("off", 50)] { board.step(name, threshold(level), ["grip"]) }
   board.step("walk", combine(:difference), ["on", "off"])
   board.action("walk")
@@ -66,8 +65,7 @@ test "one is left if it would make an action fire at rest" {
 
 // `light` fires from 50 until both `a` and `b` are on.
 fn light_grip(tremor: Int) -> Bench {
-  var board = Bench {}
-  board.cell("grip", 50, rest: 0, device: 100, tremor)
+  var board = plain_grip(50, tremor)
   for name in ["a", "b"] { board.button(name, "grip", 60) }
   board.step("both", combine(:min), ["a", "b"])
   board.step("on", threshold(if tremor == 0 { 50 } else { 45 }), ["grip"])
@@ -98,8 +96,7 @@ test "one is left if it would part an intended pair" {
 
 // `under` fires while `b` is on and `a` isn't. Whichever comes second would spoil it.
 test "one is left if it no longer mends its action, or would undo an earlier one" {
-  var board = Bench {}
-  board.cell("grip", 50, rest: 0, device: 100, tremor: 0)
+  var board = plain_grip(50)
   board.button("a", "grip", 60)
   board.step("b", threshold(70), ["grip"])
   board.step("under", combine(:difference), ["b", "a"])
@@ -111,8 +108,7 @@ test "one is left if it no longer mends its action, or would undo an earlier one
 }
 
 test "one is taken even if an earlier one has mended its action" {
-  var board = Bench {}
-  board.cell("grip", 50, rest: 0, device: 100, tremor: 0)
+  var board = plain_grip(50)
   board.button("a", "grip", 70)
   board.step("b", threshold(60), ["grip"])
   board.step("either", combine(:max), ["a", "b"])
@@ -122,8 +118,7 @@ test "one is taken even if an earlier one has mended its action" {
 
 // Both thresholds are stuck off, so the signal that is scaled up stays 0 until both have moved.
 test "one is left if it would make a signal too large" {
-  var board = Bench {}
-  board.cell("grip", 50, rest: 0, device: 100, tremor: 0)
+  var board = plain_grip(50)
   for name in ["a", "b"] { board.button(name, "grip", 200) }
   board.step("big0", combine(:min), ["a", "b"])
   for at in 0..6 { board.step("big{at + 1}", scale(10_000), ["big{at}"]) }
