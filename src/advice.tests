@@ -136,11 +136,11 @@ test "a threshold stops at the first level that gives a hold, though later ones 
 
 type BoardTremor = Int where 1 <= it <= 400_000
 
-// No shake reaches the end of a device, so the lean wanders by four tremors each way.
 test "a band on a 24-bit lean is widened just enough to hold" (tremor: BoardTremor) {
-  var board = bench.shaky_board(tremor, low: tremor, high: 16_000_000)
+  var board = bench.roomy_board(tremor)
+  board.lean(:north)
   (level, end) = (4 * tremor + 1, 6 * tremor)
-  board.band("band", "forward", level, end)
+  board.band("band", "northward", level, end)
   rig = board.rig()
   expect advice_on(rig, :unheld(rig.actions[0])) == "band_off: {end} to {level + 8 * tremor + 1}"
 }

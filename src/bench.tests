@@ -136,20 +136,6 @@ pub fn Bench.band(edit self, name: Name, input: Name, low: Int, high: Int) {
   @action(name)
 }
 
-// Four 24-bit cells that rest in the middle of their practice range. `forward` is (a + b) - (c +
-// d).
-pub fn shaky_board(tremor: Int, low: Int = 0, high: Int = 400_000) -> Bench {
-  var board = Bench {}
-  for name in ["a", "b", "c", "d"] {
-    board.sensor(name, low, high, (low + high) / 2, up_to(most_of_24_bits), tremor)
-  }
-
-  board.step("front", combine(:sum), ["a", "b"])
-  board.step("back", combine(:sum), ["c", "d"])
-  board.step("forward", combine(:difference), ["front", "back"])
-  board
-}
-
 // `left` takes a roll that's out of reach, and `item` fires at rest.
 pub fn roll_and_grip() -> Bench {
   var board = shaky_grip()
@@ -212,10 +198,68 @@ pub fn stick(tremor: Int = 150, range: Int = 12_000) -> Bench {
 }
 
 // `right` fires when `a` is more than `zone` above `b`.
-pub fn lean(zone: Int, high: Int) -> Bench {
+pub fn cells_with_dead_zone(zone: Int, high: Int) -> Bench {
   var board = two_cells(tremor: 8, high: high)
   board.step("lean", combine(:difference), ["a", "b"])
   board.dead_zone("beyond", "lean", zone)
   board.button("right", "beyond", 1)
   board
+}
+
+// ## Balance boards
+
+pub const cell_names: List<Name> = ["nw", "ne", "sw", "se"]
+
+pub table Side | one: Str | other: Str {
+  north        | "nw"     | "ne"
+  east         | "ne"     | "se"
+  south        | "sw"     | "se"
+  west         | "nw"     | "sw"
+}
+
+fn Side.opposite(self) -> Side { Side.all[(Int(self) + 2) % 4] }
+
+// A load cell at each corner, which rests in the middle of its practice range. It has no steps yet.
+pub fn balance_board(
+  low: Int,
+  high: Int,
+  tremor: Int = 0,
+  device: Range = up_to(most_of_24_bits),
+) -> Bench {
+  var board = Bench {}
+  for name in cell_names {
+    board.sensor(name, low, high, (low + high) / 2, device, tremor)
+  }
+
+  board
+}
+
+// No shake reaches the end of a device, so a lean always wanders by four tremors each way. Each
+// cell can move at least 6 million from rest.
+pub fn roomy_board(tremor: Int) -> Bench { balance_board(tremor, most_of_24_bits - tremor, tremor) }
+
+// Adds a signal such as `northward`: the load on that side, less the load on the opposite one. With
+// a `percent`, each side is scaled first, and so 50 compares their averages.
+pub fn Bench.lean(edit self, toward: Side, percent: Int? = none) {
+  var loads = List<Name>()
+  for side in [toward, toward.opposite()] {
+    var load: Name = "{toward.name}ward_{side.name}"
+    @step(load, combine(:sum), [side.one, side.other])
+    if percent is some(by) {
+      @step("{load}_scaled", scale(by), [load])
+      load = "{load}_scaled"
+    }
+
+    loads.push(load)
+  }
+
+  @step("{toward.name}ward", combine(:difference), loads)
+}
+
+// Adds each of these leans, and an action such as `north` that fires from `level` up.
+pub fn Bench.lean_buttons(edit self, sides: [Side], level: Int, percent: Int? = none) {
+  for side in sides {
+    @lean(side, percent)
+    @button(side.name, "{side.name}ward", level)
+  }
 }

@@ -1,5 +1,7 @@
 import random
-import ./bench { Bench, combine, either_way, limit, most_of_24_bits, tilt_board }
+import ./bench {
+  Bench, Side, balance_board, cell_names, combine, either_way, limit, most_of_24_bits, tilt_board,
+}
 import ./budgets { Budget }
 import ./designs { Action }
 import ./model { Movement }
@@ -21,23 +23,9 @@ test "a limit can put an action beyond any movement" {
     and jump.reach.nearest is none
 }
 
-fn Bench.lean(edit self, name: Str, toward: [Str], away: [Str], level: Int) {
-  @step("{name}_toward", combine(:sum), [toward[0], toward[1]])
-  @step("{name}_away", combine(:sum), [away[0], away[1]])
-  @step("{name}_lean", combine(:difference), ["{name}_toward", "{name}_away"])
-  @button(name, "{name}_lean", level)
-}
-
 test "on a board with four 16-bit load cells, only the diagonal leans fire together" {
-  var board = Bench {}
-  for corner in ["nw", "ne", "sw", "se"] {
-    board.sensor(corner, 0, 30_000, rest: 15_000, device: either_way(32_767))
-  }
-
-  board.lean("north", ["nw", "ne"], ["sw", "se"], 5_000)
-  board.lean("south", ["sw", "se"], ["nw", "ne"], 5_000)
-  board.lean("east", ["ne", "se"], ["nw", "sw"], 5_000)
-  board.lean("west", ["nw", "sw"], ["ne", "se"], 5_000)
+  var board = balance_board(0, 30_000, device: either_way(32_767))
+  board.lean_buttons([:north, :south, :east, :west], 5_000)
   found = examine(board.rig())
   expect found.actions[0].reach.outcome == :found([16_250, 16_250, 13_750, 13_750])
   expect found.pairs.map(each => each.outcome is :impossible)
@@ -46,13 +34,12 @@ test "on a board with four 16-bit load cells, only the diagonal leans fire toget
 }
 
 test "two copies of a chain are seen to carry the same signal" {
-  var board = Bench {}
-  for corner in ["nw", "ne", "sw", "se"] {
-    board.sensor(corner, 0, 30_000, device: either_way(32_767))
-  }
-
-  board.lean("north", ["nw", "ne"], ["sw", "se"], 1)
-  board.lean("south", ["se", "sw"], ["ne", "nw"], 1)
+  var board = balance_board(0, 30_000, device: either_way(32_767))
+  board.lean_buttons([:north], 1)
+  board.step("back", combine(:sum), ["se", "sw"])
+  board.step("front", combine(:sum), ["ne", "nw"])
+  board.step("backward", combine(:difference), ["back", "front"])
+  board.button("south", "backward", 1)
   expect examine(board.rig(), visits: 1_000_000).pairs[0].outcome is :impossible
 }
 
@@ -74,55 +61,24 @@ test "on two 24-bit load cells, leaning left and leaning right can't fire togeth
 }
 
 // Two neighboring leans add up to twice the difference between two corners.
-fn balance_board(level: Int) -> Bench {
-  var board = Bench {}
-  for corner in ["nw", "ne", "sw", "se"] {
-    board.sensor(corner, 0, most_of_24_bits, rest: most_of_24_bits / 2, device: load_cell)
-  }
-
-  board.lean("north", ["nw", "ne"], ["sw", "se"], level)
-  board.lean("east", ["ne", "se"], ["nw", "sw"], level)
-  board.lean("south", ["sw", "se"], ["nw", "ne"], level)
-  board.lean("west", ["nw", "sw"], ["ne", "se"], level)
+fn four_leans(level: Int) -> Bench {
+  var board = balance_board(0, most_of_24_bits, device: load_cell)
+  board.lean_buttons(Side.all, level)
   board
 }
 
 test "on four 24-bit load cells, a diagonal lean gets its suggestion" {
-  expect examine(balance_board(1_000_000).rig()).pairs[0].suggestion is some(change)
+  expect examine(four_leans(1_000_000).rig()).pairs[0].suggestion is some(change)
     and change.to == 2 * most_of_24_bits - 1_000_000 + 1
-}
-
-// A board that scales each side before it compares them. At 50 percent, that takes their averages.
-fn scaled_board(percent: Int, level: Int) -> Bench {
-  var board = Bench {}
-  for corner in ["nw", "ne", "sw", "se"] {
-    board.sensor(corner, 0, most_of_24_bits, rest: most_of_24_bits / 2, device: load_cell)
-  }
-
-  for (side, one, other) in [
-    ("n", "nw", "ne"),
-    ("e", "ne", "se"),
-    ("s", "sw", "se"),
-    ("w", "nw", "sw"),
-  ] {
-    board.step("{side}_sum", combine(:sum), [one, other])
-    board.step(side, bench.scale(percent), ["{side}_sum"])
-  }
-
-  for (name, toward, away) in [("north", "n", "s"), ("east", "e", "w")] {
-    board.step("{name}_lean", combine(:difference), [toward, away])
-    board.button(name, "{name}_lean", level)
-  }
-
-  board
 }
 
 // The search can't tell whether the levels just past the edge part the pair, so it may go a little
 // beyond them.
 fn expect_parted_near_the_edge(percent: Int, level: Int) {
+  var board = balance_board(0, most_of_24_bits, device: load_cell)
+  board.lean_buttons([:north, :east], level, percent)
   edge = 2 * most_of_24_bits * percent / 100 - level
-  expect examine(scaled_board(percent, level).rig(), visits: 10_000_000).pairs[0].suggestion
-      is some(change)
+  expect examine(board.rig(), visits: 10_000_000).pairs[0].suggestion is some(change)
     and edge <= change.to <= edge + level / 50
 }
 
@@ -314,7 +270,7 @@ test "a pair gets its suggestion among as many other actions as a setup may have
 
 test "so does each diagonal lean of a balance board" {
   set_time_limit(120s)
-  var board = balance_board(1_000_000)
+  var board = four_leans(1_000_000)
   board.add_tilt_boards(10)
   pairs = examine(board.rig()).pairs
   expect pairs.filter_map(each => each.suggestion).map(change => Int(change.to))
@@ -322,7 +278,7 @@ test "so does each diagonal lean of a balance board" {
 }
 
 test "a diagonal lean's suggestion keeps the diagonal that's intended" {
-  var board = balance_board(1_000_000)
+  var board = four_leans(1_000_000)
   board.intended_pairs.push(("east", "north"))
   rig = board.rig()
   expect examine(rig).pairs
@@ -360,9 +316,13 @@ test "splitting chooses among the nearest readings that tie" {
 
 test "easy questions don't take the work that a harder one needs" (seed: u32) {
   set_time_limit(120s)
-  var rng = random.new(seed)
-  var board = balance_board(1 + rng.below(4_000_000))
-  for edit cell in board.sensors { cell.practice.high -= rng.below(4_000_000) }
+  var rng = random.new(seed), board = Bench {}
+  level = 1 + rng.below(4_000_000)
+  for name in cell_names {
+    board.sensor(name, 0, most_of_24_bits - rng.below(4_000_000), most_of_24_bits / 2, load_cell)
+  }
+
+  board.lean_buttons(Side.all, level)
   board.step("off", limit(0, 0), ["nw"])
   alone = first_pass(board.rig(), visits_per_kind)
 
@@ -380,7 +340,7 @@ test "easy questions don't take the work that a harder one needs" (seed: u32) {
 
 test "a tremor doesn't cost a crowded setup the suggestions for its diagonal leans" {
   set_time_limit(120s)
-  var board = balance_board(1_000_000)
+  var board = four_leans(1_000_000)
   board.add_tilt_boards(10)
   for edit sensor in board.sensors { sensor.tremor = 3 }
   pairs = examine(board.rig()).pairs

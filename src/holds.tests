@@ -1,6 +1,6 @@
 import random { Rng }
 import tasks
-import ./bench { Bench, combine, most_of_24_bits, scale, shaky_board, threshold, up_to }
+import ./bench { Bench, balance_board, combine, most_of_24_bits, roomy_board, threshold, up_to }
 import ./model { any_size }
 import ./reach
 
@@ -30,23 +30,18 @@ test "a band on a grip is held just if it's wider than the shake" (seed: u32) {
   expect stretch_of(board) == stretch
 }
 
-// No shake reaches the end of a device, so `forward` always wanders by four tremors each way. Each
-// cell can move at least 6 million from rest.
-fn roomy_board(tremor: Int) -> Bench {
-  shaky_board(tremor, low: tremor, high: most_of_24_bits - tremor)
-}
-
 test "so is a band on a lean, however it's wired" (seed: u32) {
   var rng = random.new(seed)
   (tremor, level) = (any_size(edit rng, 21), any_size(edit rng, 23))
   (extra, stretch) = each((0, none), (1, some(level.ceil_div(4) + tremor)))
   end = level + 8 * tremor + extra
   var board = roomy_board(tremor)
-  board.band("band", "forward", level, end)
+  board.lean(:north)
+  board.band("band", "northward", level, end)
   expect stretch_of(board) == stretch
 
-  board.step("backward", combine(:difference), ["back", "front"])
-  board.step("under", threshold(1 - end), ["backward"])
+  board.lean(:south)
+  board.step("under", threshold(1 - end), ["southward"])
   board.step("between", combine(:min), ["band_on", "under"])
   board.action("between")
   expect stretch_of(board) == stretch
@@ -56,31 +51,26 @@ test "a band on a lean is decided where the board's sides are averaged" (seed: u
   var rng = random.new(seed)
   (tremor, level, extra) = (any_size(edit rng, 21), any_size(edit rng, 22), each(0, 1))
   var board = roomy_board(tremor)
-  for side in ["front", "back"] { board.step("mean_{side}", scale(50), [side]) }
-  board.step("lean", combine(:difference), ["mean_front", "mean_back"])
-  board.band("band", "lean", level, level + 4 * tremor + extra)
+  board.lean(:north, percent: 50)
+  board.band("band", "northward", level, level + 4 * tremor + extra)
   expect (stretch_of(board) is none) == (extra == 0)
 }
 
 test "a band that's too narrow elsewhere can be held where the devices cut the shake short" {
   (end, hold) = each((3_001, Outcome.found([0, 0, 0, 0])), (3_000, :impossible))
-  var board = shaky_board(tremor: 1_500)
-  board.band("level", "forward", -3_000, end)
+  var board = balance_board(0, 400_000, tremor: 1_500)
+  board.lean(:north)
+  board.band("level", "northward", -3_000, end)
   expect hold_of(board) == hold
 }
 
 test "a band on a lean is decided near the devices' ends too" (seed: u32) {
   var rng = random.new(seed)
   (tremor, level) = (any_size(edit rng, 22), any_size(edit rng, 24))
-  var board = shaky_board(tremor, high: each(max(400_000, 2 * tremor), 16_777_215))
-  board.band("band", "forward", level, level + 4 * tremor + rng.below(4 * tremor + 2))
+  var board = balance_board(0, each(max(400_000, 2 * tremor), most_of_24_bits), tremor)
+  board.lean(:north)
+  board.band("band", "northward", level, level + 4 * tremor + rng.below(4 * tremor + 2))
   expect hold_of(board) is not :undecided
-}
-
-fn Bench.add_rightward(edit self) {
-  @step("right", combine(:sum), ["b", "d"])
-  @step("left", combine(:sum), ["a", "c"])
-  @step("rightward", combine(:difference), ["right", "left"])
 }
 
 // Two neighboring leans add up to twice the difference between two corners.
@@ -88,9 +78,10 @@ test "a diagonal lean is held as near to rest as it can be" (seed: u32) {
   var rng = random.new(seed)
   (tremor, level) = (any_size(edit rng, 20), any_size(edit rng, 22))
   var board = roomy_board(tremor)
-  board.add_rightward()
-  for lean in ["forward", "rightward"] { board.button("{lean}_on", lean, level) }
-  board.step("diagonal", combine(:min), ["forward_on", "rightward_on"])
+  board.lean(:north)
+  board.lean(:east)
+  for name in ["northward", "eastward"] { board.button("{name}_on", name, level) }
+  board.step("diagonal", combine(:min), ["northward_on", "eastward_on"])
   board.action("diagonal")
   expect stretch_of(board) == some(level.ceil_div(2) + 2 * tremor)
 }
@@ -100,13 +91,14 @@ test "a lean either way is held clear of the dead zone, however thin that is" (s
   var rng = random.new(seed)
   (tremor, level) = (any_size(edit rng, 21), each(1, any_size(edit rng, 22)))
   var board = roomy_board(tremor)
-  board.step("backward", combine(:difference), ["back", "front"])
-  for lean in ["forward", "backward"] { board.step("{lean}_on", threshold(level), [lean]) }
-  board.step("either", combine(:max), ["forward_on", "backward_on"])
+  board.lean(:north)
+  board.lean(:south)
+  for name in ["northward", "southward"] { board.step("{name}_on", threshold(level), [name]) }
+  board.step("either", combine(:max), ["northward_on", "southward_on"])
   board.action("either")
   expect stretch_of(board) == some(level.ceil_div(4) + tremor)
 
-  board.step("size", combine(:max), ["forward", "backward"])
+  board.step("size", combine(:max), ["northward", "southward"])
   board.button("far_enough", "size", level)
   expect stretch_of(board) == some(level.ceil_div(4) + tremor)
 }
@@ -118,8 +110,9 @@ test "two bands on a lean can be held only if there's no gap between them" (seed
     (any_size(edit rng, 20), any_size(edit rng, 22), each(0, 1, 1 + rng.below(1000)))
   middle = level + 6 * tremor
   var board = roomy_board(tremor)
-  board.band("low", "forward", level, middle)
-  board.band("high", "forward", middle + gap, middle + gap + 6 * tremor)
+  board.lean(:north)
+  board.band("low", "northward", level, middle)
+  board.band("high", "northward", middle + gap, middle + gap + 6 * tremor)
   board.step("either", combine(:max), ["low", "high"])
   board.action("either")
   expect stretch_of(board) == if gap == 0 { some(level.ceil_div(4) + tremor) } else { none }
@@ -129,9 +122,10 @@ test "a lean along either of two axes is decided" (seed: u32) {
   var rng = random.new(seed)
   (tremor, level) = (any_size(edit rng, 21), any_size(edit rng, 22))
   var board = roomy_board(tremor)
-  board.add_rightward()
-  for lean in ["forward", "rightward"] { board.step("{lean}_on", threshold(level), [lean]) }
-  board.step("either", combine(:max), ["forward_on", "rightward_on"])
+  board.lean(:north)
+  board.lean(:east)
+  for name in ["northward", "eastward"] { board.step("{name}_on", threshold(level), [name]) }
+  board.step("either", combine(:max), ["northward_on", "eastward_on"])
   board.action("either")
   expect stretch_of(board) is some(stretch) and stretch <= level.ceil_div(4) + tremor
 }

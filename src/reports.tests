@@ -77,12 +77,12 @@ test "sensors shake independently, and no further than their devices" {
 }
 
 test "a lean on 24-bit cells allows for the tremor of all four" {
-  var board = bench.shaky_board(tremor: 1_500)
-  board.button("lean", "forward", 5_000)
-  expect first_action(board, "rest_example") == `{"a":201250,"b":201250,"c":198750,"d":198750}`
+  var board = bench.balance_board(0, 400_000, tremor: 1_500)
+  board.lean_buttons([:north], 5_000)
+  expect first_action(board, "rest_example") == `{"nw":201250,"ne":201250,"sw":198750,"se":198750}`
   expect first_action(board, "hold")
-    == `{"verdict":"reachable","example":{"a":202750,"b":202750,"c":197250,"d":197250}}`
-  expect first_action(board, "suggestion") == `{"step":"lean","from":5000,"to":6001}`
+    == `{"verdict":"reachable","example":{"nw":202750,"ne":202750,"sw":197250,"se":197250}}`
+  expect first_action(board, "suggestion") == `{"step":"north","from":5000,"to":6001}`
 }
 
 test "an unreachable action is brought to where it can be held, if it's quiet at rest there" {
@@ -146,7 +146,7 @@ test "a stick that can't leave its dead zone is unreachable" {
 
 test "a lean is held just past its dead zone" {
   (zone, high) = each((100_000, 8_000_000), (100_000, 200_000), (50_000, 8_000_000))
-  board = bench.lean(zone, high)
+  board = bench.cells_with_dead_zone(zone, high)
   expect first_action(board, "example") == "\{\"a\":{zone + 1},\"b\":0}"
   expect first_action(board, "hold")
     == "\{\"verdict\":\"reachable\",\"example\":\{\"a\":{zone + 17},\"b\":0}}"

@@ -52,8 +52,9 @@ test "the closest example shares the movement between sensors" {
 
 // ## Leans, whose answers can be worked out by hand
 
-// Adds up the sensors, each times its weight of -1, 0 or 1, in a random order and grouping.
-fn Bench.add_lean(edit self, name: Name, weights: [Int], level: Int, edit rng: Rng) {
+// Adds a button on the sum of the sensors, each times its weight of -1, 0 or 1. They're added in a
+// random order and grouping.
+fn Bench.weighted_button(edit self, name: Name, weights: [Int], level: Int, edit rng: Rng) {
   var terms = List<(Name, Int)>()
   for at, weight in weights {
     if weight != 0 { terms.push((@sensors[at].name, weight)) }
@@ -102,8 +103,8 @@ test "two leans on 24-bit load cells are decided, even at the edge of their reac
   most_of_both = board.most(List.filled_by(one.size, at => one[at] + other[at]))
   level = rng.below(board.most(one) + 1)
   other_level = most_of_both - level + each(0, 1)
-  board.add_lean("one", one, level, edit rng)
-  board.add_lean("other", other, other_level, edit rng)
+  board.weighted_button("one", one, level, edit rng)
+  board.weighted_button("other", other, other_level, edit rng)
   if other_level <= board.most(other) and level + other_level <= most_of_both {
     expect outcome_for(board) is :found(_)
   } else {
