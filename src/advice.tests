@@ -1,5 +1,6 @@
-import ./bench { Bench, combine, either_way, tilt_board }
-import ./model { Movement }
+import ./bench { Bench, combine, tilt_board }
+import ./designs { Action }
+import ./model { Behavior }
 import ./names { Name }
 
 // Holds take more work. A report on so few actions gives each suggestion more than this.
@@ -35,14 +36,7 @@ test "a threshold is raised clear of rest, unless that puts it out of reach" {
 }
 
 test "overlapping bands are parted" {
-  var board = Bench {}
-  board.sensor("grip", 0, 50)
-  board.button("run", "grip", 30)
-  board.step("light", bench.threshold(10), ["grip"])
-  board.step("too_hard", bench.threshold(35), ["grip"])
-  board.step("walk", combine(:difference), ["light", "too_hard"])
-  board.action("walk")
-  rig = board.rig()
+  rig = bench.walk_and_run().rig()
   expect advice_on(rig, :together(rig.unintended_pairs[0])) == "run: 30 to 35"
 }
 
@@ -163,34 +157,6 @@ test "no level is suggested that would make a signal too large" {
 
 // ## Against the model
 
-// What a setup does, found by trying every reading.
-data Behavior {
-  reached: Set<Name>,
-  held: Set<Name>,
-  restless: Set<Name>,
-  together: Set<(Name, Name)>,  // of the unintended pairs
-  as_intended: Set<(Name, Name)>,
-}
-
-fn fired_together(pairs: [(Name, Name)], movements: [Movement]) -> Set<(Name, Name)> {
-  Set.of(
-    pairs.filter(
-      ((first, second)) => movements.any(each => each.fired.has(first) and each.fired.has(second))
-    )
-  )
-}
-
-fn behavior(board: Bench) -> Behavior {
-  movements = model.movements(board)
-  Behavior {
-    reached: Set.of(movements.flat_map(movement => movement.fired)),
-    held: Set.of(model.holds(board).flat_map(center => center.fired)),
-    restless: Set.of(model.fired_at_rest(board)),
-    together: fired_together(model.unintended_pairs(board), movements),
-    as_intended: fired_together(board.intended_pairs, movements),
-  }
-}
-
 // A level that a therapist could give a step. `span` is how many values its input's bounds hold.
 data Attempt { step: Name, from: Int, to: Int, span: Int, after: Behavior }
 
@@ -212,17 +178,12 @@ fn harmless_attempts(board: Bench, before: Behavior) -> List<Attempt> {
         from,
         to,
         span: high - low + 1,
-        after: behavior(changed),
+        after: model.behavior(changed),
       })
     }
   }
 
-  attempts.filter(
-    each => each.after.reached.has_all(before.reached)
-      and each.after.held.has_all(before.held)
-      and each.after.as_intended.has_all(before.as_intended)
-      and before.restless.has_all(each.after.restless)
-  )
+  attempts.filter(each => each.after.keeps(before))
 }
 
 // There's a suggestion just if some level helps, and no level that helps moves by a smaller share.
@@ -238,14 +199,10 @@ fn expect_best(rig: Rig, flaw: Flaw, helpful: [Attempt]) {
 }
 
 fn expect_best_suggestions(board: Bench) {
-  (rig, before) = (board.rig(), behavior(board))
+  (rig, before) = (board.rig(), model.behavior(board))
   attempts = harmless_attempts(board, before)
   for action in rig.actions {
-    helpful = attempts.filter(
-      each => each.after.reached.has(action.name)
-        and each.after.held.has(action.name)
-        and not each.after.restless.has(action.name)
-    )
+    helpful = attempts.filter(each => each.after.is_flawless(action.name))
     if before.restless.has(action.name) { expect_best(rig, :at_rest(action), helpful) }
     if not before.reached.has(action.name) {
       expect_best(rig, :unreachable(action), helpful)
@@ -292,21 +249,13 @@ test "a random setup whose suggestion was once missed" {
 
 // ## Beside other actions
 
-// Adds two actions, on sensors of their own, that need a sum of even numbers to be odd. The search
-// can't decide either of them, or their pair. Each is meant to fire with any other action.
+// Adds two actions on sensors of their own. The search can't decide either of them, or their pair.
+// Each is meant to fire with any other action.
 fn Bench.add_a_tangle(edit self) {
   others = @actions.map(action => action.name)
-  for name in ["x", "y"] {
-    @sensor(name, 0, 100_000_000, device: either_way(100_000_000))
-    @step("twice_{name}", bench.scale(200), [name])
-  }
-
-  @step("even", combine(:sum), ["twice_x", "twice_y"])
-  @step("at_odd", bench.threshold(100_000_001), ["even"])
-  @step("past_odd", bench.threshold(100_000_002), ["even"])
+  @undecidable_action()
+  @actions.push(Action { name: "also_odd", signal: "odd" })
   for name in ["odd", "also_odd"] {
-    @step(name, combine(:difference), ["at_odd", "past_odd"])
-    @action(name)
     for other in others { @intended_pairs.push((name, other)) }
   }
 }

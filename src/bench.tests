@@ -80,6 +80,18 @@ pub fn tilt_board(low: Int, high: Int, rest: Int = 0) -> Bench {
   board
 }
 
+// Walking ends at a grip of 35 and running starts at 30, so raising `run` to 35 parts them.
+pub fn walk_and_run() -> Bench {
+  var board = Bench {}
+  board.sensor("grip", 0, 50)
+  board.button("run", "grip", 30)
+  board.step("light", threshold(10), ["grip"])
+  board.step("too_hard", threshold(35), ["grip"])
+  board.step("walk", combine(:difference), ["light", "too_hard"])
+  board.action("walk")
+  board
+}
+
 // A grip on which `creep` fires from 10 to 50, `run` from 40 and `horn` from 45. The horn is meant
 // to sound with either of the others.
 pub fn creep_run_and_horn(high: Int) -> Bench {
@@ -204,6 +216,25 @@ pub fn cells_with_dead_zone(zone: Int, high: Int) -> Bench {
   board.dead_zone("beyond", "lean", zone)
   board.button("right", "beyond", 1)
   board
+}
+
+// ## Sums that bounds can't settle
+
+// Adds the sensors `x` and `y`, which go up to `most`, and the signal `even`, which is 2x + 2y.
+pub fn Bench.even_sum(edit self, most: Int, tremor: Int = 0) {
+  for name in ["x", "y"] {
+    @sensor(name, 0, most, device: up_to(most), tremor: tremor)
+    @step("twice_{name}", scale(200), [name])
+  }
+
+  @step("even", combine(:sum), ["twice_x", "twice_y"])
+}
+
+// Adds the action `odd`, which needs that sum to be odd. Nothing fires it, but there are too many
+// readings for the search to show that.
+pub fn Bench.undecidable_action(edit self, tremor: Int = 0) {
+  @even_sum(100_000_000, tremor)
+  @band("odd", "even", 100_000_001, 100_000_002)
 }
 
 // ## Balance boards

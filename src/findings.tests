@@ -1,6 +1,7 @@
 import random
 import ./bench {
   Bench, Side, balance_board, cell_names, combine, either_way, limit, most_of_24_bits, tilt_board,
+  walk_and_run,
 }
 import ./budgets { Budget }
 import ./designs { Action }
@@ -234,18 +235,6 @@ test "the nearest readings share the stretch between sensors, as far as their de
   board.step("both", combine(:sum), ["weak", "strong"])
   board.button("lift", "both", 80)
   expect examine(board.rig()).actions[0].reach.nearest is some(readings) and readings == nearest
-}
-
-// Walking ends at a grip of 35 and running starts at 30, so raising `run` to 35 parts them.
-fn walk_and_run() -> Bench {
-  var board = Bench {}
-  board.sensor("grip", 0, 50)
-  board.button("run", "grip", 30)
-  board.step("light", bench.threshold(10), ["grip"])
-  board.step("too_hard", bench.threshold(35), ["grip"])
-  board.step("walk", combine(:difference), ["light", "too_hard"])
-  board.action("walk")
-  board
 }
 
 // Each has a sensor of its own, and an action for each direction.

@@ -443,18 +443,11 @@ test "an action that's quiet at rest and at both ends of its shake may still fir
   })
 }
 
-// It needs a sum of even numbers to be odd.
 test "an action that the search can't show to be quiet is taken to fire at rest" {
   set_time_limit(120s)
   with_server(() => {
     var board = Bench {}
-    for name in ["x", "y"] {
-      board.sensor(name, 0, 100_000_000, device: up_to(100_000_000), tremor: 100_000_000)
-      board.step("twice_{name}", scale(200), [name])
-    }
-
-    board.step("even", combine(:sum), ["twice_x", "twice_y"])
-    board.band("odd", "even", 100_000_001, 100_000_002)
+    board.undecidable_action(tremor: 100_000_000)
     (ann, _) = install(board)
     report = ann.get("/setups/1/report")
     expect report.json_at("actions.0.fires_at_rest") == "true"

@@ -317,6 +317,46 @@ pub fn holds(board: Bench) -> List<Movement> {
   centers
 }
 
+// All that a therapist can do with a setup, or can't avoid doing.
+pub data Behavior {
+  reached: Set<Name>,
+  held: Set<Name>,
+  restless: Set<Name>,
+  together: Set<(Name, Name)>,  // of the unintended pairs
+  as_intended: Set<(Name, Name)>,
+}
+
+pub fn behavior(board: Bench) -> Behavior {
+  in_practice = movements(board)
+  Behavior {
+    reached: Set.of(in_practice.flat_map(movement => movement.fired)),
+    held: Set.of(holds(board).flat_map(center => center.fired)),
+    restless: Set.of(fired_at_rest(board)),
+    together: fired_together(unintended_pairs(board), in_practice),
+    as_intended: fired_together(board.intended_pairs, in_practice),
+  }
+}
+
+fn fired_together(pairs: [(Name, Name)], tried: [Movement]) -> Set<(Name, Name)> {
+  Set.of(
+    pairs.filter(
+      ((first, second)) => tried.any(each => each.fired.has(first) and each.fired.has(second))
+    )
+  )
+}
+
+// Whether it has lost no action, hold or intended pair, and has nothing newly firing at rest.
+pub fn Behavior.keeps(self, before: Behavior) -> Bool {
+  @reached.has_all(before.reached)
+    and @held.has_all(before.held)
+    and @as_intended.has_all(before.as_intended)
+    and before.restless.has_all(@restless)
+}
+
+pub fn Behavior.is_flawless(self, action: Name) -> Bool {
+  @reached.has(action) and @held.has(action) and not @restless.has(action)
+}
+
 fn shake(board: Bench, center: [Int]) -> List<List<Int>> {
   var ranges = List<Range>()
   for at, sensor in board.sensors {

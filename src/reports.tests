@@ -1,13 +1,7 @@
 import ./bench { Bench, combine, creep_run_and_horn, threshold, up_to, walk_jog_and_horn }
 
 test "an unintended pair is reported with its example and a suggestion" {
-  var board = Bench {}
-  board.sensor("grip", 0, 50)
-  board.button("run", "grip", 30)
-  board.step("light", threshold(10), ["grip"])
-  board.step("too_hard", threshold(35), ["grip"])
-  board.step("walk", combine(:difference), ["light", "too_hard"])
-  board.action("walk")
+  var board = bench.walk_and_run()
   report = json.parse(json.encode(report_on(board.assembly())))
   expect report.at("unintended_pairs").json()
     == `[{"actions":["run","walk"],"verdict":"reachable","example":{"grip":30},`

@@ -1,5 +1,5 @@
 import random { Rng }
-import ./bench { Bench, combine, either_way, scale }
+import ./bench { Bench, combine, either_way }
 import ./closest
 import ./model
 import ./names { Name }
@@ -21,28 +21,26 @@ test "the search agrees with trying every reading" (seed: u32) {
 }
 
 // Its two actions both fire only if 2x + 2y is exactly `total`.
-fn even_sum(total: Int, most: Int) -> Bench {
+fn exact_total(total: Int, most: Int) -> Bench {
   var board = Bench {}
-  for name in ["x", "y"] { board.sensor(name, 0, most, device: either_way(most)) }
-  for name in ["x", "y"] { board.step("twice_{name}", scale(200), [name]) }
-  board.step("total", combine(:sum), ["twice_x", "twice_y"])
-  board.step("flipped", :flip, ["total"])
-  board.button("at_least", "total", total)
+  board.even_sum(most)
+  board.step("flipped", :flip, ["even"])
+  board.button("at_least", "even", total)
   board.button("at_most", "flipped", -total)
   board
 }
 
 test "a movement that needs a fraction of a reading doesn't count" {
-  expect outcome_for(even_sum(100, most: 100)) is :found(_)
-  expect outcome_for(even_sum(101, most: 100)) is :impossible
+  expect outcome_for(exact_total(100, most: 100)) is :found(_)
+  expect outcome_for(exact_total(101, most: 100)) is :impossible
 }
 
 test "a search that runs out of budget doesn't guess" {
-  expect outcome_for(even_sum(100_000_001, most: 100_000_000)) is :undecided
+  expect outcome_for(exact_total(100_000_001, most: 100_000_000)) is :undecided
 }
 
 test "the closest example shares the movement between sensors" {
-  rig = even_sum(100, most: 100).rig()
+  rig = exact_total(100, most: 100).rig()
   var budget = Budget { visits: 100_000 }
   rest = [Span(0, 0), Span(0, 0)]
   goals = [rig.actions[0].signal]

@@ -41,9 +41,7 @@ test "a step is moved once at most" {
 
 test "a pair's suggestion is ignored" {
   var board = plain_grip(60)
-  for (name, level) in [("on", 20), ("off", 50)] { board.step(name, threshold(level), ["grip"]) }
-  board.step("walk", combine(:difference), ["on", "off"])
-  board.action("walk")
+  board.band("walk", "grip", 20, 50)
   board.button("run", "grip", 40)
   expect json.encode(reports.report_on(board.assembly())).contains("suggestion")
   expect outcome(board) == ("", "")
@@ -127,28 +125,6 @@ test "one is left if it would make a signal too large" {
 
 // ## Against the model
 
-// All that a therapist can do with a setup, or rely on it not to do.
-fn abilities(board: Bench) -> Set<Text> {
-  var found = Set<Text>()
-  for movement in model.movements(board) {
-    for name in movement.fired { found.add("reach {name}") }
-    for (one, other) in board.intended_pairs {
-      if movement.fired.has(one) and movement.fired.has(other) { found.add("join {one} {other}") }
-    }
-  }
-
-  for center in model.holds(board) {
-    for name in center.fired { found.add("hold {name}") }
-  }
-
-  restless = model.fired_at_rest(board)
-  for action in board.actions {
-    if not restless.has(action.name) { found.add("rest {action.name}") }
-  }
-
-  found
-}
-
 // Every threshold begins anywhere from always on to always off, so most actions have a flaw.
 fn mistuned(take board: Bench, seed: u32) -> Bench {
   var rng = random.new(u64(seed) + 2)
@@ -177,13 +153,11 @@ test "just the suggestions that still mend their action, and cost nothing, are t
     move = Move { action: action.name, step, from, to }
     var changed = copy board
     changed.apply([move])
-    var needed = abilities(board)
-    for need in ["reach", "hold", "rest"] { needed.add("{need} {action.name}") }
-
     is_taken = if taken.any(earlier => earlier.step == step) {
       changed == board
     } else {
-      abilities(changed).has_all(needed)
+      after = model.behavior(changed)
+      after.keeps(model.behavior(board)) and after.is_flawless(action.name)
     }
 
     if is_taken {
