@@ -62,6 +62,21 @@ class Design:
         self.steps.append({"name": name, "stage": stage["id"], "inputs": inputs})
         return name
 
+    def band(self, signal, low, high):
+        """Returns a signal that's on from `low` up to just under `high`."""
+        ends = [self.step([signal], kind="threshold", level=level) for level in [low, high]]
+        return self.step(ends, kind="combine", using="difference")
+
+    def even_sum(self, sensors, steps_left):
+        """Returns twice the sum of these sensors, padded out until just `steps_left` more steps will fit."""
+        terms = [self.step([f"sensor{at}"], kind="scale", percent=200) for at in sensors]
+        total = terms[0]
+        for term in terms[1:]:
+            total = self.step([total, term], kind="combine", using="sum")
+        while len(self.steps) < STEPS - steps_left:
+            total = self.step([total], kind="scale", percent=100)
+        return total
+
     def shake(self, tremor):
         for sensor in self.sensors:
             sensor["practice"]["low"] = -tremor
@@ -74,11 +89,16 @@ class Design:
         return {key: getattr(self, key) for key in ["name", "sensors", "steps", "actions"]}
 
 
+def sensors_for(action):
+    """Returns two sensors. No other action gets the same two."""
+    return [f"sensor{action % SENSORS}", f"sensor{(action + 1 + action // SENSORS) % SENSORS}"]
+
+
 def ordinary(engineer):
     """Each action has a chain of its own, and every other one is out of reach."""
     design = Design(engineer, "ordinary")
     for at in range(ACTIONS):
-        pair = [f"sensor{at % SENSORS}", f"sensor{(at + 1 + at // SENSORS) % SENSORS}"]
+        pair = sensors_for(at)
         signal = design.step(pair, kind="combine", using="difference")
         signal = design.step([signal], kind="flip")
         signal = design.step([signal], kind="scale", percent=200)
@@ -91,16 +111,10 @@ def ordinary(engineer):
 def hard(engineer):
     """Each action needs a sum of even numbers to be odd, which no bounds can rule out."""
     design = Design(engineer, "hard")
-    terms = [design.step([f"sensor{at}"], kind="scale", percent=200) for at in range(SENSORS)]
-    total = terms[0]
-    for term in terms[1:]:
-        total = design.step([total, term], kind="combine", using="sum")
-    while len(design.steps) < STEPS - 3 * ACTIONS:
-        total = design.step([total], kind="scale", percent=100)
+    total = design.even_sum(range(SENSORS), steps_left=3 * ACTIONS)
     for at in range(ACTIONS):
         odd = READING + 2 * (at // 2) + 1
-        ends = [design.step([total], kind="threshold", level=level) for level in [odd, odd + 1]]
-        design.action(design.step(ends, kind="combine", using="difference"))
+        design.action(design.band(total, odd, odd + 1))
     return design
 
 
@@ -119,9 +133,7 @@ def boards(engineer, tremor):
                 lean = design.step([lean], kind="flip")
             for band in range(3):
                 low = 4 * tremor + 1 + band * 9 * tremor
-                levels = [low, low + 8 * tremor + len(design.actions) % 2]
-                ends = [design.step([lean], kind="threshold", level=level) for level in levels]
-                design.action(design.step(ends, kind="combine", using="difference"))
+                design.action(design.band(lean, low, low + 8 * tremor + len(design.actions) % 2))
     return design
 
 
@@ -129,16 +141,10 @@ def barely_quiet(engineer):
     """Each action needs an even sum to be odd, and the shake of rest takes a long search."""
     design = Design(engineer, "quiet")
     design.shake(20)
-    terms = [design.step([f"sensor{at}"], kind="scale", percent=200) for at in range(3)]
-    total = terms[0]
-    for term in terms[1:]:
-        total = design.step([total, term], kind="combine", using="sum")
-    while len(design.steps) < STEPS - 3 * ACTIONS:
-        total = design.step([total], kind="scale", percent=100)
+    total = design.even_sum(range(3), steps_left=3 * ACTIONS)
     for at in range(ACTIONS):
         odd = 2 * (at % 2) - 1
-        ends = [design.step([total], kind="threshold", level=level) for level in [odd, odd + 1]]
-        design.action(design.step(ends, kind="combine", using="difference"))
+        design.action(design.band(total, odd, odd + 1))
     return design
 
 
@@ -149,14 +155,8 @@ def tangled(engineer):
     others = buttons[1]
     for button in buttons[2:]:
         others = design.step([others, button], kind="combine", using="max")
-    terms = [design.step([f"sensor{at}"], kind="scale", percent=200) for at in range(8, SENSORS)]
-    total = terms[0]
-    for term in terms[1:]:
-        total = design.step([total, term], kind="combine", using="sum")
-    while len(design.steps) < STEPS - 5:
-        total = design.step([total], kind="scale", percent=100)
-    ends = [design.step([total], kind="threshold", level=READING + by) for by in [1, 2]]
-    last = design.step(ends, kind="combine", using="difference")
+    total = design.even_sum(range(8, SENSORS), steps_left=5)
+    last = design.band(total, READING + 1, READING + 2)
     for needed in [buttons[0], others]:
         last = design.step([last, needed], kind="combine", using="min")
     for signal in buttons + [last]:
@@ -170,13 +170,12 @@ def creeping(engineer):
     for sensor in design.sensors:
         sensor.update(device={"low": 0, "high": READING}, tremor=8)
     for at in range(ACTIONS):
-        pair = [f"sensor{at % SENSORS}", f"sensor{(at + 1 + at // SENSORS) % SENSORS}"]
+        pair = sensors_for(at)
         top = design.step(pair, kind="combine", using="max")
         excess = design.step([top, pair[0]], kind="combine", using="difference")
         if at >= 16:
             excess = design.step([excess], kind="scale", percent=100)
-        ends = [design.step([excess], kind="threshold", level=level) for level in [17, 1000]]
-        design.action(design.step(ends, kind="combine", using="difference"))
+        design.action(design.band(excess, 17, 1000))
     return design
 
 
