@@ -1,113 +1,41 @@
 // These tests run the real server beside an empty database, on a simulated network and clock.
 import json
-import keys { FakeKeys }
 import tasks
-import server/access_test { Customer }
 import server/db { Schema }
-import server/request_search
 import server/scenarios { TestClient, anonymous, as_user, kill, start }
 import server/test_db
-import server/two_worlds
-import ./adjustments { Adjustment }
-import ./bench {
-  Bench, combine, creep_run_and_horn, either_way, item_grip, limit, scale, signed, threshold,
-  tilt_board, up_to,
-}
+import ./bench { Bench, creep_run_and_horn, item_grip, signed, threshold, tilt_board, up_to }
 import ./designs { Assembly, Stage }
 import ./model
 import ./reports
 
-with scenarios
+with main
 
-const admin_token: Str = "the admin's token for tests"
-
-// The test database accepts any client, so its password is empty.
-with Keys, KeyChecks =
-  FakeKeys.with_keys([("DATABASE_URL", "".bytes), ("ADMIN_TOKEN", admin_token.bytes)])
-
-fn with_server(scene: fn()) { test_db.run(main, database.Migrations.steps, scene) }
+pub fn with_server(scene: fn()) { test_db.run(main, database.Migrations.steps, scene) }
 
 fn with_token(name: Str, token: Str) -> TestClient {
   as_user(name).with_header("authorization", "Bearer {token}")
 }
 
-fn admin() -> TestClient { with_token("admin", admin_token) }
+pub fn admin() -> TestClient { with_token("admin", admin_token) }
 
-fn hire(name: Str, role: Str) -> TestClient {
+pub fn hire(name: Str, role: Str) -> TestClient {
   body = json.object().text("name", name).text("role", role).finish()
   id = admin().post("/accounts", body).int_at("id")
   with_token(name, admin().post("/accounts/{id}/token", "").text_at("token"))
 }
 
-test "only admins hand out tokens, and a new token ends the last one" {
-  with_server(() => {
-    (ann, eve) = (hire("ann", "therapist"), hire("eve", "engineer"))
-    expect anonymous().post("/accounts/2/token", "").status() == 401
-    expect ann.post("/accounts/2/token", "").status() == 403
-    expect eve.post("/accounts", `{"name":"eve","role":"admin"}`).status() == 403
-    expect admin().post("/accounts/2/token", "").status() == 201
-    expect ann.post("/accounts/2/token", "").status() == 401
-  })
-}
-
-fn stage_body(name: Str, adjustment: Str) -> Text {
+pub fn stage_body(name: Str, adjustment: Str) -> Text {
   "\{\"name\":{json.quote(name)},\"adjustment\":{adjustment}}"
 }
 
-fn threshold_body(name: Str, level: Int) -> Text {
+pub fn threshold_body(name: Str, level: Int) -> Text {
   stage_body(name, json.object().put("kind", "threshold").put("level", level).finish())
-}
-
-test "engineers maintain the stages, and everyone in the lab reads them" {
-  with_server(() => {
-    (ann, eve) = (hire("ann", "therapist"), hire("eve", "engineer"))
-    expect eve.post("/stages", threshold_body("lean", 30)).int_at("version") == 1
-    expect eve.put("/stages/1", threshold_body("lean", 25)).int_at("version") == 2
-    for other in [ann, admin()] {
-      expect other.post("/stages", threshold_body("mine", 1)).status() == 403
-      expect other.put("/stages/1", threshold_body("lean", 1)).status() == 403
-      expect other.get("/stages/1").int_at("adjustment.level") == 25
-      expect other.get("/stages").int_at("items.size") == 1
-    }
-
-    expect anonymous().get("/stages").status() == 401
-  })
-}
-
-test "a stage has a name of its own, sensible settings and a fixed kind" {
-  with_server(() => {
-    eve = hire("eve", "engineer")
-    expect eve.post("/stages", threshold_body("lean", 30)).status() == 201
-    expect eve.post("/stages", threshold_body("lean", 31)).status() == 409
-    expect eve.post("/stages", threshold_body("For Mr. Smith", 30)).status() == 400
-    expect eve.put("/stages/1", stage_body("lean", `{"kind":"flip"}`)).status() == 409
-    expect eve.put("/stages/9", threshold_body("lean", 30)).status() == 404
-    for bad in [
-      `{"kind":"scale","percent":0}`,
-      `{"kind":"limit","low":2,"high":1}`,
-      `{"kind":"threshold","level":1.5}`,
-      `{"kind":"threshold","level":1000000000001}`,
-      `{"kind":"smooth"}`,
-    ] {
-      expect eve.post("/stages", stage_body("bad", bad)).status() == 400
-    }
-  })
-}
-
-test "edits that are made at once each get a version" {
-  with_server(() => {
-    eve = hire("eve", "engineer")
-    _ = eve.post("/stages", threshold_body("lean", 30))
-    versions =
-      tasks.map_index(3, i => eve.put("/stages/1", threshold_body("lean", i)).int_at("version"))
-    expect versions.sorted() == [2, 3, 4]
-    expect versions[eve.get("/stages/1").int_at("adjustment.level")] == 4
-  })
 }
 
 // Adds the bench's stages, which get the same ids as on the bench, and its design as setup 1.
 // Returns its therapist and an engineer.
-fn install(board: Bench) -> (TestClient, TestClient) {
+pub fn install(board: Bench) -> (TestClient, TestClient) {
   (ann, eve) = (hire("ann", "therapist"), hire("eve", "engineer"))
   for stage in board.stages {
     expect eve.post("/stages", stage_body(stage.name, json.encode(stage.adjustment))).int_at("id")
@@ -119,12 +47,12 @@ fn install(board: Bench) -> (TestClient, TestClient) {
 }
 
 // A draft's report without its `checked`, which is how a publication's report reads.
-fn findings_in(report: Str) -> Text {
+pub fn findings_in(report: Str) -> Text {
   checked = json.parse(report).at("checked").text()
   report.replace(",\"checked\":{json.quote(checked)}", "")
 }
 
-fn checked_by(therapist: TestClient) -> Text {
+pub fn checked_by(therapist: TestClient) -> Text {
   therapist.get("/setups/1/report").text_at("checked")
 }
 
@@ -141,56 +69,6 @@ test "a draft follows readings to actions, through its stages as they are now" {
 
     _ = eve.put("/stages/2", threshold_body("right", 31))
     expect ann.post("/setups/1/trace", `{"readings":{"tilt":15}}`).json_at("fired") == "[]"
-  })
-}
-
-test "a draft is its therapist's alone" {
-  with_server(() => {
-    (ann, eve) = install(tilt_board(-20, 20))
-    wider = json.encode(tilt_board(-40, 40).design())
-    bo = hire("bo", "therapist")
-    for (other, status) in [(bo, 404), (eve, 403), (admin(), 403)] {
-      expect other.get("/setups/1").status() == status
-      expect other.put("/setups/1", wider).status() == status
-      expect other.delete("/setups/1").status() == status
-      expect other.get("/setups/1/report").status() == status
-      expect other.post("/setups/1/trace", `{"readings":{}}`).status() == status
-      expect other.post("/setups/1/publish", "").status() == status
-      expect other.post("/setups/1/take", "").status() == status
-    }
-
-    expect bo.get("/setups").int_at("items.size") == 0
-    expect ann.put("/setups/1", wider).status() == 200
-    expect ann.get("/setups").json_at("items.0.design") == wider
-    expect ann.delete("/setups/1").status() == 204 and ann.get("/setups/1").status() == 404
-  })
-}
-
-fn one_button(name: Str) -> Bench {
-  var board = Bench {}
-  board.sensor("grip", 0, 1, device: either_way(1))
-  board.button(name, "grip", 1)
-  board
-}
-
-// The draft is there in one world and gone in the other, so a reply that depends on it differs.
-test "nobody else can tell what's in a draft, or whether it's still there" {
-  set_time_limit(5m)
-  two_worlds.run(with_server, worlds => {
-    (ann, eve) = install(one_button("jump"))
-    (bo, own) = (hire("bo", "therapist"), json.encode(one_button("jump").design()))
-    _ = ann.put("/setups/1", json.encode(one_button("secret").design()))
-    _ = worlds.secretly(owner: ann, outsiders: [bo, eve], () => ann.delete("/setups/1"))
-
-    _ = bo.post("/setups", own)
-    for id in [2, 1] {
-      _ = bo.put("/setups/{id}", own)
-      _ = bo.post("/setups/{id}/trace", `{"readings":{"grip":1}}`)
-      _ = bo.post("/setups/{id}/publish", "")
-      _ = bo.post("/setups/{id}/take", "")
-    }
-
-    _ = eve.put("/stages/1", threshold_body("jump", 0))
   })
 }
 
@@ -331,10 +209,10 @@ test "a report's `checked` changes with the design and its stages, and with noth
   })
 }
 
-fn approval(checked: Str) -> Text { json.object().text("checked", checked).finish() }
+pub fn approval(checked: Str) -> Text { json.object().text("checked", checked).finish() }
 
 // Publishes setup 1, and returns the status and the code of any refusal.
-fn publish_as(therapist: TestClient, checked: Str) -> Text {
+pub fn publish_as(therapist: TestClient, checked: Str) -> Text {
   reply = therapist.post("/setups/1/publish", approval(checked))
   if reply.status() == 409 { "409 {reply.text_at("code")}" } else { "{reply.status()}" }
 }
@@ -830,27 +708,6 @@ test "a retry doesn't publish twice, even if a reply is lost" {
   })
 }
 
-test "a stage's edit that makes a draft's signal too large is refused wherever the draft is used" {
-  with_server(() => {
-    var board = Bench {}
-    board.sensor("load", 0, 1, device: either_way(100_000_000))
-    board.step("large", scale(10_000), ["load"])
-    board.step("larger", scale(100), ["large"])
-    board.action("larger")
-    (ann, eve) = install(board)
-    checked = checked_by(ann)
-    _ = eve.put("/stages/2", stage_body("larger", json.encode(scale(10_000))))
-    expect publish_as(ann, checked) == "409 changed_since_report"
-    expect ann.get("/setups/1/report").text_at("code") == "too_large"
-    expect ann.post("/setups/1/trace", `{"readings":{}}`).text_at("code") == "too_large"
-    expect ann.post("/setups/1/publish", "").text_at("code") == "too_large"
-    expect ann.post("/setups/1/take", `{"note":"x"}`).status() == 400
-    expect ann.post("/setups/1/take", approval(checked)).text_at("code") == "changed_since_report"
-    refusal = ann.post("/setups/1/take", "")
-    expect refusal.status() == 422 and refusal.text_at("code") == "too_large"
-  })
-}
-
 // ## Taking suggestions
 
 const nothing_taken: Str = `{"taken":[],"left":[]}`
@@ -1022,74 +879,4 @@ test "a retry doesn't take twice, even if a reply is lost" {
     expect ann.post("/setups/1/take", "").int_at("taken.0.to") == 60
     expect ann.get("/setups/1").int_at("design.steps.1.level") == 60
   })
-}
-
-// ## Every route
-
-fn buttons_named(name: Str, stage: Int, adder: Int) -> Text {
-  var board = Bench {}
-  for sensor in ["grip", "tilt"] { board.sensor(sensor, 0, 50, rest: 3, tremor: 2) }
-  for at in 0..3 {
-    board.button("{name}{at}", "grip", 30)
-    board.steps[at].stage = stage
-    board.steps[at].level = 10
-    if at > 0 { board.intended_pairs.push(("{name}0", "{name}{at}")) }
-  }
-
-  board.step("both", combine(:sum), ["grip", "tilt"])
-  board.steps[3].stage = adder
-  json.encode(board.design())
-}
-
-// Adds a stage under a name of its own, edits it, and returns its id.
-fn add_and_edit(engineer: TestClient, first: Adjustment, second: Adjustment) -> Int {
-  name = "stage{engineer.get("/stages").int_at("items.size")}"
-  id = engineer.post("/stages", stage_body(name, json.encode(first))).int_at("id")
-  expect engineer.put("/stages/{id}", stage_body(name, json.encode(second))).status() == 200
-  id
-}
-
-fn set_up_therapist(name: Str) -> Customer {
-  (therapist, engineer) = (hire(name, "therapist"), hire("engineer", "engineer"))
-  stage = add_and_edit(engineer, threshold(30), threshold(20))
-  adder = add_and_edit(engineer, combine(:max), combine(:sum))
-  for other in [scale(50), :flip, limit(0, 20)] { _ = add_and_edit(engineer, other, other) }
-
-  // The therapist's name goes into a draft only after publishing, since publications are shared.
-  for _ in 0..2 {
-    id = therapist.post("/setups", buttons_named("public", stage, adder)).int_at("id")
-    _ = therapist.post("/setups/{id}/publish", "")
-    _ = therapist.put("/setups/{id}", buttons_named(name, stage, adder))
-    _ = therapist.post("/setups/{id}/trace", `{"readings":{"grip":1,"tilt":1}}`)
-    checked = therapist.get("/setups/{id}/report").text_at("checked")
-    _ = therapist.post("/setups/{id}/take", approval(checked))
-  }
-
-  _ = therapist.get("/setups?after={therapist.get("/setups?limit=1").text_at("next")}")
-  Customer {
-    people: [therapist],
-    staff: [engineer],
-    staff_only: ["POST /stages", "PUT /stages/:id"],
-  }
-}
-
-// This finds each route by itself, including any that's added later.
-test "each route keeps therapists' drafts apart" {
-  set_time_limit(5m)
-  access_test.run(with_server, set_up_therapist, [
-    :shared("GET /stages/*"),
-    :shared("/publications/*"),
-    :shared_input("POST /setups", "stage"),  // Any therapist may use any stage.
-    :shared_input("PUT /setups/:id", "stage"),
-    // These are plain numbers, which the test would take for ids when they equal one.
-    :shared_input("PUT /setups/:id", "level"),
-    :shared_input("PUT /setups/:id", "rest"),
-    :shared_input("PUT /setups/:id", "high"),
-    :untested("/accounts/*"),  // Only admins can call these, as the first scene shows.
-  ])
-}
-
-test "no generated request gets a 500" (seed: request_search.Seed) {
-  set_time_limit(5m)
-  request_search.run(with_server, seed, set_up_therapist, requests: 200)
 }
