@@ -4,7 +4,7 @@ import tasks
 import server/db { Schema }
 import server/scenarios { TestClient, anonymous, as_user, kill, start }
 import server/test_db
-import ./bench { Bench, creep_run_and_horn, item_grip, signed, threshold, tilt_board, up_to }
+import ./bench { Bench, item_grip, threshold, tilt_board }
 import ./designs { Assembly, Stage }
 import ./model
 import ./reports
@@ -54,100 +54,6 @@ pub fn findings_in(report: Str) -> Text {
 
 pub fn checked_by(therapist: TestClient) -> Text {
   therapist.get("/setups/1/report").text_at("checked")
-}
-
-test "a draft follows readings to actions, through its stages as they are now" {
-  with_server(() => {
-    (ann, eve) = install(tilt_board(-20, 20))
-    expect ann.post("/setups/1/trace", `{"readings":{"tilt":15}}`).body
-      == `{"signals":{"tilt":15,"doubled":30,"right":1,"flipped":-15,"left":0},"fired":["right"]}`
-    expect ann.post("/setups/1/trace", `{"readings":{}}`).json_at("fired") == "[]"
-    expect ann.post("/setups/1/trace", `{"readings":{"tilt":101}}`).text_at("code")
-      == "out_of_range"
-    expect ann.post("/setups/1/trace", `{"readings":{"left":1}}`).text_at("code")
-      == "unknown_sensor"
-
-    _ = eve.put("/stages/2", threshold_body("right", 31))
-    expect ann.post("/setups/1/trace", `{"readings":{"tilt":15}}`).json_at("fired") == "[]"
-  })
-}
-
-test "a draft is refused if it's miswired, rests outside its range or has patient details" {
-  with_server(() => {
-    (ann, _) = install(tilt_board(-20, 20))
-    good = json.encode(tilt_board(-20, 20).design())
-    miswired = good.replace(`["doubled"]`, `["tripled"]`)
-    for reply in [ann.post("/setups", miswired), ann.put("/setups/1", miswired)] {
-      expect reply.status() == 422
-      expect reply.text_at("code") == "unknown_signal" and reply.text_at("field") == "tripled"
-    }
-
-    expect ann.post("/setups", good.replace(`"rest":0`, `"rest":21`)).status() == 400
-    expect ann.post("/setups", good.replace(`"high":20`, `"high":101`)).status() == 400
-    expect ann.post("/setups", good.replace(`"rest":0`, `"rest":0,"patient":"Al"`)).status() == 400
-    expect ann.get("/setups").int_at("items.size") == 1
-    expect ann.get("/setups/1").json_at("design") == good
-  })
-}
-
-test "a report gives an example for what's reachable, and the movement needed for what isn't" {
-  with_server(() => {
-    (ann, _) = install(tilt_board(-20, 20))
-    report = ann.get("/setups/1/report")
-    expect report.json_at("actions.0")
-      == `{"name":"right","verdict":"reachable","example":{"tilt":15},`
-        + `"needs":{"tilt":{"low":15,"high":100}},"fires_at_rest":false}`
-    expect report.text_at("actions.1.verdict") == "unreachable"
-    expect report.json_at("actions.1.nearest") == `{"tilt":-30}`
-    expect report.json_at("unintended_pairs") == "[]"
-  })
-}
-
-test "a pair is flagged until the therapist says that it's intended" {
-  with_server(() => {
-    var board = tilt_board(-20, 20)
-    board.sensor("grip", 0, 50, rest: 2)
-    board.button("jump", "grip", 40)
-    (ann, _) = install(board)
-    report = ann.get("/setups/1/report")
-    expect report.json_at("actions.2.needs") == `{"grip":{"low":40,"high":100}}`
-    expect report.json_at("unintended_pairs")
-      == `[{"actions":["right","jump"],"verdict":"reachable","example":{"tilt":15,"grip":40}}]`
-
-    board.intended_pairs.push(("right", "jump"))
-    _ = ann.put("/setups/1", json.encode(board.design()))
-    expect ann.get("/setups/1/report").json_at("unintended_pairs") == "[]"
-  })
-}
-
-test "an intended pair that can't fire together is reported, and doesn't stop publishing" {
-  with_server(() => {
-    var board = creep_run_and_horn(60)
-    board.steps[2].level = -39
-    (ann, _) = install(board)
-    report = ann.get("/setups/1/report")
-    expect report.json_at("unintended_pairs") == "[]"
-    expect report.json_at("intended_pairs")
-      == `[{"actions":["creep","horn"],"verdict":"unreachable"},`
-        + `{"actions":["run","horn"],"verdict":"reachable","example":{"grip":45}}]`
-
-    expect ann.post("/setups/1/publish", "").status() == 201
-    expect ann.get("/publications/1/report").body == findings_in(report.body)
-  })
-}
-
-test "taking a suggestion makes the action reachable, and leaves the shared stage alone" {
-  with_server(() => {
-    var board = tilt_board(-20, 20)
-    (ann, _) = install(board)
-    expect ann.get("/setups/1/report").json_at("actions.1.suggestion")
-      == `{"step":"left","from":30,"to":20}`
-
-    board.steps[3].level = 20
-    _ = ann.put("/setups/1", json.encode(board.design()))
-    expect ann.get("/setups/1/report").json_at("actions.1.example") == `{"tilt":-20}`
-    expect ann.get("/stages/4").int_at("adjustment.level") == 30
-  })
 }
 
 test "a setup that fires an action at rest can't be published until it's mended" {
@@ -245,197 +151,6 @@ test "a setup that has changed since its report isn't published" {
   })
 }
 
-test "a tremor is a whole number that keeps the shake of rest inside the practice range" {
-  with_server(() => {
-    (ann, _) = install(item_grip(49))
-    good = json.encode(item_grip(49).design())
-    for bad in ["-1", "1.5", `"8"`, "21", "null"] {
-      body = good.replace(`"tremor":8`, "\"tremor\":{bad}")
-      expect ann.post("/setups", body).status() == 400
-      expect ann.put("/setups/1", body).status() == 400
-    }
-
-    expect ann.put("/setups/1", good.replace(`"high":300`, `"high":47`)).status() == 400
-    expect ann.put("/setups/1", good.replace(`"tremor":8`, `"tremor":20`)).status() == 200
-    expect ann.get("/setups/1").int_at("design.sensors.0.tremor") == 20
-
-    // A shake stops at the device's ends.
-    whole = good.replace(`"low":20,"high":300`, `"low":0,"high":1023`)
-    for (tremor, status) in [(100_000_000, 200), (100_000_001, 400)] {
-      body = whole.replace(`"tremor":8`, "\"tremor\":{tremor}")
-      expect ann.put("/setups/1", body).status() == status
-    }
-  })
-}
-
-test "a setup that fires an action in the shake of rest can't be published until it's mended" {
-  with_server(() => {
-    var board = item_grip(45)
-    (ann, _) = install(board)
-    expect ann.get("/setups/1/report").json_at("actions.0")
-      == `{"name":"item","verdict":"reachable","example":{"grip":45},`
-        + `"needs":{"grip":{"low":45,"high":1023}},"fires_at_rest":true,"rest_example":{"grip":45},`
-        + `"hold":{"verdict":"reachable","example":{"grip":53}},`
-        + `"suggestion":{"step":"item","from":45,"to":49}}`
-    expect publish_as(ann, checked_by(ann)) == "409 fires_at_rest"
-
-    board.steps[0].level = 49
-    _ = ann.put("/setups/1", json.encode(board.design()))
-    report = ann.get("/setups/1/report")
-    expect report.json_at("actions.0")
-      == `{"name":"item","verdict":"reachable","example":{"grip":49},`
-        + `"needs":{"grip":{"low":49,"high":1023}},"fires_at_rest":false,`
-        + `"hold":{"verdict":"reachable","example":{"grip":57}}}`
-    expect publish_as(ann, checked_by(ann)) == "201"
-    expect ann.get("/publications/1/report").body == findings_in(report.body)
-  })
-}
-
-test "an action that can't be held gets a suggestion, and doesn't stop publishing" {
-  with_server(() => {
-    (ann, _) = install(item_grip(295))
-    report = ann.get("/setups/1/report")
-    expect report.text_at("actions.0.verdict") == "reachable"
-    expect report.json_at("actions.0.hold") == `{"verdict":"unreachable"}`
-    expect report.json_at("actions.0.suggestion") == `{"step":"item","from":295,"to":292}`
-    expect publish_as(ann, checked_by(ann)) == "201"
-  })
-}
-
-test "an action that's quiet at rest and at both ends of its shake may still fire inside it" {
-  with_server(() => {
-    var board = bench.shaky_grip()
-    board.band("blip", "grip", 43, 45)
-    (ann, _) = install(board)
-    for grip in [32, 40, 48] {
-      trace = ann.post("/setups/1/trace", "\{\"readings\":\{\"grip\":{grip}}}")
-      expect trace.json_at("fired") == "[]"
-    }
-
-    report = ann.get("/setups/1/report")
-    expect report.json_at("actions.0.fires_at_rest") == "true"
-    expect report.json_at("actions.0.rest_example") == `{"grip":43}`
-    expect report.json_at("actions.0.hold") == `{"verdict":"unreachable"}`
-    expect not report.contains("suggestion")
-    expect publish_as(ann, checked_by(ann)) == "409 fires_at_rest"
-  })
-}
-
-test "an action that the search can't show to be quiet is taken to fire at rest" {
-  set_time_limit(120s)
-  with_server(() => {
-    var board = Bench {}
-    board.undecidable_action(tremor: 100_000_000)
-    (ann, _) = install(board)
-    report = ann.get("/setups/1/report")
-    expect report.json_at("actions.0.fires_at_rest") == "true"
-    expect not report.contains("rest_example")
-    expect publish_as(ann, report.text_at("checked")) == "409 fires_at_rest"
-  })
-}
-
-test "a setup whose hold is hard to find gets its report, its take and its publication's report" {
-  set_time_limit(120s)
-  with_server(() => {
-    var board = bench.harder()
-    board.band("slightly", "excess", 17, 1_000)
-    (ann, _) = install(board)
-    expect ann.get("/setups/1/report").status() == 200
-    expect ann.post("/setups/1/take", "").status() == 200
-    expect ann.post("/setups/1/publish", "").status() == 201
-    expect ann.get("/publications/1/report").status() == 200
-  })
-}
-
-// Expects the first action to be quiet at rest and held at these readings, and publishes it.
-fn expect_sound(therapist: TestClient, held_at: Str) {
-  report = therapist.get("/setups/1/report")
-  expect report.json_at("actions.0.fires_at_rest") == "false"
-  expect report.json_at("actions.0.hold.example") == held_at
-  expect not report.json_at("actions.0").contains("suggestion")
-  expect therapist.post("/setups/1/take", "").body == nothing_taken
-  expect publish_as(therapist, report.text_at("checked")) == "201"
-  expect therapist.get("/publications/1/report").body == findings_in(report.body)
-}
-
-fn first_example(therapist: TestClient) -> Text {
-  therapist.get("/setups/1/report").json_at("actions.0.example")
-}
-
-test "pressing one cell harder than another is reachable, and can be held" {
-  with_server(() => {
-    (ann, _) = install(bench.harder())
-    expect first_example(ann) == `{"a":0,"b":17}`
-    expect_sound(ann, held_at: `{"a":0,"b":33}`)
-  })
-}
-
-test "a level that tremor presses past is raised just clear of it" {
-  with_server(() => {
-    (ann, _) = install(bench.harder(level: 5))
-    report = ann.get("/setups/1/report")
-    expect report.json_at("actions.0.fires_at_rest") == "true"
-    expect report.json_at("actions.0.rest_example") == `{"a":0,"b":5}`
-    expect publish_as(ann, report.text_at("checked")) == "409 fires_at_rest"
-    expect ann.post("/setups/1/take", "").body == go_taken(5, 9)
-    expect_sound(ann, held_at: `{"a":0,"b":25}`)
-  })
-}
-
-test "a stick whose tremor stays in its dead zone is published" {
-  (tremor, held_at) = each((150, `{"x":0,"y":3151}`), (3_000, `{"x":0,"y":6001}`))
-  with_server(() => {
-    (ann, _) = install(bench.stick(tremor))
-    expect_sound(ann, held_at)
-    expect first_example(ann) == `{"x":0,"y":3001}`
-  })
-}
-
-test "a stick whose tremor passes its dead zone isn't" {
-  with_server(() => {
-    (ann, _) = install(bench.stick(tremor: 3_001))
-    report = ann.get("/setups/1/report")
-    expect report.json_at("actions.0.fires_at_rest") == "true"
-    expect report.json_at("actions.0.rest_example") == `{"x":0,"y":3001}`
-    expect report.json_at("actions.0.suggestion") == `{"step":"go","from":1,"to":2}`
-    expect publish_as(ann, report.text_at("checked")) == "409 fires_at_rest"
-  })
-}
-
-// `past` is how far a shaky 24-bit tilt is past its dead zone.
-fn shaky_tilt() -> Bench {
-  var board = Bench {}
-  board.sensor("tilt", -4_000_000, 4_000_000, device: signed(bits: 24), tremor: 100_000)
-  board.dead_zone("past", "tilt", 200_000)
-  board
-}
-
-fn Bench.add_grip_buttons(edit self) {
-  @sensor("grip", 0, 300, device: up_to(1023))
-  for level in [50, 100, 150, 200] { @button("press{level}", "grip", level) }
-}
-
-test "buttons on another sensor don't make a tilt fire at rest" {
-  with_server(() => {
-    var board = shaky_tilt()
-    board.button("right", "past", 1)
-    board.add_grip_buttons()
-    (ann, _) = install(board)
-    expect_sound(ann, held_at: `{"tilt":300001,"grip":0}`)
-  })
-}
-
-test "nor a band on that tilt, which takes a long search to clear" {
-  set_time_limit(120s)
-  with_server(() => {
-    var board = shaky_tilt()
-    board.band("right", "past", 1, 1_000_000)
-    if each(false, true) { board.add_grip_buttons() }
-    (ann, _) = install(board)
-    expect ann.post("/setups/1/publish", "").status() == 201
-  })
-}
-
 test "another tremor ends a `checked`, and a publication keeps its own" {
   with_server(() => {
     var board = item_grip(49)
@@ -450,7 +165,7 @@ test "another tremor ends a `checked`, and a publication keeps its own" {
   })
 }
 
-const kart: Text = `{"name":"kart","sensors":[{"name":"tilt","device":{"low":-90,"high":90},`
+pub const kart: Text = `{"name":"kart","sensors":[{"name":"tilt","device":{"low":-90,"high":90},`
   + `"practice":{"low":-10,"high":25},"rest":0}],`
   + `"steps":[{"name":"lean_right","stage":2,"inputs":["tilt"]},`
   + `{"name":"flipped","stage":1,"inputs":["tilt"]},`
@@ -459,30 +174,11 @@ const kart: Text = `{"name":"kart","sensors":[{"name":"tilt","device":{"low":-90
   + `"intended_pairs":[]}`
 
 // Returns a therapist.
-fn install_kart_stages() -> TestClient {
+pub fn install_kart_stages() -> TestClient {
   (ann, eve) = (hire("ann", "therapist"), hire("eve", "engineer"))
   _ = eve.post("/stages", stage_body("flip", `{"kind":"flip"}`))
   _ = eve.post("/stages", threshold_body("lean", 15))
   ann
-}
-
-// The replies are those of the last build that knew nothing of tremor.
-test "the kart of README.md reads as it did before tremor, with or without one of 0" {
-  with_server(() => {
-    ann = install_kart_stages()
-    report = `{"actions":[{"name":"right","verdict":"reachable","example":{"tilt":15},`
-      + `"needs":{"tilt":{"low":15,"high":90}},"fires_at_rest":false},`
-      + `{"name":"left","verdict":"unreachable","nearest":{"tilt":-15},`
-      + `"needs":{"tilt":{"low":-90,"high":-15}},"fires_at_rest":false,`
-      + `"suggestion":{"step":"lean_left","from":15,"to":10}}],`
-      + `"unintended_pairs":[],"intended_pairs":[],"checked":"c9bbe7f6f4b92e08fc71f4dd46c2e7ce"}`
-    for body in [kart, kart.replace(`"rest":0`, `"rest":0,"tremor":0`)] {
-      id = ann.post("/setups", body).int_at("id")
-      expect ann.get("/setups/{id}").json_at("design") == kart
-      expect ann.get("/setups/{id}/report").body == report
-      expect ann.post("/setups/{id}/publish", "").json_at("assembly.design") == kart
-    }
-  })
 }
 
 test "a mistake in the body can't skip that check" {
@@ -641,23 +337,6 @@ fn check_and_publish(therapist: TestClient) {
   }
 }
 
-test "a random setup is saved, loaded and reported on as it was given" (seed: u32) {
-  set_time_limit(120s)
-  board = model.random_bench(seed)
-  with_server(() => {
-    (ann, _) = install(board)
-    expect ann.get("/setups/1").json_at("design") == json.encode(board.design())
-    expect findings_in(ann.get("/setups/1/report").body)
-      == json.encode(reports.report_on(board.assembly()))
-
-    readings = board.sensors.map(sensor => Int(sensor.practice.high))
-    by_name = Map.of(board.sensors, sensor => ("{sensor.name}", Int(sensor.practice.high)))
-    trace = ann.post("/setups/1/trace", json.object().put("readings", by_name).finish())
-    expect trace.json_at("signals") == json.encode(model.values(board, readings))
-    expect trace.json_at("fired") == json.encode(model.fired(board, readings))
-  })
-}
-
 test "the database refuses to change a publication, or to delete one or a stage" {
   with_server(() => {
     (ann, _) = install(tilt_board(-20, 20))
@@ -710,7 +389,7 @@ test "a retry doesn't publish twice, even if a reply is lost" {
 
 // ## Taking suggestions
 
-const nothing_taken: Str = `{"taken":[],"left":[]}`
+pub const nothing_taken: Str = `{"taken":[],"left":[]}`
 
 test "taking the kart's suggestion changes one level, in that draft alone" {
   with_server(() => {
@@ -791,7 +470,7 @@ test "a take that's refused changes nothing, and leaves its key free" {
   })
 }
 
-fn go_taken(from: Int, to: Int) -> Text {
+pub fn go_taken(from: Int, to: Int) -> Text {
   move =
     json.object().put("action", "go").put("step", "go").put("from", from).put("to", to).finish()
   "\{\"taken\":[{move}],\"left\":[]}"
