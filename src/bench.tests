@@ -80,6 +80,15 @@ pub fn tilt_board(low: Int, high: Int, rest: Int = 0) -> Bench {
   board
 }
 
+// `go` takes a tilt of 15, by stage 1. No step uses stage 2.
+pub fn go_board(high: Int) -> Bench {
+  var board = Bench {}
+  board.sensor("tilt", 0, high)
+  board.button("go", "tilt", 15)
+  board.stages.push(Stage { id: 2, name: "spare", version: 1, adjustment: threshold(1) })
+  board
+}
+
 // Walking ends at a grip of 35 and running starts at 30, so raising `run` to 35 parts them.
 pub fn walk_and_run() -> Bench {
   var board = Bench {}
