@@ -5,7 +5,8 @@ import server/scenarios { TestClient, kill, start }
 import ../bench { Bench, go_board, item_grip }
 import ../designs { Assembly }
 import ../main {
-  checked_by, findings_in, hire, install, publish_as, set_stage, threshold_body, with_server,
+  approval, checked_by, findings_in, hire, install, install_kart_stages, kart, publish_as,
+  set_stage, threshold_body, with_server,
 }
 
 with main
@@ -52,6 +53,18 @@ test "a setup that has changed since its report isn't published" {
     expect publish_as(ann, third) == "409 changed_since_report"
     expect publish_as(ann, checked_by(ann)) == "409 fires_at_rest"
     expect ann.post("/setups/1/publish", "\{}").text_at("code") == "fires_at_rest"
+  })
+}
+
+test "a `checked` is good for another draft with the same design, and not under another name" {
+  with_server(() => {
+    ann = install_kart_stages()
+    for body in [kart, kart, kart.replace(`"kart"`, `"kart2"`)] { _ = ann.post("/setups", body) }
+    first = approval(checked_by(ann))
+    published = ann.post("/setups/2/publish", first)
+    expect published.status() == 201 and published.int_at("setup_id") == 2
+    refusal = ann.post("/setups/3/publish", first)
+    expect refusal.status() == 409 and refusal.text_at("code") == "changed_since_report"
   })
 }
 

@@ -1,7 +1,9 @@
 // Saving a draft, and tracing readings through it.
 import json
 import ../bench { item_grip, tilt_board }
-import ../main { findings_in, install, threshold_body, with_server }
+import ../main {
+  findings_in, hire, install, install_kart_stages, kart, threshold_body, with_server,
+}
 import ../model
 import ../reports
 
@@ -22,6 +24,39 @@ test "a draft is refused if it's miswired, rests outside its range or has patien
     expect ann.post("/setups", good.replace(`"rest":0`, `"rest":0,"patient":"Al"`)).status() == 400
     expect ann.get("/setups").int_at("items.size") == 1
     expect ann.get("/setups/1").json_at("design") == good
+  })
+}
+
+// It's written as text, since a Design can't hold what's past its limits.
+fn sized_setup(name: Str = "x", sensors: Int = 1, actions: Int = 1, device: Int = 1) -> Text {
+  sensor = `{"name":"NAME","device":{"low":0,"high":HIGH},"practice":{"low":0,"high":1},"rest":0}`
+  `{"name":"NAME","sensors":[SENSORS],"steps":[],"actions":[ACTIONS]}`
+    .replace("NAME", name)
+    .replace("SENSORS", numbered(sensor.replace("HIGH", "{device}"), sensors))
+    .replace("ACTIONS", numbered(`{"name":"NAME","signal":"part0"}`, actions))
+}
+
+fn numbered(part: Str, count: Int) -> Text {
+  List.filled_by(count, at => part.replace("NAME", "part{at}")).join(",")
+}
+
+test "a draft's name, sensors, actions and readings go up to their limits, and no further" {
+  with_server(() => {
+    ann = hire("ann", "therapist")
+    for (body, status) in [
+      (sized_setup(name: "x".repeat(40)), 201),
+      (sized_setup(name: "x".repeat(41)), 400),
+      (sized_setup(name: ""), 400),
+      (sized_setup(sensors: 16), 201),
+      (sized_setup(sensors: 17), 400),
+      (sized_setup(actions: 24), 201),
+      (sized_setup(actions: 25), 400),
+      (sized_setup(actions: 0), 400),
+      (sized_setup(device: 100_000_000), 201),
+      (sized_setup(device: 100_000_001), 400),
+    ] {
+      expect ann.post("/setups", body).status() == status
+    }
   })
 }
 
@@ -81,4 +116,24 @@ test "a draft follows readings to actions, through its stages as they are now" {
     _ = eve.put("/stages/2", threshold_body("right", 31))
     expect ann.post("/setups/1/trace", `{"readings":{"tilt":15}}`).json_at("fired") == "[]"
   })
+}
+
+test "a trace may go beyond the practice range, as far as the device does" {
+  with_server(() => {
+    ann = install_kart_stages()
+    _ = ann.post("/setups", kart)
+    for (tilt, fired) in [(90, `["right"]`), (-90, `["left"]`)] {
+      expect ann.post("/setups/1/trace", tilted(tilt)).json_at("fired") == fired
+    }
+
+    for tilt in [91, -91] {
+      refusal = ann.post("/setups/1/trace", tilted(tilt))
+      expect refusal.status() == 422
+      expect refusal.text_at("code") == "out_of_range" and refusal.text_at("field") == "tilt"
+    }
+  })
+}
+
+fn tilted(tilt: Int) -> Text {
+  json.object().object("readings", json.object().put("tilt", tilt)).finish()
 }

@@ -1,7 +1,7 @@
 // What a draft's report says of its actions and pairs.
 import json
-import ../bench { creep_run_and_horn, tilt_board }
-import ../main { findings_in, install, install_kart_stages, kart, with_server }
+import ../bench { creep_run_and_horn, plain_grip, tilt_board }
+import ../main { findings_in, install, install_kart_stages, kart, nothing_taken, with_server }
 
 with main
 
@@ -34,6 +34,20 @@ test "a report gives an example for what's reachable, and the movement needed fo
     expect report.text_at("actions.1.verdict") == "unreachable"
     expect report.json_at("actions.1.nearest") == `{"tilt":-30}`
     expect report.json_at("unintended_pairs") == "[]"
+  })
+}
+
+test "an action may be a sensor itself, in a setup with no steps" {
+  with_server(() => {
+    var board = plain_grip(50)
+    board.action("grip")
+    (ann, _) = install(board)
+    report = ann.get("/setups/1/report")
+    expect report.text_at("actions.0.verdict") == "reachable"
+    expect report.json_at("actions.0.example") == `{"grip":1}`
+    expect report.json_at("actions.0.fires_at_rest") == "false"
+    expect ann.post("/setups/1/take", "").body == nothing_taken
+    expect ann.post("/setups/1/publish", "").status() == 201
   })
 }
 

@@ -45,6 +45,17 @@ test "a stage has a name of its own, sensible settings and a fixed kind" {
   })
 }
 
+test "an edit that takes another stage's name is refused, and changes nothing" {
+  with_server(() => {
+    eve = hire("eve", "engineer")
+    for name in ["lean", "press"] { _ = eve.post("/stages", threshold_body(name, 30)) }
+    expect eve.put("/stages/1", threshold_body("press", 25)).status() == 409
+    stage = eve.get("/stages/1")
+    expect stage.text_at("name") == "lean" and stage.int_at("adjustment.level") == 30
+    expect stage.int_at("version") == 1
+  })
+}
+
 test "edits that are made at once each get a version" {
   with_server(() => {
     eve = hire("eve", "engineer")

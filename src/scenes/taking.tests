@@ -2,7 +2,7 @@
 import json
 import tasks
 import server/scenarios { TestClient, anonymous }
-import ../bench { go_board }
+import ../bench { go_board, plain_grip }
 import ../main {
   admin, approval, checked_by, go_taken, hire, install, install_kart_stages, kart, nothing_taken,
   publish_as, threshold_body, with_server,
@@ -44,6 +44,20 @@ test "a setup that fires at rest can be published once its suggestions are taken
       == roll_and_grip_taken
     expect not ann.get("/setups/1/report").json_at("actions").contains("suggestion")
     expect publish_as(ann, checked_by(ann)) == "201"
+  })
+}
+
+test "a take may make two actions fire together, which the next report flags" {
+  with_server(() => {
+    var board = plain_grip(50)
+    for (name, level) in [("a", 60), ("b", 70)] { board.button(name, "grip", level) }
+    (ann, _) = install(board)
+    expect ann.get("/setups/1/report").json_at("unintended_pairs") == "[]"
+    expect ann.post("/setups/1/take", "").body
+      == `{"taken":[{"action":"a","step":"a","from":60,"to":50},`
+        + `{"action":"b","step":"b","from":70,"to":50}],"left":[]}`
+    expect ann.get("/setups/1/report").json_at("unintended_pairs")
+      == `[{"actions":["a","b"],"verdict":"reachable","example":{"grip":50}}]`
   })
 }
 

@@ -39,6 +39,21 @@ test "an action that can't be held gets a suggestion, and doesn't stop publishin
   })
 }
 
+test "a pair that only a shake beyond the practice range fires isn't flagged" {
+  with_server(() => {
+    var board = bench.shaky_grip()
+    for (name, level) in [("a", 292), ("b", 302)] { board.button(name, "grip", level) }
+    (ann, _) = install(board)
+    report = ann.get("/setups/1/report")
+    expect report.json_at("actions.0.hold") == `{"verdict":"reachable","example":{"grip":300}}`
+    expect report.text_at("actions.1.verdict") == "unreachable"
+    expect report.json_at("actions.1.nearest") == `{"grip":302}`
+    expect report.json_at("actions.1.suggestion") == `{"step":"b","from":302,"to":292}`
+    expect report.json_at("unintended_pairs") == "[]"
+    expect ann.post("/setups/1/trace", `{"readings":{"grip":308}}`).json_at("fired") == `["a","b"]`
+  })
+}
+
 test "an action that's quiet at rest and at both ends of its shake may still fire inside it" {
   with_server(() => {
     var board = bench.shaky_grip()
