@@ -225,15 +225,15 @@ test "a suggestion is the least change that helps in the model" (seed: u32) {
   expect_best_suggestions(model.random_bench(seed, device: 3, most_sensors: 2))
 }
 
-test "it's also the least where actions share thresholds" (seed: u32) {
+test "a suggestion is the least change where actions share thresholds" (seed: u32) {
   expect_best_suggestions(model.random_logic(seed))
 }
 
-test "it's also the least that keeps every intended pair" (seed: u32) {
+test "a suggestion is the least change that keeps every intended pair" (seed: u32) {
   expect_best_suggestions(model.random_bands(seed))
 }
 
-test "it's also the least that allows for tremor" (seed: u32) {
+test "a suggestion is the least change that allows for tremor" (seed: u32) {
   board = match each(0..3) {
     0 => model.random_bench(seed, device: 3, most_sensors: 2)
     1 => model.random_logic(seed)

@@ -90,7 +90,7 @@ test "a diagonal lean gets a suggestion where the board's sides are averaged" {
 type Gain = Int where 25 <= it <= 200
 type Lean = Int where 100_000 <= it <= 2_000_000
 
-test "it gets one however the sides are scaled" (percent: Gain, level: Lean) {
+test "a diagonal lean gets a suggestion however the sides are scaled" (percent: Gain, level: Lean) {
   set_time_limit(120s)
   expect_parted_near_the_edge(percent, level)
 }
@@ -183,7 +183,7 @@ test "the findings agree with trying every reading" (seed: u32) {
   expect_findings_agree(model.random_bench(seed))
 }
 
-test "they agree where sensors shake" (seed: u32) {
+test "the findings agree with the model where sensors shake" (seed: u32) {
   expect_findings_agree(model.shaken(model.random_bench(seed), seed))
   expect_findings_agree(model.shaken(model.random_logic(seed), seed))
   expect_findings_agree(model.shaken(model.random_bands(seed), seed))
@@ -212,7 +212,7 @@ test "tremor changes no verdict or example, even where the work runs out" (seed:
 }
 
 // With one sensor, the readings closest to the practice range are often also the closest to rest.
-test "they agree where two sensors have to stretch together" (seed: u32) {
+test "the findings agree with the model where two sensors have to stretch together" (seed: u32) {
   var board = model.random_bench(seed, most_sensors: 1)
   board.sensor("other", 0, 3, device: either_way(5))
   board.step("both", combine(:sum), ["sensor0", "other"])
@@ -223,7 +223,9 @@ test "they agree where two sensors have to stretch together" (seed: u32) {
   expect_findings_agree(board)
 }
 
-test "they agree where one sensor has to go further than the rest" (seed: u32) {
+test "the findings agree with the model where one sensor has to go further than the rest" (
+  seed: u32,
+) {
   expect_findings_agree(model.random_hands(seed))
 }
 
@@ -257,7 +259,7 @@ test "a pair gets its suggestion among as many other actions as a setup may have
   expect examine(board.rig()).pairs[0].suggestion is some(change) and change.to == 35
 }
 
-test "so does each diagonal lean of a balance board" {
+test "each diagonal lean gets its suggestion among as many other actions as a setup may have" {
   set_time_limit(120s)
   var board = four_leans(1_000_000)
   board.add_tilt_boards(10)
@@ -403,7 +405,7 @@ test "an ordinary controller is decided, with the smallest examples" (seed: u32)
   expect_exact_findings(model.random_controller(seed, bits: each(10, 16, 24)))
 }
 
-test "a small one's corners agree with trying every reading" (seed: u32) {
+test "a small controller's corners agree with trying every reading" (seed: u32) {
   board = model.random_controller(seed, bits: 3)
   expect_exact_findings(board)
   expect_findings_agree(board)

@@ -30,7 +30,7 @@ test "a band on a grip is held just if it's wider than the shake" (seed: u32) {
   expect stretch_of(board) == stretch
 }
 
-test "so is a band on a lean, however it's wired" (seed: u32) {
+test "a band on a lean is held just if it's wider than the shake, however it's wired" (seed: u32) {
   var rng = random.new(seed)
   (tremor, level) = (any_size(edit rng, 21), any_size(edit rng, 23))
   (extra, stretch) = each((0, none), (1, some(level.ceil_div(4) + tremor)))
@@ -173,7 +173,7 @@ test "the search for a hold fits in a request, however little each split gains" 
 }
 
 // Each rung has an edge at each maximum, and so there are up to a thousand walls to look for.
-test "it stops soon after its work runs out, however many edges there are" (seed: u32) {
+test "a hold's search stops soon after its work runs out, however many edges it has" (seed: u32) {
   var rng = random.new(seed)
   tremor = 50 + any_size(edit rng, 18)
   var board = many_cells(tremor, edit rng)

@@ -42,7 +42,7 @@ test "a pair's suggestion doesn't part an intended pair" {
   expect reported(creep_run_and_horn(50), "unintended_pairs") == "[\{{flagged}}]"
 }
 
-test "nor does an action's" {
+test "an action's suggestion doesn't part an intended pair" {
   var board = walk_jog_and_horn()
   jog = report_on(board.assembly()).actions[1]
   expect jog.verdict is :unreachable
@@ -105,7 +105,7 @@ fn held_at(board: Bench) -> List<Int?> {
     .map(action => action.hold?.example.map(readings => readings["grip"]))
 }
 
-test "nor is a pair parted at the cost of one" {
+test "a pair isn't parted at the cost of a hold" {
   var board = bench.shaky_grip(high: 120)
   board.step("on", threshold(60), ["grip"])
   board.step("flipped", :flip, ["grip"])

@@ -50,7 +50,7 @@ test "a pair's suggestion is ignored" {
 // ## Suggestions that are each safe, but not together
 
 // Either threshold keeps `idle` quiet while it's on.
-test "one is left if it would make an action fire at rest" {
+test "a suggestion is left if it would make an action fire at rest" {
   var board = bench.shaky_grip()
   board.button("a", "grip", 20)
   board.button("b", "grip", 25)
@@ -72,15 +72,15 @@ fn light_grip(tremor: Int) -> Bench {
   board
 }
 
-test "one is left if it would put an action out of reach" {
+test "a suggestion is left if it would put an action out of reach" {
   expect outcome(light_grip(tremor: 0)) == ("a: a 60 to 50", "b: b 60 to 50")
 }
 
-test "one is left if it would cost an action its hold" {
+test "a suggestion is left if it would cost an action its hold" {
   expect outcome(light_grip(tremor: 2)) == ("a: a 60 to 48", "b: b 60 to 48")
 }
 
-test "one is left if it would part an intended pair" {
+test "a suggestion is left if it would part an intended pair" {
   var board = light_grip(tremor: 0)
   board.band("touch", "grip", 10, 20)
   board.step("gentle", combine(:max), ["light", "touch"])
@@ -93,7 +93,7 @@ test "one is left if it would part an intended pair" {
 }
 
 // `under` fires while `b` is on and `a` isn't. Whichever comes second would spoil it.
-test "one is left if it no longer mends its action, or would undo an earlier one" {
+test "a suggestion is left if it no longer mends its action, or would undo an earlier one" {
   var board = plain_grip(50)
   board.button("a", "grip", 60)
   board.step("b", threshold(70), ["grip"])
@@ -105,7 +105,7 @@ test "one is left if it no longer mends its action, or would undo an earlier one
   expect outcome(board) == ("under: b 70 to 50", "a: a 60 to 50")
 }
 
-test "one is taken even if an earlier one has mended its action" {
+test "a suggestion is taken even if an earlier one has mended its action" {
   var board = plain_grip(50)
   board.button("a", "grip", 70)
   board.step("b", threshold(60), ["grip"])
@@ -115,7 +115,7 @@ test "one is taken even if an earlier one has mended its action" {
 }
 
 // Both thresholds are stuck off, so the signal that is scaled up stays 0 until both have moved.
-test "one is left if it would make a signal too large" {
+test "a suggestion is left if it would make a signal too large" {
   var board = plain_grip(50)
   for name in ["a", "b"] { board.button(name, "grip", 200) }
   board.step("big0", combine(:min), ["a", "b"])
