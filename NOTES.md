@@ -35,7 +35,7 @@ None.
 - A suggestion moves its threshold no further than rule 4 needs, unless the search can't decide the levels just before. So it leaves no margin beyond the tremor that's given, and with none it may be one unit from rest, or at the very end of the practice range.
 - Of several thresholds, it picks the one that moves by the smallest share of its input's bounds on the devices.
 - "Newly fire" is about the action, as `fires_at_rest` is. So a suggestion may change where an action fires in the shake of rest, if it already fires somewhere in it.
-- A suggestion for a single action may make new unintended pairs, even between other actions that share its threshold.
+- The new unintended pairs that an action's suggestion makes may be between other actions, which share its threshold.
 - An intended pair never gets a suggestion, and an undecided hold gets none of its own. No level is suggested for a threshold whose switching would make a signal `too_large`.
 - What's undecided might be lost, so a threshold that feeds it is suggested only if the search settles it at the new level: a hold is found, an action is found quiet at rest, or an intended pair is found to fire. An intended pair whose actions share no sensor needs no such search.
 - A report gives no reason for a missing suggestion. It looks the same whether no level helps or the search ran out of work. An undecided action can also cost the pairs their suggestions.

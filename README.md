@@ -1,6 +1,13 @@
 # Adapted Controller Reach
 
-An HTTP service, on Postgres, that checks whether a limited range of motion can still play a game. Engineers maintain shared stages. Therapists wire them from tilt boards and grip sensors to game actions, and give each sensor a practice range. The service works backward from each action to the movement that it needs, flags unreachable actions and unintended pairs, and suggests a threshold to change.
+This is an HTTP service, on Postgres, that checks whether a limited range of motion can still play a game.
+
+A rehabilitation lab connects tilt boards and grip sensors to games. Its engineers maintain shared *stages*, which scale, flip, limit, combine or put a threshold on a signal. A therapist wires those into a *setup*, which leads from sensors to game actions, and gives each sensor a *practice range*: how far it can be moved in practice. The service works backward from each action to the movement that it needs. It flags actions that are out of reach and pairs that fire together by accident, and suggests a threshold to change. A setup is a private *draft* until its therapist *publishes* a frozen copy for the lab.
+
+It makes three main promises, and [a later section](#whats-proved-and-whats-only-tested) says how each is checked:
+- An action is called reachable only with an example, inside the practice range, that fires it.
+- A setup that fires an action at rest can't be published.
+- Editing a shared stage never alters a published setup.
 
 ## Running it
 
@@ -11,6 +18,8 @@ It needs an empty database on Postgres 14 or later, and listens on 127.0.0.1:808
     DATABASE_URL=postgres://localhost/reach tmp/main &
 
 ## A first setup
+
+Once the server is up, these commands add an engineer and a therapist, two stages, and a kart that's steered by tilting. Then they ask for its report.
 
 ```sh
 api() { curl -s "127.0.0.1:8080$2" -H "Authorization: Bearer $1" ${3:+--json "$3"}; echo; }
@@ -36,14 +45,9 @@ api $ANN /setups '{
   "actions": [{"name": "right", "signal": "lean_right"}, {"name": "left", "signal": "lean_left"}]
 }'
 api $ANN /setups/1/report
-api $ANN /setups/1/trace '{"readings": {"tilt": 15}}'
-
-checked() { api $ANN /setups/1/report | grep -o '"checked":"[^"]*"'; }
-api $ANN /setups/1/take "{$(checked)}"
-api $ANN /setups/1/publish "{$(checked)}"
 ```
 
-The first report says that steering left takes a tilt of -15, and that a threshold of 10 would bring it into range:
+The report says that steering left takes a tilt of -15, which is outside the practice range, and that a threshold of 10 would bring it in:
 
 ```json
 {"actions": [
@@ -58,15 +62,21 @@ The first report says that steering left takes a tilt of -15, and that a thresho
  "checked": "…"}
 ```
 
-`take` gives that step `"level": 10`, in this draft. The shared stage stays as it is, and nothing is published.
+Take that suggestion, try the new movement, and publish the setup:
+
+```sh
+checked() { api $ANN /setups/1/report | grep -o '"checked":"[^"]*"'; }
+api $ANN /setups/1/take "{$(checked)}"
+api $ANN /setups/1/trace '{"readings": {"tilt": -10}}'
+api $ANN /setups/1/publish "{$(checked)}"
+```
+
+`take` gives that step a `level` of its own, in this draft alone, and the shared stage stays as it is. The trace then shows that a tilt of -10 fires `left`:
 
 ```json
 {"taken": [{"action": "left", "step": "lean_left", "from": 15, "to": 10}], "left": []}
+{"signals": {"tilt": -10, "lean_right": 0, "flipped": 10, "lean_left": 1}, "fired": ["left"]}
 ```
-
-It goes through the actions' suggestions in the report's order, and moves each step once at most. If a suggestion's step has already been moved, it counts as taken when the level is the same, even if its own action isn't mended, and otherwise goes in `left`. Any other goes in `left` if it can't be shown to be safe and to mend its action beside those already taken. Read the next report even if `left` is empty, since the new levels may also let two actions fire together. A pair's suggestion is yours to weigh, and to take by putting the setup again with that `level`.
-
-Send the report's `checked`, as above, to be sure of taking or publishing what you read. If the design or one of its stages has changed since, you get 409 `changed_since_report`, and nothing is saved. Taking a level is such a change, so read the report again before you publish. With `{}` or no body, both go by the draft as it is now.
 
 ## Tremor
 
@@ -83,6 +93,8 @@ api $ANN /setups '{
 }'
 api $ANN /setups/2/report
 ```
+
+The report's one action reads:
 
 ```json
 {"name": "item", "verdict": "reachable", "example": {"grip": 45},
@@ -112,6 +124,8 @@ Tremor changes no action's own `verdict`, `example`, `nearest` or `needs`, no pa
 
 A list takes `limit`, and its `next` as `after`. A write, other than issuing a token, can be safely retried with an `Idempotency-Key` header. A malformed body gets 400, and a miswired setup 422, with the name at fault in `field`.
 
+### Stages and setups
+
 | A stage's `kind` | Settings | Output |
 |-|-|-|
 | `scale` | `percent`, 1 to 10,000 | The input scaled, and rounded toward zero |
@@ -120,7 +134,9 @@ A list takes `limit`, and its `next` as `after`. A write, other than issuing a t
 | `combine` | `using`: `sum`, `difference`, `min` or `max` | That of its two inputs. On thresholds, `min` is "and" and `max` is "or" |
 | `threshold` | `level` | 1 from that level up, and otherwise 0 |
 
-A step's inputs are sensors or earlier steps, and an action fires while its signal is above zero. List actions that are meant to fire together in the setup, as in `"intended_pairs": [["left", "jump"]]`. A setup has up to 16 sensors, 128 steps and 24 actions, and readings lie within ±100,000,000.
+A *step* is one use of a stage. Its inputs are sensors or earlier steps, and a threshold step may have its own `level` in place of its stage's. An action fires while its signal is above zero. List actions that are meant to fire together in the setup, as in `"intended_pairs": [["left", "jump"]]`. A setup has up to 16 sensors, 128 steps and 24 actions, and readings lie within ±100,000,000.
+
+### Reports
 
 | In a report | Means |
 |-|-|
@@ -130,13 +146,23 @@ A step's inputs are sensors or earlier steps, and an action fires while its sign
 | `needs` | Spans that sensors have to be in, though that may not be enough. It's left out if working backward shows that nothing on the devices fires it |
 | `fires_at_rest` | Some readings in the shake of rest fire it, or the search couldn't rule that out. Publishing is refused just if an action has this |
 | `rest_example` | With a tremor, the nearest such readings to rest that were found. It's left out if the search couldn't tell |
-| `hold` | With a tremor, a `verdict` on whether the action can be held, and if so an `example` of where: the smallest movement from rest that was found |
+| `hold` | If any sensor has a tremor, a `verdict` on whether the action can be held, and if so an `example` of where: the smallest movement from rest that was found |
 | `unintended_pairs` | Each unlisted pair that can fire together (`reachable`), or might (`undecided`) |
 | `intended_pairs` | Each listed pair, once, with its `verdict`, and an `example` if it can fire together |
 | `suggestion` | One threshold's new level, if one was found that mends the flaw, costs no action, hold or intended pair, and makes nothing newly fire at rest. An action gets one if it fires at rest, is unreachable or can't be held, and is then quiet at rest and can be held |
 | `checked` | A short text that stands for the design and the stage versions that the report was made from. Only a draft's report has one |
 
 Sensors are taken to move independently. So on a board whose cells share one person's weight, an example may be a movement that nobody can make.
+
+### Taking suggestions
+
+`take` goes through the actions' suggestions in the report's order, lists each in `taken` or `left`, and publishes nothing. It moves each step once at most. If a suggestion's step has already been moved, it counts as taken when the level is the same, even if its own action isn't mended, and otherwise goes in `left`. Any other goes in `left` if it can't be shown to be safe and to mend its action beside those already taken.
+
+Read the next report even if `left` is empty, since the new levels may also let two actions fire together. A pair's suggestion is yours to weigh, and to take by putting the setup again with that `level`.
+
+### Acting on the report that you read
+
+Send the report's `checked` to be sure of taking or publishing what you read. If the design or one of its stages has changed since, you get 409 `changed_since_report`, and nothing is saved. Taking a level is such a change, so read the report again before you publish. With `{}` or no body, both go by the draft and its stages as they are now.
 
 ## What's always decided
 
@@ -152,53 +178,54 @@ Other actions take a search. They include a band, a lean or a stick that fires i
 - A quiet action may be taken to fire at rest. It has no `rest_example`, and its setup can't be published.
 - An example may be far larger than it has to be, or a suggestion may be missing or too large, and the report doesn't say so.
 
-## What's proved, and what isn't
+## What's proved, and what's only tested
 
-The claims speak of a setup as its therapist wrote it: named sensors and steps, their stages, and any levels of their own. `Assembly.value` in src/designs.stet says what those mean, and `Report.is_true_of` in src/reports.stet says what makes a report true.
+The proofs hold for every setup and every reading. They speak of a setup as its therapist wrote it: `Assembly.value` in src/designs.stet says what its sensors and steps mean, and `Report.is_true_of` in src/reports.stet says what makes a report true.
 
-They show that an answer is true, and not that you get one. An overflow or another panic isn't ruled out, and that a hard setup fits in a request is only tested.
+### The main promises
 
-**Proved,** for every setup and every reading:
-- The wiring gives each sensor and step the value that the design says, even where two steps share a signal. It refuses any setup whose names, stages and inputs don't fit together, and refuses no other, except as `too_large`.
-- A report has each action, in order. It calls one unreachable only if no whole-number readings in the practice range fire it.
-- A report says that an action fires at rest if any readings in the shake of rest fire it. With no tremor, it says so only then.
-- Each action has a `hold` just if some sensor has a tremor. A hold is called unreachable only if there are no readings in the practice range whose whole shake fires the action.
-- A report lists every pair that can fire together in the practice range and isn't listed as intended, in either order. It never calls an intended pair unintended.
-- A report's `intended_pairs` has every listed pair and no other. It calls one unreachable only if no readings in the practice range fire both.
-- All readings on the devices that fire an action are inside its `needs`.
-- A setup that fires an action anywhere in the shake of rest is never published. Publishing's check for that refuses a setup exactly when its report says that an action fires at rest. The copy that's checked is the one that's passed on to be saved.
-- Each of the two report routes reports on the draft or publication that it loaded.
-- A draft's `checked` is the fingerprint of the copy that its report is about. If publishing is given a `checked`, it saves only a copy with that fingerprint. That a change alters the fingerprint is only tested: it's 128 bits of the SHA-256 of the design and its stages.
-- `take` lists each of the report's suggestions for actions in `taken` or `left`, and no other. It gives the steps in `taken` those levels, and changes nothing else in the design.
-- What `take` saves and replies is made from the draft as it is in the transaction that saves. That it refuses a draft that's already `too_large` is only tested.
-- If `take` is given a `checked`, it succeeds only if the draft has that fingerprint.
+1. **Reachable comes with an example.** It has a reading for each sensor, is inside the practice range, and fires the action, or both of the pair. For a hold, its whole shake fires the action. This is checked on every call, and it's proved that the check is right.
+2. **Unreachable means that no such example exists,** and every unintended pair that can fire together is listed. This is proved.
+3. **A setup that fires an action anywhere in the shake of rest is never published.** This is proved, and so is that publishing's check refuses a setup exactly when its report has a `fires_at_rest`.
+4. **A publication never changes.** The database refuses to change or delete one, or to delete a stage. That a publication and its report ignore later edits is tested.
+5. **A suggestion mends its flaw and does no harm.** It costs no reachable action, hold or intended pair, and makes no action newly fire at rest. That goes for all the levels of one `take` together too. A suggestion that parts a pair makes no new unintended pair, though one for an action may. This is checked on every call, and it's proved that the checks are right.
 
-**Checked on every call,** and it's proved that the checks are right and hold of what the report says:
-- An action or a pair is called reachable only with an example, which has a reading for each sensor, is inside the practice range, and fires it.
-- A `nearest` is on the devices, and fires its action.
-- A `rest_example` is in the shake of rest, and fires its action.
-- A hold is called reachable only with an example that's inside the practice range, and whose whole shake fires the action.
-- A suggestion names a threshold step and its present level. With the new level in that step, the flaw is mended, every reachable action stays reachable, every intended pair that could fire together still can, and no action that was quiet in the shake of rest fires there. An action's suggestion leaves it reachable and quiet at rest. With a tremor, that action can be held too, and so can every action that could be before. One that parts an unintended pair makes no new unintended pair.
-- The levels that a `take` gives, all together, cost no reachable action, hold or intended pair, make no action newly fire at rest, and leave a draft that isn't `too_large`. They may make new unintended pairs.
-- The first action in `taken` for each step ends up reachable, quiet at rest and, with a tremor, able to be held. A later one for the same step may not.
+### The finer points
 
-**Checked by the database:** a publication can't be changed or deleted, and a stage can't be deleted.
+**Wiring.** It's proved that each sensor and step gets the value that the design says. A setup is refused if its names, stages and inputs don't fit together, and otherwise only as `too_large`.
 
-The proofs begin with the setup as it was loaded, and end at the report before it's written as JSON. They would allow a report that left everything `undecided`, and suggested nothing, or a `take` that left every suggestion. With a tremor, they'd allow one that took every action to fire at rest.
+**Reports.** It's proved that a report is about the draft or publication that was loaded. It has each action, in order, and just the listed pairs as intended. It has holds just if some sensor has a tremor. All readings on the devices that fire an action are inside its `needs`. An action that fires in the shake of rest has `fires_at_rest`, and with no tremor no other has. It's checked on every call that a `nearest` is on the devices, that a `rest_example` is in the shake of rest, and that each fires its action. So is that an action's suggestion leaves it reachable, quiet at rest and, with a tremor, able to be held.
 
-**Only tested:**
-- Against a model that tries every reading and every level of small random setups: that the search decides, that an example is the smallest, that a `nearest` is found and is closest to the practice range, that neither moves a sensor further than it must, that pairs are listed once and in order, and that a suggestion is found when there is one, and is the least change. With tremor, also that rest and holds are decided, and that their examples are the smallest.
-- Against that model: that `take` lists each suggestion once and in the report's order, and leaves only the suggestions that it has to.
-- On random controllers of the three kinds above, of up to 24 bits, with an action's share of a crowded report's work: that the action, its hold and rest are decided, and that each example is the smallest.
-- On random hard holds: that the search keeps within a request's memory, and stops when its work runs out.
-- On random setups: that sensors, steps and actions that don't feed an action change nothing about its search at rest.
-- On random setups, with little work to spend, and on the largest: that tremor changes no verdict or example of an action or a pair.
-- On random 24-bit balance boards, against answers worked out by hand: that two leans are decided, and that a diagonal gets a suggestion at or near the least change. With tremors of any size up to millions, that a hold is decided for a band on a grip, one or two bands on a lean, a diagonal and a lean either way.
-- On random setups: that a suggestion isn't lost to many easy actions, or to an undecided one that's meant to fire with the rest.
-- By examples: that `needs` are narrow, which setups are `too_large`, and that no suggestion makes one so.
-- Through the server: the JSON, saving and loading, traces, that a publication and its report ignore later edits, that `checked` is accepted until the setup changes and not after, even where edits race with it, that a `take` changes no other draft, loses no edit and can be retried, who may do what, and that no reply to another therapist or an engineer depends on what's in a draft.
-- test/largest.py runs the largest setups through the built server, with and without tremor.
+**Taking.** It's proved that `take` lists just the report's suggestions for actions, changes only the levels in `taken`, and goes by the draft as it is in the transaction that saves. It's checked on every call that the result isn't `too_large`, and that the first action taken for each step ends up mended in that way. That `take` refuses a draft that's already `too_large` is only tested.
+
+**`checked`.** It's proved that this is the fingerprint of the copy that was reported on, and that publishing and `take` accept only a copy with the fingerprint that they're given. Publishing passes on to be saved the very copy that it checked. That a change alters the fingerprint is only tested: it's 128 bits of the SHA-256 of the design and its stages.
+
+### Only tested
+
+The proofs show that an answer is true, and not that you get one. They'd allow a report that left everything `undecided` and suggested nothing, a `take` that left every suggestion, and, with a tremor, a report that took every action to fire at rest. They don't rule out an overflow or another panic. They begin with the setup as it was loaded, and end before the reply is written as JSON. Tests cover these:
+
+- **The answers are the best ones.** A model tries every reading and every level of small random setups. The search has to decide each question, give the smallest examples and the closest `nearest`, and suggest the least change whenever one helps. `take` has to leave only what it must. Examples show that `needs` are narrow, and which setups are `too_large`.
+- **Large sensors are decided.** Random controllers of the three kinds above, of up to 24 bits, get exact answers with an action's share of a crowded report's work. Leans and bands on 24-bit balance boards are compared with answers worked out by hand.
+- **One part of a setup doesn't spoil another.** What doesn't feed an action changes nothing about its search at rest. Tremor changes no verdict or example of an action or a pair, even where the work runs out. A suggestion isn't lost to many easy actions, or to an undecided one that's meant to fire with the rest.
+- **A hard setup fits in a request.** The search for a hold keeps to its memory and its work, and test/largest.py runs the largest setups through the built server.
+- **The server does its part.** Tests call it for the JSON, saving and loading, traces, retries, and edits that race with publishing or a `take`. They also check who may do what, and that no reply to another therapist or an engineer depends on what's in a draft.
 
 ## The code
 
-Each part of the analysis builds on those before it: `adjustments`, `spans`, `circuits`, `designs`, `narrowing` and `sums`, `trends`, `search`, `holds`, `closest`, `reach` and `resting`, `advice`, `findings`, `reports` and `taking`. `holds` is helped by `probes`, `gaps`, `walls`, `splits` and `targets`. The routes are in `accounts`, `stages`, `setups` and `publications`. `access` says who may reach which rows, and `database` has the tables. The lemmas are in src/proofs/.
+`stet test` runs the tests, and `stet prove` proves the claims. NOTES.md has the rules that must always hold. Each row of this table builds on those above it.
+
+| In src/ | What it does |
+|-|-|
+| `names`, `adjustments`, `spans`, `sensors` | Say what a stage does to a value or a span of values, and what a sensor is |
+| `circuits`, with its parts in circuits/ | Wires gates together, copies them, runs them, and says what the claims about them mean |
+| `designs` | Turns a therapist's setup into a circuit |
+| `budgets`, `shares` | Limit a search's work, and share a report's work among its questions |
+| `sums`, `narrowing`, `trends`, `search` | Find readings that fire some actions, by one corner or by splitting |
+| `gaps`, `probes`, `walls`, `splits`, `targets`, `holds` | Find where an action can be held |
+| `closest`, `reach`, `stretching`, `resting` | Find the smallest examples, an action's `needs` and `nearest`, and whether it fires at rest |
+| `advice` | Suggests a threshold to change |
+| `findings`, `reports`, `taking` | Ask all of a setup's questions, write its report, and take its suggestions |
+| `database`, `access` | Have the tables, and say who may reach which rows |
+| `accounts`, `stages`, `setups`, `publications`, `main` | Serve the routes |
+
+The longer lemmas are in src/proofs/. A module's tests are beside it, in a .tests file. They build their setups with bench.tests, and model.tests has the slow model. The tests that call the server are in src/scenes/, with a file for each subject, and their helpers are in main.tests.
