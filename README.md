@@ -186,7 +186,7 @@ The proofs hold for every setup and every reading. They speak of a setup as its 
 
 1. **Reachable comes with an example.** It has a reading for each sensor, is inside the practice range, and fires the action, or both of the pair. For a hold, its whole shake fires the action. This is checked on every call, and it's proved that the check is right.
 2. **Unreachable means that no such example exists,** and every unintended pair that can fire together is listed. This is proved.
-3. **A setup that fires an action anywhere in the shake of rest is never published.** This is proved, and so is that publishing's check refuses a setup exactly when its report has a `fires_at_rest`.
+3. **A setup that fires an action anywhere in the shake of rest is never published.** This is proved, and so is that publishing's check refuses a setup exactly when its report says that an action fires at rest.
 4. **A publication never changes.** The database refuses to change or delete one, or to delete a stage. That a publication and its report ignore later edits is tested.
 5. **A suggestion mends its flaw and does no harm.** It costs no reachable action, hold or intended pair, and makes no action newly fire at rest. That goes for all the levels of one `take` together too. A suggestion that parts a pair makes no new unintended pair, though one for an action may. This is checked on every call, and it's proved that the checks are right.
 
@@ -194,7 +194,9 @@ The proofs hold for every setup and every reading. They speak of a setup as its 
 
 **Wiring.** It's proved that each sensor and step gets the value that the design says. A setup is refused if its names, stages and inputs don't fit together, and otherwise only as `too_large`.
 
-**Reports.** It's proved that a report is about the draft or publication that was loaded. It has each action, in order, and just the listed pairs as intended. It has holds just if some sensor has a tremor. All readings on the devices that fire an action are inside its `needs`. An action that fires in the shake of rest has `fires_at_rest`, and with no tremor no other has. It's checked on every call that a `nearest` is on the devices, that a `rest_example` is in the shake of rest, and that each fires its action. So is that an action's suggestion leaves it reachable, quiet at rest and, with a tremor, able to be held.
+**Reports.** It's proved that a report is about the draft or publication that was loaded. It has each action, in order, and has holds just if some sensor has a tremor. Its `intended_pairs` are just the listed pairs, and it never calls one of those unintended. All readings on the devices that fire an action are inside its `needs`. `fires_at_rest` is true of every action that fires in the shake of rest, and with no tremor, of no other.
+
+**Other examples and suggestions.** It's checked on every call that a `nearest` is on the devices, that a `rest_example` is in the shake of rest, and that each fires its action. A suggestion names a threshold step and its present level, and an action's is checked to leave it reachable, quiet at rest and, with a tremor, able to be held.
 
 **Taking.** It's proved that `take` lists just the report's suggestions for actions, changes only the levels in `taken`, and goes by the draft as it is in the transaction that saves. It's checked on every call that the result isn't `too_large`, and that the first action taken for each step ends up mended in that way. That `take` refuses a draft that's already `too_large` is only tested.
 
