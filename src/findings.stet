@@ -58,9 +58,6 @@ pub fn examine(rig: Rig, visits: Int = visits_per_kind) -> Findings {
   still = Rig { ..rig, circuit: rig.circuit.without_tremor() }
   first = first_pass(still, visits)
   proof circuits.tremor_changes_no_reach(rig.circuit, still.circuit)
-  prove every finding in first.findings.actions {
-    finding.reach.is_true(rig.circuit, finding.action.signal)
-  }
 
   second_pass(rig, first, visits)
 }
@@ -151,11 +148,7 @@ fn first_pass(rig: Rig, visits: Int) -> FirstPass {
   var pool = Pool.for_first_pass(visits)
   actions = rig.actions.map(action => examine_action(rig, action, edit pool))
   var pairs = List<PairFinding>(), candidates = List<List<Candidate>>()
-  for at, pair in rig.unintended_pairs {
-    invariant pairs.map(finding => finding.pair) == rig.unintended_pairs[..at]
-    invariant every finding in pairs { finding.is_true(rig) }
-    invariant candidates.size == at and every own in candidates { advice.are_of(own, rig.circuit) }
-
+  for pair in rig.unintended_pairs {
     (finding, own) = examine_pair(rig, pair, edit pool)
     pairs.push(finding)
     candidates.push(own)

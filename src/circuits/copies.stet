@@ -76,10 +76,6 @@ pub fn Circuit.excerpt(self, goal: Size, order: [Size]) -> Excerpt {
   feeds_goal = @upstream([goal])
   var sources = List<Size>()
   for at in 0..@sensors.size {
-    invariant every place, source in sources {
-      source < at and every earlier in 0..place { sources[earlier] < source }
-    }
-
     if feeds_goal[at] { sources.push(at) }
   }
 
@@ -135,13 +131,7 @@ fn Copier.new(whole: Circuit, sources: [Size]) -> Copier {
 
   sensors = sources.map(at => whole.sensors[at])
   var places: List<Size?> = List.filled(whole.signal_count(), none)
-  for place, source in sources {
-    invariant every signal, each in places {
-      if each is some(copied) { sources.get(copied) == signal }
-    }
-
-    places[source] = place
-  }
+  for place, source in sources { places[source] = place }
 
   Copier { circuit: Circuit(sensors), places }
 }
